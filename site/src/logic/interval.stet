@@ -26,6 +26,16 @@ pub fn Interval.point(self) -> Amount? {
   if low.amount == high.amount { low.amount } else { none }
 }
 
+pub fn Interval.contains(self, other: Interval) -> Bool {
+  claim if result {
+    every amount: Amount {
+      if other.has(amount) { @has(amount) }
+    }
+  }
+
+  starts_first(@low, other.low) and ends_last(@high, other.high)
+}
+
 // The parts of it that pass a comparison. There are two if "not equal" cuts out the middle.
 pub fn Interval.passing(self, operator: Operator, threshold: Amount) -> List<Interval> {
   claim every amount: Amount {
@@ -75,16 +85,17 @@ fn Interval.unless_empty(self) -> List<Interval> {
   [self]
 }
 
+// A tie counts as first, and as last.
 fn starts_first(low: Bound?, other_low: Bound?) -> Bool {
   a = low else return true
   b = other_low else return false
-  a.amount < b.amount or (a.amount == b.amount and a.is_included)
+  a.amount < b.amount or (a.amount == b.amount and (a.is_included or not b.is_included))
 }
 
 fn ends_last(high: Bound?, other_high: Bound?) -> Bool {
   a = high else return true
   b = other_high else return false
-  a.amount > b.amount or (a.amount == b.amount and a.is_included)
+  a.amount > b.amount or (a.amount == b.amount and (a.is_included or not b.is_included))
 }
 
 fn has_gap(high: Bound?, next_low: Bound?) -> Bool {

@@ -12,6 +12,21 @@ pub fn Piece.has(self, value: Value) -> Bool {
   }
 }
 
+fn Piece.contains(self, other: Piece) -> Bool {
+  claim if result {
+    every value: Value {
+      if other.has(value) { @has(value) }
+    }
+  }
+
+  match (self, other) {
+    (_, :only(one)) => @has(one)
+    (:amounts(outer), :amounts(inner)) => outer.contains(inner)
+    (:text_except(few), :text_except(more)) => few.all(text => more.has(text))
+    else => false
+  }
+}
+
 fn Piece.narrowed(self, check: Check, answer: Bool) -> List<Piece> {
   claim every value: Value {
     result.any(piece => piece.has(value)) == (@has(value) and check.accepts(value) == answer)
@@ -67,6 +82,16 @@ pub fn ValueSet.everything() -> ValueSet {
 }
 
 pub fn ValueSet.has(self, value: Value) -> Bool { @pieces.any(piece => piece.has(value)) }
+
+pub fn ValueSet.contains(self, other: ValueSet) -> Bool {
+  claim if result {
+    every value: Value {
+      if other.has(value) { @has(value) }
+    }
+  }
+
+  other.pieces.all(inner => @pieces.any(outer => outer.contains(inner)))
+}
 
 // Those of the values for which the check gives this answer.
 pub fn ValueSet.narrowed(self, check: Check, answer: Bool) -> ValueSet {

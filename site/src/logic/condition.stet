@@ -1,0 +1,41 @@
+// A formula's conditions, reduced to checks on numbered subjects. A subject is whatever is being
+// compared, which is most often a cell.
+import ./value { Check, Value }
+
+// A value for each subject.
+pub data World { values: List<Value> }
+
+pub fn World.value(self, subject: Int) -> Value { @values.get(subject) else :blank }
+
+// `id` says which of the formula's comparisons this is.
+pub data Comparison { id: Int, subject: Int, check: Check }
+
+pub type Condition =
+  | single(Comparison)
+  | inverse(Condition)
+  | both(Condition, Condition)
+  | either(Condition, Condition)
+
+pub fn Condition.holds(self, world: World) -> Bool {
+  match self {
+    :single(comparison) => comparison.check.accepts(world.value(comparison.subject))
+    :inverse(inner) => not inner.holds(world)
+    :both(first, second) => first.holds(world) and second.holds(world)
+    :either(first, second) => first.holds(world) or second.holds(world)
+  }
+}
+
+pub fn Condition.comparisons(self) -> List<Comparison> {
+  match self {
+    :single(comparison) => [comparison]
+    :inverse(inner) => inner.comparisons()
+    :both(first, second) | :either(first, second) => first.comparisons() + second.comparisons()
+  }
+}
+
+// One turning on the way to a branch: a condition, and the answer that it has to give.
+pub data Step { condition: Condition, answer: Bool }
+
+pub fn follows(world: World, route: [Step]) -> Bool {
+  route.all(step => step.condition.holds(world) == step.answer)
+}
