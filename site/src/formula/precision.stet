@@ -1,0 +1,41 @@
+// A spreadsheet keeps 15 digits of a number, which is why it finds that 0.1 + 0.2 is exactly 0.3.
+import ../logic/value { Amount }
+
+const kept_digits = 15
+
+// Returns none for an infinity, or for what isn't a number.
+pub fn to_amount(number: F64) -> Amount? {
+  (digits, exponent) = try number.decimal_digits()
+  extra = "{digits.abs()}".size - kept_digits
+  rounded(number, -exponent - extra, :nearest)
+}
+
+// These go by a number's size and ignore its sign, so `up` is away from zero.
+pub type Rounding = nearest | up | down
+
+// It rounds the digits that a person would see, so 1.005 becomes 1.01.
+pub fn rounded(number: F64, places: Int, rounding: Rounding) -> Amount? {
+  (digits, exponent) = try number.decimal_digits()
+  dropped = -exponent - places
+  if dropped <= 0 { return Amount.of(F64.from_decimal(digits, exponent)) }
+
+  // There are at most 17 digits, so dropping 18 drops them all.
+  unit = 10.pow(min(dropped, 18))
+  nudge = match rounding {
+    :nearest => unit / 2
+    :up => unit - 1
+    :down => 0
+  }
+
+  kept = (digits.abs() + nudge) / unit
+  Amount.of(F64.from_decimal(if digits < 0 { -kept } else { kept }, -places))
+}
+
+expect to_amount(0.1 + 0.2) == 0.3
+expect to_amount(1.1 * 50000.0) == 55000.0
+expect to_amount(123456789012.345) == 123456789012.345
+expect to_amount(F64.infinity()) is none
+expect rounded(1.005, 2, :nearest) == 1.01
+expect rounded(-2.5, 0, :nearest) == -3.0
+expect rounded(1201.0, -2, :up) == 1300.0
+expect rounded(-1.99, 1, :down) == -1.9

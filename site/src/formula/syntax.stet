@@ -1,0 +1,52 @@
+// A formula, once it has been read.
+import ../logic/value { Amount, Operator }
+import ./reference { Reference }
+
+// Where something is in the formula's text, in bytes.
+pub data Span { start: Int, end: Int }
+
+pub fn Span.contains(self, other: Span) -> Bool { @start <= other.start and other.end <= @end }
+
+pub fn Span.of(self, source: Str) -> Str { source[@start..@end] }
+
+pub data Unreadable { message: Text, span: Span }
+
+// A sign with a higher rank binds more tightly. Comparisons are looser than all of these.
+pub table Sign | symbol: Str | rank: Int | words: Str {
+  join         | "&"         | 1         | "followed by"
+  add          | "+"         | 2         | "plus"
+  subtract     | "-"         | 2         | "minus"
+  multiply     | "*"         | 3         | "times"
+  divide       | "/"         | 3         | "divided by"
+  power        | "^"         | 4         | "to the power of"
+  through      | ":"         | 5         | "through"
+}
+
+pub type Form =
+  | number(Amount)
+  | text(Text)
+  | truth(Bool)
+  | error(Text)
+  | array
+  // An argument that's left empty, as in IF(B2,,1).
+  | omitted
+  | reference(Reference)
+  // A defined name, or a table's column.
+  | name(Text)
+  | negative
+  | percent
+  | arithmetic(Sign)
+  | comparison(Operator)
+  | call(Text)
+
+pub data Expr { form: Form, span: Span, operands: List<Expr> = [] }
+
+// Whether it, or anything inside it, passes the test.
+pub fn Expr.has(self, test: fn(Expr) -> Bool) -> Bool {
+  if test(self) { return true }
+  for operand in @operands {
+    if operand.has(test) { return true }
+  }
+
+  false
+}

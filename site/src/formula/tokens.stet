@@ -1,0 +1,212 @@
+// Cuts a formula's text into tokens.
+import unicode
+
+import ./address
+import ./precision { to_amount }
+import ./syntax { Form, Span, Unreadable }
+
+pub type Kind = operand(Form) | function(Text) | symbol(Text) | open | close | separator
+pub data Token { kind: Kind, span: Span }
+
+const digits = ascii_set("0123456789")
+const error_letters = ascii_set_where(c => c is 'a'..='z' | 'A'..='Z' | '0'..='9' | '!' | '?' | '$')
+
+const symbols: List<Text> = [
+  "<=", ">=", "<>", "<", ">", "=", "+", "-", "*", "/", "^", "&", "%", ":",
+]
+
+// Where a spreadsheet puts semicolons between arguments, it writes a half as 0,5.
+pub fn tokenize(text: Str) -> List<Token> {
+  tokens = read_all(text, '.')
+  if tokens.any(token => token.span.of(text) == ";") { read_all(text, ',') } else { tokens }
+}
+
+fn read_all(text: Str, decimal_mark: u8) -> List<Token> {
+  var reader = Reader { text, decimal_mark }, tokens = List<Token>()
+
+  // Excel shows an array formula in braces, which aren't a part of it.
+  if text.trim().starts_with("\{=") and text.trim_end().strip_suffix("}") is some(inside) {
+    reader = Reader { text: inside, decimal_mark, at: text.size - text.trim_start().size + 1 }
+  }
+
+  loop {
+    reader.skip_while(c => c.is_space() or c is '\u{a0}' | '\u{200b}')
+    start = reader.at
+    if start == reader.text.size { return tokens }
+    kind = reader.read_token()
+    tokens.push(Token { kind, span: Span { start, end: reader.at } })
+  }
+}
+
+type Reader { text: Str, decimal_mark: u8, at: Int = 0 }
+
+fn Reader.read_token(edit self) -> Kind {
+  start = @at
+  if @eat("(") { return :open }
+  if @eat(")") { return :close }
+  if @eat(",") or @eat(";") { return :separator }
+  for symbol in symbols {
+    if @eat(symbol) { return :symbol(symbol) }
+  }
+
+  match @text[start] {
+    '"' => :operand(:text(@read_quoted("\"")))
+    '{' => {
+      @skip_brackets('{', '}')
+      :operand(:array)
+    }
+    '#' => @read_error()
+    '0'..='9' | '.' => @read_reference("") else @read_number()
+    else => @read_named()
+  }
+}
+
+fn Reader.read_number(edit self) -> Kind {
+  start = @at
+  @skip_digits()
+  if @sees(".") or @text.get(@at) == @decimal_mark {
+    @at += 1
+    @skip_digits()
+  }
+
+  if @eat("E") or @eat("e") {
+    _ = @eat("+") or @eat("-")
+    @skip_digits()
+  }
+
+  written = @text[start..@at]
+  if written.replace(",", ".").to_float() is some(number) and to_amount(number) is some(amount) {
+    return :operand(:number(amount))
+  }
+
+  fail @unreadable(start, "{written} isn't a number that a spreadsheet can hold.")
+}
+
+fn Reader.read_error(edit self) -> Kind {
+  start = @at
+  if not (@eat("#N/A") or @eat("#DIV/0!")) { @at = @text.bytes.skip(start + 1, error_letters) }
+  :operand(:error(@text[start..@at].upper_ascii()))
+}
+
+// Reads a reference, a function's name, TRUE, FALSE or a defined name.
+fn Reader.read_named(edit self) -> Kind {
+  start = @at
+  sheet = @read_sheet()
+  if @sees("#") { return @read_error() }
+  if @read_reference(sheet) is some(reference) { return reference }
+
+  word = @read_word().upper_ascii()
+  if word.is_empty() { fail @unexpected(start) }
+  if @sees("(") {
+    return :function(word.trim_prefix("@").trim_prefix("_XLFN."))
+  }
+
+  if word is "TRUE" | "FALSE" { return :operand(:truth(word == "TRUE")) }
+  :operand(:name(@text[start..@at]))
+}
+
+// Reads a prefix such as Rates!, 'FY 25'! or Jan:Dec!, if there is one.
+fn Reader.read_sheet(edit self) -> Text {
+  start = @at
+  first = @read_word()
+  if address.parse(first) is none and @eat(":") { _ = @read_word() }
+  if first.is_empty() or not @eat("!") { @at = start }
+  @text[start..@at]
+}
+
+// Reads nothing if what comes next only looks like a reference, as the function LOG10 does.
+fn Reader.read_reference(edit self, sheet: Str) -> Kind? {
+  start = @at
+  _ = @read_word()
+  cell_end = @at
+  if @eat(":") { _ = @read_word() }
+  for end in [@at, cell_end] {
+    @at = end
+    if @sees("(") or @sees("!") { continue }
+    if address.parse(@text[start..end], sheet: sheet) is some(found) {
+      return :operand(:reference(found))
+    }
+  }
+
+  @at = start
+  none
+}
+
+// A word can have parts in quotes or brackets, as in Budget[@[Direct costs]].
+fn Reader.read_word(edit self) -> Text {
+  start = @at
+  if @sees("'") { _ = @read_quoted("'") }
+  loop {
+    @skip_while(c => unicode.is_letter(c) or c.is_digit() or c is '$' | '_' | '.' | '@')
+    if not @sees("[") { return @text[start..@at] }
+    @skip_brackets('[', ']')
+  }
+}
+
+// Inside quotes, a doubled quote stands for a single one.
+fn Reader.read_quoted(edit self, quote: Str) -> Text {
+  start = @at
+  while @eat(quote) {
+    length = @text[@at..].bytes.find_bytes(quote) else {
+      @at = start + 1
+      fail @unreadable(start, "This quotation mark is never closed.")
+    }
+
+    @at += length + 1
+  }
+
+  @text[start + 1..@at - 1].replace(quote.repeat(2), quote)
+}
+
+fn Reader.skip_brackets(edit self, open: u8, close: u8) {
+  var depth = 0
+  for at in @at..@text.size {
+    if @text[at] == open { depth += 1 }
+    if @text[at] == close { depth -= 1 }
+    if depth == 0 {
+      @at = at + 1
+      return
+    }
+  }
+
+  @at += 1
+  fail @unreadable(@at - 1, "This bracket is never closed.")
+}
+
+fn Reader.unexpected(edit self, start: Int) -> Unreadable {
+  if @at > start {
+    return @unreadable(start, "A cell should come after this sheet's name.")
+  }
+
+  found = Text(@text[start..].first_chars(1))
+  @at += found.size
+  if found is "“" | "”" {
+    return @unreadable(
+      start,
+      "An email or a word processor has curled this quotation mark. A formula needs straight ones.",
+    )
+  }
+
+  @unreadable(start, "A formula can't have {found} here.")
+}
+
+fn Reader.unreadable(self, start: Int, message: Str) -> Unreadable {
+  Unreadable { message, span: Span { start, end: @at } }
+}
+
+fn Reader.sees(self, expected: Str) -> Bool { @text[@at..].starts_with(expected) }
+
+fn Reader.eat(edit self, expected: Str) -> Bool {
+  if not @sees(expected) { return false }
+  @at += expected.size
+  true
+}
+
+fn Reader.skip_digits(edit self) { @at = @text.bytes.skip(@at, digits) }
+
+fn Reader.skip_while(edit self, accepts: fn(Char) -> Bool) {
+  var rest = @text[@at..], skipped = 0
+  while rest.next_char() is some(c) and accepts(c) { skipped = @text.size - @at - rest.size }
+
+  @at += skipped
+}
