@@ -27,7 +27,7 @@ pub type Form =
   | text(Text)
   | truth(Bool)
   | error(Text)
-  | array
+  | array(Text)
   // An argument that's left empty, as in IF(B2,,1).
   | omitted
   | reference(Reference)

@@ -53,7 +53,7 @@ fn Reader.read_token(edit self) -> Kind {
     '"' => :operand(:text(@read_quoted("\"")))
     '{' => {
       @skip_brackets('{', '}')
-      :operand(:array)
+      :operand(:array(@text[start..@at]))
     }
     '#' => @read_error()
     '0'..='9' | '.' => @read_reference("") else @read_number()

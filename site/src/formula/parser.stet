@@ -1,0 +1,172 @@
+// Reads a formula, with Excel's order of operations.
+import ../logic/value { Operator }
+import ./syntax { Expr, Form, Sign, Span, Unreadable }
+import ./tokens { Kind, Token, tokenize }
+
+// This is Excel's own limit.
+pub const max_characters = 8192
+
+pub fn parse(text: Str) -> Expr fails Unreadable {
+  whole = Span { start: 0, end: text.size }
+  if text.char_count() > max_characters {
+    message = "A formula can't be longer than {max_characters.with_commas()} characters."
+    fail Unreadable { message, span: whole }
+  }
+
+  var parser = Parser { text, tokens: tokenize(text) }
+  parser.read_formula() catch TooDeep(_) {
+    fail Unreadable {
+      message: "This is nested more deeply than a spreadsheet allows.",
+      span: whole,
+    }
+  }
+}
+
+type Parser { text: Str, tokens: List<Token>, at: Int = 0 }
+
+fn Parser.read_formula(edit self) -> Expr {
+  _ = @eat(:symbol("="))
+  formula = @read_expression(0)
+  if @at < @tokens.size { fail @out_of_place() }
+  formula
+}
+
+// Reads operands, for as long as the signs between them have at least this rank.
+fn Parser.read_expression(edit self, least_rank: Int) -> Expr {
+  // Excel allows 64 levels of functions, and each level may have signs and brackets of its own.
+  max_depth 256
+
+  start = @at
+  var left = @read_signed()
+  while @eat(:symbol("%")) { left = @built(start, :percent, [left]) }
+
+  while @next_operator() is some((form, rank)) and rank >= least_rank {
+    @at += 1
+    right = @read_expression(rank + 1)
+    left = @built(start, form, [left, right])
+  }
+
+  left
+}
+
+fn Parser.next_operator(self) -> (Form, Int)? {
+  :symbol(symbol) = (try @tokens.get(@at)).kind else return none
+  if Sign.all.first_where(it => it.symbol == symbol) is some(sign) {
+    return (:arithmetic(sign), sign.rank)
+  }
+
+  (:comparison(try Operator.all.first_where(it => it.symbol == symbol)), 0)
+}
+
+// In a spreadsheet, a minus sign binds more tightly than a power does, so -2^2 is 4.
+fn Parser.read_signed(edit self) -> Expr {
+  max_depth 256
+
+  start = @at
+  if @eat(:symbol("+")) { return @read_signed() }
+  if not @eat(:symbol("-")) { return @read_operand() }
+  operand = @read_signed()
+  @built(start, :negative, [operand])
+}
+
+fn Parser.read_operand(edit self) -> Expr {
+  start = @at
+  token = copy @tokens.get(start) else fail @cut_short()
+  @at += 1
+  match token.kind {
+    :operand(form) => @built(start, form, [])
+    :function(name) => {
+      arguments = @read_arguments()
+      if wrong_count(name, arguments.size) is some(message) {
+        fail Unreadable { message, span: token.span }
+      }
+
+      @built(start, :call(name), arguments)
+    }
+    :open => {
+      inner = @read_expression(0)
+      @close(start)
+      inner
+    }
+    :symbol(_) | :close | :separator => fail Unreadable {
+      message: "Something is missing before this {token.span.of(@text)} sign.",
+      span: token.span,
+    }
+  }
+}
+
+fn Parser.read_arguments(edit self) -> List<Expr> {
+  open = @at
+  @at += 1
+  var arguments = List<Expr>()
+  if @eat(:close) { return arguments }
+  loop {
+    arguments.push(@omitted_argument() else @read_expression(0))
+    if not @eat(:separator) { break }
+  }
+
+  @close(open)
+  arguments
+}
+
+fn Parser.omitted_argument(self) -> Expr? {
+  next = try @tokens.get(@at)
+  if next.kind is not (:separator | :close) { return none }
+  Expr { form: :omitted, span: Span { start: next.span.start, end: next.span.start } }
+}
+
+// Only the functions that shape the decision tree have their arguments counted.
+fn wrong_count(name: Str, count: Int) -> Text? {
+  wanted = match name {
+    "IF" if count is not (2 | 3) => "a test and then one or two results"
+    "IFS" if count == 0 or count % 2 == 1 => "tests and results in pairs"
+    "SWITCH" if count < 3 => "a value, and then matches and results in pairs"
+    "AND" | "OR" if count == 0 => "at least one test"
+    "NOT" if count != 1 => "just one test"
+    else => return none
+  }
+
+  "{name} takes {wanted}, but this one has {count.with_noun("part", "parts")}."
+}
+
+fn Parser.close(edit self, open: Int) {
+  if @eat(:close) { return }
+  if @at < @tokens.size { fail @out_of_place() }
+  fail Unreadable {
+    message: "This bracket is never closed. Was the whole formula copied?",
+    span: @tokens[open].span,
+  }
+}
+
+fn Parser.out_of_place(self) -> Unreadable {
+  token = @tokens[@at]
+  message = match token.kind {
+    :close => "This bracket closes nothing."
+    :separator => "This separator isn't between a function's brackets."
+    else => "A comma, or a sign such as + or *, is missing before {token.span.of(@text)}."
+  }
+
+  Unreadable { message, span: token.span }
+}
+
+fn Parser.cut_short(self) -> Unreadable {
+  Unreadable {
+    message: "The formula stops too soon. Was all of it copied?",
+    span: @tokens.last()?.span else Span { start: 0, end: @text.size },
+  }
+}
+
+fn Parser.eat(edit self, kind: Kind) -> Bool {
+  if @tokens.get(@at)?.kind != kind { return false }
+  @at += 1
+  true
+}
+
+// The expression that runs from the token at `start` to the last one that was read.
+fn Parser.built(self, start: Int, form: Form, take operands: List<Expr>) -> Expr {
+  Expr {
+    form,
+    operands,
+    span: Span { start: @tokens[start].span.start, end: @tokens[@at - 1].span.end },
+  }
+}

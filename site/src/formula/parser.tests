@@ -1,0 +1,59 @@
+import ./spelling { standard_spelling }
+
+fn read(text: Str) -> Text {
+  standard_spelling(parse(text)) catch problem { "at {problem.span.start}: {problem.message}" }
+}
+
+test "signs bind as they do in Excel" {
+  expect read("=1+2*3-4") == "((1+(2*3))-4)"
+  expect read("=-2^2^3") == "(((-2)^2)^3)"
+  expect read(`=a1&"x"=b1+5%*2`) == `((A1&"x")=(B1+(5%*2)))`
+  expect read("=+(1+2)/-$B$3") == "((1+2)/(-B3))"
+}
+
+test "an argument may be left empty, and the equals sign left off" {
+  expect read("if( b2 ,, today() )") == "IF(B2,,TODAY())"
+  expect read("=IF(B2>0,5;1;)") == "IF((B2>0.5),1,)"
+}
+
+test "a mistake is explained where it is" {
+  expect read("=IF(B2>1,MIN(1,2),3")
+    == "at 3: This bracket is never closed. Was the whole formula copied?"
+  expect read("=B2)") == "at 3: This bracket closes nothing."
+  expect read("=B2*") == "at 3: The formula stops too soon. Was all of it copied?"
+  expect read("=(1,2)") == "at 3: This separator isn't between a function's brackets."
+  expect read("=B2*/2") == "at 4: Something is missing before this / sign."
+  expect read("=IF(B2 C2,1)") == "at 7: A comma, or a sign such as + or *, is missing before C2."
+  expect read("=IF(B2,1,2,3)")
+    == "at 1: IF takes a test and then one or two results, but this one has 4 parts."
+}
+
+test "it reads as much as Excel does, and refuses far more" {
+  expect parse("IF(B2,1,1+(".repeat(64) + "0" + "))".repeat(64)).form == :call("IF")
+  expect read("(".repeat(4000)) == "at 0: This is nested more deeply than a spreadsheet allows."
+  expect read("-".repeat(4000)) == "at 0: This is nested more deeply than a spreadsheet allows."
+  expect read("1".repeat(8193)) == "at 0: A formula can't be longer than 8,192 characters."
+}
+
+table Scrap | text: Str {
+  choice    | "IF("
+  open      | "("
+  close     | ")"
+  comma     | ","
+  semicolon | ";"
+  colon     | ":"
+  cell      | "$B2"
+  sheet     | "'é'!"
+  number    | "1"
+  minus     | "-"
+  over      | ">"
+  quote     | "\""
+  brace     | "\{="
+  end_brace | "}"
+}
+
+test "any jumble is read, or refused with a place in its text" (scraps: List<Scrap>) {
+  text = scraps.map(scrap => Text(scrap.text)).join("")
+  span = parse(text).span catch problem { problem.span }
+  expect text.slice(span.start, span.end) is not none
+}

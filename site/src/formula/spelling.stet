@@ -1,0 +1,26 @@
+import unicode
+
+import ./address
+import ./syntax { Expr }
+
+// Spells an expression so that anchors, capitals, spaces and spare brackets make no difference. The
+// page knows by this that $B$2 in one place is b2 in another.
+pub fn standard_spelling(expr: Expr) -> Text {
+  var inside = List<Text>()
+  for operand in expr.operands { inside.push(standard_spelling(operand)) }
+
+  match expr.form {
+    :number(amount) => amount.without_exponent().without_trailing_zeros()
+    :text(text) => "\"{text.replace("\"", "\"\"")}\""
+    :truth(truth) => if truth { "TRUE" } else { "FALSE" }
+    :error(written) | :array(written) => written
+    :omitted => ""
+    :reference(reference) => unicode.upper(address.plain(reference))
+    :name(name) => unicode.upper(name)
+    :negative => "(-{inside[0]})"
+    :percent => "{inside[0]}%"
+    :arithmetic(sign) => "({inside.join(sign.symbol)})"
+    :comparison(operator) => "({inside.join(operator.symbol)})"
+    :call(name) => "{name}({inside.join(",")})"
+  }
+}
