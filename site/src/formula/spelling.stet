@@ -1,6 +1,7 @@
 import unicode
 
 import ./address
+import ./entry { decimal }
 import ./syntax { Expr }
 
 // Spells an expression so that anchors, capitals, spaces and spare brackets make no difference. The
@@ -10,7 +11,7 @@ pub fn standard_spelling(expr: Expr) -> Text {
   for operand in expr.operands { inside.push(standard_spelling(operand)) }
 
   match expr.form {
-    :number(amount) => amount.without_exponent().without_trailing_zeros()
+    :number(amount) => decimal(amount)
     :text(text) => "\"{text.replace("\"", "\"\"")}\""
     :truth(truth) => if truth { "TRUE" } else { "FALSE" }
     :error(written) | :array(written) => written

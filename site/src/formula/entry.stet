@@ -1,0 +1,87 @@
+// Values as a person types them into a cell, and as the page shows them.
+import time { Date }
+
+import ../logic/value { Amount, Value }
+import ./precision { to_amount }
+
+pub type Unit = plain | money(symbol: Text) | percent | date
+pub data Entry { value: Value, unit: Unit = :plain }
+
+const currencies: List<Text> = ["$", "€", "£", "¥", "₹"]
+
+// A spreadsheet counts days from the end of 1899, and this is its number for January 1, 1970.
+const epoch_serial = 25_569
+
+pub fn serial_number(date: Date) -> Amount { F64(date.day_number() + epoch_serial) }
+
+// As in a spreadsheet, an apostrophe in front makes anything text.
+pub fn read_entry(typed: Str) -> Entry {
+  text = typed.trim()
+  if text.is_empty() { return Entry { value: :blank } }
+  if typed.strip_prefix("'") is some(rest) { return Entry { value: :text(rest) } }
+  word = text.upper_ascii()
+  if word is "TRUE" | "FALSE" { return Entry { value: :truth(word == "TRUE") } }
+  if Date.parse(text) is some(date) {
+    return Entry { value: :number(serial_number(date)), unit: :date }
+  }
+
+  read_number(text) else Entry { value: :text(text) }
+}
+
+fn read_number(text: Str) -> Entry? {
+  if text.strip_suffix("%") is some(rest) {
+    return Entry { value: :number(try to_amount((try read_digits(rest)) / 100.0)), unit: :percent }
+  }
+
+  symbol = currencies.first_where(it => text.count(it) == 1)
+    else return Entry { value: :number(try read_digits(text)) }
+
+  Entry { value: :number(try read_digits(text.replace(symbol, ""))), unit: :money(symbol) }
+}
+
+// Commas have to mark thousands, so that 1,5 is never quietly taken for 15.
+fn read_digits(text: Str) -> Amount? {
+  bare = text.trim().replace(",", "")
+  if text.has(',') and bare.with_commas() != text.trim() { return none }
+  to_amount(try bare.to_float())
+}
+
+pub fn show(value: Value, unit: Unit) -> Text {
+  match value {
+    :blank => "empty"
+    :number(amount) => show_amount(amount, unit)
+    :text(text) => if text.is_empty() { "empty text" } else { "“{text}”" }
+    :truth(truth) => if truth { "TRUE" } else { "FALSE" }
+  }
+}
+
+// It never rounds, since a threshold of 9.999 mustn't look like 10.
+pub fn show_amount(amount: Amount, unit: Unit) -> Text {
+  match unit {
+    :plain => decimal(amount).with_commas()
+    :percent => "{decimal(to_amount(amount * 100.0) else return decimal(amount))}%"
+    :date => as_date(amount).map(date => "{date}") else decimal(amount)
+    :money(symbol) => {
+      digits = decimal(amount.abs()).with_commas()
+      padding = if digits.cut('.').1?.size == 1 { "0" } else { "" }
+      "{if amount < 0.0 { "-" } else { "" }}{symbol}{digits}{padding}"
+    }
+  }
+}
+
+// What to type to get this value.
+pub fn write_entry(value: Value, unit: Unit) -> Text {
+  match value {
+    :blank => ""
+    :text(text) => if read_entry(text).value == value { text } else { "'{text}" }
+    :number(_) | :truth(_) => show(value, unit)
+  }
+}
+
+pub fn decimal(amount: Amount) -> Text { amount.without_exponent().without_trailing_zeros() }
+
+// Before March 1900, spreadsheets disagree about which day a number is.
+fn as_date(serial: Amount) -> Date? {
+  if serial != serial.floor() { return none }
+  Date.from_day_number(0).plus_days((try serial.to_int(61, 2_958_465)) - epoch_serial)
+}

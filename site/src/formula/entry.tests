@@ -1,0 +1,20 @@
+expect read_entry(" $25,000.50 ") == Entry { value: :number(25000.5), unit: :money("$") }
+expect read_entry("-£3") == Entry { value: :number(-3.0), unit: :money("£") }
+expect read_entry("7%") == Entry { value: :number(0.07), unit: :percent }
+expect read_entry("2024-10-01") == Entry { value: :number(45566.0), unit: :date }
+expect read_entry("True").value == :truth(true)
+expect read_entry("1").value == :number(1.0)
+expect read_entry(each("1,5", "'12", "$", "inf", "NaN", "25k")).value is :text(_)
+
+expect show_amount(-1234.5, :money("$")) == "-$1,234.50"
+expect show_amount(9.999, :money("$")) == "$9.999"
+expect show_amount(0.07, :percent) == "7%"
+expect show_amount(45566.0, :date) == "2024-10-01"
+
+test "whatever the page types into a cell reads back the same" (thousandths: i32, text: Text) {
+  number = Value.number(F64.from_decimal(thousandths, -3))
+  for unit in [Unit.plain, :percent, :date, :money("€")] {
+    expect read_entry(write_entry(number, unit)).value == number
+    expect read_entry(write_entry(:text(text), unit)).value == :text(text)
+  }
+}
