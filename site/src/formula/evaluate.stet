@@ -1,0 +1,107 @@
+// Works out a formula for the values that someone is trying.
+import ../logic/value { Value }
+import ./functions
+import ./operations { Stop, as_number, as_truth, calculate, compare, number }
+import ./spelling { standard_spelling }
+import ./syntax { Expr }
+
+// The values are kept by their inputs' standard spellings.
+pub data Trial { values: Map<Text, Value> = Map() }
+
+// An input's value has to come from the person. The page can't see their sheet, so a lookup or a
+// sum of a range is one too.
+pub fn is_input(expr: Expr) -> Bool {
+  :call(name) = expr.form else return is_cell(expr)
+  if name is "IF" | "IFS" | "SWITCH" { return false }
+  if name is "IFERROR" | "IFNA" { return expr.operands.size != 2 }
+  not functions.can_apply(name, expr.operands.size) or expr.operands.any(it => is_spread(it))
+}
+
+pub fn is_cell(expr: Expr) -> Bool {
+  expr.form is (:name(_) | :reference(_)) and not is_spread(expr)
+}
+
+// Whether it stands for many values at once, as B2:B9 and B2:B9>5 do.
+pub fn is_spread(expr: Expr) -> Bool {
+  match expr.form {
+    :array(_) | :arithmetic(:through) => true
+    :reference(reference) => reference.last is not none
+    // A defined name is taken to be one cell, but Budget[Cost] is a table's whole column.
+    :name(name) => name.has('[') and not name.has('@') and not name.contains("#This Row")
+    :call(name) if name != "IF" => false
+    else => expr.operands.any(operand => is_spread(operand))
+  }
+}
+
+pub fn Trial.value(self, expr: Expr) -> Value fails Stop {
+  if is_input(expr) {
+    if @values.get(standard_spelling(expr)) is some(given) { return given }
+    if is_cell(expr) { return :blank }
+    fail Stop.unknown
+  }
+
+  operands = expr.operands
+  match expr.form {
+    :number(amount) => :number(amount)
+    :text(text) => :text(text)
+    :truth(truth) => :truth(truth)
+    :omitted => :number(0.0)
+    :error(code) => fail Stop.error(code)
+    :array(_) | :reference(_) | :name(_) => fail Stop.unknown
+    :negative => number(-as_number(@value(operands[0])))
+    :percent => number(as_number(@value(operands[0])) / 100.0)
+    :arithmetic(sign) => calculate(@value(operands[0]), sign, @value(operands[1]))
+    :comparison(operator) => :truth(compare(@value(operands[0]), operator, @value(operands[1])))
+    :call(name) => @call(name, operands)
+  }
+}
+
+pub fn Trial.passes(self, test: Expr) -> Bool fails Stop { as_truth(@value(test)) }
+
+fn Trial.call(self, name: Str, arguments: [Expr]) -> Value fails Stop {
+  match name {
+    "IF" => @first_match(arguments, test => @passes(test)) else :truth(false)
+    "IFS" => @first_match(arguments, test => @passes(test)) else fail Stop.error("#N/A")
+    "SWITCH" => {
+      chosen = @value(arguments[0])
+      found = @first_match(arguments[1..], option => compare(chosen, :equal, @value(option)))
+      found else fail Stop.error("#N/A")
+    }
+    "IFERROR" | "IFNA" => @value(arguments[0]) catch stop {
+      if stop is :unknown or (name == "IFNA" and stop != :error("#N/A")) { fail stop }
+      @value(arguments[1])
+    }
+    "ISBLANK" | "ISNUMBER" | "ISTEXT" => @apply(name, arguments) catch stop {
+      if stop is :unknown { fail stop }
+      :truth(false)
+    }
+    else => @apply(name, arguments)
+  }
+}
+
+// The arguments are tests and results in pairs. One that's left over is the result if none passes.
+fn Trial.first_match(self, pairs: [Expr], passes: fn(Expr) -> Bool fails Stop) -> Value?
+    fails Stop {
+  for pair in pairs.chunks(2) {
+    if pair.size == 1 or passes(pair[0]) { return @value(pair[pair.size - 1]) }
+  }
+
+  none
+}
+
+fn Trial.apply(self, name: Str, arguments: [Expr]) -> Value fails Stop {
+  var values = List<Value>()
+  for argument in arguments {
+    value = @value(argument)
+    counts = value is :number(_) or (value is :truth(_) and name is "AND" | "OR")
+    if counts or not (functions.is_aggregate(name) and is_cell(argument)) { values.push(value) }
+  }
+
+  functions.apply(name, values)
+}
+
+// The value of something that reads no cells, such as -5, 10% or DATE(2024,7,1).
+pub fn constant_value(expr: Expr) -> Value? {
+  if expr.has(inner => is_input(inner)) { return none }
+  Trial {}.value(expr) catch _ { return none }
+}

@@ -1,0 +1,68 @@
+// The functions that the page can work out from their arguments' values.
+import time { Date }
+import unicode
+
+import ../logic/value { Amount, Value }
+import ./entry { serial_number }
+import ./operations { Stop, as_number, as_text, as_truth, number }
+import ./precision { Rounding, rounded }
+
+// These take any number of arguments, and skip a cell that's empty or holds text.
+pub fn is_aggregate(name: Str) -> Bool { name is "SUM" | "MIN" | "MAX" | "AVERAGE" | "AND" | "OR" }
+
+pub fn can_apply(name: Str, count: Int) -> Bool {
+  match name {
+    "TRUE" | "FALSE" | "NA" => count == 0
+    "NOT" | "ABS" | "INT" | "ISBLANK" | "ISNUMBER" | "ISTEXT" | "UPPER" | "LOWER" | "TRIM" =>
+      count == 1
+    "ROUND" | "ROUNDUP" | "ROUNDDOWN" => count == 2
+    "DATE" => count == 3
+    else => is_aggregate(name)
+  }
+}
+
+pub fn apply(name: Str, values: [Value]) -> Value fails Stop {
+  match (name, values) {
+    ("TRUE" | "FALSE", []) => :truth(name == "TRUE")
+    ("NA", []) => fail Stop.error("#N/A")
+    ("AND" | "OR", []) => fail Stop.error("#VALUE!")
+    ("AND", _) => :truth(not values.map(value => as_truth(value)).has(false))
+    ("OR", _) => :truth(values.map(value => as_truth(value)).has(true))
+    ("NOT", [value]) => :truth(not as_truth(value))
+    ("SUM", _) => number(amounts(values).sum())
+    ("MIN", _) => number(amounts(values).min() else 0.0)
+    ("MAX", _) => number(amounts(values).max() else 0.0)
+    ("AVERAGE", []) => fail Stop.error("#DIV/0!")
+    ("AVERAGE", _) => number(amounts(values).sum() / F64(values.size))
+    ("ABS", [value]) => number(as_number(value).abs())
+    ("INT", [value]) => number(as_number(value).floor())
+    ("ROUND", [value, places]) => round(value, places, :nearest)
+    ("ROUNDUP", [value, places]) => round(value, places, :up)
+    ("ROUNDDOWN", [value, places]) => round(value, places, :down)
+    ("DATE", [year, month, day]) => date(whole(year), whole(month), whole(day))
+    ("ISBLANK", [value]) => :truth(value is :blank)
+    ("ISNUMBER", [value]) => :truth(value is :number(_))
+    ("ISTEXT", [value]) => :truth(value is :text(_))
+    ("UPPER", [value]) => :text(unicode.upper(as_text(value)))
+    ("LOWER", [value]) => :text(unicode.lower(as_text(value)))
+    ("TRIM", [value]) => :text(as_text(value).words().list().join(" "))
+    else => fail Stop.unknown
+  }
+}
+
+fn amounts(values: [Value]) -> List<F64> fails Stop { values.map(value => F64(as_number(value))) }
+
+fn whole(value: Value) -> Int fails Stop {
+  as_number(value).trunc().to_int(-100_000, 100_000) else fail Stop.error("#NUM!")
+}
+
+fn round(value: Value, places: Value, rounding: Rounding) -> Value fails Stop {
+  :number(rounded(as_number(value), whole(places), rounding) else fail Stop.error("#NUM!"))
+}
+
+// Months and days roll over, so DATE(2024,13,0) is the last day of 2024.
+fn date(year: Int, month: Int, day: Int) -> Value fails Stop {
+  new_year = Date.of(if year < 1900 { year + 1900 } else { year }, 1, 1)
+  found = new_year?.plus_months(month - 1)?.plus_days(day - 1) else fail Stop.error("#NUM!")
+  :number(serial_number(found))
+}
