@@ -1,0 +1,37 @@
+// Two comparisons can only contradict each other if they're about the same single value. Being
+// spelled alike isn't enough: RAND() changes between them, and B2:B9 can hold a 3 and a 9 at once.
+import ../formula/evaluate { is_spread }
+import ../formula/functions
+import ../formula/syntax { Expr }
+
+const other_steady_functions: List<Text> = [
+  "IF", "IFS", "SWITCH", "IFERROR", "IFNA", "ISERROR", "ISNA", "COUNT", "COUNTA", "COUNTIF",
+  "COUNTIFS", "SUMIF", "SUMIFS", "SUMPRODUCT", "VLOOKUP", "HLOOKUP", "MATCH", "LEFT", "RIGHT",
+  "MID", "LEN", "FIND", "SEARCH", "VALUE", "MOD", "YEAR", "MONTH", "DAY", "TODAY",
+]
+
+// Whether it's known to be one value, and the same one wherever it appears in a formula.
+pub fn is_steady(expr: Expr) -> Bool {
+  :call(name) = expr.form else {
+    if expr.operands.is_empty() { return not is_spread(expr) }
+    return expr.form != :arithmetic(:through) and expr.operands.all(operand => is_steady(operand))
+  }
+
+  for position, operand in expr.operands {
+    is_plain_range = operand.operands.is_empty() and takes_range(name, position)
+    if not is_plain_range and not is_steady(operand) { return false }
+  }
+
+  functions.can_apply(name, expr.operands.size) or other_steady_functions.has(name)
+}
+
+// Whether the function still gives a single value when this argument is a range.
+fn takes_range(name: Str, position: Int) -> Bool {
+  match name {
+    "SUM" | "MIN" | "MAX" | "AVERAGE" | "COUNT" | "COUNTA" | "SUMPRODUCT" => true
+    "VLOOKUP" | "HLOOKUP" | "MATCH" => position == 1
+    "COUNTIF" | "COUNTIFS" | "SUMIF" => position % 2 == 0
+    "SUMIFS" => position == 0 or position % 2 == 1
+    else => false
+  }
+}

@@ -1,0 +1,37 @@
+import ../formula/parser { parse }
+import ../logic/condition { Step }
+import ../logic/reach { Reach }
+
+// Whether the page finds that the tests can't all pass.
+fn contradict(tests: [Str]) -> Bool {
+  var catalog = Catalog(), reach = Reach()
+  for written in tests {
+    reach = reach.after(Step { condition: catalog.add_test(parse(written)), answer: true })
+  }
+
+  reach.is_unreachable()
+}
+
+test "a contradiction is found however its comparisons are written" {
+  expect contradict(["$B$2>10%", "0.1>=b2"])
+  expect contradict(["B2-C2>2*50", "NOT((B2 - C2)>-1)"])
+  expect contradict([`C2="Federal"`, `C2<>"FEDERAL"`])
+  expect contradict(["B2>H1", "H1>=B2"])
+  expect contradict(["ISBLANK(B2)", "B2>0"])
+  expect contradict(["SUM(B2:B9)>5", "SUM(B2:B9)<5"])
+  expect contradict(["AND(ISNUMBER(B2),C2)", "NOT(ISNUMBER(B2))"])
+  expect contradict(["D2>=DATE(2024,10,1)", "D2<45566"])
+}
+
+test "tests that can all pass in a real sheet don't contradict each other" {
+  expect not contradict(["B2>5", "Rates!B2<5"])
+  expect not contradict(["B2=0", `B2=""`, "B2=FALSE"])
+  expect not contradict(["B2=5", `B2<>"5"`])
+  expect not contradict(["B2>=H1", "H1>=B2"])
+  expect not contradict(["RAND()>0.5", "RAND()<0.5"])
+  expect not contradict(["B2+MyMacro()>5", "B2+MyMacro()<5"])
+  expect not contradict(["OR(B2:B9>5)", "OR(B2:B9<5)"])
+  expect not contradict(["OR(ABS(Budget[Cost])>5)", "OR(ABS(Budget[Cost])<5)"])
+  expect not contradict(["OR(COUNTIF(B:B,C1:C3)>5)", "OR(COUNTIF(B:B,C1:C3)<5)"])
+  expect not contradict(["NOT(D2)", "AND(D2,B2>5)"])
+}
