@@ -1,0 +1,147 @@
+// A formula as a tree of choices, in which each branch knows the values that lead to it.
+import ../formula/evaluate { Trial }
+import ../formula/parser { parse }
+import ../formula/syntax { Expr, Span, Unreadable }
+import ../logic/condition { Condition, Step }
+import ../logic/reach { Reach }
+import ./arms { Arm, arms, is_choice, is_fallback }
+import ./subjects { Catalog }
+
+// How a place in the formula is reached. `askers` has the branch whose test makes each step.
+pub data Way { reach: Reach, askers: List<Int> = [] }
+
+pub fn Way.after(self, asker: Int, condition: Condition, answer: Bool) -> Way {
+  Way { reach: (copy @reach).after(Step { condition, answer }), askers: copy @askers + [asker] }
+}
+
+pub data Branch {
+  key id: Int,
+  // An "otherwise" has no test, and so no condition.
+  test: Expr?,
+  condition: Condition?,
+  result: Expr,
+  // The way to its test, and the way on from there to its result.
+  asked: Way,
+  taken: Way,
+  // Outcomes are numbered from 1. A branch whose result is just another choice has no number.
+  outcome: Int?,
+  // The choices inside its test and its result.
+  choices: List<Int> = [],
+}
+
+pub fn Branch.is_unreachable(self) -> Bool { @taken.reach.is_unreachable() }
+
+// Where its test and its outcome are in the formula.
+pub fn Branch.spans(self) -> List<Span> {
+  var spans = List<Span>()
+  if @test is some(test) { spans.push(test.span) }
+  if @outcome is not none { spans.push(@result.span) }
+  spans
+}
+
+// A choice in the middle of a calculation has a `part` number, by which sentences refer to it.
+pub data Choice { span: Span, part: Int?, branches: List<Int> = [] }
+
+// Branches and choices are in the order in which they're written, and their ids are their
+// positions.
+pub data Tree {
+  source: Text,
+  formula: Expr,
+  catalog: Catalog,
+  branches: List<Branch> = [],
+  choices: List<Choice> = [],
+  roots: List<Int> = [],
+}
+
+pub fn Tree.new(source: Str) -> Tree fails Unreadable {
+  formula = parse(source)
+  var tree = Tree { source, formula, catalog: Catalog() }
+  tree.roots = tree.add_choices(formula, Way { reach: Reach() }, is_whole: true)
+  tree
+}
+
+fn Tree.add_choices(edit self, expr: Expr, way: Way, is_whole: Bool = false) -> List<Int> {
+  // Inside these, a name can stand for something else than it does outside.
+  if expr.form is :call("LET" | "LAMBDA") { return [] }
+
+  if is_choice(expr) {
+    // SWITCH's value is in the test of every one of its arms.
+    if @choices.any(choice => choice.span == expr.span) { return [] }
+    return [@add_choice(expr, way, is_whole)]
+  }
+
+  var found = List<Int>()
+  for operand in expr.operands { found.append(@add_choices(operand, way)) }
+
+  found
+}
+
+fn Tree.add_choice(edit self, expr: Expr, way: Way, is_whole: Bool) -> Int {
+  choice = @choices.size
+  part = if is_whole { none } else { some(@choices.count(it => it.part is not none) + 1) }
+  @choices.push(Choice { span: expr.span, part })
+
+  var remaining = way
+  for arm in arms(expr) {
+    // Nobody wrote a fallback, so it's only worth showing if it can happen.
+    if is_fallback(arm.result) and remaining.reach.is_unreachable() { break }
+
+    id = @add_branch(arm, remaining)
+    @choices[choice].branches.push(id)
+    if @branches[id].condition is some(condition) {
+      remaining = remaining.after(id, condition, false)
+    }
+  }
+
+  choice
+}
+
+fn Tree.add_branch(edit self, arm: Arm, asked: Way) -> Int {
+  id = @branches.size
+  condition = arm.test.map(test => @catalog.add_test(test))
+  taken = if condition is some(tested) { asked.after(id, tested, true) } else { asked }
+  outcome = if is_choice(arm.result) { none } else { some(@outcomes().size + 1) }
+  @branches.push(Branch {
+    id,
+    test: arm.test,
+    condition,
+    result: arm.result,
+    asked,
+    taken,
+    outcome,
+  })
+
+  in_test = if arm.test is some(test) { @add_choices(test, asked) } else { List<Int>() }
+  in_result = @add_choices(arm.result, taken, is_whole: true)
+  @branches[id].choices = in_test + in_result
+  id
+}
+
+// The ids of the branches that end in an outcome.
+pub fn Tree.outcomes(self) -> List<Int> {
+  @branches.filter_map(branch => branch.outcome.map(_ => branch.id))
+}
+
+// The branches that these values take. The trail stops at a test that can't be worked out.
+pub fn Tree.trail(self, trial: Trial) -> List<Int> { @trail_from(@roots, trial) }
+
+fn Tree.trail_from(self, choices: [Int], trial: Trial) -> List<Int> {
+  var trail = List<Int>()
+  for choice in choices {
+    id = @picked(@choices[choice], trial) else continue
+    trail.push(id)
+    trail.append(@trail_from(@branches[id].choices, trial))
+  }
+
+  trail
+}
+
+fn Tree.picked(self, choice: Choice, trial: Trial) -> Int? {
+  for id in choice.branches {
+    test = @branches[id].test else return id
+    passes = trial.passes(test) catch _ { return none }
+    if passes { return id }
+  }
+
+  none
+}

@@ -1,0 +1,66 @@
+import ../formula/operations { folded }
+import ../logic/cases { covers }
+import ../logic/condition { World }
+import ../logic/value { Value }
+import ./made_up { Sketch, all_trials }
+
+// The outcomes as they're written, with a ! before each one that's unreachable.
+fn outline(formula: Str) -> Text {
+  tree = Tree(formula)
+  tree.outcomes()
+    .map(id => {
+      branch = tree.branches[id]
+      written = if is_fallback(branch.result) { "fallback" } else { branch.result.span.of(formula) }
+      "{if branch.is_unreachable() { "!" } else { "" }}{written}"
+    })
+    .join(" ")
+}
+
+expect outline("IF(A1>50,1,IF(A1>100,2,3))") == "1 !2 3"
+expect outline("IF(A1>100,1,IF(A1>50,2,3))") == "1 2 3"
+expect outline("IF(A1>50,1,IF(A1>=50,2,3))") == "1 2 3"
+expect outline("IF(A1>=50,1,IF(A1>50,2,3))") == "1 !2 3"
+expect outline("IF(A1>50,IF(A1>9,1,2),3)") == "1 !2 3"
+expect outline("IF(A1<5,1,IF(A1>5,2))") == "1 2 fallback"
+expect outline("IF(A1<5,1,IF(A1>=5,2))") == "1 2"
+expect outline("IFS(A1<5,1,A1<4,2,TRUE,3)") == "1 !2 3"
+expect outline(`SWITCH(A1,"a",1,"A",2,3)`) == "1 !2 3"
+expect outline("IF(A1>5,2*IF(A1>1,1,2),0)") == "2*IF(A1>1,1,2) 1 !2 0"
+expect outline("IF(A1>5,1,2)+IF(A1>9,3,4)") == "1 2 3 4"
+expect outline("SWITCH(IF(A1,1,2),1,7,2,8,9)") == "7 1 2 8 9"
+expect outline("IF(x>5,LET(x,1,IF(x<2,1,2)),0)") == "LET(x,1,IF(x<2,1,2)) 0"
+expect outline("A1*2") == ""
+
+test "a branch is only unreachable by contradiction, even where no value could take it" {
+  expect outline("IF(FALSE,1,2)") == "1 2"
+  expect outline("IF(ABS(A1)<0,1,2)") == "1 2"
+}
+
+fn world_of(tree: Tree, trial: Trial) -> World {
+  World {
+    values: tree.catalog.subjects.map(subject => {
+      value = subject.tried(trial) catch _ { Value.blank }
+      if value is :text(text) { Value.text(folded(text)) } else { value }
+    }),
+  }
+}
+
+test "values are listed under the outcome that the formula gives, and under no other" (
+  sketch: Sketch,
+) {
+  set_time_limit(120s)
+  tree = Tree(sketch.formula())
+  for trial in all_trials() {
+    result = trial.value(tree.formula) catch _ { continue }
+    world = world_of(tree, trial)
+    trail = tree.trail(trial)
+    for id in tree.outcomes() {
+      branch = tree.branches[id]
+      is_given = not is_fallback(branch.result) and trial.value(branch.result) == result
+      expect trail.has(id) == is_given
+      if is_given or branch.taken.reach.is_exact {
+        expect covers(branch.taken.reach.cases, world) == is_given
+      }
+    }
+  }
+}
