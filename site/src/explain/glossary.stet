@@ -1,0 +1,90 @@
+// What the person has said about a formula's cells: a name for each, and a value to try.
+import json { Json }
+
+import ../formula/address
+import ../formula/entry { Unit, read_entry }
+import ../formula/evaluate { Trial, is_cell, is_input }
+import ../formula/spelling { standard_spelling }
+import ../formula/syntax { Expr, Span }
+
+pub data Note { name: Text = "", typed: Text = "" }
+pub Note is Json
+
+// The notes are kept by their inputs' standard spellings.
+pub data Glossary { notes: Map<Text, Note> = Map() }
+pub Glossary is Json
+
+pub fn Glossary.note(self, key: Str) -> Note { @notes.get(key) else Note {} }
+
+pub fn Glossary.name(self, expr: Expr) -> Text? {
+  name = Text(@note(standard_spelling(expr)).name.trim())
+  if name.is_empty() { none } else { name }
+}
+
+pub fn Glossary.trial(self) -> Trial {
+  var trial = Trial {}
+  for key, note in @notes {
+    if not note.typed.is_blank() { trial.values[key] = read_entry(note.typed).value }
+  }
+
+  trial
+}
+
+// A cell's unit comes from how its value was typed, so trying $500 puts its thresholds in dollars.
+pub fn Glossary.unit(self, expr: Expr) -> Unit {
+  if is_input(expr) { return read_entry(@note(standard_spelling(expr)).typed).unit }
+
+  units = expr.operands.map(operand => @unit(operand))
+  match (expr.form, units) {
+    (:percent, _) => :percent
+    (:call("DATE"), _) => :date
+    (:comparison(_) | :arithmetic(:join | :power), _) => :plain
+    (:arithmetic(:subtract), [:date, :date]) => :plain
+    (:arithmetic(:divide), [_, :money(_)]) => :plain
+    (:arithmetic(:multiply | :divide), _) => shared_unit(units.filter(unit => unit is :money(_)))
+    (:call("IF" | "IFS"), _) => shared_unit(result_units(units))
+    (:call("SWITCH"), _) => shared_unit(result_units(units[1..]))
+    else => shared_unit(units)
+  }
+}
+
+// The unit of things that are added or compared.
+pub fn shared_unit(units: [Unit]) -> Unit { units.first_where(unit => unit != :plain) else :plain }
+
+fn result_units(pairs: [Unit]) -> List<Unit> {
+  var results = List<Unit>()
+  for pair in pairs.chunks(2) { results.push(pair[pair.size - 1]) }
+
+  results
+}
+
+// A `lookup` is any call whose answer only the spreadsheet knows.
+pub type MentionKind = cell | range | lookup
+
+// Something that the formula reads, and all the places where it does.
+pub data Mention { key key: Text, written: Text, kind: MentionKind, spans: List<Span> = [] }
+
+pub fn mentions(formula: Expr, source: Str) -> List<Mention> {
+  var found = Map<Text, Mention>()
+  add_mentions(edit found, formula, source)
+  found.values()
+}
+
+fn add_mentions(edit found: Map<Text, Mention>, expr: Expr, source: Str) {
+  for operand in expr.operands { add_mentions(edit found, operand, source) }
+
+  kind: MentionKind = match expr.form {
+    :reference(_) | :name(_) => if is_cell(expr) { :cell } else { :range }
+    :call(_) if is_input(expr) => :lookup
+    else => return
+  }
+
+  key = standard_spelling(expr)
+  found.get_or_insert(key, Mention { key, written: label(expr, source), kind }).spans
+    .push(expr.span)
+}
+
+// What to call something that hasn't been given a name.
+pub fn label(expr: Expr, source: Str) -> Text {
+  if expr.form is :reference(reference) { address.plain(reference) } else { expr.span.of(source) }
+}
