@@ -48,9 +48,9 @@ fn read_digits(text: Str) -> Amount? {
 
 pub fn show(value: Value, unit: Unit) -> Text {
   match value {
-    :blank => "empty"
+    :blank => "an empty cell"
     :number(amount) => show_amount(amount, unit)
-    :text(text) => if text.is_empty() { "empty text" } else { "“{text}”" }
+    :text(text) => if text.is_empty() { "blank" } else { "“{text}”" }
     :truth(truth) => if truth { "TRUE" } else { "FALSE" }
   }
 }

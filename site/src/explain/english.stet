@@ -1,0 +1,153 @@
+// Puts a formula's tests and calculations into English.
+import ../formula/address
+import ../formula/entry { Unit, show, show_amount }
+import ../formula/evaluate { constant_value, is_input }
+import ../formula/syntax { Expr, Sign }
+import ../logic/value { opposite }
+import ./glossary { Glossary, label, shared_unit }
+import ./phrase { Phrase, fill, joined, listed, marked, plain }
+import ./tree { Tree }
+
+pub data Speaker { tree: read Tree, glossary: read Glossary }
+
+pub fn part_name(number: Int) -> Text { "Part {address.column_name(number)}" }
+
+// Says that a test gives this answer.
+pub fn Speaker.test(self, test: Expr, answer: Bool = true) -> Phrase {
+  verb = if answer { "is" } else { "is not" }
+  match (test.form, test.operands) {
+    (:comparison(operator), _) =>
+      fill("_ {(if answer { operator } else { opposite(operator) }).words} _", @sides(test))
+    (:call("NOT"), [inner]) => @test(inner, answer: not answer)
+    (:call("AND"), tests) => @tests(tests, if answer { " and " } else { " or " }, answer)
+    (:call("OR"), tests) => @tests(tests, if answer { " or " } else { " and " }, answer)
+    (:call("ISBLANK"), [inner]) => fill("_ {verb} an empty cell", [@term(inner)])
+    (:call("ISNUMBER"), [inner]) => fill("_ {verb} a number", [@term(inner)])
+    (:call("ISTEXT"), [inner]) => fill("_ {verb} text", [@term(inner)])
+    (:call("ISERROR"), [inner]) => fill("_ {verb} an error", [@term(inner)])
+    else => fill("_ {verb} true", [@term(test)])
+  }
+}
+
+fn Speaker.tests(self, tests: [Expr], conjunction: Str, answer: Bool) -> Phrase {
+  said = tests.map(test => {
+    is_compound = test.has(inner => inner.form is :call("AND" | "OR"))
+    fill(if is_compound { "(_)" } else { "_" }, [@test(test, answer: answer)])
+  })
+
+  joined(said, conjunction)
+}
+
+// The two sides of a comparison.
+pub fn Speaker.sides(self, comparison: Expr) -> List<Phrase> {
+  unit = @unit_among(comparison.operands)
+  comparison.operands.map(side => if side.form is :comparison(_) {
+    @term(side)
+  } else {
+    @value(side, unit: unit)
+  })
+}
+
+pub fn Speaker.unit_among(self, exprs: [Expr], otherwise: Unit = :plain) -> Unit {
+  shared_unit(exprs.map(expr => @glossary.unit(expr)) + [otherwise])
+}
+
+// `unit` is for any bare number that the expression adds up or gives.
+pub fn Speaker.value(self, expr: Expr, unit: Unit = :plain) -> Phrase {
+  if @short_name(expr) is some(name) { return name }
+  match expr.form {
+    :number(amount) => marked(show_amount(amount, unit), :figure)
+    :omitted => marked(show_amount(0.0, unit), :figure)
+    :text(text) => marked(show(:text(text), unit), :figure)
+    :truth(truth) => marked(show(:truth(truth), unit), :figure)
+    :error(code) => fill("the error _", [marked(code, :figure)])
+    :array(written) => marked(written, :figure)
+    :reference(_) | :name(_) => marked(label(expr, @tree.source), :name)
+    :negative => marked("-", :figure) + @term(expr.operands[0], unit: unit)
+    :percent => @term(expr.operands[0]) + marked("%", :figure)
+    :arithmetic(sign) => @arithmetic(sign, expr.operands[0], expr.operands[1], unit)
+    :comparison(_) | :call("AND" | "OR" | "NOT") => fill("whether _", [@test(expr)])
+    :call(name) => @call(name, expr.operands, unit)
+  }
+}
+
+// A name or a date that stands for a whole expression.
+fn Speaker.short_name(self, expr: Expr) -> Phrase? {
+  if expr.form is :call("DATE") and constant_value(expr) is some(date) {
+    return marked(show(date, :date), :figure)
+  }
+
+  if is_input(expr) or expr.operands.is_empty() { return marked(try @glossary.name(expr), :name) }
+  marked(part_name(try @tree.choices.first_where(choice => choice.span == expr.span)?.part), :part)
+}
+
+// A value inside a longer phrase, with brackets unless it's clear where it ends.
+fn Speaker.term(self, expr: Expr, unit: Unit = :plain) -> Phrase {
+  said = @value(expr, unit: unit)
+  if said.size == 1 or expr.form is :negative | :percent { said } else { fill("(_)", [said]) }
+}
+
+fn Speaker.arithmetic(self, sign: Sign, left: Expr, right: Expr, outer: Unit) -> Phrase {
+  if sign is :multiply {
+    if as_rate(right) is some(rate) { return fill("_ of _", [rate, @term(left, unit: outer)]) }
+    if as_rate(left) is some(rate) { return fill("_ of _", [rate, @term(right, unit: outer)]) }
+  }
+
+  unit = if sign is :add | :subtract {
+    @unit_among([left, right], otherwise: outer)
+  } else {
+    Unit.plain
+  }
+
+  runs_on = left.form is :arithmetic(earlier) and earlier.rank == sign.rank
+  start = if runs_on { @value(left, unit: unit) } else { @term(left, unit: unit) }
+  start + plain(" {sign.words} ") + @term(right, unit: unit)
+}
+
+// Multiplying by 0.15 reads better as taking 15%.
+fn as_rate(factor: Expr) -> Phrase? {
+  if factor.form is not (:number(_) | :percent) { return none }
+  :number(amount) = try constant_value(factor) else return none
+  if 0.0 < amount < 1.0 { marked(show_amount(amount, :percent), :figure) } else { none }
+}
+
+fn Speaker.call(self, name: Str, arguments: [Expr], unit: Unit) -> Phrase {
+  match (name, arguments) {
+    ("SUM", [_, ..]) => @of_several("the total", arguments, unit)
+    ("AVERAGE", [_, ..]) => @of_several("the average", arguments, unit)
+    ("MIN", [_, _]) => @of_several("the smaller", arguments, unit)
+    ("MAX", [_, _]) => @of_several("the larger", arguments, unit)
+    ("MIN", [_, ..]) => @of_several("the smallest", arguments, unit)
+    ("MAX", [_, ..]) => @of_several("the largest", arguments, unit)
+    ("ROUND", [amount, places]) => @rounding(amount, "rounded", places, unit)
+    ("ROUNDUP", [amount, places]) => @rounding(amount, "rounded up", places, unit)
+    ("ROUNDDOWN", [amount, places]) => @rounding(amount, "rounded down", places, unit)
+    ("ABS", [amount]) => fill("_ without its sign", [@term(amount, unit: unit)])
+    ("TODAY", []) => plain("today's date")
+    ("IFERROR", [risky, backup]) =>
+      fill("_, or _ if that's an error", [@value(risky, unit: unit), @term(backup, unit: unit)])
+    ("VLOOKUP", [sought, range, column, ..]) => {
+      is_exact = arguments.get(3)?.form is some(:truth(false) | :omitted)
+        or arguments.get(3)?.form == :number(0.0)
+      row = if is_exact { "the row for _" } else { "the last row that isn't past _" }
+      fill("column _ of _, in {row}", [@term(column), @term(range), @term(sought)])
+    }
+    else => plain("{name}(") + joined(arguments.map(it => @term(it)), ", ") + plain(")")
+  }
+}
+
+fn Speaker.of_several(self, what: Str, arguments: [Expr], outer: Unit) -> Phrase {
+  unit = @unit_among(arguments, otherwise: outer)
+  fill("{what} of _", [listed(arguments.map(it => @term(it, unit: unit)), "and")])
+}
+
+fn Speaker.rounding(self, amount: Expr, verb: Str, places: Expr, unit: Unit) -> Phrase {
+  precision = match places.form {
+    :number(count) if count == 0.0 => plain("a whole number")
+    :number(count) if count == 1.0 => plain("1 place")
+    :number(count) => plain("{count} places")
+    else => fill("_ places", [@term(places)])
+  }
+
+  fill("_, {verb} to _", [@value(amount, unit: unit), precision])
+}

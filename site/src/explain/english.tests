@@ -1,0 +1,37 @@
+import ./glossary { Note }
+import ./phrase { text_of }
+
+fn say(formula: Str) -> Text {
+  var glossary = Glossary {}
+  glossary.notes["B2"] = Note { name: " Net_cost ", typed: "$1" }
+  glossary.notes["SUM(D1:D9)"] = Note { name: "Payroll" }
+  tree = Tree(formula)
+  text_of(Speaker { tree, glossary }.value(tree.formula))
+}
+
+expect say("ROUND($B$2*0.15,2)") == "15% of Net_cost, rounded to 2 places"
+expect say("MIN(B2-25000,0)*3") == "(the smaller of (Net_cost minus $25,000) and $0) times 3"
+expect say("SUM(D1:D9)+SUM(E1:E9)") == "Payroll plus (the total of E1:E9)"
+expect say("B2*IF(C2,1,2)+IF(D2,1,2)") == "(Net_cost times Part A) plus Part B"
+expect say(`IFERROR(EDATE(C2,-1),"")`) == "EDATE(C2, -1), or blank if that's an error"
+expect say("VLOOKUP(C2,F:G,2,0)") == "column 2 of F:G, in the row for C2"
+expect say("VLOOKUP(C2,F:G,2)") == "column 2 of F:G, in the last row that isn't past C2"
+
+test "brackets keep different calculations from reading alike" {
+  expect say("A1-A2-A3") == "A1 minus A2 minus A3"
+  expect say("A1-(A2-A3)") == "A1 minus (A2 minus A3)"
+  expect say("(A1+A2)*5%") == "5% of (A1 plus A2)"
+  expect say("5%*A1+A2") == "(5% of A1) plus A2"
+  expect say("-(A1+A2)") == "-(A1 plus A2)"
+}
+
+test "a comparison says which side its threshold is on" {
+  expect say("AND(B2>1,B2>=2,B2<3,B2<=4)")
+    == "whether Net_cost is over $1 and Net_cost is at least $2 and Net_cost is under $3 and Net_cost is at most $4"
+  expect say("C2>=DATE(2024,10,1)") == "whether C2 is at least 2024-10-01"
+}
+
+test "NOT is carried inside" {
+  expect say(`NOT(OR(C2="x",AND(A1>5,ISBLANK(A2))))`)
+    == "whether C2 is not “x” and (A1 is at most 5 or A2 is not an empty cell)"
+}
