@@ -1,0 +1,115 @@
+// Says which values lead to a branch, as in "Cost is over $25,000 and at most $100,000".
+import ../formula/entry { Unit, show, show_amount }
+import ../formula/evaluate { constant_value }
+import ../logic/cases { Case }
+import ../logic/interval { Bound, Interval }
+import ../logic/value { Operator, Value }
+import ../logic/value_set { ValueSet }
+import ./english { Speaker }
+import ./glossary { shared_unit }
+import ./phrase { Phrase, fill, joined, marked, plain }
+import ./tree { Branch }
+
+// Each item is one way to get there, and lists all that has to be so.
+pub fn ways_to(speaker: Speaker, branch: Branch) -> List<List<Phrase>> {
+  branch.taken.reach.cases.map(case => requirements(speaker, case))
+}
+
+fn requirements(speaker: Speaker, case: Case) -> List<Phrase> {
+  case.limits.keys().filter_map(subject => requirement(speaker, subject, case.values(subject)))
+}
+
+// Returns none if the values rule nothing out.
+pub fn requirement(speaker: Speaker, subject: Int, values: ValueSet) -> Phrase? {
+  match speaker.tree.catalog.subjects[subject] {
+    :value(_) =>
+      fill("_ is _", [subject_name(speaker, subject), try describe(speaker, subject, values)])
+    :contest(first, second) => {
+      operator = try Operator.all.first_where(
+        it => [-1.0, 0.0, 1.0].all(sign => it.accepts(sign, 0.0) == values.has(:number(sign)))
+      )
+      fill("_ {operator.words} _", [speaker.value(first), speaker.value(second)])
+    }
+    :question(test, _) => {
+      may_pass = values.has(:truth(true))
+      if may_pass and values.has(:truth(false)) {
+        none
+      } else {
+        speaker.test(test, answer: may_pass)
+      }
+    }
+  }
+}
+
+pub fn subject_name(speaker: Speaker, subject: Int) -> Phrase {
+  match speaker.tree.catalog.subjects[subject] {
+    :value(expr) | :contest(expr, _) | :question(expr, _) => speaker.value(expr)
+  }
+}
+
+pub fn subject_unit(speaker: Speaker, subject: Int) -> Unit {
+  shared_unit(speaker.tree.catalog.written.map(written => if written.comparison.subject == subject {
+    speaker.unit_among(written.expr.operands)
+  } else {
+    Unit.plain
+  }))
+}
+
+// Values that the formula never asks about go unsaid, unless they're all that's left. Nobody needs
+// telling that "over 5" lets in any text too.
+fn describe(speaker: Speaker, subject: Int, values: ValueSet) -> Phrase? {
+  named = named_values(speaker, subject)
+  intervals = values.intervals()
+  if intervals == [Interval {}] {
+    ruled_out = named.filter(it => not values.has(it.value)).map(it => it.phrase())
+    return if ruled_out.is_empty() { none } else { fill("not _", [joined(ruled_out, " or ")]) }
+  }
+
+  unit = subject_unit(speaker, subject)
+  options = intervals.map(interval => describe_interval(interval, unit))
+    + named.filter(it => values.has(it.value)).map(it => it.phrase())
+  if options.is_empty() {
+    return plain(if values.has(:blank) { "an empty cell" } else { "not a number" })
+  }
+
+  joined(options, if intervals.is_empty() { " or " } else { ", or " })
+}
+
+fn describe_interval(interval: Interval, unit: Unit) -> Phrase {
+  if interval.point() is some(amount) {
+    return fill("exactly _", [marked(show_amount(amount, unit), :figure)])
+  }
+
+  var ends = List<Phrase>()
+  if interval.low is some(low) { ends.push(describe_bound(low, "at least", "over", unit)) }
+  if interval.high is some(high) { ends.push(describe_bound(high, "at most", "under", unit)) }
+  joined(ends, " and ")
+}
+
+fn describe_bound(bound: Bound, if_included: Str, if_not: Str, unit: Unit) -> Phrase {
+  words = if bound.is_included { if_included } else { if_not }
+  fill("{words} _", [marked(show_amount(bound.amount, unit), :figure)])
+}
+
+// A value other than a number that the formula looks for. `spelled` has its capitals as written.
+pub data NamedValue { value: Value, spelled: Value }
+
+fn NamedValue.phrase(self) -> Phrase { marked(show(@spelled, :plain), :figure) }
+
+pub fn named_values(speaker: Speaker, subject: Int) -> List<NamedValue> {
+  var named = List<NamedValue>()
+  for written in speaker.tree.catalog.written {
+    if written.comparison.subject != subject { continue }
+    value: Value = match written.comparison.check {
+      :amount(_, _) => continue
+      :is_text(text) => :text(text)
+      :is_truth(truth) => :truth(truth)
+      :is_blank => :blank
+    }
+
+    spelled = written.expr.operands.filter_map(side => constant_value(side)).first() else value
+    if not named.any(it => it.value == value) { named.push(NamedValue { value, spelled }) }
+  }
+
+  named
+}

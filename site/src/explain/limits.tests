@@ -1,0 +1,36 @@
+import ./glossary { Glossary }
+import ./phrase { text_of }
+import ./tree { Tree }
+
+// What leads to each outcome, with " | " between its different ways.
+fn limits(formula: Str) -> List<Text> {
+  (tree, glossary) = (Tree(formula), Glossary {})
+  tree.outcomes().map(id => {
+    ways = ways_to(Speaker { tree, glossary }, tree.branches[id])
+    ways.map(way => text_of(joined(way, "; "))).join(" | ")
+  })
+}
+
+test "each threshold is listed on the side that the formula puts it" {
+  expect limits("IF(A1<10,1,IF(A1<=20,2,IF(A1<30,3,IF(A1>30,4,5))))") == [
+    "A1 is under 10",
+    "A1 is at least 10 and at most 20",
+    "A1 is over 20 and under 30",
+    "A1 is over 30",
+    "A1 is exactly 30",
+  ]
+}
+
+expect limits("IF(AND(A1>=5%,A1<0.1),1,2)")
+  == ["A1 is at least 5% and under 10%", "A1 is under 5%, or at least 10%"]
+
+expect limits(`IF(OR(A1="State",A1="City"),1,2)`)
+  == ["A1 is “State” or “City”", "A1 is not “State” or “City”"]
+
+expect limits("IF(A1>B1,1,IF(B1>A1,2,3))") == ["A1 is over B1", "A1 is under B1", "A1 is B1"]
+
+expect limits("IF(OR(A1>5,ISTEXT(B1)),1,2)")
+  == ["A1 is over 5 | A1 is at most 5; B1 is text", "A1 is at most 5; B1 is not text"]
+
+expect limits(`IF(A1>5,1,IF(A1="TBD",2,3))`) == ["A1 is over 5, or “TBD”", "", "A1 is at most 5"]
+expect limits(`IF(A1="",1,IF(A1<5,2,3))`) == ["A1 is blank", "A1 is under 5", "A1 is at least 5"]
