@@ -2,15 +2,57 @@
 import ../formula/address
 import ../formula/entry { Unit, show, show_amount }
 import ../formula/evaluate { constant_value, is_input }
-import ../formula/syntax { Expr, Sign }
+import ../formula/syntax { Expr, Sign, Span }
 import ../logic/value { opposite }
+import ./arms { is_choice, is_fallback }
 import ./glossary { Glossary, label, shared_unit }
 import ./phrase { Phrase, fill, joined, listed, marked, plain }
-import ./tree { Tree }
+import ./tree { Branch, Tree }
 
 pub data Speaker { tree: read Tree, glossary: read Glossary }
 
 pub fn part_name(number: Int) -> Text { "Part {address.column_name(number)}" }
+
+// A whole sentence for a branch, or the start of one if another choice finishes it.
+pub fn Speaker.branch(self, branch: Branch, is_first: Bool) -> Phrase {
+  opening = match branch.test {
+    some(test) => fill(if is_first { "If _" } else { "Otherwise, if _" }, [@test(test)])
+    none => plain(if is_first { "In every case" } else { "Otherwise" })
+  }
+
+  if branch.outcome is none { return opening + plain(":") }
+  verb = if is_fallback(branch.result) {
+    "the formula doesn't say, so the spreadsheet uses"
+  } else {
+    "use"
+  }
+
+  fill("_, {verb} _.", [opening, @outcome(branch)])
+}
+
+// A bare number takes the unit of the outcomes beside it.
+pub fn Speaker.outcome(self, branch: Branch) -> Phrase {
+  @value(branch.result, unit: @unit_around(@tree.formula, branch.result.span, :plain))
+}
+
+fn Speaker.unit_around(self, expr: Expr, span: Span, outer: Unit) -> Unit {
+  if expr.span == span { return outer }
+  inner = expr.operands.find_where(operand => operand.span.contains(span)) else return outer
+  unit = if not is_choice(expr) {
+    Unit.plain
+  } else if outer is :plain {
+    @glossary.unit(expr)
+  } else {
+    outer
+  }
+
+  @unit_around(expr.operands[inner], span, unit)
+}
+
+// A sentence for the whole formula, unless that's just a choice.
+pub fn Speaker.overall(self) -> Phrase? {
+  if is_choice(@tree.formula) { none } else { fill("The result is _.", [@value(@tree.formula)]) }
+}
 
 // Says that a test gives this answer.
 pub fn Speaker.test(self, test: Expr, answer: Bool = true) -> Phrase {

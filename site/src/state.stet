@@ -1,0 +1,45 @@
+// What the page knows. Only the work is stored, and the rest follows from it.
+import storage
+import widgets/toasts
+
+import ./explain/tree { Tree }
+import ./formula/syntax { Span, Unreadable }
+import ./work { Work }
+
+pub type Reading = empty | unreadable(Unreadable) | understood(Tree)
+
+live saved = storage.slot("work", work.example())
+
+pub live formula = @saved.value.formula
+pub live glossary = @saved.value.glossary
+pub live reading = read(@formula)
+pub live trial = @glossary.trial()
+
+// The parts of the formula that belong to whatever is under the pointer, or has the focus.
+pub var pointed_at: List<Span> = []
+
+fn read(text: Str) -> Reading {
+  if text.is_blank() { return :empty }
+  Reading.understood(Tree(text)) catch problem { :unreadable(problem) }
+}
+
+pub fn point_at(spans: [Span]) { @pointed_at = spans }
+
+pub fn set_formula(text: Str) {
+  @pointed_at = []
+  @saved.change(it => it.set_formula(text))
+}
+
+// Replaces the work, and offers to bring it back.
+pub fn replace_work(next: Work, message: Str) {
+  if next == @saved.value { return }
+  offer_undo(copy @saved.value, message)
+  @pointed_at = []
+  @saved.set(next)
+}
+
+action offer_undo(before: Work, message: Text) {
+  restart if running
+
+  if await toasts.show_with_button(message, "Undo") { @saved.set(before) }
+}

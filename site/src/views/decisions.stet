@@ -1,0 +1,99 @@
+// The decision tree.
+import ../explain/english { Speaker, part_name }
+import ../explain/limits { ways_to }
+import ../explain/phrase { Phrase }
+import ../explain/tree { Branch, Tree }
+import ../state
+import ./sentence { Sentence }
+
+const ways_shown = 3
+
+pub view Decisions(tree: Tree) {
+  live trail = tree.trail(state.trial)
+  live overall = Speaker { tree, glossary: state.glossary }.overall()
+
+  if @overall is some(phrase) { <p class="overall"><Sentence phrase={phrase}/></p> }
+  if tree.choices.is_empty() {
+    <p class="muted">
+      "There are no branches to lay out. The page looks for IF, IFS and SWITCH, anywhere but inside LET and LAMBDA."
+    </p>
+  }
+  for choice in tree.roots { <Choice tree={tree} id={choice} trail={@trail}/> }
+}
+
+view Choice(tree: Tree, id: Int, trail: [Int]) {
+  choice = tree.choices[id]
+
+  if choice.part is some(part) {
+    <h3 class="part">"{part_name(part)} is decided like this"</h3>
+  }
+  <ol class="choice">
+    for position, branch_id in choice.branches key position {
+      branch = tree.branches[branch_id]
+      <li
+        class.taken={trail.has(branch_id)}
+        class.passed={choice.branches[position + 1..].any(later => trail.has(later))}
+        class.unreachable={branch.is_unreachable()}
+      >
+        <Arm tree={tree} branch={branch} is_first={position == 0} is_taken={trail.has(branch_id)}/>
+        for inner in branch.choices { <Choice tree={tree} id={inner} trail={trail}/> }
+      </li>
+    }
+  </ol>
+}
+
+view Arm(tree: Tree, branch: Branch, is_first: Bool, is_taken: Bool) {
+  <div
+    id="branch-{branch.id}"
+    class="arm"
+    class.outcome={branch.outcome is not none}
+    tabindex="-1"
+    on.pointerenter={state.point_at(branch.spans())}
+    on.focusin={state.point_at(branch.spans())}
+    on.pointerleave={state.point_at([])}
+    on.focusout={state.point_at([])}
+  >
+    if branch.outcome is some(number) { <span class="outcome-number">"{number}"</span> }
+    <div class="words">
+      <p class="sentence">
+        <Sentence phrase={Speaker { tree, glossary: state.glossary }.branch(branch, is_first)}/>
+      </p>
+      if branch.outcome is not none and not branch.is_unreachable() {
+        <Ways tree={tree} branch={branch}/>
+      }
+    </div>
+    if branch.is_unreachable() {
+      <span class="badge danger">"Unreachable"</span>
+    } else if is_taken and branch.outcome is not none {
+      <span class="badge success">"Your values"</span>
+    }
+  </div>
+}
+
+view Ways(tree: Tree, branch: Branch) {
+  live ways = ways_to(Speaker { tree, glossary: state.glossary }, branch)
+
+  if not branch.taken.reach.is_exact {
+    <p class="way">"Too many combinations lead here to list them."</p>
+    return
+  }
+
+  for i, way in @ways[..min(@ways.size, ways_shown)] key i { <Way way={way} is_first={i == 0}/> }
+  if @ways.size > ways_shown {
+    <details>
+      <summary>{(@ways.size - ways_shown).with_noun("more way", "more ways")}</summary>
+      for i, way in @ways[ways_shown..] key i { <Way way={way} is_first={false}/> }
+    </details>
+  }
+}
+
+view Way(way: [Phrase], is_first: Bool) {
+  <p class="way">
+    <span>
+      if way.is_empty() { "Always" } else if is_first { "When" } else { "Or when" }
+    </span>
+    for i, requirement in way key i {
+      " " <span class="requirement"><Sentence phrase={requirement}/></span>
+    }
+  </p>
+}
