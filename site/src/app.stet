@@ -3,6 +3,7 @@ import site
 import widgets/toasts
 
 import ./state
+import ./views/cells { Cells }
 import ./views/decisions { Decisions }
 import ./views/editor { Editor }
 import ./work { Work }
@@ -27,7 +28,10 @@ view Page() {
     </div>
   </header>
   <main class="desk">
-    <div class="workings"><Editor/></div>
+    <div class="workings">
+      <Editor/>
+      if state.reading is :understood(tree) { <Cells tree={tree}/> }
+    </div>
     <div class="explanation">
       match state.reading {
         :understood(tree) => <Decisions tree={tree}/>

@@ -2,6 +2,7 @@
 import storage
 import widgets/toasts
 
+import ./explain/glossary { Note }
 import ./explain/tree { Tree }
 import ./formula/syntax { Span, Unreadable }
 import ./work { Work }
@@ -28,6 +29,14 @@ pub fn point_at(spans: [Span]) { @pointed_at = spans }
 pub fn set_formula(text: Str) {
   @pointed_at = []
   @saved.change(it => it.set_formula(text))
+}
+
+pub fn set_name(key: Str, name: Str) {
+  @saved.change(it => it.glossary.notes.get_or_insert(key, Note {}).name = name)
+}
+
+pub fn try_value(key: Str, typed: Str) {
+  @saved.change(it => it.glossary.notes.get_or_insert(key, Note {}).typed = typed)
 }
 
 // Replaces the work, and offers to bring it back.

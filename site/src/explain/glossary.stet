@@ -1,4 +1,5 @@
 // What the person has said about a formula's cells: a name for each, and a value to try.
+import fields
 import json { Json }
 
 import ../formula/address
@@ -63,6 +64,7 @@ pub type MentionKind = cell | range | lookup
 
 // Something that the formula reads, and all the places where it does.
 pub data Mention { key key: Text, written: Text, kind: MentionKind, spans: List<Span> = [] }
+pub Mention is fields.Fields
 
 pub fn mentions(formula: Expr, source: Str) -> List<Mention> {
   var found = Map<Text, Mention>()

@@ -1,0 +1,46 @@
+// Says what the formula gives for the values that are being tried.
+import ../formula/entry { read_entry, show }
+import ./english { Speaker }
+import ./glossary { mentions }
+
+pub data Verdict { result: Text, remark: Text }
+
+pub fn verdict(speaker: Speaker) -> Verdict {
+  formula = speaker.tree.formula
+  value = speaker.glossary.trial().value(formula) catch stop {
+    :error(code) = stop
+      else return Verdict { result: "Not known", remark: what_is_missing(speaker) }
+    return Verdict { result: code, remark: outcomes_taken(speaker) }
+  }
+
+  // A formula that just passes on an empty cell shows a zero.
+  shown = show(if value is :blank { :number(0.0) } else { value }, speaker.glossary.unit(formula))
+  Verdict { result: shown, remark: outcomes_taken(speaker) }
+}
+
+fn outcomes_taken(speaker: Speaker) -> Text {
+  trail = speaker.tree.trail(speaker.glossary.trial())
+  numbers = trail.filter_map(id => speaker.tree.branches[id].outcome).map(number => "{number}")
+  match numbers {
+    [] => ""
+    [number] => "by outcome {number}"
+    else => "by outcomes {numbers.join(", ")}"
+  }
+}
+
+fn what_is_missing(speaker: Speaker) -> Text {
+  lacks_lookup = mentions(speaker.tree.formula, speaker.tree.source)
+    .any(it => it.kind is :lookup and speaker.glossary.note(it.key).typed.is_blank())
+  if lacks_lookup {
+    "until you fill in what's “from your sheet”"
+  } else {
+    "since it needs a whole range"
+  }
+}
+
+// Someone who types 25k or 1,5 meant a number, and would be misled if it silently counted as text.
+pub fn is_failed_number(typed: Str) -> Bool {
+  read_entry(typed).value is :text(_)
+    and not typed.starts_with("'")
+    and typed.bytes.any(c => c.is_digit())
+}

@@ -1,0 +1,86 @@
+// Where a person names the cells, and tries values in them.
+import extra/data_table
+
+import ../explain/english { Speaker }
+import ../explain/glossary { Mention, mentions }
+import ../explain/tree { Tree }
+import ../explain/verdict { is_failed_number, verdict }
+import ../state
+
+const columns = [
+  data_table.column("written", "Cell", sortable: false),
+  data_table.column("name", "Call it", has_data: false),
+  data_table.column("value", "Try a value", has_data: false),
+]
+
+pub view Cells(tree: Tree) {
+  live rows = mentions(tree.formula, tree.source)
+  live table = data_table.table(@rows, row => row.key, columns, query: data_table.Query {
+    page_size: max(@rows.size, 1),
+  })
+
+  live answer = verdict(Speaker { tree, glossary: state.glossary })
+
+  <section class="stack">
+    <h2>"Its cells"</h2>
+    <data_table.Table
+      table={@table}
+      label="Cells"
+      empty="This formula reads no cells."
+      cards={false}
+      class="cells"
+    >
+      view cell(mention, field) {
+        match field {
+          "written" => <Address mention={mention}/>
+          "name" => <NameField mention={mention}/>
+          else => if mention.kind is not :range { <ValueField mention={mention}/> }
+        }
+      }
+    </data_table.Table>
+    <p class="verdict" role="status">
+      <span>"With these values"</span> " "
+      <strong>{@answer.result}</strong> " "
+      <span>{@answer.remark}</span>
+    </p>
+  </section>
+}
+
+view Address(mention: Mention) {
+  <span
+    class="address"
+    on.pointerenter={state.point_at(mention.spans)}
+    on.pointerleave={state.point_at([])}
+  >
+    {mention.written}
+  </span>
+}
+
+view NameField(mention: Mention) {
+  <input
+    aria-label="Name for {mention.written}"
+    placeholder="A friendly name"
+    autocomplete="off"
+    value={state.glossary.note(mention.key).name}
+    on.input={state.set_name(mention.key, value)}
+    on.focus={state.point_at(mention.spans)}
+    on.blur={state.point_at([])}
+  />
+}
+
+view ValueField(mention: Mention) {
+  live typed = state.glossary.note(mention.key).typed
+
+  <input
+    aria-label="Value of {mention.written}"
+    placeholder={if mention.kind is :lookup { "from your sheet" } else { "empty" }}
+    autocomplete="off"
+    value={@typed}
+    on.input={state.try_value(mention.key, value)}
+    on.focus={state.point_at(mention.spans)}
+    on.blur={state.point_at([])}
+  />
+  if is_failed_number(@typed) {
+    <small class="warning">"Read as text. For a number, type $1,500, 5% or 2025-06-30."</small>
+  }
+}

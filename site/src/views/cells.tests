@@ -1,0 +1,51 @@
+import test_tabs { css, open_tab }
+
+import ./visitor { open_with }
+
+with test_tabs
+
+test "a name replaces its cell however that's anchored, and outlasts an edit and a reload" {
+  tab = open_with("=IF($B$2>500,b2*0.1,0)")
+  tab.type("Name for B2", "Salary")
+  tab.type("Value of B2", "£600")
+  tab.type("Formula", "=IF($B$2>500,b2*0.2,0)")
+  tab.reload()
+  expect tab.texts(css(".sentence"))
+    == ["If Salary is over £500, use 20% of Salary.", "Otherwise, use £0."]
+  tab.type("Name for B2", "  ")
+  expect tab.texts(css(".sentence"))[0] == "If B2 is over £500, use 20% of B2."
+}
+
+test "an amount on a threshold takes the branch that the formula specifies" {
+  tab = open_tab("/")
+  for (typed, result, outcome) in [
+    ("$25,000", "$3,750", "2"), ("$25,001", "$3,000.12", "5"), ("$100,000", "$12,000", "5"),
+    ("$100,001", "$10,000.10", "3"), ("$300,000", "$30,000", "3"), ("$0", "$0", "1"),
+  ] {
+    tab.type("Value of B7", typed)
+    expect tab.texts(css(".verdict")) == ["With these values {result} by outcome {outcome}"]
+    expect tab.texts(css(".taken > .arm > .outcome-number")) == [outcome]
+  }
+}
+
+test "a lookup is asked for, and no branch is lit until it's given" {
+  tab = open_with("=IF(SUM(B2:B9)>5,1,2)")
+  expect tab.texts(css(".verdict strong")) == ["Not known"] and tab.count(css(".taken")) == 0
+  tab.type("Value of SUM(B2:B9)", "6")
+  expect tab.texts(css(".verdict")) == ["With these values 1 by outcome 1"]
+}
+
+test "a mistyped number is pointed out" {
+  tab = open_with("=B2*2")
+  tab.type("Value of B2", "25k")
+  expect tab.count(css(".cells .warning")) == 1 and tab.texts(css(".verdict strong")) == ["#VALUE!"]
+  tab.type("Value of B2", "25,000")
+  expect tab.count(css(".cells .warning")) == 0 and tab.texts(css(".verdict strong")) == ["50,000"]
+}
+
+test "every cell is listed, however many there are" {
+  tab = open_with(List.filled_by(130, i => "A{i + 1}").join("+"))
+  expect tab.count(css(".address")) == 130
+  tab.type("Formula", "=1+1")
+  expect tab.is_visible("This formula reads no cells.")
+}
