@@ -117,6 +117,11 @@ fn Tree.add_branch(edit self, arm: Arm, asked: Way) -> Int {
   id
 }
 
+// The ids of the branches that are directly inside this one.
+pub fn Tree.children(self, branch: Branch) -> List<Int> {
+  branch.choices.flat_map(choice => @choices[choice].branches)
+}
+
 // The ids of the branches that end in an outcome.
 pub fn Tree.outcomes(self) -> List<Int> {
   @branches.filter_map(branch => branch.outcome.map(_ => branch.id))

@@ -33,6 +33,23 @@ pub fn Condition.comparisons(self) -> List<Comparison> {
   }
 }
 
+// What the rest of the condition has to answer for one of its comparisons to have the last word.
+pub fn Condition.leaving_it_to(self, id: Int) -> List<Step> {
+  match self {
+    :single(_) => []
+    :inverse(inner) => inner.leaving_it_to(id)
+    :both(first, second) | :either(first, second) => {
+      (own, other) = if first.comparisons().any(it => it.id == id) {
+        (first, second)
+      } else {
+        (second, first)
+      }
+
+      own.leaving_it_to(id) + [Step { condition: other, answer: self is :both(_, _) }]
+    }
+  }
+}
+
 // One turning on the way to a branch: a condition, and the answer that it has to give.
 pub data Step { condition: Condition, answer: Bool }
 

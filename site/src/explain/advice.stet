@@ -1,0 +1,131 @@
+// Puts a finding into words.
+import ../formula/evaluate { constant_value }
+import ../formula/syntax { Span }
+import ../logic/value_set { ValueSet }
+import ./english { Speaker }
+import ./findings { Cause, Finding }
+import ./limits { requirement }
+import ./phrase { Phrase, fill, joined, text_of }
+import ./tree { Branch, Tree }
+
+// `spans` are the parts of the formula that it's about.
+pub data Advice { branch: Int, is_serious: Bool, title: Text, reason: Phrase, spans: List<Span> }
+
+pub fn advise(speaker: Speaker, finding: Finding) -> Advice {
+  tree = speaker.tree
+  branch = tree.branches[finding.branch]
+  (title, reason) = match finding.problem {
+    :unreachable(causes) =>
+      ("{outcomes_under(tree, branch)} can never be reached", why_not(speaker, causes))
+    :hidden(comparison, answer, causes) => hidden(speaker, branch, comparison, answer, causes)
+    :crack(subject, amounts) => (
+      "{outcomes_under(tree, branch)} gets what slips between two tests",
+      fill("Neither test covers the case where _, so that ends up here.", [
+        requirement(speaker, subject, ValueSet { pieces: [:amounts(amounts)] })
+          else panic("a crack has two ends"),
+      ]),
+    )
+    :quoted_number(comparison) => (
+      Text("A threshold is in quotation marks"),
+      fill(
+        "The test that _ compares with text. A spreadsheet counts every number and date as less than any text.",
+        [speaker.test(tree.catalog.written[comparison].expr)],
+      ),
+    )
+    :no_otherwise => (
+      "{outcomes_under(tree, branch)} was never written",
+      fill("If none of the tests before it passes, the spreadsheet falls back on _.", [
+        speaker.outcome(branch),
+      ]),
+    )
+  }
+
+  Advice {
+    branch: branch.id,
+    is_serious: finding.problem is :unreachable(_),
+    title,
+    reason,
+    spans: spans(tree, finding),
+  }
+}
+
+fn why_not(speaker: Speaker, causes: [Cause]) -> Phrase {
+  last = causes.size - 1
+  conclude(speaker, causes[..last], fill("impossible that _", [fact(speaker, causes[last])]))
+}
+
+fn hidden(
+  speaker: Speaker,
+  branch: Branch,
+  comparison: Int,
+  answer: Bool,
+  causes: [Cause],
+) -> (Text, Phrase) {
+  test = speaker.tree.catalog.written[comparison].expr
+  side = test.operands.find_where(operand => constant_value(operand) is not none) else 1
+  earlier = causes.filter(cause => cause.asker != branch.id)
+  culprit = if earlier.is_empty() { "the rest of its test" } else { "an earlier test" }
+  how_often = if answer { "always" } else { "never" }
+  proviso = if earlier.size < causes.size {
+    ", wherever the rest of this test lets that count"
+  } else {
+    ""
+  }
+
+  (
+    "The threshold of {text_of(speaker.sides(test)[side])} is hidden by {culprit}",
+    conclude(speaker, earlier, fill("{how_often} true that _{proviso}", [speaker.test(test)])),
+  )
+}
+
+fn conclude(speaker: Speaker, known: [Cause], conclusion: Phrase) -> Phrase {
+  if known.is_empty() { return fill("It's _.", [conclusion]) }
+  facts = joined(known.map(cause => fact(speaker, cause)), "; and ")
+  fill("By the time the formula gets here, _. So it's _.", [facts, conclusion])
+}
+
+fn fact(speaker: Speaker, cause: Cause) -> Phrase {
+  test = speaker.tree.branches[cause.asker].test else panic("only a test can be a cause")
+  speaker.test(test, answer: cause.answer)
+}
+
+fn outcomes_under(tree: Tree, branch: Branch) -> Text {
+  match numbers_under(tree, branch) {
+    [] => "A branch"
+    [number] => "Outcome {number}"
+    numbers => "Outcomes {numbers[0]} to {numbers[numbers.size - 1]}"
+  }
+}
+
+fn numbers_under(tree: Tree, branch: Branch) -> List<Int> {
+  if branch.outcome is some(number) { return [number] }
+  tree.children(branch).flat_map(id => numbers_under(tree, tree.branches[id]))
+}
+
+fn spans(tree: Tree, finding: Finding) -> List<Span> {
+  match finding.problem {
+    :unreachable(causes) => test_spans(tree, causes)
+    :hidden(comparison, _, causes) => test_spans(
+      tree,
+      causes.filter(cause => cause.asker != finding.branch),
+    ) + [tree.catalog.written[comparison].expr.span]
+    :quoted_number(comparison) => [tree.catalog.written[comparison].expr.span]
+    :crack(subject, amounts) => {
+      ends = [amounts.low?.amount, amounts.high?.amount]
+      passed = tree.branches[finding.branch].taken.reach.route.flat_map(
+        step => step.condition.comparisons()
+      )
+      edges =
+        passed.filter(it => it.subject == subject and it.check is :amount(_, at) and ends.has(at))
+      edges.map(edge => tree.catalog.written[edge.id].expr.span)
+    }
+    :no_otherwise => {
+      last = tree.branches[finding.branch].taken.askers.last() else return []
+      test_spans(tree, [Cause { asker: last, answer: false }])
+    }
+  }
+}
+
+fn test_spans(tree: Tree, causes: [Cause]) -> List<Span> {
+  causes.filter_map(cause => tree.branches[cause.asker].test?.span)
+}

@@ -1,0 +1,69 @@
+import ./findings { findings }
+import ./glossary { Glossary }
+import ./made_up { Sketch }
+
+fn advice_on(formula: Str) -> List<Advice> {
+  (tree, glossary) = (Tree(formula), Glossary {})
+  findings(tree).map(finding => advise(Speaker { tree, glossary }, finding))
+}
+
+fn titles(formula: Str) -> List<Text> { advice_on(formula).map(advice => advice.title) }
+
+// The title, the reason and the quoted parts of the formula.
+fn in_full(formula: Str) -> List<Text> {
+  advice_on(formula).flat_map(it => [
+    it.title,
+    text_of(it.reason),
+    it.spans.map(span => span.of(formula)).join(" "),
+  ])
+}
+
+test "sound formulas have no findings" {
+  expect titles("IF(A1>100,1,IF(A1>50,2,3))").is_empty()
+  expect titles("IF(A1<50,1,IF(AND(A1>=50,A1<100),2,IF(A1>=100,3)))").is_empty()
+  expect titles("IF(A1<0,1,IF(A1=0,2,3))").is_empty()
+  expect titles("IF(A1<=0,1,IF(A1>=1,2,3))").is_empty()
+}
+
+test "an unreachable branch is blamed on just the tests that contradict each other" {
+  expect in_full("IF(A1>50,1,IF(B1=1,2,IF(A1>100,IF(C1,3,4),5)))") == [
+    "Outcomes 3 to 4 can never be reached",
+    "By the time the formula gets here, A1 is at most 50. So it's impossible that A1 is over 100.",
+    "A1>50 A1>100",
+  ]
+  expect in_full("IF(AND(A1>9,A1<5),1,2)")[1]
+    == "It's impossible that A1 is over 9 and A1 is under 5."
+  expect titles("IF(A1>50,IF(A1>9,1,2),3)") == ["Outcome 2 can never be reached"]
+}
+
+test "a threshold can be hidden while its branch is still reached" {
+  expect in_full("IF(A1>50,1,IF(OR(100<A1,B1=1),2,3))") == [
+    "The threshold of 100 is hidden by an earlier test",
+    "By the time the formula gets here, A1 is at most 50. So it's never true that 100 is under A1.",
+    "A1>50 100<A1",
+  ]
+  expect titles("IF(A1<50,1,IF(AND(A1>=40,A1<90),2,3))")
+    == ["The threshold of 40 is hidden by an earlier test"]
+  expect titles("IF(AND(B1=1,A1>50),1,IF(AND(B1=1,A1<90),2,3))")
+    == ["The threshold of 90 is hidden by an earlier test"]
+  expect titles("IF(AND(A1>5,A1>9),1,2)")
+    == ["The threshold of 5 is hidden by the rest of its test"]
+}
+
+test "amounts that slip between two tests are found" {
+  expect in_full("IF(A1<500,1,IF(A1>500,2,0))") == [
+    "Outcome 3 gets what slips between two tests",
+    "Neither test covers the case where A1 is exactly 500, so that ends up here.",
+    "A1<500 A1>500",
+  ]
+  expect in_full("IF(A1<=499,1,IF(A1>=500,2,0))")[1].contains("A1 is over 499 and under 500")
+}
+
+expect titles("IFS(A1>5,1)") == ["Outcome 2 was never written"]
+expect titles(`IF(A1>"5000",1,2)`) == ["A threshold is in quotation marks"]
+
+test "any formula has a serious finding just when it has an unreachable branch" (sketch: Sketch) {
+  formula = sketch.formula()
+  expect advice_on(formula).any(it => it.is_serious)
+    == Tree(formula).branches.any(it => it.is_unreachable())
+}

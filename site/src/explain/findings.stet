@@ -1,0 +1,141 @@
+// Looks through a tree for what its author probably didn't intend.
+import ../formula/syntax { Expr }
+import ../logic/condition { Comparison, Step }
+import ../logic/interval { Interval }
+import ../logic/value { Amount, Operator }
+import ./arms { is_fallback }
+import ./tree { Branch, Tree, Way }
+
+// Weighing each comparison against the others in its test is slow if the test has more than this.
+const max_neighbors = 8
+
+// A branch's test, and the answer that it must have given.
+pub data Cause { asker: Int, answer: Bool }
+
+pub type Problem =
+  | unreachable(causes: List<Cause>)
+  // Earlier tests have settled a comparison's answer, perhaps with help from the rest of its own.
+  | hidden(comparison: Int, answer: Bool, causes: List<Cause>)
+  // A few amounts slip between two tests.
+  | crack(subject: Int, amounts: Interval)
+  | quoted_number(comparison: Int)
+  | no_otherwise
+
+pub data Finding { branch: Int, problem: Problem }
+
+pub fn findings(tree: Tree) -> List<Finding> {
+  dead = tree.branches.filter_map(branch => dead_end(tree, branch))
+  var found = dead
+  for branch in tree.branches {
+    if branch.is_unreachable() { continue }
+
+    // If its test makes another branch unreachable, that finding has said it all.
+    is_told =
+      dead.any(it => it.problem is :unreachable(causes) and causes.last()?.asker == branch.id)
+    var problems = if is_told { List<Problem>() } else { hidden_thresholds(branch) }
+    problems.append(cracks(branch) + quoted_numbers(tree, branch))
+    if is_fallback(branch.result) { problems.push(:no_otherwise) }
+    found.append(problems.map(problem => Finding { branch: branch.id, problem }))
+  }
+
+  found
+}
+
+// All that's inside an unreachable branch is unreachable too, so only the outermost is reported.
+fn dead_end(tree: Tree, branch: Branch) -> Finding? {
+  claim if result is not none { branch.taken.reach.is_unreachable() }
+
+  if not branch.is_unreachable() { return none }
+  if tree.branches.any(outer => outer.is_unreachable() and tree.children(outer).has(branch.id)) {
+    return none
+  }
+
+  way = branch.taken
+  Finding { branch: branch.id, problem: :unreachable(causes(way, way.reach.contradiction())) }
+}
+
+fn causes(way: Way, positions: [Int]) -> List<Cause> {
+  positions.map(at => Cause { asker: way.askers[at], answer: way.reach.route[at].answer })
+}
+
+fn hidden_thresholds(branch: Branch) -> List<Problem> {
+  condition = branch.condition else return []
+  comparisons = condition.comparisons()
+  comparisons.filter(it => it.check is :amount(_, _)).filter_map(comparison => {
+    var way = branch.asked
+    if comparisons.size <= max_neighbors and settled(way, branch.id, comparison) is none {
+      for step in condition.leaving_it_to(comparison.id) {
+        way = way.after(branch.id, step.condition, step.answer)
+      }
+    }
+
+    hidden_threshold(way, branch.id, comparison)
+  })
+}
+
+fn hidden_threshold(way: Way, asker: Int, comparison: Comparison) -> Problem? {
+  :amount(_, threshold) = comparison.check else return none
+  answer = try settled(way, asker, comparison)
+  impossible = way.after(asker, :single(comparison), not answer)
+  blamed = impossible.reach.contradiction().filter(at => at < way.askers.size)
+
+  // Following "under 500" with "at least 500" only spells out what's left, and hides nothing.
+  earlier = blamed.map(at => way.reach.route[at])
+  if answer and not operators_at(earlier, comparison.subject, threshold).is_empty() { return none }
+  :hidden(comparison.id, answer, causes(way, blamed))
+}
+
+// The comparison's answer, if it can have only one here.
+fn settled(way: Way, asker: Int, comparison: Comparison) -> Bool? {
+  possible = [true, false].filter(
+    answer => not way.after(asker, :single(comparison), answer).reach.is_unreachable()
+  )
+  if possible is [answer] { answer } else { none }
+}
+
+fn cracks(branch: Branch) -> List<Problem> {
+  reach = branch.taken.reach
+  var found = List<Problem>()
+  if branch.outcome is none or not reach.is_exact { return found }
+  for case in reach.cases {
+    for subject, values in case.limits {
+      for interval in values.intervals() {
+        crack = Problem.crack(subject, interval)
+        if is_crack(interval, subject, reach.route) and not found.has(crack) { found.push(crack) }
+      }
+    }
+  }
+
+  found
+}
+
+// Either 500 itself, between <500 and >500, or the cents between <=499 and >=500.
+fn is_crack(interval: Interval, subject: Int, route: [Step]) -> Bool {
+  if interval.point() is some(threshold) {
+    return operators_at(route, subject, threshold).all(operator => operator is :under | :over)
+  }
+
+  (some(low), some(high)) = (interval.low, interval.high) else return false
+  is_narrow = high.amount - low.amount <= min(1.0, high.amount.abs() / 50.0)
+  is_narrow and not low.is_included and not high.is_included
+}
+
+// The operators with which these steps compare a subject with one threshold.
+fn operators_at(steps: [Step], subject: Int, threshold: Amount) -> List<Operator> {
+  steps.flat_map(step => step.condition.comparisons()).filter_map(comparison => {
+    :amount(operator, amount) = comparison.check else return none
+    if comparison.subject == subject and amount == threshold { some(operator) } else { none }
+  })
+}
+
+fn quoted_numbers(tree: Tree, branch: Branch) -> List<Problem> {
+  condition = branch.condition else return []
+  quoted =
+    condition.comparisons().filter(it => has_quoted_threshold(tree.catalog.written[it.id].expr))
+  quoted.map(comparison => Problem.quoted_number(comparison.id))
+}
+
+fn has_quoted_threshold(test: Expr) -> Bool {
+  test.form is :comparison(:under | :at_most | :at_least | :over)
+    and test.operands.any(side => side.form is :text(text) and text.bytes.any(c => c.is_digit()))
+}
