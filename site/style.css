@@ -10,7 +10,7 @@
   --name-ink: light-dark(#1f54a8, #93b8f7);
   --highlighter: light-dark(#ffe98a, #5f4f0c);
   --twig: light-dark(#d3cdbf, #4b4740);
-  --hatching: repeating-linear-gradient(-45deg, var(--destructive-soft) 0 6px, var(--card) 6px 12px);
+  --hatching: repeating-linear-gradient(-45deg, var(--destructive-soft) 0 2px, var(--card) 2px 8px);
   --indent: 0.9rem;
   --gutter: clamp(0.75rem, 2.5vw, 2rem);
 }
@@ -33,6 +33,8 @@ body { background: var(--paper); }
 .desk h2 { font-size: 1.15rem; }
 .workings { --gap: 0.5rem; display: grid; grid-template-columns: minmax(0, 1fr); gap: 1.1rem; padding-block: 1rem; }
 .explanation { padding-block: 0.6rem 4rem; }
+.explanation [role="tab"] { font-size: 1rem; }
+.lead { margin: 0 0 0.8rem; color: var(--muted-foreground); }
 
 /* The formula stays in sight, so that pointing at a branch can show where it was written. */
 @media screen and (min-width: 62rem) {

@@ -4,8 +4,8 @@ import widgets/toasts
 
 import ./state
 import ./views/cells { Cells }
-import ./views/decisions { Decisions }
 import ./views/editor { Editor }
+import ./views/explanation { Explanation }
 import ./work { Work }
 
 const config = site.Config { base: "./" }
@@ -34,7 +34,7 @@ view Page() {
     </div>
     <div class="explanation">
       match state.reading {
-        :understood(tree) => <Decisions tree={tree}/>
+        :understood(tree) => <Explanation tree={tree}/>
         :unreadable(_) => <Waiting title="This formula can't be read yet">
           "The place where it goes wrong is marked in red."
         </Waiting>

@@ -35,4 +35,5 @@ test "a broken formula is marked, and is explained once it's mended" {
 test "the example has two unreachable outcomes" {
   tab = open_tab("/")
   expect tab.texts(css(".unreachable .outcome-number")) == ["4", "11"]
+  expect tab.has_text(css(".lead"), "has 14 outcomes, and 2 of them can never be reached.")
 }

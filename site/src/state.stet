@@ -9,12 +9,19 @@ import ./work { Work }
 
 pub type Reading = empty | unreadable(Unreadable) | understood(Tree)
 
+pub table Section | title: Str {
+  decisions       | "Decision tree"
+  problems        | "Problems"
+}
+
 live saved = storage.slot("work", work.example())
 
 pub live formula = @saved.value.formula
 pub live glossary = @saved.value.glossary
 pub live reading = read(@formula)
 pub live trial = @glossary.trial()
+
+pub var section = Section.decisions
 
 // The parts of the formula that belong to whatever is under the pointer, or has the focus.
 pub var pointed_at: List<Span> = []
@@ -25,6 +32,16 @@ fn read(text: Str) -> Reading {
 }
 
 pub fn point_at(spans: [Span]) { @pointed_at = spans }
+
+pub fn show_section(chosen: Section) {
+  @section = chosen
+  @pointed_at = []
+}
+
+pub fn show_branch(id: Int) {
+  show_section(:decisions)
+  Window.focus("branch-{id}")
+}
 
 pub fn set_formula(text: Str) {
   @pointed_at = []

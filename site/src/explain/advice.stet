@@ -11,6 +11,13 @@ import ./tree { Branch, Tree }
 // `spans` are the parts of the formula that it's about.
 pub data Advice { branch: Int, is_serious: Bool, title: Text, reason: Phrase, spans: List<Span> }
 
+pub fn tally(tree: Tree) -> Text {
+  outcomes = tree.outcomes()
+  dead = outcomes.count(id => tree.branches[id].is_unreachable())
+  total = "This formula has {outcomes.size.with_noun("outcome", "outcomes")}"
+  if dead == 0 { "{total}." } else { "{total}, and {dead} of them can never be reached." }
+}
+
 pub fn advise(speaker: Speaker, finding: Finding) -> Advice {
   tree = speaker.tree
   branch = tree.branches[finding.branch]

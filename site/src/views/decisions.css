@@ -41,6 +41,7 @@
   scroll-margin: 4rem;
 }
 .outcome { padding-bottom: 0.55rem; border-color: var(--border); background: var(--card); }
+.arm:focus { outline: 2px solid var(--name-ink); outline-offset: 1px; }
 .outcome:hover { border-color: var(--input); }
 .taken > .outcome { border-color: var(--success-mark); box-shadow: 0 0 0 1px var(--success-mark); }
 .taken > .arm > .outcome-number { background: var(--success); color: var(--background); }
@@ -52,6 +53,8 @@
 .way, details { margin: 0.3rem 0 0; color: var(--muted-foreground); font-size: 0.8rem; }
 .way { --name-ink: currentColor; display: flex; flex-wrap: wrap; align-items: baseline; gap: 0.25rem; }
 .requirement { padding: 0.05rem 0.45rem; border-radius: 0.3rem; background: var(--secondary); }
+.remark { --name-ink: currentColor; margin: 0.35rem 0 0; color: var(--warning); font-size: 0.87rem; }
+.remark.serious { color: var(--destructive); }
 
 @media (max-width: 40rem) {
   .choice { --elbow: 0.7rem; }

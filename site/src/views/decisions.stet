@@ -1,4 +1,5 @@
 // The decision tree.
+import ../explain/advice { Advice, tally }
 import ../explain/english { Speaker, part_name }
 import ../explain/limits { ways_to }
 import ../explain/phrase { Phrase }
@@ -8,20 +9,25 @@ import ./sentence { Sentence }
 
 const ways_shown = 3
 
-pub view Decisions(tree: Tree) {
+pub view Decisions(tree: Tree, advice: [Advice]) {
   live trail = tree.trail(state.trial)
   live overall = Speaker { tree, glossary: state.glossary }.overall()
 
+  if not tree.choices.is_empty() {
+    <p class="lead">"{tally(tree)} Read from the top: the first test that passes wins."</p>
+  }
   if @overall is some(phrase) { <p class="overall"><Sentence phrase={phrase}/></p> }
   if tree.choices.is_empty() {
     <p class="muted">
       "There are no branches to lay out. The page looks for IF, IFS and SWITCH, anywhere but inside LET and LAMBDA."
     </p>
   }
-  for choice in tree.roots { <Choice tree={tree} id={choice} trail={@trail}/> }
+  for choice in tree.roots {
+    <Choice tree={tree} id={choice} trail={@trail} advice={advice}/>
+  }
 }
 
-view Choice(tree: Tree, id: Int, trail: [Int]) {
+view Choice(tree: Tree, id: Int, trail: [Int], advice: [Advice]) {
   choice = tree.choices[id]
 
   if choice.part is some(part) {
@@ -35,14 +41,22 @@ view Choice(tree: Tree, id: Int, trail: [Int]) {
         class.passed={choice.branches[position + 1..].any(later => trail.has(later))}
         class.unreachable={branch.is_unreachable()}
       >
-        <Arm tree={tree} branch={branch} is_first={position == 0} is_taken={trail.has(branch_id)}/>
-        for inner in branch.choices { <Choice tree={tree} id={inner} trail={trail}/> }
+        <Arm
+          tree={tree}
+          branch={branch}
+          is_first={position == 0}
+          is_taken={trail.has(branch_id)}
+          advice={advice}
+        />
+        for inner in branch.choices {
+          <Choice tree={tree} id={inner} trail={trail} advice={advice}/>
+        }
       </li>
     }
   </ol>
 }
 
-view Arm(tree: Tree, branch: Branch, is_first: Bool, is_taken: Bool) {
+view Arm(tree: Tree, branch: Branch, is_first: Bool, is_taken: Bool, advice: [Advice]) {
   <div
     id="branch-{branch.id}"
     class="arm"
@@ -60,6 +74,10 @@ view Arm(tree: Tree, branch: Branch, is_first: Bool, is_taken: Bool) {
       </p>
       if branch.outcome is not none and not branch.is_unreachable() {
         <Ways tree={tree} branch={branch}/>
+      }
+      for i, item in advice key i {
+        if item.branch != branch.id { continue }
+        <p class="remark" class.serious={item.is_serious}><Sentence phrase={item.reason}/></p>
       }
     </div>
     if branch.is_unreachable() {

@@ -1,0 +1,41 @@
+// The tabs that explain a formula.
+import widgets/tabs
+
+import ../explain/advice { advise }
+import ../explain/english { Speaker }
+import ../explain/findings { findings }
+import ../explain/tree { Tree }
+import ../state { Section }
+import ./decisions { Decisions }
+import ./problems { Problems }
+
+pub view Explanation(tree: Tree) {
+  live found = findings(tree)
+  live advice = @found.map(finding => advise(Speaker { tree, glossary: state.glossary }, finding))
+
+  <tabs.Tabs
+    id="sections"
+    aria-label="Explanation"
+    items={Section.all}
+    selected={state.section}
+    on.select={state.show_section(value)}
+  >
+    view label(section) {
+      {section.title}
+      match section {
+        :decisions => {}
+        :problems => <Count count={@advice.size} tone="danger"/>
+      }
+    }
+  </tabs.Tabs>
+  <tabs.Panel id="sections">
+    match state.section {
+      :decisions => <Decisions tree={tree} advice={@advice}/>
+      :problems => <Problems source={tree.source} advice={@advice}/>
+    }
+  </tabs.Panel>
+}
+
+view Count(count: Int, tone: Literal) {
+  if count > 0 { " " <span class="badge {tone}">"{count}"</span> }
+}
