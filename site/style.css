@@ -34,6 +34,7 @@ body { background: var(--paper); }
 .workings { --gap: 0.5rem; display: grid; grid-template-columns: minmax(0, 1fr); gap: 1.1rem; padding-block: 1rem; }
 .explanation { padding-block: 0.6rem 4rem; }
 .explanation [role="tab"] { font-size: 1rem; }
+.explanation [role="tabpanel"] { padding-top: 0.9rem; }
 .lead { margin: 0 0 0.8rem; color: var(--muted-foreground); }
 
 /* The formula stays in sight, so that pointing at a branch can show where it was written. */

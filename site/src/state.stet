@@ -11,6 +11,7 @@ pub type Reading = empty | unreadable(Unreadable) | understood(Tree)
 
 pub table Section | title: Str {
   decisions       | "Decision tree"
+  amounts         | "Amounts"
   problems        | "Problems"
 }
 

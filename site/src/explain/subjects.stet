@@ -1,6 +1,6 @@
 // Turns a formula's tests into conditions on numbered subjects. Whatever isn't understood becomes a
 // subject of its own, so the page may miss a contradiction but doesn't invent one.
-import ../formula/evaluate { Trial, constant_value, is_cell }
+import ../formula/evaluate { Trial, constant_value, is_cell, is_input }
 import ../formula/operations { Stop, compare, folded }
 import ../formula/spelling { standard_spelling }
 import ../formula/syntax { Expr }
@@ -28,6 +28,11 @@ pub fn Subject.tried(self, trial: Trial) -> Value fails Stop {
       :truth(answer)
     :question(expr, _) => :truth(trial.passes(expr))
   }
+}
+
+// The key of the input that it is, if a person can type its value.
+pub fn Subject.input(self) -> Text? {
+  if self is :value(expr) and is_input(expr) { standard_spelling(expr) } else { none }
 }
 
 // Subjects with the same key have the same value. One that isn't steady has no key.

@@ -6,6 +6,7 @@ import ../explain/english { Speaker }
 import ../explain/findings { findings }
 import ../explain/tree { Tree }
 import ../state { Section }
+import ./amounts { Amounts }
 import ./decisions { Decisions }
 import ./problems { Problems }
 
@@ -23,7 +24,7 @@ pub view Explanation(tree: Tree) {
     view label(section) {
       {section.title}
       match section {
-        :decisions => {}
+        :decisions | :amounts => {}
         :problems => <Count count={@advice.size} tone="danger"/>
       }
     }
@@ -31,6 +32,7 @@ pub view Explanation(tree: Tree) {
   <tabs.Panel id="sections">
     match state.section {
       :decisions => <Decisions tree={tree} advice={@advice}/>
+      :amounts => <Amounts tree={tree}/>
       :problems => <Problems source={tree.source} advice={@advice}/>
     }
   </tabs.Panel>

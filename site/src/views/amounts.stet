@@ -1,0 +1,159 @@
+// A chart for each amount that the formula tests, with a bar for each outcome.
+import ../explain/english { Speaker }
+import ../explain/limits { requirement, subject_name }
+import ../explain/number_line { Lane, NumberLine, number_lines }
+import ../explain/phrase { text_of }
+import ../explain/tree { Tree }
+import ../logic/interval { Bound }
+import ../state
+import ./sentence { Sentence }
+
+pub view Amounts(tree: Tree) {
+  live lines = number_lines(tree)
+  live trail = tree.trail(state.trial)
+
+  if @lines.is_empty() {
+    <div class="empty">
+      <p>"This formula doesn't compare any amounts, so there's nothing to chart."</p>
+    </div>
+    return
+  }
+
+  <p class="lead">
+    "Each bar covers the amounts that pass an outcome's comparisons. An end marked "
+    <span class="dot included" role="img" aria-label="with a filled dot"></span>
+    " includes its threshold, and one marked "
+    <span class="dot" role="img" aria-label="with a hollow dot"></span>
+    " stops just short. The line isn't to scale."
+  </p>
+  for line in @lines { <Chart tree={tree} line={line} trail={@trail}/> }
+}
+
+view Chart(tree: Tree, line: NumberLine, trail: [Int]) {
+  live name = subject_name(Speaker { tree, glossary: state.glossary }, line.subject)
+  live stop = line.stop_of_value(tree.catalog.subjects[line.subject].tried(state.trial)) catch _ {
+    none
+  }
+
+  <div class="scroller">
+    <section class="chart" style.--thresholds="{line.thresholds.size}">
+      <div class="lane axis">
+        <h3><Sentence phrase={@name}/></h3>
+        <Axis tree={tree} line={line} name={text_of(@name)} stop={@stop}/>
+      </div>
+      for lane in line.lanes {
+        <div class="lane" class.taken={trail.has(lane.branch)}>
+          <Caption tree={tree} line={line} lane={lane}/>
+          <div class="track">
+            for i in 0..line.thresholds.size {
+              <span class="rule" style.left="{line.percent(2 * i + 1)}%"></span>
+            }
+            if @stop is some(stop) {
+              <span class="needle" style.left="{line.percent(stop)}%"></span>
+            }
+            <Bars tree={tree} line={line} lane={lane}/>
+          </div>
+        </div>
+      }
+    </section>
+  </div>
+}
+
+view Axis(tree: Tree, line: NumberLine, name: Str, stop: Int?) {
+  live input = tree.catalog.subjects[line.subject].input()
+
+  fn try_stop(chosen: Int) {
+    (some(key), some(amount)) = (@input, line.amount_at(chosen)) else return
+    state.try_value(key, line.label(Speaker { tree, glossary: state.glossary }, amount))
+  }
+
+  <div class="track">
+    for i, threshold in line.thresholds key i {
+      label = line.label(Speaker { tree, glossary: state.glossary }, threshold)
+      <span class="tick" style.left="{line.percent(2 * i + 1)}%">
+        if @input is none {
+          {label}
+        } else {
+          <button
+            class="link"
+            aria-label="Try {name} at exactly {label}"
+            on.click={try_stop(2 * i + 1)}
+          >
+            {label}
+          </button>
+        }
+      </span>
+    }
+    if @input is some(key) {
+      <input
+        type="range"
+        aria-label="Slide {name}"
+        aria-valuetext={state.glossary.note(key).typed}
+        min="0"
+        max="{line.last_stop()}"
+        value={stop else 0}
+        on.input={try_stop(value)}
+      />
+    }
+  </div>
+}
+
+view Caption(tree: Tree, line: NumberLine, lane: Lane) {
+  branch = tree.branches[lane.branch]
+
+  <div class="caption">
+    if branch.outcome is some(number) {
+      <button
+        class="plain outcome-number"
+        aria-label="Show outcome {number} in the tree"
+        on.click={state.show_branch(lane.branch)}
+      >
+        "{number}"
+      </button>
+    }
+    <div>
+      <Sentence phrase={Speaker { tree, glossary: state.glossary }.outcome(branch)}/>
+      <small>{text_of(line.proviso(Speaker { tree, glossary: state.glossary }, lane))}</small>
+    </div>
+  </div>
+}
+
+view Bars(tree: Tree, line: NumberLine, lane: Lane) {
+  live said = requirement(Speaker { tree, glossary: state.glossary }, line.subject, lane.values)
+
+  reach = tree.branches[lane.branch].taken.reach
+
+  if reach.is_unreachable() {
+    <span class="badge danger">"Unreachable"</span>
+  } else if not reach.is_exact {
+    <span class="badge">"Too many combinations to chart"</span>
+  } else {
+    <span class.sr-only={not lane.values.intervals().is_empty()}>
+      {@said.map(phrase => text_of(phrase)) else "Any amount"}
+    </span>
+    for i, interval in lane.values.intervals() key i {
+      (from, to) = line.extent(interval)
+      <span
+        class="bar"
+        aria-hidden="true"
+        style.left="{from}%"
+        style.right="{(100.0 - to).round_to(2)}%"
+      >
+        <End tree={tree} line={line} bound={interval.low}/>
+        <End tree={tree} line={line} bound={interval.high}/>
+      </span>
+    }
+  }
+}
+
+view End(tree: Tree, line: NumberLine, bound: Bound?) {
+  if bound is some(end) {
+    <span class="dot" class.included={end.is_included}>
+      <span class="amount">
+        {line.label(Speaker { tree, glossary: state.glossary }, end.amount)}
+      </span>
+    </span>
+  } else {
+    <span class="arrow"></span>
+  }
+}

@@ -1,0 +1,56 @@
+import test_tabs { BrowserTab, css, open_tab }
+
+import ./visitor { open_with }
+
+with test_tabs
+
+// The thresholds are a quarter, a half and three quarters of the way along.
+fn open_tiers() -> BrowserTab {
+  tab = open_with("=IF(B2>900,1,IF(B2<50,2,IF(B2>2000,3,4)))")
+  tab.click("Amounts")
+  tab
+}
+
+fn place(tab: BrowserTab, selector: Str) -> Text {
+  (tab.attribute(css(selector), "style") else "").replace(" ", "").trim_suffix(";")
+}
+
+test "each bar runs between its thresholds, and its ends say whether it includes them" {
+  tab = open_tiers()
+  expect tab.texts(css(".tick")) == ["50", "900", "2,000"]
+  expect place(tab, ".lane:nth-child(2) .bar") == "left:50%;right:0%"
+  expect place(tab, ".lane:nth-child(3) .bar") == "left:0%;right:75%"
+  expect tab.texts(css(".lane:nth-child(4) .track")) == ["Unreachable"]
+  expect place(tab, ".lane:nth-child(5) .bar") == "left:25%;right:50%"
+  expect tab.texts(css(".bar .amount")) == ["900", "50", "50", "900"]
+  expect tab.count(css(".bar .included")) == 2
+    and tab.count(css(".lane:nth-child(5) .included")) == 2
+}
+
+test "sliding visits every threshold, and every stretch between them" {
+  tab = open_tiers()
+  var seen = List<Text>()
+  for stop in reverse 0..=6 {
+    tab.type("Slide B2", "{stop}")
+    seen.push("{tab.value("Value of B2")} to {tab.texts(css(".taken .outcome-number")).join("+")}")
+  }
+
+  expect seen
+    == ["2,200 to 1", "2,000 to 1", "1,000 to 1", "900 to 4", "500 to 4", "50 to 4", "45 to 2"]
+}
+
+test "a threshold can be tried exactly, and the needle stands on it" {
+  tab = open_tiers()
+  tab.click("Try B2 at exactly 900")
+  expect place(tab, ".taken .needle") == "left:50%"
+  tab.type("Value of B2", "900.01")
+  expect place(tab, ".taken .needle") == "left:62.5%"
+}
+
+test "a lane says what else its outcome needs" {
+  tab = open_tab("/")
+  tab.click("Amounts")
+  expect tab.texts(css(".lane:nth-child(9) small")) == ["Funder is “State” or “County”"]
+  tab.type("Formula", `=IF(C2="x",1,2)`)
+  expect tab.is_visible("This formula doesn't compare any amounts, so there's nothing to chart.")
+}
