@@ -13,6 +13,7 @@ pub table Section | title: Str {
   decisions       | "Decision tree"
   amounts         | "Amounts"
   problems        | "Problems"
+  constants       | "Constants"
 }
 
 live saved = storage.slot("work", work.example())

@@ -30,9 +30,13 @@ pub fn Speaker.branch(self, branch: Branch, is_first: Bool) -> Phrase {
   fill("_, {verb} _.", [opening, @outcome(branch)])
 }
 
-// A bare number takes the unit of the outcomes beside it.
 pub fn Speaker.outcome(self, branch: Branch) -> Phrase {
-  @value(branch.result, unit: @unit_around(@tree.formula, branch.result.span, :plain))
+  @value(branch.result, unit: @result_unit(branch.result))
+}
+
+// A bare number takes the unit of the results beside it.
+pub fn Speaker.result_unit(self, result: Expr) -> Unit {
+  @unit_around(@tree.formula, result.span, :plain)
 }
 
 fn Speaker.unit_around(self, expr: Expr, span: Span, outer: Unit) -> Unit {
@@ -136,7 +140,7 @@ fn Speaker.arithmetic(self, sign: Sign, left: Expr, right: Expr, outer: Unit) ->
   }
 
   unit = if sign is :add | :subtract {
-    @unit_among([left, right], otherwise: outer)
+    @unit_among([left, right], otherwise: outer).for_steps()
   } else {
     Unit.plain
   }

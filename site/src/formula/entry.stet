@@ -7,6 +7,11 @@ import ./precision { to_amount }
 pub type Unit = plain | money(symbol: Text) | percent | date
 pub data Entry { value: Value, unit: Unit = :plain }
 
+// The unit of what's added to an amount in this one. What's added to a date is a number of days.
+pub fn Unit.for_steps(self) -> Unit {
+  if self is :date { :plain } else { self }
+}
+
 const currencies: List<Text> = ["$", "€", "£", "¥", "₹"]
 
 // A spreadsheet counts days from the end of 1899, and this is its number for January 1, 1970.

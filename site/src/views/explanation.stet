@@ -2,17 +2,20 @@
 import widgets/tabs
 
 import ../explain/advice { advise }
+import ../explain/constants { constants }
 import ../explain/english { Speaker }
 import ../explain/findings { findings }
 import ../explain/tree { Tree }
 import ../state { Section }
 import ./amounts { Amounts }
+import ./buried { Buried }
 import ./decisions { Decisions }
 import ./problems { Problems }
 
 pub view Explanation(tree: Tree) {
   live found = findings(tree)
   live advice = @found.map(finding => advise(Speaker { tree, glossary: state.glossary }, finding))
+  live buried = constants(Speaker { tree, glossary: state.glossary })
 
   <tabs.Tabs
     id="sections"
@@ -26,6 +29,7 @@ pub view Explanation(tree: Tree) {
       match section {
         :decisions | :amounts => {}
         :problems => <Count count={@advice.size} tone="danger"/>
+        :constants => <Count count={@buried.size} tone="muted"/>
       }
     }
   </tabs.Tabs>
@@ -34,6 +38,7 @@ pub view Explanation(tree: Tree) {
       :decisions => <Decisions tree={tree} advice={@advice}/>
       :amounts => <Amounts tree={tree}/>
       :problems => <Problems source={tree.source} advice={@advice}/>
+      :constants => <Buried constants={@buried}/>
     }
   </tabs.Panel>
 }

@@ -1,0 +1,24 @@
+import ./glossary { Glossary, Note }
+import ./tree { Tree }
+
+fn buried(formula: Str) -> List<Text> {
+  tree = Tree(formula)
+  var glossary = Glossary {}
+  glossary.notes["A1"] = Note { name: "Cost", typed: "$1" }
+  constants(Speaker { tree, glossary })
+    .map(it => "{it.shown} ×{it.spans.size}: {it.jobs.join(", ")}")
+}
+
+expect buried("IF(A1>500,MIN(A1*0.1,500),IF(500=A1,10%*A1,-25))") == [
+  "-$25 ×1: Fixed result",
+  "10% ×2: Rate on Cost",
+  "$500 ×3: Threshold for Cost, Cap on 10% of Cost",
+]
+
+expect buried("B1>DATE(2024,7,1)+90")
+  == ["90 ×1: Added to 2024-07-01", "2024-07-01 ×1: Added to 90"]
+
+expect buried("SWITCH(B1,1,5,7)/12")
+  == ["1 ×1: Matched with B1", "5 ×1: Fixed result", "7 ×1: Fixed result", "12 ×1: Divides Part A"]
+
+expect buried(`IF(A1>0,ROUND(A1*(1+VLOOKUP("25",C:D,2,0)),2),0)`).is_empty()
