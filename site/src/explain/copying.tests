@@ -1,0 +1,39 @@
+import ../formula/parser { parse }
+import ../formula/reference { Distance }
+
+fn copy_of(formula: Str, rows: Distance, columns: Distance = 0) -> Text {
+  all_moves = moves(parse(formula), Offset { rows, columns }, none)
+  copied_formula(formula, all_moves).map(stretch => stretch.text).join("")
+}
+
+fn fates(formula: Str, rows: Distance, columns: Distance = 0) -> List<Fate> {
+  expr = parse(formula)
+  moves(expr, Offset { rows, columns }, likely_row(expr)).map(it => it.fate)
+}
+
+test "only references change in a copy" {
+  expect copy_of(`=IF( A1="A1 é", LOG10($a$1), 'Q1'!A1:A$9 )`, 1)
+    == `=IF( A2="A1 é", LOG10($a$1), 'Q1'!A2:A$9 )`
+  expect copy_of("=A1+A$1", -1) == "=#REF!+A$1"
+}
+
+test "whatever is anchored is written the same in any copy" (rows: u8, columns: u8) {
+  (row, column) = (Int(rows) + 5, address.column_name(Int(columns) + 3))
+  expect copy_of("$C$5+$C5+C$5+SUM($C$5:C5)", rows, columns: columns)
+    == "$C$5+$C{row}+{column}$5+SUM($C$5:{column}{row})"
+}
+
+test "a reference to the formula's own row isn't a worry" {
+  formula = "H1*H1*H1+B7+SUM(C7:D7)+H$1+SUM(B$2:B7)+SUM(E:E)+SUM(A6:A8)"
+  expect fates(formula, 1) == [:drifts, :follows, :follows, :stays, :stretches, :stays, :drifts]
+  expect fates("B7+C7+H1", -1, columns: 1) == [:sidesteps, :sidesteps, :breaks]
+}
+
+expect likely_row(parse("B2*H10")) == 2
+expect likely_row(parse("Rates!B2*$C$3")) is none
+
+test "anchoring changes every place where that reference is, and no other" {
+  formula = "=K2+K20+k2+$K2"
+  expect with_anchor(formula, moves(parse(formula), Offset { rows: 1 }, none)[0])
+    == "=$K$2+K20+$K$2+$K2"
+}
