@@ -54,3 +54,5 @@ body { background: var(--paper); }
   font-size: 0.78rem;
   font-weight: 700;
 }
+
+.listing { max-height: 80vh; background: var(--card); }

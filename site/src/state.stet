@@ -2,6 +2,7 @@
 import storage
 import widgets/toasts
 
+import ./explain/copying { Move, with_anchor }
 import ./explain/glossary { Note }
 import ./explain/tree { Tree }
 import ./formula/syntax { Span, Unreadable }
@@ -14,12 +15,14 @@ pub table Section | title: Str {
   amounts         | "Amounts"
   problems        | "Problems"
   constants       | "Constants"
+  copying         | "Copying"
 }
 
-live saved = storage.slot("work", work.example())
+live saved = storage.slot("work", work.example(), on.outside_change: offer_undo.stop())
 
 pub live formula = @saved.value.formula
 pub live glossary = @saved.value.glossary
+pub live stated_row = @saved.value.row
 pub live reading = read(@formula)
 pub live trial = @glossary.trial()
 
@@ -47,15 +50,28 @@ pub fn show_branch(id: Int) {
 
 pub fn set_formula(text: Str) {
   @pointed_at = []
+  offer_undo.stop()
   @saved.change(it => it.set_formula(text))
 }
 
 pub fn set_name(key: Str, name: Str) {
+  offer_undo.stop()
   @saved.change(it => it.glossary.notes.get_or_insert(key, Note {}).name = name)
 }
 
 pub fn try_value(key: Str, typed: Str) {
+  offer_undo.stop()
   @saved.change(it => it.glossary.notes.get_or_insert(key, Note {}).typed = typed)
+}
+
+pub fn set_row(row: Int?) {
+  offer_undo.stop()
+  @saved.change(it => it.row = row)
+}
+
+pub fn anchor(drifting: Move) {
+  mended = Work { ..@saved.value, formula: with_anchor(@formula, drifting) }
+  replace_work(mended, "It's anchored here. Copy the formula back to your sheet when you're done.")
 }
 
 // Replaces the work, and offers to bring it back.
@@ -66,6 +82,7 @@ pub fn replace_work(next: Work, message: Str) {
   @saved.set(next)
 }
 
+// Every other change stops this, since an Undo would then throw that change away.
 action offer_undo(before: Work, message: Text) {
   restart if running
 

@@ -3,7 +3,8 @@ import json { Json }
 
 import ./explain/glossary { Glossary, Note }
 
-pub data Work { formula: Text = "", glossary: Glossary = Glossary {} }
+// `row` is the one that the formula is in, if they've said.
+pub data Work { formula: Text = "", glossary: Glossary = Glossary {}, row: Int? = none }
 pub Work is Json
 
 const example_parts: List<Text> = [
@@ -35,6 +36,7 @@ pub fn example() -> Work {
 pub fn Work.set_formula(edit self, formula: Str) {
   // The example's names would mislead if they stuck to the same cells in someone's own formula.
   if not is_edit(@formula, formula) {
+    @row = none
     examples = example().glossary
     @glossary.notes.retain(
       (key, note) => note.name.is_empty() or note.name != examples.note(key).name

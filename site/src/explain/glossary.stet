@@ -5,7 +5,8 @@ import json { Json }
 import ../formula/address
 import ../formula/entry { Unit, read_entry }
 import ../formula/evaluate { Trial, is_cell, is_input }
-import ../formula/spelling { standard_spelling }
+import ../formula/reference { Reference }
+import ../formula/spelling { reference_spelling, standard_spelling }
 import ../formula/syntax { Expr, Span }
 
 pub data Note { name: Text = "", typed: Text = "" }
@@ -17,8 +18,14 @@ pub Glossary is Json
 
 pub fn Glossary.note(self, key: Str) -> Note { @notes.get(key) else Note {} }
 
-pub fn Glossary.name(self, expr: Expr) -> Text? {
-  name = Text(@note(standard_spelling(expr)).name.trim())
+pub fn Glossary.name(self, expr: Expr) -> Text? { @name_for(standard_spelling(expr)) }
+
+pub fn Glossary.reference_name(self, reference: Reference) -> Text? {
+  @name_for(reference_spelling(reference))
+}
+
+fn Glossary.name_for(self, key: Str) -> Text? {
+  name = Text(@note(key).name.trim())
   if name.is_empty() { none } else { name }
 }
 

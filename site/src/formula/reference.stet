@@ -101,6 +101,11 @@ pub fn Reference.rows(self) -> (Int, Int) { extent(@first.row, @far().row, last_
 // The first and the last column that it covers.
 pub fn Reference.columns(self) -> (Int, Int) { extent(@first.column, @far().column, last_column) }
 
+pub fn Reference.covers(self, row: Int, column: Int) -> Bool {
+  ((top, bottom), (left, right)) = (@rows(), @columns())
+  top <= row <= bottom and left <= column <= right
+}
+
 fn extent(first: Line, last: Line, edge: Position) -> (Int, Int) {
   (from, to) = (first.position() else 1, last.position() else edge)
   (min(from, to), max(from, to))

@@ -2,6 +2,7 @@ import unicode
 
 import ./address
 import ./entry { decimal }
+import ./reference { Reference }
 import ./syntax { Expr }
 
 // Spells an expression so that anchors, capitals, spaces and spare brackets make no difference. The
@@ -16,7 +17,7 @@ pub fn standard_spelling(expr: Expr) -> Text {
     :truth(truth) => if truth { "TRUE" } else { "FALSE" }
     :error(written) | :array(written) => written
     :omitted => ""
-    :reference(reference) => unicode.upper(address.plain(reference))
+    :reference(reference) => reference_spelling(reference)
     :name(name) => unicode.upper(name)
     :negative => "(-{inside[0]})"
     :percent => "{inside[0]}%"
@@ -25,3 +26,5 @@ pub fn standard_spelling(expr: Expr) -> Text {
     :call(name) => "{name}({inside.join(",")})"
   }
 }
+
+pub fn reference_spelling(reference: Reference) -> Text { unicode.upper(address.plain(reference)) }

@@ -3,6 +3,7 @@ import widgets/tabs
 
 import ../explain/advice { advise }
 import ../explain/constants { constants }
+import ../explain/copying
 import ../explain/english { Speaker }
 import ../explain/findings { findings }
 import ../explain/tree { Tree }
@@ -10,11 +11,14 @@ import ../state { Section }
 import ./amounts { Amounts }
 import ./buried { Buried }
 import ./decisions { Decisions }
+import ./preview { Preview }
 import ./problems { Problems }
 
 pub view Explanation(tree: Tree) {
   live found = findings(tree)
   live advice = @found.map(finding => advise(Speaker { tree, glossary: state.glossary }, finding))
+  live own_row = state.stated_row else copying.likely_row(tree.formula)
+  live moves = copying.moves(tree.formula, preview.offset, @own_row)
   live buried = constants(Speaker { tree, glossary: state.glossary })
 
   <tabs.Tabs
@@ -30,6 +34,7 @@ pub view Explanation(tree: Tree) {
         :decisions | :amounts => {}
         :problems => <Count count={@advice.size} tone="danger"/>
         :constants => <Count count={@buried.size} tone="muted"/>
+        :copying => <Count count={@moves.count(move => move.fate.is_worrying)} tone="warning"/>
       }
     }
   </tabs.Tabs>
@@ -39,6 +44,7 @@ pub view Explanation(tree: Tree) {
       :amounts => <Amounts tree={tree}/>
       :problems => <Problems source={tree.source} advice={@advice}/>
       :constants => <Buried constants={@buried}/>
+      :copying => <Preview tree={tree} moves={@moves}/>
     }
   </tabs.Panel>
 }

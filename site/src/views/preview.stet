@@ -1,0 +1,119 @@
+// The copying preview.
+import fields
+import icons { Icon }
+import extra/data_table
+
+import ../explain/copying { Fate, Move, copied_formula, likely_row }
+import ../explain/footprint { Footprint }
+import ../explain/tree { Tree }
+import ../formula/address
+import ../formula/reference { Distance, Offset }
+import ../state
+import ./little_sheet { Legend, LittleSheet }
+
+var rows_down: Distance? = 1
+var columns_right: Distance? = 0
+pub live offset = Offset { rows: @rows_down else 0, columns: @columns_right else 0 }
+
+pub view Preview(tree: Tree, moves: [Move]) {
+  live worries = moves.filter(move => move.fate.is_worrying)
+
+  <div class="stack">
+    <p class="lead">
+      "When a formula is copied, every row and column without a $ moves with it. That's right for the cells in its own row, and seldom for a shared rate or table."
+    </p>
+    <div class="row distances">
+      <label>"Rows down" <input type="number" value={edit @rows_down}/></label>
+      <label>"Columns right" <input type="number" value={edit @columns_right}/></label>
+      <label>
+        "Its own row"
+        <input
+          type="number"
+          min="1"
+          placeholder={likely_row(tree.formula).map(row => "probably {row}") else "not known"}
+          value={state.stated_row}
+          on.input={state.set_row(value)}
+        />
+      </label>
+    </div>
+    <h2>"The copy would read"</h2>
+    <p class="copy">
+      for i, stretch in copied_formula(tree.source, moves) key i {
+        if stretch.fate is some(fate) {
+          <span class="reference-{tone(fate)}">{stretch.text}</span>
+        } else {
+          {stretch.text}
+        }
+      }
+    </p>
+    if not @worries.is_empty() {
+      <header class="row">
+        <h2>"Did you mean these to move?"</h2><div class="end"><Legend/></div>
+      </header>
+    }
+    <ul class="worries" tabindex="-1">
+      for move in @worries key address.write(move.before) { <Worry move={move}/> }
+    </ul>
+    <h2>"Every reference"</h2>
+    <References moves={moves}/>
+  </div>
+}
+
+table tone(fate: Fate) -> Literal {
+  :stays                 => "success"
+  :follows or :sidesteps => "muted"
+  :drifts or :stretches  => "warning"
+  :breaks                => "danger"
+}
+
+view Worry(move: Move) {
+  before = address.write(move.before)
+
+  <li>
+    <h3>
+      {state.glossary.reference_name(move.before) else before} " " <FateBadge fate={move.fate}/>
+    </h3>
+    <code>"{before} → {move.after_text()}"</code>
+    <LittleSheet
+      footprint={Footprint(move.before, move.after)}
+      label="{before} becomes {move.after_text()}"
+    />
+    <button on.click={state.anchor(move)}>
+      <Icon name={icons.anchor}/>"Anchor as {address.write(move.before.anchored())}"
+    </button>
+  </li>
+}
+
+view FateBadge(fate: Fate) { <span class="badge {tone(fate)}">{fate.title}</span> }
+
+data ReferenceRow { before: Text, after: Text, name: Text, fate: Fate }
+ReferenceRow is fields.Fields
+
+const columns = [
+  data_table.column("before", "Now"),
+  data_table.column("after", "In the copy"),
+  data_table.column("name", "Name"),
+  data_table.column("fate", "What happens"),
+]
+
+view References(moves: [Move]) {
+  live rows = moves.map(move => ReferenceRow {
+    before: address.write(move.before),
+    after: move.after_text(),
+    name: state.glossary.reference_name(move.before) else "",
+    fate: move.fate,
+  })
+
+  live table = data_table.table(@rows, row => row.before, columns, is_paged: false)
+
+  <data_table.Table
+    table={@table}
+    label="References"
+    empty="This formula has no addresses that could move."
+    class="listing"
+  >
+    view cell(row, field) {
+      if field == "fate" { <FateBadge fate={row.fate}/> } else { {@table.cell_text(row, field)} }
+    }
+  </data_table.Table>
+}

@@ -1,0 +1,59 @@
+import test_tabs { BrowserTab, css }
+
+import ./visitor { open_section, open_with }
+
+with test_tabs
+
+fn open_preview() -> BrowserTab {
+  tab = open_with("=(B7+C7)*H1+$H$2+SUM(D$2:D7)")
+  open_section(tab, "Copying")
+  tab
+}
+
+test "a copy one row down moves all but the anchors" {
+  tab = open_preview()
+  tab.type("Name for H1", "Rate")
+  expect tab.is_visible("Copying 2")
+  expect tab.texts(css(".copy")) == ["=(B8+C8)*H2+$H$2+SUM(D$2:D8)"]
+  expect tab.texts(css(".worries h3")) == ["Rate Drifts", "D$2:D7 Changes size"]
+  expect tab.texts(css(".listing .badge"))
+    == ["Follows its row", "Follows its row", "Drifts", "Stays put", "Changes size"]
+  expect tab.count(css(".sheet .cell-lost")) == 1 and tab.count(css(".sheet .cell-gained")) == 2
+  expect tab.count(css(".sheet .cell-kept")) == 6
+}
+
+test "a copy can go any way, and a distance that's left empty is no distance" {
+  tab = open_preview()
+  tab.type("Rows down", "-1")
+  tab.type("Columns right", "2")
+  expect tab.texts(css(".copy")) == ["=(D6+E6)*#REF!+$H$2+SUM(F$2:F6)"]
+  tab.type("Rows down", "")
+  expect tab.texts(css(".copy")) == ["=(D7+E7)*J1+$H$2+SUM(F$2:F7)"]
+}
+
+test "a wrong guess at the formula's row can be corrected, until another is pasted" {
+  tab = open_preview()
+  tab.type("Its own row", "1")
+  expect tab.texts(css(".worries code")) == ["B7 → B8", "C7 → C8", "D$2:D7 → D$2:D8"]
+  tab.type("Formula", "=A3*2")
+  expect tab.value("Its own row") == "" and tab.count(css(".worries li")) == 0
+}
+
+test "anchoring stops a drift and keeps the name, and can be undone" {
+  tab = open_preview()
+  tab.type("Name for H1", "Rate")
+  tab.click("Anchor as $H$1")
+  tab.click("Anchor as $D$2:$D$7")
+  expect tab.texts(css(".copy")) == ["=(B8+C8)*$H$1+$H$2+SUM($D$2:$D$7)"]
+  expect tab.value("Name for H1") == "Rate"
+  tab.click("Undo")
+  expect tab.value("Formula") == "=(B7+C7)*$H$1+$H$2+SUM(D$2:D7)"
+}
+
+test "Undo is withdrawn once it would lose something that was typed since" {
+  tab = open_preview()
+  tab.click("Anchor as $H$1")
+  expect tab.is_visible("Undo")
+  tab.type("Name for H1", "Rate")
+  expect not tab.is_visible("Undo")
+}
