@@ -8,7 +8,7 @@ import ../logic/interval { Bound, Interval }
 import ../logic/value { Amount, Value }
 import ../logic/value_set { ValueSet }
 import ./english { Speaker }
-import ./limits { requirement, subject_unit }
+import ./limits { requirement, subject_name, subject_unit }
 import ./phrase { Phrase, joined, plain, text_of }
 import ./samples { amount_within }
 import ./tree { Branch, Tree }
@@ -18,7 +18,7 @@ pub data NumberLine { key subject: Int, thresholds: List<Amount>, lanes: List<La
 // An outcome, and the subject's values that can lead to it.
 pub data Lane { key branch: Int, values: ValueSet }
 
-// There's one for each subject that's compared with an amount.
+// There's one for each subject that's compared with an amount, and the busiest comes first.
 pub fn number_lines(tree: Tree) -> List<NumberLine> {
   var lines = List<NumberLine>()
   for subject in 0..tree.catalog.subjects.size {
@@ -38,7 +38,7 @@ pub fn number_lines(tree: Tree) -> List<NumberLine> {
     })
   }
 
-  lines
+  lines.sorted_by(line => -line.thresholds.size)
 }
 
 // An outcome that's decided before the subject is ever looked at has no lane.
@@ -89,6 +89,12 @@ pub fn NumberLine.extent(self, interval: Interval) -> (F64, F64) {
     interval.low.map(low => @percent(@stop_of(low.amount))) else 0.0,
     interval.high.map(high => @percent(@stop_of(high.amount))) else 100.0,
   )
+}
+
+pub fn NumberLine.title(self, speaker: Speaker) -> Text {
+  name = text_of(subject_name(speaker, @subject))
+  is_contest = speaker.tree.catalog.subjects[@subject] is :contest(_, _)
+  if is_contest { "{name} against {@label(speaker, 0.0)}" } else { name }
 }
 
 pub fn NumberLine.label(self, speaker: Speaker, threshold: Amount) -> Text {

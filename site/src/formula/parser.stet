@@ -6,6 +6,9 @@ import ./tokens { Kind, Token, tokenize }
 // This is Excel's own limit.
 pub const max_characters = 8192
 
+// Each sign in a run such as A1+A2+A3 adds a level, and a browser's stack can't hold thousands.
+const max_levels = 500
+
 pub fn parse(text: Str) -> Expr fails Unreadable {
   whole = Span { start: 0, end: text.size }
   if text.char_count() > max_characters {
@@ -28,7 +31,17 @@ fn Parser.read_formula(edit self) -> Expr {
   _ = @eat(:symbol("="))
   formula = @read_expression(0)
   if @at < @tokens.size { fail @out_of_place() }
+  if is_deeper_than(formula, max_levels) {
+    message =
+      "The page can't follow more than {max_levels} terms in a row. Try a part of the formula."
+    fail Unreadable { message, span: formula.span }
+  }
+
   formula
+}
+
+fn is_deeper_than(expr: Expr, levels: Int) -> Bool {
+  levels == 0 or expr.operands.any(operand => is_deeper_than(operand, levels - 1))
 }
 
 // Reads operands, for as long as the signs between them have at least this rank.

@@ -39,13 +39,12 @@ pub fn Condition.leaving_it_to(self, id: Int) -> List<Step> {
     :single(_) => []
     :inverse(inner) => inner.leaving_it_to(id)
     :both(first, second) | :either(first, second) => {
-      (own, other) = if first.comparisons().any(it => it.id == id) {
-        (first, second)
+      answer = self is :both(_, _)
+      if first.comparisons().any(it => it.id == id) {
+        first.leaving_it_to(id) + [Step { condition: second, answer }]
       } else {
-        (second, first)
+        second.leaving_it_to(id) + [Step { condition: first, answer }]
       }
-
-      own.leaving_it_to(id) + [Step { condition: other, answer: self is :both(_, _) }]
     }
   }
 }

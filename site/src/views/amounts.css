@@ -1,3 +1,7 @@
+.subjects { margin-bottom: 0.75rem; }
+.subjects button { height: auto; white-space: normal; }
+.subjects [aria-pressed="true"] { background: var(--name-ink); color: var(--background); }
+
 .scroller {
   margin-bottom: 1rem;
   overflow-x: auto;

@@ -9,6 +9,7 @@ import ../state
 import ./sentence { Sentence }
 
 pub view Amounts(tree: Tree) {
+  var chosen = 0
   live lines = number_lines(tree)
   live trail = tree.trail(state.trial)
 
@@ -19,6 +20,8 @@ pub view Amounts(tree: Tree) {
     return
   }
 
+  line = @lines[if @chosen < @lines.size { @chosen } else { 0 }]
+
   <p class="lead">
     "Each bar covers the amounts that pass an outcome's comparisons. An end marked "
     <span class="dot included" role="img" aria-label="with a filled dot"></span>
@@ -26,7 +29,16 @@ pub view Amounts(tree: Tree) {
     <span class="dot" role="img" aria-label="with a hollow dot"></span>
     " stops just short. The line isn't to scale."
   </p>
-  for line in @lines { <Chart tree={tree} line={line} trail={@trail}/> }
+  if @lines.size > 1 {
+    <div class="row subjects" role="group" aria-label="Amount to chart">
+      for i, option in @lines {
+        <button aria-pressed={option.subject == line.subject} on.click={@chosen = i}>
+          {option.title(Speaker { tree, glossary: state.glossary })}
+        </button>
+      }
+    </div>
+  }
+  <Chart key={line.subject} tree={tree} line={line} trail={@trail}/>
 }
 
 view Chart(tree: Tree, line: NumberLine, trail: [Int]) {

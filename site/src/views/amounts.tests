@@ -54,3 +54,14 @@ test "a lane says what else its outcome needs" {
   tab.type("Formula", `=IF(C2="x",1,2)`)
   expect tab.is_visible("This formula doesn't compare any amounts, so there's nothing to chart.")
 }
+
+test "each amount has its own chart, and the choice survives its going away" {
+  tab = open_with("=IF(C2>H1,1,IF(B2<5,2,IF(B2<9,3,4)))")
+  tab.click("Amounts")
+  expect tab.texts(css(".tick")) == ["5", "9"]
+  tab.click("C2 against H1")
+  expect tab.texts(css(".tick")) == ["H1"]
+  expect place(tab, ".lane:nth-child(2) .bar") == "left:50%;right:0%"
+  tab.click("Show the example")
+  expect tab.texts(css(".chart h3")) == ["Direct cost"]
+}

@@ -3,7 +3,8 @@ import test_tabs { BrowserTab, css, open_tab }
 
 pub fn open_with(formula: Str) -> BrowserTab {
   tab = open_tab("/")
-  tab.type("Formula", formula)
+  tab.type("Formula", "")
+  tab.paste("Formula", formula)
   tab
 }
 

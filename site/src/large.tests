@@ -1,0 +1,43 @@
+// Formulas that are as large as Excel allows, in each way that they can be large.
+import test_tabs { css }
+
+import ./views/visitor { open_section, open_with }
+
+with test_tabs
+
+// Visits every section, and returns how many outcomes the tree has and how many are unreachable.
+fn explain_all_of(formula: Str) -> (Int, Int) {
+  tab = open_with(formula)
+  counts = (tab.count(css(".outcome")), tab.count(css(".unreachable > .outcome")))
+  for title in ["Amounts", "Problems", "Constants", "Copying"] { open_section(tab, title) }
+
+  counts
+}
+
+test "a long list of tiers" {
+  set_time_limit(120s)
+  tiers = List.filled_by(126, i => "B2<{i + 1}000,B2*{i}%")
+  expect explain_all_of("=IFS({tiers.join(",")},B2<5,0)") == (128, 1)
+}
+
+test "deep nesting, with new cells at each level" {
+  set_time_limit(120s)
+  levels = List.filled_by(63, i => "IF(AND(A{i + 1}>5,B{i + 1}>5),{i},")
+  expect explain_all_of("={levels.join("")}0{")".repeat(63)}") == (64, 0)
+}
+
+test "a wide OR" {
+  set_time_limit(120s)
+  codes = List.filled_by(255, i => "B2={i}")
+  expect explain_all_of("=IF(OR({codes.join(",")}),1,IF(B2=7,2,3))") == (3, 1)
+}
+
+test "a long sum" {
+  set_time_limit(120s)
+  expect explain_all_of("=B2{"+B2".repeat(499)}") == (0, 0)
+}
+
+test "a sum that's too long for the browser's stack is refused" {
+  tab = open_with("=B2{"+B2".repeat(2729)}")
+  expect tab.has_text(css(".alert"), "can't follow more than 500 terms in a row")
+}
