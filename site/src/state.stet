@@ -3,8 +3,10 @@ import storage
 import widgets/toasts
 
 import ./explain/copying { Move, with_anchor }
+import ./explain/english { Speaker }
 import ./explain/glossary { Note }
-import ./explain/tree { Tree }
+import ./explain/tree { Branch, Tree }
+import ./explain/witness { values_leading_to }
 import ./formula/syntax { Span, Unreadable }
 import ./work { Work }
 
@@ -62,6 +64,17 @@ pub fn set_name(key: Str, name: Str) {
 pub fn try_value(key: Str, typed: Str) {
   offer_undo.stop()
   @saved.change(it => it.glossary.notes.get_or_insert(key, Note {}).typed = typed)
+}
+
+pub fn try_branch(tree: Tree, branch: Branch) {
+  found = values_leading_to(Speaker { tree, glossary: @glossary }, branch) else return toasts.show(
+    "The page couldn't pick values for that one. Type some that fit its conditions."
+  )
+
+  replace_work(
+    Work { ..@saved.value, glossary: found },
+    "The cells' values were changed to lead there.",
+  )
 }
 
 pub fn set_row(row: Int?) {

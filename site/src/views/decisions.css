@@ -48,6 +48,7 @@
 .unreachable > .outcome { border: 1px dashed var(--destructive); background: var(--hatching); }
 .unreachable > .arm > .outcome-number { background: var(--destructive); color: var(--background); }
 
+.arm > button { min-height: 1.5rem; height: 1.5rem; color: var(--primary-text); }
 .words { flex: 1; min-width: 0; overflow-wrap: anywhere; }
 .sentence { margin: 0; line-height: 1.5rem; }
 .way, details { margin: 0.3rem 0 0; color: var(--muted-foreground); font-size: 0.8rem; }

@@ -84,6 +84,14 @@ view Arm(tree: Tree, branch: Branch, is_first: Bool, is_taken: Bool, advice: [Ad
       <span class="badge danger">"Unreachable"</span>
     } else if is_taken and branch.outcome is not none {
       <span class="badge success">"Your values"</span>
+    } else if branch.outcome is some(number) {
+      <button
+        class="ghost small"
+        aria-label="Try outcome {number}"
+        on.click={state.try_branch(tree, branch)}
+      >
+        "Try it"
+      </button>
     }
   </div>
 }

@@ -1,4 +1,4 @@
-import test_tabs { css }
+import test_tabs { css, open_tab }
 
 import ./visitor { open_with }
 
@@ -32,4 +32,29 @@ test "choices inside a calculation get a tree each" {
   tab = open_with("=IF(B2>5,1,2)+IF(C2>5,3,4)")
   expect tab.texts(css(".overall")) == ["The result is Part A plus Part B."]
   expect tab.texts(css(".part")) == ["Part A is decided like this", "Part B is decided like this"]
+}
+
+test "every outcome of the example that isn't unreachable can be tried" {
+  tab = open_tab("/")
+  for number in [1, 2, 3, 5, 6, 7, 8, 9, 10, 12, 13, 14] {
+    tab.click("Try outcome {number}")
+    expect tab.texts(css(".taken > .arm > .outcome-number")) == ["{number}"]
+  }
+}
+
+test "trying an outcome changes only the values that it has to, and can be undone" {
+  tab = open_tab("/")
+  tab.click("Try outcome 10")
+  expect tab.value("Value of B7") == "$60,000" and tab.value("Value of C7") == "Federal"
+
+  // That's 32% of $60,000, less $4,000 of equipment and $5,000 of the subaward.
+  expect tab.texts(css(".verdict strong")) == ["$16,320"]
+  tab.click("Undo")
+  expect tab.value("Value of C7") == "Foundation"
+}
+
+test "it says so when it can't find values for an outcome" {
+  tab = open_with("=IF(B2*C2>5,1,2)")
+  tab.click("Try outcome 1")
+  expect tab.has_text(css(".toast"), "couldn't pick values") and tab.count(css(".unreachable")) == 0
 }
