@@ -1,7 +1,7 @@
 // Works out a formula for the values that someone is trying.
 import ../logic/value { Value }
 import ./functions
-import ./operations { Stop, as_number, as_truth, calculate, compare, number }
+import ./operations { Stop, as_number, as_truth, calculate, compare, number, tidied }
 import ./spelling { standard_spelling }
 import ./syntax { Expr }
 
@@ -33,7 +33,9 @@ pub fn is_spread(expr: Expr) -> Bool {
   }
 }
 
-pub fn Trial.value(self, expr: Expr) -> Value fails Stop {
+pub fn Trial.value(self, expr: Expr) -> Value fails Stop { tidied(@unrounded(expr)) }
+
+fn Trial.unrounded(self, expr: Expr) -> Value fails Stop {
   if is_input(expr) {
     if @values.get(standard_spelling(expr)) is some(given) { return given }
     if is_cell(expr) { return :blank }
@@ -48,15 +50,15 @@ pub fn Trial.value(self, expr: Expr) -> Value fails Stop {
     :omitted => :number(0.0)
     :error(code) => fail Stop.error(code)
     :array(_) | :reference(_) | :name(_) => fail Stop.unknown
-    :negative => number(-as_number(@value(operands[0])))
-    :percent => number(as_number(@value(operands[0])) / 100.0)
-    :arithmetic(sign) => calculate(@value(operands[0]), sign, @value(operands[1]))
+    :negative => number(-as_number(@unrounded(operands[0])))
+    :percent => number(as_number(@unrounded(operands[0])) / 100.0)
+    :arithmetic(sign) => calculate(@unrounded(operands[0]), sign, @unrounded(operands[1]))
     :comparison(operator) => :truth(compare(@value(operands[0]), operator, @value(operands[1])))
     :call(name) => @call(name, operands)
   }
 }
 
-pub fn Trial.passes(self, test: Expr) -> Bool fails Stop { as_truth(@value(test)) }
+pub fn Trial.passes(self, test: Expr) -> Bool fails Stop { as_truth(@unrounded(test)) }
 
 fn Trial.call(self, name: Str, arguments: [Expr]) -> Value fails Stop {
   match name {
@@ -67,9 +69,9 @@ fn Trial.call(self, name: Str, arguments: [Expr]) -> Value fails Stop {
       found = @first_match(arguments[1..], option => compare(chosen, :equal, @value(option)))
       found else fail Stop.error("#N/A")
     }
-    "IFERROR" | "IFNA" => @value(arguments[0]) catch stop {
+    "IFERROR" | "IFNA" => @unrounded(arguments[0]) catch stop {
       if stop is :unknown or (name == "IFNA" and stop != :error("#N/A")) { fail stop }
-      @value(arguments[1])
+      @unrounded(arguments[1])
     }
     "ISBLANK" | "ISNUMBER" | "ISTEXT" => @apply(name, arguments) catch stop {
       if stop is :unknown { fail stop }
@@ -83,7 +85,7 @@ fn Trial.call(self, name: Str, arguments: [Expr]) -> Value fails Stop {
 fn Trial.first_match(self, pairs: [Expr], passes: fn(Expr) -> Bool fails Stop) -> Value?
     fails Stop {
   for pair in pairs.chunks(2) {
-    if pair.size == 1 or passes(pair[0]) { return @value(pair[pair.size - 1]) }
+    if pair.size == 1 or passes(pair[0]) { return @unrounded(pair[pair.size - 1]) }
   }
 
   none
@@ -92,7 +94,7 @@ fn Trial.first_match(self, pairs: [Expr], passes: fn(Expr) -> Bool fails Stop) -
 fn Trial.apply(self, name: Str, arguments: [Expr]) -> Value fails Stop {
   var values = List<Value>()
   for argument in arguments {
-    value = @value(argument)
+    value = @unrounded(argument)
     counts = value is :number(_) or (value is :truth(_) and name is "AND" | "OR")
     if counts or not (functions.is_aggregate(name) and is_cell(argument)) { values.push(value) }
   }

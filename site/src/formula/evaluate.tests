@@ -19,6 +19,8 @@ test "an amount exactly on a threshold goes where its operator says" {
 
 test "a worked-out amount isn't pushed off its threshold by binary fractions" {
   expect result("A1*1.1>55000", "50000") == "FALSE"
+  expect result("A1/3*3>=100", "100") == "TRUE"
+  expect result("ROUNDUP(A1*3,1)", "0.1") == "0.3"
   expect result("A1+0.2<=0.3", "0.1") == "TRUE"
 }
 

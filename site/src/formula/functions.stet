@@ -4,7 +4,7 @@ import unicode
 
 import ../logic/value { Amount, Value }
 import ./entry { serial_number }
-import ./operations { Stop, as_number, as_text, as_truth, number }
+import ./operations { Stop, as_number, as_text, as_truth, number, tidied }
 import ./precision { Rounding, rounded }
 
 // These take any number of arguments, and skip a cell that's empty or holds text.
@@ -35,7 +35,7 @@ pub fn apply(name: Str, values: [Value]) -> Value fails Stop {
     ("AVERAGE", []) => fail Stop.error("#DIV/0!")
     ("AVERAGE", _) => number(amounts(values).sum() / F64(values.size))
     ("ABS", [value]) => number(as_number(value).abs())
-    ("INT", [value]) => number(as_number(value).floor())
+    ("INT", [value]) => number(as_number(tidied(value)).floor())
     ("ROUND", [value, places]) => round(value, places, :nearest)
     ("ROUNDUP", [value, places]) => round(value, places, :up)
     ("ROUNDDOWN", [value, places]) => round(value, places, :down)
@@ -57,7 +57,7 @@ fn whole(value: Value) -> Int fails Stop {
 }
 
 fn round(value: Value, places: Value, rounding: Rounding) -> Value fails Stop {
-  :number(rounded(as_number(value), whole(places), rounding) else fail Stop.error("#NUM!"))
+  :number(rounded(as_number(tidied(value)), whole(places), rounding) else fail Stop.error("#NUM!"))
 }
 
 // Months and days roll over, so DATE(2024,13,0) is the last day of 2024.

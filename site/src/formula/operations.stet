@@ -61,7 +61,12 @@ pub fn calculate(left: Value, sign: Sign, right: Value) -> Value fails Stop {
 }
 
 pub fn number(worked_out: F64) -> Value fails Stop {
-  :number(to_amount(worked_out) else fail Stop.error("#NUM!"))
+  :number(Amount.of(worked_out) else fail Stop.error("#NUM!"))
+}
+
+// A number is cut to 15 digits where it's compared or shown, and no sooner, or 1/3*3 wouldn't be 1.
+pub fn tidied(value: Value) -> Value {
+  if value is :number(amount) and to_amount(amount) is some(cut) { :number(cut) } else { value }
 }
 
 pub fn as_number(value: Value) -> Amount fails Stop {
@@ -77,7 +82,7 @@ pub fn as_number(value: Value) -> Amount fails Stop {
 }
 
 pub fn as_text(value: Value) -> Text {
-  match value {
+  match tidied(value) {
     :text(text) => text
     :blank => ""
     :number(amount) => decimal(amount)
