@@ -6,6 +6,7 @@ import ./state
 import ./views/cells { Cells }
 import ./views/editor { Editor }
 import ./views/explanation { Explanation }
+import ./views/takeaways { SaveNote }
 import ./work { Work }
 
 const config = site.Config { base: "./" }
@@ -22,6 +23,7 @@ view Page() {
       <button class="ghost" on.click={state.replace_work(work.example(), "This is the example.")}>
         "Show the example"
       </button>
+      <SaveNote/>
       <button class="primary" on.click={start_afresh()}>
         <Icon name={icons.clipboard_paste}/>"Explain my own"
       </button>

@@ -2,7 +2,7 @@
 import storage
 import widgets/toasts
 
-import ./explain/copying { Move, with_anchor }
+import ./explain/copying { Move, likely_row, with_anchor }
 import ./explain/english { Speaker }
 import ./explain/glossary { Note }
 import ./explain/tree { Branch, Tree }
@@ -26,6 +26,7 @@ pub live formula = @saved.value.formula
 pub live glossary = @saved.value.glossary
 pub live stated_row = @saved.value.row
 pub live reading = read(@formula)
+pub live own_row: Int? = @stated_row else if @reading is :understood(tree) { likely_row(tree.formula) } else { none }
 pub live trial = @glossary.trial()
 
 pub var section = Section.decisions

@@ -24,7 +24,7 @@ pub fn Glossary.reference_name(self, reference: Reference) -> Text? {
   @name_for(reference_spelling(reference))
 }
 
-fn Glossary.name_for(self, key: Str) -> Text? {
+pub fn Glossary.name_for(self, key: Str) -> Text? {
   name = Text(@note(key).name.trim())
   if name.is_empty() { none } else { name }
 }

@@ -1,6 +1,7 @@
 import ../formula/coloring
 import ../formula/syntax { Span }
 import ../state
+import ./takeaways { CopyFormula }
 
 // A textarea can't color its text, so it's transparent and lies over a colored copy.
 pub view Editor() {
@@ -13,6 +14,7 @@ pub view Editor() {
       <small class="muted end">
         {state.formula.char_count().with_noun("character", "characters")}
       </small>
+      <CopyFormula/>
     </header>
     <div class="editor">
       <div class="layers">

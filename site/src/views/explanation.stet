@@ -17,8 +17,7 @@ import ./problems { Problems }
 pub view Explanation(tree: Tree) {
   live found = findings(tree)
   live advice = @found.map(finding => advise(Speaker { tree, glossary: state.glossary }, finding))
-  live own_row = state.stated_row else copying.likely_row(tree.formula)
-  live moves = copying.moves(tree.formula, preview.offset, @own_row)
+  live moves = copying.moves(tree.formula, preview.offset, state.own_row)
   live buried = constants(Speaker { tree, glossary: state.glossary })
 
   <tabs.Tabs

@@ -1,0 +1,53 @@
+// The whole explanation as plain text, to leave for whoever inherits the formula next.
+import ../formula/address
+import ../formula/reference { Offset }
+import ./advice { advise }
+import ./constants { constants }
+import ./copying { moves }
+import ./english { Speaker, part_name }
+import ./findings { findings }
+import ./glossary { mentions }
+import ./phrase { text_of }
+
+pub fn handover_note(speaker: Speaker, own_row: Int?) -> Text {
+  tree = speaker.tree
+  advice = findings(tree).map(finding => advise(speaker, finding))
+  drifting = moves(tree.formula, Offset { rows: 1 }, own_row).filter(it => it.fate.is_worrying)
+  sections: List<(Text, List<Text>)> = [
+    ("The formula", [tree.source]),
+    ("Its cells", named_cells(speaker)),
+    ("How it decides", decisions(speaker)),
+    ("Problems", advice.map(it => "{it.title}. {text_of(it.reason)}")),
+    ("Buried constants", constants(speaker).map(it => "{it.shown}: {it.jobs.join("; ")}")),
+    ("If it's copied down a row", drifting.map(it => "{address.write(it.before)} becomes {it.after_text()}")),
+  ]
+
+  sections.filter(((_, lines)) => not lines.is_empty())
+    .map(((title, lines)) => "{title.upper_ascii()}\n{lines.join("\n")}\n")
+    .join("\n")
+}
+
+fn named_cells(speaker: Speaker) -> List<Text> {
+  mentions(speaker.tree.formula, speaker.tree.source).filter_map(mention =>
+    speaker.glossary.name_for(mention.key).map(name => "{mention.written}: {name}"))
+}
+
+fn decisions(speaker: Speaker) -> List<Text> {
+  var lines = List<Text>()
+  if speaker.overall() is some(sentence) { lines.push(text_of(sentence)) }
+  for root in speaker.tree.roots { add_choice(edit lines, speaker, root, "") }
+
+  lines
+}
+
+fn add_choice(edit lines: List<Text>, speaker: Speaker, id: Int, indent: Str) {
+  choice = speaker.tree.choices[id]
+  if choice.part is some(part) { lines.push("{indent}{part_name(part)} is decided like this.") }
+  for position, branch_id in choice.branches {
+    branch = speaker.tree.branches[branch_id]
+    number = branch.outcome.map(outcome => "({outcome}) ") else ""
+    warning = if branch.is_unreachable() { " [Unreachable]" } else { "" }
+    lines.push("{indent}{number}{text_of(speaker.branch(branch, position == 0))}{warning}")
+    for inner in branch.choices { add_choice(edit lines, speaker, inner, "{indent}    ") }
+  }
+}

@@ -1,0 +1,33 @@
+// Buttons for taking the work back to the spreadsheet.
+import browser
+import icons { Icon }
+import widgets/toasts
+
+import ../explain/english { Speaker }
+import ../explain/handover { handover_note }
+import ../state
+
+pub view CopyFormula() {
+  <button class="ghost small" disabled={state.formula.is_blank()} on.click={copy_formula()}>
+    <Icon name={icons.clipboard_copy}/>"Copy"
+  </button>
+}
+
+action copy_formula() {
+  skip if running
+
+  is_copied = await Clipboard.write(state.formula)
+  toasts.show(if is_copied { "The formula was copied." } else { "This browser wouldn't copy it." })
+}
+
+pub view SaveNote() {
+  <button class="ghost" disabled={state.reading is not :understood(_)} on.click={save_note()}>
+    <Icon name={icons.download}/>"Save a handover note"
+  </button>
+}
+
+fn save_note() {
+  :understood(tree) = state.reading else return
+  note = handover_note(Speaker { tree, glossary: state.glossary }, state.own_row)
+  Files.download(File([note], "formula-handover.txt"))
+}
