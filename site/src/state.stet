@@ -26,7 +26,10 @@ pub live formula = @saved.value.formula
 pub live glossary = @saved.value.glossary
 pub live stated_row = @saved.value.row
 pub live reading = read(@formula)
-pub live own_row: Int? = @stated_row else if @reading is :understood(tree) { likely_row(tree.formula) } else { none }
+
+pub live own_row: Int? = @stated_row
+  else if @reading is :understood(tree) { likely_row(tree.formula) } else { none }
+
 pub live trial = @glossary.trial()
 
 pub var section = Section.decisions

@@ -162,7 +162,8 @@ fn Speaker.call(self, name: Str, arguments: [Expr], unit: Unit) -> Phrase {
     ("SUM", [_, ..]) => @of_several("the total", arguments, unit)
     ("AVERAGE", [_, ..]) => @of_several("the average", arguments, unit)
     ("MIN", [_, _]) => @of_several("the smaller", arguments, unit)
-    ("MAX", [_, _]) => @of_several("the larger", arguments, unit)
+    ("MAX", [a, b]) =>
+      @excess(a, b, unit) else @excess(b, a, unit) else @of_several("the larger", arguments, unit)
     ("MIN", [_, ..]) => @of_several("the smallest", arguments, unit)
     ("MAX", [_, ..]) => @of_several("the largest", arguments, unit)
     ("ROUND", [amount, places]) => @rounding(amount, "rounded", places, unit)
@@ -180,6 +181,13 @@ fn Speaker.call(self, name: Str, arguments: [Expr], unit: Unit) -> Phrase {
     }
     else => plain("{name}(") + joined(arguments.map(it => @term(it)), ", ") + plain(")")
   }
+}
+
+// MAX(x-y,0) is how a formula says "the part of x over y".
+fn Speaker.excess(self, difference: Expr, floor: Expr, outer: Unit) -> Phrase? {
+  if floor.form != :number(0.0) or difference.form != :arithmetic(:subtract) { return none }
+  unit = @unit_among(difference.operands, otherwise: outer)
+  fill("any part of _ over _", difference.operands.map(it => @term(it, unit: unit)))
 }
 
 fn Speaker.of_several(self, what: Str, arguments: [Expr], outer: Unit) -> Phrase {

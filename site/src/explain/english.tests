@@ -11,6 +11,8 @@ fn say(formula: Str) -> Text {
 
 expect say("ROUND($B$2*0.15,2)") == "15% of Net_cost, rounded to 2 places"
 expect say("MIN(B2-25000,0)*3") == "(the smaller of (Net_cost minus $25,000) and $0) times 3"
+expect say(each("MAX(B2-500,0)", "MAX(0,B2-500)")) == "any part of Net_cost over $500"
+expect say("MAX(B2-500,1)") == "the larger of (Net_cost minus $500) and $1"
 expect say("SUM(D1:D9)+SUM(E1:E9)") == "Payroll plus (the total of E1:E9)"
 expect say("B2*IF(C2,1,2)+IF(D2,1,2)") == "(Net_cost times Part A) plus Part B"
 expect say(`IFERROR(EDATE(C2,-1),"")`) == "EDATE(C2, -1), or blank if that's an error"

@@ -19,17 +19,22 @@ pub fn handover_note(speaker: Speaker, own_row: Int?) -> Text {
     ("How it decides", decisions(speaker)),
     ("Problems", advice.map(it => "{it.title}. {text_of(it.reason)}")),
     ("Buried constants", constants(speaker).map(it => "{it.shown}: {it.jobs.join("; ")}")),
-    ("If it's copied down a row", drifting.map(it => "{address.write(it.before)} becomes {it.after_text()}")),
+    (
+      "If it's copied down a row",
+      drifting.map(it => "{address.write(it.before)} becomes {it.after_text()}"),
+    ),
   ]
 
-  sections.filter(((_, lines)) => not lines.is_empty())
+  sections
+    .filter(((_, lines)) => not lines.is_empty())
     .map(((title, lines)) => "{title.upper_ascii()}\n{lines.join("\n")}\n")
     .join("\n")
 }
 
 fn named_cells(speaker: Speaker) -> List<Text> {
-  mentions(speaker.tree.formula, speaker.tree.source).filter_map(mention =>
-    speaker.glossary.name_for(mention.key).map(name => "{mention.written}: {name}"))
+  mentions(speaker.tree.formula, speaker.tree.source).filter_map(
+    mention => speaker.glossary.name_for(mention.key).map(name => "{mention.written}: {name}")
+  )
 }
 
 fn decisions(speaker: Speaker) -> List<Text> {
@@ -42,7 +47,10 @@ fn decisions(speaker: Speaker) -> List<Text> {
 
 fn add_choice(edit lines: List<Text>, speaker: Speaker, id: Int, indent: Str) {
   choice = speaker.tree.choices[id]
-  if choice.part is some(part) { lines.push("{indent}{part_name(part)} is decided like this.") }
+  if choice.part is some(part) {
+    lines.push("{indent}{part_name(part)} is decided like this.")
+  }
+
   for position, branch_id in choice.branches {
     branch = speaker.tree.branches[branch_id]
     number = branch.outcome.map(outcome => "({outcome}) ") else ""

@@ -7,7 +7,7 @@ import ../logic/value { Operator, Value }
 import ../logic/value_set { ValueSet }
 import ./english { Speaker }
 import ./glossary { shared_unit }
-import ./phrase { Phrase, fill, joined, marked, plain }
+import ./phrase { Phrase, fill, joined, listed, marked, plain }
 import ./tree { Branch }
 
 // Each item is one way to get there, and lists all that has to be so.
@@ -62,7 +62,7 @@ fn describe(speaker: Speaker, subject: Int, values: ValueSet) -> Phrase? {
   intervals = values.intervals()
   if intervals == [Interval {}] {
     ruled_out = named.filter(it => not values.has(it.value)).map(it => it.phrase())
-    return if ruled_out.is_empty() { none } else { fill("not _", [joined(ruled_out, " or ")]) }
+    return if ruled_out.is_empty() { none } else { fill("not _", [listed(ruled_out, "or")]) }
   }
 
   unit = subject_unit(speaker, subject)
@@ -72,7 +72,7 @@ fn describe(speaker: Speaker, subject: Int, values: ValueSet) -> Phrase? {
     return plain(if values.has(:blank) { "an empty cell" } else { "not a number" })
   }
 
-  joined(options, if intervals.is_empty() { " or " } else { ", or " })
+  if intervals.is_empty() { listed(options, "or") } else { joined(options, ", or ") }
 }
 
 fn describe_interval(interval: Interval, unit: Unit) -> Phrase {

@@ -102,7 +102,7 @@ pub fn ValueSet.narrowed(self, check: Check, answer: Bool) -> ValueSet {
   ValueSet { pieces: @pieces.flat_map(piece => piece.narrowed(check, answer)) }
 }
 
-pub fn ValueSet.union(self, other: ValueSet) -> ValueSet {
+pub fn ValueSet.union(take self, other: ValueSet) -> ValueSet {
   claim every value: Value { result.has(value) == (@has(value) or other.has(value)) }
 
   var both = self

@@ -32,7 +32,7 @@ pub view Preview(tree: Tree, moves: [Move]) {
           min="1"
           placeholder={likely_row(tree.formula).map(row => "probably {row}") else "not known"}
           value={state.stated_row}
-          on.input={state.set_row(value)}
+          on.change={state.set_row(value)}
         />
       </label>
     </div>
@@ -78,6 +78,9 @@ view Worry(move: Move) {
       footprint={Footprint(move.before, move.after)}
       label="{before} becomes {move.after_text()}"
     />
+    if move.after is some(after) and state.glossary.reference_name(after) is some(impostor) {
+      <p class="warning">"The copy would read " <strong>{impostor}</strong> " in its place."</p>
+    }
     <button on.click={state.anchor(move)}>
       <Icon name={icons.anchor}/>"Anchor as {address.write(move.before.anchored())}"
     </button>

@@ -13,7 +13,8 @@ fn open_preview() -> BrowserTab {
 test "a copy one row down moves all but the anchors" {
   tab = open_preview()
   tab.type("Name for H1", "Rate")
-  expect tab.is_visible("Copying 2")
+  tab.type("Name for H2", "Fee")
+  expect tab.is_visible("Copying 2") and tab.is_visible("The copy would read Fee in its place.")
   expect tab.texts(css(".copy")) == ["=(B8+C8)*H2+$H$2+SUM(D$2:D8)"]
   expect tab.texts(css(".worries h3")) == ["Rate Drifts", "D$2:D7 Changes size"]
   expect tab.texts(css(".listing .badge"))
@@ -34,6 +35,7 @@ test "a copy can go any way, and a distance that's left empty is no distance" {
 test "a wrong guess at the formula's row can be corrected, until another is pasted" {
   tab = open_preview()
   tab.type("Its own row", "1")
+  tab.press("enter")
   expect tab.texts(css(".worries code")) == ["B7 → B8", "C7 → C8", "D$2:D7 → D$2:D8"]
   tab.type("Formula", "=A3*2")
   expect tab.value("Its own row") == "" and tab.count(css(".worries li")) == 0
