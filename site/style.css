@@ -6,7 +6,7 @@
   --font-size: 15px;
   --font-heading: "Iowan Old Style", "Palatino Linotype", Charter, Georgia, serif;
   --font-formula: ui-monospace, "SF Mono", Menlo, Consolas, "DejaVu Sans Mono", monospace;
-  --paper: light-dark(#faf8f2, #171614);
+  --background: light-dark(#faf8f2, #141311);
   --name-ink: light-dark(#1f54a8, #93b8f7);
   --highlighter: light-dark(#ffe98a, #5f4f0c);
   --twig: light-dark(#d3cdbf, #4b4740);
@@ -14,8 +14,6 @@
   --indent: 0.9rem;
   --gutter: clamp(0.75rem, 2.5vw, 2rem);
 }
-
-body { background: var(--paper); }
 
 .masthead, .desk { max-width: 92rem; margin-inline: auto; padding-inline: var(--gutter); }
 
@@ -33,6 +31,7 @@ body { background: var(--paper); }
 .desk h2 { font-size: 1.15rem; }
 .workings { --gap: 0.5rem; display: grid; grid-template-columns: minmax(0, 1fr); gap: 1.1rem; padding-block: 1rem; }
 .explanation { padding-block: 0.6rem 4rem; }
+.explanation [role="tablist"] { flex-wrap: wrap; row-gap: 0; }
 .explanation [role="tab"] { font-size: 1rem; }
 .explanation [role="tabpanel"] { padding-top: 0.9rem; }
 .lead { margin: 0 0 0.8rem; color: var(--muted-foreground); }
@@ -55,4 +54,4 @@ body { background: var(--paper); }
   font-weight: 700;
 }
 
-.listing { max-height: 80vh; background: var(--card); }
+.listing { max-height: 80vh; }

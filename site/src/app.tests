@@ -1,6 +1,6 @@
 import test_tabs { css, open_tab, role }
 
-import ./views/visitor { open_with }
+import ./views/visitor { open_section, open_with }
 
 with test_tabs
 
@@ -36,4 +36,18 @@ test "the example has two unreachable outcomes" {
   tab = open_tab("/")
   expect tab.texts(css(".unreachable .outcome-number")) == ["4", "11"]
   expect tab.has_text(css(".lead"), "has 14 outcomes, and 2 of them can never be reached.")
+}
+
+test "every section fits a phone" {
+  tab = open_tab("/")
+  tab.resize(390, 800)
+  for title in ["Decision tree", "Amounts", "Problems", "Constants", "Copying"] {
+    open_section(tab, title)
+    expect not tab.overflows_horizontally(css("html"))
+  }
+}
+
+test "nothing that a person does at random breaks the page" {
+  set_time_limit(120s)
+  open_tab("/").run_random_steps(80)
 }

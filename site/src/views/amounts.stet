@@ -152,7 +152,7 @@ view Bars(tree: Tree, line: NumberLine, lane: Lane) {
         style.right="{(100.0 - to).round_to(2)}%"
       >
         <End tree={tree} line={line} bound={interval.low}/>
-        <End tree={tree} line={line} bound={interval.high}/>
+        if interval.point() is none { <End tree={tree} line={line} bound={interval.high}/> }
       </span>
     }
   }

@@ -5,9 +5,9 @@ import ../explain/constants { Constant }
 import ../state
 
 const columns = [
-  data_table.column("amount", "Number"),
+  data_table.column("amount", "Number", width: 130),
   data_table.column("job", "What it does", cell_class: "wrap", has_data: false),
-  data_table.column("places", "Typed in", has_data: false),
+  data_table.column("places", "Typed in", width: 110, has_data: false),
 ]
 
 pub view Buried(constants: List<Constant>) {

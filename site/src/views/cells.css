@@ -11,16 +11,15 @@
 }
 
 input { width: 100%; min-width: 0; min-height: 2rem; height: 2rem; background: var(--card); }
+input::placeholder { font-style: italic; }
 small { display: block; line-height: 1.25; }
 
 .verdict {
-  position: sticky;
-  bottom: 0;
   display: flex;
   flex-wrap: wrap;
   align-items: baseline;
   gap: 0 0.6rem;
-  padding: 0.6rem 0.9rem;
+  padding: 0.35rem 0.8rem;
   border-radius: var(--radius);
   background: var(--success-soft);
   color: var(--success);

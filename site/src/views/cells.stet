@@ -22,7 +22,15 @@ pub view Cells(tree: Tree) {
   live answer = verdict(Speaker { tree, glossary: state.glossary })
 
   <section class="stack">
-    <h2>"Its cells"</h2>
+    <header class="row">
+      <h2>"Its cells"</h2>
+      <small class="muted end">"Type values as $500, 5% or 2025-06-30"</small>
+    </header>
+    <p class="verdict" role="status">
+      <span>"With these values"</span> " "
+      <strong>{@answer.result}</strong> " "
+      <span>{@answer.remark}</span>
+    </p>
     <data_table.Table
       table={@table}
       label="Cells"
@@ -38,11 +46,6 @@ pub view Cells(tree: Tree) {
         }
       }
     </data_table.Table>
-    <p class="verdict" role="status">
-      <span>"With these values"</span> " "
-      <strong>{@answer.result}</strong> " "
-      <span>{@answer.remark}</span>
-    </p>
   </section>
 }
 

@@ -5,7 +5,7 @@
   border-radius: var(--radius);
   background: var(--card);
 }
-.editor:focus-within { outline: 2px solid var(--ring); outline-offset: -1px; }
+.editor:focus-within { outline: 2px solid var(--ring); outline-offset: -2px; }
 .layers { position: relative; }
 
 /* The two layers have to wrap in exactly the same places. */
