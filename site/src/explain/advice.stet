@@ -80,7 +80,7 @@ fn hidden(
   }
 
   (
-    "The threshold of {text_of(speaker.sides(test)[side])} is hidden by {culprit}",
+    "The threshold of {text_of(speaker.sides(test.operands)[side])} is hidden by {culprit}",
     conclude(speaker, earlier, fill("{how_often} true that _{proviso}", [speaker.test(test)])),
   )
 }

@@ -3,7 +3,7 @@ import ../formula/address
 import ../formula/entry { Unit, show, show_amount }
 import ../formula/evaluate { constant_value, is_input }
 import ../formula/syntax { Expr, Sign, Span }
-import ../logic/value { opposite }
+import ../logic/value { Operator, opposite }
 import ./arms { is_choice, is_fallback }
 import ./glossary { Glossary, label, shared_unit }
 import ./phrase { Phrase, fill, joined, listed, marked, plain }
@@ -12,6 +12,25 @@ import ./tree { Branch, Tree }
 pub data Speaker { tree: read Tree, glossary: read Glossary }
 
 pub fn part_name(number: Int) -> Text { "Part {address.column_name(number)}" }
+
+pub table relation(operator: Operator, unit: Unit) -> Str {
+  :under     | :date => "before"
+  :under     | _     => "under"
+  :at_most   | :date => "on or before"
+  :at_most   | _     => "at most"
+  :equal     | _     => ""
+  :not_equal | _     => "not"
+  :at_least  | :date => "on or after"
+  :at_least  | _     => "at least"
+  :over      | :date => "after"
+  :over      | _     => "over"
+}
+
+// Says how the first side compares with the second.
+pub fn Speaker.comparison(self, operator: Operator, sides: [Expr]) -> Phrase {
+  verb = "is {relation(operator, @unit_among(sides))}"
+  fill("_ {verb.trim()} _", @sides(sides))
+}
 
 // A whole sentence for a branch, or the start of one if another choice finishes it.
 pub fn Speaker.branch(self, branch: Branch, is_first: Bool) -> Phrase {
@@ -63,7 +82,7 @@ pub fn Speaker.test(self, test: Expr, answer: Bool = true) -> Phrase {
   verb = if answer { "is" } else { "is not" }
   match (test.form, test.operands) {
     (:comparison(operator), _) =>
-      fill("_ {(if answer { operator } else { opposite(operator) }).words} _", @sides(test))
+      @comparison(if answer { operator } else { opposite(operator) }, test.operands)
     (:call("NOT"), [inner]) => @test(inner, answer: not answer)
     (:call("AND"), tests) => @tests(tests, if answer { " and " } else { " or " }, answer)
     (:call("OR"), tests) => @tests(tests, if answer { " or " } else { " and " }, answer)
@@ -85,9 +104,9 @@ fn Speaker.tests(self, tests: [Expr], conjunction: Str, answer: Bool) -> Phrase 
 }
 
 // The two sides of a comparison.
-pub fn Speaker.sides(self, comparison: Expr) -> List<Phrase> {
-  unit = @unit_among(comparison.operands)
-  comparison.operands.map(side => if side.form is :comparison(_) {
+pub fn Speaker.sides(self, sides: [Expr]) -> List<Phrase> {
+  unit = @unit_among(sides)
+  sides.map(side => if side.form is :comparison(_) {
     @term(side)
   } else {
     @value(side, unit: unit)

@@ -30,7 +30,7 @@ test "brackets keep different calculations from reading alike" {
 test "a comparison says which side its threshold is on" {
   expect say("AND(B2>1,B2>=2,B2<3,B2<=4)")
     == "whether Net_cost is over $1 and Net_cost is at least $2 and Net_cost is under $3 and Net_cost is at most $4"
-  expect say("C2>=DATE(2024,10,1)") == "whether C2 is at least 2024-10-01"
+  expect say("C2>=DATE(2024,10,1)") == "whether C2 is on or after 2024-10-01"
 }
 
 test "NOT is carried inside" {

@@ -5,7 +5,7 @@ import ../logic/cases { Case }
 import ../logic/interval { Bound, Interval }
 import ../logic/value { Operator, Value }
 import ../logic/value_set { ValueSet }
-import ./english { Speaker }
+import ./english { Speaker, relation }
 import ./glossary { shared_unit }
 import ./phrase { Phrase, fill, joined, listed, marked, plain }
 import ./tree { Branch }
@@ -28,7 +28,7 @@ pub fn requirement(speaker: Speaker, subject: Int, values: ValueSet) -> Phrase? 
       operator = try Operator.all.first_where(
         it => [-1.0, 0.0, 1.0].all(sign => it.accepts(sign, 0.0) == values.has(:number(sign)))
       )
-      fill("_ {operator.words} _", [speaker.value(first), speaker.value(second)])
+      speaker.comparison(operator, [first, second])
     }
     :question(test, _) => {
       may_pass = values.has(:truth(true))
@@ -81,13 +81,13 @@ fn describe_interval(interval: Interval, unit: Unit) -> Phrase {
   }
 
   var ends = List<Phrase>()
-  if interval.low is some(low) { ends.push(describe_bound(low, "at least", "over", unit)) }
-  if interval.high is some(high) { ends.push(describe_bound(high, "at most", "under", unit)) }
+  if interval.low is some(low) { ends.push(describe_bound(low, :at_least, :over, unit)) }
+  if interval.high is some(high) { ends.push(describe_bound(high, :at_most, :under, unit)) }
   joined(ends, " and ")
 }
 
-fn describe_bound(bound: Bound, if_included: Str, if_not: Str, unit: Unit) -> Phrase {
-  words = if bound.is_included { if_included } else { if_not }
+fn describe_bound(bound: Bound, if_included: Operator, if_not: Operator, unit: Unit) -> Phrase {
+  words = relation(if bound.is_included { if_included } else { if_not }, unit)
   fill("{words} _", [marked(show_amount(bound.amount, unit), :figure)])
 }
 

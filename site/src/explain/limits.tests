@@ -34,3 +34,6 @@ expect limits("IF(OR(A1>5,ISTEXT(B1)),1,2)")
 
 expect limits(`IF(A1>5,1,IF(A1="TBD",2,3))`) == ["A1 is over 5, or “TBD”", "", "A1 is at most 5"]
 expect limits(`IF(A1="",1,IF(A1<5,2,3))`) == ["A1 is blank", "A1 is under 5", "A1 is at least 5"]
+
+expect limits("IF(A1>DATE(2025,6,30),1,2)")
+  == ["A1 is after 2025-06-30", "A1 is on or before 2025-06-30"]

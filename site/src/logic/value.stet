@@ -3,13 +3,13 @@
 pub type Amount = F64 where it.is_finite()
 pub type Value = blank | number(Amount) | text(Text) | truth(Bool)
 
-pub table Operator | symbol: Str | words: Str {
-  under            | "<"         | "is under"
-  at_most          | "<="        | "is at most"
-  equal            | "="         | "is"
-  not_equal        | "<>"        | "is not"
-  at_least         | ">="        | "is at least"
-  over             | ">"         | "is over"
+pub table Operator | symbol: Str {
+  under            | "<"
+  at_most          | "<="
+  equal            | "="
+  not_equal        | "<>"
+  at_least         | ">="
+  over             | ">"
 }
 
 // The operator that's true exactly when this one is false.
