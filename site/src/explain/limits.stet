@@ -42,9 +42,7 @@ pub fn requirement(speaker: Speaker, subject: Int, values: ValueSet) -> Phrase? 
 }
 
 pub fn subject_name(speaker: Speaker, subject: Int) -> Phrase {
-  match speaker.tree.catalog.subjects[subject] {
-    :value(expr) | :contest(expr, _) | :question(expr, _) => speaker.value(expr)
-  }
+  speaker.value(speaker.tree.catalog.subjects[subject].expr())
 }
 
 pub fn subject_unit(speaker: Speaker, subject: Int) -> Unit {

@@ -17,6 +17,13 @@ pub type Subject =
   // Any other test. AND and OR skip an empty cell, which comes to counting it as `if_skipped`.
   | question(Expr, if_skipped: Bool?)
 
+// What's being tested, which for a contest is its first side.
+pub fn Subject.expr(self) -> read Expr {
+  match self {
+    :value(expr) | :contest(expr, _) | :question(expr, _) => expr
+  }
+}
+
 pub fn Subject.tried(self, trial: Trial) -> Value fails Stop {
   match self {
     :value(expr) => trial.value(expr)

@@ -58,3 +58,19 @@ test "it says so when it can't find values for an outcome" {
   tab.click("Try outcome 1")
   expect tab.has_text(css(".toast"), "couldn't pick values") and tab.count(css(".unreachable")) == 0
 }
+
+test "an outcome can be tried when its threshold is in another cell" {
+  tab = open_with("=IF(AND(B2>$H$1,NOT(C2)),1,2)")
+  tab.type("Value of H1", "$1,000")
+  tab.type("Value of C2", "TRUE")
+  tab.click("Try outcome 1")
+  expect tab.value("Value of B2") == "$1,100" and tab.value("Value of C2") == "FALSE"
+}
+
+test "a long list of ways is folded, and a shorter formula can follow it" {
+  tab = open_with("=IF(OR(A1>1,B1>1,C1>1,D1>1,E1>1),1,2)")
+  tab.click("2 more ways")
+  expect tab.count(css("#branch-0 .way")) == 5
+  tab.click("Show the example")
+  expect tab.count(css("#branch-0 .way")) == 1
+}
