@@ -25,7 +25,7 @@
 
 .worries {
   display: grid;
-  grid-template-columns: repeat(auto-fill, minmax(17rem, 1fr));
+  grid-template-columns: repeat(auto-fill, minmax(15.5rem, 1fr));
   gap: 0.75rem;
   margin: 0;
   padding: 0;
