@@ -1,4 +1,4 @@
-import test_tabs { css, open_tab, role }
+import test_tabs { becomes_true, css, open_tab, role }
 
 import ./views/visitor { open_section, open_with }
 
@@ -22,6 +22,15 @@ test "clearing the page can be undone" {
   tab.click("Explain my own")
   tab.click("Undo")
   expect tab.value("Formula") == "=B2*2"
+}
+
+test "two tabs share their work, and Undo in one can't erase what the other has done" {
+  first = open_with("=B2*2")
+  second = open_tab("/")
+  first.click("Explain my own")
+  second.paste("Formula", "=C3+1")
+  expect becomes_true(1s, () => first.value("Formula") == "=C3+1")
+  expect not first.is_visible("Undo")
 }
 
 test "a broken formula is marked, and is explained once it's mended" {

@@ -17,6 +17,7 @@ pub table Side | text: Str {
 pub type Question =
   | compare(Side, Operator, Side)
   | threshold(Operator, is_high: Bool)
+  | contest(Operator, is_swapped: Bool)
   | is_blank
   | bare
   | all(Question, Question)
@@ -29,6 +30,8 @@ fn Question.text(self) -> Text {
   match self {
     :compare(left, operator, right) => "{left.text}{operator.symbol}{right.text}"
     :threshold(operator, is_high) => "A1{operator.symbol}{if is_high { 20 } else { 10 }}"
+    :contest(operator, true) => "B1{operator.symbol}A1"
+    :contest(operator, false) => "A1{operator.symbol}B1"
     :is_blank => "ISBLANK(A1)"
     :bare => "B1"
     :all(a, b) => "AND({a.text()},{b.text()})"

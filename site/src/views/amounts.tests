@@ -65,3 +65,11 @@ test "each amount has its own chart, and the choice survives its going away" {
   tab.click("Show the example")
   expect tab.texts(css(".chart h3")) == ["Direct cost"]
 }
+
+test "an outcome with two ways in has a bar for each" {
+  tab = open_with(`=IF(OR(AND(C2="x",B2<5),AND(C2="y",B2>9)),1,2)`)
+  tab.click("Amounts")
+  expect tab.texts(css(".lane:nth-child(2) .amount")) == ["5", "9"]
+  expect tab.count(css(".lane:nth-child(2) .bar")) == 2
+  expect tab.texts(css(".lane:nth-child(2) small")) == ["Depending on the other cells"]
+}

@@ -74,3 +74,9 @@ test "a long list of ways is folded, and a shorter formula can follow it" {
   tab.click("Show the example")
   expect tab.count(css("#branch-0 .way")) == 1
 }
+
+test "the lit line runs past each test that fails, and no further than the one that passes" {
+  tab = open_tab("/")
+  expect tab.texts(css(".passed > .arm > .outcome-number")) == ["1", "2", "3", "4"]
+  expect tab.count(css(".taken")) == 2
+}

@@ -21,6 +21,8 @@ test "a copy one row down moves all but the anchors" {
     == ["Follows its row", "Follows its row", "Drifts", "Stays put", "Changes size"]
   expect tab.count(css(".sheet .cell-lost")) == 1 and tab.count(css(".sheet .cell-gained")) == 2
   expect tab.count(css(".sheet .cell-kept")) == 6
+  expect tab.texts(css(".worries li:first-child .heading")).join("") == "GHI123"
+  expect tab.texts(css(".listing td:nth-child(2)")) == ["B8", "C8", "H2", "$H$2", "D$2:D8"]
 }
 
 test "a copy can go any way, and a distance that's left empty is no distance" {
