@@ -98,13 +98,7 @@ fn union(first: [Case], second: [Case]) -> List<Case>? {
   }
 
   var cases: List<Case> = first
-  for i, case in second {
-    invariant every world: World {
-      covers(cases, world) == (covers(first, world) or covers(second[..i], world))
-    }
-
-    include(edit cases, case)
-  }
+  for case in second { include(edit cases, case) }
 
   if cases.size <= max_cases { cases } else { none }
 }
