@@ -1,3 +1,6 @@
+import ../model/author { any_formula }
+import ../model/bridge { trial_of, value_of }
+import ../model/sheet { answer }
 import ./entry { read_entry, show }
 import ./parser { parse }
 
@@ -45,6 +48,7 @@ test "what only the sheet knows is asked for, and isn't taken for an error" {
   expect result("IFERROR(1/A1,9)") == "9" and result("IFNA(1/A1,9)") == "#DIV/0!"
 }
 
+expect result("A1/0", "tbd") == "#VALUE!" and result("A1/0", "5") == "#DIV/0!"
 expect result("ROUND(A1*15%,2)", "1234.5") == "185.18"
 expect result("ROUNDUP(1.01,0)&ROUNDDOWN(1.99,0)&INT(-1.5)&ABS(-3)") == "“21-23”"
 expect result("MAX(1,AVERAGE(2,4,A1))-2^-1") == "2.5"
@@ -52,3 +56,15 @@ expect result("DATE(2024,10,1)-DATE(2024,13,0)") == "-91"
 expect result(`UPPER(TRIM(" a  b "))&ISNUMBER(1/0)`) == "“A BFALSE”"
 expect constant_value(parse("-2*10%")) == :number(-0.2)
 expect constant_value(parse(each("A1*0", "RAND()", "1/0"))) is none
+
+test "any formula is read and worked out as the plain spreadsheet does it" (seed: u32) {
+  (formula, sheets) = any_formula(seed)
+  expr = parse(formula.text)
+  for cells in sheets {
+    given = trial_of(cells).value(expr) catch stop {
+      if stop is :error(code) { Value.text(code) } else { fail stop }
+    }
+
+    expect given == value_of(answer(formula, cells).held)
+  }
+}

@@ -53,8 +53,11 @@ pub fn calculate(left: Value, sign: Sign, right: Value) -> Value fails Stop {
     :add => number(as_number(left) + as_number(right))
     :subtract => number(as_number(left) - as_number(right))
     :multiply => number(as_number(left) * as_number(right))
-    :divide if as_number(right) == 0.0 => fail Stop.error("#DIV/0!")
-    :divide => number(as_number(left) / as_number(right))
+    :divide => {
+      (dividend, divisor) = (as_number(left), as_number(right))
+      if divisor == 0.0 { fail Stop.error("#DIV/0!") }
+      number(dividend / divisor)
+    }
     :power => number(as_number(left).pow(as_number(right)))
     :through => fail Stop.unknown
   }
