@@ -104,9 +104,20 @@ fn outcomes_under(tree: Tree, branch: Branch) -> Text {
   }
 }
 
+// The outcomes inside its own test aren't under it, since they're reached even if that fails.
 fn numbers_under(tree: Tree, branch: Branch) -> List<Int> {
-  if branch.outcome is some(number) { return [number] }
-  tree.children(branch).flat_map(id => numbers_under(tree, tree.branches[id]))
+  if branch.outcome is some(number) { [number] } else { numbers_in(tree, branch.in_result) }
+}
+
+fn numbers_in(tree: Tree, choices: [Int]) -> List<Int> {
+  var numbers = List<Int>()
+  for id in tree.branches_of(choices) {
+    branch = tree.branches[id]
+    if branch.outcome is some(number) { numbers.push(number) }
+    numbers.append(numbers_in(tree, branch.choices()))
+  }
+
+  numbers
 }
 
 fn spans(tree: Tree, finding: Finding) -> List<Span> {

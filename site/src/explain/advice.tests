@@ -1,3 +1,6 @@
+import ../model/author { any_formula }
+import ../model/bridge { place_of }
+import ../model/sheet
 import ./findings { findings }
 import ./glossary { Glossary }
 import ./made_up { Sketch }
@@ -36,6 +39,13 @@ test "an unreachable branch is blamed on just the tests that contradict each oth
   expect titles("IF(A1>50,IF(A1>9,1,2),3)") == ["Outcome 2 can never be reached"]
 }
 
+test "a choice inside a test that never passes is judged by itself" {
+  expect titles("IF(A1>5,0,IF(AND(A1>9,IF(B1>1,1,0)=1),IF(C1,1,2),3))")
+    == ["Outcomes 4 to 5 can never be reached"]
+  expect titles("IF(A1>5,0,IF(AND(A1>9,IF(A1>7,1,0)=1),4,3))")
+    == ["Outcome 2 can never be reached", "Outcome 3 can never be reached"]
+}
+
 test "a threshold can be hidden while its branch is still reached" {
   expect in_full("IF(A1>50,1,IF(OR(100<A1,B1=1),2,3))") == [
     "The threshold of 100 is hidden by an earlier test",
@@ -66,4 +76,32 @@ test "any formula has a serious finding just when it has an unreachable branch" 
   formula = sketch.formula()
   expect advice_on(formula).any(it => it.is_serious)
     == Tree(formula).branches.any(it => it.is_unreachable())
+}
+
+// The numbers of the outcomes that the titles say can never be reached.
+fn condemned(formula: Str) -> List<Int> {
+  var numbers = List<Int>()
+  for title in titles(formula).filter(it => it.ends_with("can never be reached")) {
+    for stretch in title.replace(" to ", "-").replace(",", "").words() {
+      (first, last) = stretch.cut('-')
+      from = first.to_int() else continue
+      for number in from..=(last?.to_int() else from) { numbers.push(number) }
+    }
+  }
+
+  numbers
+}
+
+test "no problem condemns an outcome that the plain spreadsheet reaches" (seed: u32) {
+  set_time_limit(120s)
+  (formula, sheets) = any_formula(seed)
+  (tree, numbers) = (Tree(formula.text), condemned(formula.text))
+  picked = sheets.flat_map(cells => sheet.answer(formula, cells).picked)
+  for branch in tree.branches {
+    if branch.outcome is some(number) and numbers.has(number) {
+      expect branch.is_unreachable() and not picked.has(place_of(branch))
+    }
+  }
+
+  expect numbers.is_empty() == not tree.branches.any(branch => branch.is_unreachable())
 }

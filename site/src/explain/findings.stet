@@ -41,14 +41,14 @@ pub fn findings(tree: Tree) -> List<Finding> {
   found
 }
 
-// All that's inside an unreachable branch is unreachable too, so only the outermost is reported.
+// If a whole choice is never made, only the unreachable branch that it's inside is reported.
 fn dead_end(tree: Tree, branch: Branch) -> Finding? {
   claim if result is not none { branch.taken.reach.is_unreachable() }
 
   if not branch.is_unreachable() { return none }
-  if tree.branches.any(outer => outer.is_unreachable() and tree.children(outer).has(branch.id)) {
-    return none
-  }
+  choice = tree.choices.first_where(it => it.branches.has(branch.id))
+    else panic("every branch is in a choice")
+  if tree.branches[choice.branches[0]].asked.reach.is_unreachable() { return none }
 
   way = branch.taken
   Finding { branch: branch.id, problem: :unreachable(causes(way, way.reach.contradiction())) }

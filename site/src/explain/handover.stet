@@ -56,6 +56,6 @@ fn add_choice(edit lines: List<Text>, speaker: Speaker, id: Int, indent: Str) {
     number = branch.outcome.map(outcome => "({outcome}) ") else ""
     warning = if branch.is_unreachable() { " [Unreachable]" } else { "" }
     lines.push("{indent}{number}{text_of(speaker.branch(branch, position == 0))}{warning}")
-    for inner in branch.choices { add_choice(edit lines, speaker, inner, "{indent}    ") }
+    for inner in branch.choices() { add_choice(edit lines, speaker, inner, "{indent}    ") }
   }
 }

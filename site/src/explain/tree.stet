@@ -25,9 +25,12 @@ pub data Branch {
   taken: Way,
   // Outcomes are numbered from 1. A branch whose result is just another choice has no number.
   outcome: Int?,
-  // The choices inside its test and its result.
-  choices: List<Int> = [],
+  // The choices inside it. Those in its test are made whether or not the test then passes.
+  in_test: List<Int> = [],
+  in_result: List<Int> = [],
 }
+
+pub fn Branch.choices(self) -> List<Int> { @in_test + @in_result }
 
 pub fn Branch.is_unreachable(self) -> Bool { @taken.reach.is_unreachable() }
 
@@ -113,13 +116,14 @@ fn Tree.add_branch(edit self, arm: Arm, asked: Way) -> Int {
 
   in_test = if arm.test is some(test) { @add_choices(test, asked) } else { List<Int>() }
   in_result = @add_choices(arm.result, taken, is_whole: true)
-  @branches[id].choices = in_test + in_result
+  @branches[id].in_test = in_test
+  @branches[id].in_result = in_result
   id
 }
 
-// The ids of the branches that are directly inside this one.
-pub fn Tree.children(self, branch: Branch) -> List<Int> {
-  branch.choices.flat_map(choice => @choices[choice].branches)
+// The ids of the branches that these choices pick from.
+pub fn Tree.branches_of(self, choices: [Int]) -> List<Int> {
+  choices.flat_map(choice => @choices[choice].branches)
 }
 
 // The ids of the branches that end in an outcome.
@@ -127,26 +131,26 @@ pub fn Tree.outcomes(self) -> List<Int> {
   @branches.filter_map(branch => branch.outcome.map(_ => branch.id))
 }
 
-// The branches that these values take. The trail stops at a test that can't be worked out.
-pub fn Tree.trail(self, trial: Trial) -> List<Int> { @trail_from(@roots, trial) }
+// The branches that these values take, in order. That includes those inside a test that's asked,
+// even if it fails. The trail stops at a test that can't be worked out.
+pub fn Tree.trail(self, trial: Trial) -> List<Int> { @trail_from(@roots, trial).sorted() }
 
 fn Tree.trail_from(self, choices: [Int], trial: Trial) -> List<Int> {
   var trail = List<Int>()
   for choice in choices {
-    id = @picked(@choices[choice], trial) else continue
-    trail.push(id)
-    trail.append(@trail_from(@branches[id].choices, trial))
+    for id in @choices[choice].branches {
+      branch = @branches[id]
+      trail.append(@trail_from(branch.in_test, trial))
+      if branch.test is some(test) {
+        passes = trial.passes(test) catch _ { break }
+        if not passes { continue }
+      }
+
+      trail.push(id)
+      trail.append(@trail_from(branch.in_result, trial))
+      break
+    }
   }
 
   trail
-}
-
-fn Tree.picked(self, choice: Choice, trial: Trial) -> Int? {
-  for id in choice.branches {
-    test = @branches[id].test else return id
-    passes = trial.passes(test) catch _ { return none }
-    if passes { return id }
-  }
-
-  none
 }

@@ -2,6 +2,9 @@ import ../formula/operations { folded }
 import ../logic/cases { covers }
 import ../logic/condition { World }
 import ../logic/value { Value }
+import ../model/author { any_formula }
+import ../model/bridge { place_of, trial_of }
+import ../model/sheet { answer }
 import ./made_up { Sketch, all_trials }
 
 // The outcomes as they're written, with a ! before each one that's unreachable.
@@ -61,6 +64,33 @@ test "values are listed under the outcome that the formula gives, and under no o
       if is_given or branch.taken.reach.is_exact {
         expect covers(branch.taken.reach.cases, world) == is_given
       }
+    }
+  }
+}
+
+test "a branch lists and lights for just the values that the plain spreadsheet sends there" (
+  seed: u32,
+) {
+  set_time_limit(120s)
+  (formula, sheets) = any_formula(seed)
+  tree = Tree(formula.text)
+  for cells in sheets {
+    (right, trial) = (answer(formula, cells), trial_of(cells))
+    (world, trail) = (world_of(tree, trial), tree.trail(trial))
+    for branch in tree.branches {
+      (is_picked, reach) = (right.picked.has(place_of(branch)), branch.taken.reach)
+      expect trail.has(branch.id) == is_picked
+      if is_picked { expect not branch.is_unreachable() }
+      if is_picked or (reach.is_exact and not right.has_broken_test) {
+        expect covers(reach.cases, world) == is_picked
+      }
+    }
+
+    // Leaving a branch out is another way to call it unreachable. Only a choice that carries on
+    // another's list has none of its own.
+    for place in right.picked {
+      expect tree.branches.any(branch => place_of(branch) == place)
+        or tree.formula.has(it => is_choice(it) and (it.span.start, it.span.end) == place)
     }
   }
 }

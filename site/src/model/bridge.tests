@@ -1,4 +1,5 @@
 // Carries values between the plain spreadsheet and the page's code.
+import ../explain/tree { Branch }
 import ../formula/evaluate { Trial }
 import ../logic/value { Value }
 import ./sheet { Held, Sheet }
@@ -19,3 +20,6 @@ pub fn trial_of(filled: Sheet) -> Trial {
 
   trial
 }
+
+// The plain spreadsheet knows a branch by where its result is in the text.
+pub fn place_of(branch: Branch) -> (Int, Int) { (branch.result.span.start, branch.result.span.end) }

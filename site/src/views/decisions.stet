@@ -48,7 +48,7 @@ view Choice(tree: Tree, id: Int, trail: [Int], advice: [Advice]) {
           is_taken={trail.has(branch_id)}
           advice={advice}
         />
-        for inner in branch.choices {
+        for inner in branch.choices() {
           <Choice tree={tree} id={inner} trail={trail} advice={advice}/>
         }
       </li>

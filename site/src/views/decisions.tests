@@ -80,3 +80,11 @@ test "the lit line runs past each test that fails, and no further than the one t
   expect tab.texts(css(".passed > .arm > .outcome-number")) == ["1", "2", "3", "4"]
   expect tab.count(css(".taken")) == 2
 }
+
+test "a choice inside a test is lit even when that test fails" {
+  tab = open_with("=IF(IF(B2>=500,7,8)=8,10,20)")
+  tab.type("Value of B2", "500")
+  expect tab.texts(css(".taken > .arm .sentence"))
+    == ["If B2 is at least 500, use 7.", "Otherwise, use 20."]
+  expect tab.texts(css(".verdict")) == ["With these values 20 by outcomes 2, 4"]
+}
