@@ -128,7 +128,7 @@ pub fn Speaker.value(self, expr: Expr, unit: Unit = :plain) -> Phrase {
     :error(code) => fill("the error _", [marked(code, :figure)])
     :array(written) => marked(written, :figure)
     :reference(_) | :name(_) => marked(label(expr, @tree.source), :name)
-    :negative => marked("-", :figure) + @term(expr.operands[0], unit: unit)
+    :negative => marked("-", :figure) + @term(expr.operands[0], unit: unit.for_steps())
     :percent => @term(expr.operands[0]) + marked("%", :figure)
     :arithmetic(sign) => @arithmetic(sign, expr.operands[0], expr.operands[1], unit)
     :comparison(_) | :call("AND" | "OR" | "NOT") => fill("whether _", [@test(expr)])

@@ -1,3 +1,7 @@
+import ../model/bridge { with_b2 }
+import ../model/reader { is_so, typings }
+import ../model/sheet
+import ../model/tiers { any_amount_test }
 import ./glossary { Note }
 import ./phrase { text_of }
 
@@ -33,7 +37,25 @@ test "a comparison says which side its threshold is on" {
   expect say("C2>=DATE(2024,10,1)") == "whether C2 is on or after 2024-10-01"
 }
 
+test "a negative threshold isn't shown as a date" {
+  expect say("C2-DATE(2024,10,1)>-90") == "whether C2 minus 2024-10-01 is after -90"
+}
+
 test "NOT is carried inside" {
   expect say(`NOT(OR(C2="x",AND(A1>5,ISBLANK(A2))))`)
     == "whether C2 is not “x” and (A1 is at most 5 or A2 is not an empty cell)"
+}
+
+test "a sentence is true of just the amounts that pass its test" (seed: u32) {
+  (formula, sheets) = any_amount_test(seed)
+  tree = Tree(formula.text)
+  for glossary in typings.map(typed => with_b2(typed)) {
+    speaker = Speaker { tree, glossary }
+    if_passed = text_of(speaker.test(tree.formula))
+    if_failed = text_of(speaker.test(tree.formula, answer: false))
+    for cells in sheets {
+      passes = sheet.answer(formula, cells).held == :truth(true)
+      expect is_so(if_passed, cells) == passes and is_so(if_failed, cells) != passes
+    }
+  }
 }

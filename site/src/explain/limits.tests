@@ -1,3 +1,7 @@
+import ../model/bridge { place_of, with_b2 }
+import ../model/reader { admits, typings }
+import ../model/sheet { answer }
+import ../model/tiers { any_tiers }
 import ./glossary { Glossary }
 import ./phrase { text_of }
 import ./tree { Tree }
@@ -37,3 +41,17 @@ expect limits(`IF(A1="",1,IF(A1<5,2,3))`) == ["A1 is blank", "A1 is under 5", "A
 
 expect limits("IF(A1>DATE(2025,6,30),1,2)")
   == ["A1 is after 2025-06-30", "A1 is on or before 2025-06-30"]
+
+test "the amounts listed for an outcome are just those that lead there" (seed: u32) {
+  set_time_limit(120s)
+  (formula, sheets) = any_tiers(seed, :two_cells)
+  (tree, glossary) = (Tree(formula.text), with_b2(typings[Int(seed) % typings.size]))
+  answers = sheets.map(cells => answer(formula, cells))
+  for branch in tree.branches.filter(it => it.taken.reach.is_exact) {
+    ways = ways_to(Speaker { tree, glossary }, branch)
+    for i, cells in sheets {
+      expect ways.any(way => way.all(said => admits(text_of(said), cells)))
+        == answers[i].picked.has(place_of(branch))
+    }
+  }
+}

@@ -1,9 +1,9 @@
 // Picks values for a person to try.
-import ../formula/precision { rounded }
+import ../formula/precision { rounded, to_amount }
 import ../logic/interval { Interval }
 import ../logic/value { Amount }
 
-// A round number in the interval.
+// A round number in the interval, with no more digits than a cell keeps.
 pub fn amount_within(interval: Interval) -> Amount? {
   aim = match (interval.low, interval.high) {
     (some(low), some(high)) => low.amount / 2.0 + high.amount / 2.0
@@ -17,7 +17,7 @@ pub fn amount_within(interval: Interval) -> Amount? {
   }
 
   for places in -15..=20 {
-    candidate = rounded(aim, places, :nearest) else continue
+    candidate = to_amount(rounded(aim, places, :nearest) else continue) else continue
     if interval.has(candidate) and (candidate != 0.0 or aim == 0.0) { return candidate }
   }
 

@@ -5,6 +5,7 @@ import ../logic/value { Value }
 import ../model/author { any_formula }
 import ../model/bridge { place_of, trial_of }
 import ../model/sheet { answer }
+import ../model/tiers { any_tiers }
 import ./made_up { Sketch, all_trials }
 
 // The outcomes as they're written, with a ! before each one that's unreachable.
@@ -92,5 +93,16 @@ test "a branch lists and lights for just the values that the plain spreadsheet s
       expect tree.branches.any(branch => place_of(branch) == place)
         or tree.formula.has(it => is_choice(it) and (it.span.start, it.span.end) == place)
     }
+  }
+}
+
+// These sheets have an amount on each threshold and in each gap, so they reach all that can be.
+test "among tiers of one amount, just the branches that nothing reaches are unreachable" (
+  seed: u32,
+) {
+  (formula, sheets) = any_tiers(seed, :one_cell)
+  reached = sheets.flat_map(cells => answer(formula, cells).picked)
+  for branch in Tree(formula.text).branches {
+    expect branch.is_unreachable() != reached.has(place_of(branch))
   }
 }

@@ -1,7 +1,7 @@
 // Reads a formula, with Excel's order of operations.
 import ../logic/value { Operator }
 import ./syntax { Expr, Form, Sign, Span, Unreadable }
-import ./tokens { Kind, Token, tokenize }
+import ./tokens { Kind, Token, tokenize, with_decimal_commas }
 
 // This is Excel's own limit.
 pub const max_characters = 8192
@@ -10,17 +10,22 @@ pub const max_characters = 8192
 const max_levels = 500
 
 pub fn parse(text: Str) -> Expr fails Unreadable {
-  whole = Span { start: 0, end: text.size }
   if text.char_count() > max_characters {
     message = "A formula can't be longer than {max_characters.with_commas()} characters."
-    fail Unreadable { message, span: whole }
+    fail Unreadable { message, span: Span { start: 0, end: text.size } }
   }
 
-  var parser = Parser { text, tokens: tokenize(text) }
+  read_tokens(text, tokenize(text)) catch problem {
+    read_tokens(text, with_decimal_commas(text) else fail problem) catch _ { fail problem }
+  }
+}
+
+fn read_tokens(text: Str, take found: List<Token>) -> Expr fails Unreadable {
+  var parser = Parser { text, tokens: found }
   parser.read_formula() catch TooDeep(_) {
     fail Unreadable {
       message: "This is nested more deeply than a spreadsheet allows.",
-      span: whole,
+      span: Span { start: 0, end: text.size },
     }
   }
 }

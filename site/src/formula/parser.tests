@@ -16,12 +16,19 @@ test "an argument may be left empty, and the equals sign left off" {
   expect read("=IF(B2>0,5;1;)") == "IF((B2>0.5),1,)"
 }
 
+test "a comma that can't separate anything is a decimal mark" {
+  expect read("=B2-C$2<0,75") == "((B2-C2)<0.75)"
+  expect read("=NOT(B2<0,5)") == "NOT((B2<0.5))" and read("=(1,2)") == "1.2"
+  expect read("=MIN(1,2)") == "MIN(1,2)"
+  expect read("=MIN(B2,1)*0,5") == "at 12: This separator isn't between a function's brackets."
+}
+
 test "a mistake is explained where it is" {
   expect read("=IF(B2>1,MIN(1,2),3")
     == "at 3: This bracket is never closed. Was the whole formula copied?"
   expect read("=B2)") == "at 3: This bracket closes nothing."
   expect read("=B2*") == "at 3: The formula stops too soon. Was all of it copied?"
-  expect read("=(1,2)") == "at 3: This separator isn't between a function's brackets."
+  expect read("=(1,B2)") == "at 3: This separator isn't between a function's brackets."
   expect read("=B2*/2") == "at 4: Something is missing before this / sign."
   expect read("=IF(B2 C2,1)") == "at 7: A comma, or a sign such as + or *, is missing before C2."
   expect read("=IF(B2,1,2,3)")

@@ -21,6 +21,13 @@ pub fn tokenize(text: Str) -> List<Token> {
   if tokens.any(token => token.span.of(text) == ";") { read_all(text, ',') } else { tokens }
 }
 
+// A formula such as B2*0,5 has no semicolon to tell by. Returns none unless all its commas can be
+// decimal marks.
+pub fn with_decimal_commas(text: Str) -> List<Token>? {
+  tokens = read_all(text, ',') catch _ { return none }
+  if tokens.any(token => token.kind is :separator) { none } else { tokens }
+}
+
 fn read_all(text: Str, decimal_mark: u8) -> List<Token> {
   var reader = Reader { text, decimal_mark }, tokens = List<Token>()
 

@@ -1,4 +1,5 @@
 // Carries values between the plain spreadsheet and the page's code.
+import ../explain/glossary { Glossary, Note }
 import ../explain/tree { Branch }
 import ../formula/evaluate { Trial }
 import ../logic/value { Value }
@@ -23,3 +24,9 @@ pub fn trial_of(filled: Sheet) -> Trial {
 
 // The plain spreadsheet knows a branch by where its result is in the text.
 pub fn place_of(branch: Branch) -> (Int, Int) { (branch.result.span.start, branch.result.span.end) }
+
+pub fn with_b2(typed: Str) -> Glossary {
+  var glossary = Glossary {}
+  glossary.notes["B2"] = Note { typed }
+  glossary
+}

@@ -73,3 +73,56 @@ test "an outcome with two ways in has a bar for each" {
   expect tab.count(css(".lane:nth-child(2) .bar")) == 2
   expect tab.texts(css(".lane:nth-child(2) small")) == ["Depending on the other cells"]
 }
+
+// A lane from left to right. ● is a filled dot, ○ is a hollow one, and → is an end with no bound.
+fn picture(tab: BrowserTab, outcome: Int) -> Text {
+  lane = ".lane:nth-child({outcome + 1})"
+  var bars = List<Text>()
+  for from_end in reverse 1..=tab.count(css("{lane} .bar")) {
+    bar = "{lane} .bar:nth-last-child({from_end})"
+    var ends = ""
+    for position in 1..=2 {
+      for (kind, mark) in [(".arrow", "→"), (".dot.included", "●"), (".dot:not(.included)", "○")] {
+        ends.add(mark.repeat(tab.count(css("{bar} > {kind}:nth-child({position})"))))
+      }
+    }
+
+    bars.push(ends)
+  }
+
+  bars.join(" ")
+}
+
+// For each sign, its mirror image, the two outcomes' lanes, and the outcome that the threshold
+// takes.
+const drawings: List<(Text, Text, Text, Text, Int)> = [
+  ("<", ">", "→○", "●→", 2),
+  ("<=", ">=", "→●", "○→", 1),
+  ("=", "=", "●", "→○ ○→", 1),
+  ("<>", "<>", "→○ ○→", "●", 2),
+  (">=", "<=", "●→", "→○", 1),
+  (">", "<", "○→", "→●", 2),
+]
+
+test "for every sign and kind of threshold, a click lights the lane that has the filled dot" {
+  set_time_limit(120s)
+  (written, typed, shown) = each(
+    ("-1234.5", "$1", "-$1,234.50"),
+    ("0.125", "", "0.125"),
+    ("1.1%", "", "1.1%"),
+    ("DATE(2024,2,29)", "", "2024-02-29"),
+  )
+  tab = open_tiers()
+  for (sign, mirror, first, second, taken) in drawings {
+    for test in ["B2{sign}{written}", "{written}{mirror}B2"] {
+      tab.type("Formula", "")
+      tab.paste("Formula", "=IF({test},1,2)")
+      tab.type("Value of B2", typed)
+      expect [picture(tab, 1), picture(tab, 2)] == [first, second]
+      expect tab.texts(css(".bar .amount")).all(label => label == shown)
+      tab.click("Try B2 at exactly {shown}")
+      expect tab.value("Value of B2") == shown
+      expect tab.texts(css(".taken .outcome-number")) == ["{taken}"]
+    }
+  }
+}

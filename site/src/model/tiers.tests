@@ -1,0 +1,71 @@
+// Makes up formulas that only compare amounts, and sheets that try every one of their thresholds.
+import ./author { Author, calculation, whole }
+import ./figures { one_of }
+import ./sheet { Held, Sheet, Term }
+
+// Either every test sets B2 against a threshold, or some use C2 too.
+pub type Scope = one_cell | two_cells
+
+pub fn any_tiers(seed: Int, scope: Scope) -> (Term, List<Sheet>) {
+  var writer = Author(seed)
+  formula = tiers(edit writer, scope, 2)
+  (formula, sheets_for(writer, scope))
+}
+
+pub fn any_amount_test(seed: Int) -> (Term, List<Sheet>) {
+  var writer = Author(seed)
+  test = amount_test(edit writer, :two_cells, 2)
+  (test, sheets_for(writer, :two_cells))
+}
+
+pub fn sheet_with(b2: F64, c2: F64 = 0.0) -> Sheet {
+  Map.of([("B2", b2), ("C2", c2)], it => (Text(it.0), Held.number(it.1)))
+}
+
+fn sheets_for(writer: Author, scope: Scope) -> List<Sheet> {
+  amounts = writer.thresholds.flat_map(it => it.with_neighbors())
+  var sheets = amounts.map(b2 => sheet_with(b2))
+  if scope is :two_cells {
+    for rival in writer.thresholds {
+      sheets.append(amounts.map(b2 => sheet_with(b2, c2: rival.amount())))
+    }
+  }
+
+  sheets
+}
+
+fn tiers(edit writer: Author, scope: Scope, depth: Int) -> Term {
+  name = one_of(edit writer.rng, ["IF", "IF", "IF", "IFS", "SWITCH"])
+  var parts = List<Term>()
+  if name == "SWITCH" { parts.push(writer.cell_called("B2")) }
+  for _ in 0..if name == "IF" { 1 } else { 2 } {
+    parts.push(
+      if name == "SWITCH" { writer.threshold() } else { amount_test(edit writer, scope, 2) }
+    )
+    parts.push(tier_result(edit writer, scope, depth))
+  }
+
+  if name != "IFS" { parts.push(tier_result(edit writer, scope, depth)) }
+  writer.call(name, parts)
+}
+
+fn tier_result(edit writer: Author, scope: Scope, depth: Int) -> Term {
+  if depth > 0 and writer.rng.chance(0.4) { return tiers(edit writer, scope, depth - 1) }
+  whole(writer.rng.below(100))
+}
+
+fn amount_test(edit writer: Author, scope: Scope, nesting: Int) -> Term {
+  if nesting > 0 and writer.rng.chance(0.35) {
+    name = one_of(edit writer.rng, ["AND", "OR", "NOT"])
+    var parts: List<Term> = [amount_test(edit writer, scope, nesting - 1)]
+    if name != "NOT" { parts.push(amount_test(edit writer, scope, nesting - 1)) }
+    return writer.call(name, parts)
+  }
+
+  (b2, c2, threshold) = (writer.cell_called("B2"), writer.cell_called("C2"), writer.threshold())
+  match (scope, writer.rng.below(4)) {
+    (:two_cells, 0) => writer.comparison(b2, c2)
+    (:two_cells, 1) => writer.comparison(calculation(b2, "-", c2), threshold)
+    else => writer.comparison(b2, threshold)
+  }
+}
