@@ -20,11 +20,18 @@ test "an amount exactly on a threshold goes where its operator says" {
   expect answers == ["0", "1", "1", "0", "1", "0"]
 }
 
-test "a worked-out amount isn't pushed off its threshold by binary fractions" {
+test "a worked-out amount is on its threshold if their first 15 digits agree" {
   expect result("A1*1.1>55000", "50000") == "FALSE"
   expect result("A1/3*3>=100", "100") == "TRUE"
   expect result("ROUNDUP(A1*3,1)", "0.1") == "0.3"
   expect result("A1+0.2<=0.3", "0.1") == "TRUE"
+}
+
+// README.md gives this limit, and the way around it.
+test "a difference of larger amounts can miss its threshold, unless the formula rounds it" {
+  expect result("A1-32500.20", "$33,000.20") == "499.999999999996"
+  expect result("IF(A1-32500.20>=500,1,2)", "$33,000.20") == "2"
+  expect result("IF(ROUND(A1-32500.20,2)>=500,1,2)", "$33,000.20") == "1"
 }
 
 test "empty cells and text compare as they do in Excel" {

@@ -47,6 +47,16 @@ test "a threshold can be tried exactly, and the needle stands on it" {
   expect place(tab, ".taken .needle") == "left:62.5%"
 }
 
+test "when a difference just misses its threshold, the needle agrees with the outcome" {
+  tab = open_with("=IF(B2-C2>=500,1,2)")
+  tab.type("Value of B2", "$33,000.20")
+  tab.type("Value of C2", "$32,500.20")
+  tab.click("Amounts")
+  expect tab.texts(css(".verdict")) == ["With these values 2 by outcome 2"]
+  expect tab.texts(css(".taken .outcome-number")) == ["2"]
+  expect place(tab, ".taken .needle") == "left:25%"
+}
+
 test "a lane says what else its outcome needs" {
   tab = open_tab("/")
   tab.click("Amounts")
