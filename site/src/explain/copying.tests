@@ -1,5 +1,8 @@
+import random
+
 import ../formula/parser { parse }
 import ../formula/reference { Distance }
+import ../model/pasted { Address, Piece, any_distance, any_pasted, text_of }
 
 fn copy_of(formula: Str, rows: Distance, columns: Distance = 0) -> Text {
   all_moves = moves(parse(formula), Offset { rows, columns }, none)
@@ -15,6 +18,13 @@ test "only references change in a copy" {
   expect copy_of(`=IF( A1="A1 é", LOG10($a$1), 'Q1'!A1:A$9 )`, 1)
     == `=IF( A2="A1 é", LOG10($a$1), 'Q1'!A2:A$9 )`
   expect copy_of("=A1+A$1", -1) == "=#REF!+A$1"
+}
+
+test "rarer kinds of reference move too, and none is hidden by what's around it" {
+  expect copy_of("=@A1:A$9+@'Q 1'!$B2", 1, columns: 1) == "=@B2:B$9+@'Q 1'!$B3"
+  expect copy_of("=SUM(A2:2)+SUM(A2:$2)", 1, columns: 1) == "=SUM(B3:3)+SUM(B3:$2)"
+  expect copy_of("=T[a'[b]+A1+T[c']d]", 1) == "=T[a'[b]+A2+T[c']d]"
+  expect copy_of(`=COUNTIF(A1,{"}","B2"})+#REF!A1:B2`, 1) == `=COUNTIF(A2,{"}","B2"})+#REF!A1:B2`
 }
 
 test "whatever is anchored is written the same in any copy" (rows: u8, columns: u8) {
@@ -36,4 +46,30 @@ test "anchoring changes every place where that reference is, and no other" {
   formula = "=K2+K20+k2+$K2"
   expect with_anchor(formula, moves(parse(formula), Offset { rows: 1 }, none)[0])
     == "=$K$2+K20+$K$2+$K2"
+}
+
+test "in any copy, every $ keeps its place, the other parts move, and no other text changes" (
+  seed: u32,
+) {
+  var rng = random.new(seed)
+  (pieces, down, right) = (any_pasted(edit rng), any_distance(edit rng), any_distance(edit rng))
+  expect copy_of(text_of(pieces), down, columns: right)
+    == text_of(pieces.map(piece => piece.copied(down, right)))
+}
+
+test "anchoring any reference adds its dollars, and changes no other text" (seed: u32) {
+  var rng = random.new(seed), addresses = List<Address>()
+  pieces = any_pasted(edit rng)
+  for piece in pieces {
+    if piece is :address(found, _) and not addresses.has(found) { addresses.push(found) }
+  }
+
+  all_moves = moves(parse(text_of(pieces)), Offset { rows: 1 }, none)
+  expect all_moves.size == addresses.size
+  for i, chosen in addresses {
+    anchored = Piece.address(chosen.with_dollars(), false)
+    mended =
+      pieces.map(it => if it is :address(found, _) and found == chosen { anchored } else { it })
+    expect with_anchor(text_of(pieces), all_moves[i]) == text_of(mended)
+  }
 }

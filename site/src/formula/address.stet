@@ -3,7 +3,7 @@ import ./reference { Corner, Line, Position, Reference, last_column, last_row }
 
 const letters = ascii_set_where(c => c is 'a'..='z' | 'A'..='Z')
 
-// Reads a cell or a range, such as $B2, B2:D9, B:B, 2:5 or Google's B2:B.
+// Reads a cell or a range, such as $B2, B2:D9, B:B, 2:5 or Google's B2:B and B2:2.
 pub fn parse(text: Str, sheet: Str = "") -> Reference? {
   (start, end) = text.cut(':')
   first = try parse_corner(start)
@@ -13,7 +13,8 @@ pub fn parse(text: Str, sheet: Str = "") -> Reference? {
   }
 
   last = try parse_corner(rest)
-  if (first.column is :whole) != (last.column is :whole) { return none }
+  if first.column is :whole and last.column is not :whole { return none }
+  if first.row is :whole and last.column is :whole { return none }
   Reference { sheet, first, last }
 }
 

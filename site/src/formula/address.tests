@@ -27,8 +27,9 @@ test "a copy can fall off any edge of the sheet" {
   expect copy_of("A1048576", 1, 0) == "#REF!"
 }
 
-expect parse(each("", "B", "7", "B0", "XFE1", "A1048577", "$$B2", "B2:", "B:2", "Rate", "é1"))
-  is none
+expect parse(
+  each("", "B", "7", "B0", "XFE1", "A1048577", "$$B2", "B2:", "B:2", "2:B", "Rate", "é1")
+) is none
 
 test "every column's name reads back" {
   for number in 1..=last_column { expect column_number(column_name(number)) == number }

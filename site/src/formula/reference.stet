@@ -12,7 +12,7 @@ pub type Line = anchored(Position) | loose(Position) | whole
 
 pub data Corner { column: Line, row: Line }
 
-// `sheet` is as it was written, with its "!". Only a range has a `last` corner.
+// `sheet` is as it was written, with its "!" and any "@". Only a range has a `last` corner.
 pub data Reference { sheet: Text = "", first: Corner, last: Corner? = none }
 
 // How far a formula is copied. Down and right are positive.

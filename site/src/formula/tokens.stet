@@ -58,10 +58,7 @@ fn Reader.read_token(edit self) -> Kind {
 
   match @text[start] {
     '"' => :operand(:text(@read_quoted("\"")))
-    '{' => {
-      @skip_brackets('{', '}')
-      :operand(:array(@text[start..@at]))
-    }
+    '{' => @read_array()
     '#' => @read_error()
     '0'..='9' | '.' => @read_reference("") else @read_number()
     else => @read_named()
@@ -89,9 +86,23 @@ fn Reader.read_number(edit self) -> Kind {
   fail @unreadable(start, "{written} isn't a number that a spreadsheet can hold.")
 }
 
+fn Reader.read_array(edit self) -> Kind {
+  start = @at
+  while @at < @text.size {
+    @skip_while(c => c is not ('"' | '}'))
+    if @eat("}") { return :operand(:array(@text[start..@at])) }
+    if @sees("\"") { _ = @read_quoted("\"") }
+  }
+
+  fail never_closed(start)
+}
+
 fn Reader.read_error(edit self) -> Kind {
   start = @at
-  if not (@eat("#N/A") or @eat("#DIV/0!")) { @at = @text.bytes.skip(start + 1, error_letters) }
+
+  // When a sheet is deleted, its ranges are left as #REF!A1:B9.
+  is_read = @eat("#N/A") or @eat("#DIV/0!") or (@eat("#REF!") and @read_reference("") is not none)
+  if not is_read { @at = @text.bytes.skip(start + 1, error_letters) }
   :operand(:error(@text[start..@at].upper_ascii()))
 }
 
@@ -104,20 +115,21 @@ fn Reader.read_named(edit self) -> Kind {
 
   word = @read_word().upper_ascii()
   if word.is_empty() { fail @unexpected(start) }
-  if @sees("(") {
-    return :function(word.trim_prefix("@").trim_prefix("_XLFN."))
-  }
+  if @sees("(") { return :function(word.trim_prefix("_XLFN.")) }
 
   if word is "TRUE" | "FALSE" { return :operand(:truth(word == "TRUE")) }
   :operand(:name(@text[start..@at]))
 }
 
-// Reads a prefix such as Rates!, 'FY 25'! or Jan:Dec!, if there is one.
+// Reads a prefix such as Rates!, 'FY 25'! or Jan:Dec!, if there is one. It takes in the @ that
+// Excel puts before some ranges.
 fn Reader.read_sheet(edit self) -> Text {
   start = @at
+  _ = @eat("@")
+  name_start = @at
   first = @read_word()
   if address.parse(first) is none and @eat(":") { _ = @read_word() }
-  if first.is_empty() or not @eat("!") { @at = start }
+  if first.is_empty() or not @eat("!") { @at = name_start }
   @text[start..@at]
 }
 
@@ -146,7 +158,7 @@ fn Reader.read_word(edit self) -> Text {
   loop {
     @skip_while(c => unicode.is_letter(c) or c.is_digit() or c is '$' | '_' | '.' | '@')
     if not @sees("[") { return @text[start..@at] }
-    @skip_brackets('[', ']')
+    @skip_brackets()
   }
 }
 
@@ -165,28 +177,33 @@ fn Reader.read_quoted(edit self, quote: Str) -> Text {
   @text[start + 1..@at - 1].replace(quote.repeat(2), quote)
 }
 
-fn Reader.skip_brackets(edit self, open: u8, close: u8) {
-  var depth = 0
+// In a column's name, an apostrophe makes the next character an ordinary one.
+fn Reader.skip_brackets(edit self) {
+  var depth = 0, is_escaped = false
   for at in @at..@text.size {
-    if @text[at] == open { depth += 1 }
-    if @text[at] == close { depth -= 1 }
+    if @text[at] == '[' and not is_escaped { depth += 1 }
+    if @text[at] == ']' and not is_escaped { depth -= 1 }
+    is_escaped = @text[at] == '\'' and not is_escaped
     if depth == 0 {
       @at = at + 1
       return
     }
   }
 
-  @at += 1
-  fail @unreadable(@at - 1, "This bracket is never closed.")
+  fail never_closed(@at)
+}
+
+fn never_closed(start: Int) -> Unreadable {
+  Unreadable { message: "This bracket is never closed.", span: Span { start, end: start + 1 } }
 }
 
 fn Reader.unexpected(edit self, start: Int) -> Unreadable {
-  if @at > start {
+  if @text[start..@at].ends_with("!") {
     return @unreadable(start, "A cell should come after this sheet's name.")
   }
 
   found = Text(@text[start..].first_chars(1))
-  @at += found.size
+  @at = start + found.size
   if found is "“" | "”" {
     return @unreadable(
       start,

@@ -38,6 +38,11 @@ test "a mistake is pointed at" {
   expect tokenize(`=B2&"open`) fails Unreadable { span: Span { start: 4, end: 5 }, .. }
   expect tokenize("=B2=“a”") fails Unreadable { span: Span { start: 4, end: 7 }, .. }
   expect tokenize("=1e999") fails Unreadable { span: Span { start: 1, end: 6 }, .. }
+  expect tokenize(each("=@", "=[a']", `={"}"`)) fails Unreadable {
+    span: Span { start: 1, end: 2 },
+    ..,
+  }
+
   expect tokenize("=Rates!") fails Unreadable { span: Span { start: 1, end: 7 }, .. }
 }
 

@@ -1,5 +1,7 @@
+import random
 import test_tabs { BrowserTab, css }
 
+import ../model/pasted { any_pasted, text_of }
 import ./visitor { open_section, open_with }
 
 with test_tabs
@@ -60,4 +62,22 @@ test "Undo is withdrawn once it would lose something that was typed since" {
   expect tab.is_visible("Undo")
   tab.type("Name for H1", "Rate")
   expect not tab.is_visible("Undo")
+}
+
+// The page runs white space together when it shows text.
+fn squeezed(text: Str) -> Text { text.replace("\u{a0}", "").words().list().join("") }
+
+test "the page shows the right copy of a made-up formula, in every direction" {
+  set_time_limit(120s)
+  var rng = random.new(1)
+  tab = open_preview()
+  for (down, right) in [(2, 3), (-2, 3), (2, -3), (-2, -3), (-1, 0), (0, -1)] {
+    pieces = any_pasted(edit rng)
+    tab.type("Formula", "")
+    tab.paste("Formula", text_of(pieces))
+    tab.type("Rows down", "{down}")
+    tab.type("Columns right", "{right}")
+    expect squeezed(tab.texts(css(".copy"))[0])
+      == squeezed(text_of(pieces.map(piece => piece.copied(down, right))))
+  }
 }
