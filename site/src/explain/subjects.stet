@@ -1,10 +1,10 @@
 // Turns a formula's tests into conditions on numbered subjects. Whatever isn't understood becomes a
 // subject of its own, so the page may miss a contradiction but doesn't invent one.
 import ../formula/evaluate { Trial, constant_value, is_cell, is_input }
-import ../formula/operations { Stop, compare, folded }
+import ../formula/operations { Stop, compare, folded, without_capitals }
 import ../formula/spelling { standard_spelling }
 import ../formula/syntax { Expr }
-import ../logic/condition { Comparison, Condition }
+import ../logic/condition { Comparison, Condition, World }
 import ../logic/value { Check, Operator, Value, mirrored }
 import ./steady { is_steady }
 
@@ -27,14 +27,15 @@ pub fn Subject.expr(self) -> read Expr {
 pub fn Subject.tried(self, trial: Trial) -> Value fails Stop {
   match self {
     :value(expr) => trial.value(expr)
-    :contest(first, second) => {
-      (a, b) = (trial.value(first), trial.value(second))
-      :number(if compare(a, :under, b) { -1.0 } else if compare(a, :over, b) { 1.0 } else { 0.0 })
-    }
+    :contest(first, second) => standing(trial.value(first), trial.value(second))
     :question(expr, some(answer)) if is_cell(expr) and trial.value(expr) is :blank | :text(_) =>
       :truth(answer)
     :question(expr, _) => :truth(trial.passes(expr))
   }
+}
+
+fn standing(a: Value, b: Value) -> Value {
+  :number(if compare(a, :under, b) { -1.0 } else if compare(a, :over, b) { 1.0 } else { 0.0 })
 }
 
 // The key of the input that it is, if a person can type its value.
@@ -65,6 +66,9 @@ pub type Catalog {
   pub readonly written: List<Written> = [],
   numbers: Map<Text, Int> = Map(),
 }
+  claim every key, number in @numbers {
+    0 <= number < @subjects.size and @subjects[number].key() == key
+  }
 
 pub fn Catalog.new() -> Catalog { Catalog {} }
 
@@ -77,15 +81,21 @@ pub fn Catalog.checks_on(self, subject: Int) -> List<Check> {
 }
 
 pub fn Catalog.add_test(edit self, test: Expr, if_skipped: Bool? = none) -> Condition {
-  match test.form {
-    :call("AND") => @add_each(test.operands, true)
-    :call("OR") => @add_each(test.operands, false)
-    :call("NOT") => :inverse(@add_test(test.operands[0]))
-    :call("ISBLANK") if is_cell(test.operands[0]) => @add(test, :value(test.operands[0]), :is_blank)
-    :call("ISNUMBER" | "ISTEXT" | "ISERROR" | "ISNA") => @add_question(test, none)
-    :comparison(operator) => @add_comparison(test, operator) else @add_question(test, none)
-    else => @add_question(test, if_skipped)
+  reading = match test.form {
+    :call("AND") => return @add_each(test.operands, true)
+    :call("OR") => return @add_each(test.operands, false)
+    :call("NOT") => return :inverse(@add_test(test.operands[0]))
+    :call("ISBLANK") if is_cell(test.operands[0]) => Reading {
+      subject: :value(test.operands[0]),
+      check: :is_blank,
+    }
+    :call("ISNUMBER" | "ISTEXT" | "ISERROR" | "ISNA") => as_question(test, none)
+    :comparison(operator) =>
+      @read_comparison(test.operands[0], operator, test.operands[1]) else as_question(test, none)
+    else => as_question(test, if_skipped)
   }
+
+  @add(test, reading)
 }
 
 fn Catalog.add_each(edit self, tests: [Expr], needs_all: Bool) -> Condition {
@@ -97,32 +107,66 @@ fn Catalog.add_each(edit self, tests: [Expr], needs_all: Bool) -> Condition {
   if needs_all { :both(first, second) } else { :either(first, second) }
 }
 
-fn Catalog.add_comparison(edit self, test: Expr, operator: Operator) -> Condition? {
-  [left, right] = test.operands else return none
+// What a single test comes to. It passes when the check on its subject gives this answer.
+data Reading { subject: Subject, check: Check, answer: Bool = true }
+
+spec fn Reading.passes(self, value: Value) -> Bool { @check.accepts(value) == @answer }
+
+// When its subject has this value, it gives the answer that comparing a with b does.
+spec fn Reading.agrees(self, value: Value, a: Value, operator: Operator, b: Value) -> Bool {
+  if compare(a, operator, b) returns answer and without_capitals(value) returns checked {
+    @passes(checked) == answer
+  }
+}
+
+fn as_question(test: Expr, if_skipped: Bool?) -> Reading {
+  Reading { subject: :question(test, if_skipped), check: :is_truth(true) }
+}
+
+fn Catalog.read_comparison(self, left: Expr, operator: Operator, right: Expr) -> Reading? {
+  // Whatever its sides hold, the reading passes just when the comparison does.
+  claim if result is some(reading) {
+    match (constant_value(left), constant_value(right)) {
+      (none, some(b)) => identical(reading.subject, Subject.value(left))
+        and every a: Value { reading.agrees(a, a, operator, b) }
+      (some(a), none) => identical(reading.subject, Subject.value(right))
+        and every b: Value { reading.agrees(b, a, operator, b) }
+      else => every a: Value {
+        every b: Value {
+          (identical(reading.subject, Subject.contest(left, right))
+              and if standing(a, b) returns value { reading.agrees(value, a, operator, b) })
+            or (identical(reading.subject, Subject.contest(right, left))
+              and if standing(b, a) returns value { reading.agrees(value, a, operator, b) })
+        }
+      }
+    }
+  }
+
+  // A comparison with an amount is never given up on.
+  claim if (constant_value(left), constant_value(right)) is (none, some(:number(_)))
+      | (some(:number(_)), none) {
+    result is not none
+  }
+
   match (constant_value(left), constant_value(right)) {
-    (none, some(fixed)) => @add_fixed(test, left, operator, fixed)
-    (some(fixed), none) => @add_fixed(test, right, mirrored(operator), fixed)
+    (none, some(fixed)) => against_fixed(left, operator, fixed)
+    (some(fixed), none) => against_fixed(right, mirrored(operator), fixed)
     (some(_), some(_)) => none
     (none, none) => {
       reversed = Subject.contest(right, left)
       if @number_of(reversed) is none {
-        return @add(test, :contest(left, right), :amount(operator, 0.0))
+        return Reading { subject: :contest(left, right), check: :amount(operator, 0.0) }
       }
 
-      @add(test, reversed, :amount(mirrored(operator), 0.0))
+      Reading { subject: reversed, check: :amount(mirrored(operator), 0.0) }
     }
   }
 }
 
-fn Catalog.add_fixed(
-  edit self,
-  test: Expr,
-  compared: Expr,
-  operator: Operator,
-  fixed: Value,
-) -> Condition? {
+fn against_fixed(compared: Expr, operator: Operator, fixed: Value) -> Reading? {
+  subject = Subject.value(compared)
   check: Check = match fixed {
-    :number(threshold) => return @add(test, :value(compared), :amount(operator, threshold))
+    :number(threshold) => return Reading { subject, check: :amount(operator, threshold) }
     :text(text) => :is_text(folded(text))
     :truth(truth) => :is_truth(truth)
     :blank => return none
@@ -130,24 +174,31 @@ fn Catalog.add_fixed(
 
   // The order of two texts depends on the spreadsheet's language, so only equality is followed.
   if operator is not (:equal | :not_equal) { return none }
-  equality = @add(test, :value(compared), check)
-  if operator is :equal { equality } else { :inverse(equality) }
+  Reading { subject, check, answer: operator is :equal }
 }
 
-fn Catalog.add_question(edit self, test: Expr, if_skipped: Bool?) -> Condition {
-  @add(test, :question(test, if_skipped), :is_truth(true))
-}
+fn Catalog.add(edit self, test: Expr, reading: Reading) -> Condition {
+  // The condition asks what the reading does, of its own subject or of one with the same key.
+  claim @written.last()?.comparison.subject is some(asked)
+    and @subjects.get(asked) is some(listed)
+    and (identical(listed, reading.subject)
+      or (listed.key() is some(key) and reading.subject.key() == key))
+    and every world: World { result.holds(world) == reading.passes(world.value(asked)) }
 
-fn Catalog.add(edit self, test: Expr, subject: Subject, check: Check) -> Condition {
-  number = @number_of(subject) else @subjects.size
-  if number == @subjects.size {
-    if subject.key() is some(key) { @numbers[key] = number }
-    @subjects.push(subject)
+  // The earlier subjects keep their numbers.
+  claim every i, earlier in old @subjects {
+    i < @subjects.size and identical(@subjects[i], earlier)
   }
 
-  comparison = Comparison { id: @written.size, subject: number, check }
+  number = @number_of(reading.subject) else @subjects.size
+  if number == @subjects.size {
+    if reading.subject.key() is some(key) { @numbers[key] = number }
+    @subjects.push(reading.subject)
+  }
+
+  comparison = Comparison { id: @written.size, subject: number, check: reading.check }
   @written.push(Written { comparison, expr: test })
-  :single(comparison)
+  if reading.answer { :single(comparison) } else { :inverse(:single(comparison)) }
 }
 
 fn Catalog.number_of(self, subject: Subject) -> Int? { @numbers.get(try subject.key()) }

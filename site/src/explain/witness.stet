@@ -1,7 +1,7 @@
 // Finds values that lead to a branch, so that a person can watch it being taken.
 import ../formula/entry { write_entry }
 import ../formula/evaluate { is_input }
-import ../formula/operations { as_number, folded }
+import ../formula/operations { as_number, without_capitals }
 import ../formula/spelling { standard_spelling }
 import ../logic/cases { Case }
 import ../logic/interval { Interval }
@@ -60,5 +60,5 @@ fn numbers_within(intervals: [Interval]) -> List<Value> {
 
 fn fits(subject: Subject, glossary: Glossary, values: ValueSet) -> Bool {
   value = subject.tried(glossary.trial()) catch _ { return false }
-  values.has(if value is :text(text) { :text(folded(text)) } else { value })
+  values.has(without_capitals(value))
 }

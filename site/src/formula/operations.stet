@@ -26,6 +26,11 @@ pub fn compare(left: Value, operator: Operator, right: Value) -> Bool {
 // A spreadsheet ignores capitals when it compares text.
 pub fn folded(text: Str) -> Text { unicode.fold_full(text) }
 
+// The value as a Check expects it.
+pub fn without_capitals(value: Value) -> Value {
+  if value is :text(text) { :text(folded(text)) } else { value }
+}
+
 // An empty cell takes on the type of whatever it's compared with.
 fn filled_in(value: Value, other: Value) -> Value {
   match (value, other) {

@@ -36,6 +36,10 @@ pub fn Operator.accepts(self, amount: Amount, threshold: Amount) -> Bool {
   // An amount that's exactly on the threshold passes just when the operator has an equals sign.
   claim if amount == threshold { result == @symbol.has('=') }
 
+  // To either side of it, the other characters decide.
+  claim if amount < threshold { result == @symbol.has('<') }
+  claim if amount > threshold { result == @symbol.has('>') }
+
   match self {
     :under => amount < threshold
     :at_most => amount <= threshold
