@@ -26,6 +26,16 @@ pub table relation(operator: Operator, unit: Unit) -> Str {
   :over      | _     => "over"
 }
 
+// The words take in the threshold, and each side of it, just when the formula's sign does.
+pub proof fn words_match_the_sign(operator: Operator, unit: Unit) {
+  spec words = relation(operator, unit)
+  claim operator.symbol.has('=')
+    == (words is "" | "at most" | "at least" | "on or before" | "on or after")
+  claim operator.symbol.has('<')
+    == (words is "not" | "under" | "at most" | "before" | "on or before")
+  claim operator.symbol.has('>') == (words is "not" | "over" | "at least" | "after" | "on or after")
+}
+
 // Says how the first side compares with the second.
 pub fn Speaker.comparison(self, operator: Operator, sides: [Expr]) -> Phrase {
   verb = "is {relation(operator, @unit_among(sides))}"

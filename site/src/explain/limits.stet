@@ -2,7 +2,7 @@
 import ../formula/entry { Unit, show, show_amount }
 import ../formula/evaluate { constant_value }
 import ../logic/cases { Case }
-import ../logic/interval { Bound, Interval }
+import ../logic/interval { Interval }
 import ../logic/value { Operator, Value }
 import ../logic/value_set { ValueSet }
 import ./english { Speaker, relation }
@@ -74,19 +74,12 @@ fn describe(speaker: Speaker, subject: Int, values: ValueSet) -> Phrase? {
 }
 
 fn describe_interval(interval: Interval, unit: Unit) -> Phrase {
-  if interval.point() is some(amount) {
-    return fill("exactly _", [marked(show_amount(amount, unit), :figure)])
-  }
+  said = interval.limits().map(((operator, amount)) => {
+    words = if operator is :equal { "exactly" } else { relation(operator, unit) }
+    fill("{words} _", [marked(show_amount(amount, unit), :figure)])
+  })
 
-  var ends = List<Phrase>()
-  if interval.low is some(low) { ends.push(describe_bound(low, :at_least, :over, unit)) }
-  if interval.high is some(high) { ends.push(describe_bound(high, :at_most, :under, unit)) }
-  joined(ends, " and ")
-}
-
-fn describe_bound(bound: Bound, if_included: Operator, if_not: Operator, unit: Unit) -> Phrase {
-  words = relation(if bound.is_included { if_included } else { if_not }, unit)
-  fill("{words} _", [marked(show_amount(bound.amount, unit), :figure)])
+  joined(said, " and ")
 }
 
 // A value other than a number that the formula looks for. `spelled` has its capitals as written.

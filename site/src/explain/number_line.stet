@@ -4,6 +4,7 @@
 // on the line is a "stop". The thresholds are at the odd stops, and the stretches between at the
 // even.
 import ../formula/entry { show_amount }
+import ../logic/condition { World, follows }
 import ../logic/interval { Bound, Interval }
 import ../logic/value { Amount, Value }
 import ../logic/value_set { ValueSet }
@@ -43,6 +44,21 @@ pub fn number_lines(tree: Tree) -> List<NumberLine> {
 
 // An outcome that's decided before the subject is ever looked at has no lane.
 fn lane(branch: Branch, subject: Int) -> Lane? {
+  // No value that leads to the outcome is left off its lane.
+  claim if result is some(drawn) {
+    every world: World {
+      if follows(world, branch.taken.reach.route) { drawn.values.has(world.value(subject)) }
+    }
+  }
+
+  // The lane has just what the ways to that outcome allow.
+  claim if result is some(drawn) {
+    drawn.branch == branch.id and every value: Value {
+      drawn.values.has(value)
+        == branch.taken.reach.cases.any(case => case.values(subject).has(value))
+    }
+  }
+
   reach = branch.taken.reach
   is_asked = reach.route.any(step => step.condition.comparisons().any(it => it.subject == subject))
   if branch.outcome is none or not is_asked { return none }
@@ -60,6 +76,13 @@ pub fn NumberLine.stop_of(self, amount: Amount) -> Int {
     + @thresholds.count(threshold => threshold <= amount)
 }
 
+// The needle stands on a threshold only for exactly that amount, and otherwise on the right side.
+pub proof fn needle_keeps_its_side(line: NumberLine, amount: Amount, threshold: Amount) {
+  require line.thresholds.has(threshold)
+  claim (line.stop_of(amount) < line.stop_of(threshold)) == (amount < threshold)
+  claim (line.stop_of(amount) > line.stop_of(threshold)) == (amount > threshold)
+}
+
 // An empty cell is compared as a zero, and text has no place on the line.
 pub fn NumberLine.stop_of_value(self, value: Value) -> Int? {
   match value {
@@ -70,6 +93,14 @@ pub fn NumberLine.stop_of_value(self, value: Value) -> Int? {
 }
 
 pub fn NumberLine.amount_at(self, stop: Int) -> Amount? {
+  // A click on a threshold tries exactly that, and the stops beside it try the side that they're
+  // on.
+  claim every i, threshold in @thresholds {
+    (if stop == 2 * i + 1 { result == threshold })
+      and (if stop == 2 * i and result is some(amount) { amount < threshold })
+      and (if stop == 2 * i + 2 and result is some(amount) { amount > threshold })
+  }
+
   if stop % 2 == 1 { return @thresholds.get(stop / 2) }
   amount_within(Interval { low: @short_of(stop / 2 - 1), high: @short_of(stop / 2) })
 }

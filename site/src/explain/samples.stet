@@ -5,6 +5,8 @@ import ../logic/value { Amount }
 
 // A round number in the interval, with no more digits than a cell keeps.
 pub fn amount_within(interval: Interval) -> Amount? {
+  claim if result is some(amount) { interval.has(amount) }
+
   aim = match (interval.low, interval.high) {
     (some(low), some(high)) => low.amount / 2.0 + high.amount / 2.0
     (some(low), none) => low.amount + margin(low.amount)

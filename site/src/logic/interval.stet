@@ -26,6 +26,24 @@ pub fn Interval.point(self) -> Amount? {
   if low.amount == high.amount { low.amount } else { none }
 }
 
+// The comparisons by which it's put into words.
+pub fn Interval.limits(self) -> List<(Operator, Amount)> {
+  claim every amount: Amount { result.all(it => it.0.accepts(amount, it.1)) == @has(amount) }
+
+  if @point() is some(only) and @has(only) { return [(:equal, only)] }
+
+  var ends = List<(Operator, Amount)>()
+  if @low is some(low) {
+    ends.push((if low.is_included { :at_least } else { :over }, low.amount))
+  }
+
+  if @high is some(high) {
+    ends.push((if high.is_included { :at_most } else { :under }, high.amount))
+  }
+
+  ends
+}
+
 pub fn Interval.contains(self, other: Interval) -> Bool {
   claim if result {
     every amount: Amount {

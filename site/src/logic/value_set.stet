@@ -1,8 +1,11 @@
 // The values that a cell could still hold, after some of a formula's comparisons.
 import ./interval { Interval }
-import ./value { Check, Value, opposite }
+import ./value { Amount, Check, Value, opposite }
 
-pub type Piece = only(Value) | amounts(Interval) | text_except(List<Text>)
+// Even a single number is kept as an interval, since the words and the bars are made from those.
+pub type NonNumber = Value where it is not :number(_)
+
+pub type Piece = only(NonNumber) | amounts(Interval) | text_except(List<Text>)
 
 pub fn Piece.has(self, value: Value) -> Bool {
   match self {
@@ -131,6 +134,8 @@ fn ValueSet.including(self, added: Piece) -> ValueSet {
 
 // Its numbers, from the lowest up.
 pub fn ValueSet.intervals(self) -> List<Interval> {
+  claim every amount: Amount { result.any(it => it.has(amount)) == @has(:number(amount)) }
+
   @pieces
     .filter_map(piece => if piece is :amounts(interval) { some(interval) } else { none })
     .sorted_by(interval => interval.low.map(low => low.amount.ordered_bits()) else 0)
