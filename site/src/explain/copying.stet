@@ -37,6 +37,9 @@ pub fn Move.after_text(self) -> Text { @after.map(after => address.write(after))
 
 // `own_row` is the row that the formula is in. A reference to that row is meant to follow it.
 pub fn moves(formula: Expr, offset: Offset, own_row: Int?) -> List<Move> {
+  // What's proved of one reference's copy holds for each in the preview.
+  claim every shown in result { shown.after == shown.before.copied(offset) }
+
   var found = Map<Reference, Move>()
   for (before, span) in references(formula) {
     found.get_or_insert(before, move(before, offset, own_row)).spans.push(span)
