@@ -101,7 +101,6 @@ fn write_corner(corner: Corner) -> Text {
 
   column = write_line(corner.column, number => column_name(number))
   row = write_line(corner.row, number => "{number}")
-  prove marks_line(column, corner.column, false) and marks_line(row, corner.row, true)
   both = column + row
   prove marks_line(both.bytes[..column.size], corner.column, false)
     and marks_line(both.bytes[column.size..], corner.row, true)
