@@ -1,6 +1,8 @@
 import ../formula/parser { parse }
 import ../logic/condition { Step }
 import ../logic/reach { Reach }
+import ../model/sheet { Held, answer }
+import ../model/small_terms { all_small_terms, telling_sheets }
 
 // Whether the page finds that the tests can't all pass.
 fn contradict(tests: [Str]) -> Bool {
@@ -34,4 +36,17 @@ test "tests that can all pass in a real sheet don't contradict each other" {
   expect not contradict(["OR(ABS(Budget[Cost])>5)", "OR(ABS(Budget[Cost])<5)"])
   expect not contradict(["OR(COUNTIF(B:B,C1:C3)>5)", "OR(COUNTIF(B:B,C1:C3)<5)"])
   expect not contradict(["NOT(D2)", "AND(D2,B2>5)"])
+}
+
+// Taking B2-C2 for C2-B2 would invent a contradiction. Generated formulas seldom have such a pair.
+test "calculations are taken for the same thing only if they give the same answers" {
+  set_time_limit(120s)
+  var catalog = Catalog(), answers = Map<Int, List<Held>>()
+  sheets = telling_sheets()
+  for term in all_small_terms() {
+    subject = catalog.add_test(parse("{term.text}>0")).comparisons()[0].subject
+    given = sheets.map(cells => answer(term, cells).held)
+    expect (answers.get(subject) else given) == given
+    answers[subject] = given
+  }
 }

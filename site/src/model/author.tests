@@ -148,7 +148,7 @@ pub fn calculation(left: Term, sign: Str, right: Term) -> Term {
   built(:sign(sign), "", [first, if is_clear { right } else { bracketed(right) }], sign, "")
 }
 
-fn bracketed(inner: Term) -> Term { built(:brackets, "(", [inner], "", ")") }
+pub fn bracketed(inner: Term) -> Term { built(:brackets, "(", [inner], "", ")") }
 
 // What something is compared with.
 fn Author.rival(edit self) -> Term {
@@ -183,8 +183,8 @@ pub fn whole(number: Int) -> Term {
   Term { text: "{number}", meaning: :fixed(:number(F64(number))) }
 }
 
-fn word(text: Str) -> Term { Term { text: "\"{text}\"", meaning: :fixed(:text(text)) } }
+pub fn word(text: Str) -> Term { Term { text: "\"{text}\"", meaning: :fixed(:text(text)) } }
 
-fn truth(is_true: Bool) -> Term {
+pub fn truth(is_true: Bool) -> Term {
   Term { text: if is_true { "TRUE" } else { "FALSE" }, meaning: :fixed(:truth(is_true)) }
 }

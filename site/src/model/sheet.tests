@@ -5,7 +5,14 @@
 pub type Held = empty | number(F64) | text(Text) | truth(Bool) | error(Text)
 pub type Sheet = Map<Text, Held>
 
-pub type Meaning = fixed(Held) | cell(Text) | brackets | sign(Text) | call(Text)
+pub type Meaning =
+  | fixed(Held)
+  | cell(Text)
+  | brackets
+  | negative
+  | percent
+  | sign(Text)
+  | call(Text)
 
 // `starts` says where each of its parts begins in its text.
 pub data Term { text: Text, meaning: Meaning, parts: List<Term> = [], starts: List<Int> = [] }
@@ -44,6 +51,8 @@ fn Run.value(edit self, term: Term, at: Int) -> Held {
     :fixed(held) => held
     :cell(name) => @sheet.get(name) else :empty
     :brackets => values[0]
+    :negative => calculated(:number(0.0), "-", values[0])
+    :percent => calculated(values[0], "/", :number(100.0))
     :sign(sign) if sign is "+" | "-" | "*" | "/" => calculated(values[0], sign, values[1])
     :sign(sign) => :truth(compares(values[0], sign, values[1]))
     :call("ISBLANK") => :truth(values[0] is :empty)
