@@ -46,6 +46,13 @@ test "NOT is carried inside" {
     == "whether C2 is not “x” and (A1 is at most 5 or A2 is not an empty cell)"
 }
 
+test "a test of many cells says whether one of them is enough" {
+  expect say("OR(C2:C9>5)") == "whether C2:C9 is over 5 (for at least one of them)"
+  expect say("AND(C2:C9>5)") == "whether C2:C9 is over 5 (for all of them)"
+  expect say("NOT(AND(C2:C9>5,D2=1))")
+    == "whether C2:C9 is at most 5 (for at least one of them) or D2 is not 1"
+}
+
 test "a sentence is true of just the amounts that pass its test" (seed: u32) {
   (formula, sheets) = any_amount_test(seed)
   tree = Tree(formula.text)

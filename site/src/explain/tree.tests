@@ -40,6 +40,11 @@ test "a branch is only unreachable by contradiction, even where no value could t
   expect outline("IF(ABS(A1)<0,1,2)") == "1 2"
 }
 
+test "one cell of a table's row or a named range can be high while another is low" {
+  cells = each("Budget[@[Q1]:[Q4]]", "Budget[Fringe '@ 25%]", "Costs")
+  expect outline("IF(OR({cells}>5),IF(OR({cells}<5),1,2),3)") == "1 2 3"
+}
+
 fn world_of(tree: Tree, trial: Trial) -> World {
   World {
     values: tree.catalog.subjects.map(subject => {
