@@ -1,4 +1,7 @@
+import random
+
 import ../model/bridge { place_of, with_b2 }
+import ../model/ranges { admits_range, any_range_test, many_cells }
 import ../model/reader { admits, typings }
 import ../model/sheet { answer }
 import ../model/tiers { any_tiers }
@@ -52,6 +55,25 @@ test "the amounts listed for an outcome are just those that lead there" (seed: u
     for i, cells in sheets {
       expect ways.any(way => way.all(said => admits(text_of(said), cells)))
         == answers[i].picked.has(place_of(branch))
+    }
+  }
+}
+
+test "however many cells are written, they're listed under just the outcome that they lead to" (
+  seed: u32,
+) {
+  var rng = random.new(seed)
+  (outer, inner) = (any_range_test(edit rng), any_range_test(edit rng))
+  for cells in many_cells {
+    listed_for = limits("IF({outer.text(cells)},IF({inner.text(cells)},1,2),3)")
+    for pair in 0..25 {
+      amounts = [F64(1 + pair / 5), F64(1 + pair % 5)]
+      taken = if not outer.passes(amounts) { 2 } else if inner.passes(amounts) { 0 } else { 1 }
+      for outcome, way in listed_for {
+        is_listed =
+          not way.is_empty() and way.split_text("; ").list().all(it => admits_range(it, amounts))
+        expect is_listed == (outcome == taken)
+      }
     }
   }
 }

@@ -25,6 +25,11 @@ test "a contradiction is found however its comparisons are written" {
   expect contradict(["D2>=DATE(2024,10,1)", "D2<45566"])
 }
 
+test "one cell can't be both high and low, however it's written" {
+  cell = each("Cost", "Budget[@Cost]", "[@[Cost: Q1]]", "Budget[[#This Row],[Cost]]")
+  expect contradict(["OR({cell}>5,{cell}>9)", "{cell}<5"])
+}
+
 test "tests that can all pass in a real sheet don't contradict each other" {
   expect not contradict(["B2>5", "Rates!B2<5"])
   expect not contradict(["B2=0", `B2=""`, "B2=FALSE"])
