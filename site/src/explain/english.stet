@@ -1,7 +1,7 @@
 // Puts a formula's tests and calculations into English.
 import ../formula/address
 import ../formula/entry { Unit, show, show_amount }
-import ../formula/evaluate { constant_value, is_input }
+import ../formula/evaluate { constant_value, is_input, tests_many }
 import ../formula/syntax { Expr, Sign, Span }
 import ../logic/value { Operator, opposite }
 import ./arms { is_choice, is_fallback }
@@ -94,8 +94,8 @@ pub fn Speaker.test(self, test: Expr, answer: Bool = true) -> Phrase {
     (:comparison(operator), _) =>
       @comparison(if answer { operator } else { opposite(operator) }, test.operands)
     (:call("NOT"), [inner]) => @test(inner, answer: not answer)
-    (:call("AND"), tests) => @tests(tests, if answer { " and " } else { " or " }, answer)
-    (:call("OR"), tests) => @tests(tests, if answer { " or " } else { " and " }, answer)
+    (:call("AND"), tests) => @tests(tests, answer, needs_all: answer)
+    (:call("OR"), tests) => @tests(tests, answer, needs_all: not answer)
     (:call("ISBLANK"), [inner]) => fill("_ {verb} an empty cell", [@term(inner)])
     (:call("ISNUMBER"), [inner]) => fill("_ {verb} a number", [@term(inner)])
     (:call("ISTEXT"), [inner]) => fill("_ {verb} text", [@term(inner)])
@@ -104,13 +104,16 @@ pub fn Speaker.test(self, test: Expr, answer: Bool = true) -> Phrase {
   }
 }
 
-fn Speaker.tests(self, tests: [Expr], conjunction: Str, answer: Bool) -> Phrase {
+// Says that all of the tests give this answer, or that one of them does.
+fn Speaker.tests(self, tests: [Expr], answer: Bool, needs_all: Bool) -> Phrase {
+  how_many = plain(if needs_all { " (for all of them)" } else { " (for at least one of them)" })
   said = tests.map(test => {
     is_compound = test.has(inner => inner.form is :call("AND" | "OR"))
-    fill(if is_compound { "(_)" } else { "_" }, [@test(test, answer: answer)])
+    phrase = fill(if is_compound { "(_)" } else { "_" }, [@test(test, answer: answer)])
+    if tests_many(test, tests.size == 1) { phrase + how_many } else { phrase }
   })
 
-  joined(said, conjunction)
+  joined(said, if needs_all { " and " } else { " or " })
 }
 
 // The two sides of a comparison.

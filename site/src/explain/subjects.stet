@@ -1,6 +1,6 @@
 // Turns a formula's tests into conditions on numbered subjects. Whatever isn't understood becomes a
 // subject of its own, so the page may miss a contradiction but doesn't invent one.
-import ../formula/evaluate { Trial, constant_value, is_cell, is_input }
+import ../formula/evaluate { Trial, constant_value, is_cell, is_input, tests_many }
 import ../formula/operations { Stop, compare, folded, without_capitals }
 import ../formula/spelling { standard_spelling }
 import ../formula/syntax { Expr }
@@ -82,8 +82,8 @@ pub fn Catalog.checks_on(self, subject: Int) -> List<Check> {
 
 pub fn Catalog.add_test(edit self, test: Expr, if_skipped: Bool? = none) -> Condition {
   reading = match test.form {
-    :call("AND") => return @add_each(test.operands, true)
-    :call("OR") => return @add_each(test.operands, false)
+    :call("AND") => return @add_each(test.operands, true, test.operands.size == 1)
+    :call("OR") => return @add_each(test.operands, false, test.operands.size == 1)
     :call("NOT") => return :inverse(@add_test(test.operands[0]))
     :call("ISBLANK") if is_cell(test.operands[0]) => Reading {
       subject: :value(test.operands[0]),
@@ -98,12 +98,23 @@ pub fn Catalog.add_test(edit self, test: Expr, if_skipped: Bool? = none) -> Cond
   @add(test, reading)
 }
 
-fn Catalog.add_each(edit self, tests: [Expr], needs_all: Bool) -> Condition {
-  if tests is [only] { return @add_test(only, if_skipped: needs_all) }
+fn Catalog.add_each(edit self, tests: [Expr], needs_all: Bool, is_alone: Bool) -> Condition {
+  if tests is [only] {
+    if not tests_many(only, is_alone) { return @add_test(only, if_skipped: needs_all) }
+
+    // Whether all or any of many values pass is a single question.
+    whole = Expr {
+      form: :call(if needs_all { "AND" } else { "OR" }),
+      span: only.span,
+      operands: [only],
+    }
+
+    return @add(whole, as_question(whole, none))
+  }
 
   // Halving keeps the condition shallow, however many tests there are.
-  first = @add_each(tests[..tests.size / 2], needs_all)
-  second = @add_each(tests[tests.size / 2..], needs_all)
+  first = @add_each(tests[..tests.size / 2], needs_all, false)
+  second = @add_each(tests[tests.size / 2..], needs_all, false)
   if needs_all { :both(first, second) } else { :either(first, second) }
 }
 

@@ -26,11 +26,28 @@ pub fn is_spread(expr: Expr) -> Bool {
   match expr.form {
     :array(_) | :arithmetic(:through) => true
     :reference(reference) => reference.last is not none
-    // A defined name is taken to be one cell, but Budget[Cost] is a table's whole column.
-    :name(name) => name.has('[') and not name.has('@') and not name.contains("#This Row")
-    :call(name) if name != "IF" => false
+    :name(name) => not names_one_cell(name)
+    :call(name) if not works_on_each(name) => false
     else => expr.operands.any(operand => is_spread(operand))
   }
+}
+
+fn works_on_each(function: Str) -> Bool {
+  function is "IF" | "NOT" | "ISBLANK" | "ISNUMBER" | "ISTEXT" | "ISERROR"
+}
+
+// A defined name is taken to be one cell. In a table, only one column of this row is.
+fn names_one_cell(name: Str) -> Bool {
+  part = name.cut('[').1 else return true
+  columns =
+    part.strip_prefix("@") else part.strip_prefix("[#This Row]") else return name.starts_with("@")
+  columns != "]" and not columns.contains("]:[")
+}
+
+// Whether AND or OR puts this test to each of many values. Nobody gives those just one test of one
+// cell, so a defined name there is a range.
+pub fn tests_many(test: Expr, is_alone: Bool) -> Bool {
+  is_spread(test) or (is_alone and test.has(it => it.form is :name(name) and not name.has('[')))
 }
 
 pub fn Trial.value(self, expr: Expr) -> Value fails Stop { tidied(@unrounded(expr)) }
