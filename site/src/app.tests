@@ -15,6 +15,13 @@ test "the example's names don't stick to someone's own formula" {
   expect tab.texts(css(".overall")) == ["The result is B7 plus C7."]
 }
 
+test "someone's own name for a cell is kept, even if the example has the same one" {
+  tab = open_with("=B7*2")
+  tab.type("Name for B7", "Direct cost")
+  tab.type("Formula", "=ROUND(B7*2,0)")
+  expect tab.value("Name for B7") == "Direct cost"
+}
+
 test "clearing the page can be undone" {
   tab = open_with("=B2*2")
   tab.click("Explain my own")
