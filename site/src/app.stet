@@ -7,7 +7,7 @@ import ./views/cells { Cells }
 import ./views/editor { Editor }
 import ./views/explanation { Explanation }
 import ./views/takeaways { SaveNote }
-import ./work { Work }
+import ./work
 
 const config = site.Config { base: "./" }
 
@@ -54,6 +54,6 @@ view Waiting(title: Str, children: view()) {
 }
 
 fn start_afresh() {
-  state.replace_work(Work {}, "The formula and its names were cleared.")
+  state.replace_work(work.blank(), "The formula and its names were cleared.")
   Window.focus("formula")
 }

@@ -4,8 +4,16 @@ import json { Json }
 import ./explain/glossary { Glossary, Note }
 
 // `row` is the one that the formula is in, if they've said.
-pub data Work { formula: Text = "", glossary: Glossary = Glossary {}, row: Int? = none }
+pub data Work {
+  formula: Text = "",
+  glossary: Glossary = Glossary {},
+  row: Int? = none,
+  may_have_example_notes: Bool = true,
+}
+
 pub Work is Json
+
+pub fn blank() -> Work { Work { may_have_example_notes: false } }
 
 const example_parts: List<Text> = [
   `=IF(B7<=0,0,IF(C7="Foundation",IF(B7<=25000,B7*0.15,IF(B7>100000,B7*0.1,IF(B7>250000,B7*0.08,`,
@@ -34,16 +42,26 @@ pub fn example() -> Work {
 }
 
 pub fn Work.set_formula(edit self, formula: Str) {
-  // The example's names would mislead if they stuck to the same cells in someone's own formula.
+  // Once the example's notes are gone, no change of formula loses a name or a value.
+  claim if not old @may_have_example_notes {
+    identical(@glossary, old @glossary) and not @may_have_example_notes
+  }
+
   if not is_edit(@formula, formula) {
     @row = none
-    examples = example().glossary
-    @glossary.notes.retain(
-      (key, note) => note.name.is_empty() or note.name != examples.note(key).name
-    )
+    if @may_have_example_notes { @drop_example_notes() }
   }
 
   @formula = formula
+}
+
+// The example's names would mislead if they stuck to the same cells in someone's own formula.
+fn Work.drop_example_notes(edit self) {
+  examples = example().glossary
+  @glossary.notes.retain(
+    (key, note) => note.name.is_empty() or note.name != examples.note(key).name
+  )
+  @may_have_example_notes = false
 }
 
 // Whether most of the old formula is still there, at one end or the other.
