@@ -1,4 +1,4 @@
-import test_tabs { becomes_true, css, open_tab, role }
+import test_tabs { becomes_true, css, open_tab, role, wait }
 
 import ./views/visitor { open_section, open_with }
 
@@ -27,8 +27,20 @@ test "clearing the page can be undone" {
   tab.click("Explain my own")
   expect tab.is_visible("Paste a formula to begin") and tab.is_focused("Formula")
   tab.click("Explain my own")
+  wait(1m)
   tab.click("Undo")
   expect tab.value("Formula") == "=B2*2"
+}
+
+test "a look at the example doesn't cost someone their work" {
+  tab = open_with("=B2*2")
+  tab.type("Name for B2", "Salary")
+  tab.click("Show the example")
+  wait(1m)
+  tab.reload()
+  tab.click("Back to my earlier formula")
+  expect tab.value("Formula") == "=B2*2" and tab.value("Name for B2") == "Salary"
+  expect not tab.is_visible("Back to my earlier formula")
 }
 
 test "two tabs share their work, and Undo in one can't erase what the other has done" {
