@@ -43,6 +43,43 @@ test "a look at the example doesn't cost someone their work" {
   expect not tab.is_visible("Back to my earlier formula")
 }
 
+type Errand = show_example | paste_over_example | try_example | go_back | reload | linger
+type Errands = List<Errand> where it.size <= 8
+
+test "every formula that isn't cleared or typed over can be brought back, with its names" (
+  errands: Errands,
+) {
+  set_time_limit(120s)
+  back = "Back to my earlier formula"
+  tab = open_with("=B1")
+  tab.type("Name for B1", "Cost 1")
+  var entered: List<Text> = ["The result is Cost 1."]
+  for errand in errands {
+    is_on_example = tab.is_visible("Value of B7")
+    match errand {
+      :show_example => tab.click("Show the example")
+      :paste_over_example => if is_on_example {
+        number = entered.size + 1
+        tab.type("Formula", "=B{number}")
+        tab.type("Name for B{number}", "Cost {number}")
+        entered.push("The result is Cost {number}.")
+      }
+      :try_example => if is_on_example { tab.type("Value of B7", "5") }
+      :go_back => if tab.is_visible(back) { tab.click(back) }
+      :reload => tab.reload()
+      :linger => wait(1m)
+    }
+  }
+
+  var seen = tab.texts(css(".overall"))
+  for _ in entered {
+    if tab.is_visible(back) { tab.click(back) }
+    seen.append(tab.texts(css(".overall")))
+  }
+
+  expect entered.all(it => seen.has(it))
+}
+
 test "two tabs share their work, and Undo in one can't erase what the other has done" {
   first = open_with("=B2*2")
   second = open_tab("/")
