@@ -7,7 +7,6 @@ import ./views/cells { Cells }
 import ./views/editor { Editor }
 import ./views/explanation { Explanation }
 import ./views/takeaways { SaveNote }
-import ./work
 
 const config = site.Config { base: "./" }
 
@@ -20,9 +19,10 @@ view Page() {
       </p>
     </hgroup>
     <div class="row">
-      <button class="ghost" on.click={state.replace_work(work.example(), "This is the example.")}>
-        "Show the example"
-      </button>
+      if state.has_earlier_work {
+        <button on.click={go_back()}>"Back to my earlier formula"</button>
+      }
+      <button class="ghost" on.click={state.show_example()}>"Show the example"</button>
       <SaveNote/>
       <button class="primary" on.click={start_afresh()}>
         <Icon name={icons.clipboard_paste}/>"Explain my own"
@@ -53,7 +53,12 @@ view Waiting(title: Str, children: view()) {
   <div class="empty"><Icon name={icons.git_fork}/><h2>{title}</h2><p>children()</p></div>
 }
 
+fn go_back() {
+  state.show_earlier_work()
+  Window.focus("formula")
+}
+
 fn start_afresh() {
-  state.replace_work(work.blank(), "The formula and its names were cleared.")
+  state.clear_work()
   Window.focus("formula")
 }

@@ -1,5 +1,7 @@
+import random
 import test_tabs { becomes_true, css, open_tab, role, wait }
 
+import ./model/figures { one_of }
 import ./views/visitor { open_section, open_with }
 
 with test_tabs
@@ -44,27 +46,25 @@ test "a look at the example doesn't cost someone their work" {
 }
 
 type Errand = show_example | paste_over_example | try_example | go_back | reload | linger
-type Errands = List<Errand> where it.size <= 8
 
-test "every formula that isn't cleared or typed over can be brought back, with its names" (
-  errands: Errands,
-) {
+test "every formula that isn't cleared or typed over can be brought back, with its names" {
   set_time_limit(120s)
   back = "Back to my earlier formula"
-  tab = open_with("=B1")
-  tab.type("Name for B1", "Cost 1")
+  tab = open_with("=Z1")
+  tab.type("Name for Z1", "Cost 1")
   var entered: List<Text> = ["The result is Cost 1."]
-  for errand in errands {
-    is_on_example = tab.is_visible("Value of B7")
-    match errand {
+  var rng = random.new(each(1, 2))
+  for _ in 0..30 {
+    match one_of(edit rng, Errand.all) {
       :show_example => tab.click("Show the example")
-      :paste_over_example => if is_on_example {
+      :paste_over_example => {
+        tab.click("Show the example")
         number = entered.size + 1
-        tab.type("Formula", "=B{number}")
-        tab.type("Name for B{number}", "Cost {number}")
+        tab.type("Formula", "=Z{number}")
+        tab.type("Name for Z{number}", "Cost {number}")
         entered.push("The result is Cost {number}.")
       }
-      :try_example => if is_on_example { tab.type("Value of B7", "5") }
+      :try_example => if tab.is_visible("Value of B7") { tab.type("Value of B7", "5") }
       :go_back => if tab.is_visible(back) { tab.click(back) }
       :reload => tab.reload()
       :linger => wait(1m)
@@ -77,7 +77,7 @@ test "every formula that isn't cleared or typed over can be brought back, with i
     seen.append(tab.texts(css(".overall")))
   }
 
-  expect entered.all(it => seen.has(it))
+  expect entered.size > 1 and entered.all(it => seen.has(it))
 }
 
 test "two tabs share their work, and Undo in one can't erase what the other has done" {

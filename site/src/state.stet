@@ -22,6 +22,9 @@ pub table Section | title: Str {
 
 live saved = storage.slot("work", work.example(), on.outside_change: offer_undo.stop())
 
+// What the example has taken the place of, with the latest last.
+live set_aside = storage.slot("set_aside", List<Work>())
+pub live has_earlier_work = not @set_aside.value.is_empty()
 pub live formula = @saved.value.formula
 pub live glossary = @saved.value.glossary
 pub live stated_row = @saved.value.row
@@ -91,17 +94,47 @@ pub fn anchor(drifting: Move) {
   replace_work(mended, "It's anchored here. Copy the formula back to your sheet when you're done.")
 }
 
+pub fn show_example() {
+  current = copy @saved.value
+  if not current.is_own() { return replace_work(work.example(), "This is the example.") }
+  @set_aside.change(it => it.push(current))
+  show_work(work.example())
+  toasts.show("This is the example. Your formula has been set aside.")
+}
+
+// What's showing goes to the back of the line, so repeating this visits every formula.
+pub fn show_earlier_work() {
+  current = copy @saved.value
+  earlier = @set_aside.change(it => {
+    if current.is_own() { it.insert(0, current) }
+    it.pop()
+  })
+
+  show_work(earlier else return)
+}
+
+// Its Undo stays until the next change, since there's no other way back.
+pub fn clear_work() {
+  replace_work(work.blank(), "The formula and its names were cleared.", undo_time: 0s)
+}
+
 // Replaces the work, and offers to bring it back.
-pub fn replace_work(next: Work, message: Str) {
+fn replace_work(next: Work, message: Str, undo_time: Duration = 10s) {
   if next == @saved.value { return }
-  offer_undo(copy @saved.value, message)
+  before = copy @saved.value
+  show_work(next)
+  offer_undo(before, message, undo_time)
+}
+
+fn show_work(next: Work) {
+  offer_undo.stop()
   @pointed_at = []
   @saved.set(next)
 }
 
 // Every other change stops this, since an Undo would then throw that change away.
-action offer_undo(before: Work, message: Text) {
+action offer_undo(before: Work, message: Text, duration: Duration) {
   restart if running
 
-  if await toasts.show_with_button(message, "Undo") { @saved.set(before) }
+  if await toasts.show_with_button(message, "Undo", duration: duration) { @saved.set(before) }
 }

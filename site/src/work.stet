@@ -41,6 +41,13 @@ pub fn example() -> Work {
   Work { formula: example_parts.join(""), glossary: Glossary { notes } }
 }
 
+// Whether there's more to it than the example with some values tried.
+pub fn Work.is_own(self) -> Bool {
+  given = example()
+  is_renamed = @glossary.notes.any((key, note) => note.name != given.glossary.note(key).name)
+  self != blank() and (@formula != given.formula or is_renamed)
+}
+
 pub fn Work.set_formula(edit self, formula: Str) {
   // Once the example's notes are gone, no change of formula loses a name or a value.
   claim if not old @may_have_example_notes {
