@@ -27,6 +27,10 @@ test "rarer kinds of reference move too, and none is hidden by what's around it"
   expect copy_of(`=COUNTIF(A1,{"}","B2"})+#REF!A1:B2`, 1) == `=COUNTIF(A2,{"}","B2"})+#REF!A1:B2`
 }
 
+test "references between braces move, as they do in Google Sheets" {
+  expect copy_of("=VLOOKUP(A7,\{C2:C9,$B$2:B9},2,0)", 1) == "=VLOOKUP(A8,\{C3:C10,$B$2:B10},2,0)"
+}
+
 test "whatever is anchored is written the same in any copy" (rows: u8, columns: u8) {
   (row, column) = (Int(rows) + 5, address.column_name(Int(columns) + 3))
   expect copy_of("$C$5+$C5+C$5+SUM($C$5:C5)", rows, columns: columns)
