@@ -49,6 +49,14 @@ fn add_terms(edit pieces: List<Piece>, edit rng: Rng, dialect: Dialect, depth: I
       2 | 3 => pieces.push(:other(one_of(edit rng, lookalikes)))
       4 if pieces.last_where(it => it is :address(_, _)) is some(:address(again, is_small)) =>
         pieces.push(:address(again, not is_small))
+      5 if depth > 0 => {
+        // A list's rows are divided by semicolons in every country, but its columns aren't.
+        pieces.push(:other("\{"))
+        add_terms(edit pieces, edit rng, dialect, depth - 1)
+        pieces.push(:other(one_of(edit rng, [";", if dialect is :semicolons { "\\" } else { "," }])))
+        add_terms(edit pieces, edit rng, dialect, depth - 1)
+        pieces.push(:other("}"))
+      }
       else => pieces.push(:address(any_address(edit rng), rng.chance(0.2)))
     }
   }
