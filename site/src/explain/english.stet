@@ -139,7 +139,7 @@ pub fn Speaker.value(self, expr: Expr, unit: Unit = :plain) -> Phrase {
     :text(text) => marked(show(:text(text), unit), :figure)
     :truth(truth) => marked(show(:truth(truth), unit), :figure)
     :error(code) => fill("the error _", [marked(code, :figure)])
-    :array(written) => marked(written, :figure)
+    :array(_) => @array(expr)
     :reference(_) | :name(_) => marked(label(expr, @tree.source), :name)
     :negative => marked("-", :figure) + @term(expr.operands[0], unit: unit.for_steps())
     :percent => @term(expr.operands[0]) + marked("%", :figure)
@@ -147,6 +147,14 @@ pub fn Speaker.value(self, expr: Expr, unit: Unit = :plain) -> Phrase {
     :comparison(_) | :call("AND" | "OR" | "NOT") => fill("whether _", [@test(expr)])
     :call(name) => @call(name, expr.operands, unit)
   }
+}
+
+fn Speaker.array(self, array: Expr) -> Phrase {
+  if array.has(it => is_input(it) or is_choice(it)) {
+    return @of_several("the list", array.operands, :plain)
+  }
+
+  marked(array.span.of(@tree.source), :figure)
 }
 
 // A name or a date that stands for a whole expression.

@@ -14,15 +14,21 @@ const other_steady_functions: List<Text> = [
 pub fn is_steady(expr: Expr) -> Bool {
   :call(name) = expr.form else {
     if expr.operands.is_empty() { return not is_spread(expr) }
-    return expr.form != :arithmetic(:through) and expr.operands.all(operand => is_steady(operand))
+    return expr.form is not (:arithmetic(:through) | :array(_))
+      and expr.operands.all(operand => is_steady(operand))
   }
 
   for position, operand in expr.operands {
-    is_plain_range = operand.operands.is_empty() and takes_range(name, position)
-    if not is_plain_range and not is_steady(operand) { return false }
+    if takes_range(name, position) and is_plain_range(operand) { continue }
+    if not is_steady(operand) { return false }
   }
 
   functions.can_apply(name, expr.operands.size) or other_steady_functions.has(name)
+}
+
+fn is_plain_range(expr: Expr) -> Bool {
+  expr.operands.is_empty()
+    or (expr.form is :array(_) and expr.operands.all(item => is_steady(item)))
 }
 
 // Whether the function still gives a single value when this argument is a range.

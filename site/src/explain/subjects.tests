@@ -19,6 +19,7 @@ test "a contradiction is found however its comparisons are written" {
   expect contradict(["B2-C2>2*50", "NOT((B2 - C2)>-1)"])
   expect contradict([`C2="Federal"`, `C2<>"FEDERAL"`])
   expect contradict(["B2>H1", "H1>=B2"])
+  expect contradict([`MATCH(B2,{-1,2})>1`, `MATCH(B2,{-1,2})<1`])
   expect contradict(["ISBLANK(B2)", "B2>0"])
   expect contradict(["SUM(B2:B9)>5", "SUM(B2:B9)<5"])
   expect contradict(["AND(ISNUMBER(B2),C2)", "NOT(ISNUMBER(B2))"])
@@ -35,6 +36,8 @@ test "tests that can all pass in a real sheet don't contradict each other" {
   expect not contradict(["B2=0", `B2=""`, "B2=FALSE"])
   expect not contradict(["B2=5", `B2<>"5"`])
   expect not contradict(["B2>=H1", "H1>=B2"])
+  expect not contradict([`ABS({1,9})>5`, `ABS({1,9})<5`])
+  expect not contradict([`SUM({RAND(),1})>1.5`, `SUM({RAND(),1})<1.5`])
   expect not contradict(["RAND()>0.5", "RAND()<0.5"])
   expect not contradict(["B2+MyMacro()>5", "B2+MyMacro()<5"])
   expect not contradict(["OR(B2:B9>5)", "OR(B2:B9<5)"])

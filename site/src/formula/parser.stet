@@ -106,11 +106,24 @@ fn Parser.read_operand(edit self) -> Expr {
       @close(start)
       inner
     }
-    :symbol(_) | :close | :separator => fail Unreadable {
+    :open_array => @read_array(start)
+    :symbol(_) | :close | :separator | :close_array | :divider => fail Unreadable {
       message: "Something is missing before this {token.span.of(@text)} sign.",
       span: token.span,
     }
   }
+}
+
+fn Parser.read_array(edit self, open: Int) -> Expr {
+  var items = List<Expr>(), dividers = List<Text>()
+  loop {
+    items.push(@omitted_argument() else @read_expression(0))
+    if not @eat(:divider) { break }
+    dividers.push(@tokens[@at - 1].span.of(@text))
+  }
+
+  @close(open, closer: :close_array)
+  @built(open, :array(dividers), items)
 }
 
 fn Parser.read_arguments(edit self) -> List<Expr> {
@@ -129,7 +142,7 @@ fn Parser.read_arguments(edit self) -> List<Expr> {
 
 fn Parser.omitted_argument(self) -> Expr? {
   next = try @tokens.get(@at)
-  if next.kind is not (:separator | :close) { return none }
+  if next.kind is not (:separator | :close | :divider | :close_array) { return none }
   Expr { form: :omitted, span: Span { start: next.span.start, end: next.span.start } }
 }
 
@@ -147,8 +160,8 @@ fn wrong_count(name: Str, count: Int) -> Text? {
   "{name} takes {wanted}, but this one has {count.with_noun("part", "parts")}."
 }
 
-fn Parser.close(edit self, open: Int) {
-  if @eat(:close) { return }
+fn Parser.close(edit self, open: Int, closer: Kind = :close) {
+  if @eat(closer) { return }
   if @at < @tokens.size { fail @out_of_place() }
   fail Unreadable {
     message: "This bracket is never closed. Was the whole formula copied?",
@@ -159,7 +172,7 @@ fn Parser.close(edit self, open: Int) {
 fn Parser.out_of_place(self) -> Unreadable {
   token = @tokens[@at]
   message = match token.kind {
-    :close => "This bracket closes nothing."
+    :close | :close_array => "This bracket closes nothing."
     :separator => "This separator isn't between a function's brackets."
     else => "A comma, or a sign such as + or *, is missing before {token.span.of(@text)}."
   }

@@ -23,6 +23,13 @@ test "a comma that can't separate anything is a decimal mark" {
   expect read("=MIN(B2,1)*0,5") == "at 12: This separator isn't between a function's brackets."
 }
 
+test "an array is read with each country's dividers" {
+  expect read(`=SUM({0.5,-1;"}",$B2})`) == `SUM({0.5,(-1);"}",B2})`
+  expect read(`=SUM({0,5\2;3\4})`) == `SUM({0.5\2;3\4})`
+  expect parse(`=MAX({0,5.2."a"."b"};1)`).operands[0].operands.size == 4
+  expect read(`={1,2)`) == "at 5: This bracket closes nothing."
+}
+
 test "a mistake is explained where it is" {
   expect read("=IF(B2>1,MIN(1,2),3")
     == "at 3: This bracket is never closed. Was the whole formula copied?"
@@ -56,6 +63,7 @@ table Scrap | text: Str {
   over      | ">"
   quote     | "\""
   brace     | "\{="
+  array     | "\{"
   end_brace | "}"
 }
 

@@ -15,7 +15,12 @@ pub fn standard_spelling(expr: Expr) -> Text {
     :number(amount) => decimal(amount)
     :text(text) => "\"{text.replace("\"", "\"\"")}\""
     :truth(truth) => if truth { "TRUE" } else { "FALSE" }
-    :error(written) | :array(written) => written
+    :error(written) => written
+    :array(dividers) => {
+      for i, divider in dividers { inside[i].add(divider) }
+
+      "\{{inside.join("")}}"
+    }
     :omitted => ""
     :reference(reference) => reference_spelling(reference)
     :name(name) => unicode.upper(name)

@@ -27,7 +27,8 @@ pub type Form =
   | text(Text)
   | truth(Bool)
   | error(Text)
-  | array(Text)
+  // A list in braces. Its items are its operands, and these are the marks between them.
+  | array(dividers: List<Text>)
   // An argument that's left empty, as in IF(B2,,1).
   | omitted
   | reference(Reference)

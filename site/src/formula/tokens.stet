@@ -5,7 +5,18 @@ import ./address
 import ./precision { to_amount }
 import ./syntax { Form, Span, Unreadable }
 
-pub type Kind = operand(Form) | function(Text) | symbol(Text) | open | close | separator
+// A `separator` is between a function's arguments, and a `divider` between an array's items.
+pub type Kind =
+  | operand(Form)
+  | function(Text)
+  | symbol(Text)
+  | open
+  | close
+  | separator
+  | open_array
+  | close_array
+  | divider
+
 pub data Token { kind: Kind, span: Span }
 
 const digits = ascii_set("0123456789")
@@ -15,10 +26,13 @@ const symbols: List<Text> = [
   "<=", ">=", "<>", "<", ">", "=", "+", "-", "*", "/", "^", "&", "%", ":",
 ]
 
-// Where a spreadsheet puts semicolons between arguments, it writes a half as 0,5.
+// Where a spreadsheet puts semicolons between arguments, it writes a half as 0,5. It then puts a
+// backslash or a point between an array's columns.
 pub fn tokenize(text: Str) -> List<Token> {
   tokens = read_all(text, '.')
-  if tokens.any(token => token.span.of(text) == ";") { read_all(text, ',') } else { tokens }
+  has_decimal_commas =
+    tokens.any(token => token.span.of(text) == if token.kind is :divider { "\\" } else { ";" })
+  if has_decimal_commas { read_all(text, ',') } else { tokens }
 }
 
 // A formula such as B2*0,5 has no semicolon to tell by. Returns none unless all its commas can be
@@ -39,18 +53,42 @@ fn read_all(text: Str, decimal_mark: u8) -> List<Token> {
   loop {
     reader.skip_while(c => c.is_space() or c is '\u{a0}' | '\u{200b}')
     start = reader.at
-    if start == reader.text.size { return tokens }
+    if start == reader.text.size {
+      if reader.array_start() is some(brace) { fail never_closed(brace) }
+      return tokens
+    }
+
     kind = reader.read_token()
     tokens.push(Token { kind, span: Span { start, end: reader.at } })
   }
 }
 
-type Reader { text: Str, decimal_mark: u8, at: Int = 0 }
+// `unclosed` says where each bracket and brace is that's still open.
+type Reader { text: Str, decimal_mark: u8, at: Int = 0, unclosed: List<Int> = [] }
+
+// Where the array starts that the reader is directly inside, if it's in one.
+fn Reader.array_start(self) -> Int? {
+  start = try @unclosed.last()
+  if @text[start] == '{' { start } else { none }
+}
 
 fn Reader.read_token(edit self) -> Kind {
   start = @at
-  if @eat("(") { return :open }
-  if @eat(")") { return :close }
+  if @eat("(") or @eat("\{") {
+    @unclosed.push(start)
+    return if @array_start() is none { :open } else { :open_array }
+  }
+
+  if @eat(")") or @eat("}") {
+    _ = @unclosed.pop()
+    return if @text[start] == ')' { :close } else { :close_array }
+  }
+
+  if @sees_divider() {
+    @at += 1
+    return :divider
+  }
+
   if @eat(",") or @eat(";") { return :separator }
   for symbol in symbols {
     if @eat(symbol) { return :symbol(symbol) }
@@ -58,7 +96,6 @@ fn Reader.read_token(edit self) -> Kind {
 
   match @text[start] {
     '"' => :operand(:text(@read_quoted("\"")))
-    '{' => @read_array()
     '#' => @read_error()
     '0'..='9' | '.' => @read_reference("") else @read_number()
     else => @read_named()
@@ -68,7 +105,7 @@ fn Reader.read_token(edit self) -> Kind {
 fn Reader.read_number(edit self) -> Kind {
   start = @at
   @skip_digits()
-  if @sees(".") or @text.get(@at) == @decimal_mark {
+  if (@sees(".") and not @sees_divider()) or @text.get(@at) == @decimal_mark {
     @at += 1
     @skip_digits()
   }
@@ -86,15 +123,10 @@ fn Reader.read_number(edit self) -> Kind {
   fail @unreadable(start, "{written} isn't a number that a spreadsheet can hold.")
 }
 
-fn Reader.read_array(edit self) -> Kind {
-  start = @at
-  while @at < @text.size {
-    @skip_while(c => c is not ('"' | '}'))
-    if @eat("}") { return :operand(:array(@text[start..@at])) }
-    if @sees("\"") { _ = @read_quoted("\"") }
-  }
-
-  fail never_closed(start)
+fn Reader.sees_divider(self) -> Bool {
+  if @array_start() is none { return false }
+  starts_fraction = @decimal_mark == '.' and @text.get(@at + 1) is some('0'..='9')
+  @sees(",") or @sees(";") or @sees("\\") or (@sees(".") and not starts_fraction)
 }
 
 fn Reader.read_error(edit self) -> Kind {

@@ -13,7 +13,9 @@ fn references(text: Str) -> List<Text> {
 expect cut("=IF(B2>=5%,\n\u{a0}\"a, b\",#N/A)")
   == `= | IF | ( | B2 | >= | 5 | % | , | "a, b" | , | #N/A | )`
 
-expect cut(` {=SUM({1,2;3,4},0.5)} `) == `= | SUM | ( | {1,2;3,4} | , | 0.5 | )`
+expect cut(` {=SUM({1,2;3,4},0.5)} `)
+  == `= | SUM | ( | { | 1 | , | 2 | ; | 3 | , | 4 | } | , | 0.5 | )`
+
 expect cut("=Budget[@[Direct costs]]*Taux_été") == "= | Budget[@[Direct costs]] | * | Taux_été"
 expect kinds(`"say ""no"""`) == [:operand(:text(`say "no"`))]
 expect kinds(each(".5", "0.50", "5e-1", "5.E-1")) == [:operand(:number(0.5))]
