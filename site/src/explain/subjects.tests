@@ -58,3 +58,21 @@ test "calculations are taken for the same thing only if they give the same answe
     answers[subject] = given
   }
 }
+
+test "a calculation is the same each time only if what's inside it is" {
+  wrappers = [
+    "_", "_+B2", "-_", "ABS(_)", "SUM(_,1)", "MAX(B2:B9,_)", "COUNT(_)", `SUM({1,_})`, "IF(B2,_,1)",
+    "VLOOKUP(B2,_,2)", "MATCH(_,B:B)", `SUMIF(_,">1")`, `SUMIFS(B:B,_,">1")`,
+  ]
+  for outer in wrappers {
+    for inner in wrappers {
+      for (core, is_fixed) in [
+        ("C2", true), ("TODAY()", true), ("RAND()", false), ("MyMacro()", false),
+        ("RANDBETWEEN(1,9)", false),
+      ] {
+        term = outer.replace("_", inner.replace("_", core))
+        expect contradict(["{term}>5", "{term}<5"]) == is_fixed
+      }
+    }
+  }
+}
