@@ -27,8 +27,8 @@ pub fn is_steady(expr: Expr) -> Bool {
 }
 
 fn is_plain_range(expr: Expr) -> Bool {
-  expr.operands.is_empty()
-    or (expr.form is :array(_) and expr.operands.all(item => is_steady(item)))
+  if expr.form is :array(_) { return expr.operands.all(item => is_steady(item)) }
+  expr.form is :reference(_) | :name(_)
 }
 
 // Whether the function still gives a single value when this argument is a range.
