@@ -22,3 +22,11 @@ expect buried("SWITCH(B1,1,5,7)/12")
   == ["1 ×1: Matched with B1", "5 ×1: Fixed result", "7 ×1: Fixed result", "12 ×1: Divides Part A"]
 
 expect buried(`IF(A1>0,ROUND(A1*(1+VLOOKUP("25",C:D,2,0)),2),0)`).is_empty()
+
+test "a number is found in a list, in a quoted condition, or as the whole formula" {
+  expect buried(`LOOKUP(A1,{0,25000},{15%,0.12})`)
+    == ["0.12 ×1: In a list", "15% ×1: In a list", "25,000 ×1: In a list"]
+  expect buried(`SUMIF(B:B,">=25000")`) == ["25,000 ×1: Given to SUMIF"]
+  expect buried("=15%") == ["15% ×1: Fixed result"]
+  expect buried(`IF(A1,"<5")`).is_empty()
+}
