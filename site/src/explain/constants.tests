@@ -1,3 +1,6 @@
+import random
+
+import ../model/figures { any_figure }
 import ./glossary { Glossary, Note }
 import ./tree { Tree }
 
@@ -29,4 +32,26 @@ test "a number is found in a list, in a quoted condition, or as the whole formul
   expect buried(`SUMIF(B:B,">=25000")`) == ["25,000 ×1: Given to SUMIF"]
   expect buried("=15%") == ["15% ×1: Fixed result"]
   expect buried(`IF(A1,"<5")`).is_empty()
+}
+
+test "any figure is listed, and pointed at, wherever it's typed" (seed: u32) {
+  var rng = random.new(seed)
+  figure = any_figure(edit rng)
+  (amount, written) = (figure.amount(), figure.spelled(edit rng, :commas))
+  if amount == 0.0 or amount.abs() == 1.0 { return }
+
+  var places: List<Text> = [
+    "_", "A1*_", "_<A1", "IF(A1,_)", "IFERROR(A1,_)", "MyMacro(A1,_)", `SUM({A1;_})`,
+    `LOOKUP(A1,{0,_},C:C)`, `COUNTIF(C:C,">"&_)`,
+  ]
+  if not written.starts_with("DATE") {
+    places.append([`COUNTIF(C:C,"<>_")`, `SUMIFS(B:B,C:C,"<_")`, `AVERAGEIF(C:C,"=_")`])
+  }
+
+  for place in places {
+    (tree, glossary) = (Tree(place.replace("_", written)), Glossary {})
+    found = constants(Speaker { tree, glossary })
+    expect found.map(it => it.amount) == [amount]
+    expect found[0].spans.map(span => span.of(tree.source).contains(written)) == [true]
+  }
 }
