@@ -1,7 +1,7 @@
 // Finds the numbers that are typed into a formula, where nobody who reads the sheet can see them.
 import fields
 
-import ../formula/entry { Unit, show_amount }
+import ../formula/entry { Unit, read_entry, show_amount }
 import ../formula/evaluate { constant_value }
 import ../formula/syntax { Expr, Span }
 import ../logic/value { Amount }
@@ -16,12 +16,24 @@ pub Constant is fields.Fields
 // They're in order of size.
 pub fn constants(speaker: Speaker) -> List<Constant> {
   var found = Map<u64, Constant>()
-  collect(edit found, speaker, speaker.tree.formula)
+  formula = speaker.tree.formula
+  if typed_amount(formula) is some(amount) {
+    note(edit found, amount, speaker.glossary.unit(formula), "Fixed result", formula.span)
+  } else {
+    collect(edit found, speaker, formula)
+  }
+
   found.values().sorted_by(constant => constant.amount.ordered_bits())
 }
 
 fn collect(edit found: Map<u64, Constant>, speaker: Speaker, parent: Expr) {
   for position, operand in parent.operands {
+    if parent.form is :call(name)
+        and takes_conditions(name)
+        and quoted_threshold(operand) is some((threshold, unit)) {
+      note(edit found, threshold, unit, "Given to {name}", operand.span)
+    }
+
     amount = typed_amount(operand) else {
       collect(edit found, speaker, operand)
       continue
@@ -29,11 +41,26 @@ fn collect(edit found: Map<u64, Constant>, speaker: Speaker, parent: Expr) {
 
     if is_machinery(parent, position, amount) { continue }
     (job, unit) = job_of(speaker, parent, position, amount)
-    shown = show_amount(amount, speaker.unit_among([operand], otherwise: unit))
-    edit constant = found.get_or_insert(amount.bits(), Constant { amount, shown })
-    constant.spans.push(operand.span)
-    if not constant.jobs.has(job) { constant.jobs.push(job) }
+    note(edit found, amount, speaker.unit_among([operand], otherwise: unit), job, operand.span)
   }
+}
+
+fn note(edit found: Map<u64, Constant>, amount: Amount, unit: Unit, job: Str, span: Span) {
+  edit constant =
+    found.get_or_insert(amount.bits(), Constant { amount, shown: show_amount(amount, unit) })
+  constant.spans.push(span)
+  if not constant.jobs.has(job) { constant.jobs.push(job) }
+}
+
+fn takes_conditions(function: Str) -> Bool {
+  function.trim_suffix("S") is "COUNTIF" | "SUMIF" | "AVERAGEIF" | "MINIF" | "MAXIF"
+}
+
+// The amount in a condition such as ">=25000", unless it's 0.
+fn quoted_threshold(condition: Expr) -> (Amount, Unit)? {
+  :text(text) = condition.form else return none
+  entry = read_entry(text.trim_prefix("<").trim_prefix(">").trim_prefix("="))
+  if entry.value is :number(amount) and amount != 0.0 { (amount, entry.unit) } else { none }
 }
 
 fn typed_amount(expr: Expr) -> Amount? {
@@ -64,6 +91,7 @@ fn job_of(speaker: Speaker, parent: Expr, position: Int, amount: Amount) -> (Tex
     :arithmetic(:divide) if position == 1 => ("Divides {partner}", :plain)
     :arithmetic(:add) => ("Added to {partner}", unit.for_steps())
     :arithmetic(:subtract) if position == 1 => ("Taken off {partner}", unit.for_steps())
+    :array(_) => ("In a list", :plain)
     :call("MIN") => ("Cap on {partner}", unit)
     :call("MAX") => ("Minimum for {partner}", unit)
     :call(name) => ("Given to {name}", :plain)
