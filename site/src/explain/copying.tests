@@ -43,6 +43,7 @@ test "a reference to the formula's own row isn't a worry" {
   expect fates("B7+C7+H1", -1, columns: 1) == [:sidesteps, :sidesteps, :breaks]
 }
 
+expect fates("B2*Rates!B2", 1) == [:follows, :drifts]
 expect likely_row(parse("B2*H10")) == 2
 expect likely_row(parse("Rates!B2*$C$3")) is none
 
