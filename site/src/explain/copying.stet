@@ -52,6 +52,11 @@ fn move(before: Reference, offset: Offset, own_row: Int?) -> Move {
   // Nobody is told that a reference stays put when it doesn't, or the other way round.
   claim (result.fate is :stays) == (before.copied(offset) == before)
 
+  // A move gets no warning only if the reference lies in the formula's own row, on its own sheet.
+  claim if result.fate is not :stays and not result.fate.is_worrying {
+    not before.sheet.ends_with("!") and own_row is some(row) and before.rows() == (row, row)
+  }
+
   after = before.copied(offset) else return Move { before, after: none, fate: :breaks }
   Move {
     before,
