@@ -76,8 +76,9 @@ fn shape(reference: Reference) -> (Int, Int) {
   (bottom - top, right - left)
 }
 
-// The row of a reference that lies in just one, and isn't anchored to it.
+// The row of a reference that lies in just one of this sheet's, and isn't anchored to it.
 fn only_row(reference: Reference) -> Int? {
+  if reference.sheet.ends_with("!") { return none }
   if reference.first.row is :loose(row) and reference.far().row == :loose(row) { row } else { none }
 }
 
@@ -85,9 +86,7 @@ fn only_row(reference: Reference) -> Int? {
 pub fn likely_row(formula: Expr) -> Int? {
   var cells = Map<Int, Set<Reference>>()
   for (reference, _) in references(formula) {
-    if reference.sheet.is_empty() and only_row(reference) is some(row) {
-      cells.get_or_insert(row, Set()).add(reference)
-    }
+    if only_row(reference) is some(row) { cells.get_or_insert(row, Set()).add(reference) }
   }
 
   cells.keys().min_by(row => -(cells.get(row)?.size else 0))
