@@ -45,6 +45,11 @@ expect limits(`IF(A1="",1,IF(A1<5,2,3))`) == ["A1 is blank", "A1 is under 5", "A
 expect limits("IF(A1>DATE(2025,6,30),1,2)")
   == ["A1 is after 2025-06-30", "A1 is on or before 2025-06-30"]
 
+test "a test that's matched with TRUE is read as that test" {
+  formula = each("SWITCH(TRUE,A1>5,1,A1>9,2,3)", "IF((A1>5)=TRUE,1,IF((A1<=9)=FALSE,2,3))")
+  expect limits(formula) == ["A1 is over 5", "", "A1 is at most 5"]
+}
+
 test "the amounts listed for an outcome are just those that lead there" (seed: u32) {
   set_time_limit(120s)
   (formula, sheets) = any_tiers(seed, :two_cells)
