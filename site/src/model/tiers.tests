@@ -1,7 +1,7 @@
 // Makes up formulas that only compare amounts, and sheets that try every one of their thresholds.
-import ./author { Author, calculation, whole }
+import ./author { Author, bracketed, calculation, truth, whole }
 import ./figures { one_of }
-import ./sheet { Held, Sheet, Term }
+import ./sheet { Held, Sheet, Term, built }
 
 // Either every test sets B2 against a threshold, or some use C2 too.
 pub type Scope = one_cell | two_cells
@@ -37,10 +37,13 @@ fn sheets_for(writer: Author, scope: Scope) -> List<Sheet> {
 fn tiers(edit writer: Author, scope: Scope, depth: Int) -> Term {
   name = one_of(edit writer.rng, ["IF", "IF", "IF", "IFS", "SWITCH"])
   var parts = List<Term>()
-  if name == "SWITCH" { parts.push(writer.cell_called("B2")) }
+  matches_amounts = name == "SWITCH" and writer.rng.chance(0.5)
+  if name == "SWITCH" {
+    parts.push(if matches_amounts { writer.cell_called("B2") } else { any_truth(edit writer) })
+  }
   for _ in 0..if name == "IF" { 1 } else { 2 } {
     parts.push(
-      if name == "SWITCH" { writer.threshold() } else { amount_test(edit writer, scope, 2) }
+      if matches_amounts { writer.threshold() } else { amount_test(edit writer, scope, 2) }
     )
     parts.push(tier_result(edit writer, scope, depth))
   }
@@ -54,7 +57,19 @@ fn tier_result(edit writer: Author, scope: Scope, depth: Int) -> Term {
   whole(writer.rng.below(100))
 }
 
+fn any_truth(edit writer: Author) -> Term {
+  var term = truth(writer.rng.chance(0.7))
+  if writer.rng.chance(0.3) { term.text.add("()") }
+  term
+}
+
 fn amount_test(edit writer: Author, scope: Scope, nesting: Int) -> Term {
+  if nesting > 0 and writer.rng.chance(0.1) {
+    var sides = [bracketed(amount_test(edit writer, scope, nesting - 1)), any_truth(edit writer)]
+    writer.rng.shuffle(edit sides)
+    sign = one_of(edit writer.rng, ["=", "<>"])
+    return built(:sign(sign), "", sides, sign, "")
+  }
   if nesting > 0 and writer.rng.chance(0.35) {
     name = one_of(edit writer.rng, ["AND", "OR", "NOT"])
     var parts: List<Term> = [amount_test(edit writer, scope, nesting - 1)]
