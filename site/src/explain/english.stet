@@ -6,6 +6,7 @@ import ../formula/syntax { Expr, Sign, Span }
 import ../logic/value { Operator, opposite }
 import ./arms { is_choice, is_fallback }
 import ./glossary { Glossary, label, shared_unit }
+import ./matched { matched_test }
 import ./phrase { Phrase, fill, joined, listed, marked, plain }
 import ./tree { Branch, Tree }
 
@@ -89,6 +90,10 @@ pub fn Speaker.overall(self) -> Phrase? {
 
 // Says that a test gives this answer.
 pub fn Speaker.test(self, test: Expr, answer: Bool = true) -> Phrase {
+  if matched_test(test) is some((side, wanted)) {
+    return @test(test.operands[side], answer: answer == wanted)
+  }
+
   verb = if answer { "is" } else { "is not" }
   match (test.form, test.operands) {
     (:comparison(operator), _) =>

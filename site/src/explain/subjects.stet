@@ -6,6 +6,7 @@ import ../formula/spelling { standard_spelling }
 import ../formula/syntax { Expr }
 import ../logic/condition { Comparison, Condition, World }
 import ../logic/value { Check, Operator, Value, mirrored }
+import ./matched { matched_test }
 import ./steady { is_steady }
 
 pub type Subject =
@@ -81,6 +82,11 @@ pub fn Catalog.checks_on(self, subject: Int) -> List<Check> {
 }
 
 pub fn Catalog.add_test(edit self, test: Expr, if_skipped: Bool? = none) -> Condition {
+  if matched_test(test) is some((side, wanted)) {
+    inner = @add_test(test.operands[side])
+    return if wanted { inner } else { :inverse(inner) }
+  }
+
   reading = match test.form {
     :call("AND") => return @add_each(test.operands, true, test.operands.size == 1)
     :call("OR") => return @add_each(test.operands, false, test.operands.size == 1)
