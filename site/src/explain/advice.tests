@@ -69,6 +69,7 @@ test "amounts that slip between two tests are found" {
   expect in_full("IF(A1<=499,1,IF(A1>=500,2,0))")[1].contains("A1 is over 499 and under 500")
 }
 
+expect titles("IFS(A1>5,1,TRUE(),2)").is_empty()
 expect titles("IFS(A1>5,1)") == ["Outcome 2 was never written"]
 expect titles(`IF(A1>"5000",1,2)`) == ["A threshold is in quotation marks"]
 

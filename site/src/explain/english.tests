@@ -21,6 +21,8 @@ expect say("SUM(D1:D9)+SUM(E1:E9)") == "Payroll plus (the total of E1:E9)"
 expect say("B2*IF(C2,1,2)+IF(D2,1,2)") == "(Net_cost times Part A) plus Part B"
 expect say(`IFERROR(EDATE(C2,-1),"")`) == "EDATE(C2, -1), or blank if that's an error"
 expect say("VLOOKUP(C2,F:G,2,0)") == "column 2 of F:G, in the row for C2"
+expect say("VLOOKUP(C2,F:G,2,FALSE())") == "column 2 of F:G, in the row for C2"
+expect say("VLOOKUP(C2,F:G,2,E1)") == "VLOOKUP(C2, F:G, 2, E1)"
 expect say("VLOOKUP(C2,F:G,2)") == "column 2 of F:G, in the last row that isn't past C2"
 
 test "brackets keep different calculations from reading alike" {
