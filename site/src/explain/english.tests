@@ -1,4 +1,5 @@
 import ../model/bridge { with_b2 }
+import ../model/figures { fixed_tests }
 import ../model/reader { is_so, typings }
 import ../model/sheet
 import ../model/tiers { any_amount_test }
@@ -67,4 +68,10 @@ test "a sentence is true of just the amounts that pass its test" (seed: u32) {
       expect is_so(if_passed, cells) == passes and is_so(if_failed, cells) != passes
     }
   }
+}
+
+test "a fixed test is explained by its answer, however it's written" {
+  (written, answer) = each(fixed_tests)
+  expect say("VLOOKUP(C2,F:G,2,{written})").ends_with("in the row for C2") != answer
+  expect Tree("IFS(B2>5,1,{written},2)").outcomes().size == if answer { 2 } else { 3 }
 }

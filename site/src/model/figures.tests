@@ -72,3 +72,9 @@ expect pointed(-5, 2) == "-0.05"
 
 expect Figure { digits: 25, places: 1 }.with_neighbors()
   == [2.49999999999999, 2.5, 2.50000000000001]
+
+// Ways to write a test whose answer is fixed.
+pub const fixed_tests: List<(Text, Bool)> = [
+  ("TRUE", true), ("true()", true), ("1", true), ("-1", true), ("1=1", true), ("NOT(FALSE)", true),
+  ("FALSE", false), ("FALSE()", false), ("0", false), ("0%", false), ("1=2", false),
+]
