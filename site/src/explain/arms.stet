@@ -1,4 +1,5 @@
 // Reads IF, IFS and SWITCH as one thing: a list of tests, of which the first to pass wins.
+import ../formula/evaluate { fixed_answer }
 import ../formula/syntax { Expr, Form, Span }
 
 // The last arm has no test.
@@ -15,7 +16,7 @@ pub fn arms(choice: Expr) -> List<Arm> {
     result = pairs.get(at + 1) else return found + otherwise(first)
 
     // IFS has no "otherwise", so people end it with a test of TRUE.
-    if choice.form is :call("IFS") and first.form is :truth(true) and at + 2 == pairs.size {
+    if choice.form is :call("IFS") and at + 2 == pairs.size and fixed_answer(first) == true {
       return found + otherwise(result)
     }
 

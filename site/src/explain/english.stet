@@ -1,7 +1,7 @@
 // Puts a formula's tests and calculations into English.
 import ../formula/address
 import ../formula/entry { Unit, show, show_amount }
-import ../formula/evaluate { constant_value, is_input, tests_many }
+import ../formula/evaluate { constant_value, fixed_answer, is_input, tests_many }
 import ../formula/syntax { Expr, Sign, Span }
 import ../logic/value { Operator, opposite }
 import ./arms { is_choice, is_fallback }
@@ -218,15 +218,16 @@ fn Speaker.call(self, name: Str, arguments: [Expr], unit: Unit) -> Phrase {
     ("TODAY", []) => plain("today's date")
     ("IFERROR", [risky, backup]) =>
       fill("_, or _ if that's an error", [@value(risky, unit: unit), @term(backup, unit: unit)])
-    ("VLOOKUP", [sought, range, column, ..]) => {
-      is_exact = arguments.get(3)?.form is some(:truth(false) | :omitted)
-        or arguments.get(3)?.form == :number(0.0)
-      row = if is_exact { "the row for _" } else { "the last row that isn't past _" }
+    ("VLOOKUP", [sought, range, column, ..]) if takes_nearest(arguments) is some(is_nearest) => {
+      row = if is_nearest { "the last row that isn't past _" } else { "the row for _" }
       fill("column _ of _, in {row}", [@term(column), @term(range), @term(sought)])
     }
     else => plain("{name}(") + joined(arguments.map(it => @term(it)), ", ") + plain(")")
   }
 }
+
+// Whether a VLOOKUP settles for the nearest row. Returns none if a cell decides that.
+fn takes_nearest(arguments: [Expr]) -> Bool? { fixed_answer(arguments.get(3) else return true) }
 
 // MAX(x-y,0) is how a formula says "the part of x over y".
 fn Speaker.excess(self, difference: Expr, floor: Expr, outer: Unit) -> Phrase? {

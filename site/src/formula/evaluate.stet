@@ -124,3 +124,6 @@ pub fn constant_value(expr: Expr) -> Value? {
   if expr.has(inner => is_input(inner)) { return none }
   Trial {}.value(expr) catch _ { return none }
 }
+
+// The answer of a test that reads no cells, such as FALSE() or 1.
+pub fn fixed_answer(test: Expr) -> Bool? { as_truth(try constant_value(test)) catch _ { return none } }
