@@ -40,8 +40,9 @@ test "a comparison says which side its threshold is on" {
   expect say("C2>=DATE(2024,10,1)") == "whether C2 is on or after 2024-10-01"
 }
 
-test "a negative threshold isn't shown as a date" {
-  expect say("C2-DATE(2024,10,1)>-90") == "whether C2 minus 2024-10-01 is after -90"
+test "a number of days isn't shown as a date" {
+  expect say("C2-DATE(2024,10,1)>90") == "whether C2 minus 2024-10-01 is over 90"
+  expect say("C2-DATE(2024,10,1)>-90") == "whether C2 minus 2024-10-01 is over -90"
 }
 
 test "NOT is carried inside" {
