@@ -47,13 +47,20 @@ pub fn Glossary.unit(self, expr: Expr) -> Unit {
     (:percent, _) => :percent
     (:call("DATE"), _) => :date
     (:comparison(_) | :arithmetic(:join | :power), _) => :plain
-    (:arithmetic(:subtract), [:date, :date]) => :plain
+    (:arithmetic(:subtract), [_, :date]) => :plain
+    // What hasn't been typed yet may be a date too.
+    (:arithmetic(:subtract), [:date, _]) if @lacks_value(expr.operands[1]) => :plain
     (:arithmetic(:divide), [_, :money(_)]) => :plain
     (:arithmetic(:multiply | :divide), _) => shared_unit(units.filter(unit => unit is :money(_)))
     (:call("IF" | "IFS"), _) => shared_unit(result_units(units))
     (:call("SWITCH"), _) => shared_unit(result_units(units[1..]))
     else => shared_unit(units)
   }
+}
+
+fn Glossary.lacks_value(self, expr: Expr) -> Bool {
+  if is_input(expr) { return @note(standard_spelling(expr)).typed.is_blank() }
+  expr.operands.any(operand => @lacks_value(operand))
 }
 
 // The unit of things that are added or compared.
