@@ -5,6 +5,8 @@ expect read_entry("2024-10-01") == Entry { value: :number(45566.0), unit: :date 
 expect read_entry("True").value == :truth(true)
 expect read_entry("1").value == :number(1.0)
 expect read_entry(each("1,5", "'12", "$", "inf", "NaN", "25k")).value is :text(_)
+expect read_entry("0,125").value is :text(_)
+expect read_entry("12€50").value is :text(_)
 
 expect show_amount(-1234.5, :money("$")) == "-$1,234.50"
 expect show_amount(9.999, :money("$")) == "$9.999"

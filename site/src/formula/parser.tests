@@ -23,6 +23,9 @@ test "a comma that can't separate anything is a decimal mark" {
   expect read("=MIN(B2,1)*0,5") == "at 12: This separator isn't between a function's brackets."
 }
 
+expect read("=B2>25,000")
+  == "at 4: This comma could mark thousands or a fraction. Write 25000 or 25.000."
+
 test "an array is read with each country's dividers" {
   expect read(`=SUM({0.5,-1;"}",$B2})`) == `SUM({0.5,(-1);"}",B2})`
   expect read(`=SUM({0,5\2;3\4})`) == `SUM({0.5\2;3\4})`
