@@ -1,3 +1,5 @@
+import ../model/figures { with_one_comma }
+
 expect read_entry(" $25,000.50 ") == Entry { value: :number(25000.5), unit: :money("$") }
 expect read_entry("-£3") == Entry { value: :number(-3.0), unit: :money("£") }
 expect read_entry("7%") == Entry { value: :number(0.07), unit: :percent }
@@ -19,4 +21,13 @@ test "whatever the page types into a cell reads back the same" (thousandths: i32
     expect read_entry(write_entry(number, unit)).value == number
     expect read_entry(write_entry(:text(text), unit)).value == :text(text)
   }
+}
+
+test "digits are joined into one amount only across a comma that marks thousands" {
+  (written, could_be_thousands) = each(with_one_comma())
+  (mark, frame) = (each(",", "€", " ", "%"), each("_", "€_", "_ €", "+_"))
+  typed = frame.replace("_", written.replace(",", mark))
+  joined = try written.replace(",", "").to_float()
+  is_amount = could_be_thousands and mark == ","
+  expect read_entry(typed).value == if is_amount { Value.number(joined) } else { Value.text(typed) }
 }

@@ -1,3 +1,4 @@
+import ../model/figures { with_one_comma }
 import ./spelling { standard_spelling }
 
 fn read(text: Str) -> Text {
@@ -25,6 +26,20 @@ test "a comma that can't separate anything is a decimal mark" {
 
 expect read("=B2>25,000")
   == "at 4: This comma could mark thousands or a fraction. Write 25000 or 25.000."
+
+test "a comma is read as a decimal mark just when it can't mark thousands" {
+  (written, could_be_thousands) = each(with_one_comma())
+  pointed = written.replace(",", ".")
+  expect read("=MIN(B2;{written})") == read("=MIN(B2,{pointed})")
+  for place in ["=B2>_", "=-_%*B2", "=NOT(B2<_)"] {
+    found = read(place.replace("_", written))
+    expect if could_be_thousands {
+      found.contains("could mark thousands")
+    } else {
+      found == read(place.replace("_", pointed))
+    }
+  }
+}
 
 test "an array is read with each country's dividers" {
   expect read(`=SUM({0.5,-1;"}",$B2})`) == `SUM({0.5,(-1);"}",B2})`
