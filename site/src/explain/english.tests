@@ -62,10 +62,10 @@ test "a sentence is true of just the amounts that pass its test" (seed: u32) {
   tree = Tree(formula.text)
   for glossary in typings.map(typed => with_b2(typed)) {
     speaker = Speaker { tree, glossary }
-    if_passed = text_of(speaker.test(tree.formula))
-    if_failed = text_of(speaker.test(tree.formula, answer: false))
+    if_passed = text_of(speaker.test(tree.formula.operands[0]))
+    if_failed = text_of(speaker.test(tree.formula.operands[0], answer: false))
     for cells in sheets {
-      passes = sheet.answer(formula, cells).held == :truth(true)
+      passes = sheet.answer(formula, cells).held == :number(1.0)
       expect is_so(if_passed, cells) == passes and is_so(if_failed, cells) != passes
     }
   }

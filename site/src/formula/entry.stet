@@ -41,14 +41,22 @@ fn read_number(text: Str) -> Entry? {
   symbol = currencies.first_where(it => text.count(it) == 1)
     else return Entry { value: :number(try read_digits(text)) }
 
+  // In 12€50, the symbol is a decimal mark.
+  if text.split_text(symbol).list().all(side => side.bytes.any(c => c.is_digit())) { return none }
   Entry { value: :number(try read_digits(text.replace(symbol, ""))), unit: :money(symbol) }
 }
 
 // Commas have to mark thousands, so that 1,5 is never quietly taken for 15.
 fn read_digits(text: Str) -> Amount? {
-  bare = text.trim().replace(",", "")
-  if text.has(',') and bare.with_commas() != text.trim() { return none }
-  to_amount(try bare.to_float())
+  if text.has(',') and not marks_thousands(text.trim()) { return none }
+  to_amount(try text.trim().replace(",", "").to_float())
+}
+
+// Whether a number has commas, and they're where English puts them.
+pub fn marks_thousands(number: Str) -> Bool {
+  number.has(',')
+    and number.replace(",", "").with_commas() == number
+    and number.bytes.first_where(c => c.is_digit()) is not some('0')
 }
 
 pub fn show(value: Value, unit: Unit) -> Text {

@@ -126,4 +126,6 @@ pub fn constant_value(expr: Expr) -> Value? {
 }
 
 // The answer of a test that reads no cells, such as FALSE() or 1.
-pub fn fixed_answer(test: Expr) -> Bool? { as_truth(try constant_value(test)) catch _ { return none } }
+pub fn fixed_answer(test: Expr) -> Bool? {
+  as_truth(try constant_value(test)) catch _ { return none }
+}

@@ -1,5 +1,6 @@
 // Reads a formula, with Excel's order of operations.
 import ../logic/value { Operator }
+import ./entry { marks_thousands }
 import ./syntax { Expr, Form, Sign, Span, Unreadable }
 import ./tokens { Kind, Token, tokenize, with_decimal_commas }
 
@@ -16,7 +17,21 @@ pub fn parse(text: Str) -> Expr fails Unreadable {
   }
 
   read_tokens(text, tokenize(text)) catch problem {
-    read_tokens(text, with_decimal_commas(text) else fail problem) catch _ { fail problem }
+    found = with_decimal_commas(text) else fail problem
+    formula = read_tokens(text, found) catch _ { fail problem }
+    for token in found { refuse_thousands(text, token) }
+
+    formula
+  }
+}
+
+// With no semicolon to tell by, 25,000 may be someone's way of typing 25000.
+fn refuse_thousands(text: Str, token: Token) fails Unreadable {
+  written = token.span.of(text)
+  if token.kind is :operand(:number(_)) and marks_thousands(written) {
+    (large, small) = (written.replace(",", ""), written.replace(",", "."))
+    message = "This comma could mark thousands or a fraction. Write {large} or {small}."
+    fail Unreadable { message, span: token.span }
   }
 }
 

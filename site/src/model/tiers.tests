@@ -12,10 +12,11 @@ pub fn any_tiers(seed: Int, scope: Scope) -> (Term, List<Sheet>) {
   (formula, sheets_for(writer, scope))
 }
 
+// The test comes inside an IF, which gives 1 if it passes.
 pub fn any_amount_test(seed: Int) -> (Term, List<Sheet>) {
   var writer = Author(seed)
   test = amount_test(edit writer, :two_cells, 2)
-  (test, sheets_for(writer, :two_cells))
+  (writer.call("IF", [test, whole(1)]), sheets_for(writer, :two_cells))
 }
 
 pub fn sheet_with(b2: F64, c2: F64 = 0.0) -> Sheet {
