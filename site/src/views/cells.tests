@@ -35,6 +35,12 @@ test "a lookup is asked for, and no branch is lit until it's given" {
   expect tab.texts(css(".verdict")) == ["With these values 1 by outcome 1"]
 }
 
+test "a lookup that fails in the sheet can be given its error" {
+  tab = open_with("=IF(IFERROR(VLOOKUP(C2,F:G,2,0),0)>5,10,20)")
+  tab.type("Value of VLOOKUP(C2,F:G,2,0)", "#N/A")
+  expect tab.texts(css(".verdict")) == ["With these values 20 by outcome 2"]
+}
+
 test "a mistyped number is pointed out" {
   tab = open_with("=B2*2")
   tab.type("Value of B2", "25k")
