@@ -1,0 +1,21 @@
+import ../formula/entry { write_entry }
+import ../model/bridge { with_b2 }
+import ./tree { Tree }
+
+fn verdict_on(formula: Str, typed: Str) -> Verdict {
+  (tree, glossary) = (Tree(formula), with_b2(typed))
+  verdict(Speaker { tree, glossary })
+}
+
+test "a typed error acts as it would if it were written in the formula" {
+  code = each("#N/A", "#DIV/0!", "#VALUE!", "#REF!", "#NAME?", "#NUM!", "#NULL!")
+  for formula in [
+    "B2", "B2&1", "IF(B2>5,1,2)", "IFERROR(B2,7)", "IFNA(B2,7)", "ISTEXT(B2)", "MAX(B2,1)",
+  ] {
+    expect verdict_on(formula, " {code.lower_ascii()}")
+      == verdict_on(formula.replace("B2", code), "")
+  }
+
+  expect not is_failed_number(code)
+  expect verdict_on("ISTEXT(B2)", write_entry(:text(code), :plain)).result == "TRUE"
+}
