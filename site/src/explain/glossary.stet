@@ -3,7 +3,7 @@ import fields
 import json { Json }
 
 import ../formula/address
-import ../formula/entry { Unit, read_entry }
+import ../formula/entry { Unit, read_entry, read_error }
 import ../formula/evaluate { Trial, is_cell, is_input }
 import ../formula/reference { Reference }
 import ../formula/spelling { reference_spelling, standard_spelling }
@@ -32,7 +32,11 @@ pub fn Glossary.name_for(self, key: Str) -> Text? {
 pub fn Glossary.trial(self) -> Trial {
   var trial = Trial {}
   for key, note in @notes {
-    if not note.typed.is_blank() { trial.values[key] = read_entry(note.typed).value }
+    if read_error(note.typed) is some(code) {
+      trial.errors[key] = code
+    } else if not note.typed.is_blank() {
+      trial.values[key] = read_entry(note.typed).value
+    }
   }
 
   trial

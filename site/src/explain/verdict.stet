@@ -1,5 +1,5 @@
 // Says what the formula gives for the values that are being tried.
-import ../formula/entry { read_entry, show }
+import ../formula/entry { read_entry, read_error, show }
 import ./english { Speaker }
 import ./glossary { mentions }
 
@@ -41,6 +41,7 @@ fn what_is_missing(speaker: Speaker) -> Text {
 // Someone who types 25k or 1,5 meant a number, and would be misled if it silently counted as text.
 pub fn is_failed_number(typed: Str) -> Bool {
   read_entry(typed).value is :text(_)
+    and read_error(typed) is none
     and not typed.starts_with("'")
     and typed.bytes.any(c => c.is_digit())
 }

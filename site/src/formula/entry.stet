@@ -33,6 +33,16 @@ pub fn read_entry(typed: Str) -> Entry {
   read_number(text) else Entry { value: :text(text) }
 }
 
+// An error isn't a value, but a cell or a lookup can give one in place of its value.
+pub fn read_error(typed: Str) -> Text? {
+  code = typed.trim().upper_ascii()
+  if code is "#N/A" | "#DIV/0!" | "#VALUE!" | "#REF!" | "#NAME?" | "#NUM!" | "#NULL!" {
+    code
+  } else {
+    none
+  }
+}
+
 fn read_number(text: Str) -> Entry? {
   if text.strip_suffix("%") is some(rest) {
     return Entry { value: :number(try to_amount((try read_digits(rest)) / 100.0)), unit: :percent }
@@ -86,7 +96,11 @@ pub fn show_amount(amount: Amount, unit: Unit) -> Text {
 pub fn write_entry(value: Value, unit: Unit) -> Text {
   match value {
     :blank => ""
-    :text(text) => if read_entry(text).value == value { text } else { "'{text}" }
+    :text(text) => if read_entry(text).value == value and read_error(text) is none {
+      text
+    } else {
+      "'{text}"
+    }
     :number(_) | :truth(_) => show(value, unit)
   }
 }

@@ -5,8 +5,8 @@ import ./operations { Stop, as_number, as_truth, calculate, compare, number, tid
 import ./spelling { standard_spelling }
 import ./syntax { Expr }
 
-// The values are kept by their inputs' standard spellings.
-pub data Trial { values: Map<Text, Value> = Map() }
+// The values and errors are kept by their inputs' standard spellings.
+pub data Trial { values: Map<Text, Value> = Map(), errors: Map<Text, Text> = Map() }
 
 // An input's value has to come from the person. The page can't see their sheet, so a lookup or a
 // sum of a range is one too.
@@ -54,7 +54,9 @@ pub fn Trial.value(self, expr: Expr) -> Value fails Stop { tidied(@unrounded(exp
 
 fn Trial.unrounded(self, expr: Expr) -> Value fails Stop {
   if is_input(expr) {
-    if @values.get(standard_spelling(expr)) is some(given) { return given }
+    key = standard_spelling(expr)
+    if @values.get(key) is some(given) { return given }
+    if @errors.get(key) is some(code) { fail Stop.error(code) }
     if is_cell(expr) { return :blank }
     fail Stop.unknown
   }
