@@ -19,3 +19,9 @@ test "a typed error acts as it would if it were written in the formula" {
   expect not is_failed_number(code)
   expect verdict_on("ISTEXT(B2)", write_entry(:text(code), :plain)).result == "TRUE"
 }
+
+test "a choice in IFERROR's second part is made only after an error" {
+  formula = "IFERROR(10/B2,IF(C2>5,7,8))"
+  expect verdict_on(formula, "2") == Verdict { result: "5", remark: "" }
+  expect verdict_on(formula, "0") == Verdict { result: "8", remark: "by outcome 2" }
+}
