@@ -2,7 +2,7 @@ import ../formula/operations { folded }
 import ../logic/cases { covers }
 import ../logic/condition { World }
 import ../logic/value { Value }
-import ../model/author { any_formula }
+import ../model/author { any_backups, any_formula }
 import ../model/bridge { place_of, trial_of }
 import ../model/sheet { answer }
 import ../model/tiers { any_tiers }
@@ -100,6 +100,18 @@ test "a branch lists and lights for just the values that the plain spreadsheet s
       expect tree.branches.any(branch => place_of(branch) == place)
         or tree.formula.has(it => is_choice(it) and (it.span.start, it.span.end) == place)
     }
+  }
+}
+
+test "around IFERROR and IFNA, just the branches that the plain spreadsheet takes are lit" (
+  seed: u32,
+) {
+  set_time_limit(120s)
+  (formula, sheets) = any_backups(seed)
+  tree = Tree(formula.text)
+  for cells in sheets {
+    (picked, trail) = (answer(formula, cells).picked, tree.trail(trial_of(cells)))
+    for branch in tree.branches { expect trail.has(branch.id) == picked.has(place_of(branch)) }
   }
 }
 

@@ -31,6 +31,16 @@ pub fn any_formula(seed: Int) -> (Term, List<Sheet>) {
   (if author.rng.chance(0.8) { author.choice(2) } else { author.sum_of_choices(1) }, sheets)
 }
 
+// Three formulas, of which the later ones stand by for errors in the earlier.
+pub fn any_backups(seed: Int) -> (Term, List<Sheet>) {
+  (first, sheets) = any_formula(seed)
+  var author = Author(seed)
+  (second, third) = (author.choice(1), author.choice(0))
+  names = ["IFERROR", "IFNA"]
+  (outer, inner) = (one_of(edit author.rng, names), one_of(edit author.rng, names))
+  (author.call(outer, [first, author.call(inner, [second, third])]), sheets)
+}
+
 fn Author.sheet(edit self) -> Sheet {
   var filled = Sheet()
   for name in cells { filled[name] = @held() }

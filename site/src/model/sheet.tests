@@ -42,6 +42,11 @@ type Run { sheet: Sheet, picked: List<(Int, Int)> = [], has_broken_test: Bool = 
 
 fn Run.value(edit self, term: Term, at: Int) -> Held {
   if term.meaning is :call("IF" | "IFS" | "SWITCH") { return @choose(term, at) }
+  if term.meaning is :call("IFERROR" | "IFNA") {
+    first = @part(term, 0, at)
+    is_caught = first is :error(code) and (code == "#N/A" or term.meaning is :call("IFERROR"))
+    return if is_caught { @part(term, 1, at) } else { first }
+  }
 
   var values = List<Held>()
   for i in 0..term.parts.size { values.push(@part(term, i, at)) }
