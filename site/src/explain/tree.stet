@@ -43,7 +43,8 @@ pub fn Branch.spans(self) -> List<Span> {
 }
 
 // A choice in the middle of a calculation has a `part` number, by which sentences refer to it.
-pub data Choice { span: Span, part: Int?, branches: List<Int> = [] }
+// `guards` has each IFERROR or IFNA that has to meet an error for it to be made.
+pub data Choice { span: Span, part: Int?, branches: List<Int> = [], guards: List<Expr> = [] }
 
 // Branches and choices are in the order in which they're written, and their ids are their
 // positions.
@@ -74,7 +75,15 @@ fn Tree.add_choices(edit self, expr: Expr, way: Way, is_whole: Bool = false) -> 
   }
 
   var found = List<Int>()
-  for operand in expr.operands { found.append(@add_choices(operand, way)) }
+  for position, operand in expr.operands {
+    for choice in @add_choices(operand, way) {
+      if position == 1 and expr.form is :call("IFERROR" | "IFNA") {
+        @choices[choice].guards.push(expr)
+      }
+
+      found.push(choice)
+    }
+  }
 
   found
 }
@@ -138,6 +147,7 @@ pub fn Tree.trail(self, trial: Trial) -> List<Int> { @trail_from(@roots, trial).
 fn Tree.trail_from(self, choices: [Int], trial: Trial) -> List<Int> {
   var trail = List<Int>()
   for choice in choices {
+    if not @choices[choice].guards.all(guard => trial.needs_backup(guard)) { continue }
     for id in @choices[choice].branches {
       branch = @branches[id]
       trail.append(@trail_from(branch.in_test, trial))

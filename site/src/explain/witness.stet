@@ -12,17 +12,28 @@ import ./glossary { Glossary, Note }
 import ./limits { named_values, subject_unit }
 import ./samples { amount_within }
 import ./subjects { Subject }
-import ./tree { Branch }
+import ./tree { Branch, Tree }
 
 // Returns the glossary with some values changed. The search only sets cells that are tested
 // directly, so finding none doesn't mean that the branch is unreachable.
 pub fn values_leading_to(speaker: Speaker, branch: Branch) -> Glossary? {
   for case in branch.taken.reach.cases {
-    proposed = fitted_to(speaker, case)
+    var proposed = fitted_to(speaker, case)
+    add_errors(edit proposed, speaker.tree, branch)
     if speaker.tree.trail(proposed.trial()).has(branch.id) { return proposed }
   }
 
   none
+}
+
+// A branch in IFERROR's second part needs the lookup in its first part to fail.
+fn add_errors(edit glossary: Glossary, tree: Tree, branch: Branch) {
+  for guard in tree.choices.flat_map(choice => choice.guards) {
+    [risky, backup] = guard.operands else continue
+    if is_input(risky) and backup.span.contains(branch.result.span) {
+      glossary.notes.get_or_insert(standard_spelling(risky), Note {}).typed = "#N/A"
+    }
+  }
 }
 
 // A value that already fits is left as the person typed it.

@@ -2,7 +2,6 @@ import ../model/bridge { place_of, with_b2 }
 import ../model/reader { amount_shown, typings }
 import ../model/sheet { Sheet, answer }
 import ../model/tiers { any_tiers, sheet_with }
-import ./tree { Tree }
 
 test "trying an outcome types an amount that leads there, whenever there's one" (seed: u32) {
   (formula, sheets) = any_tiers(seed, :one_cell)
@@ -17,4 +16,10 @@ test "trying an outcome types an amount that leads there, whenever there's one" 
       expect answer(formula, cells).picked.has(place_of(branch))
     }
   }
+}
+
+test "trying an outcome that stands by for a lookup makes the lookup fail" {
+  (tree, glossary) = (Tree("IFERROR(VLOOKUP(C2,F:G,2),IF(B2>5,1,2))"), Glossary {})
+  found = values_leading_to(Speaker { tree, glossary }, tree.branches[0])
+  expect found?.note("VLOOKUP(C2,F:G,2)").typed == "#N/A"
 }

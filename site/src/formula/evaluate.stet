@@ -89,7 +89,7 @@ fn Trial.call(self, name: Str, arguments: [Expr]) -> Value fails Stop {
       found else fail Stop.error("#N/A")
     }
     "IFERROR" | "IFNA" => @unrounded(arguments[0]) catch stop {
-      if stop is :unknown or (name == "IFNA" and stop != :error("#N/A")) { fail stop }
+      if not catches(name, stop) { fail stop }
       @unrounded(arguments[1])
     }
     "ISBLANK" | "ISNUMBER" | "ISTEXT" => @apply(name, arguments) catch stop {
@@ -98,6 +98,19 @@ fn Trial.call(self, name: Str, arguments: [Expr]) -> Value fails Stop {
     }
     else => @apply(name, arguments)
   }
+}
+
+fn catches(function: Str, stop: Stop) -> Bool {
+  stop is :error(code) and (function == "IFERROR" or code == "#N/A")
+}
+
+// Whether an IFERROR or an IFNA goes on to its second part.
+pub fn Trial.needs_backup(self, guard: Expr) -> Bool {
+  _ = @unrounded(guard.operands[0]) catch stop {
+    return guard.form is :call(name) and catches(name, stop)
+  }
+
+  false
 }
 
 // The arguments are tests and results in pairs. One that's left over is the result if none passes.
