@@ -24,6 +24,8 @@ fn in_full(formula: Str) -> List<Text> {
 test "sound formulas have no findings" {
   expect titles("IF(A1>100,1,IF(A1>50,2,3))").is_empty()
   expect titles("IF(A1<50,1,IF(AND(A1>=50,A1<100),2,IF(A1>=100,3)))").is_empty()
+  expect titles("IF(A1>=100,1,IF(A1>99,2,3))").is_empty()
+  expect titles("IF(A1=2024,1,IF(A1=2025,2,3))").is_empty()
   expect titles("IF(A1<0,1,IF(A1=0,2,3))").is_empty()
   expect titles("IF(A1<=0,1,IF(A1>=1,2,3))").is_empty()
 }
