@@ -1,4 +1,4 @@
-import ../model/author { any_formula }
+import ../model/author { any_formula, comparison_signs }
 import ../model/bridge { place_of }
 import ../model/sheet
 import ./findings { findings }
@@ -69,6 +69,20 @@ test "amounts that slip between two tests are found" {
     "A1<500 A1>500",
   ]
   expect in_full("IF(A1<=499,1,IF(A1>=500,2,0))")[1].contains("A1 is over 499 and under 500")
+}
+
+test "an amount slips just when both tests leave it out, and take in those on either side" {
+  (first, second) = (each(comparison_signs), each(comparison_signs))
+  (a, b) = each((499.0, 500.0), (500.0, 499.0), (500.0, 500.0))
+  covered = [-0.5, 0.0, 0.5].map(step => {
+    amount = sheet.Held.number((a + b) / 2.0 + step)
+    sheet.compares(amount, first, :number(a)) or sheet.compares(amount, second, :number(b))
+  })
+
+  is_on_purpose = first == "<>" or second == "<>" or (first == "=" and second == "=")
+  slips = covered == [true, false, true] and not is_on_purpose
+  found = titles("IF(A1{first}{a},1,IF(A1{second}{b},2,3))").filter(it => it.contains("slips"))
+  expect found.join("") == if slips { "Outcome 3 gets what slips between two tests" } else { "" }
 }
 
 expect titles("IFS(A1>5,1,TRUE(),2)").is_empty()
