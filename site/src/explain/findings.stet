@@ -111,11 +111,18 @@ fn cracks(branch: Branch) -> List<Problem> {
 
 // Either 500 itself, between <500 and >500, or the cents between <=499 and >=500.
 fn is_crack(interval: Interval, subject: Int, route: [Step]) -> Bool {
-  if interval.point() is some(threshold) {
-    return operators_at(route, subject, threshold).all(operator => operator is :under | :over)
-  }
-
   (some(low), some(high)) = (interval.low, interval.high) else return false
+  ends = [low.amount, high.amount]
+
+  // They've slipped only if the tests at both ends left them out.
+  passed = route.filter(step => step.answer)
+  if ends.any(end => not operators_at(passed, subject, end).is_empty()) { return false }
+
+  operators = ends.flat_map(end => operators_at(route, subject, end))
+  if interval.point() is not none { return operators.all(operator => operator is :under | :over) }
+
+  // Years and codes are matched exactly, and nothing comes between them.
+  if operators.all(operator => operator is :equal) { return false }
   is_narrow = high.amount - low.amount <= min(1.0, high.amount.abs() / 50.0)
   is_narrow and not low.is_included and not high.is_included
 }
