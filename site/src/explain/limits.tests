@@ -45,6 +45,13 @@ expect limits(`IF(A1="",1,IF(A1<5,2,3))`) == ["A1 is blank", "A1 is under 5", "A
 expect limits("IF(A1>DATE(2025,6,30),1,2)")
   == ["A1 is after 2025-06-30", "A1 is on or before 2025-06-30"]
 
+test "an outcome that an empty cell can't reach isn't listed for a blank one" {
+  expect limits(`IF(A1=0,1,IF(A1="",2,3))`)[..2]
+    == ["A1 is exactly 0, or an empty cell", "A1 is empty text (“”)"]
+  expect limits(`IF(A1>5,1,IF(A1="",2,3))`)[..2]
+    == ["A1 is over 5, or empty text (“”)", "A1 is an empty cell"]
+}
+
 test "a test that's matched with TRUE is read as that test" {
   formula = each("SWITCH(TRUE,A1>5,1,A1>9,2,3)", "IF((A1>5)=TRUE,1,IF((A1<=9)=FALSE,2,3))")
   expect limits(formula) == ["A1 is over 5", "", "A1 is at most 5"]
