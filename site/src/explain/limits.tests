@@ -1,9 +1,10 @@
 import random
 
+import ../model/author { comparison_signs, whole, word }
 import ../model/bridge { place_of, with_b2 }
 import ../model/ranges { admits_range, any_range_test, many_cells }
 import ../model/reader { admits, typings }
-import ../model/sheet { answer }
+import ../model/sheet { Held, Sheet, Term, answer, built }
 import ../model/tiers { any_tiers }
 import ./glossary { Glossary }
 import ./phrase { text_of }
@@ -86,6 +87,32 @@ test "however many cells are written, they're listed under just the outcome that
           not way.is_empty() and way.split_text("; ").list().all(it => admits_range(it, amounts))
         expect is_listed == (outcome == taken)
       }
+    }
+  }
+}
+
+fn if_then(test: Term, yes: Term, no: Term) -> Term {
+  built(:call("IF"), "IF(", [test, yes, no], ",", ")")
+}
+
+test "where a formula asks about blanks, each kind is listed under just the outcome that it takes" {
+  a1 = Term { text: "A1", meaning: :cell("A1") }
+  (sign, matching) = (each(comparison_signs), each("=", "<>"))
+  var tests = [
+    built(:sign(matching), "", [a1, word("")], matching, ""),
+    each(
+      [built(:call("ISBLANK"), "ISBLANK(", [a1], "", ")")]
+        + [0, 5].map(it => built(:sign(sign), "", [a1, whole(it)], sign, ""))
+    ),
+  ]
+  if each(true, false) { tests.reverse() }
+  formula = if_then(tests[0], whole(0), if_then(tests[1], whole(1), whole(2)))
+  for (held, words) in [(Held.empty, "an empty cell"), (Held.text(""), "empty text")] {
+    var cells = Sheet()
+    cells["A1"] = held
+    for outcome, said in limits(formula.text) {
+      is_listed = (said.contains("blank") or said.contains(words)) != said.starts_with("A1 is not ")
+      expect is_listed == (answer(formula, cells).held == :number(F64(outcome)))
     }
   }
 }
