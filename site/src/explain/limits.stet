@@ -56,16 +56,16 @@ pub fn subject_unit(speaker: Speaker, subject: Int) -> Unit {
 // Values that the formula never asks about go unsaid, unless they're all that's left. Nobody needs
 // telling that "over 5" lets in any text too.
 fn describe(speaker: Speaker, subject: Int, values: ValueSet) -> Phrase? {
-  named = named_values(speaker, subject)
+  named = said_values(named_values(speaker, subject), values)
   intervals = values.intervals()
   if intervals == [Interval {}] {
-    ruled_out = named.filter(it => not values.has(it.value)).map(it => it.phrase())
+    ruled_out = named.filter(it => not values.has(it.value)).map(it => it.phrase)
     return if ruled_out.is_empty() { none } else { fill("not _", [listed(ruled_out, "or")]) }
   }
 
   unit = subject_unit(speaker, subject)
   options = intervals.map(interval => describe_interval(interval, unit))
-    + named.filter(it => values.has(it.value)).map(it => it.phrase())
+    + named.filter(it => values.has(it.value)).map(it => it.phrase)
   if options.is_empty() {
     return plain(if values.has(:blank) { "an empty cell" } else { "not a number" })
   }
@@ -85,7 +85,24 @@ fn describe_interval(interval: Interval, unit: Unit) -> Phrase {
 // A value other than a number that the formula looks for. `spelled` has its capitals as written.
 pub data NamedValue { value: Value, spelled: Value }
 
-fn NamedValue.phrase(self) -> Phrase { marked(show(@spelled, :plain), :figure) }
+data SaidValue { value: Value, phrase: Phrase }
+
+// "Blank" means both an empty cell and empty text, so it won't do where those go different ways.
+fn said_values(named: [NamedValue], values: ValueSet) -> List<SaidValue> {
+  said = named.map(it => SaidValue {
+    value: it.value,
+    phrase: marked(show(it.spelled, :plain), :figure),
+  })
+
+  if values.has(:blank) == values.has(:text("")) or not named.any(it => it.value == :text("")) {
+    return said
+  }
+
+  said.filter(it => it.value != :blank and it.value != :text("")) + [
+    SaidValue { value: :blank, phrase: marked(show(:blank, :plain), :figure) },
+    SaidValue { value: :text(""), phrase: marked("empty text (“”)", :figure) },
+  ]
+}
 
 pub fn named_values(speaker: Speaker, subject: Int) -> List<NamedValue> {
   var named = List<NamedValue>()
