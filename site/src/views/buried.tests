@@ -1,6 +1,6 @@
 import test_tabs { css }
 
-import ./visitor { open_with }
+import ./visitor { marked_by_keys, open_with }
 
 test "constants are listed by size, and pointing at one finds all its places" with test_tabs {
   tab = open_with("=IF(B2>500,(B2-500)*0.2,0)")
@@ -17,4 +17,10 @@ test "constants are listed by size, and pointing at one finds all its places" wi
   expect tab.texts(css(".pointed-at")) == ["500", "500"]
   tab.type("Formula", "=B2*C2")
   expect tab.is_visible("There are no buried constants.")
+}
+
+test "the keyboard can find a constant's places too" with test_tabs {
+  tab = open_with("=IF(B2>500,(B2-500)*0.2,0)")
+  tab.click("Constants 2")
+  expect marked_by_keys(tab).has("500 500")
 }

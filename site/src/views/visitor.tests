@@ -12,3 +12,19 @@ pub fn open_section(tab: BrowserTab, title: Str) {
   label = tab.texts(css("[role=tab]")).first_where(it => it.starts_with(title)) else title
   tab.click(css("[role=tab]", text: label))
 }
+
+// What's marked in the formula now.
+pub fn marked(tab: BrowserTab) -> Text { tab.texts(css(".pointed-at")).join(" ") }
+
+// What's marked at each press of Tab, starting from the section's title.
+pub fn marked_by_keys(tab: BrowserTab) -> List<Text> {
+  tab.hover(css("h1"))
+  tab.focus(css("[role=tab][aria-selected=true]"))
+  var marks = List<Text>()
+  for _ in 0..12 {
+    tab.press("tab")
+    marks.push(marked(tab))
+  }
+
+  marks
+}
