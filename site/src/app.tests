@@ -2,7 +2,7 @@ import random
 import test_tabs { becomes_true, css, open_tab, role, wait }
 
 import ./model/figures { one_of }
-import ./views/visitor { open_section, open_with }
+import ./views/visitor { marked, marked_by_keys, open_section, open_with }
 
 with test_tabs
 
@@ -101,6 +101,23 @@ test "the example has two unreachable outcomes" {
   tab = open_tab("/")
   expect tab.texts(css(".unreachable .outcome-number")) == ["4", "11"]
   expect tab.has_text(css(".lead"), "has 14 outcomes, and 2 of them can never be reached.")
+}
+
+test "whatever the pointer can find in the formula, the keyboard can" {
+  set_time_limit(120s)
+  tab = open_with("=IF(C2=7,IF(B2>50,2,IF(B2>100,3,4)),5)")
+  for (title, target, count) in [
+    ("Decision tree", "#branch-_", 5),
+    ("Problems", ".problems > li:nth-child(_)", 1),
+    ("Constants", ".listing tbody tr:nth-child(_)", 7),
+  ] {
+    open_section(tab, title)
+    by_keys = marked_by_keys(tab)
+    for i in 0..count {
+      tab.hover(css(target.replace("_", "{if target.starts_with("#") { i } else { i + 1 }}")))
+      expect not marked(tab).is_empty() and by_keys.has(marked(tab))
+    }
+  }
 }
 
 test "every section fits a phone" {
