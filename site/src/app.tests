@@ -106,15 +106,15 @@ test "the example has two unreachable outcomes" {
 test "whatever the pointer can find in the formula, the keyboard can" {
   set_time_limit(120s)
   tab = open_with("=IF(C2=7,IF(B2>50,2,IF(B2>100,3,4)),5)")
-  for (title, target, count) in [
-    ("Decision tree", "#branch-_", 5),
-    ("Problems", ".problems > li:nth-child(_)", 1),
-    ("Constants", ".listing tbody tr:nth-child(_)", 7),
+  for (title, targets) in [
+    ("Decision tree", List.filled_by(5, id => css("#branch-{id}"))),
+    ("Problems", List.filled(1, css(".problems h3"))),
+    ("Constants", [2, 3, 4, 5, 7, 50, 100].map(it => css(".listing strong", text: "{it}"))),
   ] {
     open_section(tab, title)
     by_keys = marked_by_keys(tab)
-    for i in 0..count {
-      tab.hover(css(target.replace("_", "{if target.starts_with("#") { i } else { i + 1 }}")))
+    for target in targets {
+      tab.hover(target)
       expect not marked(tab).is_empty() and by_keys.has(marked(tab))
     }
   }

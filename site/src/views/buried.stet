@@ -29,7 +29,9 @@ pub view Buried(constants: List<Constant>) {
         row={row}
         cell={ConstantCell}
         on.pointerenter={state.point_at(row.record.spans)}
+        on.focusin={state.point_at(row.record.spans)}
         on.pointerleave={state.point_at([])}
+        on.focusout={state.point_at([])}
       />
     }
   </data_table.Table>
@@ -41,7 +43,7 @@ view ConstantCell(constant: Constant, field: Text) {
   match field {
     "amount" => <strong>{constant.shown}</strong>
     "job" => "{constant.jobs.join(" · ")}"
-    else => <span class="badge" class.warning={places > 1}>
+    else => <span class="badge" class.warning={places > 1} tabindex="0">
       {places.with_noun("place", "places")}
     </span>
   }

@@ -61,7 +61,7 @@ view Arm(tree: Tree, branch: Branch, is_first: Bool, is_taken: Bool, advice: [Ad
     id="branch-{branch.id}"
     class="arm"
     class.outcome={branch.outcome is not none}
-    tabindex="-1"
+    tabindex="0"
     on.pointerenter={state.point_at(branch.spans())}
     on.focusin={state.point_at(branch.spans())}
     on.pointerleave={state.point_at([])}
