@@ -122,3 +122,14 @@ test "no problem condemns an outcome that the plain spreadsheet reaches" (seed: 
 
   expect numbers.is_empty() == not tree.branches.any(branch => branch.is_unreachable())
 }
+
+// An IFS in which no cell is tested twice.
+fn checklist(function: Str, width: Int, height: Int) -> Text {
+  tests = List.filled_by(height, row => List.filled_by(width, i => "A{row * width + i + 1}>5"))
+  "IFS({tests.map(it => "{function}({it.join(",")}),1").join(",")},TRUE,0)"
+}
+
+test "a long checklist of different cells doesn't hang the page" {
+  set_time_limit(20s)
+  expect titles(checklist("AND", 8, 120)).is_empty()
+}
