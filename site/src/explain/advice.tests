@@ -130,6 +130,10 @@ fn checklist(function: Str, width: Int, height: Int) -> Text {
 }
 
 test "a long checklist of different cells doesn't hang the page" {
-  set_time_limit(20s)
   expect titles(checklist("AND", 8, 120)).is_empty()
+}
+
+test "a checklist of any shape is weighed in time" {
+  width = each(2, 4, 8, 9, 30)
+  expect titles(checklist(each("AND", "OR"), width, min(960 / width, 120))).is_empty()
 }
