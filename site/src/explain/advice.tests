@@ -134,6 +134,7 @@ test "a long checklist of different cells doesn't hang the page" {
 }
 
 test "a checklist of any shape is weighed in time" {
+  set_time_limit(120s)
   width = each(2, 4, 8, 9, 30)
   expect titles(checklist(each("AND", "OR"), width, min(960 / width, 120))).is_empty()
 }

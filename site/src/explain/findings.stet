@@ -61,7 +61,10 @@ fn causes(way: Way, positions: [Int]) -> List<Cause> {
 fn hidden_thresholds(branch: Branch) -> List<Problem> {
   condition = branch.condition else return []
   comparisons = condition.comparisons()
+  on_route = branch.taken.reach.route.flat_map(step => step.condition.comparisons())
   comparisons.filter(it => it.check is :amount(_, _)).filter_map(comparison => {
+    // Only another comparison of the same thing can hide it, and the search below is slow.
+    if on_route.count(it => it.subject == comparison.subject) == 1 { return none }
     var way = branch.asked
     if comparisons.size <= max_neighbors and settled(way, branch.id, comparison) is none {
       for step in condition.leaving_it_to(comparison.id) {

@@ -98,8 +98,10 @@ fn union(first: [Case], second: [Case]) -> List<Case>? {
   }
 
   var cases: List<Case> = first
-  for case in second { include(edit cases, case) }
-
+  for case in second {
+    include(edit cases, case)
+    if cases.size > max_cases { return none }
+  }
   if cases.size <= max_cases { cases } else { none }
 }
 
