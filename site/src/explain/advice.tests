@@ -26,6 +26,7 @@ test "sound formulas have no findings" {
   expect titles("IF(A1<50,1,IF(AND(A1>=50,A1<100),2,IF(A1>=100,3)))").is_empty()
   expect titles("IF(A1>=100,1,IF(A1>99,2,3))").is_empty()
   expect titles("IF(A1=2024,1,IF(A1=2025,2,3))").is_empty()
+  expect titles("SWITCH(A1>5,TRUE,1,FALSE,2)").is_empty()
   expect titles("IF(A1<0,1,IF(A1=0,2,3))").is_empty()
   expect titles("IF(A1<=0,1,IF(A1>=1,2,3))").is_empty()
 }

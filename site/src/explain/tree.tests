@@ -47,6 +47,8 @@ test "one cell of a table's row or a named range can be high while another is lo
 
 expect outline("IF(MAX(RAND(),B2)>0.5,IF(MAX(RAND(),B2)<0.5,1,2),3)") == "1 2 3"
 
+expect outline(`IF(AND(OR(Funder="a",Funder="b")),1,IF(Funder="a",2,3))`) == "1 !2 3"
+
 fn world_of(tree: Tree, trial: Trial) -> World {
   World {
     values: tree.catalog.subjects.map(subject => {
