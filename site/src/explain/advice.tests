@@ -63,6 +63,21 @@ test "a threshold can be hidden while its branch is still reached" {
     == ["The threshold of 5 is hidden by the rest of its test"]
 }
 
+test "the same problems are found however a test is worded" {
+  earlier = "Cost{each(comparison_signs)}{each(5, 9)}"
+  (sign, opposite) =
+    each(("<", ">="), ("<=", ">"), ("=", "<>"), ("<>", "="), (">=", "<"), (">", "<="))
+  (plainly, reversed) = ("Cost{sign}5", "Cost{opposite}5")
+  for frame in ["IF({earlier},1,IF(OR(_,B1),2,3))", "IF({earlier},1,IF(AND(_,B1),2,3))"] {
+    for reworded in ["NOT({reversed})", "({reversed})=FALSE", "TRUE=({plainly})"] {
+      expect titles(frame.replace("_", reworded)) == titles(frame.replace("_", plainly))
+    }
+
+    wrapped = frame.replace("1,IF(", "1,IF(AND(").replace("B1)", "B1))")
+    expect titles(wrapped.replace("_", plainly)) == titles(frame.replace("_", plainly))
+  }
+}
+
 test "amounts that slip between two tests are found" {
   expect in_full("IF(A1<500,1,IF(A1>500,2,0))") == [
     "Outcome 3 gets what slips between two tests",
