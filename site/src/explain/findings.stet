@@ -2,7 +2,7 @@
 import ../formula/syntax { Expr }
 import ../logic/condition { Comparison, Step }
 import ../logic/interval { Interval }
-import ../logic/value { Amount, Operator }
+import ../logic/value { Amount, Operator, opposite }
 import ./arms { is_fallback }
 import ./tree { Branch, Tree, Way }
 
@@ -72,11 +72,12 @@ fn hidden_thresholds(branch: Branch) -> List<Problem> {
       }
     }
 
-    hidden_threshold(way, branch.id, comparison)
+    wanted = condition.wanted_of(comparison.id) else panic("it's one of the condition's")
+    hidden_threshold(way, branch.id, comparison, wanted)
   })
 }
 
-fn hidden_threshold(way: Way, asker: Int, comparison: Comparison) -> Problem? {
+fn hidden_threshold(way: Way, asker: Int, comparison: Comparison, wanted: Bool) -> Problem? {
   :amount(_, threshold) = comparison.check else return none
   answer = try settled(way, asker, comparison)
   impossible = way.after(asker, :single(comparison), not answer)
@@ -84,7 +85,10 @@ fn hidden_threshold(way: Way, asker: Int, comparison: Comparison) -> Problem? {
 
   // Following "under 500" with "at least 500" only spells out what's left, and hides nothing.
   earlier = blamed.map(at => way.reach.route[at])
-  if answer and not operators_at(earlier, comparison.subject, threshold).is_empty() { return none }
+  if answer == wanted and not operators_at(earlier, comparison.subject, threshold).is_empty() {
+    return none
+  }
+
   :hidden(comparison.id, answer, causes(way, blamed))
 }
 
@@ -130,12 +134,15 @@ fn is_crack(interval: Interval, subject: Int, route: [Step]) -> Bool {
   is_narrow and not low.is_included and not high.is_included
 }
 
-// The operators with which these steps compare a subject with one threshold.
+// The operators with which these steps compare a subject with one threshold. NOT(B2>5) has <=.
 fn operators_at(steps: [Step], subject: Int, threshold: Amount) -> List<Operator> {
-  steps.flat_map(step => step.condition.comparisons()).filter_map(comparison => {
+  steps.flat_map(step => step.condition.comparisons().filter_map(comparison => {
     :amount(operator, amount) = comparison.check else return none
-    if comparison.subject == subject and amount == threshold { some(operator) } else { none }
-  })
+    if comparison.subject != subject or amount != threshold { return none }
+    some(
+      if step.condition.wanted_of(comparison.id) == true { operator } else { opposite(operator) }
+    )
+  }))
 }
 
 fn quoted_numbers(tree: Tree, branch: Branch) -> List<Problem> {

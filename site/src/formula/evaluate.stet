@@ -47,7 +47,9 @@ fn names_one_cell(name: Str) -> Bool {
 // Whether AND or OR puts this test to each of many values. Nobody gives those just one test of one
 // cell, so a defined name there is a range.
 pub fn tests_many(test: Expr, is_alone: Bool) -> Bool {
-  is_spread(test) or (is_alone and test.has(it => it.form is :name(name) and not name.has('[')))
+  if is_spread(test) { return true }
+  is_one_test = is_alone and not test.has(it => it.form is :call("AND" | "OR"))
+  is_one_test and test.has(it => it.form is :name(name) and not name.has('['))
 }
 
 pub fn Trial.value(self, expr: Expr) -> Value fails Stop { tidied(@unrounded(expr)) }

@@ -33,6 +33,15 @@ pub fn Condition.comparisons(self) -> List<Comparison> {
   }
 }
 
+// The answer by which one of its comparisons helps it to hold.
+pub fn Condition.wanted_of(self, id: Int) -> Bool? {
+  match self {
+    :single(comparison) => if comparison.id == id { true } else { none }
+    :inverse(inner) => not (try inner.wanted_of(id))
+    :both(first, second) | :either(first, second) => first.wanted_of(id) else second.wanted_of(id)
+  }
+}
+
 // What the rest of the condition has to answer for one of its comparisons to have the last word.
 pub fn Condition.leaving_it_to(self, id: Int) -> List<Step> {
   match self {
