@@ -97,6 +97,13 @@ test "a broken formula is marked, and is explained once it's mended" {
   expect tab.count(css(".ink-mistake")) == 0 and tab.count(css(".arm")) == 2
 }
 
+test "a formula that's half edited can still be finished, even after a reload" {
+  tab = open_with("=IF(ISBLANK(),1,2)")
+  tab.reload()
+  tab.type("Formula", "=IF(ISBLANK(B2),1,2)")
+  expect tab.texts(css(".sentence"))[0] == "If B2 is an empty cell, use 1."
+}
+
 test "the example has two unreachable outcomes" {
   tab = open_tab("/")
   expect tab.texts(css(".unreachable .outcome-number")) == ["4", "11"]
