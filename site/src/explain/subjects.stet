@@ -91,8 +91,8 @@ pub fn Catalog.add_test(edit self, test: Expr, if_skipped: Bool? = none) -> Cond
     :call("AND") => return @add_each(test.operands, true, test.operands.size == 1)
     :call("OR") => return @add_each(test.operands, false, test.operands.size == 1)
     :call("NOT") => return :inverse(@add_test(test.operands[0]))
-    :call("ISBLANK") if is_cell(test.operands[0]) => Reading {
-      subject: :value(test.operands[0]),
+    :call("ISBLANK") if test.operands is [cell] and is_cell(cell) => Reading {
+      subject: :value(cell),
       check: :is_blank,
     }
     :call("ISNUMBER" | "ISTEXT" | "ISERROR" | "ISNA") => as_question(test, none)
