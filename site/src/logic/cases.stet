@@ -102,6 +102,7 @@ fn union(first: [Case], second: [Case]) -> List<Case>? {
     include(edit cases, case)
     if cases.size > max_cases { return none }
   }
+
   if cases.size <= max_cases { cases } else { none }
 }
 

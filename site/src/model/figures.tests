@@ -82,7 +82,9 @@ pub const fixed_tests: List<(Text, Bool)> = [
 // Digits with one comma among them, and whether that could mark thousands.
 pub fn with_one_comma() -> List<(Text, Bool)> {
   wholes = [("0", false), ("01", false), ("1", true), ("25", true), ("100", true), ("1000", false)]
-  wholes.flat_map(((whole, could_lead)) => ["5", "50", "000", "125", "1250"].map(
-    rest => ("{whole},{rest}", could_lead and rest.size == 3)
-  ))
+  wholes.flat_map(
+    ((whole, could_lead)) => ["5", "50", "000", "125", "1250"].map(
+      rest => ("{whole},{rest}", could_lead and rest.size == 3)
+    )
+  )
 }

@@ -53,7 +53,10 @@ fn add_terms(edit pieces: List<Piece>, edit rng: Rng, dialect: Dialect, depth: I
         // A list's rows are divided by semicolons in every country, but its columns aren't.
         pieces.push(:other("\{"))
         add_terms(edit pieces, edit rng, dialect, depth - 1)
-        pieces.push(:other(one_of(edit rng, [";", if dialect is :semicolons { "\\" } else { "," }])))
+        pieces.push(:other(one_of(edit rng, [
+          ";",
+          if dialect is :semicolons { "\\" } else { "," },
+        ])))
         add_terms(edit pieces, edit rng, dialect, depth - 1)
         pieces.push(:other("}"))
       }

@@ -42,6 +42,7 @@ fn tiers(edit writer: Author, scope: Scope, depth: Int) -> Term {
   if name == "SWITCH" {
     parts.push(if matches_amounts { writer.cell_called("B2") } else { any_truth(edit writer) })
   }
+
   for _ in 0..if name == "IF" { 1 } else { 2 } {
     parts.push(
       if matches_amounts { writer.threshold() } else { amount_test(edit writer, scope, 2) }
@@ -71,6 +72,7 @@ fn amount_test(edit writer: Author, scope: Scope, nesting: Int) -> Term {
     sign = one_of(edit writer.rng, ["=", "<>"])
     return built(:sign(sign), "", sides, sign, "")
   }
+
   if nesting > 0 and writer.rng.chance(0.35) {
     name = one_of(edit writer.rng, ["AND", "OR", "NOT"])
     var parts: List<Term> = [amount_test(edit writer, scope, nesting - 1)]

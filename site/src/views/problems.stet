@@ -26,7 +26,12 @@ pub view Problems(source: Str, advice: [Advice]) {
 }
 
 view Problem(source: Str, advice: Advice) {
-  <li on.pointerenter={state.point_at(advice.spans)} on.focusin={state.point_at(advice.spans)} on.pointerleave={state.point_at([])} on.focusout={state.point_at([])}>
+  <li
+    on.pointerenter={state.point_at(advice.spans)}
+    on.focusin={state.point_at(advice.spans)}
+    on.pointerleave={state.point_at([])}
+    on.focusout={state.point_at([])}
+  >
     <h3 class={if advice.is_serious { "danger" } else { "warning" }}>
       <Icon name={if advice.is_serious { icons.ban } else { icons.triangle_alert }}/>
       {advice.title}
