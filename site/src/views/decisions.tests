@@ -88,3 +88,8 @@ test "a choice inside a test is lit even when that test fails" {
     == ["If B2 is at least 500, use 7.", "Otherwise, use 20."]
   expect tab.texts(css(".verdict")) == ["With these values 20 by outcomes 2, 4"]
 }
+
+test "an outcome that one high cost and one low one would reach isn't marked unreachable" {
+  tab = open_with(`=IF(AND(Costs>5000,C2="Y"),1,IF(AND(Costs<=5000,C2="Y"),2,IF(C2="Y",3,4)))`)
+  expect tab.count(css(".outcome")) == 4 and tab.count(css(".unreachable")) == 0
+}
