@@ -4,6 +4,7 @@ import ../logic/condition { World }
 import ../logic/value { Value }
 import ../model/author { any_backups, any_formula }
 import ../model/bridge { place_of, trial_of }
+import ../model/named { any_puzzle }
 import ../model/sheet { answer }
 import ../model/tiers { any_tiers }
 import ./made_up { Sketch, all_trials }
@@ -125,5 +126,16 @@ test "among tiers of one amount, just the branches that nothing reaches are unre
   reached = sheets.flat_map(cells => answer(formula, cells).picked)
   for branch in Tree(formula.text).branches {
     expect branch.is_unreachable() != reached.has(place_of(branch))
+  }
+}
+
+test "whatever its names cover, an outcome that's reached is neither condemned nor left out" (
+  seed: u32,
+) {
+  set_time_limit(120s)
+  puzzle = any_puzzle(seed)
+  tree = Tree(puzzle.text())
+  for number in puzzle.reached([]) {
+    expect tree.branches.any(it => it.outcome == number and not it.is_unreachable())
   }
 }
