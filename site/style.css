@@ -54,4 +54,8 @@
   font-weight: 700;
 }
 
+.question { padding: 0.4rem 0.8rem; border: 1px solid var(--border); border-radius: var(--radius); }
+.question.unanswered { border-color: var(--warning-mark); background: var(--warning-soft); }
+.question p { min-width: 0; margin: 0; overflow-wrap: anywhere; }
+
 .listing { max-height: 80vh; }

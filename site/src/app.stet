@@ -6,6 +6,7 @@ import ./state
 import ./views/cells { Cells }
 import ./views/editor { Editor }
 import ./views/explanation { Explanation }
+import ./views/names { Names }
 import ./views/takeaways { SaveNote }
 
 const config = site.Config { base: "./" }
@@ -32,7 +33,10 @@ view Page() {
   <main class="desk">
     <div class="workings">
       <Editor/>
-      if state.reading is :understood(tree) { <Cells tree={tree}/> }
+      if state.reading is :understood(tree) {
+        <Names tree={tree}/>
+        <Cells tree={tree}/>
+      }
     </div>
     <div class="explanation">
       match state.reading {

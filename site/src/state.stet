@@ -7,6 +7,7 @@ import ./explain/english { Speaker }
 import ./explain/glossary { Note }
 import ./explain/tree { Branch, Tree }
 import ./explain/witness { values_leading_to }
+import ./formula/names { Extent }
 import ./formula/syntax { Span, Unreadable }
 import ./work { Work }
 
@@ -28,7 +29,10 @@ pub live has_earlier_work = not @set_aside.value.is_empty()
 pub live formula = @saved.value.formula
 pub live glossary = @saved.value.glossary
 pub live stated_row = @saved.value.row
-pub live reading = read(@formula)
+
+// The tree follows only this much of the glossary, so typing a name or a value doesn't rebuild it.
+live answers = @glossary.answers()
+pub live reading = read(@formula, @answers)
 
 pub live own_row: Int? = @stated_row
   else if @reading is :understood(tree) { likely_row(tree.formula) } else { none }
@@ -40,9 +44,9 @@ pub var section = Section.decisions
 // The parts of the formula that belong to whatever is under the pointer, or has the focus.
 pub var pointed_at: List<Span> = []
 
-fn read(text: Str) -> Reading {
+fn read(text: Str, given: Map<Text, Extent>) -> Reading {
   if text.is_blank() { return :empty }
-  Reading.understood(Tree(text)) catch problem { :unreadable(problem) }
+  Reading.understood(Tree(text, answers: given)) catch problem { :unreadable(problem) }
 }
 
 pub fn point_at(spans: [Span]) { @pointed_at = spans }
@@ -66,6 +70,11 @@ pub fn set_formula(text: Str) {
 pub fn set_name(key: Str, name: Str) {
   offer_undo.stop()
   @saved.change(it => it.glossary.notes.get_or_insert(key, Note {}).name = name)
+}
+
+pub fn set_extent(key: Str, extent: Extent) {
+  offer_undo.stop()
+  @saved.change(it => it.glossary.notes.get_or_insert(key, Note {}).extent = extent)
 }
 
 pub fn try_value(key: Str, typed: Str) {

@@ -45,7 +45,8 @@ pub fn example() -> Work {
 pub fn Work.is_own(self) -> Bool {
   given = example()
   is_renamed = @glossary.notes.any((key, note) => note.name != given.glossary.note(key).name)
-  self != blank() and (@formula != given.formula or is_renamed)
+  has_answers = not @glossary.answers().is_empty()
+  self != blank() and (@formula != given.formula or is_renamed or has_answers)
 }
 
 pub fn Work.set_formula(edit self, formula: Str) {

@@ -21,10 +21,12 @@ pub fn tally(tree: Tree) -> Text {
 pub fn advise(speaker: Speaker, finding: Finding) -> Advice {
   tree = speaker.tree
   branch = tree.branches[finding.branch]
+  names = finding.if_one_cell
+  supposing: Phrase? = if names.is_empty() { none } else { speaker.one_cell_each(names) }
   (title, reason) = match finding.problem {
-    :unreachable(causes) =>
-      ("{outcomes_under(tree, branch)} can never be reached", why_not(speaker, causes))
-    :hidden(comparison, answer, causes) => hidden(speaker, branch, comparison, answer, causes)
+    :unreachable(causes) => dead_end(speaker, branch, causes, supposing)
+    :hidden(comparison, answer, causes) =>
+      hidden(speaker, branch, comparison, answer, causes, supposing)
     :crack(subject, amounts) => (
       "{outcomes_under(tree, branch)} gets what slips between two tests",
       fill("Neither test covers the case where _, so that ends up here.", [
@@ -49,16 +51,30 @@ pub fn advise(speaker: Speaker, finding: Finding) -> Advice {
 
   Advice {
     branch: branch.id,
-    is_serious: finding.problem is :unreachable(_),
+    is_serious: finding.problem is :unreachable(_) and supposing is none,
     title,
     reason,
     spans: spans(tree, finding),
   }
 }
 
-fn why_not(speaker: Speaker, causes: [Cause]) -> Phrase {
-  last = causes.size - 1
-  conclude(speaker, causes[..last], fill("impossible that _", [fact(speaker, causes[last])]))
+fn dead_end(
+  speaker: Speaker,
+  branch: Branch,
+  causes: [Cause],
+  supposing: Phrase?,
+) -> (Text, Phrase) {
+  outcomes = outcomes_under(speaker.tree, branch)
+  known = causes[..causes.size - 1]
+  last = fact(speaker, causes[causes.size - 1])
+  if supposing is some(supposed) {
+    return (
+      "{outcomes} would be unreachable if {text_of(supposed)}",
+      suppose(speaker, known, supposed, fill("be impossible that _", [last])),
+    )
+  }
+
+  ("{outcomes} can never be reached", conclude(speaker, known, fill("impossible that _", [last])))
 }
 
 fn hidden(
@@ -67,6 +83,7 @@ fn hidden(
   comparison: Int,
   answer: Bool,
   causes: [Cause],
+  supposing: Phrase?,
 ) -> (Text, Phrase) {
   test = speaker.tree.catalog.written[comparison].expr
   side = test.operands.find_where(operand => constant_value(operand) is not none) else 1
@@ -79,16 +96,34 @@ fn hidden(
     ""
   }
 
+  threshold = "The threshold of {text_of(speaker.sides(test.operands)[side])}"
+  settled = fill("true that _{proviso}", [speaker.test(test)])
+  if supposing is some(supposed) {
+    return (
+      "{threshold} would be hidden by {culprit} if {text_of(supposed)}",
+      suppose(speaker, earlier, supposed, fill("{how_often} be _", [settled])),
+    )
+  }
+
   (
-    "The threshold of {text_of(speaker.sides(test.operands)[side])} is hidden by {culprit}",
-    conclude(speaker, earlier, fill("{how_often} true that _{proviso}", [speaker.test(test)])),
+    "{threshold} is hidden by {culprit}",
+    conclude(speaker, earlier, fill("{how_often} _", [settled])),
   )
 }
 
 fn conclude(speaker: Speaker, known: [Cause], conclusion: Phrase) -> Phrase {
   if known.is_empty() { return fill("It's _.", [conclusion]) }
+  fill("_ So it's _.", [so_far(speaker, known), conclusion])
+}
+
+fn suppose(speaker: Speaker, known: [Cause], supposed: Phrase, conclusion: Phrase) -> Phrase {
+  if known.is_empty() { return fill("If _, it would _.", [supposed, conclusion]) }
+  fill("_ So if _, it would _.", [so_far(speaker, known), supposed, conclusion])
+}
+
+fn so_far(speaker: Speaker, known: [Cause]) -> Phrase {
   facts = joined(known.map(cause => fact(speaker, cause)), "; and ")
-  fill("By the time the formula gets here, _. So it's _.", [facts, conclusion])
+  fill("By the time the formula gets here, _.", [facts])
 }
 
 fn fact(speaker: Speaker, cause: Cause) -> Phrase {

@@ -1,12 +1,15 @@
+import ../formula/names { Extent }
 import ../model/author { any_formula, comparison_signs }
-import ../model/bridge { place_of }
+import ../model/bridge { answered, place_of }
+import ../model/named { any_puzzle }
 import ../model/sheet
 import ./findings { findings }
 import ./glossary { Glossary }
 import ./made_up { Sketch }
 
-fn advice_on(formula: Str) -> List<Advice> {
-  (tree, glossary) = (Tree(formula), Glossary {})
+// The answer is about the name Cost. Any other is left unanswered.
+fn advice_on(formula: Str, cost: Extent = :one_cell) -> List<Advice> {
+  (tree, glossary) = (Tree(formula, answers: answered(["Cost"], cost)), Glossary {})
   findings(tree).map(finding => advise(Speaker { tree, glossary }, finding))
 }
 
@@ -153,4 +156,48 @@ test "a checklist of any shape is weighed in time" {
   set_time_limit(120s)
   width = each(2, 4, 8, 9, 30)
   expect titles(checklist(each("AND", "OR"), width, min(960 / width, 120))).is_empty()
+}
+
+test "a threshold isn't called never true while that depends on an answer" {
+  expect in_full("IF(Fee>50,1,IF(OR(Fee>100,Hours=1),2,3))") == [
+    "The threshold of 100 would be hidden by an earlier test if Fee is one cell",
+    "By the time the formula gets here, Fee is at most 50. So if Fee is one cell, it would never be true that Fee is over 100.",
+    "Fee>50 Fee>100",
+  ]
+  expect titles("IF(B2>50,1,IF(OR(B2>100,Hours=1),2,3))")
+    == ["The threshold of 100 is hidden by an earlier test"]
+}
+
+test "a doubt names just the names that it depends on" {
+  expect in_full("IF(AND(Fee>9,Hours>1,Fee<5),1,2)")[0]
+    == "Outcome 1 would be unreachable if Fee is one cell"
+  expect titles("IF(OR(Fee>Cap),IF(OR(Fee<Cap),1,2),3)")
+    == ["Outcome 1 would be unreachable if Fee and Cap are one cell each"]
+}
+
+test "a certain contradiction is reported even inside a branch that's in doubt" {
+  formula = "IF(OR(Fee>5),IF(OR(Fee<3),IF(B2>5,IF(B2<3,1,2),3),4),5)"
+  expect titles(formula)
+    == ["Outcomes 1 to 3 would be unreachable if Fee is one cell", "Outcome 1 can never be reached"]
+  expect in_full(formula)[5] == "B2>5 B2<3"
+}
+
+fn wording(advice: [Advice]) -> Text {
+  advice.map(it => "{it.title}. {text_of(it.reason)}").join("\n")
+}
+
+test "a name is explained as B2 or B2:B9 is once it's answered for, and no more surely before" (
+  seed: u32,
+) {
+  set_time_limit(120s)
+  formula = any_puzzle(seed).text().replace("Costs", "Cost")
+  for (extent, cells) in [(Extent.one_cell, "B2"), (Extent.several, "B2:B9")] {
+    expect wording(advice_on(formula, cost: extent)).replace("Cost", cells)
+      == wording(advice_on(formula.replace("Cost", cells)))
+  }
+
+  of_ranges = titles(formula.replace("Cost", "B2:B9").replace("Hours", "D2:D9"))
+  for advice in advice_on(formula, cost: :unanswered) {
+    expect advice.title.contains(" would be ") or of_ranges.has(advice.title)
+  }
 }

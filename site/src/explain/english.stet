@@ -1,13 +1,13 @@
 // Puts a formula's tests and calculations into English.
 import ../formula/address
 import ../formula/entry { Unit, show, show_amount }
-import ../formula/evaluate { constant_value, fixed_answer, is_input, tests_many }
+import ../formula/evaluate { constant_value, fixed_answer, is_input, is_spread }
 import ../formula/syntax { Expr, Sign, Span }
 import ../logic/value { Operator, opposite }
 import ./arms { is_choice, is_fallback }
 import ./glossary { Glossary, label, shared_unit }
 import ./matched { matched_test }
-import ./phrase { Phrase, fill, joined, listed, marked, plain }
+import ./phrase { Phrase, fill, joined, listed, marked, plain, text_of }
 import ./tree { Branch, Tree }
 
 pub data Speaker { tree: read Tree, glossary: read Glossary }
@@ -88,6 +88,18 @@ pub fn Speaker.overall(self) -> Phrase? {
   if is_choice(@tree.formula) { none } else { fill("The result is _.", [@value(@tree.formula)]) }
 }
 
+// Says that these names, which the person is asked about, are one cell each.
+pub fn Speaker.one_cell_each(self, keys: [Text]) -> Phrase {
+  names = keys.map(key => marked(@glossary.name_for(key) else @tree.asked_names[key], :name))
+  fill(if keys.size == 1 { "_ is one cell" } else { "_ are one cell each" }, [listed(names, "and")])
+}
+
+// What's said in place of "Unreachable", while that depends on an answer.
+pub fn Speaker.doubt(self, branch: Branch) -> Text? {
+  names = branch.doubts()
+  if names.is_empty() { none } else { "Would be unreachable if {text_of(@one_cell_each(names))}" }
+}
+
 // Says that a test gives this answer.
 pub fn Speaker.test(self, test: Expr, answer: Bool = true) -> Phrase {
   if matched_test(test) is some((side, wanted)) {
@@ -111,11 +123,12 @@ pub fn Speaker.test(self, test: Expr, answer: Bool = true) -> Phrase {
 
 // Says that all of the tests give this answer, or that one of them does.
 fn Speaker.tests(self, tests: [Expr], answer: Bool, needs_all: Bool) -> Phrase {
-  how_many = plain(if needs_all { " (for all of them)" } else { " (for at least one of them)" })
+  how_many = if needs_all { "for all of them" } else { "for at least one of them" }
   said = tests.map(test => {
     is_compound = test.has(inner => inner.form is :call("AND" | "OR"))
     phrase = fill(if is_compound { "(_)" } else { "_" }, [@test(test, answer: answer)])
-    if tests_many(test, tests.size == 1) { phrase + how_many } else { phrase }
+    if not is_spread(test, if_unanswered: true) { return phrase }
+    phrase + plain(if is_spread(test) { " ({how_many})" } else { " ({how_many}, if several)" })
   })
 
   joined(said, if needs_all { " and " } else { " or " })
@@ -145,7 +158,7 @@ pub fn Speaker.value(self, expr: Expr, unit: Unit = :plain) -> Phrase {
     :truth(truth) => marked(show(:truth(truth), unit), :figure)
     :error(code) => fill("the error _", [marked(code, :figure)])
     :array(_) => @array(expr)
-    :reference(_) | :name(_) => marked(label(expr, @tree.source), :name)
+    :reference(_) | :name(_, _) => marked(label(expr, @tree.source), :name)
     :negative => marked("-", :figure) + @term(expr.operands[0], unit: unit.for_steps())
     :percent => @term(expr.operands[0]) + marked("%", :figure)
     :arithmetic(sign) => @arithmetic(sign, expr.operands[0], expr.operands[1], unit)

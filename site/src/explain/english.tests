@@ -4,7 +4,6 @@ import ../model/reader { is_so, typings }
 import ../model/sheet
 import ../model/tiers { any_amount_test }
 import ./glossary { Note }
-import ./phrase { text_of }
 
 fn say(formula: Str) -> Text {
   var glossary = Glossary {}

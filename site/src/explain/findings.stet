@@ -4,6 +4,7 @@ import ../logic/condition { Comparison, Step }
 import ../logic/interval { Interval }
 import ../logic/value { Amount, Operator, opposite }
 import ./arms { is_fallback }
+import ./impasse { impasse_in, is_certain }
 import ./tree { Branch, Tree, Way }
 
 // Weighing each comparison against the others in its test is slow if the test has more than this.
@@ -21,7 +22,8 @@ pub type Problem =
   | quoted_number(comparison: Int)
   | no_otherwise
 
-pub data Finding { branch: Int, problem: Problem }
+// It's only known to be a problem if the unanswered names in `if_one_cell` are one cell each.
+pub data Finding { branch: Int, problem: Problem, if_one_cell: List<Text> = [] }
 
 pub fn findings(tree: Tree) -> List<Finding> {
   dead = tree.branches.filter_map(branch => dead_end(tree, branch))
@@ -32,8 +34,9 @@ pub fn findings(tree: Tree) -> List<Finding> {
     // If its test makes another branch unreachable, that finding has said it all.
     is_told =
       dead.any(it => it.problem is :unreachable(causes) and causes.last()?.asker == branch.id)
-    var problems = if is_told { List<Problem>() } else { hidden_thresholds(branch) }
-    problems.append(cracks(branch) + quoted_numbers(tree, branch))
+    if not is_told { found.append(hidden_thresholds(tree, branch)) }
+
+    var problems = cracks(branch) + quoted_numbers(tree, branch)
     if is_fallback(branch.result) { problems.push(:no_otherwise) }
     found.append(problems.map(problem => Finding { branch: branch.id, problem }))
   }
@@ -45,20 +48,22 @@ pub fn findings(tree: Tree) -> List<Finding> {
 fn dead_end(tree: Tree, branch: Branch) -> Finding? {
   claim if result is not none { branch.taken.reach.is_unreachable() }
 
-  if not branch.is_unreachable() { return none }
+  if not branch.taken.reach.is_unreachable() { return none }
+  impasse = branch.impasse else panic("nothing reaches it")
   choice = tree.choices.first_where(it => it.branches.has(branch.id))
     else panic("every branch is in a choice")
-  if tree.branches[choice.branches[0]].asked.reach.is_unreachable() { return none }
+  outer = impasse_in(tree.catalog, tree.branches[choice.branches[0]].asked)
+  if is_certain(outer) or (outer is not none and not branch.is_unreachable()) { return none }
 
-  way = branch.taken
-  Finding { branch: branch.id, problem: :unreachable(causes(way, way.reach.contradiction())) }
+  blamed = causes(impasse.way, impasse.way.reach.contradiction())
+  Finding { branch: branch.id, problem: :unreachable(blamed), if_one_cell: impasse.if_one_cell }
 }
 
 fn causes(way: Way, positions: [Int]) -> List<Cause> {
   positions.map(at => Cause { asker: way.askers[at], answer: way.reach.route[at].answer })
 }
 
-fn hidden_thresholds(branch: Branch) -> List<Problem> {
+fn hidden_thresholds(tree: Tree, branch: Branch) -> List<Finding> {
   condition = branch.condition else return []
   comparisons = condition.comparisons()
   on_route = branch.taken.reach.route.flat_map(step => step.condition.comparisons())
@@ -73,23 +78,32 @@ fn hidden_thresholds(branch: Branch) -> List<Problem> {
     }
 
     wanted = condition.wanted_of(comparison.id) else panic("it's one of the condition's")
-    hidden_threshold(way, branch.id, comparison, wanted)
+    hidden_threshold(tree, way, branch.id, comparison, wanted)
   })
 }
 
-fn hidden_threshold(way: Way, asker: Int, comparison: Comparison, wanted: Bool) -> Problem? {
+fn hidden_threshold(
+  tree: Tree,
+  way: Way,
+  asker: Int,
+  comparison: Comparison,
+  wanted: Bool,
+) -> Finding? {
   :amount(_, threshold) = comparison.check else return none
   answer = try settled(way, asker, comparison)
-  impossible = way.after(asker, :single(comparison), not answer)
-  blamed = impossible.reach.contradiction().filter(at => at < way.askers.size)
+  impasse = impasse_in(tree.catalog, way.after(asker, :single(comparison), not answer))
+    else panic("it can have only one answer")
+  impossible = impasse.way
+  blamed = impossible.reach.contradiction().filter(at => at < impossible.askers.size - 1)
 
   // Following "under 500" with "at least 500" only spells out what's left, and hides nothing.
-  earlier = blamed.map(at => way.reach.route[at])
+  earlier = blamed.map(at => impossible.reach.route[at])
   if answer == wanted and not operators_at(earlier, comparison.subject, threshold).is_empty() {
     return none
   }
 
-  :hidden(comparison.id, answer, causes(way, blamed))
+  problem = Problem.hidden(comparison.id, answer, causes(impossible, blamed))
+  Finding { branch: asker, problem, if_one_cell: impasse.if_one_cell }
 }
 
 // The comparison's answer, if it can have only one here.

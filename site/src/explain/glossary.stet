@@ -5,11 +5,13 @@ import json { Json }
 import ../formula/address
 import ../formula/entry { Unit, read_entry, read_error }
 import ../formula/evaluate { Trial, is_cell, is_input }
+import ../formula/names { Extent }
 import ../formula/reference { Reference }
 import ../formula/spelling { reference_spelling, standard_spelling }
 import ../formula/syntax { Expr, Span }
 
-pub data Note { name: Text = "", typed: Text = "" }
+// `extent` is their answer about a defined name.
+pub data Note { name: Text = "", typed: Text = "", extent: Extent = :unanswered }
 pub Note is Json
 
 // The notes are kept by their inputs' standard spellings.
@@ -27,6 +29,15 @@ pub fn Glossary.reference_name(self, reference: Reference) -> Text? {
 pub fn Glossary.name_for(self, key: Str) -> Text? {
   name = Text(@note(key).name.trim())
   if name.is_empty() { none } else { name }
+}
+
+pub fn Glossary.answers(self) -> Map<Text, Extent> {
+  var answers = Map<Text, Extent>()
+  for key, note in @notes {
+    if note.extent is not :unanswered { answers[key] = note.extent }
+  }
+
+  answers
 }
 
 pub fn Glossary.trial(self) -> Trial {
@@ -94,7 +105,7 @@ fn add_mentions(edit found: Map<Text, Mention>, expr: Expr, source: Str) {
   for operand in expr.operands { add_mentions(edit found, operand, source) }
 
   kind: MentionKind = match expr.form {
-    :reference(_) | :name(_) => if is_cell(expr) { :cell } else { :range }
+    :reference(_) | :name(_, _) => if is_cell(expr) { :cell } else { :range }
     :call(_) if is_input(expr) => :lookup
     else => return
   }

@@ -16,6 +16,7 @@ pub fn handover_note(speaker: Speaker, own_row: Int?) -> Text {
   sections: List<(Text, List<Text>)> = [
     ("The formula", [tree.source]),
     ("Its cells", named_cells(speaker)),
+    ("Its defined names", extents(speaker)),
     ("How it decides", decisions(speaker)),
     ("Problems", advice.map(it => "{it.title}. {text_of(it.reason)}")),
     ("Buried constants", constants(speaker).map(it => "{it.shown}: {it.jobs.join("; ")}")),
@@ -37,6 +38,14 @@ fn named_cells(speaker: Speaker) -> List<Text> {
   )
 }
 
+fn extents(speaker: Speaker) -> List<Text> {
+  speaker.tree.asked_names.map((key, name) => match speaker.glossary.note(key).extent {
+    :one_cell => "{name} is one cell."
+    :several => "{name} is several cells."
+    :unanswered => "Nobody has said whether {name} is one cell or several."
+  })
+}
+
 fn decisions(speaker: Speaker) -> List<Text> {
   var lines = List<Text>()
   if speaker.overall() is some(sentence) { lines.push(text_of(sentence)) }
@@ -54,7 +63,8 @@ fn add_choice(edit lines: List<Text>, speaker: Speaker, id: Int, indent: Str) {
   for position, branch_id in choice.branches {
     branch = speaker.tree.branches[branch_id]
     number = branch.outcome.map(outcome => "({outcome}) ") else ""
-    warning = if branch.is_unreachable() { " [Unreachable]" } else { "" }
+    mark: Text? = if branch.is_unreachable() { "Unreachable" } else { speaker.doubt(branch) }
+    warning = mark.map(it => " [{it}]") else ""
     lines.push("{indent}{number}{text_of(speaker.branch(branch, position == 0))}{warning}")
     for inner in branch.choices() { add_choice(edit lines, speaker, inner, "{indent}    ") }
   }

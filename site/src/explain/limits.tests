@@ -1,7 +1,7 @@
 import random
 
 import ../model/author { comparison_signs, whole, word }
-import ../model/bridge { place_of, with_b2 }
+import ../model/bridge { answered, place_of, with_b2 }
 import ../model/ranges { admits_range, any_range_test, many_cells }
 import ../model/reader { admits, typings }
 import ../model/sheet { Held, Sheet, Term, answer, built }
@@ -12,7 +12,8 @@ import ./tree { Tree }
 
 // What leads to each outcome, with " | " between its different ways.
 fn limits(formula: Str) -> List<Text> {
-  (tree, glossary) = (Tree(formula), Glossary {})
+  tree = Tree(formula, answers: answered(["Costs", "Rates!Costs"], :several))
+  glossary = Glossary {}
   tree.outcomes().map(id => {
     ways = ways_to(Speaker { tree, glossary }, tree.branches[id])
     ways.map(way => text_of(joined(way, "; "))).join(" | ")

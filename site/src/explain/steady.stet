@@ -2,6 +2,7 @@
 // spelled alike isn't enough: RAND() changes between them, and B2:B9 can hold a 3 and a 9 at once.
 import ../formula/evaluate { is_spread }
 import ../formula/functions
+import ../formula/spelling { standard_spelling }
 import ../formula/syntax { Expr }
 
 const other_steady_functions: List<Text> = [
@@ -10,7 +11,8 @@ const other_steady_functions: List<Text> = [
   "MID", "LEN", "FIND", "SEARCH", "VALUE", "MOD", "YEAR", "MONTH", "DAY", "TODAY",
 ]
 
-// Whether it's known to be one value, and the same one wherever it appears in a formula.
+// Whether it's known to be one value, and the same one wherever it appears in a formula. That's
+// supposing that its `unanswered_names` are one cell each.
 pub fn is_steady(expr: Expr) -> Bool {
   :call(name) = expr.form else {
     if expr.operands.is_empty() { return not is_spread(expr) }
@@ -26,9 +28,25 @@ pub fn is_steady(expr: Expr) -> Bool {
   functions.can_apply(name, expr.operands.size) or other_steady_functions.has(name)
 }
 
+// The standard spellings of the unanswered names that would unsteady it by being several cells.
+pub fn unanswered_names(expr: Expr) -> List<Text> {
+  if expr.form is :name(_, :unanswered) { return [standard_spelling(expr)] }
+
+  var names = List<Text>()
+  for position, operand in expr.operands {
+    if operand.form is :name(_, _) and expr.form is :call(name) and takes_range(name, position) {
+      continue
+    }
+
+    names.append(unanswered_names(operand))
+  }
+
+  names
+}
+
 fn is_plain_range(expr: Expr) -> Bool {
   if expr.form is :array(_) { return expr.operands.all(item => is_steady(item)) }
-  expr.form is :reference(_) | :name(_)
+  expr.form is :reference(_) | :name(_, _)
 }
 
 // Whether the function still gives a single value when this argument is a range.

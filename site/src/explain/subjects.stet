@@ -1,13 +1,13 @@
 // Turns a formula's tests into conditions on numbered subjects. Whatever isn't understood becomes a
 // subject of its own, so the page may miss a contradiction but doesn't invent one.
-import ../formula/evaluate { Trial, constant_value, is_cell, is_input, tests_many }
+import ../formula/evaluate { Trial, constant_value, is_cell, is_input, is_spread }
 import ../formula/operations { Stop, compare, folded, without_capitals }
 import ../formula/spelling { standard_spelling }
 import ../formula/syntax { Expr }
 import ../logic/condition { Comparison, Condition, World }
 import ../logic/value { Check, Operator, Value, mirrored }
 import ./matched { matched_test }
-import ./steady { is_steady }
+import ./steady { is_steady, unanswered_names }
 
 pub type Subject =
   // Something that's compared with fixed values, as B2 is in B2>5000.
@@ -58,8 +58,9 @@ fn steady_spelling(expr: Expr) -> Text? {
   if is_steady(expr) { standard_spelling(expr) } else { none }
 }
 
-// A comparison, and the part of the formula that makes it.
-pub data Written { comparison: Comparison, expr: Expr }
+// A comparison, and the part of the formula that makes it. It may be weighed against others only
+// if the `unanswered` names are one cell each.
+pub data Written { comparison: Comparison, expr: Expr, unanswered: List<Text> }
 
 // A formula's subjects by their numbers, and its comparisons by their ids.
 pub type Catalog {
@@ -88,8 +89,8 @@ pub fn Catalog.add_test(edit self, test: Expr, if_skipped: Bool? = none) -> Cond
   }
 
   reading = match test.form {
-    :call("AND") => return @add_each(test.operands, true, test.operands.size == 1)
-    :call("OR") => return @add_each(test.operands, false, test.operands.size == 1)
+    :call("AND") => return @add_each(test.operands, true)
+    :call("OR") => return @add_each(test.operands, false)
     :call("NOT") => return :inverse(@add_test(test.operands[0]))
     :call("ISBLANK") if test.operands is [cell] and is_cell(cell) => Reading {
       subject: :value(cell),
@@ -104,9 +105,9 @@ pub fn Catalog.add_test(edit self, test: Expr, if_skipped: Bool? = none) -> Cond
   @add(test, reading)
 }
 
-fn Catalog.add_each(edit self, tests: [Expr], needs_all: Bool, is_alone: Bool) -> Condition {
+fn Catalog.add_each(edit self, tests: [Expr], needs_all: Bool) -> Condition {
   if tests is [only] {
-    if not tests_many(only, is_alone) { return @add_test(only, if_skipped: needs_all) }
+    if not is_spread(only) { return @add_test(only, if_skipped: needs_all) }
 
     // Whether all or any of many values pass is a single question.
     whole = Expr {
@@ -119,8 +120,8 @@ fn Catalog.add_each(edit self, tests: [Expr], needs_all: Bool, is_alone: Bool) -
   }
 
   // Halving keeps the condition shallow, however many tests there are.
-  first = @add_each(tests[..tests.size / 2], needs_all, false)
-  second = @add_each(tests[tests.size / 2..], needs_all, false)
+  first = @add_each(tests[..tests.size / 2], needs_all)
+  second = @add_each(tests[tests.size / 2..], needs_all)
   if needs_all { :both(first, second) } else { :either(first, second) }
 }
 
@@ -214,7 +215,7 @@ fn Catalog.add(edit self, test: Expr, reading: Reading) -> Condition {
   }
 
   comparison = Comparison { id: @written.size, subject: number, check: reading.check }
-  @written.push(Written { comparison, expr: test })
+  @written.push(Written { comparison, expr: test, unanswered: unanswered_names(test) })
   if reading.answer { :single(comparison) } else { :inverse(:single(comparison)) }
 }
 

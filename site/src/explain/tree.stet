@@ -1,10 +1,12 @@
 // A formula as a tree of choices, in which each branch knows the values that lead to it.
 import ../formula/evaluate { Trial }
+import ../formula/names { Extent, names_to_ask, set_extents }
 import ../formula/parser { parse }
 import ../formula/syntax { Expr, Span, Unreadable }
 import ../logic/condition { Condition, Step }
 import ../logic/reach { Reach }
 import ./arms { Arm, arms, is_choice, is_fallback }
+import ./impasse { Impasse, impasse_in, is_certain }
 import ./subjects { Catalog }
 
 // How a place in the formula is reached. `askers` has the branch whose test makes each step.
@@ -23,6 +25,8 @@ pub data Branch {
   // The way to its test, and the way on from there to its result.
   asked: Way,
   taken: Way,
+  // Why it can't be taken, if it can't.
+  impasse: Impasse?,
   // Outcomes are numbered from 1. A branch whose result is just another choice has no number.
   outcome: Int?,
   // The choices inside it. Those in its test are made whether or not the test then passes.
@@ -32,7 +36,10 @@ pub data Branch {
 
 pub fn Branch.choices(self) -> List<Int> { @in_test + @in_result }
 
-pub fn Branch.is_unreachable(self) -> Bool { @taken.reach.is_unreachable() }
+pub fn Branch.is_unreachable(self) -> Bool { is_certain(@impasse) }
+
+// If it isn't known to be unreachable, the names that would make it so by being one cell each.
+pub fn Branch.doubts(self) -> List<Text> { @impasse?.if_one_cell else [] }
 
 // Where its test and its outcome are in the formula.
 pub fn Branch.spans(self) -> List<Span> {
@@ -51,15 +58,21 @@ pub data Choice { span: Span, part: Int?, branches: List<Int> = [], guards: List
 pub data Tree {
   source: Text,
   formula: Expr,
+  // The defined names that the person is asked about, as written, by their standard spellings.
+  asked_names: Map<Text, Text>,
   catalog: Catalog,
   branches: List<Branch> = [],
   choices: List<Choice> = [],
   roots: List<Int> = [],
 }
 
-pub fn Tree.new(source: Str) -> Tree fails Unreadable {
-  formula = parse(source)
-  var tree = Tree { source, formula, catalog: Catalog() }
+pub fn Tree.new(source: Str, answers: Map<Text, Extent> = Map()) -> Tree fails Unreadable {
+  var formula = parse(source)
+  asked_names = names_to_ask(formula)
+  extents = Map.of(asked_names.keys(), key => (key, answers.get(key) else Extent.unanswered))
+  set_extents(edit formula, extents)
+
+  var tree = Tree { source, formula, asked_names, catalog: Catalog() }
   tree.roots = tree.add_choices(formula, Way { reach: Reach() }, is_whole: true)
   tree
 }
@@ -96,7 +109,7 @@ fn Tree.add_choice(edit self, expr: Expr, way: Way, is_whole: Bool) -> Int {
   var remaining = way
   for arm in arms(expr) {
     // Nobody wrote a fallback, so it's only worth showing if it can happen.
-    if is_fallback(arm.result) and remaining.reach.is_unreachable() { break }
+    if is_fallback(arm.result) and is_certain(impasse_in(@catalog, remaining)) { break }
 
     id = @add_branch(arm, remaining)
     @choices[choice].branches.push(id)
@@ -113,6 +126,7 @@ fn Tree.add_branch(edit self, arm: Arm, asked: Way) -> Int {
   condition = arm.test.map(test => @catalog.add_test(test))
   taken = if condition is some(tested) { asked.after(id, tested, true) } else { asked }
   outcome = if is_choice(arm.result) { none } else { some(@outcomes().size + 1) }
+  impasse = impasse_in(@catalog, taken)
   @branches.push(Branch {
     id,
     test: arm.test,
@@ -120,6 +134,7 @@ fn Tree.add_branch(edit self, arm: Arm, asked: Way) -> Int {
     result: arm.result,
     asked,
     taken,
+    impasse,
     outcome,
   })
 

@@ -3,15 +3,15 @@ import ../logic/cases { covers }
 import ../logic/condition { World }
 import ../logic/value { Value }
 import ../model/author { any_backups, any_formula }
-import ../model/bridge { place_of, trial_of }
-import ../model/named { any_puzzle }
+import ../model/bridge { answered, place_of, trial_of }
+import ../model/named { any_puzzle, defined_names }
 import ../model/sheet { answer }
 import ../model/tiers { any_tiers }
 import ./made_up { Sketch, all_trials }
 
 // The outcomes as they're written, with a ! before each one that's unreachable.
-fn outline(formula: Str) -> Text {
-  tree = Tree(formula)
+fn outline(formula: Str, answers: Map<Text, Extent> = Map()) -> Text {
+  tree = Tree(formula, answers: answers)
   tree.outcomes()
     .map(id => {
       branch = tree.branches[id]
@@ -48,7 +48,10 @@ test "one cell of a table's row or a named range can be high while another is lo
 
 expect outline("IF(MAX(RAND(),B2)>0.5,IF(MAX(RAND(),B2)<0.5,1,2),3)") == "1 2 3"
 
-expect outline(`IF(AND(OR(Funder="a",Funder="b")),1,IF(Funder="a",2,3))`) == "1 !2 3"
+expect outline(
+  `IF(AND(OR(Funder="a",Funder="b")),1,IF(Funder="a",2,3))`,
+  answers: answered(["Funder"], :one_cell),
+) == "1 !2 3"
 
 fn world_of(tree: Tree, trial: Trial) -> World {
   World {
@@ -138,4 +141,35 @@ test "whatever its names cover, an outcome that's reached is neither condemned n
   for number in puzzle.reached([]) {
     expect tree.branches.any(it => it.outcome == number and not it.is_unreachable())
   }
+}
+
+test "a doubt is raised just where one cell for each name shuts an outcome, and its names are enough" (
+  seed: u32,
+) {
+  set_time_limit(120s)
+  puzzle = any_puzzle(seed)
+  reached = puzzle.reached(defined_names)
+  tree = Tree(puzzle.text())
+  for branch in tree.branches {
+    number = branch.outcome else continue
+    expect (branch.impasse is none) == reached.has(number)
+    if branch.impasse is none { continue }
+
+    names = branch.doubts().map(key => tree.asked_names[key])
+    expect not puzzle.reached(names).has(number)
+    settled = Tree(puzzle.text(), answers: answered(names, :one_cell))
+    expect settled.branches.all(it => it.outcome != number or it.is_unreachable())
+  }
+}
+
+test "a contradiction that doesn't depend on an answer doesn't wait for one" {
+  expect outline("IF(AND(Costs>5,B2>5),IF(AND(Costs<3,B2<3),1,2),3)") == "!1 2 3"
+  expect outline("IF(OR(SUM(Costs)>5),IF(SUM(Costs)<3,1,2),3)") == "!1 2 3"
+}
+
+test "any other waits, however the name is tested" {
+  test = each("Costs", "Costs>H1", "ABS(Costs)>5", "SUM(Costs*2)>5", "ISBLANK(Costs)", `Costs="a"`)
+  formula = "IF(OR({test},B2>5),1,IF(OR({test},B2>9),2,3))"
+  expect outline(formula) == "1 2 3"
+  expect outline(formula, answers: answered(["Costs"], :one_cell)) == "1 !2 3"
 }

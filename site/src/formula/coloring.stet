@@ -7,7 +7,7 @@ pub data Run { span: Span, ink: Ink }
 
 table ink(kind: Kind) -> Ink {
   :function(_)         => :function
-  :operand(:reference(_)) or :operand(:name(_)) => :reference
+  :operand(:reference(_)) or :operand(:name(_, _)) => :reference
   :operand(:number(_)) => :number
   :operand(:text(_))   => :text
   else                 => :plain

@@ -18,38 +18,23 @@ pub fn is_input(expr: Expr) -> Bool {
 }
 
 pub fn is_cell(expr: Expr) -> Bool {
-  expr.form is (:name(_) | :reference(_)) and not is_spread(expr)
+  expr.form is (:name(_, _) | :reference(_)) and not is_spread(expr)
 }
 
 // Whether it stands for many values at once, as B2:B9 and B2:B9>5 do.
-pub fn is_spread(expr: Expr) -> Bool {
+pub fn is_spread(expr: Expr, if_unanswered: Bool = false) -> Bool {
   match expr.form {
     :array(_) | :arithmetic(:through) => true
     :reference(reference) => reference.last is not none
-    :name(name) => not names_one_cell(name)
+    :name(_, :unanswered) => if_unanswered
+    :name(_, extent) => extent is :several
     :call(name) if not works_on_each(name) => false
-    else => expr.operands.any(operand => is_spread(operand))
+    else => expr.operands.any(operand => is_spread(operand, if_unanswered: if_unanswered))
   }
 }
 
 fn works_on_each(function: Str) -> Bool {
   function is "IF" | "NOT" | "ISBLANK" | "ISNUMBER" | "ISTEXT" | "ISERROR"
-}
-
-// A defined name is taken to be one cell. In a table, only one column of this row is.
-fn names_one_cell(name: Str) -> Bool {
-  part = name.cut('[').1 else return true
-  columns =
-    part.strip_prefix("@") else part.strip_prefix("[#This Row]") else return name.starts_with("@")
-  columns != "]" and not columns.contains("]:[")
-}
-
-// Whether AND or OR puts this test to each of many values. Nobody gives those just one test of one
-// cell, so a defined name there is a range.
-pub fn tests_many(test: Expr, is_alone: Bool) -> Bool {
-  if is_spread(test) { return true }
-  is_one_test = is_alone and not test.has(it => it.form is :call("AND" | "OR"))
-  is_one_test and test.has(it => it.form is :name(name) and not name.has('['))
 }
 
 pub fn Trial.value(self, expr: Expr) -> Value fails Stop { tidied(@unrounded(expr)) }
@@ -70,7 +55,7 @@ fn Trial.unrounded(self, expr: Expr) -> Value fails Stop {
     :truth(truth) => :truth(truth)
     :omitted => :number(0.0)
     :error(code) => fail Stop.error(code)
-    :array(_) | :reference(_) | :name(_) => fail Stop.unknown
+    :array(_) | :reference(_) | :name(_, _) => fail Stop.unknown
     :negative => number(-as_number(@unrounded(operands[0])))
     :percent => number(as_number(@unrounded(operands[0])) / 100.0)
     :arithmetic(sign) => calculate(@unrounded(operands[0]), sign, @unrounded(operands[1]))

@@ -23,7 +23,7 @@ pub fn standard_spelling(expr: Expr) -> Text {
     }
     :omitted => ""
     :reference(reference) => reference_spelling(reference)
-    :name(name) => unicode.upper(name)
+    :name(name, _) => unicode.upper(name)
     :negative => "(-{inside[0]})"
     :percent => "{inside[0]}%"
     :arithmetic(sign) => "({inside.join(sign.symbol)})"

@@ -1,5 +1,6 @@
 // A formula, once it has been read.
 import ../logic/value { Amount, Operator }
+import ./names { Extent }
 import ./reference { Reference }
 
 // Where something is in the formula's text, in bytes.
@@ -33,7 +34,7 @@ pub type Form =
   | omitted
   | reference(Reference)
   // A defined name, or a table's column.
-  | name(Text)
+  | name(Text, Extent)
   | negative
   | percent
   | arithmetic(Sign)

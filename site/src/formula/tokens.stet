@@ -2,6 +2,7 @@
 import unicode
 
 import ./address
+import ./names { apparent_extent }
 import ./precision { to_amount }
 import ./syntax { Form, Span, Unreadable }
 
@@ -150,7 +151,8 @@ fn Reader.read_named(edit self) -> Kind {
   if @sees("(") { return :function(word.trim_prefix("_XLFN.")) }
 
   if word is "TRUE" | "FALSE" { return :operand(:truth(word == "TRUE")) }
-  :operand(:name(@text[start..@at]))
+  name = @text[start..@at]
+  :operand(:name(name, apparent_extent(name)))
 }
 
 // Reads a prefix such as Rates!, 'FY 25'! or Jan:Dec!, if there is one. It takes in the @ that

@@ -58,6 +58,48 @@ pub fn Condition.leaving_it_to(self, id: Int) -> List<Step> {
   }
 }
 
+// Whether it holds if the `free` comparisons ignore their subjects, and just those in `passing`
+// pass.
+spec fn Condition.holds_freely(self, world: World, free: [Int], passing: [Int]) -> Bool {
+  match self {
+    :single(comparison) => if free.has(comparison.id) {
+      passing.has(comparison.id)
+    } else {
+      @holds(world)
+    }
+    :inverse(inner) => not inner.holds_freely(world, free, passing)
+    :both(first, second) =>
+      first.holds_freely(world, free, passing) and second.holds_freely(world, free, passing)
+    :either(first, second) =>
+      first.holds_freely(world, free, passing) or second.holds_freely(world, free, passing)
+  }
+}
+
+// The part of it that still has to give this answer if the `free` comparisons can give any.
+pub fn Condition.without(self, free: [Int], answer: Bool) -> Condition? {
+  // Whatever those comparisons give, what's left rules out no values that the whole lets through.
+  claim if result is some(rest) {
+    every world: World {
+      every passing: List<Int> {
+        if @holds_freely(world, free, passing) == answer { rest.holds(world) == answer }
+      }
+    }
+  }
+
+  match self {
+    :single(comparison) => if free.has(comparison.id) { none } else { self }
+    :inverse(inner) => :inverse(try inner.without(free, not answer))
+    :both(first, second) | :either(first, second) => {
+      is_both = self is :both(_, _)
+      match (first.without(free, answer), second.without(free, answer)) {
+        (some(a), some(b)) => if is_both { :both(a, b) } else { :either(a, b) }
+        (some(rest), none) | (none, some(rest)) if is_both == answer => rest
+        else => none
+      }
+    }
+  }
+}
+
 // One turning on the way to a branch: a condition, and the answer that it has to give.
 pub data Step { condition: Condition, answer: Bool }
 

@@ -2,6 +2,7 @@
 import ../explain/glossary { Glossary, Note }
 import ../explain/tree { Branch }
 import ../formula/evaluate { Trial }
+import ../formula/names { Extent }
 import ../logic/value { Value }
 import ./sheet { Held, Sheet }
 
@@ -29,4 +30,8 @@ pub fn with_b2(typed: Str) -> Glossary {
   var glossary = Glossary {}
   glossary.notes["B2"] = Note { typed }
   glossary
+}
+
+pub fn answered(names: [Text], extent: Extent) -> Map<Text, Extent> {
+  Map.of(names, name => (name.upper_ascii(), extent))
 }

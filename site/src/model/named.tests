@@ -21,7 +21,9 @@ pub fn any_puzzle(seed: Int) -> Puzzle {
   var rng = random.new(seed)
   loop {
     puzzle = variations(edit rng)
-    if seed % 2 == 0 or puzzle.reached([]).size > puzzle.reached(defined_names).size { return puzzle }
+    if seed % 2 == 0 or puzzle.reached([]).size > puzzle.reached(defined_names).size {
+      return puzzle
+    }
   }
 }
 
@@ -40,7 +42,10 @@ fn variations(edit rng: Rng) -> Puzzle {
       parts.push(Part { ..part, is_negated: rng.chance(if part.topic == 2 { 0.1 } else { 0.5 }) })
     }
 
-    if rng.chance(0.35) { _ = parts.remove(if rng.chance(0.6) { 0 } else { 1 }) }
+    if rng.chance(0.35) {
+      _ = parts.remove(if rng.chance(0.6) { 0 } else { 1 })
+    }
+
     gates.push(Gate { needs_all: needs_all != rng.chance(0.25), parts })
   }
 
@@ -74,12 +79,16 @@ pub fn Puzzle.reached(self, single_names: [Text]) -> Set<Int> {
 
 // One cell acts just as two that hold the same amount do.
 fn fillings(is_single: Bool) -> List<(Int, Int)> {
-  List.filled_by(9, i => (1 + i / 3, 1 + i % 3))
+  List
+    .filled_by(9, i => (1 + i / 3, 1 + i % 3))
     .filter(((a, b)) => if is_single { a == b } else { a <= b })
 }
 
 fn Puzzle.outcome(self, filling: [(Int, Int)]) -> Int {
-  if @gates[0].passes(filling) { return if @gates[1].passes(filling) { 1 } else { 2 } }
+  if @gates[0].passes(filling) {
+    return if @gates[1].passes(filling) { 1 } else { 2 }
+  }
+
   if @gates[2].passes(filling) { 3 } else if @gates[3].passes(filling) { 4 } else { 5 }
 }
 

@@ -28,7 +28,7 @@ h3 { align-self: center; padding: 0.5rem 0.75rem; font-size: 1.1rem; }
 .caption small { display: block; color: var(--muted-foreground); font-size: 0.76rem; }
 
 .track { position: relative; display: grid; place-items: center; min-height: 2.9rem; }
-.track .badge { position: relative; }
+.track .badge { position: relative; height: auto; white-space: normal; }
 .tick { position: absolute; top: 0.3rem; translate: -50%; white-space: nowrap; }
 .tick:nth-child(odd) { top: 1.5rem; }
 .tick, .tick button { font-size: 0.78rem; font-weight: 600; }

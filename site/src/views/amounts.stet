@@ -133,11 +133,14 @@ view Caption(tree: Tree, line: NumberLine, lane: Lane) {
 view Bars(tree: Tree, line: NumberLine, lane: Lane) {
   live said = requirement(Speaker { tree, glossary: state.glossary }, line.subject, lane.values)
 
-  reach = tree.branches[lane.branch].taken.reach
+  branch = tree.branches[lane.branch]
+  doubt = Speaker { tree, glossary: state.glossary }.doubt(branch)
 
-  if reach.is_unreachable() {
+  if branch.is_unreachable() {
     <span class="badge danger">"Unreachable"</span>
-  } else if not reach.is_exact {
+  } else if doubt is some(words) {
+    <span class="badge warning">{words}</span>
+  } else if not branch.taken.reach.is_exact {
     <span class="badge">"Too many combinations to chart"</span>
   } else {
     <span class.sr-only={not lane.values.intervals().is_empty()}>

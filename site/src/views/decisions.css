@@ -55,6 +55,7 @@
 .way { --name-ink: currentColor; display: flex; flex-wrap: wrap; align-items: baseline; gap: 0.25rem; }
 .requirement { padding: 0.05rem 0.45rem; border-radius: 0.3rem; background: var(--secondary); }
 .remark { --name-ink: currentColor; margin: 0.35rem 0 0; color: var(--warning); font-size: 0.87rem; }
+.remark.doubt { font-weight: 600; }
 .remark.serious { color: var(--destructive); }
 
 @media (max-width: 40rem) {

@@ -57,6 +57,8 @@ view Choice(tree: Tree, id: Int, trail: [Int], advice: [Advice]) {
 }
 
 view Arm(tree: Tree, branch: Branch, is_first: Bool, is_taken: Bool, advice: [Advice]) {
+  live doubt = Speaker { tree, glossary: state.glossary }.doubt(branch)
+
   <div
     id="branch-{branch.id}"
     class="arm"
@@ -72,7 +74,9 @@ view Arm(tree: Tree, branch: Branch, is_first: Bool, is_taken: Bool, advice: [Ad
       <p class="sentence">
         <Sentence phrase={Speaker { tree, glossary: state.glossary }.branch(branch, is_first)}/>
       </p>
-      if branch.outcome is not none and not branch.is_unreachable() {
+      if @doubt is some(said) {
+        <p class="remark doubt">"{said}."</p>
+      } else if branch.outcome is not none and not branch.is_unreachable() {
         <Ways tree={tree} branch={branch}/>
       }
       for i, item in advice key i {
@@ -84,7 +88,7 @@ view Arm(tree: Tree, branch: Branch, is_first: Bool, is_taken: Bool, advice: [Ad
       <span class="badge danger">"Unreachable"</span>
     } else if is_taken and branch.outcome is not none {
       <span class="badge success">"Your values"</span>
-    } else if branch.outcome is some(number) {
+    } else if branch.outcome is some(number) and @doubt is none {
       <button
         class="ghost small"
         aria-label="Try outcome {number}"

@@ -28,3 +28,8 @@ pub fn marked_by_keys(tab: BrowserTab) -> List<Text> {
 
   marks
 }
+
+pub fn note_of(tab: BrowserTab) -> Text {
+  tab.click("Save a handover note")
+  tab.downloads().last()?.text() else panic("a note was saved")
+}
