@@ -81,3 +81,11 @@ test "the page shows the right copy of a made-up formula, in every direction" {
       == squeezed(text_of(pieces.map(piece => piece.copied(down, right))))
   }
 }
+
+test "when two rows tie, neither is taken for the formula's own" {
+  tab = open_with("=H1*B7")
+  open_section(tab, "Copying")
+  expect tab.texts(css(".copy")) == ["=H2*B8"]
+  expect tab.texts(css(".listing .badge")) == ["May drift", "May drift"]
+  expect tab.is_visible("Copying 2") and tab.count(css(".worries button")) == 0
+}
