@@ -78,3 +78,22 @@ test "anchoring any reference adds its dollars, and changes no other text" (seed
     expect with_anchor(text_of(pieces), all_moves[i]) == text_of(mended)
   }
 }
+
+test "no verdict depends on the order of the terms, and only a clear winner's row is harmless" (
+  seed: u32,
+) {
+  var rng = random.new(seed), rows = List<Int>()
+  for _ in 0..1 + rng.below(6) { rows.push(5 + rng.below(3)) }
+
+  cells = List.filled_by(rows.size, i => "{address.column_name(i + 2)}{rows[i]}")
+  for (down, right) in [(1, 0), (0, 1), (-2, -1)] {
+    given = fates(cells.join("*"), down, columns: right)
+    expect given == fates(cells.reversed().join("*"), down, columns: right).reversed()
+    for i, row in rows {
+      is_winner = rows.all(
+        other => other == row or rows.count(it => it == other) < rows.count(it => it == row)
+      )
+      expect given[i].is_worrying != is_winner
+    }
+  }
+}
