@@ -2,7 +2,7 @@
 import storage
 import widgets/toasts
 
-import ./explain/copying { Move, likely_row, with_anchor }
+import ./explain/copying { Move, OwnRow, likely_row, with_anchor }
 import ./explain/english { Speaker }
 import ./explain/glossary { Note }
 import ./explain/tree { Branch, Tree }
@@ -34,9 +34,9 @@ pub live stated_row = @saved.value.row
 live answers = @glossary.answers()
 pub live reading = read(@formula, @answers)
 
-pub live own_row: Int? = @stated_row
-  else if @reading is :understood(tree) { likely_row(tree.formula) } else { none }
+pub live guessed_row: OwnRow = if @reading is :understood(tree) { likely_row(tree.formula) } else { :unknown }
 
+pub live own_row: OwnRow = if @stated_row is some(row) { :known(row) } else { @guessed_row }
 pub live trial = @glossary.trial()
 
 pub var section = Section.decisions

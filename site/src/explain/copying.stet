@@ -7,10 +7,14 @@ pub table Fate | title: Str            | is_worrying: Bool {
   stays        | "Stays put"           | false
   follows      | "Follows its row"     | false
   sidesteps    | "Moves sideways"      | false
+  may_drift    | "May drift"           | true
   drifts       | "Drifts"              | true
   stretches    | "Changes size"        | true
   breaks       | "Falls off the sheet" | true
 }
+
+// The row that the formula is in. It's `tied` if nobody has said, and several are equally likely.
+pub type OwnRow = known(Int) | tied(List<Int>) | unknown
 
 // A reference, all the places where it's written that way, and what it is in the copy.
 pub type Move {
@@ -35,10 +39,15 @@ spec fn keeps_anchors(before: Reference, after: Reference) -> Bool {
 
 pub fn Move.after_text(self) -> Text { @after.map(after => address.write(after)) else "#REF!" }
 
-// `own_row` is the row that the formula is in. A reference to that row is meant to follow it.
-pub fn moves(formula: Expr, offset: Offset, own_row: Int?) -> List<Move> {
+// A reference to the formula's own row is meant to follow it.
+pub fn moves(formula: Expr, offset: Offset, own_row: OwnRow) -> List<Move> {
   // What's proved of one reference's copy holds for each in the preview.
   claim every shown in result { shown.after == shown.before.copied(offset) }
+
+  // While rows tie, no reference that moves is called harmless.
+  claim every shown in result {
+    if own_row is :tied(_) and shown.after != shown.before { shown.fate.is_worrying }
+  }
 
   var found = Map<Reference, Move>()
   for (before, span) in references(formula) {
@@ -48,13 +57,13 @@ pub fn moves(formula: Expr, offset: Offset, own_row: Int?) -> List<Move> {
   found.values()
 }
 
-fn move(before: Reference, offset: Offset, own_row: Int?) -> Move {
+fn move(before: Reference, offset: Offset, own_row: OwnRow) -> Move {
   // Nobody is told that a reference stays put when it doesn't, or the other way round.
   claim (result.fate is :stays) == (before.copied(offset) == before)
 
   // A move gets no warning only if the reference lies in the formula's own row, on its own sheet.
   claim if result.fate is not :stays and not result.fate.is_worrying {
-    not before.sheet.ends_with("!") and own_row is some(row) and before.rows() == (row, row)
+    not before.sheet.ends_with("!") and own_row is :known(row) and before.rows() == (row, row)
   }
 
   after = before.copied(offset) else return Move { before, after: none, fate: :breaks }
@@ -65,9 +74,13 @@ fn move(before: Reference, offset: Offset, own_row: Int?) -> Move {
   }
 }
 
-fn fate_of_moved(before: Reference, after: Reference, own_row: Int?) -> Fate {
+fn fate_of_moved(before: Reference, after: Reference, own_row: OwnRow) -> Fate {
   if shape(before) != shape(after) { return :stretches }
-  if own_row is none or only_row(before) != own_row { return :drifts }
+  row = only_row(before) else return :drifts
+
+  // The answer needn't be one of the tied rows, so any row could still turn out to be its own.
+  if own_row is :tied(_) { return :may_drift }
+  if own_row != :known(row) { return :drifts }
   if before.columns() == after.columns() { :follows } else { :sidesteps }
 }
 
@@ -83,13 +96,15 @@ fn only_row(reference: Reference) -> Int? {
 }
 
 // A formula is probably in the row from which it reads the most cells.
-pub fn likely_row(formula: Expr) -> Int? {
+pub fn likely_row(formula: Expr) -> OwnRow {
   var cells = Map<Int, Set<Reference>>()
   for (reference, _) in references(formula) {
     if only_row(reference) is some(row) { cells.get_or_insert(row, Set()).add(reference) }
   }
 
-  cells.keys().min_by(row => -(cells.get(row)?.size else 0))
+  most = cells.map((_, in_row) => in_row.size).max() else return :unknown
+  rows = cells.keys().filter(row => cells[row].size == most)
+  if rows is [row] { :known(row) } else { :tied(rows.sorted()) }
 }
 
 // They're in the order in which they're written.

@@ -5,7 +5,7 @@ import ../formula/reference { Distance }
 import ../model/pasted { Address, Piece, any_distance, any_pasted, text_of }
 
 fn copy_of(formula: Str, rows: Distance, columns: Distance = 0) -> Text {
-  all_moves = moves(parse(formula), Offset { rows, columns }, none)
+  all_moves = moves(parse(formula), Offset { rows, columns }, :unknown)
   copied_formula(formula, all_moves).map(stretch => stretch.text).join("")
 }
 
@@ -44,12 +44,19 @@ test "a reference to the formula's own row isn't a worry" {
 }
 
 expect fates("B2*Rates!B2", 1) == [:follows, :drifts]
-expect likely_row(parse("B2*H10")) == 2
-expect likely_row(parse("Rates!B2*$C$3")) is none
+expect likely_row(parse("H10*B2")) == :tied([2, 10])
+expect likely_row(parse("Rates!B2*$C$3")) is :unknown
+
+test "a tie leaves just those verdicts open that some answer would change" {
+  formula = "B2*C2+B7*C7+H1+$H$2+Rates!B7+SUM(B$2:B7)+SUM(A6:A8)"
+  expect fates(formula, 1)[..5].all(fate => fate is :may_drift)
+  expect fates(formula, 1)[5..] == [:stays, :drifts, :stretches, :drifts]
+  expect fates("H1*B7", -1) == [:breaks, :may_drift]
+}
 
 test "anchoring changes every place where that reference is, and no other" {
   formula = "=K2+K20+k2+$K2"
-  expect with_anchor(formula, moves(parse(formula), Offset { rows: 1 }, none)[0])
+  expect with_anchor(formula, moves(parse(formula), Offset { rows: 1 }, :unknown)[0])
     == "=$K$2+K20+$K$2+$K2"
 }
 
@@ -69,7 +76,7 @@ test "anchoring any reference adds its dollars, and changes no other text" (seed
     if piece is :address(found, _) and not addresses.has(found) { addresses.push(found) }
   }
 
-  all_moves = moves(parse(text_of(pieces)), Offset { rows: 1 }, none)
+  all_moves = moves(parse(text_of(pieces)), Offset { rows: 1 }, :unknown)
   expect all_moves.size == addresses.size
   for i, chosen in addresses {
     anchored = Piece.address(chosen.with_dollars(), false)

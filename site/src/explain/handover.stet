@@ -3,16 +3,15 @@ import ../formula/address
 import ../formula/reference { Offset }
 import ./advice { advise }
 import ./constants { constants }
-import ./copying { moves }
+import ./copying { OwnRow, moves }
 import ./english { Speaker, part_name }
 import ./findings { findings }
 import ./glossary { mentions }
-import ./phrase { text_of }
+import ./phrase { listed, plain, text_of }
 
-pub fn handover_note(speaker: Speaker, own_row: Int?) -> Text {
+pub fn handover_note(speaker: Speaker, own_row: OwnRow) -> Text {
   tree = speaker.tree
   advice = findings(tree).map(finding => advise(speaker, finding))
-  drifting = moves(tree.formula, Offset { rows: 1 }, own_row).filter(it => it.fate.is_worrying)
   sections: List<(Text, List<Text>)> = [
     ("The formula", [tree.source]),
     ("Its cells", named_cells(speaker)),
@@ -22,7 +21,7 @@ pub fn handover_note(speaker: Speaker, own_row: Int?) -> Text {
     ("Buried constants", constants(speaker).map(it => "{it.shown}: {it.jobs.join("; ")}")),
     (
       "If it's copied down a row",
-      drifting.map(it => "{address.write(it.before)} becomes {it.after_text()}"),
+      drifts(speaker, own_row),
     ),
   ]
 
@@ -30,6 +29,22 @@ pub fn handover_note(speaker: Speaker, own_row: Int?) -> Text {
     .filter(((_, lines)) => not lines.is_empty())
     .map(((title, lines)) => "{title.upper_ascii()}\n{lines.join("\n")}\n")
     .join("\n")
+}
+
+fn drifts(speaker: Speaker, own_row: OwnRow) -> List<Text> {
+  var lines = List<Text>()
+  if own_row is :tied(rows) {
+    options = text_of(listed(rows.map(row => plain("{row}")), "or"))
+    lines.push("Nobody has said which row the formula is in. It could be {options}.")
+  }
+
+  for move in moves(speaker.tree.formula, Offset { rows: 1 }, own_row) {
+    if not move.fate.is_worrying { continue }
+    mark = if move.fate is :may_drift { " [{move.fate.title}]" } else { "" }
+    lines.push("{address.write(move.before)} becomes {move.after_text()}{mark}")
+  }
+
+  lines
 }
 
 fn named_cells(speaker: Speaker) -> List<Text> {

@@ -32,7 +32,7 @@ fn explain_or_refuse(formula: Str) {
 
   glossary = Glossary {}
   speaker = Speaker { tree, glossary }
-  expect handover_note(speaker, none).contains("HOW IT DECIDES")
+  expect handover_note(speaker, :unknown).contains("HOW IT DECIDES")
   expect not verdict(speaker).result.is_empty()
   expect number_lines(tree).all(line => not line.title(speaker).is_empty())
   for branch in tree.branches {

@@ -3,7 +3,7 @@ import fields
 import icons { Icon }
 import extra/data_table
 
-import ../explain/copying { Fate, Move, copied_formula, likely_row }
+import ../explain/copying { Fate, Move, copied_formula }
 import ../explain/footprint { Footprint }
 import ../explain/tree { Tree }
 import ../formula/address
@@ -30,12 +30,15 @@ pub view Preview(tree: Tree, moves: [Move]) {
         <input
           type="number"
           min="1"
-          placeholder={likely_row(tree.formula).map(row => "probably {row}") else "not known"}
+          placeholder={
+            if state.guessed_row is :known(row) { "probably {row}" } else { "not known" }
+          }
           value={state.stated_row}
           on.change={state.set_row(value)}
         />
       </label>
     </div>
+    if state.guessed_row is :tied(rows) { <RowQuestion rows={rows}/> }
     <h2>"The copy would read"</h2>
     <p class="copy">
       for i, stretch in copied_formula(tree.source, moves) key i {
@@ -59,11 +62,22 @@ pub view Preview(tree: Tree, moves: [Move]) {
   </div>
 }
 
+view RowQuestion(rows: [Int]) {
+  <div class="row question" class.unanswered={state.stated_row is none}>
+    <p>"Which row is the formula in? Press one, or type another in “Its own row”."</p>
+    for row in rows {
+      <button aria-pressed={state.stated_row == row} on.click={state.set_row(row)}>
+        "Row {row}"
+      </button>
+    }
+  </div>
+}
+
 table tone(fate: Fate) -> Literal {
-  :stays                 => "success"
-  :follows or :sidesteps => "muted"
-  :drifts or :stretches  => "warning"
-  :breaks                => "danger"
+  :stays                              => "success"
+  :follows or :sidesteps              => "muted"
+  :may_drift or :drifts or :stretches => "warning"
+  :breaks                             => "danger"
 }
 
 view Worry(move: Move) {
@@ -81,9 +95,11 @@ view Worry(move: Move) {
     if move.after is some(after) and state.glossary.reference_name(after) is some(impostor) {
       <p class="warning">"The copy would read " <strong>{impostor}</strong> " in its place."</p>
     }
-    <button on.click={state.anchor(move)}>
-      <Icon name={icons.anchor}/>"Anchor as {address.write(move.before.anchored())}"
-    </button>
+    if move.fate is not :may_drift {
+      <button on.click={state.anchor(move)}>
+        <Icon name={icons.anchor}/>"Anchor as {address.write(move.before.anchored())}"
+      </button>
+    }
   </li>
 }
 

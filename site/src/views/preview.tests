@@ -2,7 +2,7 @@ import random
 import test_tabs { BrowserTab, css }
 
 import ../model/pasted { any_pasted, text_of }
-import ./visitor { open_section, open_with }
+import ./visitor { note_of, open_section, open_with }
 
 with test_tabs
 
@@ -88,4 +88,26 @@ test "when two rows tie, neither is taken for the formula's own" {
   expect tab.texts(css(".copy")) == ["=H2*B8"]
   expect tab.texts(css(".listing .badge")) == ["May drift", "May drift"]
   expect tab.is_visible("Copying 2") and tab.count(css(".worries button")) == 0
+}
+
+test "a tied row is chosen at one press, or another is typed, and the note follows" {
+  tab = open_with("=H1*B7")
+  open_section(tab, "Copying")
+  expect tab.texts(css(".question button")) == ["Row 1", "Row 7"]
+  expect note_of(tab)
+    .ends_with("It could be 1 or 7.\nH1 becomes H2 [May drift]\nB7 becomes B8 [May drift]\n")
+  tab.type("Its own row", "3")
+  tab.press("enter")
+  expect tab.texts(css(".listing .badge")) == ["Drifts", "Drifts"]
+  tab.click("Row 7")
+  expect tab.texts(css(".listing .badge")) == ["Drifts", "Follows its row"]
+  expect note_of(tab).ends_with("DOWN A ROW\nH1 becomes H2\n")
+  tab.click("Anchor as $H$1")
+  expect tab.value("Formula") == "=$H$1*B7"
+}
+
+test "a guess with no tie asks nothing" {
+  tab = open_with("=B2*C2*H1")
+  open_section(tab, "Copying")
+  expect tab.count(css(".question")) == 0 and tab.texts(css(".worries h3")) == ["H1 Drifts"]
 }
