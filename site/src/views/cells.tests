@@ -55,3 +55,11 @@ test "every cell is listed, however many there are" {
   tab.type("Formula", "=1+1")
   expect tab.is_visible("This formula reads no cells.")
 }
+
+test "an amount that misses its threshold by a rounding error gets a warning" {
+  tab = open_with("=IF(B2-C2>=500,1,2)")
+  tab.type("Value of B2", "$33,000.20")
+  tab.type("Value of C2", "$32,500.20")
+  expect tab.texts(css(".verdict")) == ["With these values 2 by outcome 2"]
+  expect tab.screen().contains("rounding may have decided whether B2 minus C2 is at least $500")
+}
