@@ -19,10 +19,7 @@ pub fn handover_note(speaker: Speaker, own_row: OwnRow) -> Text {
     ("How it decides", decisions(speaker)),
     ("Problems", advice.map(it => "{it.title}. {text_of(it.reason)}")),
     ("Buried constants", constants(speaker).map(it => "{it.shown}: {it.jobs.join("; ")}")),
-    (
-      "If it's copied down a row",
-      drifts(speaker, own_row),
-    ),
+    ("If it's copied down a row", drifts(speaker, own_row)),
   ]
 
   sections

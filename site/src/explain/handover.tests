@@ -1,4 +1,8 @@
-import ./glossary { Glossary }
+import random
+
+import ../model/author { comparison_signs }
+import ../model/figures { one_of }
+import ./glossary { Glossary, Note }
 import ./limits { ways_to }
 import ./number_line { number_lines }
 import ./tree { Tree }
@@ -38,5 +42,28 @@ fn explain_or_refuse(formula: Str) {
   for branch in tree.branches {
     expect ways_to(speaker, branch).is_empty() == branch.is_unreachable()
     expect values_leading_to(speaker, branch) is none or not branch.is_unreachable()
+  }
+}
+
+fn dollars(cents: Int) -> Text { "{cents / 100}.{(cents % 100).zero_pad(2)}" }
+
+test "an answer that isn't the one on paper is warned of, and a miss by a cent isn't" (seed: u32) {
+  var rng = random.new(seed), glossary = Glossary {}
+  (spent, threshold, miss) = (rng.below(100_000_000), 1 + rng.below(100_000), rng.below(3) - 1)
+  glossary.notes["B2"] = Note { typed: dollars(spent + threshold + miss) }
+  glossary.notes["C2"] = Note { typed: dollars(spent) }
+  glossary.notes["D2"] = Note { typed: dollars(threshold) }
+  sign = one_of(edit rng, comparison_signs)
+  on_paper = if sign.contains(["<", "=", ">"][miss + 1]) { "1" } else { "2" }
+  test = one_of(edit rng, ["B2-C2{sign}{dollars(threshold)}", "-D2{sign}C2-B2", "B2-C2-D2{sign}E2"])
+  for frame in [
+    "IF(_,1,2)", "IFS(E2,3,NOT(_),2,TRUE,1)", "IF(AND(E2=0,_),1,2)", "SWITCH(TRUE,_,1,2)", "2-(_)",
+    "IFERROR(1/E2,IF(_,1,2))", "IF(IF(_,7,8)=7,1,2)",
+  ] {
+    tree = Tree(frame.replace("_", test))
+    speaker = Speaker { tree, glossary }
+    is_warned = handover_note(speaker, :unknown).contains("rounding may have decided")
+    expect is_warned or verdict(speaker).result == on_paper
+    expect miss == 0 or not is_warned
   }
 }
