@@ -8,6 +8,7 @@ import ./english { Speaker, part_name }
 import ./findings { findings }
 import ./glossary { mentions }
 import ./phrase { listed, plain, text_of }
+import ./verdict { rounding_warnings, verdict }
 
 pub fn handover_note(speaker: Speaker, own_row: OwnRow) -> Text {
   tree = speaker.tree
@@ -18,6 +19,7 @@ pub fn handover_note(speaker: Speaker, own_row: OwnRow) -> Text {
     ("Its defined names", extents(speaker)),
     ("How it decides", decisions(speaker)),
     ("Problems", advice.map(it => "{it.title}. {text_of(it.reason)}")),
+    ("Too close to call", close_result(speaker)),
     ("Buried constants", constants(speaker).map(it => "{it.shown}: {it.jobs.join("; ")}")),
     ("If it's copied down a row", drifts(speaker, own_row)),
   ]
@@ -26,6 +28,23 @@ pub fn handover_note(speaker: Speaker, own_row: OwnRow) -> Text {
     .filter(((_, lines)) => not lines.is_empty())
     .map(((title, lines)) => "{title.upper_ascii()}\n{lines.join("\n")}\n")
     .join("\n")
+}
+
+// A warning is about the values being tried, so they come first.
+fn close_result(speaker: Speaker) -> List<Text> {
+  warnings = rounding_warnings(speaker)
+  if warnings.is_empty() { return [] }
+
+  var lines = List<Text>()
+  for mention in mentions(speaker.tree.formula, speaker.tree.source) {
+    typed = speaker.glossary.note(mention.key).typed
+    if mention.kind is not :range and not typed.is_blank() {
+      lines.push("{mention.written}: {typed}")
+    }
+  }
+
+  lines.push("Result: {verdict(speaker).result}")
+  lines + warnings
 }
 
 fn drifts(speaker: Speaker, own_row: OwnRow) -> List<Text> {

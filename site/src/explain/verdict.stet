@@ -1,7 +1,9 @@
 // Says what the formula gives for the values that are being tried.
 import ../formula/entry { read_entry, read_error, show }
+import ./close_calls { close_calls }
 import ./english { Speaker }
 import ./glossary { mentions }
+import ./phrase { text_of }
 
 pub data Verdict { result: Text, remark: Text }
 
@@ -16,6 +18,16 @@ pub fn verdict(speaker: Speaker) -> Verdict {
   // A formula that just passes on an empty cell shows a zero.
   shown = show(if value is :blank { :number(0.0) } else { value }, speaker.glossary.unit(formula))
   Verdict { result: shown, remark: outcomes_taken(speaker) }
+}
+
+pub fn rounding_warnings(speaker: Speaker) -> List<Text> {
+  var warnings = List<Text>()
+  for test in close_calls(speaker.tree.formula, speaker.glossary.trial()) {
+    warning = "A spreadsheet's rounding may have decided whether {text_of(speaker.test(test))}. The two sides are less than a millionth apart. To be sure, put ROUND around what's worked out."
+    if not warnings.has(warning) { warnings.push(warning) }
+  }
+
+  warnings
 }
 
 fn outcomes_taken(speaker: Speaker) -> Text {

@@ -31,6 +31,14 @@ pub fn rounded(number: F64, places: Int, rounding: Rounding) -> Amount? {
   Amount.of(F64.from_decimal(if digits < 0 { -kept } else { kept }, -places))
 }
 
+// Whether they're less than that apart, by the digits that a person would see.
+pub fn is_within_a_millionth(a: Amount, b: Amount) -> Bool {
+  // The subtraction has an error of its own, which would put 500.000001 too near to 500.
+  rounded(a - b, max(places_in(a), places_in(b)), :nearest) is some(gap) and gap.abs() < 0.000001
+}
+
+fn places_in(amount: Amount) -> Int { -(amount.decimal_digits() else panic("it's finite")).1 }
+
 expect to_amount(0.1 + 0.2) == 0.3
 expect to_amount(1.1 * 50000.0) == 55000.0
 expect to_amount(123456789012.345) == 123456789012.345
@@ -39,3 +47,11 @@ expect rounded(1.005, 2, :nearest) == 1.01
 expect rounded(-2.5, 0, :nearest) == -3.0
 expect rounded(1201.0, -2, :up) == 1300.0
 expect rounded(-1.99, 1, :down) == -1.9
+
+test "a gap is within a millionth just when it's less than one" (ten_millionths: i32) {
+  start = try Amount.of(F64.from_decimal(ten_millionths, -7))
+  for gap in [-11, -10, -9, 1, 9, 10, 11] {
+    end = try Amount.of(F64.from_decimal(Int(ten_millionths) + gap, -7))
+    expect is_within_a_millionth(start, end) == (gap.abs() < 10)
+  }
+}

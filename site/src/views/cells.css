@@ -26,3 +26,4 @@ small { display: block; line-height: 1.25; }
   overflow-wrap: anywhere;
 }
 .verdict strong { font-size: 1.5rem; }
+.close-call { overflow-wrap: anywhere; }

@@ -4,7 +4,7 @@ import extra/data_table
 import ../explain/english { Speaker }
 import ../explain/glossary { Mention, mentions }
 import ../explain/tree { Tree }
-import ../explain/verdict { is_failed_number, verdict }
+import ../explain/verdict { is_failed_number, rounding_warnings, verdict }
 import ../state
 
 const columns = [
@@ -20,6 +20,7 @@ pub view Cells(tree: Tree) {
   })
 
   live answer = verdict(Speaker { tree, glossary: state.glossary })
+  live warnings = rounding_warnings(Speaker { tree, glossary: state.glossary })
 
   <section class="stack">
     <header class="row">
@@ -31,6 +32,9 @@ pub view Cells(tree: Tree) {
       <strong>{@answer.result}</strong> " "
       <span>{@answer.remark}</span>
     </p>
+    for warning in @warnings {
+      <p class="alert warning close-call" role="alert">{warning}</p>
+    }
     <data_table.Table
       table={@table}
       label="Cells"

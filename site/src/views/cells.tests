@@ -1,6 +1,6 @@
 import test_tabs { css, open_tab }
 
-import ./visitor { open_with }
+import ./visitor { note_of, open_with }
 
 with test_tabs
 
@@ -62,4 +62,23 @@ test "an amount that misses its threshold by a rounding error gets a warning" {
   tab.type("Value of C2", "$32,500.20")
   expect tab.texts(css(".verdict")) == ["With these values 2 by outcome 2"]
   expect tab.screen().contains("rounding may have decided whether B2 minus C2 is at least $500")
+}
+
+test "the warning is on the page and in the note just when a test that's reached is close" {
+  (formula, b2, c2, result, count) = each(
+    ("=IF(B2-C2>=500,1,2)", "$33,000.19", "$32,500.20", "2", 0),
+    ("=IF(B2-C2>500,1,2)", "$33,000.30", "$32,500.30", "1", 1),
+    ("=IF(ROUND(B2-C2,2)>=500,1,2)", "$33,000.20", "$32,500.20", "1", 0),
+    ("=IF(B2>0,3,IF(B2-C2>=500,1,2))", "$33,000.20", "$32,500.20", "3", 0),
+  )
+  tab = open_with(formula)
+  tab.type("Value of B2", b2)
+  tab.type("Value of C2", c2)
+  (warnings, note) = (tab.texts(css(".close-call")), note_of(tab))
+  expect tab.texts(css(".verdict strong")) == [result]
+  expect warnings.size == count and note.count("rounding") == count
+  for warning in warnings {
+    expect warning.contains("ROUND")
+    expect note.contains("B2: {b2}\nC2: {c2}\nResult: {result}\n{warning}\n")
+  }
 }

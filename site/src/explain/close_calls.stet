@@ -1,0 +1,64 @@
+// Finds the comparisons that a rounding error may have decided, for the values being tried.
+import ../formula/evaluate { Trial, is_input }
+import ../formula/precision { is_within_a_millionth }
+import ../formula/syntax { Expr, Span }
+import ../logic/value { Amount }
+import ./arms { arms, is_choice }
+
+pub fn close_calls(formula: Expr, trial: Trial) -> List<Expr> {
+  var search = Search { trial }
+  search.visit(formula)
+  search.found
+}
+
+type Search { trial: read Trial, choices_made: List<Span> = [], found: List<Expr> = [] }
+
+// It goes only where the values do.
+fn Search.visit(edit self, expr: Expr) {
+  // Inside these, a name can stand for something else than it does outside.
+  if expr.form is :call("LET" | "LAMBDA") { return }
+  if is_choice(expr) { return @visit_choice(expr) }
+
+  for position, operand in expr.operands {
+    is_backup = position == 1 and expr.form is :call("IFERROR" | "IFNA")
+    if not is_backup or @trial.needs_backup(expr) { @visit(operand) }
+  }
+
+  if is_close_call(expr, @trial) { @found.push(expr) }
+}
+
+fn Search.visit_choice(edit self, choice: Expr) {
+  // SWITCH's value is in the test of every one of its arms.
+  if @choices_made.has(choice.span) { return }
+  @choices_made.push(choice.span)
+
+  for arm in arms(choice) {
+    if arm.test is some(test) {
+      @visit(test)
+      passes = @trial.passes(test) catch _ { return }
+      if not passes { continue }
+    }
+
+    return @visit(arm.result)
+  }
+}
+
+fn is_close_call(test: Expr, trial: Trial) -> Bool {
+  if test.form is not :comparison(_) or test.operands.all(side => is_typed(side)) { return false }
+  [a, b] = test.operands.filter_map(side => compared_amount(side, trial)) else return false
+  a != b and is_within_a_millionth(a, b)
+}
+
+// Whether someone typed it, in the formula or as a value to try, so that it wasn't worked out.
+fn is_typed(side: Expr) -> Bool {
+  is_input(side) or not side.has(it => it.form is not (:number(_) | :negative | :percent))
+}
+
+fn compared_amount(side: Expr, trial: Trial) -> Amount? {
+  value = trial.value(side) catch _ { return none }
+  match value {
+    :number(amount) => amount
+    :blank => 0.0
+    :text(_) | :truth(_) => none
+  }
+}
