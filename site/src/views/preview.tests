@@ -111,3 +111,11 @@ test "a guess with no tie asks nothing" {
   open_section(tab, "Copying")
   expect tab.count(css(".question")) == 0 and tab.texts(css(".worries h3")) == ["H1 Drifts"]
 }
+
+test "half a row isn't taken for no distance at all" {
+  tab = open_with("=B2*C2*H1")
+  open_section(tab, "Copying")
+  tab.type("Rows down", "11.5")
+  expect tab.count(css(".listing .badge")) == 0
+  expect tab.is_visible("“Rows down” has to be a whole number.")
+}
