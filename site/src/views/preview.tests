@@ -119,3 +119,20 @@ test "half a row isn't taken for no distance at all" {
   expect tab.count(css(".listing .badge")) == 0
   expect tab.is_visible("“Rows down” has to be a whole number.")
 }
+
+test "there's a copy and a verdict just when the distance is a whole number that fits a sheet" {
+  set_time_limit(120s)
+  (label, furthest) = each(("Rows down", 1_048_575), ("Columns right", 16_383))
+  tab = open_preview()
+  for size in [0, 11, furthest, furthest + 1, 2_000_000] {
+    for (frame, is_whole) in [("_", true), ("-_", true), ("_.5", false), ("-_.001", false)] {
+      tab.type(label, frame.replace("_", "{size}"))
+      is_usable = is_whole and size <= furthest
+      for shown in [".copy", ".listing .badge", ".worries"] {
+        expect (tab.count(css(shown)) > 0) == is_usable
+      }
+
+      expect tab.texts(css(".alert")).any(it => it.contains(label)) != is_usable
+    }
+  }
+}
