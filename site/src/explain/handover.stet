@@ -4,13 +4,14 @@ import ../formula/reference { Offset }
 import ./advice { advise }
 import ./constants { constants }
 import ./copying { OwnRow, moves }
+import ./distance { Distances, in_words }
 import ./english { Speaker, part_name }
 import ./findings { findings }
 import ./glossary { mentions }
 import ./phrase { listed, plain, text_of }
 import ./verdict { rounding_warnings, verdict }
 
-pub fn handover_note(speaker: Speaker, own_row: OwnRow) -> Text {
+pub fn handover_note(speaker: Speaker, own_row: OwnRow, distances: Distances) -> Text {
   tree = speaker.tree
   advice = findings(tree).map(finding => advise(speaker, finding))
   sections: List<(Text, List<Text>)> = [
@@ -21,7 +22,7 @@ pub fn handover_note(speaker: Speaker, own_row: OwnRow) -> Text {
     ("Problems", advice.map(it => "{it.title}. {text_of(it.reason)}")),
     ("Too close to call", close_result(speaker)),
     ("Buried constants", constants(speaker).map(it => "{it.shown}: {it.jobs.join("; ")}")),
-    ("If it's copied down a row", drifts(speaker, own_row)),
+    copy_section(speaker, own_row, distances),
   ]
 
   sections
@@ -47,14 +48,26 @@ fn close_result(speaker: Speaker) -> List<Text> {
   lines + warnings
 }
 
-fn drifts(speaker: Speaker, own_row: OwnRow) -> List<Text> {
+// It's about the copy that the page shows, or else about one a row down.
+fn copy_section(speaker: Speaker, own_row: OwnRow, distances: Distances) -> (Text, List<Text>) {
+  offset = if distances is :usable(given) and given != (Offset {}) { given } else { Offset { rows: 1 } }
+  var lines = drifts(speaker, own_row, offset)
+  if distances is :unusable(_) {
+    if lines.is_empty() { lines.push("No reference drifts.") }
+    lines.insert(0, "The distance on the page couldn't be used, so this describes a copy one row down.")
+  }
+
+  ("If it's copied {in_words(offset)}", lines)
+}
+
+fn drifts(speaker: Speaker, own_row: OwnRow, offset: Offset) -> List<Text> {
   var lines = List<Text>()
   if own_row is :tied(rows) {
     options = text_of(listed(rows.map(row => plain("{row}")), "or"))
     lines.push("Nobody has said which row the formula is in. It could be {options}.")
   }
 
-  for move in moves(speaker.tree.formula, Offset { rows: 1 }, own_row) {
+  for move in moves(speaker.tree.formula, offset, own_row) {
     if not move.fate.is_worrying { continue }
     mark = if move.fate is :may_drift { " [{move.fate.title}]" } else { "" }
     lines.push("{address.write(move.before)} becomes {move.after_text()}{mark}")

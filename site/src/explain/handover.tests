@@ -9,6 +9,8 @@ import ./tree { Tree }
 import ./verdict { verdict }
 import ./witness { values_leading_to }
 
+const one_row_down = Distances.usable(Offset { rows: 1 })
+
 const functions = """
   IF IFS SWITCH IFERROR IFNA AND OR NOT TRUE FALSE NA ISBLANK ISNUMBER ISTEXT ISERROR ISNA SUM MIN
   MAX AVERAGE ABS INT ROUND ROUNDUP ROUNDDOWN DATE TODAY UPPER LOWER TRIM VLOOKUP HLOOKUP MATCH
@@ -36,7 +38,7 @@ fn explain_or_refuse(formula: Str) {
 
   glossary = Glossary {}
   speaker = Speaker { tree, glossary }
-  expect handover_note(speaker, :unknown).contains("HOW IT DECIDES")
+  expect handover_note(speaker, :unknown, one_row_down).contains("HOW IT DECIDES")
   expect not verdict(speaker).result.is_empty()
   expect number_lines(tree).all(line => not line.title(speaker).is_empty())
   for branch in tree.branches {
@@ -62,7 +64,7 @@ test "an answer that isn't the one on paper is warned of, and a miss by a cent i
   ] {
     tree = Tree(frame.replace("_", test))
     speaker = Speaker { tree, glossary }
-    is_warned = handover_note(speaker, :unknown).contains("rounding may have decided")
+    is_warned = handover_note(speaker, :unknown, one_row_down).contains("rounding may have decided")
     expect is_warned or verdict(speaker).result == on_paper
     expect miss == 0 or not is_warned
   }

@@ -5,7 +5,7 @@ pub const last_row = 1_048_576
 pub const last_column = 16_384
 
 pub type Position = Int where 1 <= it <= last_row
-pub type Distance = Int where -last_row <= it <= last_row, "That's further than a sheet goes."
+pub type Distance = Int where -last_row <= it <= last_row
 
 // The row or the column of a reference. It's `whole` where it's left out, as the rows are in B:B.
 pub type Line = anchored(Position) | loose(Position) | whole

@@ -1,30 +1,29 @@
 // The copying preview.
+import browser
 import fields
 import icons { Icon }
 import extra/data_table
 
 import ../explain/copying { Fate, Move, copied_formula }
+import ../explain/distance { read_distances }
 import ../explain/footprint { Footprint }
 import ../explain/tree { Tree }
 import ../formula/address
-import ../formula/reference { Distance, Offset }
 import ../state
 import ./little_sheet { Legend, LittleSheet }
 
-var rows_down: Distance? = 1
-var columns_right: Distance? = 0
-pub live offset = Offset { rows: @rows_down else 0, columns: @columns_right else 0 }
+var rows_down: Text? = "1"
+var columns_right: Text? = "0"
+pub live distances = read_distances(@rows_down, @columns_right)
 
 pub view Preview(tree: Tree, moves: [Move]) {
-  live worries = moves.filter(move => move.fate.is_worrying)
-
   <div class="stack">
     <p class="lead">
       "When a formula is copied, every row and column without a $ moves with it. That's right for the cells in its own row, and seldom for a shared rate or table."
     </p>
     <div class="row distances">
-      <label>"Rows down" <input type="number" value={edit @rows_down}/></label>
-      <label>"Columns right" <input type="number" value={edit @columns_right}/></label>
+      <DistanceField label="Rows down" typed={edit @rows_down}/>
+      <DistanceField label="Columns right" typed={edit @columns_right}/>
       <label>
         "Its own row"
         <input
@@ -39,27 +38,55 @@ pub view Preview(tree: Tree, moves: [Move]) {
       </label>
     </div>
     if state.guessed_row is :tied(rows) { <RowQuestion rows={rows}/> }
-    <h2>"The copy would read"</h2>
-    <p class="copy">
-      for i, stretch in copied_formula(tree.source, moves) key i {
-        if stretch.fate is some(fate) {
-          <span class="reference-{tone(fate)}">{stretch.text}</span>
-        } else {
-          {stretch.text}
-        }
-      }
-    </p>
-    if not @worries.is_empty() {
-      <header class="row">
-        <h2>"Did you mean these to move?"</h2><div class="end"><Legend/></div>
-      </header>
+    if @distances is :unusable(complaints) {
+      for complaint in complaints { <p class="alert danger" role="alert">{complaint}</p> }
+    } else {
+      <Verdicts tree={tree} moves={moves}/>
     }
-    <ul class="worries" tabindex="-1">
-      for move in @worries key address.write(move.before) { <Worry move={move}/> }
-    </ul>
-    <h2>"Every reference"</h2>
-    <References moves={moves}/>
   </div>
+}
+
+// A number box says that it's empty when it holds something like "1-", so `typed` is none then.
+view DistanceField(label: Str, edit typed: Text?) {
+  fn store(text: Str, heard: Event?) {
+    is_garbled = heard?.target?.as<HTMLInputElement>()?.validity.bad_input == true
+    @typed = if is_garbled { none } else { text }
+  }
+
+  <label>
+    {label}
+    <input
+      type="number"
+      value={@typed else ""}
+      on.mount={@typed = @typed else ""}
+      on.input={store(value, browser.event_of(event.handle))}
+    />
+  </label>
+}
+
+view Verdicts(tree: Tree, moves: [Move]) {
+  live worries = moves.filter(move => move.fate.is_worrying)
+
+  <h2>"The copy would read"</h2>
+  <p class="copy">
+    for i, stretch in copied_formula(tree.source, moves) key i {
+      if stretch.fate is some(fate) {
+        <span class="reference-{tone(fate)}">{stretch.text}</span>
+      } else {
+        {stretch.text}
+      }
+    }
+  </p>
+  if not @worries.is_empty() {
+    <header class="row">
+      <h2>"Did you mean these to move?"</h2><div class="end"><Legend/></div>
+    </header>
+  }
+  <ul class="worries" tabindex="-1">
+    for move in @worries key address.write(move.before) { <Worry move={move}/> }
+  </ul>
+  <h2>"Every reference"</h2>
+  <References moves={moves}/>
 }
 
 view RowQuestion(rows: [Int]) {

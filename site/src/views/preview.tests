@@ -136,3 +136,31 @@ test "there's a copy and a verdict just when the distance is a whole number that
     }
   }
 }
+
+test "the note describes the page's copy, or says that it's describing one a row down" {
+  set_time_limit(120s)
+  tab = open_with("=B2*C2*H1")
+  open_section(tab, "Copying")
+  tab.type("Rows down", "2000000")
+  expect tab.texts(css(".alert"))
+    == ["“Rows down” is further than a sheet goes, which is 1,048,575 either way."]
+  expect note_of(tab).ends_with("so this describes a copy one row down.\nH1 becomes H2\n")
+  tab.type("Rows down", "2")
+  expect tab.texts(css(".copy")) == ["=B4*C4*H3"]
+  expect note_of(tab).ends_with("IF IT'S COPIED DOWN 2 ROWS\nH1 becomes H3\n")
+  tab.type("Rows down", "")
+  expect tab.texts(css(".copy")) == ["=B2*C2*H1"]
+  expect note_of(tab).ends_with("IF IT'S COPIED DOWN A ROW\nH1 becomes H2\n")
+  tab.type("Columns right", "0.5")
+  tab.type("Formula", "=B2*C2")
+  expect note_of(tab).ends_with("a copy one row down.\nNo reference drifts.\n")
+}
+
+test "what isn't a number at all isn't taken for an empty box, and can still be finished" {
+  tab = open_preview()
+  tab.type("Rows down", "")
+  tab.press_in("Rows down", "-")
+  expect tab.is_visible("“Rows down” has to be a whole number.") and tab.count(css(".copy")) == 0
+  tab.press("2")
+  expect tab.texts(css(".copy")) == ["=(B5+C5)*#REF!+$H$2+SUM(D$2:D5)"]
+}

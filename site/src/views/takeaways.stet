@@ -6,6 +6,7 @@ import widgets/toasts
 import ../explain/english { Speaker }
 import ../explain/handover { handover_note }
 import ../state
+import ./preview
 
 pub view CopyFormula() {
   <button class="ghost small" disabled={state.formula.is_blank()} on.click={copy_formula()}>
@@ -28,6 +29,6 @@ pub view SaveNote() {
 
 fn save_note() {
   :understood(tree) = state.reading else return
-  note = handover_note(Speaker { tree, glossary: state.glossary }, state.own_row)
+  note = handover_note(Speaker { tree, glossary: state.glossary }, state.own_row, preview.distances)
   Files.download(File([note], "formula-handover.txt"))
 }
