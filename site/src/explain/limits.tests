@@ -54,6 +54,15 @@ test "an outcome that an empty cell can't reach isn't listed for a blank one" {
     == ["A1 is over 5, or empty text (“”)", "A1 is an empty cell"]
 }
 
+test "AND and OR of a range read differently through ABS, but not through SUM" {
+  (over, at_most) = ("B2:B9 without its sign is over 5", "B2:B9 without its sign is at most 5")
+  (one, all) = ("(for at least one of them)", "(for all of them)")
+  expect limits("=IF(OR(ABS(B2:B9)>5),1,2)") == ["{over} {one}", "{at_most} {all}"]
+  expect limits("=IF(AND(ABS(B2:B9)>5),1,2)") == ["{over} {all}", "{at_most} {one}"]
+  expect limits("=IF(OR(SUM(B2:B9)>5),1,2)")
+    == ["the total of B2:B9 is over 5", "the total of B2:B9 is at most 5"]
+}
+
 test "a test that's matched with TRUE is read as that test" {
   formula = each("SWITCH(TRUE,A1>5,1,A1>9,2,3)", "IF((A1>5)=TRUE,1,IF((A1<=9)=FALSE,2,3))")
   expect limits(formula) == ["A1 is over 5", "", "A1 is at most 5"]
