@@ -2,7 +2,8 @@ import random
 
 import ../model/author { comparison_signs, whole, word }
 import ../model/bridge { answered, place_of, with_b2 }
-import ../model/ranges { admits_range, any_range_test, many_cells }
+import ../model/figures { one_of }
+import ../model/ranges { admits_range, any_range_test, cell_by_cell, many_cells }
 import ../model/reader { admits, typings }
 import ../model/sheet { Held, Sheet, Term, answer, built }
 import ../model/tiers { any_tiers }
@@ -87,7 +88,12 @@ test "however many cells are written, they're listed under just the outcome that
 ) {
   var rng = random.new(seed)
   (outer, inner) = (any_range_test(edit rng), any_range_test(edit rng))
-  for cells in many_cells {
+  var written: List<Text> = many_cells
+  for frame in cell_by_cell {
+    written.push(frame.replace("_", one_of(edit rng, many_cells)))
+  }
+
+  for cells in written {
     listed_for = limits("IF({outer.text(cells)},IF({inner.text(cells)},1,2),3)")
     for pair in 0..25 {
       amounts = [F64(1 + pair / 5), F64(1 + pair % 5)]

@@ -14,6 +14,13 @@ pub const many_cells: List<Text> = [
   "'me@home.xlsx'!Budget[Cost]",
 ]
 
+// Each works cell by cell, and leaves the amounts from 1 to 5 as they are.
+pub const cell_by_cell: List<Text> = [
+  "ABS(_)", "INT(_)", "ROUND(_,0)", "ROUNDUP(_,2)", "ROUNDDOWN(ABS(-_),1)", "MOD(_,9)", "SQRT(_^2)",
+  "CEILING(_,1)", "VALUE(TRIM(UPPER(_)))", "VALUE(LEFT(_,1))", "DAY(DATE(2025,1,_))",
+  `FIND(_,"12345")`, "IFERROR(_,0)", "IFNA(_,0)", `MATCH(_,{1,2,3,4,5})`,
+]
+
 pub data RangeTest { needs_all: Bool, is_negated: Bool, sign: Text, threshold: Int }
 
 pub fn any_range_test(edit rng: Rng) -> RangeTest {
