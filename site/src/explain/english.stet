@@ -1,7 +1,7 @@
 // Puts a formula's tests and calculations into English.
 import ../formula/address
 import ../formula/entry { Unit, show, show_amount }
-import ../formula/evaluate { constant_value, fixed_answer, is_input, is_spread }
+import ../formula/evaluate { constant_value, fixed_answer, is_input, tests_many }
 import ../formula/syntax { Expr, Sign, Span }
 import ../logic/value { Operator, opposite }
 import ./arms { is_choice, is_fallback }
@@ -127,8 +127,8 @@ fn Speaker.tests(self, tests: [Expr], answer: Bool, needs_all: Bool) -> Phrase {
   said = tests.map(test => {
     is_compound = test.has(inner => inner.form is :call("AND" | "OR"))
     phrase = fill(if is_compound { "(_)" } else { "_" }, [@test(test, answer: answer)])
-    if not is_spread(test, if_unanswered: true) { return phrase }
-    phrase + plain(if is_spread(test) { " ({how_many})" } else { " ({how_many}, if several)" })
+    if not tests_many(test, if_unanswered: true) { return phrase }
+    phrase + plain(if tests_many(test) { " ({how_many})" } else { " ({how_many}, if several)" })
   })
 
   joined(said, if needs_all { " and " } else { " or " })

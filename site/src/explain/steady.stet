@@ -1,15 +1,9 @@
 // Two comparisons can only contradict each other if they're about the same single value. Being
 // spelled alike isn't enough: RAND() changes between them, and B2:B9 can hold a 3 and a 9 at once.
 import ../formula/evaluate { is_spread }
-import ../formula/functions
+import ../formula/functions { takes_range }
 import ../formula/spelling { standard_spelling }
 import ../formula/syntax { Expr }
-
-const other_steady_functions: List<Text> = [
-  "IF", "IFS", "SWITCH", "IFERROR", "IFNA", "ISERROR", "ISNA", "COUNT", "COUNTA", "COUNTIF",
-  "COUNTIFS", "SUMIF", "SUMIFS", "SUMPRODUCT", "VLOOKUP", "HLOOKUP", "MATCH", "LEFT", "RIGHT",
-  "MID", "LEN", "FIND", "SEARCH", "VALUE", "MOD", "YEAR", "MONTH", "DAY", "TODAY",
-]
 
 // Whether it's known to be one value, and the same one wherever it appears in a formula. That's
 // supposing that its `unanswered_names` are one cell each.
@@ -25,7 +19,7 @@ pub fn is_steady(expr: Expr) -> Bool {
     if not is_steady(operand) { return false }
   }
 
-  functions.can_apply(name, expr.operands.size) or other_steady_functions.has(name)
+  functions.can_apply(name, expr.operands.size) or functions.other_steady.has(name)
 }
 
 // The standard spellings of the unanswered names that would unsteady it by being several cells.
@@ -47,15 +41,4 @@ pub fn unanswered_names(expr: Expr) -> List<Text> {
 fn is_plain_range(expr: Expr) -> Bool {
   if expr.form is :array(_) { return expr.operands.all(item => is_steady(item)) }
   expr.form is :reference(_) | :name(_, _)
-}
-
-// Whether the function still gives a single value when this argument is a range.
-fn takes_range(name: Str, position: Int) -> Bool {
-  match name {
-    "SUM" | "MIN" | "MAX" | "AVERAGE" | "COUNT" | "COUNTA" | "SUMPRODUCT" => true
-    "VLOOKUP" | "HLOOKUP" | "MATCH" => position == 1
-    "COUNTIF" | "COUNTIFS" | "SUMIF" => position % 2 == 0
-    "SUMIFS" => position == 0 or position % 2 == 1
-    else => false
-  }
 }

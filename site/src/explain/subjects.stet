@@ -1,6 +1,6 @@
 // Turns a formula's tests into conditions on numbered subjects. Whatever isn't understood becomes a
 // subject of its own, so the page may miss a contradiction but doesn't invent one.
-import ../formula/evaluate { Trial, constant_value, is_cell, is_input, is_spread }
+import ../formula/evaluate { Trial, constant_value, is_cell, is_input, tests_many }
 import ../formula/operations { Stop, compare, folded, without_capitals }
 import ../formula/spelling { standard_spelling }
 import ../formula/syntax { Expr }
@@ -107,7 +107,7 @@ pub fn Catalog.add_test(edit self, test: Expr, if_skipped: Bool? = none) -> Cond
 
 fn Catalog.add_each(edit self, tests: [Expr], needs_all: Bool) -> Condition {
   if tests is [only] {
-    if not is_spread(only) { return @add_test(only, if_skipped: needs_all) }
+    if not tests_many(only) { return @add_test(only, if_skipped: needs_all) }
 
     // Whether all or any of many values pass is a single question.
     whole = Expr {

@@ -14,6 +14,7 @@ pub fn is_input(expr: Expr) -> Bool {
   :call(name) = expr.form else return is_cell(expr)
   if name is "IF" | "IFS" | "SWITCH" { return false }
   if name is "IFERROR" | "IFNA" { return expr.operands.size != 2 }
+  if name is "AND" | "OR" { return expr.operands.any(it => tests_many(it)) }
   not functions.can_apply(name, expr.operands.size) or expr.operands.any(it => is_spread(it))
 }
 
@@ -21,20 +22,32 @@ pub fn is_cell(expr: Expr) -> Bool {
   expr.form is (:name(_, _) | :reference(_)) and not is_spread(expr)
 }
 
-// Whether it stands for many values at once, as B2:B9 and B2:B9>5 do.
-pub fn is_spread(expr: Expr, if_unanswered: Bool = false) -> Bool {
+// Whether it stands for many values at once, as B2:B9 and B2:B9>5 do. ABS(B2:B9) doesn't count,
+// since it's an input, which is given one value to try.
+pub fn is_spread(expr: Expr) -> Bool {
   match expr.form {
     :array(_) | :arithmetic(:through) => true
     :reference(reference) => reference.last is not none
-    :name(_, :unanswered) => if_unanswered
     :name(_, extent) => extent is :several
-    :call(name) if not works_on_each(name) => false
-    else => expr.operands.any(operand => is_spread(operand, if_unanswered: if_unanswered))
+    :call(name) if name is not ("IF" | "NOT" | "ISBLANK" | "ISNUMBER" | "ISTEXT" | "ISERROR") =>
+      false
+    else => expr.operands.any(operand => is_spread(operand))
   }
 }
 
-fn works_on_each(function: Str) -> Bool {
-  function is "IF" | "NOT" | "ISBLANK" | "ISNUMBER" | "ISTEXT" | "ISERROR"
+// Whether AND or OR would put this test to each of many values in the person's sheet.
+pub fn tests_many(test: Expr, if_unanswered: Bool = false) -> Bool {
+  if test.form is :name(_, :unanswered) { return if_unanswered }
+  if test.form is :name(_, _) | :reference(_) | :array(_) | :arithmetic(:through) {
+    return is_spread(test)
+  }
+
+  for position, operand in test.operands {
+    if test.form is :call(name) and not functions.works_on_each(name, position) { continue }
+    if tests_many(operand, if_unanswered: if_unanswered) { return true }
+  }
+
+  false
 }
 
 pub fn Trial.value(self, expr: Expr) -> Value fails Stop { tidied(@unrounded(expr)) }
@@ -45,7 +58,9 @@ fn Trial.unrounded(self, expr: Expr) -> Value fails Stop {
     if @values.get(key) is some(given) { return given }
     if @errors.get(key) is some(code) { fail Stop.error(code) }
     if is_cell(expr) { return :blank }
-    fail Stop.unknown
+
+    // OR(ABS(B2:B9)>5) can still be worked out from a value for ABS(B2:B9).
+    if expr.form is not :call("AND" | "OR") { fail Stop.unknown }
   }
 
   operands = expr.operands

@@ -1,4 +1,4 @@
-// The functions that the page can work out from their arguments' values.
+// The functions that the page knows, and those of them that it can work out.
 import time { Date }
 import unicode
 
@@ -10,15 +10,47 @@ import ./precision { Rounding, rounded }
 // These take any number of arguments, and skip a cell that's empty or holds text.
 pub fn is_aggregate(name: Str) -> Bool { name is "SUM" | "MIN" | "MAX" | "AVERAGE" | "AND" | "OR" }
 
-pub fn can_apply(name: Str, count: Int) -> Bool {
+pub fn can_apply(name: Str, count: Int) -> Bool { is_aggregate(name) or argument_count(name) == count }
+
+fn argument_count(name: Str) -> Int? {
   match name {
-    "TRUE" | "FALSE" | "NA" => count == 0
-    "NOT" | "ABS" | "INT" | "ISBLANK" | "ISNUMBER" | "ISTEXT" | "UPPER" | "LOWER" | "TRIM" =>
-      count == 1
-    "ROUND" | "ROUNDUP" | "ROUNDDOWN" => count == 2
-    "DATE" => count == 3
-    else => is_aggregate(name)
+    "TRUE" | "FALSE" | "NA" => 0
+    "NOT" | "ABS" | "INT" | "ISBLANK" | "ISNUMBER" | "ISTEXT" | "UPPER" | "LOWER" | "TRIM" => 1
+    "ROUND" | "ROUNDUP" | "ROUNDDOWN" => 2
+    "DATE" => 3
+    else => none
   }
+}
+
+// Like those that can be applied, these give the same answer for the same arguments.
+pub const other_steady: List<Text> = [
+  "IF", "IFS", "SWITCH", "IFERROR", "IFNA", "ISERROR", "ISNA", "COUNT", "COUNTA", "COUNTIF",
+  "COUNTIFS", "SUMIF", "SUMIFS", "SUMPRODUCT", "VLOOKUP", "HLOOKUP", "MATCH", "LEFT", "RIGHT",
+  "MID", "LEN", "FIND", "SEARCH", "VALUE", "MOD", "YEAR", "MONTH", "DAY", "TODAY",
+]
+
+// All that the page knows of these is that they work cell by cell.
+const other_cell_by_cell: List<Text> = [
+  "SQRT", "POWER", "EXP", "LN", "LOG", "SIGN", "TRUNC", "CEILING", "FLOOR", "ISERR", "ISLOGICAL",
+  "EXACT", "PROPER", "SUBSTITUTE", "TEXT", "WEEKDAY",
+]
+
+// Whether the function still gives a single value when this argument is a range.
+pub fn takes_range(name: Str, position: Int) -> Bool {
+  match name {
+    "SUM" | "MIN" | "MAX" | "AVERAGE" | "COUNT" | "COUNTA" | "SUMPRODUCT" => true
+    "VLOOKUP" | "HLOOKUP" | "MATCH" => position == 1
+    "COUNTIF" | "COUNTIFS" | "SUMIF" => position % 2 == 0
+    "SUMIFS" => position == 0 or position % 2 == 1
+    else => false
+  }
+}
+
+// Whether it's known to give a value for each cell, when this argument is a range.
+pub fn works_on_each(name: Str, position: Int) -> Bool {
+  argument_count(name) is not none
+    or other_cell_by_cell.has(name)
+    or (other_steady.has(name) and not takes_range(name, position))
 }
 
 pub fn apply(name: Str, values: [Value]) -> Value fails Stop {

@@ -1,6 +1,6 @@
 import test_tabs { css, open_tab }
 
-import ./visitor { open_with }
+import ./visitor { note_of, open_with }
 
 with test_tabs
 
@@ -92,4 +92,13 @@ test "a choice inside a test is lit even when that test fails" {
 test "an outcome that one high cost and one low one would reach isn't marked unreachable" {
   tab = open_with(`=IF(AND(Costs>5000,C2="Y"),1,IF(AND(Costs<=5000,C2="Y"),2,IF(C2="Y",3,4)))`)
   expect tab.count(css(".outcome")) == 4 and tab.count(css(".unreachable")) == 0
+}
+
+test "a range that's tested through ABS is told in the note, and can be tried" {
+  tab = open_with("=IF(OR(ABS(B2:B9)>5),1,2)")
+  expect note_of(tab).contains("is over 5 (for at least one of them), use 1.")
+  tab.type("Value of ABS(B2:B9)", "6")
+  expect tab.texts(css(".verdict strong")) == ["1"]
+  tab.click("Try outcome 2")
+  expect tab.texts(css(".verdict strong")) == ["2"]
 }
