@@ -60,6 +60,9 @@ test "a mistake is explained where it is" {
     == "at 1: IF takes a test and then one or two results, but this one has 4 parts."
 }
 
+expect read("=SUM(A1#)")
+  == "at 5: A1# is a spill, and spills aren't read. Put the range that it fills in its place."
+
 test "it reads as much as Excel does, and refuses far more" {
   expect parse("IF(B2,1,1+(".repeat(64) + "0" + "))".repeat(64)).form == :call("IF")
   expect read("(".repeat(4000)) == "at 0: This is nested more deeply than a spreadsheet allows."

@@ -164,3 +164,11 @@ test "what isn't a number at all isn't taken for an empty box, and can still be 
   tab.press("2")
   expect tab.texts(css(".copy")) == ["=(B5+C5)*#REF!+$H$2+SUM(D$2:D5)"]
 }
+
+test "a call may have a space before its bracket, which the copy keeps" {
+  tab = open_with("=IF (B2>5, SUM ($C$2:$C$9), 2)")
+  expect tab.count(css(".outcome")) == 2
+  expect note_of(tab).contains("(1) If B2 is over 5, use the total of C2:C9.")
+  open_section(tab, "Copying")
+  expect tab.texts(css(".copy")) == ["=IF (B3>5, SUM ($C$2:$C$9), 2)"]
+}
