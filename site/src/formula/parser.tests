@@ -63,6 +63,38 @@ test "a mistake is explained where it is" {
 expect read("=SUM(A1#)")
   == "at 5: A1# is a spill, and spills aren't read. Put the range that it fills in its place."
 
+test "spaces before a familiar function's bracket change nothing" {
+  call = each(
+    "if(B2,1)",
+    "_xlfn.IFS(B2,1)",
+    "AND(B2)",
+    "TRUE()",
+    "ROUND(B2;0,5)",
+    "VLOOKUP(B2,C:D,2)",
+    "SQRT(B2)",
+    "LET(x,1,x)",
+    "@INDEX(B:B,2)",
+  )
+  for frame in ["=_", "=-_*2", "=NOT(_)", "=A1:_"] {
+    tight = frame.replace("_", call)
+    for space in [" ", "   ", "\n\t", "\u{a0}"] {
+      expect read(tight.replace("(", "{space}(")) == standard_spelling(parse(tight))
+    }
+  }
+}
+
+test "nothing else becomes a call by standing before a bracket" {
+  expect read("={each("B2", "B2:C9", "Rate", "Sum_2025", "5")} (C2)").ends_with("missing before (.")
+  expect read("=Year *(C2)") == "(YEAR*C2)"
+}
+
+test "a spill is refused as one, however it's written" {
+  spill = each("A1#", "$a$1#", "'FY 25'!B2#", "Costs#")
+  for frame in ["=_", "=IF(_>5,1,2)", "=SUM(_;1)", "=0,5*_", "=_:B9"] {
+    expect read(frame.replace("_", spill)).contains(": {spill} is a spill")
+  }
+}
+
 test "it reads as much as Excel does, and refuses far more" {
   expect parse("IF(B2,1,1+(".repeat(64) + "0" + "))".repeat(64)).form == :call("IF")
   expect read("(".repeat(4000)) == "at 0: This is nested more deeply than a spreadsheet allows."
