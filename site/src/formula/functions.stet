@@ -35,6 +35,20 @@ const other_cell_by_cell: List<Text> = [
   "EXACT", "PROPER", "SUBSTITUTE", "TEXT", "WEEKDAY",
 ]
 
+// Of these it knows only that they're functions.
+const other_familiar: List<Text> = [
+  "LET", "LAMBDA", "INDEX", "LOOKUP", "XLOOKUP", "CHOOSE", "AVERAGEIF", "AVERAGEIFS", "MINIFS",
+  "MAXIFS", "CONCAT", "CONCATENATE", "EDATE", "EOMONTH", "NOW", "RAND", "RANDBETWEEN",
+]
+
+pub fn is_familiar(name: Str) -> Bool {
+  is_aggregate(name)
+    or argument_count(name) is not none
+    or other_steady.has(name)
+    or other_cell_by_cell.has(name)
+    or other_familiar.has(name)
+}
+
 // Whether the function still gives a single value when this argument is a range.
 pub fn takes_range(name: Str, position: Int) -> Bool {
   match name {

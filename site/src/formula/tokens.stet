@@ -2,6 +2,7 @@
 import unicode
 
 import ./address
+import ./functions { is_familiar }
 import ./names { apparent_extent }
 import ./precision { to_amount }
 import ./syntax { Form, Span, Unreadable }
@@ -52,7 +53,7 @@ fn read_all(text: Str, decimal_mark: u8) -> List<Token> {
   }
 
   loop {
-    reader.skip_while(c => c.is_space() or c is '\u{a0}' | '\u{200b}')
+    reader.skip_while(is_space)
     start = reader.at
     if start == reader.text.size {
       if reader.array_start() is some(brace) { fail never_closed(brace) }
@@ -60,9 +61,12 @@ fn read_all(text: Str, decimal_mark: u8) -> List<Token> {
     }
 
     kind = reader.read_token()
+    if kind is :operand(:error("#")) and tokens.last() is some(before) { reader.refuse_spill(before) }
     tokens.push(Token { kind, span: Span { start, end: reader.at } })
   }
 }
+
+fn is_space(c: Char) -> Bool { c.is_space() or c is '\u{a0}' | '\u{200b}' }
 
 // `unclosed` says where each bracket and brace is that's still open.
 type Reader { text: Str, decimal_mark: u8, at: Int = 0, unclosed: List<Int> = [] }
@@ -139,6 +143,14 @@ fn Reader.read_error(edit self) -> Kind {
   :operand(:error(@text[start..@at].upper_ascii()))
 }
 
+// Takes the token before a # that has just been read.
+fn Reader.refuse_spill(self, before: Token) {
+  if before.kind is not :operand(:reference(_) | :name(_, _)) { return }
+  spill = @text[before.span.start..@at]
+  message = "{spill} is a spill, and spills aren't read. Put the range that it fills in its place."
+  fail @unreadable(before.span.start, message)
+}
+
 // Reads a reference, a function's name, TRUE, FALSE or a defined name.
 fn Reader.read_named(edit self) -> Kind {
   start = @at
@@ -148,12 +160,25 @@ fn Reader.read_named(edit self) -> Kind {
 
   word = @read_word().upper_ascii()
   if word.is_empty() { fail @unexpected(start) }
-  if @sees("(") { return :function(word.trim_prefix("_XLFN.")) }
+  if @is_called(word) { return :function(function_name(word)) }
 
   if word is "TRUE" | "FALSE" { return :operand(:truth(word == "TRUE")) }
   name = @text[start..@at]
   :operand(:name(name, apparent_extent(name)))
 }
+
+// Whether the word that has just been read starts a call. Only a familiar function may have spaces
+// before its bracket, since Rate (B2) has more likely lost a sign.
+fn Reader.is_called(self, word: Str) -> Bool {
+  if @sees("(") { return true }
+  for c in @text[@at..].chars {
+    if not is_space(c) { return c == '(' and is_familiar(function_name(word)) }
+  }
+
+  false
+}
+
+fn function_name(word: Str) -> Text { word.upper_ascii().trim_prefix("_XLFN.") }
 
 // Reads a prefix such as Rates!, 'FY 25'! or Jan:Dec!, if there is one. It takes in the @ that
 // Excel puts before some ranges.
@@ -170,12 +195,12 @@ fn Reader.read_sheet(edit self) -> Text {
 // Reads nothing if what comes next only looks like a reference, as the function LOG10 does.
 fn Reader.read_reference(edit self, sheet: Str) -> Kind? {
   start = @at
-  _ = @read_word()
+  first = @read_word()
   cell_end = @at
-  if @eat(":") { _ = @read_word() }
-  for end in [@at, cell_end] {
+  last = if @eat(":") { @read_word() } else { first }
+  for (end, word) in [(@at, last), (cell_end, first)] {
     @at = end
-    if @sees("(") or @sees("!") { continue }
+    if @is_called(word) or @sees("!") { continue }
     if address.parse(@text[start..end], sheet: sheet) is some(found) {
       return :operand(:reference(found))
     }
