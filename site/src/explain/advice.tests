@@ -32,6 +32,7 @@ test "sound formulas have no findings" {
   expect titles("SWITCH(A1>5,TRUE,1,FALSE,2)").is_empty()
   expect titles("IF(A1<0,1,IF(A1=0,2,3))").is_empty()
   expect titles("IF(A1<=0,1,IF(A1>=1,2,3))").is_empty()
+  expect titles("IF(A1<=9,1,IF(A1>=10,2,3))").is_empty()
 }
 
 test "an unreachable branch is blamed on just the tests that contradict each other" {
