@@ -3,6 +3,7 @@
 .stack > :is(h2, header) { margin-top: 0.7rem; }
 .distances input { width: 8.5rem; background: var(--card); }
 .distances input:invalid { border-color: var(--destructive); }
+.question [aria-pressed="true"] { background: var(--name-ink); color: var(--background); }
 
 .copy, .worries li {
   margin: 0;
