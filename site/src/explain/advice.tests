@@ -202,3 +202,12 @@ test "a name is explained as B2 or B2:B9 is once it's answered for, and no more 
     expect advice.title.contains(" would be ") or of_ranges.has(advice.title)
   }
 }
+
+test "a long list inside a branch that depends on many names is weighed in time" {
+  set_time_limit(120s)
+  any_high = "OR({List.filled_by(60, i => "Fee_{i}>1").join(",")})"
+  codes = List.filled_by(100, i => "B2={i},{i}").join(",")
+  found = titles("IF({any_high},1,IF({any_high},IFS({codes},TRUE,0),2))")
+  expect found.size == 1
+    and found[0].starts_with("Outcomes 2 to 102 would be unreachable if Fee_0,")
+}

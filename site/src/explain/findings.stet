@@ -52,7 +52,7 @@ fn dead_end(tree: Tree, branch: Branch) -> Finding? {
   impasse = branch.impasse else panic("nothing reaches it")
   choice = tree.choices.first_where(it => it.branches.has(branch.id))
     else panic("every branch is in a choice")
-  outer = impasse_in(tree.catalog, tree.branches[choice.branches[0]].asked)
+  outer = choice.impasse
   if is_certain(outer) or (outer is not none and not branch.is_unreachable()) { return none }
 
   blamed = causes(impasse.way, impasse.way.reach.contradiction())

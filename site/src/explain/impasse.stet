@@ -7,16 +7,19 @@ import ./tree { Way }
 // A part of a way that contradicts itself, so long as the names in `if_one_cell` are one cell each.
 pub data Impasse { way: Way, if_one_cell: List<Text> = [] }
 
-// Returns none if no contradiction is found in the way.
-pub fn impasse_in(catalog: Catalog, way: Way) -> Impasse? {
+// Returns none if no contradiction is found in the way. `earlier` is any that it has already met,
+// which saves a slow search for names.
+pub fn impasse_in(catalog: Catalog, way: Way, earlier: Impasse? = none) -> Impasse? {
   claim (result is not none) == way.reach.is_unreachable()
 
   if not way.reach.is_unreachable() { return none }
+  if is_certain(earlier) { return earlier }
   names = names_on(catalog, way)
   if names.is_empty() { return Impasse { way } }
 
   certain = without(catalog, way, names)
   if certain.reach.is_unreachable() { return Impasse { way: certain } }
+  if earlier is not none { return earlier }
 
   var found = Impasse { way: blamed_part(way) }
   for name in names_on(catalog, found.way) {

@@ -51,7 +51,14 @@ pub fn Branch.spans(self) -> List<Span> {
 
 // A choice in the middle of a calculation has a `part` number, by which sentences refer to it.
 // `guards` has each IFERROR or IFNA that has to meet an error for it to be made.
-pub data Choice { span: Span, part: Int?, branches: List<Int> = [], guards: List<Expr> = [] }
+pub data Choice {
+  span: Span,
+  part: Int?,
+  // Why it's never made, if it isn't.
+  impasse: Impasse?,
+  branches: List<Int> = [],
+  guards: List<Expr> = [],
+}
 
 // Branches and choices are in the order in which they're written, and their ids are their
 // positions.
@@ -73,23 +80,23 @@ pub fn Tree.new(source: Str, answers: Map<Text, Extent> = Map()) -> Tree fails U
   set_extents(edit formula, extents)
 
   var tree = Tree { source, formula, asked_names, catalog: Catalog() }
-  tree.roots = tree.add_choices(formula, Way { reach: Reach() }, is_whole: true)
+  tree.roots = tree.add_choices(formula, Way { reach: Reach() }, none, is_whole: true)
   tree
 }
 
-fn Tree.add_choices(edit self, expr: Expr, way: Way, is_whole: Bool = false) -> List<Int> {
+fn Tree.add_choices(edit self, expr: Expr, way: Way, impasse: Impasse?, is_whole: Bool = false) -> List<Int> {
   // Inside these, a name can stand for something else than it does outside.
   if expr.form is :call("LET" | "LAMBDA") { return [] }
 
   if is_choice(expr) {
     // SWITCH's value is in the test of every one of its arms.
     if @choices.any(choice => choice.span == expr.span) { return [] }
-    return [@add_choice(expr, way, is_whole)]
+    return [@add_choice(expr, way, impasse, is_whole)]
   }
 
   var found = List<Int>()
   for position, operand in expr.operands {
-    for choice in @add_choices(operand, way) {
+    for choice in @add_choices(operand, way, impasse) {
       if position == 1 and expr.form is :call("IFERROR" | "IFNA") {
         @choices[choice].guards.push(expr)
       }
@@ -101,32 +108,33 @@ fn Tree.add_choices(edit self, expr: Expr, way: Way, is_whole: Bool = false) -> 
   found
 }
 
-fn Tree.add_choice(edit self, expr: Expr, way: Way, is_whole: Bool) -> Int {
+fn Tree.add_choice(edit self, expr: Expr, way: Way, impasse: Impasse?, is_whole: Bool) -> Int {
   choice = @choices.size
   part = if is_whole { none } else { some(@choices.count(it => it.part is not none) + 1) }
-  @choices.push(Choice { span: expr.span, part })
+  @choices.push(Choice { span: expr.span, part, impasse })
 
-  var remaining = way
+  var remaining = way, met = impasse
   for arm in arms(expr) {
     // Nobody wrote a fallback, so it's only worth showing if it can happen.
-    if is_fallback(arm.result) and is_certain(impasse_in(@catalog, remaining)) { break }
+    if is_fallback(arm.result) and is_certain(met) { break }
 
-    id = @add_branch(arm, remaining)
+    id = @add_branch(arm, remaining, met)
     @choices[choice].branches.push(id)
     if @branches[id].condition is some(condition) {
       remaining = remaining.after(id, condition, false)
+      met = impasse_in(@catalog, remaining, earlier: met)
     }
   }
 
   choice
 }
 
-fn Tree.add_branch(edit self, arm: Arm, asked: Way) -> Int {
+fn Tree.add_branch(edit self, arm: Arm, asked: Way, met: Impasse?) -> Int {
   id = @branches.size
   condition = arm.test.map(test => @catalog.add_test(test))
   taken = if condition is some(tested) { asked.after(id, tested, true) } else { asked }
   outcome = if is_choice(arm.result) { none } else { some(@outcomes().size + 1) }
-  impasse = impasse_in(@catalog, taken)
+  impasse = impasse_in(@catalog, taken, earlier: met)
   @branches.push(Branch {
     id,
     test: arm.test,
@@ -138,8 +146,8 @@ fn Tree.add_branch(edit self, arm: Arm, asked: Way) -> Int {
     outcome,
   })
 
-  in_test = if arm.test is some(test) { @add_choices(test, asked) } else { List<Int>() }
-  in_result = @add_choices(arm.result, taken, is_whole: true)
+  in_test = if arm.test is some(test) { @add_choices(test, asked, met) } else { List<Int>() }
+  in_result = @add_choices(arm.result, taken, impasse, is_whole: true)
   @branches[id].in_test = in_test
   @branches[id].in_result = in_result
   id
