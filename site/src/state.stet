@@ -34,7 +34,11 @@ pub live stated_row = @saved.value.row
 live answers = @glossary.answers()
 pub live reading = read(@formula, @answers)
 
-pub live guessed_row: OwnRow = if @reading is :understood(tree) { likely_row(tree.formula) } else { :unknown }
+pub live guessed_row: OwnRow = if @reading is :understood(tree) {
+  likely_row(tree.formula)
+} else {
+  :unknown
+}
 
 pub live own_row: OwnRow = if @stated_row is some(row) { :known(row) } else { @guessed_row }
 pub live trial = @glossary.trial()

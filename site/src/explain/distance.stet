@@ -8,11 +8,15 @@ data Complaint { message: Text }
 // A box's text is none if the browser couldn't read it as a number.
 pub fn read_distances(rows_down: Text?, columns_right: Text?) -> Distances {
   var offset = Offset {}, complaints = List<Text>()
-  { offset.rows = read_distance(rows_down, "Rows down", last_row) } catch complaint {
+  {
+    offset.rows = read_distance(rows_down, "Rows down", last_row)
+  } catch complaint {
     complaints.push(complaint.message)
   }
 
-  { offset.columns = read_distance(columns_right, "Columns right", last_column) } catch complaint {
+  {
+    offset.columns = read_distance(columns_right, "Columns right", last_column)
+  } catch complaint {
     complaints.push(complaint.message)
   }
 
@@ -48,8 +52,10 @@ fn one_way(distance: Distance, forward: Str, back: Str, noun: Str) -> Text? {
 
 expect read_distances("2.0", "") == :usable(Offset { rows: 2 })
 expect read_distances("1e3", "-3") == :usable(Offset { rows: 1000, columns: -3 })
+
 expect read_distances(none, "1e30") == :unusable([
   "“Rows down” has to be a whole number.",
   "“Columns right” is further than a sheet goes, which is 16,383 either way.",
 ])
+
 expect in_words(Offset { rows: -2000, columns: -1 }) == "up 2,000 rows and left a column"

@@ -57,11 +57,19 @@ test "a test of many cells says whether one of them is enough" {
 }
 
 test "a function that makes one value of a range says nothing of how many" {
-  term = each("SUM(ABS(C2:C9))", "ABS(MAX(C2:C9))", "VLOOKUP(C2,F:G,2)", "COUNTIF(F:F,C2)", "MyMacro(C2:C9)", "SUM(Costs)")
+  term = each(
+    "SUM(ABS(C2:C9))",
+    "ABS(MAX(C2:C9))",
+    "VLOOKUP(C2,F:G,2)",
+    "COUNTIF(F:F,C2)",
+    "MyMacro(C2:C9)",
+    "SUM(Costs)",
+  )
   expect not say("OR({term}>5)").contains("of them")
 }
 
-expect say("OR(ABS(Costs)>5)") == "whether Costs without its sign is over 5 (for at least one of them, if several)"
+expect say("OR(ABS(Costs)>5)")
+  == "whether Costs without its sign is over 5 (for at least one of them, if several)"
 
 test "a sentence is true of just the amounts that pass its test" (seed: u32) {
   (formula, sheets) = any_amount_test(seed)

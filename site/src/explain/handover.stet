@@ -50,11 +50,19 @@ fn close_result(speaker: Speaker) -> List<Text> {
 
 // It's about the copy that the page shows, or else about one a row down.
 fn copy_section(speaker: Speaker, own_row: OwnRow, distances: Distances) -> (Text, List<Text>) {
-  offset = if distances is :usable(given) and given != (Offset {}) { given } else { Offset { rows: 1 } }
+  offset = if distances is :usable(given) and given != (Offset {}) {
+    given
+  } else {
+    Offset { rows: 1 }
+  }
+
   var lines = drifts(speaker, own_row, offset)
   if distances is :unusable(_) {
     if lines.is_empty() { lines.push("No reference drifts.") }
-    lines.insert(0, "The distance on the page couldn't be used, so this describes a copy one row down.")
+    lines.insert(
+      0,
+      "The distance on the page couldn't be used, so this describes a copy one row down.",
+    )
   }
 
   ("If it's copied {in_words(offset)}", lines)

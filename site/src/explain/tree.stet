@@ -84,7 +84,13 @@ pub fn Tree.new(source: Str, answers: Map<Text, Extent> = Map()) -> Tree fails U
   tree
 }
 
-fn Tree.add_choices(edit self, expr: Expr, way: Way, impasse: Impasse?, is_whole: Bool = false) -> List<Int> {
+fn Tree.add_choices(
+  edit self,
+  expr: Expr,
+  way: Way,
+  impasse: Impasse?,
+  is_whole: Bool = false,
+) -> List<Int> {
   // Inside these, a name can stand for something else than it does outside.
   if expr.form is :call("LET" | "LAMBDA") { return [] }
 

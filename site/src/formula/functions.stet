@@ -10,7 +10,9 @@ import ./precision { Rounding, rounded }
 // These take any number of arguments, and skip a cell that's empty or holds text.
 pub fn is_aggregate(name: Str) -> Bool { name is "SUM" | "MIN" | "MAX" | "AVERAGE" | "AND" | "OR" }
 
-pub fn can_apply(name: Str, count: Int) -> Bool { is_aggregate(name) or argument_count(name) == count }
+pub fn can_apply(name: Str, count: Int) -> Bool {
+  is_aggregate(name) or argument_count(name) == count
+}
 
 fn argument_count(name: Str) -> Int? {
   match name {

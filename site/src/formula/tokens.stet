@@ -61,7 +61,10 @@ fn read_all(text: Str, decimal_mark: u8) -> List<Token> {
     }
 
     kind = reader.read_token()
-    if kind is :operand(:error("#")) and tokens.last() is some(before) { reader.refuse_spill(before) }
+    if kind is :operand(:error("#")) and tokens.last() is some(before) {
+      reader.refuse_spill(before)
+    }
+
     tokens.push(Token { kind, span: Span { start, end: reader.at } })
   }
 }

@@ -40,7 +40,14 @@ fn add_terms(edit pieces: List<Piece>, edit rng: Rng, dialect: Dialect, depth: I
 
     match rng.below(8) {
       0 | 1 if depth > 0 => {
-        pieces.push(:other(one_of(edit rng, ["IF(", "sum( ", "LOG10(", "@INDEX(", "IF (", "Max\n\u{a0}("])))
+        pieces.push(:other(one_of(edit rng, [
+          "IF(",
+          "sum( ",
+          "LOG10(",
+          "@INDEX(",
+          "IF (",
+          "Max\n\u{a0}(",
+        ])))
         add_terms(edit pieces, edit rng, dialect, depth - 1)
         pieces.push(:other(dialect.separator))
         add_terms(edit pieces, edit rng, dialect, depth - 1)

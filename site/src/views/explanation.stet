@@ -17,7 +17,12 @@ import ./problems { Problems }
 pub view Explanation(tree: Tree) {
   live found = findings(tree)
   live advice = @found.map(finding => advise(Speaker { tree, glossary: state.glossary }, finding))
-  live moves: List<copying.Move> = if preview.distances is :usable(offset) { copying.moves(tree.formula, offset, state.own_row) } else { [] }
+  live moves: List<copying.Move> = if preview.distances is :usable(offset) {
+    copying.moves(tree.formula, offset, state.own_row)
+  } else {
+    []
+  }
+
   live buried = constants(Speaker { tree, glossary: state.glossary })
 
   <tabs.Tabs
