@@ -8,6 +8,7 @@ import ./explain/glossary { Note }
 import ./explain/tree { Branch, Tree }
 import ./explain/witness { values_leading_to }
 import ./formula/names { Extent }
+import ./formula/settings { Settings }
 import ./formula/syntax { Span, Unreadable }
 import ./work { Work }
 
@@ -30,9 +31,11 @@ pub live formula = @saved.value.formula
 pub live glossary = @saved.value.glossary
 pub live stated_row = @saved.value.row
 
-// The tree follows only this much of the glossary, so typing a name or a value doesn't rebuild it.
+// The tree follows only this much of the glossary, so typing a name or a value to try doesn't
+// rebuild it.
 live answers = @glossary.answers()
-pub live reading = read(@formula, @answers)
+live settings = @glossary.settings()
+pub live reading = read(@formula, @answers, @settings)
 
 pub live guessed_row: OwnRow = if @reading is :understood(tree) {
   likely_row(tree.formula)
@@ -48,9 +51,9 @@ pub var section = Section.decisions
 // The parts of the formula that belong to whatever is under the pointer, or has the focus.
 pub var pointed_at: List<Span> = []
 
-fn read(text: Str, given: Map<Text, Extent>) -> Reading {
+fn read(text: Str, given: Map<Text, Extent>, kept: Settings) -> Reading {
   if text.is_blank() { return :empty }
-  Reading.understood(Tree(text, answers: given)) catch problem { :unreadable(problem) }
+  Reading.understood(Tree(text, answers: given, settings: kept)) catch problem { :unreadable(problem) }
 }
 
 pub fn point_at(spans: [Span]) { @pointed_at = spans }
@@ -79,6 +82,11 @@ pub fn set_name(key: Str, name: Str) {
 pub fn set_extent(key: Str, extent: Extent) {
   offer_undo.stop()
   @saved.change(it => it.glossary.notes.get_or_insert(key, Note {}).extent = extent)
+}
+
+pub fn mark_setting(key: Str, is_setting: Bool) {
+  offer_undo.stop()
+  @saved.change(it => it.glossary.notes.get_or_insert(key, Note {}).is_setting = is_setting)
 }
 
 pub fn try_value(key: Str, typed: Str) {

@@ -46,7 +46,8 @@ pub fn Work.is_own(self) -> Bool {
   given = example()
   is_renamed = @glossary.notes.any((key, note) => note.name != given.glossary.note(key).name)
   has_answers = not @glossary.answers().is_empty()
-  self != blank() and (@formula != given.formula or is_renamed or has_answers)
+  has_marks = @glossary.notes.any((_, note) => note.is_setting)
+  self != blank() and (@formula != given.formula or is_renamed or has_answers or has_marks)
 }
 
 pub fn Work.set_formula(edit self, formula: Str) {
@@ -63,12 +64,16 @@ pub fn Work.set_formula(edit self, formula: Str) {
   @formula = formula
 }
 
-// The example's names would mislead if they stuck to the same cells in someone's own formula.
+// The example's names would mislead if they stuck to the same cells in someone's own formula. What
+// they've marked as a setting is theirs, and loses only that name.
 fn Work.drop_example_notes(edit self) {
   examples = example().glossary
-  @glossary.notes.retain(
-    (key, note) => note.name.is_empty() or note.name != examples.note(key).name
-  )
+  for key, example_note in examples.notes {
+    note = @glossary.note(key)
+    if note.name != example_note.name { continue }
+    if note.is_setting { @glossary.notes[key].name = "" } else { @glossary.notes.swap_remove(key) }
+  }
+
   @may_have_example_notes = false
 }
 

@@ -181,6 +181,11 @@ fn Speaker.short_name(self, expr: Expr) -> Phrase? {
     return marked(show(date, :date), :figure)
   }
 
+  if @tree.settings.held_by(expr) is some(value) {
+    name = @glossary.name(expr) else label(expr, @tree.source)
+    return marked("{name} ({show(value, @glossary.unit(expr))})", :name)
+  }
+
   if is_input(expr) or expr.operands.is_empty() { return marked(try @glossary.name(expr), :name) }
   marked(part_name(try @tree.choices.first_where(choice => choice.span == expr.span)?.part), :part)
 }

@@ -1,4 +1,5 @@
-// What the person has said about a formula's cells: a name for each, and a value to try.
+// What the person has said about a formula's cells: a name for each, a value to try, and which of
+// them are settings.
 import fields
 import json { Json }
 
@@ -7,11 +8,13 @@ import ../formula/entry { Unit, read_entry, read_error }
 import ../formula/evaluate { Trial, is_cell, is_input }
 import ../formula/names { Extent }
 import ../formula/reference { Reference }
+import ../formula/settings { Settings, can_be_setting }
 import ../formula/spelling { reference_spelling, standard_spelling }
 import ../formula/syntax { Expr, Span }
+import ../logic/value { Value }
 
 // `extent` is their answer about a defined name.
-pub data Note { name: Text = "", typed: Text = "", extent: Extent = :unanswered }
+pub data Note { name: Text = "", typed: Text = "", extent: Extent = :unanswered, is_setting: Bool = false }
 pub Note is Json
 
 // The notes are kept by their inputs' standard spellings.
@@ -40,13 +43,45 @@ pub fn Glossary.answers(self) -> Map<Text, Extent> {
   answers
 }
 
+// A cell that's empty or holds an error counts as unmarked.
+pub fn Glossary.settings(self) -> Settings {
+  var settings = Settings {}
+  for key, note in @notes {
+    if note.is_setting and note.value() is some(value) { settings.values[key] = value }
+  }
+
+  settings
+}
+
+fn Note.value(self) -> Value? {
+  if @typed.is_blank() or read_error(@typed) is not none { return none }
+  read_entry(@typed).value
+}
+
+// Why a cell counts as unmarked, though it's marked as a setting.
+pub fn Glossary.ignored_mark(self, mention: Mention) -> Text? {
+  note = @note(mention.key)
+  if not note.is_setting { return none }
+  reason = if not mention.can_be_setting {
+    "isn't taken for one cell"
+  } else if note.typed.is_blank() {
+    "has no value"
+  } else if note.value() is none {
+    "holds an error"
+  } else {
+    return none
+  }
+
+  "{mention.written} {reason}, so it isn't used as a setting."
+}
+
 pub fn Glossary.trial(self) -> Trial {
   var trial = Trial {}
   for key, note in @notes {
     if read_error(note.typed) is some(code) {
       trial.errors[key] = code
-    } else if not note.typed.is_blank() {
-      trial.values[key] = read_entry(note.typed).value
+    } else if note.value() is some(value) {
+      trial.values[key] = value
     }
   }
 
@@ -92,7 +127,7 @@ fn result_units(pairs: [Unit]) -> List<Unit> {
 pub type MentionKind = cell | range | lookup
 
 // Something that the formula reads, and all the places where it does.
-pub data Mention { key key: Text, written: Text, kind: MentionKind, spans: List<Span> = [] }
+pub data Mention { key key: Text, written: Text, kind: MentionKind, can_be_setting: Bool, spans: List<Span> = [] }
 pub Mention is fields.Fields
 
 pub fn mentions(formula: Expr, source: Str) -> List<Mention> {
@@ -111,8 +146,8 @@ fn add_mentions(edit found: Map<Text, Mention>, expr: Expr, source: Str) {
   }
 
   key = standard_spelling(expr)
-  found.get_or_insert(key, Mention { key, written: label(expr, source), kind }).spans
-    .push(expr.span)
+  first = Mention { key, written: label(expr, source), kind, can_be_setting: can_be_setting(expr) }
+  found.get_or_insert(key, first).spans.push(expr.span)
 }
 
 // What to call something that hasn't been given a name.

@@ -18,6 +18,7 @@ pub fn handover_note(speaker: Speaker, own_row: OwnRow, distances: Distances) ->
     ("The formula", [tree.source]),
     ("Its cells", named_cells(speaker)),
     ("Its defined names", extents(speaker)),
+    ("Its settings", settings(speaker)),
     ("How it decides", decisions(speaker)),
     ("Problems", advice.map(it => "{it.title}. {text_of(it.reason)}")),
     ("Too close to call", close_result(speaker)),
@@ -95,6 +96,15 @@ fn extents(speaker: Speaker) -> List<Text> {
     :one_cell => "{name} is one cell."
     :several => "{name} is several cells."
     :unanswered => "Nobody has said whether {name} is one cell or several."
+  })
+}
+
+fn settings(speaker: Speaker) -> List<Text> {
+  mentions(speaker.tree.formula, speaker.tree.source).filter_map(mention => {
+    note = speaker.glossary.note(mention.key)
+    if not note.is_setting { return none }
+    name = speaker.glossary.name_for(mention.key).map(it => " ({it})") else ""
+    some(speaker.glossary.ignored_mark(mention) else "{mention.written}{name}: {note.typed.trim()}")
   })
 }
 

@@ -2,6 +2,7 @@
 import ../formula/evaluate { Trial }
 import ../formula/names { Extent, names_to_ask, set_extents }
 import ../formula/parser { parse }
+import ../formula/settings { Settings }
 import ../formula/syntax { Expr, Span, Unreadable }
 import ../logic/condition { Condition, Step }
 import ../logic/reach { Reach }
@@ -67,19 +68,20 @@ pub data Tree {
   formula: Expr,
   // The defined names that the person is asked about, as written, by their standard spellings.
   asked_names: Map<Text, Text>,
+  settings: Settings,
   catalog: Catalog,
   branches: List<Branch> = [],
   choices: List<Choice> = [],
   roots: List<Int> = [],
 }
 
-pub fn Tree.new(source: Str, answers: Map<Text, Extent> = Map()) -> Tree fails Unreadable {
+pub fn Tree.new(source: Str, answers: Map<Text, Extent> = Map(), settings: Settings = Settings {}) -> Tree fails Unreadable {
   var formula = parse(source)
   asked_names = names_to_ask(formula)
   extents = Map.of(asked_names.keys(), key => (key, answers.get(key) else Extent.unanswered))
   set_extents(edit formula, extents)
 
-  var tree = Tree { source, formula, asked_names, catalog: Catalog() }
+  var tree = Tree { source, formula, asked_names, settings: settings.within(formula), catalog: Catalog() }
   tree.roots = tree.add_choices(formula, Way { reach: Reach() }, none, is_whole: true)
   tree
 }

@@ -10,7 +10,8 @@
   overflow-wrap: anywhere;
 }
 
-input { width: 100%; min-width: 0; min-height: 2rem; height: 2rem; background: var(--card); }
+input[type="checkbox"] { display: block; margin-inline: auto; }
+input:not([type="checkbox"]) { width: 100%; min-width: 0; min-height: 2rem; height: 2rem; background: var(--card); }
 input::placeholder { font-style: italic; }
 small { display: block; line-height: 1.25; }
 
@@ -26,4 +27,4 @@ small { display: block; line-height: 1.25; }
   overflow-wrap: anywhere;
 }
 .verdict strong { font-size: 1.5rem; }
-.close-call { overflow-wrap: anywhere; }
+.close-call, .ignored-mark { overflow-wrap: anywhere; }

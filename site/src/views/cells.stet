@@ -1,4 +1,4 @@
-// Where a person names the cells, and tries values in them.
+// Where a person names the cells, tries values in them, and marks the settings.
 import extra/data_table
 
 import ../explain/english { Speaker }
@@ -11,6 +11,7 @@ const columns = [
   data_table.column("written", "Cell", sortable: false),
   data_table.column("name", "Call it", has_data: false),
   data_table.column("value", "Try a value", has_data: false),
+  data_table.column("setting", "Setting", width: 60, has_data: false),
 ]
 
 pub view Cells(tree: Tree) {
@@ -46,10 +47,21 @@ pub view Cells(tree: Tree) {
         match field {
           "written" => <Address mention={mention}/>
           "name" => <NameField mention={mention}/>
+          "setting" => <SettingBox mention={mention}/>
           else => if mention.kind is not :range { <ValueField mention={mention}/> }
         }
       }
     </data_table.Table>
+    for mention in @rows {
+      if state.glossary.ignored_mark(mention) is some(why) {
+        <p class="alert warning ignored-mark">{why}</p>
+      }
+    }
+    if @rows.any(row => row.can_be_setting) {
+      <small class="muted">
+        "A setting is the same for every row, as a threshold or a rate is."
+      </small>
+    }
   </section>
 }
 
@@ -73,6 +85,20 @@ view NameField(mention: Mention) {
     on.focus={state.point_at(mention.spans)}
     on.blur={state.point_at([])}
   />
+}
+
+// A mark can be taken off a name even while that isn't taken for one cell.
+view SettingBox(mention: Mention) {
+  live is_setting = state.glossary.note(mention.key).is_setting
+
+  if mention.can_be_setting or @is_setting {
+    <input
+      type="checkbox"
+      aria-label="{mention.written} is a setting"
+      checked={@is_setting}
+      on.change={state.mark_setting(mention.key, checked)}
+    />
+  }
 }
 
 view ValueField(mention: Mention) {

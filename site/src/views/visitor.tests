@@ -8,6 +8,11 @@ pub fn open_with(formula: Str) -> BrowserTab {
   tab
 }
 
+pub fn set_setting(tab: BrowserTab, cell: Str, typed: Str) {
+  tab.type("Value of {cell}", typed)
+  tab.click("{cell} is a setting")
+}
+
 pub fn open_section(tab: BrowserTab, title: Str) {
   label = tab.texts(css("[role=tab]")).first_where(it => it.starts_with(title)) else title
   tab.click(css("[role=tab]", text: label))

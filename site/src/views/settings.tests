@@ -1,0 +1,74 @@
+import test_tabs { BrowserTab, css, open_tab }
+
+import ./visitor { note_of, open_section, open_with, set_setting }
+
+with test_tabs
+
+fn first_sentence(tab: BrowserTab) -> Text { tab.texts(css(".sentence"))[0] }
+
+test "a sentence gives a setting's value, until it's unmarked" {
+  tab = open_with("=IF(B2<=$M$2,B2*m2,0)")
+  tab.type("Name for M2", "Small grant limit")
+  set_setting(tab, "M2", "$25,000")
+  tab.reload()
+  said = "Small grant limit ($25,000)"
+  expect first_sentence(tab) == "If B2 is at most {said}, use B2 times {said}."
+  expect note_of(tab).contains("ITS SETTINGS\nM2 (Small grant limit): $25,000\n")
+
+  tab.click("M2 is a setting")
+  expect first_sentence(tab)
+    == "If B2 is at most Small grant limit, use B2 times Small grant limit."
+  expect not note_of(tab).contains("SETTINGS")
+}
+
+test "a setting that's empty or holds an error counts as unmarked, and the page says so" {
+  (typed, reason) = each((" ", "has no value"), ("#n/a", "holds an error"))
+  tab = open_with("=IF(B2<=$M$2,1,0)")
+  set_setting(tab, "M2", "5")
+  expect tab.count(css(".ignored-mark")) == 0
+  tab.type("Value of M2", typed)
+  why = "M2 {reason}, so it isn't used as a setting."
+  expect tab.texts(css(".ignored-mark")) == [why] and note_of(tab).contains(why)
+  expect first_sentence(tab) == "If B2 is at most M2, use 1."
+}
+
+test "a defined name is a setting only while it's taken for one cell" {
+  tab = open_with("=IF(Cap>B2,1,SUM(C2:C9))")
+  expect tab.count(css(".cells [type=checkbox]")) == 2
+  set_setting(tab, "Cap", "5")
+  expect first_sentence(tab) == "If Cap (5) is over B2, use 1."
+
+  tab.type("Formula", "=IF(OR(Cap>B2),1,0)")
+  for answer in ["Several", "One cell"] {
+    expect tab.texts(css(".ignored-mark"))
+      == ["Cap isn't taken for one cell, so it isn't used as a setting."]
+    expect not first_sentence(tab).contains("5")
+    tab.click("{answer}: Cap")
+  }
+
+  expect first_sentence(tab) == "If Cap (5) is over B2, use 1."
+}
+
+test "a mark goes wherever a friendly name does" {
+  tab = open_with("=B2*M2")
+  set_setting(tab, "M2", "5%")
+  tab.type("Formula", "=C9")
+  tab.click("Show the example")
+  tab.click("Back to my earlier formula")
+  tab.type("Formula", "=M2+1")
+  expect tab.texts(css(".overall")) == ["The result is M2 (5%) plus 100%."]
+  tab.click("Explain my own")
+  tab.paste("Formula", "=M2+1")
+  expect not tab.is_checked("M2 is a setting")
+}
+
+test "a mark that's made on the example is someone's own work, but the example's name isn't" {
+  tab = open_tab("/")
+  tab.click("K3 is a setting")
+  tab.click("Show the example")
+  expect not tab.is_checked("K3 is a setting")
+  tab.click("Back to my earlier formula")
+  tab.type("Formula", "=K2*K3")
+  expect tab.texts(css(".overall")) == ["The result is K2 times K3 ($40,000)."]
+  expect tab.value("Value of K2") == ""
+}
