@@ -1,6 +1,7 @@
 // What copying a formula to another cell would do to each of its references.
 import ../formula/address
 import ../formula/reference { Offset, Reference }
+import ../formula/settings { Settings }
 import ../formula/syntax { Expr, Span }
 
 pub table Fate | title: Str            | is_worrying: Bool {
@@ -39,8 +40,13 @@ spec fn keeps_anchors(before: Reference, after: Reference) -> Bool {
 
 pub fn Move.after_text(self) -> Text { @after.map(after => address.write(after)) else "#REF!" }
 
-// A reference to the formula's own row is meant to follow it.
-pub fn moves(formula: Expr, offset: Offset, own_row: OwnRow) -> List<Move> {
+// A reference to the formula's own row is meant to follow it, unless it's a setting.
+pub fn moves(
+  formula: Expr,
+  offset: Offset,
+  own_row: OwnRow,
+  settings: Settings = Settings {},
+) -> List<Move> {
   // What's proved of one reference's copy holds for each in the preview.
   claim every shown in result { shown.after == shown.before.copied(offset) }
 
@@ -49,9 +55,17 @@ pub fn moves(formula: Expr, offset: Offset, own_row: OwnRow) -> List<Move> {
     if own_row is :tied(_) and shown.after != shown.before { shown.fate.is_worrying }
   }
 
+  // A setting that moves is a warning in any row, and never one that waits for the row.
+  claim every shown in result {
+    if settings.has_cell(shown.before) and shown.after != shown.before {
+      shown.fate is :drifts | :stretches | :breaks
+    }
+  }
+
   var found = Map<Reference, Move>()
   for (before, span) in references(formula) {
-    found.get_or_insert(before, move(before, offset, own_row)).spans.push(span)
+    row: OwnRow = if settings.has_cell(before) { :unknown } else { own_row }
+    found.get_or_insert(before, move(before, offset, row)).spans.push(span)
   }
 
   found.values()
@@ -95,10 +109,11 @@ fn only_row(reference: Reference) -> Int? {
   if reference.first.row is :loose(row) and reference.far().row == :loose(row) { row } else { none }
 }
 
-// A formula is probably in the row from which it reads the most cells.
-pub fn likely_row(formula: Expr) -> OwnRow {
+// A formula is probably in the row from which it reads the most cells, settings aside.
+pub fn likely_row(formula: Expr, settings: Settings = Settings {}) -> OwnRow {
   var cells = Map<Int, Set<Reference>>()
   for (reference, _) in references(formula) {
+    if settings.has_cell(reference) { continue }
     if only_row(reference) is some(row) { cells.get_or_insert(row, Set()).add(reference) }
   }
 

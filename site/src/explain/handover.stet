@@ -76,7 +76,7 @@ fn drifts(speaker: Speaker, own_row: OwnRow, offset: Offset) -> List<Text> {
     lines.push("Nobody has said which row the formula is in. It could be {options}.")
   }
 
-  for move in moves(speaker.tree.formula, offset, own_row) {
+  for move in moves(speaker.tree.formula, offset, own_row, settings: speaker.tree.settings) {
     if not move.fate.is_worrying { continue }
     mark = if move.fate is :may_drift { " [{move.fate.title}]" } else { "" }
     lines.push("{address.write(move.before)} becomes {move.after_text()}{mark}")

@@ -1,6 +1,7 @@
 // What the sheet keeps the same for every row.
 import ../logic/value { Value }
-import ./spelling { standard_spelling }
+import ./reference { Reference }
+import ./spelling { reference_spelling, standard_spelling }
 import ./syntax { Expr }
 
 // The settings' values, by their cells' standard spellings.
@@ -28,6 +29,10 @@ fn Settings.add_keys(self, edit keys: Set<Text>, expr: Expr) {
 pub fn Settings.held_by(self, cell: Expr) -> Value? {
   if @values.is_empty() or not can_be_setting(cell) { return none }
   @values.get(standard_spelling(cell))
+}
+
+pub fn Settings.has_cell(self, reference: Reference) -> Bool {
+  @values.has(reference_spelling(reference))
 }
 
 pub fn can_be_setting(expr: Expr) -> Bool {

@@ -2,7 +2,7 @@ import random
 import test_tabs { BrowserTab, css }
 
 import ../model/pasted { any_pasted, text_of }
-import ./visitor { note_of, open_section, open_with }
+import ./visitor { note_of, open_section, open_with, set_setting }
 
 with test_tabs
 
@@ -171,4 +171,39 @@ test "a call may have a space before its bracket, which the copy keeps" {
   expect note_of(tab).contains("(1) If B2 is over 5, use the total of C2:C9.")
   open_section(tab, "Copying")
   expect tab.texts(css(".copy")) == ["=IF (B3>5, SUM ($C$2:$C$9), 2)"]
+}
+
+test "a setting doesn't count toward guessing the row, unless it has no value" {
+  tab = open_with("=H1*B7")
+  open_section(tab, "Copying")
+  set_setting(tab, "H1", "10%")
+  expect tab.count(css(".question")) == 0
+  expect tab.texts(css(".listing .badge")) == ["Drifts", "Follows its row"]
+  expect note_of(tab).ends_with("DOWN A ROW\nH1 becomes H2\n")
+  tab.type("Value of H1", "")
+  expect tab.count(css(".question")) == 1
+}
+
+test "a setting drifts even in the formula's own row, and is still one once it's anchored" {
+  tab = open_with("=B7*H7")
+  open_section(tab, "Copying")
+  set_setting(tab, "H7", "10%")
+  expect tab.texts(css(".worries h3")) == ["H7 Drifts"] and note_of(tab).contains("H7 becomes H8")
+  tab.click("Anchor as $H$7")
+  expect tab.value("Formula") == "=B7*$H$7" and tab.is_checked("H7 is a setting")
+  expect tab.count(css(".worries li")) == 0
+
+  tab.type("Formula", "=B7*H7")
+  tab.click("H7 is a setting")
+  expect tab.texts(css(".listing .badge")) == ["Follows its row", "Follows its row"]
+}
+
+test "a setting drifts while rows tie, and in a copy to the side" {
+  tab = open_with("=B2*B7*H7")
+  open_section(tab, "Copying")
+  set_setting(tab, "H7", "10%")
+  tab.type("Rows down", "0")
+  tab.type("Columns right", "1")
+  expect tab.texts(css(".listing .badge")) == ["May drift", "May drift", "Drifts"]
+  expect tab.is_visible("Anchor as $H$7")
 }
