@@ -89,9 +89,14 @@ pub fn mark_setting(key: Str, is_setting: Bool) {
   @saved.change(it => it.glossary.notes.get_or_insert(key, Note {}).is_setting = is_setting)
 }
 
-pub fn try_value(key: Str, typed: Str) {
+pub fn set_value(key: Str, typed: Str) {
   offer_undo.stop()
   @saved.change(it => it.glossary.notes.get_or_insert(key, Note {}).typed = typed)
+}
+
+pub fn try_value(key: Str, typed: Str) {
+  offer_undo.stop()
+  @saved.change(it => it.glossary.try_value(key, typed))
 }
 
 pub fn try_branch(tree: Tree, branch: Branch) {

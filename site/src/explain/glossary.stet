@@ -58,6 +58,23 @@ fn Note.value(self) -> Value? {
   read_entry(@typed).value
 }
 
+// No mark is made or lost, and what's marked keeps its value.
+pub spec fn keeps_settings(before: Glossary, after: Glossary) -> Bool {
+  every key: Text {
+    after.note(key).is_setting == before.note(key).is_setting
+      and if before.note(key).is_setting { after.note(key).typed == before.note(key).typed }
+  }
+}
+
+// Types a value that the page has picked. Even an empty cell is left alone if it's marked, since
+// filling it would make up a setting.
+pub fn Glossary.try_value(edit self, key: Str, typed: Str) {
+  claim keeps_settings(old self, self)
+  claim if not old @note(key).is_setting { @note(key).typed == typed }
+
+  if not @note(key).is_setting { @notes.get_or_insert(key, Note {}).typed = typed }
+}
+
 // Why a cell counts as unmarked, though it's marked as a setting.
 pub fn Glossary.ignored_mark(self, mention: Mention) -> Text? {
   note = @note(mention.key)

@@ -3,12 +3,13 @@ import ../formula/entry { write_entry }
 import ../formula/evaluate { is_input }
 import ../formula/operations { as_number, without_capitals }
 import ../formula/spelling { standard_spelling }
+import ../formula/syntax { Expr }
 import ../logic/cases { Case }
 import ../logic/interval { Interval }
 import ../logic/value { Value }
 import ../logic/value_set { ValueSet }
 import ./english { Speaker }
-import ./glossary { Glossary, Note }
+import ./glossary { Glossary, keeps_settings }
 import ./limits { named_values, subject_unit }
 import ./samples { amount_within }
 import ./subjects { Subject }
@@ -17,6 +18,8 @@ import ./tree { Branch, Tree }
 // Returns the glossary with some values changed. The search only sets cells that are tested
 // directly, so finding none doesn't mean that the branch is unreachable.
 pub fn values_leading_to(speaker: Speaker, branch: Branch) -> Glossary? {
+  claim if result is some(found) { keeps_settings(speaker.glossary, found) }
+
   for case in branch.taken.reach.cases {
     var proposed = fitted_to(speaker, case)
     add_errors(edit proposed, speaker.tree, branch)
@@ -31,7 +34,7 @@ fn add_errors(edit glossary: Glossary, tree: Tree, branch: Branch) {
   for guard in tree.choices.flat_map(choice => choice.guards) {
     [risky, backup] = guard.operands else continue
     if is_input(risky) and backup.span.contains(branch.result.span) {
-      glossary.notes.get_or_insert(standard_spelling(risky), Note {}).typed = "#N/A"
+      glossary.try_value(standard_spelling(risky), "#N/A")
     }
   }
 }
@@ -41,28 +44,37 @@ fn fitted_to(speaker: Speaker, case: Case) -> Glossary {
   var glossary: Glossary = speaker.glossary
   for number, values in case.limits {
     subject = speaker.tree.catalog.subjects[number]
-    if not is_input(subject.expr()) { continue }
-    for value in candidates(Speaker { tree: speaker.tree, glossary }, number, values) {
+    (cell, rival) = sides(subject, glossary)
+    if not is_input(cell) { continue }
+    for value in candidates(Speaker { tree: speaker.tree, glossary }, number, rival, values) {
       if fits(subject, glossary, values) { break }
       typed = write_entry(value, subject_unit(speaker, number))
-      glossary.notes.get_or_insert(standard_spelling(subject.expr()), Note {}).typed = typed
+      glossary.try_value(standard_spelling(cell), typed)
     }
   }
 
   glossary
 }
 
-fn candidates(speaker: Speaker, subject: Int, values: ValueSet) -> List<Value> {
-  match speaker.tree.catalog.subjects[subject] {
-    :value(_) => numbers_within(values.intervals())
-      + named_values(speaker, subject).map(named => named.spelled)
-      + [Value.text("Something else"), Value.blank]
-    :contest(_, rival) => {
-      level = as_number(speaker.glossary.trial().value(rival)) catch _ { return [] }
-      numbers_within(Interval {}.passing(:not_equal, level)) + [Value.number(level)]
-    }
-    :question(_, _) => [:truth(true), :truth(false)]
+// What to type in, and what that's compared with if it's in a contest.
+fn sides(subject: Subject, glossary: Glossary) -> (Expr, Expr?) {
+  :contest(first, second) = subject else return (subject.expr(), none)
+  if glossary.note(standard_spelling(first)).is_setting { (second, first) } else { (first, second) }
+}
+
+fn candidates(speaker: Speaker, subject: Int, rival: Expr?, values: ValueSet) -> List<Value> {
+  if rival is some(other) {
+    level = as_number(speaker.glossary.trial().value(other)) catch _ { return [] }
+    return numbers_within(Interval {}.passing(:not_equal, level)) + [Value.number(level)]
   }
+
+  if speaker.tree.catalog.subjects[subject] is :question(_, _) {
+    return [:truth(true), :truth(false)]
+  }
+
+  numbers_within(values.intervals())
+    + named_values(speaker, subject).map(named => named.spelled)
+    + [Value.text("Something else"), Value.blank]
 }
 
 fn numbers_within(intervals: [Interval]) -> List<Value> {

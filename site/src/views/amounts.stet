@@ -72,7 +72,12 @@ view Chart(tree: Tree, line: NumberLine, trail: [Int]) {
 }
 
 view Axis(tree: Tree, line: NumberLine, name: Str, stop: Int?) {
-  live input = tree.catalog.subjects[line.subject].input()
+  live typed_in = tree.catalog.subjects[line.subject].input()
+  live input: Text? = if @typed_in is some(key) and not state.glossary.note(key).is_setting {
+    key
+  } else {
+    none
+  }
 
   fn try_stop(chosen: Int) {
     (some(key), some(amount)) = (@input, line.amount_at(chosen)) else return

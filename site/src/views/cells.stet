@@ -109,7 +109,7 @@ view ValueField(mention: Mention) {
     placeholder={if mention.kind is :lookup { "from your sheet" } else { "empty" }}
     autocomplete="off"
     value={@typed}
-    on.input={state.try_value(mention.key, value)}
+    on.input={state.set_value(mention.key, value)}
     on.focus={state.point_at(mention.spans)}
     on.blur={state.point_at([])}
   />

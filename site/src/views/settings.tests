@@ -72,3 +72,22 @@ test "a mark that's made on the example is someone's own work, but the example's
   expect tab.texts(css(".overall")) == ["The result is K2 times K3 ($40,000)."]
   expect tab.value("Value of K2") == ""
 }
+
+test "trying an outcome types in the other cell, even if the setting is empty" {
+  typed = each("100", "")
+  tab = open_with("=IF($M$2<B2,1,2)")
+  set_setting(tab, "M2", typed)
+  for outcome in [1, 2] {
+    tab.click("Try outcome {outcome}")
+    expect tab.texts(css(".taken .outcome-number")) == ["{outcome}"]
+    expect tab.value("Value of M2") == typed
+  }
+}
+
+test "a marked cell has no slider, and no threshold to click" {
+  tab = open_with("=IF(M2>5,1,2)")
+  open_section(tab, "Amounts")
+  expect tab.is_visible("Slide M2") and tab.is_visible("Try M2 at exactly 5")
+  tab.click("M2 is a setting")
+  expect not tab.is_visible("Slide M2") and not tab.is_visible("Try M2 at exactly 5")
+}
