@@ -10,6 +10,7 @@
   --name-ink: light-dark(#1f54a8, #93b8f7);
   --highlighter: light-dark(#ffe98a, #5f4f0c);
   --twig: light-dark(#d3cdbf, #4b4740);
+  --dormant: light-dark(#6b46a8, #c3a9f2);
   --hatching: repeating-linear-gradient(-45deg, var(--destructive-soft) 0 2px, var(--card) 2px 8px);
   --indent: 0.9rem;
   --gutter: clamp(0.75rem, 2.5vw, 2rem);
@@ -53,6 +54,8 @@
   font-size: 0.78rem;
   font-weight: 700;
 }
+
+.badge.not-reached { border: 1px dotted var(--dormant); background: var(--card); color: var(--dormant); }
 
 .question { padding: 0.4rem 0.8rem; border: 1px solid var(--border); border-radius: var(--radius); }
 .question.unanswered { border-color: var(--warning-mark); background: var(--warning-soft); }

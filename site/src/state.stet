@@ -38,7 +38,7 @@ live settings = @glossary.settings()
 pub live reading = read(@formula, @answers, @settings)
 
 pub live guessed_row: OwnRow = if @reading is :understood(tree) {
-  likely_row(tree.formula, settings: tree.settings)
+  likely_row(tree.formula, settings: tree.settings())
 } else {
   :unknown
 }

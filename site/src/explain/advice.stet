@@ -15,7 +15,10 @@ pub fn tally(tree: Tree) -> Text {
   outcomes = tree.outcomes()
   dead = outcomes.count(id => tree.branches[id].is_unreachable())
   total = "This formula has {outcomes.size.with_noun("outcome", "outcomes")}"
-  if dead == 0 { "{total}." } else { "{total}, and {dead} of them can never be reached." }
+  lasting = if dead == 0 { "{total}." } else { "{total}, and {dead} of them can never be reached." }
+  shut = outcomes.count(id => tree.branches[id].is_shut_off())
+  if shut == 0 { return lasting }
+  "{lasting} {shut.with_noun("outcome is", "outcomes are")} not reached with these settings."
 }
 
 pub fn advise(speaker: Speaker, finding: Finding) -> Advice {

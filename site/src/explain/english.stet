@@ -12,6 +12,8 @@ import ./tree { Branch, Tree }
 
 pub data Speaker { tree: read Tree, glossary: read Glossary }
 
+pub const not_reached = "Not reached with these settings"
+
 pub fn part_name(number: Int) -> Text { "Part {address.column_name(number)}" }
 
 pub table relation(operator: Operator, unit: Unit) -> Str {
@@ -94,10 +96,12 @@ pub fn Speaker.one_cell_each(self, keys: [Text]) -> Phrase {
   fill(if keys.size == 1 { "_ is one cell" } else { "_ are one cell each" }, [listed(names, "and")])
 }
 
-// What's said in place of "Unreachable", while that depends on an answer.
+// What's said in place of "Unreachable" or "Not reached", while that depends on an answer.
 pub fn Speaker.doubt(self, branch: Branch) -> Text? {
   names = branch.doubts()
-  if names.is_empty() { none } else { "Would be unreachable if {text_of(@one_cell_each(names))}" }
+  if names.is_empty() { return none }
+  fate = if branch.standing is :shut_off(_) { "not be reached with these settings" } else { "be unreachable" }
+  "Would {fate} if {text_of(@one_cell_each(names))}"
 }
 
 // Says that a test gives this answer.
@@ -181,7 +185,7 @@ fn Speaker.short_name(self, expr: Expr) -> Phrase? {
     return marked(show(date, :date), :figure)
   }
 
-  if @tree.settings.held_by(expr) is some(value) {
+  if @tree.settings().held_by(expr) is some(value) {
     name = @glossary.name(expr) else label(expr, @tree.source)
     return marked("{name} ({show(value, @glossary.unit(expr))})", :name)
   }

@@ -26,6 +26,7 @@ pub type Problem =
 pub data Finding { branch: Int, problem: Problem, if_one_cell: List<Text> = [] }
 
 pub fn findings(tree: Tree) -> List<Finding> {
+  if tree.bare is some(bare) { return findings(bare.value).filter(it => it.problem is :unreachable(_)) }
   dead = tree.branches.filter_map(branch => dead_end(tree, branch))
   var found = dead
   for branch in tree.branches {

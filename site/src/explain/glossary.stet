@@ -47,7 +47,7 @@ pub fn Glossary.answers(self) -> Map<Text, Extent> {
 pub fn Glossary.settings(self) -> Settings {
   var settings = Settings {}
   for key, note in @notes {
-    if note.is_setting and note.value() is some(value) { settings.values[key] = value }
+    if note.is_setting and note.value() is some(value) { settings.cells.values[key] = value }
   }
 
   settings

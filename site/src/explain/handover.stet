@@ -5,7 +5,7 @@ import ./advice { advise }
 import ./constants { constants }
 import ./copying { OwnRow, moves }
 import ./distance { Distances, in_words }
-import ./english { Speaker, part_name }
+import ./english { Speaker, not_reached, part_name }
 import ./findings { findings }
 import ./glossary { mentions }
 import ./phrase { listed, plain, text_of }
@@ -76,7 +76,7 @@ fn drifts(speaker: Speaker, own_row: OwnRow, offset: Offset) -> List<Text> {
     lines.push("Nobody has said which row the formula is in. It could be {options}.")
   }
 
-  for move in moves(speaker.tree.formula, offset, own_row, settings: speaker.tree.settings) {
+  for move in moves(speaker.tree.formula, offset, own_row, settings: speaker.tree.settings()) {
     if not move.fate.is_worrying { continue }
     mark = if move.fate is :may_drift { " [{move.fate.title}]" } else { "" }
     lines.push("{address.write(move.before)} becomes {move.after_text()}{mark}")
@@ -125,7 +125,7 @@ fn add_choice(edit lines: List<Text>, speaker: Speaker, id: Int, indent: Str) {
   for position, branch_id in choice.branches {
     branch = speaker.tree.branches[branch_id]
     number = branch.outcome.map(outcome => "({outcome}) ") else ""
-    mark: Text? = if branch.is_unreachable() { "Unreachable" } else { speaker.doubt(branch) }
+    mark: Text? = if branch.is_unreachable() { "Unreachable" } else if branch.is_shut_off() { not_reached } else { speaker.doubt(branch) }
     warning = mark.map(it => " [{it}]") else ""
     lines.push("{indent}{number}{text_of(speaker.branch(branch, position == 0))}{warning}")
     for inner in branch.choices() { add_choice(edit lines, speaker, inner, "{indent}    ") }

@@ -35,6 +35,21 @@ pub fn is_certain(impasse: Impasse?) -> Bool {
   impasse is some(found) and found.if_one_cell.is_empty()
 }
 
+// A branch is `unreachable` whatever the settings hold, or `shut_off` only by what they hold now.
+// Either is certain only if it lists no names.
+pub type Standing = open | unreachable(if_one_cell: List<Text>) | shut_off(if_one_cell: List<Text>)
+
+// `lasting` is found without the settings' values, and `for_now` with them.
+pub fn standing(lasting: Impasse?, for_now: Impasse?) -> Standing {
+  // What the settings hold neither makes a branch unreachable nor hides that it is.
+  claim (result is :unreachable(names) and names.is_empty()) == is_certain(lasting)
+  claim (result is :shut_off(names) and names.is_empty()) == (is_certain(for_now) and not is_certain(lasting))
+
+  if is_certain(for_now) and not is_certain(lasting) { return :shut_off([]) }
+  if lasting is some(found) { return :unreachable(found.if_one_cell) }
+  if for_now is some(found) { :shut_off(found.if_one_cell) } else { :open }
+}
+
 fn names_on(catalog: Catalog, way: Way) -> Set<Text> {
   comparisons = way.reach.route.flat_map(step => step.condition.comparisons())
   Set.of(comparisons.flat_map(it => catalog.written[it.id].unanswered))

@@ -1,6 +1,5 @@
 // Says which values lead to a branch, as in "Cost is over $25,000 and at most $100,000".
 import ../formula/entry { Unit, show, show_amount }
-import ../formula/evaluate { constant_value }
 import ../logic/cases { Case }
 import ../logic/interval { Interval }
 import ../logic/value { Operator, Value }
@@ -109,13 +108,13 @@ pub fn named_values(speaker: Speaker, subject: Int) -> List<NamedValue> {
   for written in speaker.tree.catalog.written {
     if written.comparison.subject != subject { continue }
     value: Value = match written.comparison.check {
-      :amount(_, _) => continue
+      :amount(_, _) | :fixed(_) => continue
       :is_text(text) => :text(text)
       :is_truth(truth) => :truth(truth)
       :is_blank => :blank
     }
 
-    spelled = written.expr.operands.filter_map(side => constant_value(side)).first() else value
+    spelled = written.expr.operands.filter_map(side => speaker.tree.settings().value_of(side)).first() else value
     if not named.any(it => it.value == value) { named.push(NamedValue { value, spelled }) }
   }
 

@@ -1,7 +1,8 @@
 // Turns a formula's tests into conditions on numbered subjects. Whatever isn't understood becomes a
 // subject of its own, so the page may miss a contradiction but doesn't invent one.
-import ../formula/evaluate { Trial, constant_value, is_cell, is_input, tests_many }
+import ../formula/evaluate { Trial, is_cell, is_input, tests_many }
 import ../formula/operations { Stop, compare, folded, without_capitals }
+import ../formula/settings { Settings }
 import ../formula/spelling { standard_spelling }
 import ../formula/syntax { Expr }
 import ../logic/condition { Comparison, Condition, World }
@@ -62,8 +63,10 @@ fn steady_spelling(expr: Expr) -> Text? {
 // if the `unanswered` names are one cell each.
 pub data Written { comparison: Comparison, expr: Expr, unanswered: List<Text> }
 
-// A formula's subjects by their numbers, and its comparisons by their ids.
+// A formula's subjects by their numbers, and its comparisons by their ids. The `settings` are read
+// as if their values were written in the formula.
 pub type Catalog {
+  pub readonly settings: Settings,
   pub readonly subjects: List<Subject> = [],
   pub readonly written: List<Written> = [],
   numbers: Map<Text, Int> = Map(),
@@ -72,7 +75,7 @@ pub type Catalog {
     0 <= number < @subjects.size and @subjects[number].key() == key
   }
 
-pub fn Catalog.new() -> Catalog { Catalog {} }
+pub fn Catalog.new(settings: Settings = Settings {}) -> Catalog { Catalog { settings } }
 
 pub fn Catalog.checks_on(self, subject: Int) -> List<Check> {
   @written.filter_map(it => if it.comparison.subject == subject {
@@ -83,6 +86,7 @@ pub fn Catalog.checks_on(self, subject: Int) -> List<Check> {
 }
 
 pub fn Catalog.add_test(edit self, test: Expr, if_skipped: Bool? = none) -> Condition {
+  if @read_settings(test, if_skipped) is some(reading) { return @add(test, reading) }
   if matched_test(test) is some((side, wanted)) {
     inner = @add_test(test.operands[side])
     return if wanted { inner } else { :inverse(inner) }
@@ -141,10 +145,18 @@ fn as_question(test: Expr, if_skipped: Bool?) -> Reading {
   Reading { subject: :question(test, if_skipped), check: :is_truth(true) }
 }
 
+// A test of settings alone goes just one way.
+fn Catalog.read_settings(self, test: Expr, if_skipped: Bool?) -> Reading? {
+  if not @settings.decide(test) { return none }
+  subject = Subject.question(test, if_skipped)
+  answer = subject.tried(@settings.cells) catch _ { return none }
+  Reading { subject, check: :fixed(answer == :truth(true)) }
+}
+
 fn Catalog.read_comparison(self, left: Expr, operator: Operator, right: Expr) -> Reading? {
   // Whatever its sides hold, the reading passes just when the comparison does.
   claim if result is some(reading) {
-    match (constant_value(left), constant_value(right)) {
+    match (@settings.value_of(left), @settings.value_of(right)) {
       (none, some(b)) => identical(reading.subject, Subject.value(left))
         and every a: Value { reading.agrees(a, a, operator, b) }
       (some(a), none) => identical(reading.subject, Subject.value(right))
@@ -161,12 +173,12 @@ fn Catalog.read_comparison(self, left: Expr, operator: Operator, right: Expr) ->
   }
 
   // A comparison with an amount is never given up on.
-  claim if (constant_value(left), constant_value(right)) is (none, some(:number(_)))
+  claim if (@settings.value_of(left), @settings.value_of(right)) is (none, some(:number(_)))
       | (some(:number(_)), none) {
     result is not none
   }
 
-  match (constant_value(left), constant_value(right)) {
+  match (@settings.value_of(left), @settings.value_of(right)) {
     (none, some(fixed)) => against_fixed(left, operator, fixed)
     (some(fixed), none) => against_fixed(right, mirrored(operator), fixed)
     (some(_), some(_)) => none

@@ -7,7 +7,7 @@ import ../formula/syntax { Expr, Span, Unreadable }
 import ../logic/condition { Condition, Step }
 import ../logic/reach { Reach }
 import ./arms { Arm, arms, is_choice, is_fallback }
-import ./impasse { Impasse, impasse_in, is_certain }
+import ./impasse { Impasse, Standing, impasse_in, is_certain, standing }
 import ./subjects { Catalog }
 
 // How a place in the formula is reached. `askers` has the branch whose test makes each step.
@@ -26,8 +26,9 @@ pub data Branch {
   // The way to its test, and the way on from there to its result.
   asked: Way,
   taken: Way,
-  // Why it can't be taken, if it can't.
+  // Why it can't be taken with the tree's settings, if it can't.
   impasse: Impasse?,
+  standing: Standing,
   // Outcomes are numbered from 1. A branch whose result is just another choice has no number.
   outcome: Int?,
   // The choices inside it. Those in its test are made whether or not the test then passes.
@@ -37,10 +38,17 @@ pub data Branch {
 
 pub fn Branch.choices(self) -> List<Int> { @in_test + @in_result }
 
-pub fn Branch.is_unreachable(self) -> Bool { is_certain(@impasse) }
+pub fn Branch.is_unreachable(self) -> Bool { @standing is :unreachable([]) }
 
-// If it isn't known to be unreachable, the names that would make it so by being one cell each.
-pub fn Branch.doubts(self) -> List<Text> { @impasse?.if_one_cell else [] }
+pub fn Branch.is_shut_off(self) -> Bool { @standing is :shut_off([]) }
+
+// If it isn't known to be either, the names that would make it so by being one cell each.
+pub fn Branch.doubts(self) -> List<Text> {
+  match @standing {
+    :open => []
+    :unreachable(names) | :shut_off(names) => names
+  }
+}
 
 // Where its test and its outcome are in the formula.
 pub fn Branch.spans(self) -> List<Span> {
@@ -68,23 +76,43 @@ pub data Tree {
   formula: Expr,
   // The defined names that the person is asked about, as written, by their standard spellings.
   asked_names: Map<Text, Text>,
-  settings: Settings,
   catalog: Catalog,
+  // If it has settings, the same branches weighed as if those could hold anything.
+  bare: Frozen<Tree>? = none,
   branches: List<Branch> = [],
   choices: List<Choice> = [],
   roots: List<Int> = [],
 }
 
-pub fn Tree.new(source: Str, answers: Map<Text, Extent> = Map(), settings: Settings = Settings {}) -> Tree fails Unreadable {
+pub fn Tree.new(
+  source: Str,
+  answers: Map<Text, Extent> = Map(),
+  settings: Settings = Settings {},
+) -> Tree fails Unreadable {
   var formula = parse(source)
   asked_names = names_to_ask(formula)
   extents = Map.of(asked_names.keys(), key => (key, answers.get(key) else Extent.unanswered))
   set_extents(edit formula, extents)
 
-  var tree = Tree { source, formula, asked_names, settings: settings.within(formula), catalog: Catalog() }
-  tree.roots = tree.add_choices(formula, Way { reach: Reach() }, none, is_whole: true)
-  tree
+  bare = Tree { source, formula, asked_names, catalog: Catalog() }.grown()
+  used = settings.only(settings.used_in(formula))
+  if used.is_empty() { return bare }
+  Tree {
+    source,
+    formula,
+    asked_names,
+    catalog: Catalog(settings: used),
+    bare: Frozen.of(bare),
+  }.grown()
 }
+
+fn Tree.grown(take self) -> Tree {
+  @roots = @add_choices(copy @formula, Way { reach: Reach() }, none, is_whole: true)
+  self
+}
+
+// Those that the formula reads.
+pub fn Tree.settings(self) -> read Settings { @catalog.settings }
 
 fn Tree.add_choices(
   edit self,
@@ -123,8 +151,16 @@ fn Tree.add_choice(edit self, expr: Expr, way: Way, impasse: Impasse?, is_whole:
 
   var remaining = way, met = impasse
   for arm in arms(expr) {
-    // Nobody wrote a fallback, so it's only worth showing if it can happen.
-    if is_fallback(arm.result) and is_certain(met) { break }
+    // Nobody wrote a fallback, so it's only worth showing if it can happen, with any settings.
+    if is_fallback(arm.result) {
+      is_left_out = if @bare is some(bare) {
+        not bare.choices[choice].branches.has(@branches.size)
+      } else {
+        is_certain(met)
+      }
+
+      if is_left_out { break }
+    }
 
     id = @add_branch(arm, remaining, met)
     @choices[choice].branches.push(id)
@@ -151,6 +187,11 @@ fn Tree.add_branch(edit self, arm: Arm, asked: Way, met: Impasse?) -> Int {
     asked,
     taken,
     impasse,
+    standing: if @bare is some(bare) {
+      standing(bare.branches[id].impasse, impasse)
+    } else {
+      standing(impasse, none)
+    },
     outcome,
   })
 

@@ -1,22 +1,23 @@
 // What the sheet keeps the same for every row.
 import ../logic/value { Value }
+import ./evaluate { Trial, is_input }
 import ./reference { Reference }
 import ./spelling { reference_spelling, standard_spelling }
 import ./syntax { Expr }
 
-// The settings' values, by their cells' standard spellings.
-pub data Settings { values: Map<Text, Value> = Map() }
+// Each setting is known by its standard spelling, which is its key.
+pub data Settings { cells: Trial = Trial {} }
 
-// Those that a formula reads.
-pub fn Settings.within(self, formula: Expr) -> Settings {
-  keys = @used_in(formula)
-  Settings { values: @values.filter((key, _) => keys.has(key)) }
+pub fn Settings.is_empty(self) -> Bool { @cells.values.is_empty() }
+
+pub fn Settings.only(self, keys: Set<Text>) -> Settings {
+  Settings { cells: Trial { values: @cells.values.filter((key, _) => keys.has(key)) } }
 }
 
 // The keys of those that it reads, in the order in which they're written.
 pub fn Settings.used_in(self, expr: Expr) -> Set<Text> {
   var keys = Set<Text>()
-  if not @values.is_empty() { @add_keys(edit keys, expr) }
+  if not @is_empty() { @add_keys(edit keys, expr) }
   keys
 }
 
@@ -27,12 +28,27 @@ fn Settings.add_keys(self, edit keys: Set<Text>, expr: Expr) {
 
 // Returns none unless it's a setting.
 pub fn Settings.held_by(self, cell: Expr) -> Value? {
-  if @values.is_empty() or not can_be_setting(cell) { return none }
-  @values.get(standard_spelling(cell))
+  if @cells.values.is_empty() or not can_be_setting(cell) { return none }
+  @cells.values.get(standard_spelling(cell))
+}
+
+// The value of something that reads nothing but settings, if it reads anything.
+pub fn Settings.value_of(self, expr: Expr) -> Value? {
+  if not @cover(expr) { return none }
+  @cells.value(expr) catch _ { return none }
+}
+
+// Whether it reads some of the settings, and nothing else.
+pub fn Settings.decide(self, expr: Expr) -> Bool {
+  not @is_empty() and @cover(expr) and not @used_in(expr).is_empty()
+}
+
+fn Settings.cover(self, expr: Expr) -> Bool {
+  not expr.has(inner => is_input(inner) and @held_by(inner) is none)
 }
 
 pub fn Settings.has_cell(self, reference: Reference) -> Bool {
-  @values.has(reference_spelling(reference))
+  @cells.values.has(reference_spelling(reference))
 }
 
 pub fn can_be_setting(expr: Expr) -> Bool {

@@ -1,5 +1,5 @@
 // A chart for each amount that the formula tests, with a bar for each outcome.
-import ../explain/english { Speaker }
+import ../explain/english { Speaker, not_reached }
 import ../explain/limits { requirement, subject_name }
 import ../explain/number_line { Lane, NumberLine, number_lines }
 import ../explain/phrase { text_of }
@@ -143,6 +143,8 @@ view Bars(tree: Tree, line: NumberLine, lane: Lane) {
 
   if branch.is_unreachable() {
     <span class="badge danger">"Unreachable"</span>
+  } else if branch.is_shut_off() {
+    <span class="badge not-reached">{not_reached}</span>
   } else if doubt is some(words) {
     <span class="badge warning">{words}</span>
   } else if not branch.taken.reach.is_exact {

@@ -30,6 +30,7 @@
   border-color: var(--success-mark);
 }
 .choice > li.unreachable::before { border-bottom: 2px dashed var(--destructive); }
+.choice > li.shut-off::before { border-bottom: 2px dotted var(--dormant); }
 
 .arm {
   display: flex;
@@ -47,6 +48,8 @@
 .taken > .arm > .outcome-number { background: var(--success); color: var(--background); }
 .unreachable > .outcome { border: 1px dashed var(--destructive); background: var(--hatching); }
 .unreachable > .arm > .outcome-number { background: var(--destructive); color: var(--background); }
+.shut-off > .outcome { border: 1px dotted var(--dormant); background: none; }
+.shut-off > .arm > .outcome-number { background: var(--dormant); color: var(--background); }
 
 .arm > button { min-height: 1.5rem; height: 1.5rem; color: var(--primary-text); }
 .words { flex: 1; min-width: 0; overflow-wrap: anywhere; }

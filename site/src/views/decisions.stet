@@ -1,6 +1,6 @@
 // The decision tree.
 import ../explain/advice { Advice, tally }
-import ../explain/english { Speaker, part_name }
+import ../explain/english { Speaker, not_reached, part_name }
 import ../explain/limits { ways_to }
 import ../explain/phrase { Phrase }
 import ../explain/tree { Branch, Tree }
@@ -40,6 +40,7 @@ view Choice(tree: Tree, id: Int, trail: [Int], advice: [Advice]) {
         class.taken={trail.has(branch_id)}
         class.passed={choice.branches[position + 1..].any(later => trail.has(later))}
         class.unreachable={branch.is_unreachable()}
+        class.shut-off={branch.is_shut_off()}
       >
         <Arm
           tree={tree}
@@ -76,7 +77,7 @@ view Arm(tree: Tree, branch: Branch, is_first: Bool, is_taken: Bool, advice: [Ad
       </p>
       if @doubt is some(said) {
         <p class="remark doubt">"{said}."</p>
-      } else if branch.outcome is not none and not branch.is_unreachable() {
+      } else if branch.outcome is not none and branch.standing is :open {
         <Ways tree={tree} branch={branch}/>
       }
       for i, item in advice key i {
@@ -86,6 +87,8 @@ view Arm(tree: Tree, branch: Branch, is_first: Bool, is_taken: Bool, advice: [Ad
     </div>
     if branch.is_unreachable() {
       <span class="badge danger">"Unreachable"</span>
+    } else if branch.is_shut_off() {
+      <span class="badge not-reached">{not_reached}</span>
     } else if is_taken and branch.outcome is not none {
       <span class="badge success">"Your values"</span>
     } else if branch.outcome is some(number) and @doubt is none {
@@ -105,6 +108,11 @@ view Ways(tree: Tree, branch: Branch) {
 
   if not branch.taken.reach.is_exact {
     <p class="way">"Too many combinations lead here to list them."</p>
+    return
+  }
+
+  if @ways is [[]] and not tree.settings().is_empty() {
+    <p class="way">"Always, with these settings"</p>
     return
   }
 

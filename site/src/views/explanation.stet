@@ -18,7 +18,7 @@ pub view Explanation(tree: Tree) {
   live found = findings(tree)
   live advice = @found.map(finding => advise(Speaker { tree, glossary: state.glossary }, finding))
   live moves: List<copying.Move> = if preview.distances is :usable(offset) {
-    copying.moves(tree.formula, offset, state.own_row, settings: tree.settings)
+    copying.moves(tree.formula, offset, state.own_row, settings: tree.settings())
   } else {
     []
   }

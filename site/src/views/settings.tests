@@ -1,6 +1,6 @@
 import test_tabs { BrowserTab, css, open_tab }
 
-import ./visitor { note_of, open_section, open_with, set_setting }
+import ./visitor { note_of, open_section, open_with, set_setting, shut_off }
 
 with test_tabs
 
@@ -90,4 +90,84 @@ test "a marked cell has no slider, and no threshold to click" {
   expect tab.is_visible("Slide M2") and tab.is_visible("Try M2 at exactly 5")
   tab.click("M2 is a setting")
   expect not tab.is_visible("Slide M2") and not tab.is_visible("Try M2 at exactly 5")
+}
+
+fn open_with_settings(formula: Str, values: [(Str, Str)]) -> BrowserTab {
+  tab = open_with(formula)
+  for (cell, typed) in values { set_setting(tab, cell, typed) }
+
+  tab
+}
+
+fn open_grant_tiers() -> BrowserTab {
+  open_with_settings("=IF(B2<=$M$2,B2*0.15,IF(B2>$M$3,B2*0.1,IF(B2>$M$4,B2*0.08,B2*0.12)))", [
+    ("M2", "$25,000"), ("M3", "$100,000"), ("M4", "$250,000"),
+  ])
+}
+
+fn ways(tab: BrowserTab, branch: Int) -> List<Text> { tab.texts(css("#branch-{branch} .way")) }
+
+test "branches list the settings' amounts, which are charted on one line" {
+  tab = open_grant_tiers()
+  open_section(tab, "Amounts")
+  expect tab.count(css(".subjects")) == 0
+  expect tab.texts(css(".tick")) == ["$25,000", "$100,000", "$250,000"]
+  expect tab.texts(css(".track .badge")) == ["Not reached with these settings"]
+  tab.click("Try B2 at exactly $100,000")
+
+  tab.reload()
+  expect tab.value("Value of B2") == "$100,000"
+  expect tab.texts(css(".verdict")) == ["With these values $12,000 by outcome 4"]
+  expect ways(tab, 3) == ["When B2 is over $25,000 and at most $100,000"]
+  expect shut_off(tab) == ["3"] and not tab.screen().contains("Unreachable")
+  expect tab.has_text(css(".lead"), "has 4 outcomes. 1 outcome is not reached with these settings.")
+  note = note_of(tab)
+  expect note.contains("ITS SETTINGS\nM2: $25,000\nM3: $100,000\nM4: $250,000\n")
+  expect note.contains("use 8% of B2. [Not reached with these settings]\n")
+}
+
+test "the branches follow each edit of a setting, and trying one leaves the settings alone" {
+  tab = open_grant_tiers()
+  tab.type("Value of B2", "$100,000")
+  tab.type("Value of M4", "$50,000")
+  expect ways(tab, 2) == ["When B2 is over $50,000 and at most $100,000"]
+  expect tab.texts(css(".verdict")) == ["With these values $8,000 by outcome 3"]
+  tab.click("Try outcome 4")
+  expect ["B2", "M2", "M3", "M4"].map(cell => tab.value("Value of {cell}"))
+    == ["$40,000", "$25,000", "$100,000", "$50,000"]
+
+  tab.type("Value of M4", "$250,000")
+  expect shut_off(tab) == ["3"]
+  tab.type("Value of M4", "")
+  expect shut_off(tab).is_empty()
+    and tab.is_visible("M4 has no value, so it isn't used as a setting.")
+}
+
+test "a contradiction is unreachable whatever a setting holds, and is counted apart" {
+  tab = open_with_settings("=IF(B2>$M$2,1,IF(B2>$M$2,2,IF(B2>$M$2*0.5,3,IF(B2>60,4,5))))", [
+    ("M2", "100"),
+  ])
+  expect tab.texts(css(".unreachable .outcome-number")) == ["2"] and shut_off(tab) == ["4"]
+  expect ways(tab, 2) == ["When B2 is over 50 and at most 100"]
+  expect tab.has_text(
+    css(".lead"),
+    "and 1 of them can never be reached. 1 outcome is not reached with",
+  )
+  tab.type("Value of M2", "200")
+  expect tab.texts(css(".unreachable .outcome-number")) == ["2"] and shut_off(tab).is_empty()
+  expect ways(tab, 3) == ["When B2 is over 60 and at most 100"]
+}
+
+fn open_switched_tiers() -> BrowserTab {
+  open_with_settings(`=IF($M$1="Y",1,IF(B2<=$M$2,2,IF(B2>=$M$3,3,4)))`, [
+    ("M1", "N"), ("M2", "49"), ("M3", "50"),
+  ])
+}
+
+test "a test of settings alone goes just one way" {
+  tab = open_switched_tiers()
+  expect shut_off(tab) == ["1"]
+  tab.type("Value of M1", "y")
+  expect shut_off(tab) == ["2", "3", "4"] and tab.count(css(".unreachable")) == 0
+  expect ways(tab, 0) == ["Always, with these settings"]
 }
