@@ -1,15 +1,14 @@
 // Puts a finding into words.
-import ../formula/evaluate { constant_value }
-import ../formula/syntax { Span }
+import ../formula/syntax { Expr, Span }
 import ../logic/value_set { ValueSet }
 import ./english { Speaker }
-import ./findings { Cause, Finding }
+import ./findings { Cause, Finding, edges }
 import ./limits { requirement }
 import ./phrase { Phrase, fill, joined, text_of }
 import ./tree { Branch, Tree }
 
 // `spans` are the parts of the formula that it's about.
-pub data Advice { branch: Int, is_serious: Bool, title: Text, reason: Phrase, spans: List<Span> }
+pub data Advice { branch: Int, is_serious: Bool, is_shut_off: Bool, depends_on_settings: Bool, title: Text, reason: Phrase, spans: List<Span> }
 
 pub fn tally(tree: Tree) -> Text {
   outcomes = tree.outcomes()
@@ -26,10 +25,13 @@ pub fn advise(speaker: Speaker, finding: Finding) -> Advice {
   branch = tree.branches[finding.branch]
   names = finding.if_one_cell
   supposing: Phrase? = if names.is_empty() { none } else { speaker.one_cell_each(names) }
-  (title, reason) = match finding.problem {
+  var (title, reason) = match finding.problem {
     :unreachable(causes) => dead_end(speaker, branch, causes, supposing)
-    :hidden(comparison, answer, causes) =>
-      hidden(speaker, branch, comparison, answer, causes, supposing)
+    :shut_off(causes) => (
+      shut_off_title(tree, branch, supposing),
+      dead_end(speaker, branch, causes, supposing).1,
+    )
+    :hidden(test, answer, causes) => hidden(speaker, branch, test, answer, causes, supposing)
     :crack(subject, amounts) => (
       "{outcomes_under(tree, branch)} gets what slips between two tests",
       fill("Neither test covers the case where _, so that ends up here.", [
@@ -37,11 +39,11 @@ pub fn advise(speaker: Speaker, finding: Finding) -> Advice {
           else panic("a crack has two ends"),
       ]),
     )
-    :quoted_number(comparison) => (
+    :quoted_number(test) => (
       Text("A threshold is in quotation marks"),
       fill(
         "The test that _ compares with text. A spreadsheet counts every number and date as less than any text.",
-        [speaker.test(tree.catalog.written[comparison].expr)],
+        [speaker.test(test)],
       ),
     )
     :no_otherwise => (
@@ -52,9 +54,17 @@ pub fn advise(speaker: Speaker, finding: Finding) -> Advice {
     )
   }
 
+  is_shut_off = finding.problem is :shut_off(_)
+  if not finding.settings.is_empty() {
+    if not is_shut_off { title.add(", with these settings") }
+    reason.append(fill(" That depends on _.", [speaker.settings(finding.settings)]))
+  }
+
   Advice {
     branch: branch.id,
     is_serious: finding.problem is :unreachable(_) and supposing is none,
+    is_shut_off: is_shut_off and supposing is none,
+    depends_on_settings: is_shut_off or not finding.settings.is_empty(),
     title,
     reason,
     spans: spans(tree, finding),
@@ -80,16 +90,25 @@ fn dead_end(
   ("{outcomes} can never be reached", conclude(speaker, known, fill("impossible that _", [last])))
 }
 
+fn shut_off_title(tree: Tree, branch: Branch, supposing: Phrase?) -> Text {
+  outcomes = outcomes_under(tree, branch)
+  if supposing is some(supposed) {
+    return "{outcomes} would not be reached with these settings if {text_of(supposed)}"
+  }
+
+  verb = if numbers_under(tree, branch).size > 1 { "are" } else { "is" }
+  "{outcomes} {verb} not reached with these settings"
+}
+
 fn hidden(
   speaker: Speaker,
   branch: Branch,
-  comparison: Int,
+  test: Expr,
   answer: Bool,
   causes: [Cause],
   supposing: Phrase?,
 ) -> (Text, Phrase) {
-  test = speaker.tree.catalog.written[comparison].expr
-  side = test.operands.find_where(operand => constant_value(operand) is not none) else 1
+  side = test.operands.find_where(operand => speaker.tree.settings().value_of(operand) is not none) else 1
   earlier = causes.filter(cause => cause.asker != branch.id)
   culprit = if earlier.is_empty() { "the rest of its test" } else { "an earlier test" }
   how_often = if answer { "always" } else { "never" }
@@ -160,21 +179,13 @@ fn numbers_in(tree: Tree, choices: [Int]) -> List<Int> {
 
 fn spans(tree: Tree, finding: Finding) -> List<Span> {
   match finding.problem {
-    :unreachable(causes) => test_spans(tree, causes)
-    :hidden(comparison, _, causes) => test_spans(
+    :unreachable(causes) | :shut_off(causes) => test_spans(tree, causes)
+    :hidden(test, _, causes) => test_spans(
       tree,
       causes.filter(cause => cause.asker != finding.branch),
-    ) + [tree.catalog.written[comparison].expr.span]
-    :quoted_number(comparison) => [tree.catalog.written[comparison].expr.span]
-    :crack(subject, amounts) => {
-      ends = [amounts.low?.amount, amounts.high?.amount]
-      passed = tree.branches[finding.branch].taken.reach.route.flat_map(
-        step => step.condition.comparisons()
-      )
-      edges =
-        passed.filter(it => it.subject == subject and it.check is :amount(_, at) and ends.has(at))
-      edges.map(edge => tree.catalog.written[edge.id].expr.span)
-    }
+    ) + [test.span]
+    :quoted_number(test) => [test.span]
+    :crack(subject, amounts) => edges(tree, tree.branches[finding.branch], subject, amounts).map(edge => edge.span)
     :no_otherwise => {
       last = tree.branches[finding.branch].taken.askers.last() else return []
       test_spans(tree, [Cause { asker: last, answer: false }])

@@ -96,6 +96,11 @@ pub fn Speaker.one_cell_each(self, keys: [Text]) -> Phrase {
   fill(if keys.size == 1 { "_ is one cell" } else { "_ are one cell each" }, [listed(names, "and")])
 }
 
+// Lists these settings by their names.
+pub fn Speaker.settings(self, keys: [Text]) -> Phrase {
+  listed(keys.map(key => marked(@glossary.name_for(key) else @tree.labels[key], :name)), "and")
+}
+
 // What's said in place of "Unreachable" or "Not reached", while that depends on an answer.
 pub fn Speaker.doubt(self, branch: Branch) -> Text? {
   names = branch.doubts()

@@ -1,9 +1,11 @@
 // Looks through a tree for what its author probably didn't intend.
+import ../formula/settings { Settings }
 import ../formula/syntax { Expr }
 import ../logic/condition { Comparison, Step }
 import ../logic/interval { Interval }
 import ../logic/value { Amount, Operator, opposite }
 import ./arms { is_fallback }
+import ./blame { settings_behind }
 import ./impasse { impasse_in, is_certain }
 import ./tree { Branch, Tree, Way }
 
@@ -15,29 +17,61 @@ pub data Cause { asker: Int, answer: Bool }
 
 pub type Problem =
   | unreachable(causes: List<Cause>)
+  // Only the settings keep values from reaching it.
+  | shut_off(causes: List<Cause>)
   // Earlier tests have settled a comparison's answer, perhaps with help from the rest of its own.
-  | hidden(comparison: Int, answer: Bool, causes: List<Cause>)
+  | hidden(test: Expr, answer: Bool, causes: List<Cause>)
   // A few amounts slip between two tests.
   | crack(subject: Int, amounts: Interval)
-  | quoted_number(comparison: Int)
+  | quoted_number(test: Expr)
   | no_otherwise
 
 // It's only known to be a problem if the unanswered names in `if_one_cell` are one cell each.
-pub data Finding { branch: Int, problem: Problem, if_one_cell: List<Text> = [] }
+// `settings` has the keys of those on whose values it depends.
+pub data Finding {
+  branch: Int,
+  problem: Problem,
+  if_one_cell: List<Text> = [],
+  settings: List<Text> = [],
+}
 
 pub fn findings(tree: Tree) -> List<Finding> {
-  if tree.bare is some(bare) { return findings(bare.value).filter(it => it.problem is :unreachable(_)) }
+  bare = tree.bare else return found_in(tree)
+
+  // A crack is told in real amounts. Whatever else is wrong without the settings is wrong with any.
+  lasting = found_in(bare.value).filter(it => it.problem is not :crack(_, _))
+  for_now = found_in(tree).filter(it => match it.problem {
+    :shut_off(_) | :crack(_, _) => true
+    :hidden(test, _, _) => not lasting.any(
+      other => other.branch == it.branch and other.problem is :hidden(told, _, _) and told == test
+    )
+    :unreachable(_) | :quoted_number(_) | :no_otherwise => false
+  })
+
+  (lasting + for_now).sorted_by(it => (rank(it.problem), it.branch))
+}
+
+table rank(problem: Problem) -> Int {
+  :unreachable(_) => 0
+  :shut_off(_)    => 1
+  else            => 2
+}
+
+fn found_in(tree: Tree) -> List<Finding> {
   dead = tree.branches.filter_map(branch => dead_end(tree, branch))
   var found = dead
   for branch in tree.branches {
-    if branch.is_unreachable() { continue }
+    if branch.is_unreachable() or is_certain(branch.impasse) { continue }
 
     // If its test makes another branch unreachable, that finding has said it all.
-    is_told =
-      dead.any(it => it.problem is :unreachable(causes) and causes.last()?.asker == branch.id)
+    is_told = dead.any(
+      it => it.problem is :unreachable(causes) | :shut_off(causes)
+        and causes.last()?.asker == branch.id
+    )
     if not is_told { found.append(hidden_thresholds(tree, branch)) }
 
-    var problems = cracks(branch) + quoted_numbers(tree, branch)
+    found.append(cracks(tree, branch))
+    var problems = quoted_numbers(tree, branch)
     if is_fallback(branch.result) { problems.push(:no_otherwise) }
     found.append(problems.map(problem => Finding { branch: branch.id, problem }))
   }
@@ -54,10 +88,26 @@ fn dead_end(tree: Tree, branch: Branch) -> Finding? {
   choice = tree.choices.first_where(it => it.branches.has(branch.id))
     else panic("every branch is in a choice")
   outer = choice.impasse
-  if is_certain(outer) or (outer is not none and not branch.is_unreachable()) { return none }
+  if is_certain(outer) or (outer is not none and not is_certain(impasse)) { return none }
 
-  blamed = causes(impasse.way, impasse.way.reach.contradiction())
-  Finding { branch: branch.id, problem: :unreachable(blamed), if_one_cell: impasse.if_one_cell }
+  positions = impasse.way.reach.contradiction()
+  blamed = causes(impasse.way, positions)
+  found = Finding {
+    branch: branch.id,
+    problem: :unreachable(blamed),
+    if_one_cell: impasse.if_one_cell,
+  }
+
+  if branch.standing is not :shut_off(_) { return found }
+  Finding {
+    ..found,
+    problem: :shut_off(blamed),
+    settings: blamed_settings(tree, impasse.way, positions),
+  }
+}
+
+fn blamed_settings(tree: Tree, way: Way, positions: [Int]) -> List<Text> {
+  settings_behind(tree.catalog, positions.map(at => way.reach.route[at]))
 }
 
 fn causes(way: Way, positions: [Int]) -> List<Cause> {
@@ -95,7 +145,8 @@ fn hidden_threshold(
   impasse = impasse_in(tree.catalog, way.after(asker, :single(comparison), not answer))
     else panic("it can have only one answer")
   impossible = impasse.way
-  blamed = impossible.reach.contradiction().filter(at => at < impossible.askers.size - 1)
+  positions = impossible.reach.contradiction()
+  blamed = positions.filter(at => at < impossible.askers.size - 1)
 
   // Following "under 500" with "at least 500" only spells out what's left, and hides nothing.
   earlier = blamed.map(at => impossible.reach.route[at])
@@ -103,8 +154,12 @@ fn hidden_threshold(
     return none
   }
 
-  problem = Problem.hidden(comparison.id, answer, causes(impossible, blamed))
-  Finding { branch: asker, problem, if_one_cell: impasse.if_one_cell }
+  Finding {
+    branch: asker,
+    problem: :hidden(tree.catalog.written[comparison.id].expr, answer, causes(impossible, blamed)),
+    if_one_cell: impasse.if_one_cell,
+    settings: blamed_settings(tree, impossible, positions),
+  }
 }
 
 // The comparison's answer, if it can have only one here.
@@ -115,20 +170,39 @@ fn settled(way: Way, asker: Int, comparison: Comparison) -> Bool? {
   if possible is [answer] { answer } else { none }
 }
 
-fn cracks(branch: Branch) -> List<Problem> {
+fn cracks(tree: Tree, branch: Branch) -> List<Finding> {
   reach = branch.taken.reach
-  var found = List<Problem>()
+  var found = List<Finding>()
   if branch.outcome is none or not reach.is_exact { return found }
   for case in reach.cases {
     for subject, values in case.limits {
       for interval in values.intervals() {
         crack = Problem.crack(subject, interval)
-        if is_crack(interval, subject, reach.route) and not found.has(crack) { found.push(crack) }
+        if not is_crack(interval, subject, reach.route) or found.any(it => it.problem == crack) {
+          continue
+        }
+
+        settings = settings_in_thresholds(tree.settings(), edges(tree, branch, subject, interval))
+        found.push(Finding { branch: branch.id, problem: crack, settings })
       }
     }
   }
 
   found
+}
+
+// The comparisons, on the way to a branch, whose thresholds are the ends of these amounts.
+pub fn edges(tree: Tree, branch: Branch, subject: Int, amounts: Interval) -> List<Expr> {
+  ends = [amounts.low?.amount, amounts.high?.amount]
+  passed = branch.taken.reach.route.flat_map(step => step.condition.comparisons())
+  passed
+    .filter(it => it.subject == subject and it.check is :amount(_, at) and ends.has(at))
+    .map(it => tree.catalog.written[it.id].expr)
+}
+
+fn settings_in_thresholds(settings: Settings, tests: [Expr]) -> List<Text> {
+  thresholds = tests.flat_map(test => test.operands).filter(side => settings.decide(side))
+  Set.of(thresholds.flat_map(side => settings.used_in(side).keys())).keys()
 }
 
 // Either 500 itself, between <500 and >500, or the cents between <=499 and >=500.
@@ -162,9 +236,8 @@ fn operators_at(steps: [Step], subject: Int, threshold: Amount) -> List<Operator
 
 fn quoted_numbers(tree: Tree, branch: Branch) -> List<Problem> {
   condition = branch.condition else return []
-  quoted =
-    condition.comparisons().filter(it => has_quoted_threshold(tree.catalog.written[it.id].expr))
-  quoted.map(comparison => Problem.quoted_number(comparison.id))
+  tests = condition.comparisons().map(it => tree.catalog.written[it.id].expr)
+  tests.filter(test => has_quoted_threshold(test)).map(test => Problem.quoted_number(test))
 }
 
 fn has_quoted_threshold(test: Expr) -> Bool {

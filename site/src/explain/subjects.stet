@@ -26,6 +26,8 @@ pub fn Subject.expr(self) -> read Expr {
   }
 }
 
+pub fn Subject.if_skipped(self) -> Bool? { if self is :question(_, answer) { answer } else { none } }
+
 pub fn Subject.tried(self, trial: Trial) -> Value fails Stop {
   match self {
     :value(expr) => trial.value(expr)
@@ -59,9 +61,9 @@ fn steady_spelling(expr: Expr) -> Text? {
   if is_steady(expr) { standard_spelling(expr) } else { none }
 }
 
-// A comparison, and the part of the formula that makes it. It may be weighed against others only
-// if the `unanswered` names are one cell each.
-pub data Written { comparison: Comparison, expr: Expr, unanswered: List<Text> }
+// A comparison, and the part of the formula that makes it, which passes when the check answers
+// `passes_on`. It may be weighed against others only if the `unanswered` names are one cell each.
+pub data Written { comparison: Comparison, expr: Expr, passes_on: Bool, unanswered: List<Text> }
 
 // A formula's subjects by their numbers, and its comparisons by their ids. The `settings` are read
 // as if their values were written in the formula.
@@ -227,7 +229,7 @@ fn Catalog.add(edit self, test: Expr, reading: Reading) -> Condition {
   }
 
   comparison = Comparison { id: @written.size, subject: number, check: reading.check }
-  @written.push(Written { comparison, expr: test, unanswered: unanswered_names(test) })
+  @written.push(Written { comparison, expr: test, passes_on: reading.answer, unanswered: unanswered_names(test) })
   if reading.answer { :single(comparison) } else { :inverse(:single(comparison)) }
 }
 

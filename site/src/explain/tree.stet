@@ -7,6 +7,7 @@ import ../formula/syntax { Expr, Span, Unreadable }
 import ../logic/condition { Condition, Step }
 import ../logic/reach { Reach }
 import ./arms { Arm, arms, is_choice, is_fallback }
+import ./glossary { mentions }
 import ./impasse { Impasse, Standing, impasse_in, is_certain, standing }
 import ./subjects { Catalog }
 
@@ -76,6 +77,8 @@ pub data Tree {
   formula: Expr,
   // The defined names that the person is asked about, as written, by their standard spellings.
   asked_names: Map<Text, Text>,
+  // If it has settings, how each is written, by its key.
+  labels: Map<Text, Text> = Map(),
   catalog: Catalog,
   // If it has settings, the same branches weighed as if those could hold anything.
   bare: Frozen<Tree>? = none,
@@ -101,6 +104,7 @@ pub fn Tree.new(
     source,
     formula,
     asked_names,
+    labels: Map.of(mentions(formula, source), it => (it.key, it.written)),
     catalog: Catalog(settings: used),
     bare: Frozen.of(bare),
   }.grown()

@@ -35,3 +35,8 @@ pub fn with_b2(typed: Str) -> Glossary {
 pub fn answered(names: [Text], extent: Extent) -> Map<Text, Extent> {
   Map.of(names, name => (name.upper_ascii(), extent))
 }
+
+// Marks each of these cells as a setting, with what's typed beside it.
+pub fn with_settings(values: [(Str, Str)]) -> Glossary {
+  Glossary { notes: Map.of(values, ((key, typed)) => (Text(key), Note { typed, is_setting: true })) }
+}

@@ -59,6 +59,7 @@
 .requirement { padding: 0.05rem 0.45rem; border-radius: 0.3rem; background: var(--secondary); }
 .remark { --name-ink: currentColor; margin: 0.35rem 0 0; color: var(--warning); font-size: 0.87rem; }
 .remark.doubt { font-weight: 600; }
+.remark.dormant { color: var(--dormant); }
 .remark.serious { color: var(--destructive); }
 
 @media (max-width: 40rem) {

@@ -12,3 +12,4 @@ li {
 }
 
 h3 { display: flex; align-items: center; gap: 0.5rem; font-size: 1.05rem; }
+.dormant { color: var(--dormant); }

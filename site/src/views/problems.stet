@@ -18,7 +18,11 @@ pub view Problems(source: Str, advice: [Advice]) {
   }
 
   <p class="lead">
-    "These come from the formula's own comparisons, so they hold whatever is in its cells."
+    if advice.any(it => it.depends_on_settings) {
+      "Those that say “with these settings” may change when the settings do. Any others come from the formula's own comparisons, so they hold whatever is in its cells."
+    } else {
+      "These come from the formula's own comparisons, so they hold whatever is in its cells."
+    }
   </p>
   <ul class="problems">
     for i, item in advice key i { <Problem source={source} advice={item}/> }
@@ -32,8 +36,28 @@ view Problem(source: Str, advice: Advice) {
     on.pointerleave={state.point_at([])}
     on.focusout={state.point_at([])}
   >
-    <h3 class={if advice.is_serious { "danger" } else { "warning" }}>
-      <Icon name={if advice.is_serious { icons.ban } else { icons.triangle_alert }}/>
+    <h3
+      class={
+        if advice.is_serious {
+          "danger"
+        } else if advice.is_shut_off {
+          "dormant"
+        } else {
+          "warning"
+        }
+      }
+    >
+      <Icon
+        name={
+          if advice.is_serious {
+            icons.ban
+          } else if advice.is_shut_off {
+            icons.circle_pause
+          } else {
+            icons.triangle_alert
+          }
+        }
+      />
       {advice.title}
     </h3>
     <p><Sentence phrase={advice.reason}/></p>

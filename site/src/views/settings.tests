@@ -171,3 +171,25 @@ test "a test of settings alone goes just one way" {
   expect shut_off(tab) == ["2", "3", "4"] and tab.count(css(".unreachable")) == 0
   expect ways(tab, 0) == ["Always, with these settings"]
 }
+
+test "Problems and the note name just the settings that shut a branch off" {
+  tab = open_grant_tiers()
+  tab.click("Problems 1 not reached")
+  title = "Outcome 3 is not reached with these settings"
+  reason = "By the time the formula gets here, B2 is at most M3 ($100,000). So it's impossible that B2 is over M4 ($250,000). That depends on M3 and M4."
+  expect tab.texts(css(".problems h3")) == [title] and tab.texts(css(".problems p")) == [reason]
+  expect note_of(tab).contains("PROBLEMS\n{title}. {reason}\n\n")
+  tab.type("Value of M4", "$50,000")
+  expect tab.is_visible("No problems were found in its tests")
+}
+
+test "amounts that slip between two settings are found" {
+  tab = open_switched_tiers()
+  tab.click("Problems 1 1 not reached")
+  expect tab.texts(css(".problems h3")) == [
+    "Outcome 1 is not reached with these settings",
+    "Outcome 4 gets what slips between two tests, with these settings",
+  ]
+  expect tab.texts(css(".problems p"))[1]
+    == "Neither test covers the case where B2 is over 49 and under 50, so that ends up here. That depends on M2 and M3."
+}
