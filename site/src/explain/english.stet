@@ -1,8 +1,9 @@
 // Puts a formula's tests and calculations into English.
 import ../formula/address
 import ../formula/entry { Unit, show, show_amount }
-import ../formula/evaluate { constant_value, fixed_answer, is_input, tests_many }
+import ../formula/evaluate { constant_value, is_input, tests_many }
 import ../formula/syntax { Expr, Sign, Span }
+import ../formula/tables { takes_nearest_row }
 import ../logic/value { Operator, opposite }
 import ./arms { is_choice, is_fallback }
 import ./glossary { Glossary, label, shared_unit }
@@ -105,7 +106,12 @@ pub fn Speaker.settings(self, keys: [Text]) -> Phrase {
 pub fn Speaker.doubt(self, branch: Branch) -> Text? {
   names = branch.doubts()
   if names.is_empty() { return none }
-  fate = if branch.standing is :shut_off(_) { "not be reached with these settings" } else { "be unreachable" }
+  fate = if branch.standing is :shut_off(_) {
+    "not be reached with these settings"
+  } else {
+    "be unreachable"
+  }
+
   "Would {fate} if {text_of(@one_cell_each(names))}"
 }
 
@@ -245,16 +251,14 @@ fn Speaker.call(self, name: Str, arguments: [Expr], unit: Unit) -> Phrase {
     ("TODAY", []) => plain("today's date")
     ("IFERROR", [risky, backup]) =>
       fill("_, or _ if that's an error", [@value(risky, unit: unit), @term(backup, unit: unit)])
-    ("VLOOKUP", [sought, range, column, ..]) if takes_nearest(arguments) is some(is_nearest) => {
+    ("VLOOKUP", [sought, range, column, ..])
+        if takes_nearest_row(arguments) is some(is_nearest) => {
       row = if is_nearest { "the last row that isn't past _" } else { "the row for _" }
       fill("column _ of _, in {row}", [@term(column), @term(range), @term(sought)])
     }
     else => plain("{name}(") + joined(arguments.map(it => @term(it)), ", ") + plain(")")
   }
 }
-
-// Whether a VLOOKUP settles for the nearest row. Returns none if a cell decides that.
-fn takes_nearest(arguments: [Expr]) -> Bool? { fixed_answer(arguments.get(3) else return true) }
 
 // MAX(x-y,0) is how a formula says "the part of x over y".
 fn Speaker.excess(self, difference: Expr, floor: Expr, outer: Unit) -> Phrase? {
