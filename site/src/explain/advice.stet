@@ -194,5 +194,6 @@ fn spans(tree: Tree, finding: Finding) -> List<Span> {
 }
 
 fn test_spans(tree: Tree, causes: [Cause]) -> List<Span> {
-  causes.filter_map(cause => tree.branches[cause.asker].test?.span)
+  // All of a lookup's rows are written in the same place.
+  Set.of(causes.filter_map(cause => tree.branches[cause.asker].test?.span)).keys()
 }

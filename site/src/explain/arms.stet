@@ -1,13 +1,20 @@
-// Reads IF, IFS and SWITCH as one thing: a list of tests, of which the first to pass wins.
+// Reads IF, IFS, SWITCH and a lookup in a pasted table as one thing: a list of tests, of which the
+// first to pass wins.
 import ../formula/evaluate { fixed_answer }
 import ../formula/syntax { Expr, Form, Span }
+import ../formula/tables { Table, TableCell }
+import ../logic/value { Operator }
 
 // The last arm has no test.
 pub data Arm { test: Expr?, result: Expr }
 
-pub fn is_choice(expr: Expr) -> Bool { expr.form is :call("IF" | "IFS" | "SWITCH") }
+pub fn is_choice(expr: Expr) -> Bool {
+  expr.form is :call("IF" | "IFS" | "SWITCH") or expr.table is not none
+}
 
 pub fn arms(choice: Expr) -> List<Arm> {
+  if choice.table is some(table) { return row_arms(choice, table.value) }
+
   is_switch = choice.form is :call("SWITCH")
   pairs = choice.operands[if is_switch { 1 } else { 0 }..]
   var found = List<Arm>()
@@ -27,6 +34,44 @@ pub fn arms(choice: Expr) -> List<Arm> {
   }
 
   found + [Arm { test: none, result: fallback(choice) }]
+}
+
+// In the formula's text, each row's test is the whole lookup, and its result is the range.
+fn row_arms(lookup: Expr, table: Table) -> List<Arm> {
+  span = lookup.operands[1].span
+  rows = List.filled_by(table.rows.size, i => Arm {
+    test: row_test(lookup, table, i),
+    result: Expr { form: :pasted(table.rows[i].result), span },
+  })
+
+  rows + [Arm { test: none, result: Expr { form: :no_match(table.range), span } }]
+}
+
+fn row_test(lookup: Expr, table: Table, position: Int) -> Expr {
+  first = table.rows[position].first
+  if not table.takes_nearest { return against(lookup, :equal, first) }
+
+  // Text is at least any number, so the last row has to keep it out.
+  end = match table.rows.get(position + 1) {
+    some(next) => against(lookup, :under, next.first)
+    none => Expr { form: :is_amount, span: lookup.span, operands: [lookup.operands[0]] }
+  }
+
+  Expr { form: :call("AND"), span: lookup.span, operands: [against(lookup, :at_least, first), end] }
+}
+
+fn against(lookup: Expr, operator: Operator, cell: TableCell) -> Expr {
+  threshold = Expr { form: :pasted(cell), span: lookup.operands[1].span }
+  Expr { form: :comparison(operator), span: lookup.span, operands: [lookup.operands[0], threshold] }
+}
+
+// The table's range, if this is a row's test or one of its comparisons.
+pub fn row_range(test: Expr) -> Text? {
+  match (test.form, test.operands) {
+    (:call("AND"), [start, _]) => row_range(start)
+    (:comparison(_), [_, threshold]) if threshold.form is :pasted(cell) => cell.range
+    else => none
+  }
 }
 
 // An IF in another's last argument carries on the same list.

@@ -1,4 +1,5 @@
-// Finds out which settings a contradiction depends on, by weighing it again with fewer of them.
+// Finds out which settings and tables a contradiction depends on, by weighing it again with fewer
+// of them.
 import ../logic/condition { Condition, Step }
 import ../logic/reach { Reach }
 import ./subjects { Catalog }
@@ -29,6 +30,8 @@ fn needed(catalog: Catalog, steps: [Step], held: [Text], suspects: [Text]) -> Li
 fn contradict(catalog: Catalog, steps: [Step], held: [Text]) -> Bool {
   var looser = Catalog(settings: catalog.settings.only(Set.of(held))), reach = Reach()
   for step in steps {
+    tests = step.condition.comparisons().map(it => catalog.written[it.id].expr)
+    if tests.any(test => looser.is_unknown_row(test)) { continue }
     reach =
       reach.after(Step { ..step, condition: read_again(edit looser, catalog, step.condition) })
   }

@@ -49,9 +49,12 @@ fn is_close_call(test: Expr, trial: Trial) -> Bool {
   a != b and is_within_a_millionth(a, b)
 }
 
-// Whether someone typed it, in the formula or as a value to try, so that it wasn't worked out.
+// Whether someone typed it, in the formula, in a table or as a value to try, so that it wasn't
+// worked out.
 fn is_typed(side: Expr) -> Bool {
-  is_input(side) or not side.has(it => it.form is not (:number(_) | :negative | :percent))
+  is_input(side)
+    or side.pasted_range() is not none
+    or not side.has(it => it.form is not (:number(_) | :negative | :percent))
 }
 
 fn compared_amount(side: Expr, trial: Trial) -> Amount? {

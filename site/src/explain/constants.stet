@@ -79,7 +79,7 @@ fn is_machinery(parent: Expr, position: Int, amount: Amount) -> Bool {
 }
 
 fn job_of(speaker: Speaker, parent: Expr, position: Int, amount: Amount) -> (Text, Unit) {
-  if is_choice(parent) { return job_in_choice(speaker, parent, position) }
+  if is_choice(parent) and parent.table is none { return job_in_choice(speaker, parent, position) }
 
   other: read Expr? = parent.operands.get(if position == 0 { 1 } else { 0 })
   partner = if other is some(expr) { short_name(speaker, expr) } else { "a calculation" }

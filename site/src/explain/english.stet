@@ -5,7 +5,7 @@ import ../formula/evaluate { constant_value, is_input, tests_many }
 import ../formula/syntax { Expr, Sign, Span }
 import ../formula/tables { takes_nearest_row }
 import ../logic/value { Operator, opposite }
-import ./arms { is_choice, is_fallback }
+import ./arms { is_choice, is_fallback, row_range }
 import ./glossary { Glossary, label, shared_unit }
 import ./matched { matched_test }
 import ./phrase { Phrase, fill, joined, listed, marked, plain, text_of }
@@ -60,7 +60,12 @@ pub fn Speaker.branch(self, branch: Branch, is_first: Bool) -> Phrase {
     "use"
   }
 
-  fill("_, {verb} _.", [opening, @outcome(branch)])
+  outcome = @outcome(branch)
+  match branch.result.form {
+    :pasted(cell) => fill("_, use _, from row {cell.row} of _.", [opening, outcome, @settings([cell.range])])
+    :no_match(range) => fill("_, no row of _ matches, which gives _.", [opening, @settings([range]), outcome])
+    else => fill("_, {verb} _.", [opening, outcome])
+  }
 }
 
 pub fn Speaker.outcome(self, branch: Branch) -> Phrase {
@@ -97,7 +102,7 @@ pub fn Speaker.one_cell_each(self, keys: [Text]) -> Phrase {
   fill(if keys.size == 1 { "_ is one cell" } else { "_ are one cell each" }, [listed(names, "and")])
 }
 
-// Lists these settings by their names.
+// Lists these settings and tables by their names.
 pub fn Speaker.settings(self, keys: [Text]) -> Phrase {
   listed(keys.map(key => marked(@glossary.name_for(key) else @tree.labels[key], :name)), "and")
 }
@@ -129,7 +134,7 @@ pub fn Speaker.test(self, test: Expr, answer: Bool = true) -> Phrase {
     (:call("AND"), tests) => @tests(tests, answer, needs_all: answer)
     (:call("OR"), tests) => @tests(tests, answer, needs_all: not answer)
     (:call("ISBLANK"), [inner]) => fill("_ {verb} an empty cell", [@term(inner)])
-    (:call("ISNUMBER"), [inner]) => fill("_ {verb} a number", [@term(inner)])
+    (:call("ISNUMBER") | :is_amount, [inner]) => fill("_ {verb} a number", [@term(inner)])
     (:call("ISTEXT"), [inner]) => fill("_ {verb} text", [@term(inner)])
     (:call("ISERROR"), [inner]) => fill("_ {verb} an error", [@term(inner)])
     else => fill("_ {verb} true", [@term(test)])
@@ -139,10 +144,11 @@ pub fn Speaker.test(self, test: Expr, answer: Bool = true) -> Phrase {
 // Says that all of the tests give this answer, or that one of them does.
 fn Speaker.tests(self, tests: [Expr], answer: Bool, needs_all: Bool) -> Phrase {
   how_many = if needs_all { "for all of them" } else { "for at least one of them" }
+  is_row = row_range(tests[0]) is not none
   said = tests.map(test => {
     is_compound = test.has(inner => inner.form is :call("AND" | "OR"))
     phrase = fill(if is_compound { "(_)" } else { "_" }, [@test(test, answer: answer)])
-    if not tests_many(test, if_unanswered: true) { return phrase }
+    if is_row or not tests_many(test, if_unanswered: true) { return phrase }
     phrase + plain(if tests_many(test) { " ({how_many})" } else { " ({how_many}, if several)" })
   })
 
@@ -172,12 +178,17 @@ pub fn Speaker.value(self, expr: Expr, unit: Unit = :plain) -> Phrase {
     :text(text) => marked(show(:text(text), unit), :figure)
     :truth(truth) => marked(show(:truth(truth), unit), :figure)
     :error(code) => fill("the error _", [marked(code, :figure)])
+    :pasted(cell) => match cell.error {
+      some(code) => fill("the error _", [marked(code, :figure)])
+      none => marked(show(cell.entry.value, shared_unit([cell.entry.unit, unit])), :figure)
+    }
+    :no_match(_) => fill("the error _", [marked("#N/A", :figure)])
     :array(_) => @array(expr)
     :reference(_) | :name(_, _) => marked(label(expr, @tree.source), :name)
     :negative => marked("-", :figure) + @term(expr.operands[0], unit: unit.for_steps())
     :percent => @term(expr.operands[0]) + marked("%", :figure)
     :arithmetic(sign) => @arithmetic(sign, expr.operands[0], expr.operands[1], unit)
-    :comparison(_) | :call("AND" | "OR" | "NOT") => fill("whether _", [@test(expr)])
+    :comparison(_) | :is_amount | :call("AND" | "OR" | "NOT") => fill("whether _", [@test(expr)])
     :call(name) => @call(name, expr.operands, unit)
   }
 }
@@ -202,7 +213,9 @@ fn Speaker.short_name(self, expr: Expr) -> Phrase? {
   }
 
   if is_input(expr) or expr.operands.is_empty() { return marked(try @glossary.name(expr), :name) }
-  marked(part_name(try @tree.choices.first_where(choice => choice.span == expr.span)?.part), :part)
+  part = part_name(try @tree.choices.first_where(choice => choice.span == expr.span)?.part)
+  name = if expr.table is none { none } else { @glossary.name(expr) }
+  marked(name.map(it => "{it} ({part})") else part, :part)
 }
 
 // A value inside a longer phrase, with brackets unless it's clear where it ends.

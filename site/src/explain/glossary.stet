@@ -109,6 +109,9 @@ pub fn Glossary.trial(self) -> Trial {
 pub fn Glossary.unit(self, expr: Expr) -> Unit {
   if is_input(expr) { return read_entry(@note(standard_spelling(expr)).typed).unit }
 
+  if expr.form is :pasted(cell) { return cell.entry.unit }
+  if expr.table is some(table) { return shared_unit(table.rows.map(row => row.result.entry.unit)) }
+
   units = expr.operands.map(operand => @unit(operand))
   match (expr.form, units) {
     (:percent, _) => :percent
@@ -140,8 +143,11 @@ fn result_units(pairs: [Unit]) -> List<Unit> {
   results
 }
 
-// A `lookup` is any call whose answer only the spreadsheet knows.
-pub type MentionKind = cell | range | lookup
+// A `lookup` is any call whose answer only the spreadsheet knows. One that has its table is
+// `worked_out`.
+pub type MentionKind = cell | range | lookup | worked_out
+
+pub fn MentionKind.needs_value(self) -> Bool { self is :cell | :lookup }
 
 // Something that the formula reads, and all the places where it does.
 pub data Mention { key key: Text, written: Text, kind: MentionKind, can_be_setting: Bool, spans: List<Span> = [] }
@@ -159,6 +165,7 @@ fn add_mentions(edit found: Map<Text, Mention>, expr: Expr, source: Str) {
   kind: MentionKind = match expr.form {
     :reference(_) | :name(_, _) => if is_cell(expr) { :cell } else { :range }
     :call(_) if is_input(expr) => :lookup
+    :call(_) if expr.table is not none => :worked_out
     else => return
   }
 

@@ -40,7 +40,7 @@ fn close_result(speaker: Speaker) -> List<Text> {
   var lines = List<Text>()
   for mention in mentions(speaker.tree.formula, speaker.tree.source) {
     typed = speaker.glossary.note(mention.key).typed
-    if mention.kind is not :range and not typed.is_blank() {
+    if mention.kind.needs_value() and not typed.is_blank() {
       lines.push("{mention.written}: {typed}")
     }
   }

@@ -63,10 +63,16 @@ fn describe(speaker: Speaker, subject: Int, values: ValueSet) -> Phrase? {
   }
 
   unit = subject_unit(speaker, subject)
-  options = intervals.map(interval => describe_interval(interval, unit))
+  var options = intervals.map(interval => describe_interval(interval, unit))
     + named.filter(it => values.has(it.value)).map(it => it.phrase)
   if options.is_empty() {
     return plain(if values.has(:blank) { "an empty cell" } else { "not a number" })
+  }
+
+  // A lookup of an amount does ask about text.
+  if values.pieces.any(it => it is :text_except(_))
+      and speaker.tree.catalog.checks_on(subject).has(:is_amount) {
+    options.push(plain("not a number"))
   }
 
   if intervals.is_empty() { listed(options, "or") } else { joined(options, ", or ") }
@@ -108,13 +114,16 @@ pub fn named_values(speaker: Speaker, subject: Int) -> List<NamedValue> {
   for written in speaker.tree.catalog.written {
     if written.comparison.subject != subject { continue }
     value: Value = match written.comparison.check {
-      :amount(_, _) | :fixed(_) => continue
+      :amount(_, _) | :is_amount | :fixed(_) => continue
       :is_text(text) => :text(text)
       :is_truth(truth) => :truth(truth)
       :is_blank => :blank
     }
 
-    spelled = written.expr.operands.filter_map(side => speaker.tree.settings().value_of(side)).first() else value
+    spelled = written.expr.operands
+        .filter_map(side => speaker.tree.settings().value_of(side))
+        .first()
+      else value
     if not named.any(it => it.value == value) { named.push(NamedValue { value, spelled }) }
   }
 

@@ -7,6 +7,7 @@ import ../formula/spelling { standard_spelling }
 import ../formula/syntax { Expr }
 import ../logic/condition { Comparison, Condition, World }
 import ../logic/value { Check, Operator, Value, mirrored }
+import ./arms { row_range }
 import ./matched { matched_test }
 import ./steady { is_steady, unanswered_names }
 
@@ -89,6 +90,7 @@ pub fn Catalog.checks_on(self, subject: Int) -> List<Check> {
 
 pub fn Catalog.add_test(edit self, test: Expr, if_skipped: Bool? = none) -> Condition {
   if @read_settings(test, if_skipped) is some(reading) { return @add(test, reading) }
+  if @is_unknown_row(test) { return @add(test, as_question(test, none)) }
   if matched_test(test) is some((side, wanted)) {
     inner = @add_test(test.operands[side])
     return if wanted { inner } else { :inverse(inner) }
@@ -102,6 +104,7 @@ pub fn Catalog.add_test(edit self, test: Expr, if_skipped: Bool? = none) -> Cond
       subject: :value(cell),
       check: :is_blank,
     }
+    :is_amount => Reading { subject: :value(test.operands[0]), check: :is_amount }
     :call("ISNUMBER" | "ISTEXT" | "ISERROR" | "ISNA") => as_question(test, none)
     :comparison(operator) =>
       @read_comparison(test.operands[0], operator, test.operands[1]) else as_question(test, none)
@@ -109,6 +112,11 @@ pub fn Catalog.add_test(edit self, test: Expr, if_skipped: Bool? = none) -> Cond
   }
 
   @add(test, reading)
+}
+
+// Whether it tests a row of a table that could hold anything.
+pub fn Catalog.is_unknown_row(self, test: Expr) -> Bool {
+  row_range(test) is some(range) and not @settings.tables.has(range)
 }
 
 fn Catalog.add_each(edit self, tests: [Expr], needs_all: Bool) -> Condition {
@@ -222,7 +230,7 @@ fn Catalog.add(edit self, test: Expr, reading: Reading) -> Condition {
     i < @subjects.size and identical(@subjects[i], earlier)
   }
 
-  number = @number_of(reading.subject) else @subjects.size
+  number = @number_of(reading.subject) else @sought_before(test, reading.subject) else @subjects.size
   if number == @subjects.size {
     if reading.subject.key() is some(key) { @numbers[key] = number }
     @subjects.push(reading.subject)
@@ -231,6 +239,12 @@ fn Catalog.add(edit self, test: Expr, reading: Reading) -> Condition {
   comparison = Comparison { id: @written.size, subject: number, check: reading.check }
   @written.push(Written { comparison, expr: test, passes_on: reading.answer, unanswered: unanswered_names(test) })
   if reading.answer { :single(comparison) } else { :inverse(:single(comparison)) }
+}
+
+// A lookup works out what it seeks just once, so all its rows test the same value, steady or not.
+fn Catalog.sought_before(self, test: Expr, subject: Subject) -> Int? {
+  if row_range(test) is none and test.form is not :is_amount { return none }
+  @subjects.find_last_where(it => it == subject)
 }
 
 fn Catalog.number_of(self, subject: Subject) -> Int? { @numbers.get(try subject.key()) }

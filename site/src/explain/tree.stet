@@ -4,6 +4,7 @@ import ../formula/names { Extent, names_to_ask, set_extents }
 import ../formula/parser { parse }
 import ../formula/settings { Settings }
 import ../formula/syntax { Expr, Span, Unreadable }
+import ../formula/tables { Lookup, set_tables }
 import ../logic/condition { Condition, Step }
 import ../logic/reach { Reach }
 import ./arms { Arm, arms, is_choice, is_fallback }
@@ -77,10 +78,11 @@ pub data Tree {
   formula: Expr,
   // The defined names that the person is asked about, as written, by their standard spellings.
   asked_names: Map<Text, Text>,
-  // If it has settings, how each is written, by its key.
-  labels: Map<Text, Text> = Map(),
+  lookups: List<Lookup>,
+  // How each setting and each table's range is written, by its key.
+  labels: Map<Text, Text>,
   catalog: Catalog,
-  // If it has settings, the same branches weighed as if those could hold anything.
+  // If it has settings or tables, the same branches weighed as if those could hold anything.
   bare: Frozen<Tree>? = none,
   branches: List<Branch> = [],
   choices: List<Choice> = [],
@@ -96,18 +98,14 @@ pub fn Tree.new(
   asked_names = names_to_ask(formula)
   extents = Map.of(asked_names.keys(), key => (key, answers.get(key) else Extent.unanswered))
   set_extents(edit formula, extents)
+  lookups = set_tables(edit formula, settings.tables).sorted_by(it => it.span.start)
+  labels = Map.of(mentions(formula, source), it => (it.key, it.written))
 
-  bare = Tree { source, formula, asked_names, catalog: Catalog() }.grown()
-  used = settings.only(settings.used_in(formula))
-  if used.is_empty() { return bare }
-  Tree {
-    source,
-    formula,
-    asked_names,
-    labels: Map.of(mentions(formula, source), it => (it.key, it.written)),
-    catalog: Catalog(settings: used),
-    bare: Frozen.of(bare),
-  }.grown()
+  seed = Tree { source, formula, asked_names, lookups, labels, catalog: Catalog() }
+  used = settings.only(settings.used_in(seed.formula))
+  if used.is_empty() { return seed.grown() }
+  bare = Frozen.of((copy seed).grown())
+  Tree { ..seed, catalog: Catalog(settings: used), bare }.grown()
 }
 
 fn Tree.grown(take self) -> Tree {

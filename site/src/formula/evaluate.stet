@@ -4,15 +4,17 @@ import ./functions
 import ./operations { Stop, as_number, as_truth, calculate, compare, number, tidied }
 import ./spelling { standard_spelling }
 import ./syntax { Expr }
+import ./tables { TableCell }
 
 // The values and errors are kept by their inputs' standard spellings.
 pub data Trial { values: Map<Text, Value> = Map(), errors: Map<Text, Text> = Map() }
 
 // An input's value has to come from the person. The page can't see their sheet, so a lookup or a
-// sum of a range is one too.
+// sum of a range is one too, unless they've pasted the lookup's table.
 pub fn is_input(expr: Expr) -> Bool {
   :call(name) = expr.form else return is_cell(expr)
-  if name is "IF" | "IFS" | "SWITCH" { return false }
+  if name is "IF" | "IFS" | "SWITCH" or expr.table is not none { return false }
+  if name is "ISNA" | "ISERROR" and expr.operands is [tested] { return tested.table is none }
   if name is "IFERROR" | "IFNA" { return expr.operands.size != 2 }
   if name is "AND" | "OR" { return expr.operands.any(it => tests_many(it)) }
   not functions.can_apply(name, expr.operands.size) or expr.operands.any(it => is_spread(it))
@@ -64,6 +66,11 @@ fn Trial.unrounded(self, expr: Expr) -> Value fails Stop {
   }
 
   operands = expr.operands
+  if expr.table is some(table) {
+    found = table.find(@value(operands[0])) else fail Stop.error("#N/A")
+    return held_in(table.rows[found].result)
+  }
+
   match expr.form {
     :number(amount) => :number(amount)
     :text(text) => :text(text)
@@ -76,7 +83,15 @@ fn Trial.unrounded(self, expr: Expr) -> Value fails Stop {
     :arithmetic(sign) => calculate(@unrounded(operands[0]), sign, @unrounded(operands[1]))
     :comparison(operator) => :truth(compare(@value(operands[0]), operator, @value(operands[1])))
     :call(name) => @call(name, operands)
+    :pasted(cell) => held_in(cell)
+    :no_match(_) => fail Stop.error("#N/A")
+    :is_amount => :truth(@value(operands[0]) is :number(_) | :blank)
   }
+}
+
+fn held_in(cell: TableCell) -> Value fails Stop {
+  if cell.error is some(code) { fail Stop.error(code) }
+  cell.entry.value
 }
 
 pub fn Trial.passes(self, test: Expr) -> Bool fails Stop { as_truth(@unrounded(test)) }
@@ -96,6 +111,14 @@ fn Trial.call(self, name: Str, arguments: [Expr]) -> Value fails Stop {
     }
     "ISBLANK" | "ISNUMBER" | "ISTEXT" => @apply(name, arguments) catch stop {
       if stop is :unknown { fail stop }
+      :truth(false)
+    }
+    "ISNA" | "ISERROR" => {
+      _ = @unrounded(arguments[0]) catch stop {
+        :error(code) = stop else fail stop
+        return :truth(name == "ISERROR" or code == "#N/A")
+      }
+
       :truth(false)
     }
     else => @apply(name, arguments)
@@ -138,7 +161,7 @@ fn Trial.apply(self, name: Str, arguments: [Expr]) -> Value fails Stop {
 
 // The value of something that reads no cells, such as -5, 10% or DATE(2024,7,1).
 pub fn constant_value(expr: Expr) -> Value? {
-  if expr.has(inner => is_input(inner)) { return none }
+  if expr.has(inner => is_input(inner) or inner.pasted_range() is not none) { return none }
   Trial {}.value(expr) catch _ { return none }
 }
 

@@ -5,13 +5,14 @@ import ./reference { Reference }
 import ./spelling { reference_spelling, standard_spelling }
 import ./syntax { Expr }
 
-// Each setting is known by its standard spelling, which is its key.
-pub data Settings { cells: Trial = Trial {} }
+// The settings' values, and the tables as they were pasted. Each is kept by the standard spelling of
+// its cell or its range, which is its key.
+pub data Settings { cells: Trial = Trial {}, tables: Map<Text, Text> = Map() }
 
-pub fn Settings.is_empty(self) -> Bool { @cells.values.is_empty() }
+pub fn Settings.is_empty(self) -> Bool { @cells.values.is_empty() and @tables.is_empty() }
 
 pub fn Settings.only(self, keys: Set<Text>) -> Settings {
-  Settings { cells: Trial { values: @cells.values.filter((key, _) => keys.has(key)) } }
+  Settings { cells: Trial { values: @cells.values.filter((key, _) => keys.has(key)) }, tables: @tables.filter((key, _) => keys.has(key)) }
 }
 
 // The keys of those that it reads, in the order in which they're written.
@@ -23,6 +24,7 @@ pub fn Settings.used_in(self, expr: Expr) -> Set<Text> {
 
 fn Settings.add_keys(self, edit keys: Set<Text>, expr: Expr) {
   if @held_by(expr) is not none { keys.add(standard_spelling(expr)) }
+  if expr.pasted_range() is some(range) and @tables.has(range) { keys.add(range) }
   for operand in expr.operands { @add_keys(edit keys, operand) }
 }
 
@@ -44,7 +46,10 @@ pub fn Settings.decide(self, expr: Expr) -> Bool {
 }
 
 fn Settings.cover(self, expr: Expr) -> Bool {
-  not expr.has(inner => is_input(inner) and @held_by(inner) is none)
+  not expr.has(inner => match inner.pasted_range() {
+    some(range) => not @tables.has(range)
+    none => is_input(inner) and @held_by(inner) is none
+  })
 }
 
 pub fn Settings.has_cell(self, reference: Reference) -> Bool {

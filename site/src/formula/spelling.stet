@@ -29,6 +29,9 @@ pub fn standard_spelling(expr: Expr) -> Text {
     :arithmetic(sign) => "({inside.join(sign.symbol)})"
     :comparison(operator) => "({inside.join(operator.symbol)})"
     :call(name) => "{name}({inside.join(",")})"
+    :pasted(cell) => "row {cell.row} of {cell.range}"
+    :no_match(range) => "no row of {range}"
+    :is_amount => "is an amount({inside[0]})"
   }
 }
 

@@ -2,6 +2,7 @@
 import ../logic/value { Amount, Operator }
 import ./names { Extent }
 import ./reference { Reference }
+import ./tables { Table, TableCell }
 
 // Where something is in the formula's text, in bytes.
 pub data Span { start: Int, end: Int }
@@ -40,8 +41,19 @@ pub type Form =
   | arithmetic(Sign)
   | comparison(Operator)
   | call(Text)
+  // The rest are never written. A lookup's branches are made of them.
+  | pasted(TableCell)
+  | no_match(range: Text)
+  // Whether its operand is a number, or an empty cell, which counts as 0.
+  | is_amount
 
-pub data Expr { form: Form, span: Span, operands: List<Expr> = [] }
+// A VLOOKUP has a `table` if it uses one that's been pasted.
+pub data Expr { form: Form, span: Span, operands: List<Expr> = [], table: Frozen<Table>? = none }
+
+// The range whose pasted table it looks in, or is a cell of.
+pub fn Expr.pasted_range(self) -> Text? {
+  if @form is :pasted(cell) { cell.range } else { @table?.range }
+}
 
 // Whether it, or anything inside it, passes the test.
 pub fn Expr.has(self, test: fn(Expr) -> Bool) -> Bool {

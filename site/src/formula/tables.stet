@@ -6,7 +6,7 @@ import ./entry { Entry, read_entry, read_error }
 import ./evaluate { constant_value, fixed_answer, is_spread, tests_many }
 import ./operations { as_number, compare }
 import ./spelling { standard_spelling }
-import ./syntax { Expr }
+import ./syntax { Expr, Span }
 
 const max_rows = 50
 
@@ -22,7 +22,7 @@ pub fn Row.amount(self) -> Amount? {
 }
 
 // As much of a table as one lookup reads. It leaves out the rows that nothing can match.
-pub type Table { pub readonly takes_nearest: Bool, pub readonly rows: List<Row> }
+pub type Table { pub readonly range: Text, pub readonly takes_nearest: Bool, pub readonly rows: List<Row> }
   claim @rows.size <= 50
   claim if @takes_nearest { rises(@rows) }
 
@@ -51,10 +51,38 @@ pub table Refusal | reason: Str {
 }
 
 // The range or the defined name in which a VLOOKUP looks. Only those can have a table pasted.
-pub fn range_of(lookup: Expr) -> read Expr? {
+fn range_of(lookup: Expr) -> read Expr? {
   if lookup.form is not :call("VLOOKUP") or lookup.operands.size is not (3 | 4) { return none }
   range = lookup.operands[1]
   if range.form is :reference(_) | :name(_, _) { range } else { none }
+}
+
+// A VLOOKUP for which a table can be pasted. It has a `refusal` if one has been, and isn't used.
+pub data Lookup { range: Text, span: Span, refusal: Refusal? = none }
+
+// Gives each lookup its table, out of those that are kept by their ranges' standard spellings.
+pub fn set_tables(edit expr: Expr, pasted: Map<Text, Text>, is_in_let: Bool = false) -> List<Lookup> {
+  var lookups = List<Lookup>()
+  has_variables = is_in_let or expr.form is :call("LET" | "LAMBDA")
+  for edit operand in expr.operands {
+    lookups.append(set_tables(edit operand, pasted, is_in_let: has_variables))
+  }
+
+  range = standard_spelling(range_of(expr) else return lookups)
+  var lookup = Lookup { range, span: expr.span }
+  if pasted.get(range) is some(text) {
+    set_table(edit expr, text, is_in_let) catch refusal { lookup.refusal = refusal }
+  }
+
+  lookups + [lookup]
+}
+
+fn set_table(edit lookup: Expr, pasted: Str, is_in_let: Bool) fails Refusal {
+  if is_in_let { fail Refusal.inside_let }
+  lookup.table = Frozen.of(Table(lookup, read_cells(pasted)))
+
+  // The name stands for the table here, so it needs no value of its own.
+  if lookup.operands[1].form is :name(name, _) { lookup.operands[1].form = :name(name, :several) }
 }
 
 // A range is often longer than what's in it, so empty rows at the end don't count.
@@ -82,12 +110,12 @@ pub fn Table.new(lookup: Expr, cells: [List<Text>]) -> Table fails Refusal {
   })
 
   if not takes_nearest {
-    return Table { takes_nearest, rows: rows.filter(row => row.first.entry.value is not :blank) }
+    return Table { range: key, takes_nearest, rows: rows.filter(row => row.first.entry.value is not :blank) }
   }
 
   if rows.any(row => row.amount() is none) { fail Refusal.not_amounts }
   if not rises(rows) { fail Refusal.not_rising }
-  Table { takes_nearest, rows }
+  Table { range: key, takes_nearest, rows }
 }
 
 // How much a defined name covers isn't known.

@@ -48,7 +48,11 @@ pub view Cells(tree: Tree) {
           "written" => <Address mention={mention}/>
           "name" => <NameField mention={mention}/>
           "setting" => <SettingBox mention={mention}/>
-          else => if mention.kind is not :range { <ValueField mention={mention}/> }
+          else => if mention.kind.needs_value() {
+            <ValueField mention={mention}/>
+          } else if mention.kind is :worked_out {
+            <small class="muted">"from its table"</small>
+          }
         }
       }
     </data_table.Table>

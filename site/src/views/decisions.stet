@@ -19,7 +19,7 @@ pub view Decisions(tree: Tree, advice: [Advice]) {
   if @overall is some(phrase) { <p class="overall"><Sentence phrase={phrase}/></p> }
   if tree.choices.is_empty() {
     <p class="muted">
-      "There are no branches to lay out. The page looks for IF, IFS and SWITCH, anywhere but inside LET and LAMBDA."
+      "There are no branches to lay out. The page looks for IF, IFS, SWITCH and a VLOOKUP that has its table, anywhere but inside LET and LAMBDA."
     </p>
   }
   for choice in tree.roots {
