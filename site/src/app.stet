@@ -7,6 +7,7 @@ import ./views/cells { Cells }
 import ./views/editor { Editor }
 import ./views/explanation { Explanation }
 import ./views/names { Names }
+import ./views/tables { Tables }
 import ./views/takeaways { SaveNote }
 
 const config = site.Config { base: "./" }
@@ -36,6 +37,7 @@ view Page() {
       if state.reading is :understood(tree) {
         <Names tree={tree}/>
         <Cells tree={tree}/>
+        <Tables tree={tree}/>
       }
     </div>
     <div class="explanation">

@@ -89,6 +89,17 @@ pub fn mark_setting(key: Str, is_setting: Bool) {
   @saved.change(it => it.glossary.notes.get_or_insert(key, Note {}).is_setting = is_setting)
 }
 
+pub fn set_table(key: Str, pasted: Str) {
+  offer_undo.stop()
+  @saved.change(it => it.glossary.notes.get_or_insert(key, Note {}).table = pasted)
+}
+
+pub fn remove_table(key: Str) {
+  var next = copy @saved.value
+  next.glossary.notes.get_or_insert(key, Note {}).table = ""
+  replace_work(next, "The table was removed.")
+}
+
 pub fn set_value(key: Str, typed: Str) {
   offer_undo.stop()
   @saved.change(it => it.glossary.notes.get_or_insert(key, Note {}).typed = typed)

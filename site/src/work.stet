@@ -46,7 +46,7 @@ pub fn Work.is_own(self) -> Bool {
   given = example()
   is_renamed = @glossary.notes.any((key, note) => note.name != given.glossary.note(key).name)
   has_answers = not @glossary.answers().is_empty()
-  has_marks = @glossary.notes.any((_, note) => note.is_setting)
+  has_marks = @glossary.notes.any((_, note) => note.has_mark_or_table())
   self != blank() and (@formula != given.formula or is_renamed or has_answers or has_marks)
 }
 
@@ -65,13 +65,13 @@ pub fn Work.set_formula(edit self, formula: Str) {
 }
 
 // The example's names would mislead if they stuck to the same cells in someone's own formula. What
-// they've marked as a setting is theirs, and loses only that name.
+// they've marked or pasted a table for is theirs, and loses only that name.
 fn Work.drop_example_notes(edit self) {
   examples = example().glossary
   for key, example_note in examples.notes {
     note = @glossary.note(key)
     if note.name != example_note.name { continue }
-    if note.is_setting { @glossary.notes[key].name = "" } else { @glossary.notes.swap_remove(key) }
+    if note.has_mark_or_table() { @glossary.notes[key].name = "" } else { @glossary.notes.swap_remove(key) }
   }
 
   @may_have_example_notes = false

@@ -1,5 +1,5 @@
-// What the person has said about a formula's cells: a name for each, a value to try, and which of
-// them are settings.
+// What the person has said about a formula's cells: a name for each, a value to try, which of them
+// are settings, and the tables that its lookups read.
 import fields
 import json { Json }
 
@@ -13,9 +13,11 @@ import ../formula/spelling { reference_spelling, standard_spelling }
 import ../formula/syntax { Expr, Span }
 import ../logic/value { Value }
 
-// `extent` is their answer about a defined name.
-pub data Note { name: Text = "", typed: Text = "", extent: Extent = :unanswered, is_setting: Bool = false }
+// `extent` is their answer about a defined name, and `table` is what they pasted for a range.
+pub data Note { name: Text = "", typed: Text = "", extent: Extent = :unanswered, is_setting: Bool = false, table: Text = "" }
 pub Note is Json
+
+pub fn Note.has_mark_or_table(self) -> Bool { @is_setting or not @table.is_blank() }
 
 // The notes are kept by their inputs' standard spellings.
 pub data Glossary { notes: Map<Text, Note> = Map() }
@@ -48,6 +50,7 @@ pub fn Glossary.settings(self) -> Settings {
   var settings = Settings {}
   for key, note in @notes {
     if note.is_setting and note.value() is some(value) { settings.cells.values[key] = value }
+    if not note.table.is_blank() { settings.tables[key] = note.table }
   }
 
   settings
@@ -58,10 +61,11 @@ fn Note.value(self) -> Value? {
   read_entry(@typed).value
 }
 
-// No mark is made or lost, and what's marked keeps its value.
+// No mark is made or lost, what's marked keeps its value, and no table changes.
 pub spec fn keeps_settings(before: Glossary, after: Glossary) -> Bool {
   every key: Text {
     after.note(key).is_setting == before.note(key).is_setting
+      and after.note(key).table == before.note(key).table
       and if before.note(key).is_setting { after.note(key).typed == before.note(key).typed }
   }
 }

@@ -1,6 +1,7 @@
 // The whole explanation as plain text, to leave for whoever inherits the formula next.
 import ../formula/address
 import ../formula/reference { Offset }
+import ../formula/tables { read_cells }
 import ./advice { advise }
 import ./constants { constants }
 import ./copying { OwnRow, moves }
@@ -19,6 +20,7 @@ pub fn handover_note(speaker: Speaker, own_row: OwnRow, distances: Distances) ->
     ("Its cells", named_cells(speaker)),
     ("Its defined names", extents(speaker)),
     ("Its settings", settings(speaker)),
+    ("Its tables", tables(speaker)),
     ("How it decides", decisions(speaker)),
     ("Problems", advice.map(it => "{it.title}. {text_of(it.reason)}")),
     ("Too close to call", close_result(speaker)),
@@ -103,9 +105,26 @@ fn settings(speaker: Speaker) -> List<Text> {
   mentions(speaker.tree.formula, speaker.tree.source).filter_map(mention => {
     note = speaker.glossary.note(mention.key)
     if not note.is_setting { return none }
-    name = speaker.glossary.name_for(mention.key).map(it => " ({it})") else ""
-    some(speaker.glossary.ignored_mark(mention) else "{mention.written}{name}: {note.typed.trim()}")
+    some(speaker.glossary.ignored_mark(mention) else "{titled(speaker, mention.key)}: {note.typed.trim()}")
   })
+}
+
+fn tables(speaker: Speaker) -> List<Text> {
+  var lines = List<Text>()
+  for range in speaker.tree.table_ranges() {
+    cells = read_cells(speaker.glossary.note(range).table)
+    if cells.is_empty() { continue }
+    lines.push("{titled(speaker, range)}:")
+    lines.append(cells.map(row => "    {row.join("\t")}"))
+    lines.append(speaker.tree.refusals(range))
+  }
+
+  lines
+}
+
+// A cell or a range as it's written, with any friendly name.
+fn titled(speaker: Speaker, key: Str) -> Text {
+  speaker.tree.labels[key] + (speaker.glossary.name_for(key).map(it => " ({it})") else "")
 }
 
 fn decisions(speaker: Speaker) -> List<Text> {

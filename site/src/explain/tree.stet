@@ -79,7 +79,7 @@ pub data Tree {
   // The defined names that the person is asked about, as written, by their standard spellings.
   asked_names: Map<Text, Text>,
   lookups: List<Lookup>,
-  // How each setting and each table's range is written, by its key.
+  // How each thing that it reads is written, by its standard spelling.
   labels: Map<Text, Text>,
   catalog: Catalog,
   // If it has settings or tables, the same branches weighed as if those could hold anything.
@@ -111,6 +111,17 @@ pub fn Tree.new(
 fn Tree.grown(take self) -> Tree {
   @roots = @add_choices(copy @formula, Way { reach: Reach() }, none, is_whole: true)
   self
+}
+
+// The keys of the ranges for which a table can be pasted.
+pub fn Tree.table_ranges(self) -> List<Text> { Set.of(@lookups.map(it => it.range)).keys() }
+
+// A sentence for each lookup that doesn't use the table that's been pasted for this range.
+pub fn Tree.refusals(self, range: Str) -> List<Text> {
+  sentences = @lookups.filter(it => it.range == range).filter_map(lookup => lookup.refusal.map(
+    refusal => "The table isn't used for {lookup.span.of(@source)}, because {refusal.reason}."
+  ))
+  Set.of(sentences).keys()
 }
 
 // Those that the formula reads.
