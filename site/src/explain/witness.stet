@@ -6,6 +6,7 @@ import ../formula/spelling { standard_spelling }
 import ../formula/syntax { Expr }
 import ../logic/cases { Case }
 import ../logic/interval { Interval }
+import ../logic/reach { Reach }
 import ../logic/value { Value }
 import ../logic/value_set { ValueSet }
 import ./english { Speaker }
@@ -20,7 +21,23 @@ import ./tree { Branch, Tree }
 pub fn values_leading_to(speaker: Speaker, branch: Branch) -> Glossary? {
   claim if result is some(found) { keeps_settings(speaker.glossary, found) }
 
-  for case in branch.taken.reach.cases {
+  if values_among(speaker, branch, branch.taken.reach) is some(found) { return found }
+
+  // A lookup that has its table can't be given an answer, so each of its rows is aimed at in turn.
+  for row in deciding_rows(speaker.tree, branch) {
+    var reach = copy branch.taken.reach
+    for step in speaker.tree.branches[row].taken.reach.route { reach = reach.after(step) }
+
+    if values_among(speaker, branch, reach) is some(found) { return found }
+  }
+
+  none
+}
+
+fn values_among(speaker: Speaker, branch: Branch, reach: Reach) -> Glossary? {
+  claim if result is some(found) { keeps_settings(speaker.glossary, found) }
+
+  for case in reach.cases {
     var proposed = fitted_to(speaker, case)
     add_errors(edit proposed, speaker.tree, branch)
     if speaker.tree.trail(proposed.trial()).has(branch.id) { return proposed }
@@ -31,12 +48,26 @@ pub fn values_leading_to(speaker: Speaker, branch: Branch) -> Glossary? {
 
 // A branch in IFERROR's second part needs the lookup in its first part to fail.
 fn add_errors(edit glossary: Glossary, tree: Tree, branch: Branch) {
-  for guard in tree.choices.flat_map(choice => choice.guards) {
-    [risky, backup] = guard.operands else continue
-    if is_input(risky) and backup.span.contains(branch.result.span) {
-      glossary.try_value(standard_spelling(risky), "#N/A")
-    }
+  for risky in must_fail(tree, branch) {
+    if is_input(risky) { glossary.try_value(standard_spelling(risky), "#N/A") }
   }
+}
+
+fn must_fail(tree: Tree, branch: Branch) -> List<Expr> {
+  tree.choices.flat_map(choice => choice.guards).filter_map(guard => {
+    [risky, backup] = guard.operands else return none
+    if backup.span.contains(branch.result.span) { some(risky) } else { none }
+  })
+}
+
+// The branches of the lookups whose answers are tested on the way to this one.
+fn deciding_rows(tree: Tree, branch: Branch) -> List<Int> {
+  tested = branch.taken.askers.filter_map(id => tree.branches[id].test?.span)
+    + must_fail(tree, branch).map(risky => risky.span)
+  tree.branches.filter_map(it => {
+    is_row = it.result.form is :pasted(_) | :no_match(_)
+    if is_row and tested.any(span => span.contains(it.result.span)) { some(it.id) } else { none }
+  })
 }
 
 // A value that already fits is left as the person typed it.
