@@ -123,3 +123,11 @@ test "a lookup inside LET doesn't use its table" {
   tree = with_table("LET(x,B2,VLOOKUP(x,Rates,2))")
   expect tree.branches.is_empty() and tree.lookups.map(it => it.refusal) == [some(:inside_let)]
 }
+
+test "a comparison that no row can pass is shut off by the table" {
+  test =
+    each("VLOOKUP(B2,Rates,2)>15%", "10%>VLOOKUP(B2,Rates,2)", "NOT(VLOOKUP(B2,Rates,2,0)<=15%)")
+  expect problems(with_table("IF({test},1,2)", pasted: "{rates}\n$500,000\t#N/A"))
+    == ["Outcome 1 is not reached with these settings [RATES]"]
+  expect problems(with_table("IF(VLOOKUP(B2,Rates,2)>=15%,1,2)")).is_empty()
+}

@@ -155,8 +155,12 @@ fn as_question(test: Expr, if_skipped: Bool?) -> Reading {
   Reading { subject: :question(test, if_skipped), check: :is_truth(true) }
 }
 
-// A test of settings alone goes just one way.
+// A test of settings alone goes just one way, as does one that every row of a lookup answers alike.
 fn Catalog.read_settings(self, test: Expr, if_skipped: Bool?) -> Reading? {
+  if @settings.answer_of_rows(test) is some(answer) {
+    return Reading { subject: :question(test, if_skipped), check: :fixed(answer) }
+  }
+
   if not @settings.decide(test) { return none }
   subject = Subject.question(test, if_skipped)
   answer = subject.tried(@settings.cells) catch _ { return none }

@@ -1,6 +1,7 @@
 // What the sheet keeps the same for every row.
-import ../logic/value { Value }
+import ../logic/value { Value, mirrored }
 import ./evaluate { Trial, is_input }
+import ./operations { compare }
 import ./reference { Reference }
 import ./spelling { reference_spelling, standard_spelling }
 import ./syntax { Expr }
@@ -43,6 +44,19 @@ pub fn Settings.value_of(self, expr: Expr) -> Value? {
 // Whether it reads some of the settings, and nothing else.
 pub fn Settings.decide(self, expr: Expr) -> Bool {
   not @is_empty() and @cover(expr) and not @used_in(expr).is_empty()
+}
+
+// The answer of a comparison between a lookup and a fixed value, if it's the same whichever row is
+// found. With no match, or a row that holds an error, the comparison has no answer at all.
+pub fn Settings.answer_of_rows(self, test: Expr) -> Bool? {
+  :comparison(written) = test.form else return none
+  side = try test.operands.find_where(it => it.table is some(table) and @tables.has(table.range))
+  fixed = try @value_of(test.operands[1 - side])
+  operator = if side == 0 { written } else { mirrored(written) }
+  rows = (try test.operands[side].table).rows.filter(row => row.result.error is none)
+  answers = rows.map(row => compare(row.result.entry.value, operator, fixed))
+  first = try answers.first()
+  if answers.has(not first) { none } else { first }
 }
 
 fn Settings.cover(self, expr: Expr) -> Bool {
