@@ -8,9 +8,11 @@ import ./sheet { Held, Sheet, Term, built }
 pub const comparison_signs: List<Text> = ["<", "<=", "=", "<>", ">=", ">"]
 const cells: List<Text> = ["B2", "C2", "RATES!B2"]
 
-pub data Author { rng: Rng, dialect: Dialect, thresholds: List<Figure>, topics: List<Term> = [] }
+// If it `has_settings`, its formulas also read M1 to M3, which stand for its three thresholds, a
+// rising table in P1:Q3, and any table in R1:S3.
+pub data Author { rng: Rng, dialect: Dialect, thresholds: List<Figure>, has_settings: Bool, topics: List<Term> = [] }
 
-pub fn Author.new(seed: Int) -> Author {
+pub fn Author.new(seed: Int, has_settings: Bool = false) -> Author {
   var rng = random.new(seed)
   (first, second) = (any_figure(edit rng), any_figure(edit rng))
 
@@ -20,12 +22,12 @@ pub fn Author.new(seed: Int) -> Author {
     Figure { digits: first.digits, places: first.places + 2 },
   ])
   dialect = one_of(edit rng, Dialect.all)
-  Author { rng, dialect, thresholds: [first, second, twin] }
+  Author { rng, dialect, thresholds: [first, second, twin], has_settings }
 }
 
 // A formula, and some sheets whose cells are mostly on or beside its thresholds.
-pub fn any_formula(seed: Int) -> (Term, List<Sheet>) {
-  var author = Author(seed), sheets = List<Sheet>()
+pub fn any_formula(seed: Int, has_settings: Bool = false) -> (Term, List<Sheet>) {
+  var author = Author(seed, has_settings: has_settings), sheets = List<Sheet>()
   for _ in 0..40 { sheets.push(author.sheet()) }
 
   (if author.rng.chance(0.8) { author.choice(2) } else { author.sum_of_choices(1) }, sheets)
@@ -48,7 +50,7 @@ fn Author.sheet(edit self) -> Sheet {
   filled
 }
 
-fn Author.held(edit self) -> Held {
+pub fn Author.held(edit self) -> Held {
   threshold = one_of(edit @rng, @thresholds)
   match @rng.below(10) {
     0..=3 => :number(threshold.amount())
@@ -78,6 +80,7 @@ fn Author.choice(edit self, depth: Int) -> Term {
 }
 
 fn Author.result(edit self, depth: Int) -> Term {
+  if @has_settings and @rng.chance(0.25) { return @lookup(@compared(0), @rng.chance(0.5)) }
   match @rng.below(10) {
     0..=3 if depth > 0 => @choice(depth - 1)
     4 if depth > 0 => @sum_of_choices(depth - 1)
@@ -125,6 +128,7 @@ pub fn Author.comparison(edit self, compared: Term, rival: Term) -> Term {
 fn Author.compared(edit self, depth: Int) -> Term {
   if not @topics.is_empty() and @rng.chance(0.6) { return one_of(edit @rng, @topics) }
   topic = match @rng.below(8) {
+    6 if @has_settings => @lookup(@cell(), @rng.chance(0.5))
     0 if depth > 0 => @choice(0)
     1 if depth > 0 => @sum_of_choices(0)
     2..=4 => @arithmetic()
@@ -171,11 +175,29 @@ fn Author.rival(edit self) -> Term {
 }
 
 pub fn Author.threshold(edit self) -> Term {
+  if @has_settings and @rng.chance(0.6) {
+    setting = @setting()
+    return if @rng.chance(0.8) { setting } else { calculation(setting, "*", whole(1)) }
+  }
+
   figure = one_of(edit @rng, @thresholds)
   Term { text: figure.spelled(edit @rng, @dialect), meaning: :fixed(:number(figure.amount())) }
 }
 
+fn Author.setting(edit self) -> Term {
+  name = "M{1 + @rng.below(3)}"
+  @cell_called(name)
+}
+
+pub fn Author.lookup(self, sought: Term, takes_nearest: Bool) -> Term {
+  (keys, results) = if takes_nearest { ("P", "Q") } else { ("R", "S") }
+  range = Term { text: "${keys}$1:${results}$3", meaning: :fixed(:empty) }
+  parts = [sought, range, whole(2), truth(takes_nearest)]
+  built(:lookup(keys, results, takes_nearest), "VLOOKUP(", parts, @dialect.separator, ")")
+}
+
 fn Author.cell(edit self) -> Term {
+  if @has_settings and @rng.chance(0.2) { return @setting() }
   name = one_of(edit @rng, cells)
   @cell_called(name)
 }

@@ -4,7 +4,8 @@ import ../explain/tree { Branch }
 import ../formula/evaluate { Trial }
 import ../formula/names { Extent }
 import ../logic/value { Value }
-import ./sheet { Held, Sheet }
+import ./kept { pasted_from, typed_for }
+import ./sheet { Answer, Held, Sheet }
 
 pub fn value_of(held: Held) -> Value {
   match held {
@@ -25,6 +26,24 @@ pub fn trial_of(filled: Sheet) -> Trial {
 
 // The plain spreadsheet knows a branch by where its result is in the text.
 pub fn place_of(branch: Branch) -> (Int, Int) { (branch.result.span.start, branch.result.span.end) }
+
+pub fn is_taken(branch: Branch, right: Answer) -> Bool {
+  match branch.result.form {
+    :pasted(cell) => right.rows.has((branch.result.span.start, cell.row))
+    :no_match(_) => right.rows.has((branch.result.span.start, 0))
+    else => right.picked.has(place_of(branch))
+  }
+}
+
+// Marks the sheet's settings, and pastes its tables.
+pub fn glossary_of(kept: Sheet) -> Glossary {
+  var glossary = Glossary {}
+  for key in ["M1", "M2", "M3"] { glossary.notes[key] = Note { typed: typed_for(kept[key]), is_setting: true } }
+
+  glossary.notes["P1:Q3"] = Note { table: pasted_from(kept, "P", "Q") }
+  glossary.notes["R1:S3"] = Note { table: pasted_from(kept, "R", "S") }
+  glossary
+}
 
 pub fn with_b2(typed: Str) -> Glossary {
   var glossary = Glossary {}

@@ -13,6 +13,8 @@ pub type Meaning =
   | percent
   | sign(Text)
   | call(Text)
+  // A VLOOKUP of its first part, in the first three rows of these columns.
+  | lookup(keys: Text, results: Text, takes_nearest: Bool)
 
 // `starts` says where each of its parts begins in its text.
 pub data Term { text: Text, meaning: Meaning, parts: List<Term> = [], starts: List<Int> = [] }
@@ -29,16 +31,17 @@ pub fn built(meaning: Meaning, opening: Str, parts: [Term], between: Str, closin
 }
 
 // What a formula gave, and where in its text each result is that a choice picked on the way. A
-// choice that ran out of tests picks the empty stretch at its end.
-pub data Answer { held: Held, picked: List<(Int, Int)>, has_broken_test: Bool }
+// choice that ran out of tests picks the empty stretch at its end. `rows` has where each lookup's
+// range starts, and the row that it found, which is 0 for no match.
+pub data Answer { held: Held, picked: List<(Int, Int)>, rows: List<(Int, Int)>, has_broken_test: Bool }
 
 pub fn answer(formula: Term, sheet: Sheet) -> Answer {
   var run = Run { sheet }
   held = run.value(formula, 0)
-  Answer { held: visible(held), picked: run.picked, has_broken_test: run.has_broken_test }
+  Answer { held: visible(held), picked: run.picked, rows: run.rows, has_broken_test: run.has_broken_test }
 }
 
-type Run { sheet: Sheet, picked: List<(Int, Int)> = [], has_broken_test: Bool = false }
+type Run { sheet: Sheet, picked: List<(Int, Int)> = [], rows: List<(Int, Int)> = [], has_broken_test: Bool = false }
 
 fn Run.value(edit self, term: Term, at: Int) -> Held {
   if term.meaning is :call("IF" | "IFS" | "SWITCH") { return @choose(term, at) }
@@ -51,7 +54,11 @@ fn Run.value(edit self, term: Term, at: Int) -> Held {
   var values = List<Held>()
   for i in 0..term.parts.size { values.push(@part(term, i, at)) }
 
-  if values.first_where(it => it is :error(_)) is some(error) { return error }
+  if values.first_where(it => it is :error(_)) is some(error) {
+    if term.meaning is :lookup(_, _, _) { @has_broken_test = true }
+    return error
+  }
+
   match term.meaning {
     :fixed(held) => held
     :cell(name) => @sheet.get(name) else :empty
@@ -64,7 +71,23 @@ fn Run.value(edit self, term: Term, at: Int) -> Held {
     :call("ISNUMBER") => :truth(values[0] is :number(_))
     :call("NOT") => :truth((number_in(values[0]) else return :error("#VALUE!")) == 0.0)
     :call(name) => all_or_any(name, values)
+    :lookup(keys, results, takes_nearest) => {
+      row = row_found(@sheet, keys, values[0], takes_nearest)
+      @rows.push((at + term.starts[1], row))
+      if row == 0 { :error("#N/A") } else { @sheet.get("{results}{row}") else :empty }
+    }
   }
+}
+
+fn row_found(sheet: Sheet, column: Str, sought: Held, takes_nearest: Bool) -> Int {
+  var found = 0
+  for row in 1..=3 {
+    key = sheet.get("{column}{row}") else continue
+    if not takes_nearest and compares(sought, "=", key) { return row }
+    if takes_nearest and sought is :number(_) | :empty and compares(key, "<=", sought) { found = row }
+  }
+
+  found
 }
 
 fn Run.part(edit self, term: Term, position: Int, at: Int) -> Held {

@@ -6,8 +6,8 @@ import ./sheet { Held, Sheet, Term, built }
 // Either every test sets B2 against a threshold, or some use C2 too.
 pub type Scope = one_cell | two_cells
 
-pub fn any_tiers(seed: Int, scope: Scope) -> (Term, List<Sheet>) {
-  var writer = Author(seed)
+pub fn any_tiers(seed: Int, scope: Scope, has_settings: Bool = false) -> (Term, List<Sheet>) {
+  var writer = Author(seed, has_settings: has_settings)
   formula = tiers(edit writer, scope, 2)
   (formula, sheets_for(writer, scope))
 }
@@ -56,6 +56,12 @@ fn tiers(edit writer: Author, scope: Scope, depth: Int) -> Term {
 
 fn tier_result(edit writer: Author, scope: Scope, depth: Int) -> Term {
   if depth > 0 and writer.rng.chance(0.4) { return tiers(edit writer, scope, depth - 1) }
+  if writer.has_settings and writer.rng.chance(0.3) {
+    b2 = writer.cell_called("B2")
+    takes_nearest = writer.rng.chance(0.7)
+    return writer.lookup(b2, takes_nearest)
+  }
+
   whole(writer.rng.below(100))
 }
 
