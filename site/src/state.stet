@@ -53,7 +53,9 @@ pub var pointed_at: List<Span> = []
 
 fn read(text: Str, given: Map<Text, Extent>, kept: Settings) -> Reading {
   if text.is_blank() { return :empty }
-  Reading.understood(Tree(text, answers: given, settings: kept)) catch problem { :unreadable(problem) }
+  Reading.understood(Tree(text, answers: given, settings: kept)) catch problem {
+    :unreadable(problem)
+  }
 }
 
 pub fn point_at(spans: [Span]) { @pointed_at = spans }

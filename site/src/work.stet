@@ -71,7 +71,11 @@ fn Work.drop_example_notes(edit self) {
   for key, example_note in examples.notes {
     note = @glossary.note(key)
     if note.name != example_note.name { continue }
-    if note.has_mark_or_table() { @glossary.notes[key].name = "" } else { @glossary.notes.swap_remove(key) }
+    if note.has_mark_or_table() {
+      @glossary.notes[key].name = ""
+    } else {
+      @glossary.notes.swap_remove(key)
+    }
   }
 
   @may_have_example_notes = false

@@ -8,7 +8,15 @@ import ./phrase { Phrase, fill, joined, text_of }
 import ./tree { Branch, Tree }
 
 // `spans` are the parts of the formula that it's about.
-pub data Advice { branch: Int, is_serious: Bool, is_shut_off: Bool, depends_on_settings: Bool, title: Text, reason: Phrase, spans: List<Span> }
+pub data Advice {
+  branch: Int,
+  is_serious: Bool,
+  is_shut_off: Bool,
+  depends_on_settings: Bool,
+  title: Text,
+  reason: Phrase,
+  spans: List<Span>,
+}
 
 pub fn tally(tree: Tree) -> Text {
   outcomes = tree.outcomes()
@@ -27,10 +35,8 @@ pub fn advise(speaker: Speaker, finding: Finding) -> Advice {
   supposing: Phrase? = if names.is_empty() { none } else { speaker.one_cell_each(names) }
   var (title, reason) = match finding.problem {
     :unreachable(causes) => dead_end(speaker, branch, causes, supposing)
-    :shut_off(causes) => (
-      shut_off_title(tree, branch, supposing),
-      dead_end(speaker, branch, causes, supposing).1,
-    )
+    :shut_off(causes) =>
+      (shut_off_title(tree, branch, supposing), dead_end(speaker, branch, causes, supposing).1)
     :hidden(test, answer, causes) => hidden(speaker, branch, test, answer, causes, supposing)
     :crack(subject, amounts) => (
       "{outcomes_under(tree, branch)} gets what slips between two tests",
@@ -108,7 +114,8 @@ fn hidden(
   causes: [Cause],
   supposing: Phrase?,
 ) -> (Text, Phrase) {
-  side = test.operands.find_where(operand => speaker.tree.settings().value_of(operand) is not none) else 1
+  side = test.operands.find_where(operand => speaker.tree.settings().value_of(operand) is not none)
+    else 1
   earlier = causes.filter(cause => cause.asker != branch.id)
   culprit = if earlier.is_empty() { "the rest of its test" } else { "an earlier test" }
   how_often = if answer { "always" } else { "never" }
@@ -180,12 +187,11 @@ fn numbers_in(tree: Tree, choices: [Int]) -> List<Int> {
 fn spans(tree: Tree, finding: Finding) -> List<Span> {
   match finding.problem {
     :unreachable(causes) | :shut_off(causes) => test_spans(tree, causes)
-    :hidden(test, _, causes) => test_spans(
-      tree,
-      causes.filter(cause => cause.asker != finding.branch),
-    ) + [test.span]
+    :hidden(test, _, causes) =>
+      test_spans(tree, causes.filter(cause => cause.asker != finding.branch)) + [test.span]
     :quoted_number(test) => [test.span]
-    :crack(subject, amounts) => edges(tree, tree.branches[finding.branch], subject, amounts).map(edge => edge.span)
+    :crack(subject, amounts) =>
+      edges(tree, tree.branches[finding.branch], subject, amounts).map(edge => edge.span)
     :no_otherwise => {
       last = tree.branches[finding.branch].taken.askers.last() else return []
       test_spans(tree, [Cause { asker: last, answer: false }])

@@ -62,8 +62,10 @@ pub fn Speaker.branch(self, branch: Branch, is_first: Bool) -> Phrase {
 
   outcome = @outcome(branch)
   match branch.result.form {
-    :pasted(cell) => fill("_, use _, from row {cell.row} of _.", [opening, outcome, @settings([cell.range])])
-    :no_match(range) => fill("_, no row of _ matches, which gives _.", [opening, @settings([range]), outcome])
+    :pasted(cell) =>
+      fill("_, use _, from row {cell.row} of _.", [opening, outcome, @settings([cell.range])])
+    :no_match(range) =>
+      fill("_, no row of _ matches, which gives _.", [opening, @settings([range]), outcome])
     else => fill("_, {verb} _.", [opening, outcome])
   }
 }

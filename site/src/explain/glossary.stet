@@ -14,7 +14,14 @@ import ../formula/syntax { Expr, Span }
 import ../logic/value { Value }
 
 // `extent` is their answer about a defined name, and `table` is what they pasted for a range.
-pub data Note { name: Text = "", typed: Text = "", extent: Extent = :unanswered, is_setting: Bool = false, table: Text = "" }
+pub data Note {
+  name: Text = "",
+  typed: Text = "",
+  extent: Extent = :unanswered,
+  is_setting: Bool = false,
+  table: Text = "",
+}
+
 pub Note is Json
 
 pub fn Note.has_mark_or_table(self) -> Bool { @is_setting or not @table.is_blank() }
@@ -114,7 +121,9 @@ pub fn Glossary.unit(self, expr: Expr) -> Unit {
   if is_input(expr) { return read_entry(@note(standard_spelling(expr)).typed).unit }
 
   if expr.form is :pasted(cell) { return cell.entry.unit }
-  if expr.table is some(table) { return shared_unit(table.rows.map(row => row.result.entry.unit)) }
+  if expr.table is some(table) {
+    return shared_unit(table.rows.map(row => row.result.entry.unit))
+  }
 
   units = expr.operands.map(operand => @unit(operand))
   match (expr.form, units) {
@@ -154,7 +163,14 @@ pub type MentionKind = cell | range | lookup | worked_out
 pub fn MentionKind.needs_value(self) -> Bool { self is :cell | :lookup }
 
 // Something that the formula reads, and all the places where it does.
-pub data Mention { key key: Text, written: Text, kind: MentionKind, can_be_setting: Bool, spans: List<Span> = [] }
+pub data Mention {
+  key key: Text,
+  written: Text,
+  kind: MentionKind,
+  can_be_setting: Bool,
+  spans: List<Span> = [],
+}
+
 pub Mention is fields.Fields
 
 pub fn mentions(formula: Expr, source: Str) -> List<Mention> {

@@ -105,7 +105,10 @@ fn settings(speaker: Speaker) -> List<Text> {
   mentions(speaker.tree.formula, speaker.tree.source).filter_map(mention => {
     note = speaker.glossary.note(mention.key)
     if not note.is_setting { return none }
-    some(speaker.glossary.ignored_mark(mention) else "{titled(speaker, mention.key)}: {note.typed.trim()}")
+    some(
+      speaker.glossary.ignored_mark(mention)
+        else "{titled(speaker, mention.key)}: {note.typed.trim()}"
+    )
   })
 }
 
@@ -144,7 +147,14 @@ fn add_choice(edit lines: List<Text>, speaker: Speaker, id: Int, indent: Str) {
   for position, branch_id in choice.branches {
     branch = speaker.tree.branches[branch_id]
     number = branch.outcome.map(outcome => "({outcome}) ") else ""
-    mark: Text? = if branch.is_unreachable() { "Unreachable" } else if branch.is_shut_off() { not_reached } else { speaker.doubt(branch) }
+    mark: Text? = if branch.is_unreachable() {
+      "Unreachable"
+    } else if branch.is_shut_off() {
+      not_reached
+    } else {
+      speaker.doubt(branch)
+    }
+
     warning = mark.map(it => " [{it}]") else ""
     lines.push("{indent}{number}{text_of(speaker.branch(branch, position == 0))}{warning}")
     for inner in branch.choices() { add_choice(edit lines, speaker, inner, "{indent}    ") }

@@ -43,7 +43,8 @@ pub type Standing = open | unreachable(if_one_cell: List<Text>) | shut_off(if_on
 pub fn standing(lasting: Impasse?, for_now: Impasse?) -> Standing {
   // What the settings hold neither makes a branch unreachable nor hides that it is.
   claim (result is :unreachable(names) and names.is_empty()) == is_certain(lasting)
-  claim (result is :shut_off(names) and names.is_empty()) == (is_certain(for_now) and not is_certain(lasting))
+  claim (result is :shut_off(names) and names.is_empty())
+    == (is_certain(for_now) and not is_certain(lasting))
 
   if is_certain(for_now) and not is_certain(lasting) { return :shut_off([]) }
   if lasting is some(found) { return :unreachable(found.if_one_cell) }

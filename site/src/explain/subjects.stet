@@ -27,7 +27,9 @@ pub fn Subject.expr(self) -> read Expr {
   }
 }
 
-pub fn Subject.if_skipped(self) -> Bool? { if self is :question(_, answer) { answer } else { none } }
+pub fn Subject.if_skipped(self) -> Bool? {
+  if self is :question(_, answer) { answer } else { none }
+}
 
 pub fn Subject.tried(self, trial: Trial) -> Value fails Stop {
   match self {
@@ -234,14 +236,21 @@ fn Catalog.add(edit self, test: Expr, reading: Reading) -> Condition {
     i < @subjects.size and identical(@subjects[i], earlier)
   }
 
-  number = @number_of(reading.subject) else @sought_before(test, reading.subject) else @subjects.size
+  number =
+    @number_of(reading.subject) else @sought_before(test, reading.subject) else @subjects.size
   if number == @subjects.size {
     if reading.subject.key() is some(key) { @numbers[key] = number }
     @subjects.push(reading.subject)
   }
 
   comparison = Comparison { id: @written.size, subject: number, check: reading.check }
-  @written.push(Written { comparison, expr: test, passes_on: reading.answer, unanswered: unanswered_names(test) })
+  @written.push(Written {
+    comparison,
+    expr: test,
+    passes_on: reading.answer,
+    unanswered: unanswered_names(test),
+  })
+
   if reading.answer { :single(comparison) } else { :inverse(:single(comparison)) }
 }
 

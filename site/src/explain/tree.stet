@@ -118,9 +118,13 @@ pub fn Tree.table_ranges(self) -> List<Text> { Set.of(@lookups.map(it => it.rang
 
 // A sentence for each lookup that doesn't use the table that's been pasted for this range.
 pub fn Tree.refusals(self, range: Str) -> List<Text> {
-  sentences = @lookups.filter(it => it.range == range).filter_map(lookup => lookup.refusal.map(
-    refusal => "The table isn't used for {lookup.span.of(@source)}, because {refusal.reason}."
-  ))
+  sentences = @lookups
+    .filter(it => it.range == range)
+    .filter_map(
+      lookup => lookup.refusal.map(
+        refusal => "The table isn't used for {lookup.span.of(@source)}, because {refusal.reason}."
+      )
+    )
   Set.of(sentences).keys()
 }
 

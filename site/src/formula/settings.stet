@@ -6,14 +6,17 @@ import ./reference { Reference }
 import ./spelling { reference_spelling, standard_spelling }
 import ./syntax { Expr }
 
-// The settings' values, and the tables as they were pasted. Each is kept by the standard spelling of
-// its cell or its range, which is its key.
+// The settings' values, and the tables as they were pasted. Each is kept by the standard spelling
+// of its cell or its range, which is its key.
 pub data Settings { cells: Trial = Trial {}, tables: Map<Text, Text> = Map() }
 
 pub fn Settings.is_empty(self) -> Bool { @cells.values.is_empty() and @tables.is_empty() }
 
 pub fn Settings.only(self, keys: Set<Text>) -> Settings {
-  Settings { cells: Trial { values: @cells.values.filter((key, _) => keys.has(key)) }, tables: @tables.filter((key, _) => keys.has(key)) }
+  Settings {
+    cells: Trial { values: @cells.values.filter((key, _) => keys.has(key)) },
+    tables: @tables.filter((key, _) => keys.has(key)),
+  }
 }
 
 // The keys of those that it reads, in the order in which they're written.
@@ -71,5 +74,6 @@ pub fn Settings.has_cell(self, reference: Reference) -> Bool {
 }
 
 pub fn can_be_setting(expr: Expr) -> Bool {
-  expr.form is :name(_, :one_cell) or (expr.form is :reference(reference) and reference.last is none)
+  expr.form is :name(_, :one_cell)
+    or (expr.form is :reference(reference) and reference.last is none)
 }

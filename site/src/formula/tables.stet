@@ -22,7 +22,11 @@ pub fn Row.amount(self) -> Amount? {
 }
 
 // As much of a table as one lookup reads. It leaves out the rows that nothing can match.
-pub type Table { pub readonly range: Text, pub readonly takes_nearest: Bool, pub readonly rows: List<Row> }
+pub type Table {
+  pub readonly range: Text,
+  pub readonly takes_nearest: Bool,
+  pub readonly rows: List<Row>,
+}
   claim @rows.size <= 50
   claim if @takes_nearest { rises(@rows) }
 
@@ -61,7 +65,11 @@ fn range_of(lookup: Expr) -> read Expr? {
 pub data Lookup { range: Text, span: Span, refusal: Refusal? = none }
 
 // Gives each lookup its table, out of those that are kept by their ranges' standard spellings.
-pub fn set_tables(edit expr: Expr, pasted: Map<Text, Text>, is_in_let: Bool = false) -> List<Lookup> {
+pub fn set_tables(
+  edit expr: Expr,
+  pasted: Map<Text, Text>,
+  is_in_let: Bool = false,
+) -> List<Lookup> {
   var lookups = List<Lookup>()
   has_variables = is_in_let or expr.form is :call("LET" | "LAMBDA")
   for edit operand in expr.operands {
@@ -110,7 +118,11 @@ pub fn Table.new(lookup: Expr, cells: [List<Text>]) -> Table fails Refusal {
   })
 
   if not takes_nearest {
-    return Table { range: key, takes_nearest, rows: rows.filter(row => row.first.entry.value is not :blank) }
+    return Table {
+      range: key,
+      takes_nearest,
+      rows: rows.filter(row => row.first.entry.value is not :blank),
+    }
   }
 
   if rows.any(row => row.amount() is none) { fail Refusal.not_amounts }

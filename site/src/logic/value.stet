@@ -57,7 +57,13 @@ pub proof fn rewording_keeps_the_meaning(operator: Operator, a: Amount, b: Amoun
 
 // A question about one value. Text is matched exactly here, so callers fold its case first. A
 // `fixed` check has the same answer for any value.
-pub type Check = amount(Operator, Amount) | is_text(Text) | is_truth(Bool) | is_blank | is_amount | fixed(Bool)
+pub type Check =
+  | amount(Operator, Amount)
+  | is_text(Text)
+  | is_truth(Bool)
+  | is_blank
+  | is_amount
+  | fixed(Bool)
 
 // An empty cell equals 0, "" and FALSE all at once, and text, TRUE and FALSE are greater than every
 // number. Without those oddities, some branches that can be reached would be called unreachable.

@@ -38,7 +38,8 @@ fn Piece.narrowed(self, check: Check, answer: Bool) -> List<Piece> {
   match self {
     :only(one) => @kept_if(check.accepts(one) == answer)
     :amounts(interval) => {
-      :amount(operator, threshold) = check else return @kept_if(check.accepts(:number(0.0)) == answer)
+      :amount(operator, threshold) =
+        check else return @kept_if(check.accepts(:number(0.0)) == answer)
       wanted = if answer { operator } else { opposite(operator) }
       interval.passing(wanted, threshold).map(part => Piece.amounts(part))
     }

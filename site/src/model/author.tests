@@ -10,7 +10,13 @@ const cells: List<Text> = ["B2", "C2", "RATES!B2"]
 
 // If it `has_settings`, its formulas also read M1 to M3, which stand for its three thresholds, a
 // rising table in P1:Q3, and any table in R1:S3.
-pub data Author { rng: Rng, dialect: Dialect, thresholds: List<Figure>, has_settings: Bool, topics: List<Term> = [] }
+pub data Author {
+  rng: Rng,
+  dialect: Dialect,
+  thresholds: List<Figure>,
+  has_settings: Bool,
+  topics: List<Term> = [],
+}
 
 pub fn Author.new(seed: Int, has_settings: Bool = false) -> Author {
   var rng = random.new(seed)

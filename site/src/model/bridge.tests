@@ -38,7 +38,9 @@ pub fn is_taken(branch: Branch, right: Answer) -> Bool {
 // Marks the sheet's settings, and pastes its tables.
 pub fn glossary_of(kept: Sheet) -> Glossary {
   var glossary = Glossary {}
-  for key in ["M1", "M2", "M3"] { glossary.notes[key] = Note { typed: typed_for(kept[key]), is_setting: true } }
+  for key in ["M1", "M2", "M3"] {
+    glossary.notes[key] = Note { typed: typed_for(kept[key]), is_setting: true }
+  }
 
   glossary.notes["P1:Q3"] = Note { table: pasted_from(kept, "P", "Q") }
   glossary.notes["R1:S3"] = Note { table: pasted_from(kept, "R", "S") }
@@ -57,5 +59,7 @@ pub fn answered(names: [Text], extent: Extent) -> Map<Text, Extent> {
 
 // Marks each of these cells as a setting, with what's typed beside it.
 pub fn with_settings(values: [(Str, Str)]) -> Glossary {
-  Glossary { notes: Map.of(values, ((key, typed)) => (Text(key), Note { typed, is_setting: true })) }
+  Glossary {
+    notes: Map.of(values, ((key, typed)) => (Text(key), Note { typed, is_setting: true })),
+  }
 }

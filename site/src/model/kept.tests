@@ -66,6 +66,7 @@ pub fn typed_for(held: Held) -> Text {
 
 // Two columns, as a spreadsheet copies them.
 pub fn pasted_from(kept: Sheet, keys: Str, results: Str) -> Text {
-  rows = [1, 2, 3].map(row => [keys, results].map(it => typed_for(kept.get("{it}{row}") else :empty)))
+  rows =
+    [1, 2, 3].map(row => [keys, results].map(it => typed_for(kept.get("{it}{row}") else :empty)))
   rows.map(cells => cells.join("\t") + "\n").join("")
 }

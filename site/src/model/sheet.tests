@@ -33,15 +33,30 @@ pub fn built(meaning: Meaning, opening: Str, parts: [Term], between: Str, closin
 // What a formula gave, and where in its text each result is that a choice picked on the way. A
 // choice that ran out of tests picks the empty stretch at its end. `rows` has where each lookup's
 // range starts, and the row that it found, which is 0 for no match.
-pub data Answer { held: Held, picked: List<(Int, Int)>, rows: List<(Int, Int)>, has_broken_test: Bool }
+pub data Answer {
+  held: Held,
+  picked: List<(Int, Int)>,
+  rows: List<(Int, Int)>,
+  has_broken_test: Bool,
+}
 
 pub fn answer(formula: Term, sheet: Sheet) -> Answer {
   var run = Run { sheet }
   held = run.value(formula, 0)
-  Answer { held: visible(held), picked: run.picked, rows: run.rows, has_broken_test: run.has_broken_test }
+  Answer {
+    held: visible(held),
+    picked: run.picked,
+    rows: run.rows,
+    has_broken_test: run.has_broken_test,
+  }
 }
 
-type Run { sheet: Sheet, picked: List<(Int, Int)> = [], rows: List<(Int, Int)> = [], has_broken_test: Bool = false }
+type Run {
+  sheet: Sheet,
+  picked: List<(Int, Int)> = [],
+  rows: List<(Int, Int)> = [],
+  has_broken_test: Bool = false,
+}
 
 fn Run.value(edit self, term: Term, at: Int) -> Held {
   if term.meaning is :call("IF" | "IFS" | "SWITCH") { return @choose(term, at) }
@@ -84,7 +99,9 @@ fn row_found(sheet: Sheet, column: Str, sought: Held, takes_nearest: Bool) -> In
   for row in 1..=3 {
     key = sheet.get("{column}{row}") else continue
     if not takes_nearest and compares(sought, "=", key) { return row }
-    if takes_nearest and sought is :number(_) | :empty and compares(key, "<=", sought) { found = row }
+    if takes_nearest and sought is :number(_) | :empty and compares(key, "<=", sought) {
+      found = row
+    }
   }
 
   found

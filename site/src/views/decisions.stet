@@ -82,7 +82,9 @@ view Arm(tree: Tree, branch: Branch, is_first: Bool, is_taken: Bool, advice: [Ad
       }
       for i, item in advice key i {
         if item.branch != branch.id { continue }
-        <p class="remark" class.serious={item.is_serious} class.dormant={item.is_shut_off}><Sentence phrase={item.reason}/></p>
+        <p class="remark" class.serious={item.is_serious} class.dormant={item.is_shut_off}>
+          <Sentence phrase={item.reason}/>
+        </p>
       }
     </div>
     if branch.is_unreachable() {

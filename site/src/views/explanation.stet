@@ -39,7 +39,9 @@ pub view Explanation(tree: Tree) {
         :problems => {
           shut_off = @advice.count(it => it.is_shut_off)
           <Count count={@advice.size - shut_off} tone="danger"/>
-          if shut_off > 0 { " " <span class="badge not-reached">"{shut_off} not reached"</span> }
+          if shut_off > 0 {
+            " " <span class="badge not-reached">"{shut_off} not reached"</span>
+          }
         }
         :constants => <Count count={@buried.size} tone="muted"/>
         :copying => <Count count={@moves.count(move => move.fate.is_worrying)} tone="warning"/>

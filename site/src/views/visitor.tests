@@ -14,7 +14,9 @@ pub fn set_setting(tab: BrowserTab, cell: Str, typed: Str) {
 }
 
 // The numbers of the outcomes that are marked as not reached with these settings.
-pub fn shut_off(tab: BrowserTab) -> List<Text> { tab.texts(css(".shut-off > .arm > .outcome-number")) }
+pub fn shut_off(tab: BrowserTab) -> List<Text> {
+  tab.texts(css(".shut-off > .arm > .outcome-number"))
+}
 
 pub fn open_section(tab: BrowserTab, title: Str) {
   label = tab.texts(css("[role=tab]")).first_where(it => it.starts_with(title)) else title
