@@ -88,7 +88,7 @@ fn dead_end(tree: Tree, branch: Branch) -> Finding? {
   choice = tree.choices.first_where(it => it.branches.has(branch.id))
     else panic("every branch is in a choice")
   outer = choice.impasse
-  if is_certain(outer) or (outer is not none and not is_certain(impasse)) { return none }
+  if is_certain(outer) or (outer is not none and not is_certain(branch.impasse)) { return none }
 
   positions = impasse.way.reach.contradiction()
   blamed = causes(impasse.way, positions)

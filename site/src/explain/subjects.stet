@@ -224,11 +224,13 @@ fn against_fixed(compared: Expr, operator: Operator, fixed: Value) -> Reading? {
 }
 
 fn Catalog.add(edit self, test: Expr, reading: Reading) -> Condition {
-  // The condition asks what the reading does, of its own subject or of one with the same key.
+  // The condition asks what the reading does, of its own subject or of one with the same key. The
+  // rows of a lookup may also share one that's equal, down to its place in the formula.
   claim @written.last()?.comparison.subject is some(asked)
     and @subjects.get(asked) is some(listed)
     and (identical(listed, reading.subject)
-      or (listed.key() is some(key) and reading.subject.key() == key))
+      or (listed.key() is some(key) and reading.subject.key() == key)
+      or (is_of_row(test) and listed == reading.subject))
     and every world: World { result.holds(world) == reading.passes(world.value(asked)) }
 
   // The earlier subjects keep their numbers.
@@ -256,8 +258,10 @@ fn Catalog.add(edit self, test: Expr, reading: Reading) -> Condition {
 
 // A lookup works out what it seeks just once, so all its rows test the same value, steady or not.
 fn Catalog.sought_before(self, test: Expr, subject: Subject) -> Int? {
-  if row_range(test) is none and test.form is not :is_amount { return none }
+  if not is_of_row(test) { return none }
   @subjects.find_last_where(it => it == subject)
 }
+
+fn is_of_row(test: Expr) -> Bool { row_range(test) is not none or test.form is :is_amount }
 
 fn Catalog.number_of(self, subject: Subject) -> Int? { @numbers.get(try subject.key()) }
