@@ -10,7 +10,7 @@
   overflow-wrap: anywhere;
 }
 
-input[type="checkbox"] { display: block; margin-inline: auto; }
+input[type="checkbox"] { margin-inline-start: 1rem; }
 input:not([type="checkbox"]) { width: 100%; min-width: 0; min-height: 2rem; height: 2rem; background: var(--card); }
 input::placeholder { font-style: italic; }
 small { display: block; line-height: 1.25; }
