@@ -1,7 +1,7 @@
 // Formulas that are as large as Excel allows, in each way that they can be large.
 import test_tabs { css }
 
-import ./views/visitor { open_section, open_with }
+import ./views/visitor { open_section, open_with, shut_off }
 
 with test_tabs
 
@@ -40,4 +40,12 @@ test "a long sum" {
 test "a sum that's too long for the browser's stack is refused" {
   tab = open_with("=B2{"+B2".repeat(2729)}")
   expect tab.has_text(css(".alert"), "can't follow more than 500 terms in a row")
+}
+
+test "several lookups in a table with as many rows as it can have" {
+  set_time_limit(120s)
+  tab = open_with("=IF(B2<2500,0,VLOOKUP(B2,M:N,2)+VLOOKUP(B2,M:N,2,0)+VLOOKUP(C2,M:N,2))")
+  tab.paste("Table for M:N", List.filled_by(50, i => "${i + 1}000\t{i}%").join("\n"))
+  expect tab.count(css(".outcome")) == 155 and shut_off(tab) == ["3", "54", "55"]
+  for title in ["Amounts", "Problems", "Constants", "Copying"] { open_section(tab, title) }
 }

@@ -28,15 +28,32 @@ fn needed(catalog: Catalog, steps: [Step], held: [Text], suspects: [Text]) -> Li
 }
 
 fn contradict(catalog: Catalog, steps: [Step], held: [Text]) -> Bool {
-  var looser = Catalog(settings: catalog.settings.only(Set.of(held))), reach = Reach()
+  var looser = Catalog(settings: catalog.settings.only(Set.of(held))), route = List<Step>()
   for step in steps {
     tests = step.condition.comparisons().map(it => catalog.written[it.id].expr)
     if tests.any(test => looser.is_unknown_row(test)) { continue }
-    reach =
-      reach.after(Step { ..step, condition: read_again(edit looser, catalog, step.condition) })
+    route.push(Step { ..step, condition: read_again(edit looser, catalog, step.condition) })
+  }
+
+  var reach = Reach()
+  free = lone_comparisons(looser)
+  for step in route {
+    condition = step.condition.without(free, step.answer) else continue
+    reach = reach.after(Step { ..step, condition })
   }
 
   reach.is_unreachable()
+}
+
+// The only comparison of its subject can contradict nothing, and would just multiply the cases.
+fn lone_comparisons(catalog: Catalog) -> List<Int> {
+  var uses = Map<Int, Int>()
+  for written in catalog.written { uses.increment(written.comparison.subject) }
+
+  catalog.written
+    .map(it => it.comparison)
+    .filter(it => uses[it.subject] == 1 and it.check is not :fixed(_))
+    .map(it => it.id)
 }
 
 fn read_again(edit looser: Catalog, catalog: Catalog, condition: Condition) -> Condition {

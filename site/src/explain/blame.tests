@@ -64,3 +64,11 @@ test "a branch isn't called shut off while that depends on an answer about a nam
   expect problems("IF(OR(Fee>M2),IF(OR(Fee<M2),1,2),3)", [("M2", "5")])
     == ["Outcome 1 would be unreachable if Fee is one cell []"]
 }
+
+test "the one that matters is picked out of a wide OR of settings in time" {
+  set_time_limit(120s)
+  values = List.filled_by(255, i => ("P{i + 1}", "{i + 1}"))
+  codes = values.map(it => "B2={it.0}").join(",")
+  expect problems("IF(OR({codes}),1,IF(B2=7,2,3))", values.map(it => (it.0[..], it.1[..])))
+    == ["Outcome 2 is not reached with these settings [P7]"]
+}

@@ -5,7 +5,6 @@ import ../logic/interval { Interval }
 import ../logic/value { Operator, Value }
 import ../logic/value_set { ValueSet }
 import ./english { Speaker, relation }
-import ./glossary { shared_unit }
 import ./phrase { Phrase, fill, joined, listed, marked, plain }
 import ./tree { Branch }
 
@@ -45,11 +44,13 @@ pub fn subject_name(speaker: Speaker, subject: Int) -> Phrase {
 }
 
 pub fn subject_unit(speaker: Speaker, subject: Int) -> Unit {
-  shared_unit(speaker.tree.catalog.written.map(written => if written.comparison.subject == subject {
-    speaker.unit_among(written.expr.operands)
-  } else {
-    Unit.plain
-  }))
+  for written in speaker.tree.catalog.written {
+    if written.comparison.subject != subject { continue }
+    unit = speaker.unit_among(written.expr.operands)
+    if unit is not :plain { return unit }
+  }
+
+  :plain
 }
 
 // Values that the formula never asks about go unsaid, unless they're all that's left. Nobody needs
