@@ -1,4 +1,5 @@
 // Puts a finding into words.
+import ../formula/evaluate { constant_value }
 import ../formula/syntax { Expr, Span }
 import ../logic/value_set { ValueSet }
 import ./english { Speaker }
@@ -114,7 +115,8 @@ fn hidden(
   causes: [Cause],
   supposing: Phrase?,
 ) -> (Text, Phrase) {
-  side = test.operands.find_where(operand => speaker.tree.settings().value_of(operand) is not none)
+  side = test.operands.find_where(operand => constant_value(operand) is not none)
+    else test.operands.find_last_where(operand => speaker.tree.settings().decide(operand))
     else 1
   earlier = causes.filter(cause => cause.asker != branch.id)
   culprit = if earlier.is_empty() { "the rest of its test" } else { "an earlier test" }

@@ -39,6 +39,8 @@ test "a hidden threshold says so only when it depends on settings" {
     == ["The threshold of M3 (100) is hidden by an earlier test, with these settings [M2 M3]"]
   expect problems("IF(B2>M2,1,IF(OR(B2>M2,C2=1),2,3))", values)
     == ["The threshold of M2 (50) is hidden by an earlier test []"]
+  expect problems("IF(M2>60,1,IF(OR(M2>70,C2=1),2,3))", values).last()
+    == "The threshold of 70 is hidden by an earlier test []"
   expect problems("IF(B2>M2,1,IF(B2>70,2,IF(OR(B2>80,C2=M3),3,4)))", values) == [
     "Outcome 2 is not reached with these settings [M2]",
     "The threshold of 80 is hidden by an earlier test []",

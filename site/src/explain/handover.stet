@@ -115,10 +115,10 @@ fn settings(speaker: Speaker) -> List<Text> {
 fn tables(speaker: Speaker) -> List<Text> {
   var lines = List<Text>()
   for range in speaker.tree.table_ranges() {
-    cells = read_cells(speaker.glossary.note(range).table)
-    if cells.is_empty() { continue }
+    pasted = speaker.glossary.note(range).table
+    if pasted.is_blank() { continue }
     lines.push("{titled(speaker, range)}:")
-    lines.append(cells.map(row => "    {row.join("\t")}"))
+    lines.append(read_cells(pasted).map(row => "    {row.join("\t")}"))
     lines.append(speaker.tree.refusals(range))
   }
 
