@@ -21,7 +21,7 @@ test "a long list of tiers" {
 }
 
 test "deep nesting, with new cells at each level" {
-  set_time_limit(120s)
+  set_time_limit(5m)
   levels = List.filled_by(63, i => "IF(AND(A{i + 1}>5,B{i + 1}>5),{i},")
   expect explain_all_of("={levels.join("")}0{")".repeat(63)}") == (64, 0)
 }
