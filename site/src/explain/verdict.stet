@@ -1,5 +1,5 @@
 // Says what the formula gives for the values that are being tried.
-import ../formula/entry { read_entry, read_error, show }
+import ../formula/entry { read_entry, read_error, show, show_rounded }
 import ./close_calls { close_calls }
 import ./english { Speaker }
 import ./glossary { mentions }
@@ -15,8 +15,14 @@ pub fn verdict(speaker: Speaker) -> Verdict {
     return Verdict { result: code, remark: outcomes_taken(speaker) }
   }
 
-  // A formula that just passes on an empty cell shows a zero.
-  shown = show(if value is :blank { :number(0.0) } else { value }, speaker.glossary.unit(formula))
+  unit = speaker.glossary.unit(formula)
+  shown = match value {
+    :number(amount) => show_rounded(amount, unit) else show(value, unit)
+    // A formula that just passes on an empty cell shows a zero.
+    :blank => show(:number(0.0), unit)
+    :text(_) | :truth(_) => show(value, unit)
+  }
+
   Verdict { result: shown, remark: outcomes_taken(speaker) }
 }
 

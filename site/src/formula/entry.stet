@@ -2,7 +2,7 @@
 import time { Date }
 
 import ../logic/value { Amount, Value }
-import ./precision { to_amount }
+import ./precision { to_amount, to_cent }
 
 pub type Unit = plain | money(symbol: Text) | percent | date
 pub data Entry { value: Value, unit: Unit = :plain }
@@ -84,12 +84,25 @@ pub fn show_amount(amount: Amount, unit: Unit) -> Text {
     :plain => decimal(amount).with_commas()
     :percent => "{decimal(to_amount(amount * 100.0) else return decimal(amount))}%"
     :date => as_date(amount).map(date => "{date}") else decimal(amount)
-    :money(symbol) => {
-      digits = decimal(amount.abs()).with_commas()
-      padding = if digits.cut('.').1?.size == 1 { "0" } else { "" }
-      "{if amount < 0.0 { "-" } else { "" }}{symbol}{digits}{padding}"
-    }
+    :money(symbol) => show_money(amount, symbol, if_whole: "")
   }
+}
+
+// Returns none unless it's money with a fraction of a cent, and so has to be rounded.
+pub fn show_rounded(amount: Amount, unit: Unit) -> Text? {
+  :money(symbol) = unit else return none
+  nearest = to_cent(amount)
+  if nearest == amount { none } else { show_money(nearest, symbol, if_whole: ".00") }
+}
+
+fn show_money(amount: Amount, symbol: Str, if_whole: Str) -> Text {
+  digits = decimal(amount.abs()).with_commas()
+  padding = match digits.cut('.').1 {
+    some(fraction) => if fraction.size == 1 { "0" } else { "" }
+    none => if_whole
+  }
+
+  "{if amount < 0.0 { "-" } else { "" }}{symbol}{digits}{padding}"
 }
 
 // What to type to get this value.

@@ -31,6 +31,10 @@ pub fn rounded(number: F64, places: Int, rounding: Rounding) -> Amount? {
   Amount.of(F64.from_decimal(if digits < 0 { -kept } else { kept }, -places))
 }
 
+pub fn to_cent(amount: Amount) -> Amount {
+  rounded(amount, 2, :nearest) else panic("an amount with a fraction is too small to overflow")
+}
+
 // Whether they're less than that apart, by the digits that a person would see.
 pub fn is_within_a_millionth(a: Amount, b: Amount) -> Bool {
   // The subtraction has an error of its own, which would put 500.000001 too near to 500.
