@@ -1,5 +1,5 @@
 // Finds the comparisons that a rounding error may have decided, for the values being tried.
-import ../formula/evaluate { Trial, is_input }
+import ../formula/evaluate { Trial, is_typed }
 import ../formula/precision { is_within_a_millionth }
 import ../formula/syntax { Expr, Span }
 import ../logic/value { Amount }
@@ -47,14 +47,6 @@ fn is_close_call(test: Expr, trial: Trial) -> Bool {
   if test.form is not :comparison(_) or test.operands.all(side => is_typed(side)) { return false }
   [a, b] = test.operands.filter_map(side => compared_amount(side, trial)) else return false
   a != b and is_within_a_millionth(a, b)
-}
-
-// Whether someone typed it, in the formula, in a table or as a value to try, so that it wasn't
-// worked out.
-fn is_typed(side: Expr) -> Bool {
-  is_input(side)
-    or side.pasted_range() is not none
-    or not side.has(it => it.form is not (:number(_) | :negative | :percent))
 }
 
 fn compared_amount(side: Expr, trial: Trial) -> Amount? {

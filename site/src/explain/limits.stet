@@ -6,6 +6,7 @@ import ../logic/value { Operator, Value }
 import ../logic/value_set { ValueSet }
 import ./english { Speaker, relation }
 import ./phrase { Phrase, fill, joined, listed, marked, plain }
+import ./thresholds { rounded_threshold }
 import ./tree { Branch }
 
 // Each item is one way to get there, and lists all that has to be so.
@@ -64,7 +65,7 @@ fn describe(speaker: Speaker, subject: Int, values: ValueSet) -> Phrase? {
   }
 
   unit = subject_unit(speaker, subject)
-  var options = intervals.map(interval => describe_interval(interval, unit))
+  var options = intervals.map(interval => describe_interval(speaker, subject, interval, unit))
     + named.filter(it => values.has(it.value)).map(it => it.phrase)
   if options.is_empty() {
     return plain(if values.has(:blank) { "an empty cell" } else { "not a number" })
@@ -79,10 +80,11 @@ fn describe(speaker: Speaker, subject: Int, values: ValueSet) -> Phrase? {
   if intervals.is_empty() { listed(options, "or") } else { joined(options, ", or ") }
 }
 
-fn describe_interval(interval: Interval, unit: Unit) -> Phrase {
+fn describe_interval(speaker: Speaker, subject: Int, interval: Interval, unit: Unit) -> Phrase {
   said = interval.limits().map(((operator, amount)) => {
     words = if operator is :equal { "exactly" } else { relation(operator, unit) }
-    fill("{words} _", [marked(show_amount(amount, unit), :figure)])
+    rounded = rounded_threshold(speaker.tree.catalog, subject, amount, unit)
+    fill("{words} _", [marked(rounded?.in_words() else show_amount(amount, unit), :figure)])
   })
 
   joined(said, " and ")

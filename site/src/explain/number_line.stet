@@ -12,6 +12,7 @@ import ./english { Speaker }
 import ./limits { requirement, subject_name, subject_unit }
 import ./phrase { Phrase, joined, plain, text_of }
 import ./samples { amount_within }
+import ./thresholds { rounded_threshold }
 import ./tree { Branch, Tree }
 
 pub data NumberLine { key subject: Int, thresholds: List<Amount>, lanes: List<Lane> }
@@ -133,7 +134,14 @@ pub fn NumberLine.label(self, speaker: Speaker, threshold: Amount) -> Text {
     return text_of(speaker.value(rival))
   }
 
-  show_amount(threshold, subject_unit(speaker, @subject))
+  unit = subject_unit(speaker, @subject)
+  rounded_threshold(speaker.tree.catalog, @subject, threshold, unit)?.label()
+    else show_amount(threshold, unit)
+}
+
+// What a click or a slide types. It has all its digits, or it could fall on the wrong side.
+pub fn NumberLine.typed_for(self, speaker: Speaker, amount: Amount) -> Text {
+  show_amount(amount, subject_unit(speaker, @subject))
 }
 
 // What else has to be so, for a lane's amounts to lead to its outcome.

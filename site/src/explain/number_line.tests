@@ -33,9 +33,14 @@ test "what a click or a slide types is the amount of the stop that was chosen" (
   for glossary in typings.map(typed => with_b2(typed)) {
     for stop in 0..=line.last_stop() {
       amount = try line.amount_at(stop)
-      typed = line.label(Speaker { tree, glossary }, amount)
+      typed = line.typed_for(Speaker { tree, glossary }, amount)
       expect amount_shown(typed) == amount and read_entry(typed).value == :number(amount)
       expect line.stop_of(amount) == stop
+
+      // These thresholds are written in the formula, so their labels keep all their digits too.
+      if stop % 2 == 1 {
+        expect line.label(Speaker { tree, glossary }, amount) == typed
+      }
     }
   }
 }
@@ -45,7 +50,7 @@ test "a threshold can be tried exactly, however long, large or small it is" {
     each("1/3", "-2/3%", "0.1+0.2", "1E300", "1E307", "1E-300", "60", "61", "2958465", "-0")
   (tree, glossary) = (Tree("IF(B2={threshold},1,2)"), with_b2(typings[each(0..4)]))
   line = number_lines(tree)[0]
-  typed = line.label(Speaker { tree, glossary }, try line.amount_at(1))
+  typed = line.typed_for(Speaker { tree, glossary }, try line.amount_at(1))
   expect tree.trail(with_b2(typed).trial()) == [0]
 }
 

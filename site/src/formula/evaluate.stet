@@ -20,6 +20,14 @@ pub fn is_input(expr: Expr) -> Bool {
   not functions.can_apply(name, expr.operands.size) or expr.operands.any(it => is_spread(it))
 }
 
+// Whether someone typed it, in the formula, in a table or as a value to try, so that it wasn't
+// worked out.
+pub fn is_typed(expr: Expr) -> Bool {
+  is_input(expr)
+    or expr.pasted_range() is not none
+    or not expr.has(it => it.form is not (:number(_) | :negative | :percent))
+}
+
 pub fn is_cell(expr: Expr) -> Bool {
   expr.form is (:name(_, _) | :reference(_)) and not is_spread(expr)
 }

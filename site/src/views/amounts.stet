@@ -81,7 +81,7 @@ view Axis(tree: Tree, line: NumberLine, name: Str, stop: Int?) {
 
   fn try_stop(chosen: Int) {
     (some(key), some(amount)) = (@input, line.amount_at(chosen)) else return
-    state.try_value(key, line.label(Speaker { tree, glossary: state.glossary }, amount))
+    state.try_value(key, line.typed_for(Speaker { tree, glossary: state.glossary }, amount))
   }
 
   <div class="track">

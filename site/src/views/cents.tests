@@ -1,7 +1,7 @@
 // Money is shown to the cent, and figures that someone gave keep their digits.
 import test_tabs { BrowserTab, css }
 
-import ./visitor { note_of, open_with, set_setting }
+import ./visitor { note_of, open_section, open_with, set_setting }
 
 with test_tabs
 
@@ -71,4 +71,50 @@ test "the note gives a close call's result to the cent, and its values as they w
   tab.type("Value of B2", "$33,000.201")
   tab.type("Value of C2", "$32,500.2010001")
   expect note_of(tab).contains("B2: $33,000.201\nC2: $32,500.2010001\nResult: $500.00\n")
+}
+
+fn open_twelfth(formula: Str) -> BrowserTab {
+  tab = open_with(formula)
+  set_setting(tab, "M2", "$100,000")
+  tab
+}
+
+test "a twelfth of a setting is shown to the cent everywhere" {
+  tab = open_twelfth("=IF(B2<$M$2/12,1,IF(B2>$M$2/12,IF(C2>5,2,3),4))")
+  expect tab.texts(css("#branch-0 .way")) == ["When B2 is under $8,333.33 (rounded)"]
+  slip = "Neither test covers the case where B2 is exactly $8,333.33 (rounded), so that ends up here. That depends on M2."
+  note = note_of(tab)
+  expect note.contains(slip) and not note.contains("333.333")
+  open_section(tab, "Problems")
+  expect tab.texts(css(".problems p")) == [slip]
+
+  open_section(tab, "Amounts")
+  expect tab.texts(css(".tick")) == ["≈$8,333.33"]
+  expect tab.texts(css(".bar .amount")) == List.filled(4, Text("≈$8,333.33"))
+  tab.click(css(".subjects button", text: "C2"))
+  expect tab.texts(css(".caption small"))[0] == "B2 is over $8,333.33 (rounded)"
+  for title in ["Decision tree", "Amounts", "Problems", "Constants", "Copying"] {
+    open_section(tab, title)
+    expect not tab.screen().contains("333.333")
+  }
+}
+
+test "a click, the slider and Try it land exactly on a threshold that's shown rounded" {
+  tab = open_twelfth("=IF(B2<$M$2/12,0,IF(B2>$M$2/12,1,B2))")
+  match each(0..3) {
+    0 => tab.click("Try outcome 3")
+    1 => {
+      open_section(tab, "Amounts")
+      tab.click("Try B2 at exactly ≈$8,333.33")
+    }
+    else => {
+      open_section(tab, "Amounts")
+      tab.type("Slide B2", "1")
+    }
+  }
+
+  expect tab.value("Value of B2") == "$8,333.33333333333" and tab.value("Value of M2") == "$100,000"
+  expect tab.texts(css(".verdict")) == ["With these values $8,333.33 by outcome 3"]
+  tab.type("Value of B2", "$8,333.33")
+  expect tab.texts(css(".verdict")) == ["With these values $0 by outcome 1"]
 }

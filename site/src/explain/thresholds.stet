@@ -1,0 +1,55 @@
+// Shows a threshold to the cent, if it's money that the page has worked out.
+import ../formula/entry { Unit, show_amount, show_rounded }
+import ../formula/evaluate { is_typed }
+import ../formula/precision { to_cent }
+import ../formula/settings { Settings }
+import ../formula/syntax { Expr }
+import ../logic/value { Amount }
+import ./arms { is_choice }
+import ./subjects { Catalog }
+
+// It's always marked, since the cent that's shown lies to one side of the threshold. It has its
+// digits `in_full` if it couldn't otherwise be told from another.
+pub type Rounded { cents: Text, in_full: Text? }
+
+pub fn Rounded.in_words(self) -> Text {
+  if @in_full is some(digits) { "{@cents} (rounded from {digits})" } else { "{@cents} (rounded)" }
+}
+
+pub fn Rounded.label(self) -> Text {
+  if @in_full is some(digits) { "≈{@cents} ({digits})" } else { "≈{@cents}" }
+}
+
+// Returns none if the threshold is shown with all its digits.
+pub fn rounded_threshold(
+  catalog: Catalog,
+  subject: Int,
+  threshold: Amount,
+  unit: Unit,
+) -> Rounded? {
+  cents = try show_rounded(threshold, unit)
+  var has_twin = false
+  for written in catalog.written {
+    if written.comparison.subject != subject { continue }
+    :amount(_, other) = written.comparison.check else continue
+    if other == threshold {
+      if written.expr.operands.any(side => quotes(side, threshold, catalog.settings)) {
+        return none
+      }
+    } else if (other - threshold).abs() < 0.02 and to_cent(other) == to_cent(threshold) {
+      has_twin = true
+    }
+  }
+
+  Rounded { cents, in_full: if has_twin { show_amount(threshold, unit) } else { none } }
+}
+
+// Whether it gives this amount just as someone typed it, or picks it from among such figures.
+fn quotes(expr: Expr, amount: Amount, settings: Settings) -> Bool {
+  if is_typed(expr) { return settings.value_of(expr) == some(:number(amount)) }
+  if not is_choice(expr) and expr.form is not :call("MIN" | "MAX" | "IFERROR" | "IFNA") {
+    return false
+  }
+
+  expr.operands.any(operand => quotes(operand, amount, settings))
+}
