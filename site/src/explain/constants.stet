@@ -1,8 +1,8 @@
 // Finds the numbers that are typed into a formula, where nobody who reads the sheet can see them.
 import fields
 
-import ../formula/entry { Unit, read_entry, show_amount }
-import ../formula/evaluate { constant_value }
+import ../formula/entry { Unit, read_entry, show_amount, show_rounded }
+import ../formula/evaluate { constant_value, is_typed }
 import ../formula/syntax { Expr, Span }
 import ../logic/value { Amount }
 import ./arms { is_choice }
@@ -18,7 +18,8 @@ pub fn constants(speaker: Speaker) -> List<Constant> {
   var found = Map<u64, Constant>()
   formula = speaker.tree.formula
   if typed_amount(formula) is some(amount) {
-    note(edit found, amount, speaker.glossary.unit(formula), "Fixed result", formula.span)
+    shown = figure(formula, amount, speaker.glossary.unit(formula))
+    note(edit found, amount, shown, "Fixed result", formula.span)
   } else {
     collect(edit found, speaker, formula)
   }
@@ -31,7 +32,7 @@ fn collect(edit found: Map<u64, Constant>, speaker: Speaker, parent: Expr) {
     if parent.form is :call(name)
         and takes_conditions(name)
         and quoted_threshold(operand) is some((threshold, unit)) {
-      note(edit found, threshold, unit, "Given to {name}", operand.span)
+      note(edit found, threshold, show_amount(threshold, unit), "Given to {name}", operand.span)
     }
 
     amount = typed_amount(operand) else {
@@ -41,13 +42,23 @@ fn collect(edit found: Map<u64, Constant>, speaker: Speaker, parent: Expr) {
 
     if is_machinery(parent, position, amount) { continue }
     (job, unit) = job_of(speaker, parent, position, amount)
-    note(edit found, amount, speaker.unit_among([operand], otherwise: unit), job, operand.span)
+    shown = figure(speaker.tree.formula, amount, speaker.unit_among([operand], otherwise: unit))
+    note(edit found, amount, shown, job, operand.span)
   }
 }
 
-fn note(edit found: Map<u64, Constant>, amount: Amount, unit: Unit, job: Str, span: Span) {
-  edit constant =
-    found.get_or_insert(amount.bits(), Constant { amount, shown: show_amount(amount, unit) })
+// -(100/3) counts as one constant, though nobody wrote its digits.
+fn figure(formula: Expr, amount: Amount, unit: Unit) -> Text {
+  if show_rounded(amount, unit) is some(cents)
+      and not formula.has(it => is_typed(it) and typed_amount(it) == amount) {
+    return "{cents} (rounded)"
+  }
+
+  show_amount(amount, unit)
+}
+
+fn note(edit found: Map<u64, Constant>, amount: Amount, shown: Str, job: Str, span: Span) {
+  edit constant = found.get_or_insert(amount.bits(), Constant { amount, shown })
   constant.spans.push(span)
   if not constant.jobs.has(job) { constant.jobs.push(job) }
 }

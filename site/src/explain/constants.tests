@@ -26,6 +26,14 @@ expect buried("SWITCH(B1,1,5,7)/12")
 
 expect buried(`IF(A1>0,ROUND(A1*(1+VLOOKUP("25",C:D,2,0)),2),0)`).is_empty()
 
+test "money keeps the digits that were written, and is otherwise shown to the cent" {
+  expect buried("A1+0.655") == ["$0.655 ×1: Added to Cost"]
+  expect buried("A1>-0.655") == ["-$0.655 ×1: Threshold for Cost"]
+  expect buried(`SUMIF(B:B,">$0.655")`) == ["$0.655 ×1: Given to SUMIF"]
+  expect buried("A1>-(100/3)") == ["-$33.33 (rounded) ×1: Threshold for Cost"]
+  expect buried("AND(A1>-(1/8),A1<-0.125)") == ["-$0.125 ×2: Threshold for Cost"]
+}
+
 test "a number is found in a list, in a quoted condition, or as the whole formula" {
   expect buried(`LOOKUP(A1,{0,25000},{15%,0.12})`)
     == ["0.12 ×1: In a list", "15% ×1: In a list", "25,000 ×1: In a list"]
