@@ -12,7 +12,7 @@
 
 input[type="checkbox"] { margin-inline-start: 1rem; }
 input:not([type="checkbox"]) { width: 100%; min-width: 0; min-height: 2rem; height: 2rem; padding-inline: 0.4rem; background: var(--card); }
-input::placeholder { font-size: 0.8rem; font-style: italic; }
+input::placeholder { font-size: 0.75rem; font-style: italic; }
 small { display: block; line-height: 1.25; }
 
 .verdict {

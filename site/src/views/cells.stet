@@ -8,7 +8,7 @@ import ../explain/verdict { is_failed_number, rounding_warnings, verdict }
 import ../state
 
 const columns = [
-  data_table.column("written", "Cell", sortable: false, width: 100),
+  data_table.column("written", "Cell", sortable: false, width: 72),
   data_table.column("name", "Call it", has_data: false),
   data_table.column("value", "Try a value", has_data: false),
   data_table.column("setting", "Setting", width: 60, has_data: false),

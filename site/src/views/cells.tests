@@ -56,6 +56,19 @@ test "every cell is listed, however many there are" {
   expect tab.is_visible("This formula reads no cells.")
 }
 
+// A test can't see a hint being cut off. The longer one is about 85 pixels, and a box's edges
+// take 15.
+test "the boxes have room for their hints, on a phone and beside the tree" {
+  tab = open_with("=SUM(B2:B9)")
+  tab.resize(each(390, 1000), 800)
+  for (box, hint) in [
+    ("Name for SUM(B2:B9)", "A friendly name"),
+    ("Value of SUM(B2:B9)", "from your sheet"),
+  ] {
+    expect tab.attribute(box, "placeholder") == hint and tab.bounding_box(box).width >= 110.0
+  }
+}
+
 test "an amount that misses its threshold by a rounding error gets a warning" {
   tab = open_with("=IF(B2-C2>=500,1,2)")
   tab.type("Value of B2", "$33,000.20")
