@@ -20,7 +20,26 @@ pub fn rounded(number: F64, places: Int, rounding: Rounding) -> Amount? {
   if dropped <= 0 { return Amount.of(F64.from_decimal(digits, exponent)) }
 
   // There are at most 17 digits, so dropping 18 drops them all.
-  unit = 10.pow(min(dropped, 18))
+  Amount.of(F64.from_decimal(whole_units(digits, 10.pow(min(dropped, 18)), rounding), -places))
+}
+
+// How many of a unit, such as a cent, the digits round to.
+fn whole_units(digits: Int, unit: Int, rounding: Rounding) -> Int {
+  require unit > 0
+
+  // The nearest is never more than half a unit out, and a half goes away from zero.
+  claim if rounding is :nearest {
+    if digits < 0 {
+      -unit <= 2 * (result * unit - digits) < unit
+    } else {
+      -unit < 2 * (result * unit - digits) <= unit
+    }
+  }
+
+  // Rounding never turns a debt into a credit, or the other way, and leaves whole units alone.
+  claim (if digits >= 0 { result >= 0 }) and (if digits <= 0 { result <= 0 })
+  claim if digits % unit == 0 { result * unit == digits }
+
   nudge = match rounding {
     :nearest => unit / 2
     :up => unit - 1
@@ -28,7 +47,7 @@ pub fn rounded(number: F64, places: Int, rounding: Rounding) -> Amount? {
   }
 
   kept = (digits.abs() + nudge) / unit
-  Amount.of(F64.from_decimal(if digits < 0 { -kept } else { kept }, -places))
+  if digits < 0 { -kept } else { kept }
 }
 
 pub fn to_cent(amount: Amount) -> Amount {
