@@ -1,7 +1,7 @@
 // Formulas that are as large as Excel allows, in each way that they can be large.
 import test_tabs { css }
 
-import ./views/visitor { open_section, open_with, shut_off }
+import ./views/visitor { open_section, open_with, set_setting, shut_off }
 
 with test_tabs
 
@@ -48,4 +48,16 @@ test "several lookups in a table with as many rows as it can have" {
   tab.paste("Table for M:N", List.filled_by(50, i => "${i + 1}000\t{i}%").join("\n"))
   expect tab.count(css(".outcome")) == 155 and shut_off(tab) == ["3", "54", "55"]
   for title in ["Amounts", "Problems", "Constants", "Copying"] { open_section(tab, title) }
+}
+
+test "a long list of tiers that all have to be rounded" {
+  set_time_limit(120s)
+  tiers = List.filled_by(127, i => "B2<M2*{i + 1}/128,{i}")
+  tab = open_with("=IFS({tiers.join(",")})")
+  set_setting(tab, "M2", "$1")
+  open_section(tab, "Amounts")
+  ticks = tab.texts(css(".tick"))
+  expect Set.of(ticks).size == 127
+  expect ticks[..3] == ["≈$0.01", "≈$0.02 ($0.015625)", "≈$0.02 ($0.0234375)"]
+  for title in ["Problems", "Constants", "Copying"] { open_section(tab, title) }
 }
