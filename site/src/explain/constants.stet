@@ -18,7 +18,7 @@ pub fn constants(speaker: Speaker) -> List<Constant> {
   var found = Map<u64, Constant>()
   formula = speaker.tree.formula
   if typed_amount(formula) is some(amount) {
-    shown = figure(formula, amount, speaker.glossary.unit(formula))
+    shown = show_amount(amount, speaker.glossary.unit(formula))
     note(edit found, amount, shown, "Fixed result", formula.span)
   } else {
     collect(edit found, speaker, formula)
@@ -42,15 +42,17 @@ fn collect(edit found: Map<u64, Constant>, speaker: Speaker, parent: Expr) {
 
     if is_machinery(parent, position, amount) { continue }
     (job, unit) = job_of(speaker, parent, position, amount)
-    shown = figure(speaker.tree.formula, amount, speaker.unit_among([operand], otherwise: unit))
+    shown = figure(speaker, operand, amount, unit)
     note(edit found, amount, shown, job, operand.span)
   }
 }
 
 // -(100/3) counts as one constant, though nobody wrote its digits.
-fn figure(formula: Expr, amount: Amount, unit: Unit) -> Text {
-  if show_rounded(amount, unit) is some(cents)
-      and not formula.has(it => is_typed(it) and typed_amount(it) == amount) {
+fn figure(speaker: Speaker, constant: Expr, amount: Amount, outer: Unit) -> Text {
+  unit = speaker.unit_among([constant], otherwise: outer)
+  if not is_typed(constant)
+      and show_rounded(amount, unit) is some(cents)
+      and not speaker.tree.formula.has(it => is_typed(it) and typed_amount(it) == amount) {
     return "{cents} (rounded)"
   }
 
