@@ -1,6 +1,6 @@
 import test_tabs { BrowserTab, css, open_tab }
 
-import ./visitor { note_of, open_section, open_with, set_setting, shut_off }
+import ./visitor { note_of, open_section, open_with, result_for, set_setting, shut_off }
 
 with test_tabs
 
@@ -11,11 +11,6 @@ fn open_rates() -> BrowserTab {
   tab = open_with("=B2*VLOOKUP(B2,$M$2:$N$4,2)")
   tab.paste("Table for M2:N4", rates)
   tab
-}
-
-fn result_for(tab: BrowserTab, cell: Str, typed: Str) -> Text {
-  tab.type("Value of {cell}", typed)
-  tab.texts(css(".verdict strong")).join("")
 }
 
 test "a lookup with its table is a choice, and is no longer asked for" {

@@ -8,6 +8,19 @@ pub fn open_with(formula: Str) -> BrowserTab {
   tab
 }
 
+pub const lookup = "VLOOKUP(C2,$M$2:$N$4,2,FALSE)"
+
+pub fn open_with_table(formula: Str, pasted: Str) -> BrowserTab {
+  tab = open_with(formula)
+  tab.paste("Table for M2:N4", pasted)
+  tab
+}
+
+pub fn result_for(tab: BrowserTab, cell: Str, typed: Str) -> Text {
+  tab.type("Value of {cell}", typed)
+  tab.texts(css(".verdict strong")).join("")
+}
+
 pub fn set_setting(tab: BrowserTab, cell: Str, typed: Str) {
   tab.type("Value of {cell}", typed)
   tab.click("{cell} is a setting")
