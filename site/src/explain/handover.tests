@@ -2,6 +2,7 @@ import random
 
 import ../model/author { comparison_signs }
 import ../model/figures { one_of }
+import ../model/formats { any_shown, doubtful }
 import ./glossary { Glossary, Note }
 import ./limits { ways_to }
 import ./number_line { number_lines }
@@ -68,4 +69,30 @@ test "an answer that isn't the one on paper is warned of, and a miss by a cent i
     expect is_warned or verdict(speaker).result == on_paper
     expect miss == 0 or not is_warned
   }
+}
+
+test "a cell that a lookup reads is either read as its figure, or warned of" (seed: u32) {
+  var rng = random.new(seed), glossary = Glossary {}, lines = List<Text>(), unread = List<Int>()
+
+  // The lookups read every column but the third.
+  for row in 1..=1 + rng.below(5) {
+    var cells = List.filled_by(4, _ => any_shown(edit rng).text)
+    column = rng.below(6)
+    if column < 4 { cells[column] = one_of(edit rng, doubtful) }
+    if column is 4 {
+      cells[rng.below(4)] = one_of(edit rng, ["Federal", "", "#N/A", "'25k", "TRUE"])
+    }
+
+    if column is 0 | 1 | 3 { unread.push(row) }
+    lines.push(cells.join("\t"))
+  }
+
+  glossary.notes["M:P"] = Note { table: lines.join("\n") }
+  tree = Tree("VLOOKUP(B2,M:P,2,0)+VLOOKUP(C2,M:P,4,{rng.below(2)})", settings: glossary.settings())
+  warnings = handover_note(Speaker { tree, glossary }, :unknown, one_row_down)
+    .lines()
+    .filter(line => line.starts_with("Read as text"))
+  named =
+    warnings.map(it => it.cut('.').0.replace(",", "").words().list().filter_map(n => n.to_int()))
+  expect named == if unread.is_empty() { List<List<Int>>() } else { [unread] }
 }

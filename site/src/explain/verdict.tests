@@ -69,3 +69,9 @@ test "only money is rounded, and only once it has all been worked out" {
   )
   expect verdict_on(formula, typed).result == result
 }
+
+test "text in a formula, or after an apostrophe, isn't read by a sheet's formats" {
+  text = each("$-", "7/1/2025")
+  expect verdict_on("\"{text}\"*2", "").result == "#VALUE!"
+  expect verdict_on("B2*2", "'{text}").result == "#VALUE!"
+}

@@ -1,4 +1,7 @@
+import random
+
 import ../model/figures { with_one_comma }
+import ../model/formats { any_shown, doubtful }
 
 expect read_entry(" $25,000.50 ") == Entry { value: :number(25000.5), unit: :money("$") }
 expect read_entry("-£3") == Entry { value: :number(-3.0), unit: :money("£") }
@@ -31,3 +34,23 @@ test "digits are joined into one amount only across a comma that marks thousands
   is_amount = could_be_thousands and mark == ","
   expect read_entry(typed).value == if is_amount { Value.number(joined) } else { Value.text(typed) }
 }
+
+test "an amount or a date is read as a sheet shows it" (seed: u32) {
+  var rng = random.new(seed)
+  for _ in 0..20 {
+    shown = any_shown(edit rng)
+    unit: Unit = if shown.is_date {
+      :date
+    } else if shown.sign.is_empty() {
+      :plain
+    } else {
+      :money(shown.sign)
+    }
+
+    expect read_entry(shown.text) == Entry { value: :number(shown.amount), unit }
+    expect read_entry(write_entry(:text(shown.text), unit)).value == :text(shown.text)
+  }
+}
+
+expect read_entry("(2.5%)") == Entry { value: :number(-0.025), unit: :percent }
+expect read_entry(each(doubtful)).value is :text(_)

@@ -15,16 +15,18 @@ pub fn Figure.with_neighbors(self) -> List<F64> {
 
 pub fn any_figure(edit rng: Rng) -> Figure {
   if rng.chance(0.1) { return Figure { digits: 0 } }
-  if rng.chance(0.2) {
-    (year, month) = (1999 + rng.below(30), 1 + rng.below(12))
-    return day_figure(year, month, 1 + rng.below(days_in(year, month)))
-  }
+  if rng.chance(0.2) { return any_day(edit rng) }
 
   size = 1 + rng.below(10.pow(one_of(edit rng, [1, 2, 3, 5, 7, 15])) - 1)
   Figure {
     digits: if rng.chance(0.3) { -size } else { size },
     places: one_of(edit rng, [0, 0, 1, 2, 3, 6]),
   }
+}
+
+pub fn any_day(edit rng: Rng) -> Figure {
+  (year, month) = (1999 + rng.below(30), 1 + rng.below(12))
+  day_figure(year, month, 1 + rng.below(days_in(year, month)))
 }
 
 fn day_figure(year: Int, month: Int, day: Int) -> Figure {
