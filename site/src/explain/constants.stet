@@ -1,7 +1,7 @@
 // Finds the numbers that are typed into a formula, where nobody who reads the sheet can see them.
 import fields
 
-import ../formula/entry { Unit, read_entry, show_amount, show_rounded }
+import ../formula/entry { Unit, read_unformatted, show_amount, show_rounded }
 import ../formula/evaluate { constant_value, is_typed }
 import ../formula/syntax { Expr, Span }
 import ../logic/value { Amount }
@@ -72,7 +72,7 @@ fn takes_conditions(function: Str) -> Bool {
 // The amount in a condition such as ">=25000", unless it's 0.
 fn quoted_threshold(condition: Expr) -> (Amount, Unit)? {
   :text(text) = condition.form else return none
-  entry = read_entry(text.trim_prefix("<").trim_prefix(">").trim_prefix("="))
+  entry = read_unformatted(text.trim_prefix("<").trim_prefix(">").trim_prefix("="))
   if entry.value is :number(amount) and amount != 0.0 { (amount, entry.unit) } else { none }
 }
 

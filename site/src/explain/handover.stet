@@ -10,6 +10,7 @@ import ./english { Speaker, not_reached, part_name }
 import ./findings { findings }
 import ./glossary { mentions }
 import ./phrase { listed, plain, text_of }
+import ./readings { date_remark, table_reading }
 import ./verdict { rounding_warnings, verdict }
 
 pub fn handover_note(speaker: Speaker, own_row: OwnRow, distances: Distances) -> Text {
@@ -102,14 +103,20 @@ fn extents(speaker: Speaker) -> List<Text> {
 }
 
 fn settings(speaker: Speaker) -> List<Text> {
-  mentions(speaker.tree.formula, speaker.tree.source).filter_map(mention => {
+  var lines = List<Text>()
+  for mention in mentions(speaker.tree.formula, speaker.tree.source) {
     note = speaker.glossary.note(mention.key)
-    if not note.is_setting { return none }
-    some(
-      speaker.glossary.ignored_mark(mention)
-        else "{titled(speaker, mention.key)}: {note.typed.trim()}"
-    )
-  })
+    if not note.is_setting { continue }
+    if speaker.glossary.ignored_mark(mention) is some(why) {
+      lines.push(why)
+      continue
+    }
+
+    lines.push("{titled(speaker, mention.key)}: {note.typed.trim()}")
+    if date_remark(note.typed) is some(remark) { lines.push(remark) }
+  }
+
+  lines
 }
 
 fn tables(speaker: Speaker) -> List<Text> {
@@ -120,6 +127,9 @@ fn tables(speaker: Speaker) -> List<Text> {
     lines.push("{titled(speaker, range)}:")
     lines.append(read_cells(pasted).map(row => "    {row.join("\t")}"))
     lines.append(speaker.tree.refusals(range))
+    reading = table_reading(speaker.tree, range, pasted)
+    if reading.text_warning is some(warning) { lines.push(warning) }
+    if reading.date_remark is some(remark) { lines.push(remark) }
   }
 
   lines

@@ -80,7 +80,7 @@ test "a cell that a lookup reads is either read as its figure, or warned of" (se
     column = rng.below(6)
     if column < 4 { cells[column] = one_of(edit rng, doubtful) }
     if column is 4 {
-      cells[rng.below(4)] = one_of(edit rng, ["Federal", "", "#N/A", "'25k", "TRUE"])
+      cells[rng.below(4)] = one_of(edit rng, ["Federal", "", "#N/A", "Off-site", "TRUE"])
     }
 
     if column is 0 | 1 | 3 { unread.push(row) }

@@ -1,5 +1,5 @@
 // Says what the formula gives for the values that are being tried.
-import ../formula/entry { read_entry, read_error, show, show_rounded }
+import ../formula/entry { show, show_rounded }
 import ./close_calls { close_calls }
 import ./english { Speaker }
 import ./glossary { mentions }
@@ -54,12 +54,4 @@ fn what_is_missing(speaker: Speaker) -> Text {
   } else {
     "since it needs a whole range"
   }
-}
-
-// Someone who types 25k or 1,5 meant a number, and would be misled if it silently counted as text.
-pub fn is_failed_number(typed: Str) -> Bool {
-  read_entry(typed).value is :text(_)
-    and read_error(typed) is none
-    and not typed.starts_with("'")
-    and typed.bytes.any(c => c.is_digit())
 }

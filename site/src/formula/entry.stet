@@ -1,5 +1,6 @@
 // Values as a person types them into a cell, and as the page shows them.
 import time { Date }
+import unicode
 
 import ../logic/value { Amount, Value }
 import ./precision { to_amount, to_cent }
@@ -13,24 +14,66 @@ pub fn Unit.for_steps(self) -> Unit {
 }
 
 const currencies: List<Text> = ["$", "€", "£", "¥", "₹"]
+pub const dashes: List<Text> = ["-", "–", "—", "−"]
 
 // A spreadsheet counts days from the end of 1899, and this is its number for January 1, 1970.
 const epoch_serial = 25_569
 
 pub fn serial_number(date: Date) -> Amount { F64(date.day_number() + epoch_serial) }
 
+// What's typed or pasted may be as a sheet's format shows it.
+pub fn read_entry(typed: Str) -> Entry { read_formatted(typed) else read_unformatted(typed) }
+
 // As in a spreadsheet, an apostrophe in front makes anything text.
-pub fn read_entry(typed: Str) -> Entry {
+pub fn read_unformatted(typed: Str) -> Entry {
   text = typed.trim()
   if text.is_empty() { return Entry { value: :blank } }
   if typed.strip_prefix("'") is some(rest) { return Entry { value: :text(rest) } }
   word = text.upper_ascii()
   if word is "TRUE" | "FALSE" { return Entry { value: :truth(word == "TRUE") } }
-  if Date.parse(text) is some(date) {
-    return Entry { value: :number(serial_number(date)), unit: :date }
+  read_figure(text) else Entry { value: :text(text) }
+}
+
+fn read_figure(text: Str) -> Entry? {
+  if Date.parse(text) is some(date) { date_entry(date) } else { read_number(text) }
+}
+
+fn date_entry(date: Date) -> Entry { Entry { value: :number(serial_number(date)), unit: :date } }
+
+// Accounting format pads an amount, shows zero as a dash, and puts a debt in parentheses.
+fn read_formatted(typed: Str) -> Entry? {
+  if month_first_date(typed) is some(date) { return date_entry(date) }
+
+  // A space between digits isn't padding.
+  words = unicode.words(typed)
+  if words.count(word => word.bytes.any(c => c.is_digit())) > 1 { return none }
+  text = words.join("")
+  for symbol in currencies {
+    if (text.strip_prefix(symbol) else text.strip_suffix(symbol)) is some(rest)
+        and dashes.has(rest) {
+      return Entry { value: :number(0.0), unit: :money(symbol) }
+    }
   }
 
-  read_number(text) else Entry { value: :text(text) }
+  (before, some(rest)) = text.cut('(') else return read_figure(text)
+  (inside, some(after)) = rest.cut(')') else return none
+  outside = "{before}{after}"
+  if outside.is_empty() or currencies.has(outside) {
+    read_number("-{before}{inside}{after}")
+  } else {
+    none
+  }
+}
+
+// A date such as 6/30/2025. With two digits for the year, any of the three could be the year.
+pub fn month_first_date(typed: Str) -> Date? {
+  [month, day, year] = unicode.trim(typed).split('/').list() else return none
+  if month.size > 2 or day.size > 2 or year.size != 4 { return none }
+  Date.of(
+    try year.bytes.parse_digits(10),
+    try month.bytes.parse_digits(10),
+    try day.bytes.parse_digits(10),
+  )
 }
 
 // An error isn't a value, but a cell or a lookup can give one in place of its value.

@@ -2,7 +2,7 @@
 import unicode
 
 import ../logic/value { Amount, Check, Operator, Value }
-import ./entry { decimal, read_entry, show }
+import ./entry { decimal, read_unformatted, show }
 import ./precision { to_amount }
 import ./syntax { Sign }
 
@@ -83,7 +83,7 @@ pub fn as_number(value: Value) -> Amount fails Stop {
     :blank | :truth(false) => 0.0
     :truth(true) => 1.0
     :text(text) => {
-      :number(amount) = read_entry(text).value else fail Stop.error("#VALUE!")
+      :number(amount) = read_unformatted(text).value else fail Stop.error("#VALUE!")
       amount
     }
   }
@@ -100,6 +100,6 @@ pub fn as_text(value: Value) -> Text {
 
 pub fn as_truth(value: Value) -> Bool fails Stop {
   :text(text) = value else return as_number(value) != 0.0
-  :truth(truth) = read_entry(text).value else fail Stop.error("#VALUE!")
+  :truth(truth) = read_unformatted(text).value else fail Stop.error("#VALUE!")
   truth
 }

@@ -62,7 +62,8 @@ fn range_of(lookup: Expr) -> read Expr? {
 }
 
 // A VLOOKUP for which a table can be pasted. It has a `refusal` if one has been, and isn't used.
-pub data Lookup { range: Text, span: Span, refusal: Refusal? = none }
+// `column` is the one that it reads in that table, if that's known.
+pub data Lookup { range: Text, span: Span, refusal: Refusal? = none, column: Int? = none }
 
 // Gives each lookup its table, out of those that are kept by their ranges' standard spellings.
 pub fn set_tables(
@@ -79,15 +80,17 @@ pub fn set_tables(
   range = standard_spelling(range_of(expr) else return lookups)
   var lookup = Lookup { range, span: expr.span }
   if pasted.get(range) is some(text) {
-    set_table(edit expr, text, is_in_let) catch refusal { lookup.refusal = refusal }
+    cells = read_cells(text)
+    lookup.column = some(column_of(expr, width_of(cells))) catch _ { none }
+    set_table(edit expr, cells, is_in_let) catch refusal { lookup.refusal = refusal }
   }
 
   lookups + [lookup]
 }
 
-fn set_table(edit lookup: Expr, pasted: Str, is_in_let: Bool) fails Refusal {
+fn set_table(edit lookup: Expr, cells: [List<Text>], is_in_let: Bool) fails Refusal {
   if is_in_let { fail Refusal.inside_let }
-  lookup.table = Frozen.of(Table(lookup, read_cells(pasted)))
+  lookup.table = Frozen.of(Table(lookup, cells))
 
   // The name stands for the table here, so it needs no value of its own.
   if lookup.operands[1].form is :name(name, _) { lookup.operands[1].form = :name(name, :several) }
@@ -101,9 +104,11 @@ pub fn read_cells(pasted: Str) -> List<List<Text>> {
   cells
 }
 
+fn width_of(cells: [List<Text>]) -> Int { cells.map(row => row.size).max() else 0 }
+
 pub fn Table.new(lookup: Expr, cells: [List<Text>]) -> Table fails Refusal {
   range = range_of(lookup) else panic("only a VLOOKUP of a range has a table")
-  width = cells.map(row => row.size).max() else 0
+  width = width_of(cells)
   if cells.size > max_rows { fail Refusal.too_many_rows }
   if not has_room(range, cells.size, width) { fail Refusal.too_big }
 

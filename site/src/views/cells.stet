@@ -3,8 +3,9 @@ import extra/data_table
 
 import ../explain/english { Speaker }
 import ../explain/glossary { Mention, mentions }
+import ../explain/readings { date_remark, is_failed_number }
 import ../explain/tree { Tree }
-import ../explain/verdict { is_failed_number, rounding_warnings, verdict }
+import ../explain/verdict { rounding_warnings, verdict }
 import ../state
 
 const columns = [
@@ -120,4 +121,5 @@ view ValueField(mention: Mention) {
   if is_failed_number(@typed) {
     <small class="warning">"Read as text. For a number, type $1,500, 5% or 2025-06-30."</small>
   }
+  if date_remark(@typed) is some(remark) { <small class="muted month-first">{remark}</small> }
 }

@@ -1,4 +1,5 @@
 // Where a person pastes the tables that the formula's lookups read.
+import ../explain/readings { table_reading }
 import ../explain/tree { Tree }
 import ../formula/tables { read_cells }
 import ../state
@@ -15,6 +16,7 @@ pub view Tables(tree: Tree) {
 view Pasted(tree: Tree, range: Str) {
   live pasted = state.glossary.note(range).table
   live rows = read_cells(@pasted).size
+  live reading = table_reading(tree, range, @pasted)
 
   written = tree.labels[range]
   spans = tree.lookups.filter(it => it.range == range).map(it => it.span)
@@ -45,5 +47,7 @@ view Pasted(tree: Tree, range: Str) {
       on.blur={state.point_at([])}
     ></textarea>
     for why in tree.refusals(range) { <p class="alert warning refusal">{why}</p> }
+    if @reading.text_warning is some(warning) { <p class="alert warning">{warning}</p> }
+    if @reading.date_remark is some(remark) { <small class="muted month-first">{remark}</small> }
   </div>
 }
