@@ -1,0 +1,49 @@
+// A figure is shown in the unit of those that it was worked out from.
+import test_tabs { css }
+
+import ./visitor { lookup, open_with, open_with_table, result_for }
+
+with test_tabs
+
+const with_fte = "Mileage\t$0.655\nFringe\t28.5%\nFTE\t0.625"
+const with_cap = "Fringe\t28.5%\nMileage\t$0.655\nCap\t$5,000"
+
+test "a lookup's result is in the unit of the row that it found" {
+  tab = open_with_table("={lookup}", with_fte)
+  expect ["Mileage", "Fringe", "FTE"].map(it => result_for(tab, "C2", it))
+    == ["$0.66", "28.5%", "0.625"]
+  expect tab.texts(css(".sentence"))[2]
+    == "Otherwise, if C2 is “FTE”, use 0.625, from row 3 of M2:N4."
+
+  tab.type("Table for M2:N4", "US\t$100\nUK\t£80")
+  expect result_for(tab, "C2", "UK") == "£80"
+  tab.type("Table for M2:N4", with_cap)
+  expect result_for(tab, "C2", "Cap") == "$5,000"
+  tab.type("Formula", "=B2*{lookup}")
+  tab.type("Value of B2", "123")
+  expect result_for(tab, "C2", "Mileage") == "$80.57"
+}
+
+test "so is a threshold" {
+  tab = open_with_table(`=IF(B2>VLOOKUP("Cap",$M$2:$N$4,2,FALSE),1,0)`, with_cap)
+  expect tab.texts(css("#branch-0 .way")) == ["When B2 is over $5,000"]
+}
+
+test "a result is in the unit of the branch that was taken" {
+  tab = open_with(`=IF(C2="UK",B2,D2)*0.12`)
+  tab.type("Value of B2", "£100")
+  tab.type("Value of D2", "$333.33")
+  expect ["US", "UK"].map(it => result_for(tab, "C2", it)) == ["$40.00", "£12"]
+
+  tab.type("Formula", `=IF(C2="Rate",D2,B2*D2)`)
+  tab.type("Value of B2", "$33,333.33")
+  tab.type("Value of D2", "12%")
+  expect ["Rate", "Amount"].map(it => result_for(tab, "C2", it)) == ["12%", "$4,000.00"]
+}
+
+test "a flat fee takes the unit of the outcomes beside it" {
+  tab = open_with("=IF(B2>25000,B2*0.1,500)")
+  expect result_for(tab, "B2", "$1,000") == "$500"
+  expect result_for(tab, "B2", "$30,000") == "$3,000"
+  expect tab.texts(css(".sentence"))[1] == "Otherwise, use $500."
+}
