@@ -1,0 +1,99 @@
+import random
+
+import ../model/mixed { Mixer }
+import ./english { Speaker }
+import ./glossary { Glossary, Note }
+import ./limits { ways_to }
+import ./number_line { number_lines }
+import ./phrase { text_of }
+import ./tree { Tree }
+import ./verdict { verdict }
+
+fn glossary_for(mixer: Mixer, are_settings: Bool) -> Glossary {
+  var glossary = Glossary {}
+  for key, typed in mixer.cells {
+    glossary.notes[key] = Note { typed, is_setting: are_settings }
+  }
+
+  for key, pasted in mixer.tables { glossary.notes[key] = Note { table: pasted } }
+
+  glossary
+}
+
+fn result_of(formula: Str, glossary: Glossary) -> Text {
+  tree = Tree(formula, settings: glossary.settings())
+  verdict(Speaker { tree, glossary }).result
+}
+
+test "a figure that's passed on keeps its unit, whatever else could have been" (seed: u32) {
+  set_time_limit(120s)
+  var mixer = Mixer { rng: random.new(seed) }
+  figure = mixer.any_figure()
+  formula = mixer.giving(figure, mixer.rng.below(4))
+  expect result_of(formula, glossary_for(mixer, false)) == figure
+}
+
+test "so does a threshold, whatever else its cell is compared with" (seed: u32) {
+  set_time_limit(120s)
+  var mixer = Mixer { rng: random.new(seed) }
+  figure = mixer.any_figure()
+  threshold = mixer.giving(figure, mixer.rng.below(3))
+
+  // A plain number takes the unit of its cell's other thresholds.
+  other = mixer.cell_with(if figure is "0.625" | "40" { "-1" } else { "-¥1" })
+  glossary = glossary_for(mixer, true)
+  tree = Tree("IF(C2,Z1*IF(Z1>{other},1,2),IF(Z1={threshold},3,4))", settings: glossary.settings())
+  speaker = Speaker { tree, glossary }
+  expect text_of(ways_to(speaker, tree.branches[3])[0][1]) == "Z1 is exactly {figure}"
+
+  line = try number_lines(tree).first_where(it => it.title(speaker) == "Z1")
+  expect line.label(speaker, line.thresholds[1]) == figure
+  expect line.typed_for(speaker, line.thresholds[1]) == figure
+}
+
+test "a table's cell is quoted in its own unit" (seed: u32) {
+  var mixer = Mixer { rng: random.new(seed) }
+  rows = List.filled_by(3, _ => [mixer.any_figure(), mixer.any_figure()])
+  mixer.tables["RATES"] = rows.map(row => row.join("\t")).join("\n")
+  sought = mixer.any_figure()
+  formula = "VLOOKUP({mixer.cell_with(sought)},Rates,2,0)"
+  glossary = glossary_for(mixer, false)
+  tree = Tree(formula, settings: glossary.settings())
+  for i, row in rows {
+    expect text_of(Speaker { tree, glossary }.branch(tree.branches[i], true))
+      == "If A1 is {row[0]}, use {row[1]}, from row {i + 1} of Rates."
+  }
+}
+
+// A1 is £100, A2 is $5, A3 is 3, A4 is a date and A5 is empty.
+fn with_some_figures(formula: Str) -> Text {
+  var mixer = Mixer { rng: random.new(0) }
+  for typed in ["£100", "$5", "3", "2025-06-30", ""] { _ = mixer.cell_with(typed) }
+
+  result_of(formula, glossary_for(mixer, false))
+}
+
+test "an outcome with no unit of its own takes that of the others, and changes no figure's own" {
+  (formula, result) = each(
+    ("IF(A5,A1,500)", "£500"),
+    ("IF(A5,A1,-5*2)", "-£10"),
+    ("IF(A5,A1,IF(A3,500,A2))", "£500"),
+    ("IF(A5,A1,A5)", "£0"),
+    ("IFERROR(A1/0,0)", "£0"),
+    ("IF(A5,A1,500)*A3", "£1,500"),
+    ("IF(A5,A1,500)+A3", "£503"),
+    ("IF(A5,A1,0)*A3", "£0"),
+    ("IF(A5,A1,0)+500", "£500"),
+    ("MAX(A1,500)", "£500"),
+    ("MIN(A1,A3)", "£3"),
+    ("MIN(A1,A2)", "$5"),
+    ("MAX(A2,A1)", "£100"),
+    ("IF(A5,A1,500)+A2", "$505"),
+    ("IF(A5,A1,1)*A2", "$5"),
+    ("A2/IF(A5,A1,1)", "$5"),
+    ("IF(A5,A1,5%)", "5%"),
+    ("IF(A5,A1,A3*2)", "6"),
+    ("A4-IF(A5,A5,A3)", "2025-06-27"),
+  )
+  expect with_some_figures(formula) == result
+}
