@@ -8,6 +8,7 @@ import ../logic/value { Amount }
 import ./arms { is_choice }
 import ./english { Speaker }
 import ./phrase { text_of }
+import ./units { unit_of }
 
 // One number, with each different job that it does.
 pub data Constant { amount: F64, shown: Text, jobs: List<Text> = [], spans: List<Span> = [] }
@@ -18,7 +19,7 @@ pub fn constants(speaker: Speaker) -> List<Constant> {
   var found = Map<u64, Constant>()
   formula = speaker.tree.formula
   if typed_amount(formula) is some(amount) {
-    shown = show_amount(amount, speaker.glossary.unit(formula))
+    shown = show_amount(amount, unit_of(speaker.glossary, formula))
     note(edit found, amount, shown, "Fixed result", formula.span)
   } else {
     collect(edit found, speaker, formula)
@@ -115,7 +116,7 @@ fn job_of(speaker: Speaker, parent: Expr, position: Int, amount: Amount) -> (Tex
 fn job_in_choice(speaker: Speaker, choice: Expr, position: Int) -> (Text, Unit) {
   if choice.form is :call("SWITCH") and position % 2 == 1 and position + 1 < choice.operands.size {
     chosen = choice.operands[0]
-    return ("Matched with {short_name(speaker, chosen)}", speaker.glossary.unit(chosen))
+    return ("Matched with {short_name(speaker, chosen)}", unit_of(speaker.glossary, chosen))
   }
 
   ("Fixed result", speaker.result_unit(choice.operands[position]))

@@ -6,10 +6,11 @@ import ../formula/syntax { Expr, Sign, Span }
 import ../formula/tables { takes_nearest_row }
 import ../logic/value { Operator, opposite }
 import ./arms { is_choice, is_fallback, row_range }
-import ./glossary { Glossary, label, shared_unit }
+import ./glossary { Glossary, label }
 import ./matched { matched_test }
 import ./phrase { Phrase, fill, joined, listed, marked, plain, text_of }
 import ./tree { Branch, Tree }
+import ./units { shared_unit, unit_of, usual_unit }
 
 pub data Speaker { tree: read Tree, glossary: read Glossary }
 
@@ -85,7 +86,7 @@ fn Speaker.unit_around(self, expr: Expr, span: Span, outer: Unit) -> Unit {
   unit = if not is_choice(expr) {
     Unit.plain
   } else if outer is :plain {
-    @glossary.unit(expr)
+    usual_unit(@glossary, expr)
   } else {
     outer
   }
@@ -168,7 +169,7 @@ pub fn Speaker.sides(self, sides: [Expr]) -> List<Phrase> {
 }
 
 pub fn Speaker.unit_among(self, exprs: [Expr], otherwise: Unit = :plain) -> Unit {
-  shared_unit(exprs.map(expr => @glossary.unit(expr)) + [otherwise])
+  shared_unit(exprs.map(expr => unit_of(@glossary, expr)) + [otherwise])
 }
 
 // `unit` is for any bare number that the expression adds up or gives.
@@ -182,7 +183,7 @@ pub fn Speaker.value(self, expr: Expr, unit: Unit = :plain) -> Phrase {
     :error(code) => fill("the error _", [marked(code, :figure)])
     :pasted(cell) => match cell.error {
       some(code) => fill("the error _", [marked(code, :figure)])
-      none => marked(show(cell.entry.value, shared_unit([cell.entry.unit, unit])), :figure)
+      none => marked(show(cell.entry.value, cell.entry.unit), :figure)
     }
     :no_match(_) => fill("the error _", [marked("#N/A", :figure)])
     :array(_) => @array(expr)
@@ -211,7 +212,7 @@ fn Speaker.short_name(self, expr: Expr) -> Phrase? {
 
   if @tree.settings().held_by(expr) is some(value) {
     name = @glossary.name(expr) else label(expr, @tree.source)
-    return marked("{name} ({show(value, @glossary.unit(expr))})", :name)
+    return marked("{name} ({show(value, unit_of(@glossary, expr))})", :name)
   }
 
   if is_input(expr) or expr.operands.is_empty() { return marked(try @glossary.name(expr), :name) }

@@ -4,7 +4,7 @@ import fields
 import json { Json }
 
 import ../formula/address
-import ../formula/entry { Unit, read_entry, read_error }
+import ../formula/entry { read_entry, read_error }
 import ../formula/evaluate { Trial, is_cell, is_input }
 import ../formula/names { Extent }
 import ../formula/reference { Reference }
@@ -114,46 +114,6 @@ pub fn Glossary.trial(self) -> Trial {
   }
 
   trial
-}
-
-// A cell's unit comes from how its value was typed, so trying $500 puts its thresholds in dollars.
-pub fn Glossary.unit(self, expr: Expr) -> Unit {
-  if is_input(expr) { return read_entry(@note(standard_spelling(expr)).typed).unit }
-
-  if expr.form is :pasted(cell) { return cell.entry.unit }
-  if expr.table is some(table) {
-    return shared_unit(table.rows.map(row => row.result.entry.unit))
-  }
-
-  units = expr.operands.map(operand => @unit(operand))
-  match (expr.form, units) {
-    (:percent, _) => :percent
-    (:call("DATE"), _) => :date
-    (:comparison(_) | :arithmetic(:join | :power), _) => :plain
-    (:arithmetic(:subtract), [_, :date]) => :plain
-    // What hasn't been typed yet may be a date too.
-    (:arithmetic(:subtract), [:date, _]) if @lacks_value(expr.operands[1]) => :plain
-    (:arithmetic(:divide), [_, :money(_)]) => :plain
-    (:arithmetic(:multiply | :divide), _) => shared_unit(units.filter(unit => unit is :money(_)))
-    (:call("IF" | "IFS"), _) => shared_unit(result_units(units))
-    (:call("SWITCH"), _) => shared_unit(result_units(units[1..]))
-    else => shared_unit(units)
-  }
-}
-
-fn Glossary.lacks_value(self, expr: Expr) -> Bool {
-  if is_input(expr) { return @note(standard_spelling(expr)).typed.is_blank() }
-  expr.operands.any(operand => @lacks_value(operand))
-}
-
-// The unit of things that are added or compared.
-pub fn shared_unit(units: [Unit]) -> Unit { units.first_where(unit => unit != :plain) else :plain }
-
-fn result_units(pairs: [Unit]) -> List<Unit> {
-  var results = List<Unit>()
-  for pair in pairs.chunks(2) { results.push(pair[pair.size - 1]) }
-
-  results
 }
 
 // A `lookup` is any call whose answer only the spreadsheet knows. One that has its table is

@@ -2,7 +2,7 @@
 import ../formula/entry { Unit, show, show_amount }
 import ../logic/cases { Case }
 import ../logic/interval { Interval }
-import ../logic/value { Operator, Value }
+import ../logic/value { Amount, Check, Operator, Value }
 import ../logic/value_set { ValueSet }
 import ./english { Speaker, relation }
 import ./phrase { Phrase, fill, joined, listed, marked, plain }
@@ -45,8 +45,18 @@ pub fn subject_name(speaker: Speaker, subject: Int) -> Phrase {
 }
 
 pub fn subject_unit(speaker: Speaker, subject: Int) -> Unit {
+  compared_unit(speaker, subject, _ => true)
+}
+
+// A threshold is in the unit of its own comparison, unless that's plain.
+pub fn threshold_unit(speaker: Speaker, subject: Int, threshold: Amount) -> Unit {
+  own = compared_unit(speaker, subject, check => check is :amount(_, at) and at == threshold)
+  if own is :plain { subject_unit(speaker, subject) } else { own }
+}
+
+fn compared_unit(speaker: Speaker, subject: Int, counts: fn(Check) -> Bool) -> Unit {
   for written in speaker.tree.catalog.written {
-    if written.comparison.subject != subject { continue }
+    if written.comparison.subject != subject or not counts(written.comparison.check) { continue }
     unit = speaker.unit_among(written.expr.operands)
     if unit is not :plain { return unit }
   }
@@ -64,8 +74,7 @@ fn describe(speaker: Speaker, subject: Int, values: ValueSet) -> Phrase? {
     return if ruled_out.is_empty() { none } else { fill("not _", [listed(ruled_out, "or")]) }
   }
 
-  unit = subject_unit(speaker, subject)
-  var options = intervals.map(interval => describe_interval(speaker, subject, interval, unit))
+  var options = intervals.map(interval => describe_interval(speaker, subject, interval))
     + named.filter(it => values.has(it.value)).map(it => it.phrase)
   if options.is_empty() {
     return plain(if values.has(:blank) { "an empty cell" } else { "not a number" })
@@ -80,8 +89,9 @@ fn describe(speaker: Speaker, subject: Int, values: ValueSet) -> Phrase? {
   if intervals.is_empty() { listed(options, "or") } else { joined(options, ", or ") }
 }
 
-fn describe_interval(speaker: Speaker, subject: Int, interval: Interval, unit: Unit) -> Phrase {
+fn describe_interval(speaker: Speaker, subject: Int, interval: Interval) -> Phrase {
   said = interval.limits().map(((operator, amount)) => {
+    unit = threshold_unit(speaker, subject, amount)
     words = if operator is :equal { "exactly" } else { relation(operator, unit) }
     rounded = rounded_threshold(speaker.tree.catalog, subject, amount, unit)
     fill("{words} _", [marked(rounded?.in_words() else show_amount(amount, unit), :figure)])

@@ -33,7 +33,8 @@ pub fn table_reading(tree: Tree, range: Str, pasted: Str) -> TableReading {
     if cells.any(cell => is_failed_number(cell)) { rows.push(i + 1) }
     for cell in cells {
       if reading.date_remark is none and month_first_date(cell) is some(date) {
-        reading.date_remark = "Dates with slashes are read month first, so {unicode.trim(cell)} is {date}."
+        reading.date_remark =
+          "Dates with slashes are read month first, so {unicode.trim(cell)} is {date}."
       }
     }
   }

@@ -1,8 +1,9 @@
 import random
 
+import ../formula/parser { parse }
 import ../model/mixed { Mixer }
 import ./english { Speaker }
-import ./glossary { Glossary, Note }
+import ./glossary { Note }
 import ./limits { ways_to }
 import ./number_line { number_lines }
 import ./phrase { text_of }
@@ -97,3 +98,24 @@ test "an outcome with no unit of its own takes that of the others, and changes n
   )
   expect with_some_figures(formula) == result
 }
+
+fn unit_in(formula: Str) -> Unit {
+  var glossary = Glossary {}
+  glossary.notes["A1"] = Note { typed: "$5" }
+  glossary.notes["B1"] = Note { typed: "2025-01-31" }
+  glossary.notes["D1"] = Note { typed: "30" }
+  unit_of(glossary, parse(formula))
+}
+
+expect unit_in(each("ROUND(10%*A1,2)", "MIN(9,A1/2)", "IF(B1>0,1,A1)")) == :money("$")
+expect unit_in(each("A1/A1", "B1-B1", "IF(A1,1,2)", "SWITCH(A1,1,2)", "C1*10%")) == :plain
+expect unit_in("B1+30") == :date
+
+test "the time between two dates isn't a date, whether or not they've been typed yet" {
+  dates = [
+    "B1", "C1", "TODAY()", "DATE(2024,7,1)", "(B1+30)", "(C1+30)", "MAX(B1,C1)", "EDATE(B1,1)",
+  ]
+  expect unit_in("{each(dates)}-{each(dates)}") == :plain
+}
+
+expect unit_in(each("B1-30", "B1-2*7", "B1-D1")) == :date

@@ -4,6 +4,7 @@ import ./close_calls { close_calls }
 import ./english { Speaker }
 import ./glossary { mentions }
 import ./phrase { text_of }
+import ./units { unit_of }
 
 pub data Verdict { result: Text, remark: Text }
 
@@ -15,7 +16,7 @@ pub fn verdict(speaker: Speaker) -> Verdict {
     return Verdict { result: code, remark: outcomes_taken(speaker) }
   }
 
-  unit = speaker.glossary.unit(formula)
+  unit = unit_of(speaker.glossary, formula)
   shown = match value {
     :number(amount) => show_rounded(amount, unit) else show(value, unit)
     // A formula that just passes on an empty cell shows a zero.

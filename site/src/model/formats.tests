@@ -48,6 +48,6 @@ fn padded(edit rng: Rng, format: Str) -> Text {
 pub const doubtful: List<Text> = [
   "30/6/2025", "2/30/2025", "2/29/2025", "0/5/2025", "6/30/25", "6/30/02025", "2025/6/30", "6/30",
   "6/30/2025/1", "+6/30/2025", "6/30/2025 9:00", "30-Jun-25", "June 30, 2025", "30.06.2025", "25k",
-  "1,5", "1 500", "1 ,500", "(-5)", "-(5)", "(5", "5)", "((5))", "5(00)", "(5)0", "$($5)", "(12€50)",
-  "(1,5)", "500-", "CHF 5", " -   ", "—", "$--", "($-)",
+  "1,5", "1 500", "1 ,500", "(-5)", "-(5)", "(5", "5)", "((5))", "5(00)", "(5)0", "$($5)",
+  "(12€50)", "(1,5)", "500-", "CHF 5", " -   ", "—", "$--", "($-)",
 ]

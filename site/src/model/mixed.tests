@@ -19,7 +19,9 @@ pub fn Mixer.cell_with(edit self, typed: Str) -> Text {
 }
 
 pub fn Mixer.giving(edit self, figure: Str, depth: Int) -> Text {
-  if depth == 0 { return if @rng.chance(0.6) { @cell_with(figure) } else { @row_with(figure) } }
+  if depth == 0 {
+    return if @rng.chance(0.6) { @cell_with(figure) } else { @row_with(figure) }
+  }
 
   (unused, taken) = (@any_figure(), @giving(figure, depth - 1))
   (other, key) = (@giving(unused, @rng.below(depth)), @cell_with("UK"))
@@ -42,7 +44,9 @@ pub fn Mixer.giving(edit self, figure: Str, depth: Int) -> Text {
 fn Mixer.row_with(edit self, figure: Str) -> Text {
   found = @rng.below(3)
   var rows = List<Text>()
-  for row in 0..3 { rows.push("{row}\t{if row == found { Text(figure) } else { @any_figure() }}") }
+  for row in 0..3 {
+    rows.push("{row}\t{if row == found { Text(figure) } else { @any_figure() }}")
+  }
 
   range = "RATES_{@tables.size}"
   @tables[range] = rows.join("\n")

@@ -1,0 +1,140 @@
+// Tells whether a figure is money, a percent, a date or a plain number.
+import ../formula/entry { Entry, Unit, read_entry }
+import ../formula/evaluate { Trial, is_input }
+import ../formula/operations { as_number }
+import ../formula/spelling { standard_spelling }
+import ../formula/syntax { Expr }
+import ./arms { arms, is_choice }
+import ./glossary { Glossary }
+
+// The unit of the figures that it uses, with the values that are being tried.
+pub fn unit_of(glossary: Glossary, expr: Expr) -> Unit {
+  if not expr.has(it => has_outcomes(it) or picks_extreme(it)) { return usual_unit(glossary, expr) }
+
+  trial = glossary.trial()
+  used = as_used(trial, expr, _ => false)
+  own = usual_unit(glossary, used)
+  if own is not :plain { return own }
+
+  // Failing that, a bare outcome such as a flat fee has the usual unit of its choice. But one of 0
+  // adds nothing to a figure beside it, and so no unit either.
+  counts_zero = is_bare(glossary, used) or is_zero(trial, expr)
+  usual_unit(glossary, as_used(trial, expr, outcome => {
+    (counts_zero or not is_zero(trial, outcome))
+      and is_bare(glossary, as_used(trial, outcome, _ => false))
+  }))
+}
+
+fn has_outcomes(expr: Expr) -> Bool { is_choice(expr) or expr.form is :call("IFERROR" | "IFNA") }
+
+fn picks_extreme(expr: Expr) -> Bool { expr.form is :call("MIN" | "MAX") }
+
+// Cuts each choice down to the outcome that it takes, unless that isn't known, or `keeps_choice`.
+fn as_used(trial: Trial, expr: Expr, keeps_choice: fn(Expr) -> Bool) -> Expr {
+  if is_input(expr) { return expr }
+  if has_outcomes(expr) {
+    outcome = outcome_taken(trial, expr) else return expr
+    if keeps_choice(outcome) { return expr }
+
+    // This IF has nothing but its "otherwise".
+    return Expr {
+      form: :call("IF"),
+      span: expr.span,
+      operands: [as_used(trial, outcome, keeps_choice)],
+    }
+  }
+
+  var operands = List<Expr>()
+  for operand in expr.operands { operands.push(as_used(trial, operand, keeps_choice)) }
+
+  // MIN and MAX use all their figures, but the one that they pick has the first say.
+  if picks_extreme(expr)
+      and amount_of(trial, expr) is some(picked)
+      and expr.operands.find_where(it => amount_of(trial, it) == picked) is some(at) {
+    operands.swap(0, at)
+  }
+
+  Expr { form: expr.form, span: expr.span, operands }
+}
+
+fn outcome_taken(trial: Trial, choice: Expr) -> Expr? {
+  if choice.table is some(table) {
+    sought = trial.value(choice.operands[0]) catch _ { return none }
+    return Expr { form: :pasted(table.rows[try table.find(sought)].result), span: choice.span }
+  }
+
+  if not is_choice(choice) {
+    return choice.operands[if trial.needs_backup(choice) { 1 } else { 0 }]
+  }
+
+  for arm in arms(choice) {
+    test = arm.test else return arm.result
+    passes = trial.passes(test) catch _ { return none }
+    if passes { return arm.result }
+  }
+
+  panic("the last arm has no test")
+}
+
+fn amount_of(trial: Trial, expr: Expr) -> F64? {
+  F64(as_number(trial.value(expr))) catch _ { return none }
+}
+
+fn is_zero(trial: Trial, expr: Expr) -> Bool { amount_of(trial, expr) == 0.0 }
+
+// Whether it's plain, and reads no number from a cell or a table. Such a number has its own unit.
+fn is_bare(glossary: Glossary, expr: Expr) -> Bool {
+  usual_unit(glossary, expr) is :plain
+    and not expr.has(it => figure_in(glossary, it)?.value is some(:number(_)))
+}
+
+fn figure_in(glossary: Glossary, expr: Expr) -> Entry? {
+  if is_input(expr) {
+    return read_entry(glossary.note(standard_spelling(expr)).typed)
+  }
+
+  if expr.form is :pasted(cell) { cell.entry } else { none }
+}
+
+// Its unit whichever rows and branches are taken, for which a choice has that of its first outcome
+// that isn't plain. A cell's comes from how its value was typed, so trying $500 puts its thresholds
+// in dollars.
+pub fn usual_unit(glossary: Glossary, expr: Expr) -> Unit {
+  if figure_in(glossary, expr) is some(figure) { return figure.unit }
+  if expr.table is some(table) {
+    return shared_unit(table.rows.map(row => row.result.entry.unit))
+  }
+
+  units = expr.operands.map(operand => usual_unit(glossary, operand))
+  match (expr.form, units) {
+    (:percent, _) => :percent
+    (:call("DATE"), _) => :date
+    (:comparison(_) | :arithmetic(:join | :power), _) => :plain
+    (:arithmetic(:subtract), [_, :date]) => :plain
+    // What hasn't been typed yet may be a date too.
+    (:arithmetic(:subtract), [:date, _]) if lacks_value(glossary, expr.operands[1]) => :plain
+    (:arithmetic(:divide), [_, :money(_)]) => :plain
+    (:arithmetic(:multiply | :divide), _) => shared_unit(units.filter(unit => unit is :money(_)))
+    (:call("IF" | "IFS"), _) => shared_unit(result_units(units))
+    (:call("SWITCH"), _) => shared_unit(result_units(units[1..]))
+    else => shared_unit(units)
+  }
+}
+
+fn lacks_value(glossary: Glossary, expr: Expr) -> Bool {
+  if is_input(expr) {
+    return glossary.note(standard_spelling(expr)).typed.is_blank()
+  }
+
+  expr.operands.any(operand => lacks_value(glossary, operand))
+}
+
+// The unit of things that are added or compared.
+pub fn shared_unit(units: [Unit]) -> Unit { units.first_where(unit => unit != :plain) else :plain }
+
+fn result_units(pairs: [Unit]) -> List<Unit> {
+  var results = List<Unit>()
+  for pair in pairs.chunks(2) { results.push(pair[pair.size - 1]) }
+
+  results
+}
