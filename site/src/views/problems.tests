@@ -1,6 +1,6 @@
 import test_tabs { css, open_tab }
 
-import ./visitor { open_section, open_with }
+import ./visitor { note_of, open_section, open_with }
 
 with test_tabs
 
@@ -26,5 +26,29 @@ test "putting the tests in order clears the problem" {
   open_section(tab, "Problems")
   expect tab.count(css(".problems li")) == 1
   tab.type("Formula", "=IF(B2>9,2,IF(B2>5,1,3))")
+  expect tab.is_visible("No problems were found in its tests")
+}
+
+test "a gap is listed, and is in the note, whichever of its ends slip through" {
+  (first, second, amounts) = each(
+    ("B2<=25000", "B2>25001", "over 25,000 and at most 25,001"),
+    ("B2<=24999.99", "B2>25000", "over 24,999.99 and at most 25,000"),
+    ("B2<25000", "B2>=25000.01", "at least 25,000 and under 25,000.01"),
+    ("B2<25000", "B2>25001", "at least 25,000 and at most 25,001"),
+    ("B2<=49%", "B2>=50%", "over 49% and under 50%"),
+    ("B2<=DATE(2025,6,30)", "B2>DATE(2025,7,1)", "after 2025-06-30 and on or before 2025-07-01"),
+  )
+  tab = open_with("=IF({first},B2*0.15,IF({second},B2*0.1,0))")
+  open_section(tab, "Problems")
+  title = "Outcome 3 gets what slips between two tests"
+  reason = "Neither test covers the case where B2 is {amounts}, so that ends up here."
+  expect tab.texts(css(".problems h3")) == [title] and tab.texts(css(".problems p")) == [reason]
+  expect note_of(tab).contains("PROBLEMS\n{title}. {reason}\n")
+}
+
+test "a wider gap is taken to be meant" {
+  (first, second) = each(("B2<=25000", "B2>26000"), ("B2<=9", "B2>10"))
+  tab = open_with("=IF({first},B2*0.15,IF({second},B2*0.1,0))")
+  open_section(tab, "Problems")
   expect tab.is_visible("No problems were found in its tests")
 }
