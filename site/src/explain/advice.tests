@@ -1,6 +1,9 @@
+import random
+
 import ../formula/names { Extent }
 import ../model/author { any_formula, comparison_signs }
 import ../model/bridge { answered, place_of }
+import ../model/figures { Figure, one_of }
 import ../model/named { any_puzzle }
 import ../model/sheet
 import ./findings { findings }
@@ -91,18 +94,42 @@ test "amounts that slip between two tests are found" {
   expect in_full("IF(A1<=499,1,IF(A1>=500,2,0))")[1].contains("A1 is over 499 and under 500")
 }
 
-test "an amount slips just when both tests leave it out, and take in those on either side" {
+test "an amount slips just when both tests leave it out, and take in some close by on either side" {
   (first, second) = (each(comparison_signs), each(comparison_signs))
   (a, b) = each((499.0, 500.0), (500.0, 499.0), (500.0, 500.0))
-  covered = [-0.5, 0.0, 0.5].map(step => {
+  covered = [-1.0, -0.5, 0.0, 0.5, 1.0].map(step => {
     amount = sheet.Held.number((a + b) / 2.0 + step)
     sheet.compares(amount, first, :number(a)) or sheet.compares(amount, second, :number(b))
   })
 
   is_on_purpose = first == "<>" or second == "<>" or (first == "=" and second == "=")
-  slips = covered == [true, false, true] and not is_on_purpose
+  slips = covered[..2].has(true) and not covered[2] and covered[3..].has(true) and not is_on_purpose
   found = titles("IF(A1{first}{a},1,IF(A1{second}{b},2,3))").filter(it => it.contains("slips"))
   expect found.join("") == if slips { "Outcome 3 gets what slips between two tests" } else { "" }
+}
+
+// The limit is worked out in whole numbers, which count the thresholds' last place.
+test "a gap is listed just when it's at most 1, and at most a fiftieth of its top" (seed: u32) {
+  set_time_limit(120s)
+  var rng = random.new(seed)
+  places = rng.below(5)
+  top = one_of(edit rng, [1, 1, -1]) * one_of(edit rng, [1, 50])
+    * (1 + rng.below(10.pow(rng.below(8))))
+  limit = min(10.pow(places), top.abs() / 50)
+  for width in [1, limit - 1, limit, limit + 1].filter(it => it > 0) {
+    low = Figure { digits: top - width, places }.spelled(edit rng, :commas)
+    high = Figure { digits: top, places }.spelled(edit rng, :commas)
+    for (under, over) in [("<", ">"), ("<", ">="), ("<=", ">"), ("<=", ">=")] {
+      (below, above) = ("A1{under}{low}", "A1{over}{high}")
+      formula = one_of(edit rng, [
+        "IF({below},1,IF({above},2,3))",
+        "IFS({above},1,{below},2,TRUE,3)",
+        "IF(AND(A1>-1E12,{below}),1,IF(AND({high}{over.replace(">", "<")}A1,A1<1E12),2,3))",
+      ])
+      expect titles(formula).join("")
+        == if width <= limit { "Outcome 3 gets what slips between two tests" } else { "" }
+    }
+  }
 }
 
 expect titles("IFS(A1>5,1,TRUE(),2)").is_empty()
