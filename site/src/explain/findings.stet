@@ -1,4 +1,5 @@
 // Looks through a tree for what its author probably didn't intend.
+import ../formula/precision { distance, to_amount }
 import ../formula/settings { Settings }
 import ../formula/syntax { Expr }
 import ../logic/condition { Comparison, Step }
@@ -205,7 +206,7 @@ fn settings_in_thresholds(settings: Settings, tests: [Expr]) -> List<Text> {
   Set.of(thresholds.flat_map(side => settings.used_in(side).keys())).keys()
 }
 
-// Either 500 itself, between <500 and >500, or the cents between <=499 and >=500.
+// Either 500 itself, between <500 and >500, or what's between 499 and 500, with or without those.
 fn is_crack(interval: Interval, subject: Int, route: [Step]) -> Bool {
   (some(low), some(high)) = (interval.low, interval.high) else return false
   ends = [low.amount, high.amount]
@@ -219,8 +220,10 @@ fn is_crack(interval: Interval, subject: Int, route: [Step]) -> Bool {
 
   // Years and codes are matched exactly, and nothing comes between them.
   if operators.all(operator => operator is :equal) { return false }
-  is_narrow = high.amount - low.amount <= min(1.0, high.amount.abs() / 50.0)
-  is_narrow and not low.is_included and not high.is_included
+  distance(low.amount, high.amount) is some(width)
+    and width <= 1.0
+    and to_amount(width * 50.0) is some(fifty_widths)
+    and fifty_widths <= high.amount.abs()
 }
 
 // The operators with which these steps compare a subject with one threshold. NOT(B2>5) has <=.

@@ -54,10 +54,14 @@ pub fn to_cent(amount: Amount) -> Amount {
   rounded(amount, 2, :nearest) else panic("an amount with a fraction is too small to overflow")
 }
 
-// Whether they're less than that apart, by the digits that a person would see.
-pub fn is_within_a_millionth(a: Amount, b: Amount) -> Bool {
+// How far apart they are, by the digits that a person would see. Returns none if that overflows.
+pub fn distance(a: Amount, b: Amount) -> Amount? {
   // The subtraction has an error of its own, which would put 500.000001 too near to 500.
-  rounded(a - b, max(places_in(a), places_in(b)), :nearest) is some(gap) and gap.abs() < 0.000001
+  rounded((a - b).abs(), max(places_in(a), places_in(b)), :nearest)
+}
+
+pub fn is_within_a_millionth(a: Amount, b: Amount) -> Bool {
+  distance(a, b) is some(gap) and gap < 0.000001
 }
 
 fn places_in(amount: Amount) -> Int { -(amount.decimal_digits() else panic("it's finite")).1 }
