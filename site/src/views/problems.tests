@@ -1,6 +1,6 @@
 import test_tabs { css, open_tab }
 
-import ./visitor { note_of, open_section, open_with }
+import ./visitor { note_of, open_section, open_with, result_for }
 
 with test_tabs
 
@@ -51,4 +51,39 @@ test "a wider gap is taken to be meant" {
   tab = open_with("=IF({first},B2*0.15,IF({second},B2*0.1,0))")
   open_section(tab, "Problems")
   expect tab.is_visible("No problems were found in its tests")
+}
+
+test "a SWITCH that ends in a catch-all has no problem" {
+  tab = open_with("=SWITCH(TRUE,B2>50000,B2*0.1,TRUE,B2*0.15)")
+  tab.type("Value of B2", "$50,000")
+  expect tab.texts(css(".sentence"))
+    == ["If B2 is over $50,000, use 10% of B2.", "Otherwise, use 15% of B2."]
+  expect tab.texts(css(".verdict")) == ["With these values $7,500 by outcome 2"]
+  open_section(tab, "Problems")
+  expect tab.is_visible("No problems were found in its tests")
+
+  tab.type("Formula", "=SWITCH(TRUE,B2>50000,B2*0.1,B2>100,B2*0.15)")
+  expect tab.texts(css(".problems h3")) == ["Outcome 3 was never written"]
+}
+
+test "an outcome after a catch-all is unreachable, and no otherwise is missing" {
+  opening = each("IFS(", "SWITCH(TRUE,")
+  tab = open_with("={opening}B2>50000,B2*0.1,TRUE,B2*0.15,C2=\"Federal\",B2*0.26)")
+  tab.type("Value of B2", "$1,000")
+  expect result_for(tab, "C2", "Federal") == "$150"
+  expect tab.texts(css(".sentence")) == [
+    "If B2 is over $50,000, use 10% of B2.",
+    "Otherwise, use 15% of B2.",
+    "Otherwise, if C2 is “Federal”, use 26% of B2.",
+  ]
+  expect tab.texts(css("#branch-1 .way")) == ["When B2 is at most $50,000"]
+  expect tab.texts(css(".unreachable > .arm > .outcome-number")) == ["3"]
+
+  open_section(tab, "Problems")
+  title = "Outcome 3 can never be reached"
+  reason =
+    "It comes after the catch-all TRUE, which always passes, and so takes everything that's left."
+  expect tab.texts(css(".problems h3")) == [title] and tab.texts(css(".problems p")) == [reason]
+  expect tab.texts(css(".problems code")) == ["TRUE"]
+  expect note_of(tab).contains("[Unreachable]\n\nPROBLEMS\n{title}. {reason}\n\n")
 }
