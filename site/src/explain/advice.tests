@@ -3,9 +3,10 @@ import random
 import ../formula/names { Extent }
 import ../model/author { any_formula, comparison_signs }
 import ../model/bridge { answered, place_of }
-import ../model/figures { Figure, one_of }
+import ../model/figures { Figure, fixed_tests, one_of }
 import ../model/named { any_puzzle }
 import ../model/sheet
+import ../model/tiers { any_with_catch_all }
 import ./findings { findings }
 import ./glossary { Glossary }
 import ./made_up { Sketch }
@@ -133,6 +134,36 @@ test "a gap is listed just when it's at most 1, and at most a fiftieth of its to
 }
 
 expect titles("IFS(A1>5,1,TRUE(),2)").is_empty()
+
+test "just the outcomes that nothing reaches are unreachable, wherever a catch-all is" (seed: u32) {
+  set_time_limit(120s)
+  (formula, sheets, catch_all_end) = any_with_catch_all(seed)
+  (tree, advice) = (Tree(formula.text), advice_on(formula.text))
+  reached = sheets.flat_map(cells => sheet.answer(formula, cells).picked)
+  expect not wording(advice).contains("never written")
+  for branch in tree.branches {
+    expect branch.is_unreachable() != reached.has(place_of(branch))
+    is_blamed =
+      advice.any(it => it.branch == branch.id and text_of(it.reason).contains("catch-all"))
+    expect is_blamed == (branch.result.span.start > catch_all_end)
+  }
+}
+
+test "a test is a catch-all just when it always passes" {
+  (written, answer) = each(fixed_tests)
+  expect titles("IFS(A1>5,1,{written},2,A1<3,3)")
+    == [if answer { "Outcome 3 can never be reached" } else { "Outcome 4 was never written" }]
+
+  // To SWITCH, a number isn't TRUE.
+  expect titles("SWITCH(TRUE,A1>5,1,{written},2)").is_empty()
+    == (answer and written.to_int() is none)
+}
+
+expect titles("SWITCH(A1,TRUE,1)") == ["Outcome 2 was never written"]
+
+expect titles("IFS(OR(Fee>5),1,OR(Fee<=5),2,TRUE,3,B2,4)")
+  == ["Outcome 3 would be unreachable if Fee is one cell", "Outcome 4 can never be reached"]
+
 expect titles("IFS(A1>5,1)") == ["Outcome 2 was never written"]
 expect titles(`IF(A1>"5000",1,2)`) == ["A threshold is in quotation marks"]
 

@@ -19,6 +19,27 @@ pub fn any_amount_test(seed: Int) -> (Term, List<Sheet>) {
   (writer.call("IF", [test, whole(1)]), sheets_for(writer, :two_cells))
 }
 
+// A list of tests with a catch-all anywhere in it, and where in its text that one's result ends.
+pub fn any_with_catch_all(seed: Int) -> (Term, List<Sheet>, Int) {
+  var writer = Author(seed), parts = List<Term>()
+  name = one_of(edit writer.rng, ["IFS", "SWITCH"])
+  passing = name == "IFS" or writer.rng.chance(0.7)
+  if name == "SWITCH" { parts.push(truth(passing)) }
+
+  for _ in 0..writer.rng.below(4) { parts.append([amount_test(edit writer, :one_cell, 1), whole(1)]) }
+
+  parts.append([truth(passing), whole(2)])
+  caught = parts.size - 1
+  for _ in 0..writer.rng.below(3) {
+    test = if writer.rng.chance(0.2) { truth(passing) } else { amount_test(edit writer, :one_cell, 1) }
+    parts.append([test, whole(3)])
+  }
+
+  if name == "SWITCH" and writer.rng.chance(0.5) { parts.push(whole(4)) }
+  formula = writer.call(name, parts)
+  (formula, sheets_for(writer, :one_cell), formula.starts[caught] + parts[caught].text.size)
+}
+
 pub fn sheet_with(b2: F64, c2: F64 = 0.0) -> Sheet {
   Map.of([("B2", b2), ("C2", c2)], it => (Text(it.0), Held.number(it.1)))
 }
