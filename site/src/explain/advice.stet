@@ -5,7 +5,7 @@ import ../logic/value_set { ValueSet }
 import ./english { Speaker }
 import ./findings { Cause, Finding, edges }
 import ./limits { requirement }
-import ./phrase { Phrase, fill, joined, text_of }
+import ./phrase { Phrase, fill, joined, marked, text_of }
 import ./tree { Branch, Tree }
 
 // `spans` are the parts of the formula that it's about.
@@ -94,7 +94,19 @@ fn dead_end(
     )
   }
 
-  ("{outcomes} can never be reached", conclude(speaker, known, fill("impossible that _", [last])))
+  reason = catch_all_reason(speaker.tree, causes)
+    else conclude(speaker, known, fill("impossible that _", [last]))
+  ("{outcomes} can never be reached", reason)
+}
+
+fn catch_all_reason(tree: Tree, causes: [Cause]) -> Phrase? {
+  [cause] = causes else return none
+  if not tree.branches[cause.asker].is_catch_all { return none }
+  written = (try tree.branches[cause.asker].test).span.of(tree.source)
+  fill(
+    "It comes after the catch-all _, which always passes, and so takes everything that's left.",
+    [marked(written, :figure)],
+  )
 }
 
 fn shut_off_title(tree: Tree, branch: Branch, supposing: Phrase?) -> Text {

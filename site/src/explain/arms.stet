@@ -1,12 +1,12 @@
 // Reads IF, IFS, SWITCH and a lookup in a pasted table as one thing: a list of tests, of which the
 // first to pass wins.
-import ../formula/evaluate { fixed_answer }
+import ../formula/evaluate { constant_value, fixed_answer }
 import ../formula/syntax { Expr, Form, Span }
 import ../formula/tables { Table, TableCell }
 import ../logic/value { Operator }
 
-// The last arm has no test.
-pub data Arm { test: Expr?, result: Expr }
+// The last arm has no test. A catch-all before that has one that always passes.
+pub data Arm { test: Expr?, result: Expr, is_catch_all: Bool = false }
 
 pub fn is_choice(expr: Expr) -> Bool {
   expr.form is :call("IF" | "IFS" | "SWITCH") or expr.table is not none
@@ -22,18 +22,27 @@ pub fn arms(choice: Expr) -> List<Arm> {
     first = pairs[at]
     result = pairs.get(at + 1) else return found + otherwise(first)
 
-    // IFS has no "otherwise", so people end it with a test of TRUE.
-    if choice.form is :call("IFS") and at + 2 == pairs.size and fixed_answer(first) == true {
-      return found + otherwise(result)
-    }
+    is_catch_all = catches_all(choice, first)
+    if is_catch_all and at + 2 == pairs.size { return found + otherwise(result) }
 
     found.push(Arm {
       test: if is_switch { equality(choice.operands[0], first) } else { first },
       result,
+      is_catch_all,
     })
   }
 
   found + [Arm { test: none, result: fallback(choice) }]
+}
+
+// IFS has no "otherwise", so people end it with a test of TRUE, and do the same in SWITCH(TRUE,…).
+fn catches_all(choice: Expr, test: Expr) -> Bool {
+  match choice.form {
+    :call("IFS") => fixed_answer(test) == true
+    :call("SWITCH") => constant_value(test) is some(:truth(truth))
+      and constant_value(choice.operands[0]) == some(:truth(truth))
+    else => false
+  }
 }
 
 // In the formula's text, each row's test is the whole lookup, and its result is the range.

@@ -50,8 +50,9 @@ pub fn Speaker.comparison(self, operator: Operator, sides: [Expr]) -> Phrase {
 // A whole sentence for a branch, or the start of one if another choice finishes it.
 pub fn Speaker.branch(self, branch: Branch, is_first: Bool) -> Phrase {
   opening = match branch.test {
-    some(test) => fill(if is_first { "If _" } else { "Otherwise, if _" }, [@test(test)])
-    none => plain(if is_first { "In every case" } else { "Otherwise" })
+    some(test) if not branch.is_catch_all =>
+      fill(if is_first { "If _" } else { "Otherwise, if _" }, [@test(test)])
+    else => plain(if is_first { "In every case" } else { "Otherwise" })
   }
 
   if branch.outcome is none { return opening + plain(":") }

@@ -91,6 +91,12 @@ fn dead_end(tree: Tree, branch: Branch) -> Finding? {
   outer = choice.impasse
   if is_certain(outer) or (outer is not none and not is_certain(branch.impasse)) { return none }
 
+  // A catch-all is reason enough, even if the tests before it leave nothing over.
+  if choice.branches.first_where(id => id < branch.id and tree.branches[id].is_catch_all)
+      is some(asker) {
+    return Finding { branch: branch.id, problem: :unreachable([Cause { asker, answer: false }]) }
+  }
+
   positions = impasse.way.reach.contradiction()
   blamed = causes(impasse.way, positions)
   found = Finding {

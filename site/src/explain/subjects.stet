@@ -116,6 +116,11 @@ pub fn Catalog.add_test(edit self, test: Expr, if_skipped: Bool? = none) -> Cond
   @add(test, reading)
 }
 
+// Getting past a test that always passes is a contradiction by itself.
+pub fn Catalog.add_catch_all(edit self, test: Expr) -> Condition {
+  @add(test, Reading { subject: :question(test, none), check: :fixed(true) })
+}
+
 // Whether it tests a row of a table that could hold anything.
 pub fn Catalog.is_unknown_row(self, test: Expr) -> Bool {
   row_range(test) is some(range) and not @settings.tables.has(range)

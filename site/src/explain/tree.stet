@@ -24,6 +24,8 @@ pub data Branch {
   // An "otherwise" has no test, and so no condition.
   test: Expr?,
   condition: Condition?,
+  // Its test always passes, though other branches are written after it.
+  is_catch_all: Bool,
   result: Expr,
   // The way to its test, and the way on from there to its result.
   asked: Way,
@@ -192,7 +194,12 @@ fn Tree.add_choice(edit self, expr: Expr, way: Way, impasse: Impasse?, is_whole:
 
 fn Tree.add_branch(edit self, arm: Arm, asked: Way, met: Impasse?) -> Int {
   id = @branches.size
-  condition = arm.test.map(test => @catalog.add_test(test))
+  condition = arm.test.map(test => if arm.is_catch_all {
+    @catalog.add_catch_all(test)
+  } else {
+    @catalog.add_test(test)
+  })
+
   taken = if condition is some(tested) { asked.after(id, tested, true) } else { asked }
   outcome = if is_choice(arm.result) { none } else { some(@outcomes().size + 1) }
   impasse = impasse_in(@catalog, taken, earlier: met)
@@ -200,6 +207,7 @@ fn Tree.add_branch(edit self, arm: Arm, asked: Way, met: Impasse?) -> Int {
     id,
     test: arm.test,
     condition,
+    is_catch_all: arm.is_catch_all,
     result: arm.result,
     asked,
     taken,
