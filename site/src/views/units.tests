@@ -1,7 +1,7 @@
 // A figure is shown in the unit of those that it was worked out from.
 import test_tabs { css }
 
-import ./visitor { lookup, open_with, open_with_table, result_for }
+import ./visitor { lookup, open_with, open_with_table, result_for, set_setting }
 
 with test_tabs
 
@@ -46,4 +46,35 @@ test "a flat fee takes the unit of the outcomes beside it" {
   expect result_for(tab, "B2", "$1,000") == "$500"
   expect result_for(tab, "B2", "$30,000") == "$3,000"
   expect tab.texts(css(".sentence"))[1] == "Otherwise, use $500."
+}
+
+test "a share of a sum of money is money, however it's written" {
+  (formula, result) = each(
+    ("=B2*C2/D2", "$3,333.33"),
+    ("=B2/D2*C2", "$3,333.33"),
+    ("=B2*(C2/D2)", "$3,333.33"),
+    ("=C2/D2", "0.333333333333333"),
+  )
+  tab = open_with("=B2*C2/D2")
+  tab.type("Value of B2", "$10,000")
+  tab.type("Value of C2", "$20,000")
+  tab.type("Value of D2", "$60,000")
+  tab.type("Formula", formula)
+  expect tab.texts(css(".verdict strong")) == [result]
+}
+
+test "so is a share of a range's sum" {
+  tab = open_with("=$M$2*B2/SUM($B$2:$B$9)")
+  tab.type("Value of M2", "$9,000")
+  tab.type("Value of B2", "$1,234")
+  expect result_for(tab, "SUM($B$2:$B$9)", "$70,000") == "$158.66"
+}
+
+test "so is a share that's a threshold" {
+  tab = open_with("=IF(B2>$M$2*$M$3/$M$4,1,0)")
+  for (cell, typed) in [("M2", "$10,000"), ("M3", "$20,000"), ("M4", "$60,000")] {
+    set_setting(tab, cell, typed)
+  }
+
+  expect tab.texts(css("#branch-0 .way")) == ["When B2 is over $3,333.33 (rounded)"]
 }
