@@ -1,6 +1,8 @@
 import random
 
 import ../formula/parser { parse }
+import ../model/cents { currency_signs }
+import ../model/figures { one_of }
 import ../model/mixed { Mixer }
 import ./english { Speaker }
 import ./glossary { Note }
@@ -66,6 +68,31 @@ test "a table's cell is quoted in its own unit" (seed: u32) {
   }
 }
 
+test "scaling a figure by ratios keeps it money or plain, in any order and grouping" (seed: u32) {
+  var mixer = Mixer { rng: random.new(seed) }
+  sign = one_of(edit mixer.rng, currency_signs + [Text("")])
+  var factors: List<(Text, Bool)> = [(mixer.cell_with("{sign}12"), true)]
+  for _ in 0..1 + mixer.rng.below(3) {
+    typed = mixer.any_figure()
+    factors.append([(mixer.cell_with(typed), true), (mixer.cell_with(typed), false)])
+  }
+
+  formula = mixer.product(factors)
+  expect result_of("ROUND(ABS({formula}),2)", glossary_for(mixer, false)) == "{sign}12"
+}
+
+test "no order or grouping changes a product's unit, whatever it mixes" (seed: u32) {
+  var mixer = Mixer { rng: random.new(seed) }, factors = List<(Text, Bool)>()
+  for _ in 0..2 + mixer.rng.below(4) {
+    typed = mixer.any_figure()
+    factors.push((mixer.cell_with(typed), mixer.rng.chance(0.6)))
+  }
+
+  glossary = glossary_for(mixer, false)
+  units = List.filled_by(6, _ => unit_of(glossary, parse(mixer.product(factors))))
+  expect units.all(unit => unit == units[0])
+}
+
 // A1 is £100, A2 is $5, A3 is 3, A4 is a date and A5 is empty.
 fn with_some_figures(formula: Str) -> Text {
   var mixer = Mixer { rng: random.new(0) }
@@ -109,6 +136,8 @@ fn unit_in(formula: Str) -> Unit {
 
 expect unit_in(each("ROUND(10%*A1,2)", "MIN(9,A1/2)", "IF(B1>0,1,A1)")) == :money("$")
 expect unit_in(each("A1/A1", "B1-B1", "IF(A1,1,2)", "SWITCH(A1,1,2)", "C1*10%")) == :plain
+expect unit_in(each("ROUND(A1*A1,2)/A1", "(A1*A1+A1*A1)/A1", "IF(D1,A1*A1)/A1")) == :money("$")
+expect unit_in(each("A1*(1-500/A1)", "A1*MIN(1,500/A1)", "A1*IF(D1,500/A1,1)")) == :money("$")
 expect unit_in("B1+30") == :date
 
 test "the time between two dates isn't a date, whether or not they've been typed yet" {

@@ -41,6 +41,20 @@ pub fn Mixer.giving(edit self, figure: Str, depth: Int) -> Text {
   ])
 }
 
+// Multiplies by the cells that are marked true and divides by the rest, in any order and grouping.
+pub fn Mixer.product(edit self, factors: [(Text, Bool)]) -> Text {
+  if factors is [(cell, multiplies)] {
+    return "{one_of(edit @rng, ["", "", "-"])}{if multiplies { cell } else { "(1/{cell})" }}"
+  }
+
+  var shuffled: List<(Text, Bool)> = copy factors
+  @rng.shuffle(edit shuffled)
+  (cut, divides) = (1 + @rng.below(factors.size - 1), @rng.chance(0.5))
+  left = @product(shuffled[..cut])
+  right = @product(shuffled[cut..].map(((name, multiplies)) => (name, multiplies != divides)))
+  "{one_of(edit @rng, ["", "", "-"])}({left}{if divides { "/" } else { "*" }}{right})"
+}
+
 fn Mixer.row_with(edit self, figure: Str) -> Text {
   found = @rng.below(3)
   var rows = List<Text>()
