@@ -99,25 +99,53 @@ fn figure_in(glossary: Glossary, expr: Expr) -> Entry? {
 // Its unit whichever rows and branches are taken, for which a choice has that of its first outcome
 // that isn't plain. A cell's comes from how its value was typed, so trying $500 puts its thresholds
 // in dollars.
-pub fn usual_unit(glossary: Glossary, expr: Expr) -> Unit {
-  if figure_in(glossary, expr) is some(figure) { return figure.unit }
-  if expr.table is some(table) {
-    return shared_unit(table.rows.map(row => row.result.entry.unit))
+pub fn usual_unit(glossary: Glossary, expr: Expr) -> Unit { measure(glossary, expr).unit }
+
+// `powers` has how often each currency has been multiplied in, less how often it's been divided by.
+data Measure { unit: Unit = :plain, powers: Map<Text, Int> = Map() }
+
+fn Measure.of(unit: Unit) -> Measure {
+  var powers = Map<Text, Int>()
+  if unit is :money(symbol) { powers[symbol] = 1 }
+  Measure { unit, powers }
+}
+
+// The unit follows from the powers alone, so the order and grouping of a product can't change it.
+fn Measure.times(self, other: Measure, exponent: Int) -> Measure {
+  var powers = copy @powers
+  for symbol, power in other.powers { powers.get_or_insert(symbol, 0) += power * exponent }
+
+  left_over = powers.filter((_, power) => power > 0).keys()
+  unit: Unit = if left_over is [symbol] and powers.values().sum() > 0 {
+    :money(symbol)
+  } else {
+    :plain
   }
 
-  units = expr.operands.map(operand => usual_unit(glossary, operand))
-  match (expr.form, units) {
-    (:percent, _) => :percent
-    (:call("DATE"), _) => :date
-    (:comparison(_) | :arithmetic(:join | :power), _) => :plain
-    (:arithmetic(:subtract), [_, :date]) => :plain
+  Measure { unit, powers }
+}
+
+fn measure(glossary: Glossary, expr: Expr) -> Measure {
+  if figure_in(glossary, expr) is some(figure) { return Measure.of(figure.unit) }
+  if expr.table is some(table) {
+    return Measure.of(shared_unit(table.rows.map(row => row.result.entry.unit)))
+  }
+
+  parts = expr.operands.map(operand => measure(glossary, operand))
+  match (expr.form, parts) {
+    (:percent, _) => Measure.of(:percent)
+    (:call("DATE"), _) => Measure.of(:date)
+    (:comparison(_) | :arithmetic(:join | :power), _) => Measure {}
+    (:arithmetic(:subtract), [_, b]) if b.unit is :date => Measure {}
     // What hasn't been typed yet may be a date too.
-    (:arithmetic(:subtract), [:date, _]) if lacks_value(glossary, expr.operands[1]) => :plain
-    (:arithmetic(:divide), [_, :money(_)]) => :plain
-    (:arithmetic(:multiply | :divide), _) => shared_unit(units.filter(unit => unit is :money(_)))
-    (:call("IF" | "IFS"), _) => shared_unit(result_units(units))
-    (:call("SWITCH"), _) => shared_unit(result_units(units[1..]))
-    else => shared_unit(units)
+    (:arithmetic(:subtract), [a, _])
+      if a.unit is :date and lacks_value(glossary, expr.operands[1]) => Measure {}
+    (:arithmetic(:multiply), [a, b]) => a.times(b, 1)
+    (:arithmetic(:divide), [a, b]) => a.times(b, -1)
+    (:negative, [a]) => a
+    (:call("IF" | "IFS"), _) => shared_measure(results_among(parts))
+    (:call("SWITCH"), _) => shared_measure(results_among(parts[1..]))
+    else => shared_measure(parts)
   }
 }
 
@@ -132,8 +160,12 @@ fn lacks_value(glossary: Glossary, expr: Expr) -> Bool {
 // The unit of things that are added or compared.
 pub fn shared_unit(units: [Unit]) -> Unit { units.first_where(unit => unit != :plain) else :plain }
 
-fn result_units(pairs: [Unit]) -> List<Unit> {
-  var results = List<Unit>()
+fn shared_measure(parts: [Measure]) -> Measure {
+  parts.first_where(part => part.unit != :plain) else Measure {}
+}
+
+fn results_among(pairs: [Measure]) -> List<Measure> {
+  var results = List<Measure>()
   for pair in pairs.chunks(2) { results.push(pair[pair.size - 1]) }
 
   results
