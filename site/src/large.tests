@@ -61,3 +61,14 @@ test "a long list of tiers that all have to be rounded" {
   expect ticks[..3] == ["≈$0.01", "≈$0.02 ($0.015625)", "≈$0.02 ($0.0234375)"]
   for title in ["Problems", "Constants", "Copying"] { open_section(tab, title) }
 }
+
+test "many tests of a lookup whose rows mix units" {
+  set_time_limit(120s)
+  tests = List.filled_by(5, i => "VLOOKUP(B2,M:N,2)<{i + 1}0,{i}")
+  tab = open_with("=IFS({tests.join(",")})")
+  rows = List.filled_by(50, i => "{i}\t{["$", "£", ""][i % 3]}{i}")
+  tab.paste("Table for M:N", rows.join("\n"))
+  tab.type("Value of B2", "49")
+  expect tab.texts(css("#branch-0 .sentence")) == ["If Part A is under £10, use 0."]
+  for title in ["Amounts", "Problems", "Constants", "Copying"] { open_section(tab, title) }
+}

@@ -8,6 +8,7 @@ import ./english { Speaker, relation }
 import ./phrase { Phrase, fill, joined, listed, marked, plain }
 import ./thresholds { rounded_threshold }
 import ./tree { Branch }
+import ./units { unit_of }
 
 // Each item is one way to get there, and lists all that has to be so.
 pub fn ways_to(speaker: Speaker, branch: Branch) -> List<List<Phrase>> {
@@ -55,10 +56,17 @@ pub fn threshold_unit(speaker: Speaker, subject: Int, threshold: Amount) -> Unit
 }
 
 fn compared_unit(speaker: Speaker, subject: Int, counts: fn(Check) -> Bool) -> Unit {
+  var is_first = true
   for written in speaker.tree.catalog.written {
     if written.comparison.subject != subject or not counts(written.comparison.check) { continue }
-    unit = speaker.unit_among(written.expr.operands)
-    if unit is not :plain { return unit }
+    for side in written.expr.operands {
+      // The subject is the same in each, and may be slow to follow.
+      if not is_first and not speaker.tree.settings().cover(side) { continue }
+      unit = unit_of(speaker.glossary, side)
+      if unit is not :plain { return unit }
+    }
+
+    is_first = false
   }
 
   :plain

@@ -3,54 +3,70 @@ import ../formula/entry { Entry, Unit, read_entry }
 import ../formula/evaluate { Trial, is_input }
 import ../formula/operations { as_number }
 import ../formula/spelling { standard_spelling }
-import ../formula/syntax { Expr }
+import ../formula/syntax { Expr, Span }
 import ./arms { arms, is_choice }
 import ./glossary { Glossary }
 
 // The unit of the figures that it uses, with the values that are being tried.
 pub fn unit_of(glossary: Glossary, expr: Expr) -> Unit {
+  // Following the values is slow, so it's only done where it could matter.
+  if not expr.has(it => gives_unit(glossary, it)) { return :plain }
   if not expr.has(it => has_outcomes(it) or picks_extreme(it)) { return usual_unit(glossary, expr) }
 
   trial = glossary.trial()
-  used = as_used(trial, expr, _ => false)
+  var cutter = Cutter { glossary, trial }
+  used = cutter.as_used(expr, [])
   own = usual_unit(glossary, used)
-  if own is not :plain { return own }
+  if own is not :plain or cutter.bare.is_empty() { return own }
 
   // Failing that, a bare outcome such as a flat fee has the usual unit of its choice. But one of 0
   // adds nothing to a figure beside it, and so no unit either.
-  counts_zero = is_bare(glossary, used) or is_zero(trial, expr)
-  usual_unit(glossary, as_used(trial, expr, outcome => {
-    (counts_zero or not is_zero(trial, outcome))
-      and is_bare(glossary, as_used(trial, outcome, _ => false))
-  }))
+  counts_zero = is_bare(glossary, used) or amount_of(trial, expr) == 0.0
+  lenders = cutter.bare.filter(it => counts_zero or not it.is_zero).map(it => it.choice)
+  usual_unit(glossary, cutter.as_used(expr, lenders))
+}
+
+fn gives_unit(glossary: Glossary, expr: Expr) -> Bool {
+  if expr.table is some(table) {
+    return table.rows.any(row => row.result.entry.unit != :plain)
+  }
+
+  expr.form is :percent | :call("DATE")
+    or (figure_in(glossary, expr) is some(figure) and figure.unit != :plain)
 }
 
 fn has_outcomes(expr: Expr) -> Bool { is_choice(expr) or expr.form is :call("IFERROR" | "IFNA") }
 
 fn picks_extreme(expr: Expr) -> Bool { expr.form is :call("MIN" | "MAX") }
 
-// Cuts each choice down to the outcome that it takes, unless that isn't known, or `keeps_choice`.
-fn as_used(trial: Trial, expr: Expr, keeps_choice: fn(Expr) -> Bool) -> Expr {
+// It notes each choice that it finds to take a bare outcome.
+type Cutter { glossary: read Glossary, trial: read Trial, bare: List<BareOutcome> = [] }
+data BareOutcome { choice: Span, is_zero: Bool }
+
+// Cuts each choice down to the outcome that it takes, unless that isn't known or the choice is
+// kept.
+fn Cutter.as_used(edit self, expr: Expr, kept: [Span]) -> Expr {
   if is_input(expr) { return expr }
   if has_outcomes(expr) {
-    outcome = outcome_taken(trial, expr) else return expr
-    if keeps_choice(outcome) { return expr }
+    if kept.has(expr.span) { return expr }
+    outcome = outcome_taken(@trial, expr) else return expr
+    used = @as_used(outcome, kept)
+    if is_bare(@glossary, used) {
+      @bare.push(BareOutcome { choice: expr.span, is_zero: amount_of(@trial, outcome) == 0.0 })
+    }
 
     // This IF has nothing but its "otherwise".
-    return Expr {
-      form: :call("IF"),
-      span: expr.span,
-      operands: [as_used(trial, outcome, keeps_choice)],
-    }
+    return Expr { form: :call("IF"), span: expr.span, operands: [used] }
   }
 
   var operands = List<Expr>()
-  for operand in expr.operands { operands.push(as_used(trial, operand, keeps_choice)) }
+  for operand in expr.operands { operands.push(@as_used(operand, kept)) }
 
   // MIN and MAX use all their figures, but the one that they pick has the first say.
   if picks_extreme(expr)
-      and amount_of(trial, expr) is some(picked)
-      and expr.operands.find_where(it => amount_of(trial, it) == picked) is some(at) {
+      and operands.count(it => usual_unit(@glossary, it) != :plain) > 1
+      and amount_of(@trial, expr) is some(picked)
+      and expr.operands.find_where(it => amount_of(@trial, it) == picked) is some(at) {
     operands.swap(0, at)
   }
 
@@ -80,12 +96,10 @@ fn amount_of(trial: Trial, expr: Expr) -> F64? {
   F64(as_number(trial.value(expr))) catch _ { return none }
 }
 
-fn is_zero(trial: Trial, expr: Expr) -> Bool { amount_of(trial, expr) == 0.0 }
-
 // Whether it's plain, and reads no number from a cell or a table. Such a number has its own unit.
 fn is_bare(glossary: Glossary, expr: Expr) -> Bool {
-  usual_unit(glossary, expr) is :plain
-    and not expr.has(it => figure_in(glossary, it)?.value is some(:number(_)))
+  not expr.has(it => figure_in(glossary, it)?.value is some(:number(_)))
+    and usual_unit(glossary, expr) is :plain
 }
 
 fn figure_in(glossary: Glossary, expr: Expr) -> Entry? {

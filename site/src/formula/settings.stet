@@ -62,7 +62,8 @@ pub fn Settings.answer_of_rows(self, test: Expr) -> Bool? {
   if answers.has(not first) { none } else { first }
 }
 
-fn Settings.cover(self, expr: Expr) -> Bool {
+// Whether it reads nothing but settings, if it reads anything.
+pub fn Settings.cover(self, expr: Expr) -> Bool {
   not expr.has(inner => match inner.pasted_range() {
     some(range) => not @tables.has(range)
     none => is_input(inner) and @held_by(inner) is none

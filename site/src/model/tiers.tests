@@ -26,12 +26,19 @@ pub fn any_with_catch_all(seed: Int) -> (Term, List<Sheet>, Int) {
   passing = name == "IFS" or writer.rng.chance(0.7)
   if name == "SWITCH" { parts.push(truth(passing)) }
 
-  for _ in 0..writer.rng.below(4) { parts.append([amount_test(edit writer, :one_cell, 1), whole(1)]) }
+  for _ in 0..writer.rng.below(4) {
+    parts.append([amount_test(edit writer, :one_cell, 1), whole(1)])
+  }
 
   parts.append([truth(passing), whole(2)])
   caught = parts.size - 1
   for _ in 0..writer.rng.below(3) {
-    test = if writer.rng.chance(0.2) { truth(passing) } else { amount_test(edit writer, :one_cell, 1) }
+    test = if writer.rng.chance(0.2) {
+      truth(passing)
+    } else {
+      amount_test(edit writer, :one_cell, 1)
+    }
+
     parts.append([test, whole(3)])
   }
 
