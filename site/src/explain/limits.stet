@@ -45,7 +45,7 @@ pub fn subject_name(speaker: Speaker, subject: Int) -> Phrase {
   speaker.value(speaker.tree.catalog.subjects[subject].expr())
 }
 
-pub fn subject_unit(speaker: Speaker, subject: Int) -> Unit {
+fn subject_unit(speaker: Speaker, subject: Int) -> Unit {
   compared_unit(speaker, subject, _ => true)
 }
 
@@ -53,6 +53,12 @@ pub fn subject_unit(speaker: Speaker, subject: Int) -> Unit {
 pub fn threshold_unit(speaker: Speaker, subject: Int, threshold: Amount) -> Unit {
   own = compared_unit(speaker, subject, check => check is :amount(_, at) and at == threshold)
   if own is :plain { subject_unit(speaker, subject) } else { own }
+}
+
+// The unit for one of these values, which is that of the first threshold that bounds them.
+pub fn unit_within(speaker: Speaker, subject: Int, values: ValueSet) -> Unit {
+  (_, threshold) = values.intervals().flat_map(it => it.limits()).first() else return subject_unit(speaker, subject)
+  threshold_unit(speaker, subject, threshold)
 }
 
 fn compared_unit(speaker: Speaker, subject: Int, counts: fn(Check) -> Bool) -> Unit {

@@ -11,7 +11,7 @@ import ../logic/value { Value }
 import ../logic/value_set { ValueSet }
 import ./english { Speaker }
 import ./glossary { Glossary, keeps_settings }
-import ./limits { named_values, subject_unit }
+import ./limits { named_values, unit_within }
 import ./samples { amount_within }
 import ./subjects { Subject }
 import ./tree { Branch, Tree }
@@ -79,7 +79,7 @@ fn fitted_to(speaker: Speaker, case: Case) -> Glossary {
     if not is_input(cell) { continue }
     for value in candidates(Speaker { tree: speaker.tree, glossary }, number, rival, values) {
       if fits(subject, glossary, values) { break }
-      typed = write_entry(value, subject_unit(speaker, number))
+      typed = write_entry(value, unit_within(speaker, number, values))
       glossary.try_value(standard_spelling(cell), typed)
     }
   }

@@ -29,6 +29,15 @@ test "so is a threshold" {
   expect tab.texts(css("#branch-0 .way")) == ["When B2 is over $5,000"]
 }
 
+test "Try it types an amount in the unit of its own branch's threshold" {
+  tab = open_with(`=IF(C2="UK",IF(B2>M1,1,2),IF(B2>M2,3,4))`)
+  set_setting(tab, "M1", "£80")
+  set_setting(tab, "M2", "$100")
+  tab.click("Try outcome 3")
+  expect tab.value("Value of B2").starts_with("$")
+  expect tab.texts(css(".taken > .outcome .requirement")) == ["C2 is not “UK”", "B2 is over $100"]
+}
+
 test "a result is in the unit of the branch that was taken" {
   tab = open_with(`=IF(C2="UK",B2,D2)*0.12`)
   tab.type("Value of B2", "£100")
