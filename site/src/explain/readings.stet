@@ -24,7 +24,9 @@ pub data TableReading { text_warning: Text? = none, date_remark: Text? = none }
 
 pub fn table_reading(tree: Tree, range: Str, pasted: Str) -> TableReading {
   lookups = tree.lookups.filter(it => it.range == range)
-  if lookups.any(it => it.refusal is some(:too_many_rows | :inside_let)) { return TableReading {} }
+
+  // A table that's refused for these reasons may have any number of rows.
+  if lookups.all(it => it.refusal is some(:too_many_rows | :inside_let)) { return TableReading {} }
 
   columns = Set.of([1] + lookups.filter_map(it => it.column))
   var reading = TableReading {}, rows = List<Int>()

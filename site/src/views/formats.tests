@@ -63,6 +63,11 @@ test "one warning names the rows that are read as text" {
   expect tab.count(css(".pasted .warning")) == 0
 }
 
+test "a lookup inside LET doesn't silence the warning for another" {
+  tab = open_with_table("=LET(x,1,{lookup})+{lookup}", "Ford\t5\nGates\t25k")
+  expect tab.count(css(".refusal")) == 1 and tab.screen().contains("Read as text in row 2.")
+}
+
 test "what isn't a real date with a four-digit year stays text" {
   tab = open_with("=ISTEXT(B2)")
   expect result_for(tab, "B2", each("2/30/2025", "6/30/25")) == "TRUE"
