@@ -1,5 +1,7 @@
 # Reviews
 
+Bugs 1 to 6 below have since been fixed. Bugs 7 and 8 are still open.
+
 ## 2027-01-08, of commit 24cc6ff
 
 I read the code, and tried the built page in Chromium and in page tests: half cents, rounded thresholds, mixed units, tables as a spreadsheet copies them, odd references copied off the sheet's edges, reloading, Undo, setting work aside, two tabs and a 390-pixel screen. On 150 random formulas with worked-out thresholds, the unreachable and not reached marks, **Try it** and every click on a threshold agreed with a separate calculator. Of seven large formulas, the slowest edit took 2.5 s. I saw no panic. No real spreadsheet was at hand.
@@ -54,7 +56,7 @@ I looked where the review above didn't, on the built page in Chromium: Problems,
 
 ### Bugs, worst first
 
-They're numbered on from those above, which are still open.
+They're numbered on from those above.
 
 **4. A table with ordinary dates gives the wrong outcome, with no warning.** It's like bug 2, but needs only a US sheet's default date format. For `=IF(VLOOKUP(C2,$M$2:$N$3,2,FALSE)>=DATE(2025,7,1),"open","closed")`, paste Ford `6/30/2025` and NSF `9/30/2025`, with a tab in each row, and type `Ford` in C2.
 
