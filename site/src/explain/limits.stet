@@ -57,7 +57,8 @@ pub fn threshold_unit(speaker: Speaker, subject: Int, threshold: Amount) -> Unit
 
 // The unit for one of these values, which is that of the first threshold that bounds them.
 pub fn unit_within(speaker: Speaker, subject: Int, values: ValueSet) -> Unit {
-  (_, threshold) = values.intervals().flat_map(it => it.limits()).first() else return subject_unit(speaker, subject)
+  (_, threshold) = values.intervals().flat_map(it => it.limits()).first()
+    else return subject_unit(speaker, subject)
   threshold_unit(speaker, subject, threshold)
 }
 
