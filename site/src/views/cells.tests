@@ -1,6 +1,6 @@
 import test_tabs { css, open_tab }
 
-import ./visitor { note_of, open_with }
+import ./visitor { note_of, open_with, result }
 
 with test_tabs
 
@@ -18,19 +18,19 @@ test "a name replaces its cell however that's anchored, and outlasts an edit and
 
 test "an amount on a threshold takes the branch that the formula specifies" {
   tab = open_tab("/")
-  for (typed, result, outcome) in [
+  for (typed, shown, outcome) in [
     ("$25,000", "$3,750", "2"), ("$25,001", "$3,000.12", "5"), ("$100,000", "$12,000", "5"),
     ("$100,001", "$10,000.10", "3"), ("$300,000", "$30,000", "3"), ("$0", "$0", "1"),
   ] {
     tab.type("Value of B7", typed)
-    expect tab.texts(css(".verdict")) == ["With these values {result} by outcome {outcome}"]
+    expect tab.texts(css(".verdict")) == ["With these values {shown} by outcome {outcome}"]
     expect tab.texts(css(".taken > .arm > .outcome-number")) == [outcome]
   }
 }
 
 test "a lookup is asked for, and no branch is lit until it's given" {
   tab = open_with("=IF(SUM(B2:B9)>5,1,2)")
-  expect tab.texts(css(".verdict strong")) == ["Not known"] and tab.count(css(".taken")) == 0
+  expect result(tab) == "Not known" and tab.count(css(".taken")) == 0
   tab.type("Value of SUM(B2:B9)", "6")
   expect tab.texts(css(".verdict")) == ["With these values 1 by outcome 1"]
 }
@@ -44,9 +44,9 @@ test "a lookup that fails in the sheet can be given its error" {
 test "a mistyped number is pointed out" {
   tab = open_with("=B2*2")
   tab.type("Value of B2", "25k")
-  expect tab.count(css(".cells .warning")) == 1 and tab.texts(css(".verdict strong")) == ["#VALUE!"]
+  expect tab.count(css(".cells .warning")) == 1 and result(tab) == "#VALUE!"
   tab.type("Value of B2", "25,000")
-  expect tab.count(css(".cells .warning")) == 0 and tab.texts(css(".verdict strong")) == ["50,000"]
+  expect tab.count(css(".cells .warning")) == 0 and result(tab) == "50,000"
 }
 
 test "every cell is listed, however many there are" {
@@ -78,7 +78,7 @@ test "an amount that misses its threshold by a rounding error gets a warning" {
 }
 
 test "the warning is on the page and in the note just when a test that's reached is close" {
-  (formula, b2, c2, result, count) = each(
+  (formula, b2, c2, shown, count) = each(
     ("=IF(B2-C2>=500,1,2)", "$33,000.19", "$32,500.20", "2", 0),
     ("=IF(B2-C2>500,1,2)", "$33,000.30", "$32,500.30", "1", 1),
     ("=IF(ROUND(B2-C2,2)>=500,1,2)", "$33,000.20", "$32,500.20", "1", 0),
@@ -88,10 +88,10 @@ test "the warning is on the page and in the note just when a test that's reached
   tab.type("Value of B2", b2)
   tab.type("Value of C2", c2)
   (warnings, note) = (tab.texts(css(".close-call")), note_of(tab))
-  expect tab.texts(css(".verdict strong")) == [result]
+  expect result(tab) == shown
   expect warnings.size == count and note.count("rounding") == count
   for warning in warnings {
     expect warning.contains("ROUND")
-    expect note.contains("B2: {b2}\nC2: {c2}\nResult: {result}\n{warning}\n")
+    expect note.contains("B2: {b2}\nC2: {c2}\nResult: {shown}\n{warning}\n")
   }
 }

@@ -1,11 +1,9 @@
 // Money is shown to the cent, and figures that someone gave keep their digits.
 import test_tabs { BrowserTab, css }
 
-import ./visitor { note_of, open_section, open_with, set_setting }
+import ./visitor { note_of, open_section, open_with, result, set_setting }
 
 with test_tabs
-
-fn result(tab: BrowserTab) -> Text { tab.texts(css(".verdict strong")).join(" ") }
 
 test "a result is shown to the cent, and what was typed stays as it is" {
   (formula, typed, shown) = each(

@@ -1,6 +1,6 @@
 import test_tabs { css, open_tab }
 
-import ./visitor { note_of, open_with }
+import ./visitor { note_of, open_with, result }
 
 with test_tabs
 
@@ -48,7 +48,7 @@ test "trying an outcome changes only the values that it has to, and can be undon
   expect tab.value("Value of B7") == "$60,000" and tab.value("Value of C7") == "Federal"
 
   // That's 32% of $60,000, less $4,000 of equipment and $5,000 of the subaward.
-  expect tab.texts(css(".verdict strong")) == ["$16,320"]
+  expect result(tab) == "$16,320"
   tab.click("Undo")
   expect tab.value("Value of C7") == "Foundation"
 }
@@ -98,7 +98,7 @@ test "a range that's tested through ABS is told in the note, and can be tried" {
   tab = open_with("=IF(OR(ABS(B2:B9)>5),1,2)")
   expect note_of(tab).contains("is over 5 (for at least one of them), use 1.")
   tab.type("Value of ABS(B2:B9)", "6")
-  expect tab.texts(css(".verdict strong")) == ["1"]
+  expect result(tab) == "1"
   tab.click("Try outcome 2")
-  expect tab.texts(css(".verdict strong")) == ["2"]
+  expect result(tab) == "2"
 }

@@ -1,6 +1,6 @@
 import test_tabs { BrowserTab, css, open_tab }
 
-import ./visitor { note_of, open_section, open_with }
+import ./visitor { note_of, open_section, open_with, result }
 
 with test_tabs
 
@@ -85,5 +85,5 @@ test "work that was saved before there were answers still opens" {
   if was_set_aside { tab.click("Back to my earlier formula") }
   expect tab.value("Formula") == "=IF(AND(Cost>5,C2=1),Cost*H1,2)"
   expect tab.value("Name for Cost") == "Direct" and tab.value("Value of Cost") == "$9"
-  expect tab.texts(css(".verdict strong")) == ["$18"] and tab.count(css(".unanswered")) == 1
+  expect result(tab) == "$18" and tab.count(css(".unanswered")) == 1
 }

@@ -1,20 +1,17 @@
 import test_tabs { BrowserTab, css, open_tab }
 
-import ./visitor { note_of, open_section, open_with, result_for, set_setting, shut_off }
+import ./visitor {
+  note_of, open_section, open_with, open_with_table, result, result_for, set_setting, shut_off,
+}
 
 with test_tabs
 
 const rates = "$0\t15%\n$25,000\t12%\n$100,000\t10%\n"
+const tiered = "=B2*VLOOKUP(B2,$M$2:$N$4,2)"
 const asked = "Value of VLOOKUP(B2,$M$2:$N$4,2)"
 
-fn open_rates() -> BrowserTab {
-  tab = open_with("=B2*VLOOKUP(B2,$M$2:$N$4,2)")
-  tab.paste("Table for M2:N4", rates)
-  tab
-}
-
 test "a lookup with its table is a choice, and is no longer asked for" {
-  tab = open_rates()
+  tab = open_with_table(tiered, rates)
   tab.type("Name for M2:N4", "Rates")
   tab.reload()
   expect tab.value("Table for M2:N4") == rates
@@ -40,7 +37,7 @@ test "a lookup with its table is a choice, and is no longer asked for" {
 }
 
 test "a table's thresholds are charted, and can be tried" {
-  tab = open_rates()
+  tab = open_with_table(tiered, rates)
   open_section(tab, "Amounts")
   expect tab.texts(css(".tick")) == ["$0", "$25,000", "$100,000"]
   tab.click("Try B2 at exactly $25,000")
@@ -48,21 +45,21 @@ test "a table's thresholds are charted, and can be tried" {
 }
 
 test "a table whose first column doesn't rise isn't used, and the lookup is asked for" {
-  tab = open_rates()
+  tab = open_with_table(tiered, rates)
   tab.type("Table for M2:N4", "$0\t15%\n$100,000\t10%\n$25,000\t12%")
   why = "The table isn't used for VLOOKUP(B2,$M$2:$N$4,2), because its first column doesn't rise from each row to the next."
   expect tab.texts(css(".refusal")) == [why] and note_of(tab).contains(why)
   expect tab.count(css(".arm")) == 0 and result_for(tab, "B2", "$50") == "Not known"
   tab.type(asked, "10%")
-  expect tab.texts(css(".verdict strong")) == ["$5"]
+  expect result(tab) == "$5"
 
   // That answer counts for nothing once the table can be used.
   tab.type("Table for M2:N4", rates)
-  expect tab.texts(css(".verdict strong")) == ["$7.50"] and tab.count(css(".refusal")) == 0
+  expect result(tab) == "$7.50" and tab.count(css(".refusal")) == 0
 }
 
 test "a table outlasts a change of formula, which can shut off its rows" {
-  tab = open_rates()
+  tab = open_with_table(tiered, rates)
   tab.type("Formula", "=IF(B2<25000,0,B2*VLOOKUP(B2,$M$2:$N$4,2))")
   expect tab.texts(css(".shut-off .sentence"))
     == ["If B2 is at least $0 and B2 is under $25,000, use 15%, from row 1 of M2:N4."]
@@ -85,7 +82,7 @@ test "the first equal row wins, and IFERROR catches no match" {
 }
 
 test "a setting isn't a constant for a lookup's column, and other lookups take no table" {
-  tab = open_rates()
+  tab = open_with_table(tiered, rates)
   tab.type("Formula", "=VLOOKUP(B2,M2:N4,K1)+HLOOKUP(B2,P1:R2,2)+VLOOKUP(B2,\{1,2},2)")
   set_setting(tab, "K1", "2")
   expect tab.count(css(".pasted")) == 1 and tab.count(css(".arm")) == 0
@@ -93,7 +90,7 @@ test "a setting isn't a constant for a lookup's column, and other lookups take n
 }
 
 test "a table can be removed, and that can be undone" {
-  tab = open_rates()
+  tab = open_with_table(tiered, rates)
   tab.click("Remove the table for M2:N4")
   expect tab.is_visible(asked)
     and tab.count(css(".arm")) == 0

@@ -1,7 +1,7 @@
 // A figure is shown in the unit of those that it was worked out from.
 import test_tabs { css }
 
-import ./visitor { lookup, open_with, open_with_table, result_for, set_setting }
+import ./visitor { lookup, open_with, open_with_table, result, result_for, set_setting }
 
 with test_tabs
 
@@ -58,7 +58,7 @@ test "a flat fee takes the unit of the outcomes beside it" {
 }
 
 test "a share of a sum of money is money, however it's written" {
-  (formula, result) = each(
+  (formula, shown) = each(
     ("=B2*C2/D2", "$3,333.33"),
     ("=B2/D2*C2", "$3,333.33"),
     ("=B2*(C2/D2)", "$3,333.33"),
@@ -69,7 +69,7 @@ test "a share of a sum of money is money, however it's written" {
   tab.type("Value of C2", "$20,000")
   tab.type("Value of D2", "$60,000")
   tab.type("Formula", formula)
-  expect tab.texts(css(".verdict strong")) == [result]
+  expect result(tab) == shown
 }
 
 test "so is a share of a range's sum" {

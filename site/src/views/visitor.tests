@@ -16,9 +16,15 @@ pub fn open_with_table(formula: Str, pasted: Str) -> BrowserTab {
   tab
 }
 
+// The formula's result, such as "$500".
+pub fn result(tab: BrowserTab) -> Text {
+  [shown] = tab.texts(css(".verdict strong")) else panic("the page shows one result")
+  shown
+}
+
 pub fn result_for(tab: BrowserTab, cell: Str, typed: Str) -> Text {
   tab.type("Value of {cell}", typed)
-  tab.texts(css(".verdict strong")).join("")
+  result(tab)
 }
 
 pub fn set_setting(tab: BrowserTab, cell: Str, typed: Str) {
