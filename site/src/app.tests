@@ -1,5 +1,5 @@
 import random
-import test_tabs { becomes_true, css, open_tab, role, wait }
+import test_tabs { BrowserTab, becomes_true, css, open_tab, role, wait }
 
 import ./model/figures { one_of }
 import ./views/visitor { marked, marked_by_keys, open_section, open_with }
@@ -32,6 +32,45 @@ test "clearing the page can be undone" {
   wait(1m)
   tab.click("Undo")
   expect tab.value("Formula") == "=B2*2"
+}
+
+fn open_with_undo_on_offer() -> BrowserTab {
+  tab = open_with("=IF(OR(Fee>5),(B7+C7)*H1,VLOOKUP(C7,$M$2:$N$4,2,FALSE))")
+  open_section(tab, "Copying")
+  tab.click("Anchor as $H$1")
+  expect tab.is_visible("Undo")
+  tab
+}
+
+type Change = formula | value | setting | pasted_table | answer | own_row | threshold
+
+test "any change to the work withdraws the offer of Undo" {
+  set_time_limit(120s)
+  tab = open_with_undo_on_offer()
+  match each(Change.all) {
+    :formula => tab.type("Formula", "=B7")
+    :value => tab.type("Value of B7", "5")
+    :setting => tab.click("H1 is a setting")
+    :pasted_table => tab.paste("Table for M2:N4", "State\t10%")
+    :answer => tab.click("One cell: Fee")
+    :own_row => {
+      tab.type("Its own row", "8")
+      tab.press("enter")
+    }
+    :threshold => {
+      open_section(tab, "Amounts")
+      tab.click("Try Fee at exactly 5")
+    }
+  }
+
+  expect not tab.is_visible("Undo")
+}
+
+test "looking around leaves the offer of Undo" {
+  tab = open_with_undo_on_offer()
+  tab.type("Rows down", "3")
+  open_section(tab, "Problems")
+  expect tab.is_visible("Undo")
 }
 
 test "a look at the example doesn't cost someone their work" {

@@ -1,6 +1,6 @@
 import test_tabs { css, open_tab }
 
-import ./visitor { note_of, open_with, result }
+import ./visitor { note_of, open_with, result, result_for, type_values }
 
 with test_tabs
 
@@ -94,4 +94,12 @@ test "the warning is on the page and in the note just when a test that's reached
     expect warning.contains("ROUND")
     expect note.contains("B2: {b2}\nC2: {c2}\nResult: {shown}\n{warning}\n")
   }
+}
+
+test "a close call in IFERROR's second part is warned of only after an error in its first" {
+  tab = open_with("=IFERROR(1/D2,IF(B2-C2>=500,1,2))")
+  type_values(tab, [("B2", "$33,000.20"), ("C2", "$32,500.20"), ("D2", "0")])
+  expect tab.texts(css(".verdict")) == ["With these values 2 by outcome 2"]
+  expect tab.has_text(css(".close-call"), "rounding may have decided")
+  expect result_for(tab, "D2", "4") == "0.25" and tab.count(css(".close-call")) == 0
 }

@@ -1,6 +1,6 @@
 import test_tabs { css, open_tab }
 
-import ./visitor { note_of, open_with, result }
+import ./visitor { note_of, open_section, open_with, result, type_values }
 
 with test_tabs
 
@@ -101,4 +101,27 @@ test "a range that's tested through ABS is told in the note, and can be tried" {
   expect result(tab) == "1"
   tab.click("Try outcome 2")
   expect result(tab) == "2"
+}
+
+test "the result, its unit and the lit branch agree when a test can't be worked out" {
+  tab = open_with("=IFERROR(IF(B2/C2>0.9,D2,E2),IF(B2>50,F2,0))")
+  type_values(tab, [("B2", "$95"), ("D2", "£10"), ("E2", "£20"), ("F2", "$12.345")])
+  for (typed, shown, outcome) in [("$100", "£10", "1"), ("$0", "$12.35", "3")] {
+    tab.type("Value of C2", typed)
+    expect tab.texts(css(".verdict")) == ["With these values {shown} by outcome {outcome}"]
+    expect tab.texts(css(".taken .outcome-number")) == [outcome] and tab.count(css(".taken")) == 1
+  }
+
+  tab.type("Formula", "=IF(B2/C2>0.9,D2,E2)")
+  expect result(tab) == "#DIV/0!" and tab.count(css(".taken")) == 0
+}
+
+test "outcomes with too many combinations say so in the tree and in Amounts" {
+  pairs = List.filled_by(8, i => "AND(A{i + 1}>1,B{i + 1}>1)")
+  tab = open_with("=IF(OR({pairs.join(",")}),1,2)")
+  expect tab.texts(css(".way"))
+    == List.filled(2, Text("Too many combinations lead here to list them."))
+  expect not tab.screen().contains("Unreachable")
+  open_section(tab, "Amounts")
+  expect tab.texts(css(".track .badge")) == List.filled(2, Text("Too many combinations to chart"))
 }

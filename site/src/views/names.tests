@@ -1,6 +1,6 @@
 import test_tabs { BrowserTab, css, open_tab }
 
-import ./visitor { note_of, open_section, open_with, result }
+import ./visitor { note_of, open_section, open_with, result, set_setting }
 
 with test_tabs
 
@@ -22,6 +22,18 @@ test "until a name is answered for, an outcome that depends on it only would be 
   expect note.contains("Nobody has said whether Costs is one cell or several.")
   expect note.contains("use 3. [Would be unreachable if Costs is one cell]")
   expect not note.contains("[Unreachable]") and not note.contains("never")
+}
+
+test "an outcome that a setting may shut off has the same words in the tree, Amounts and the note" {
+  tab = open_with("=IF(OR(Fee>M2),IF(OR(Fee<3),1,2),3)")
+  set_setting(tab, "M2", "5")
+  words = "Would not be reached with these settings if Fee is one cell"
+  expect tab.texts(css("#branch-1 .doubt")) == ["{words}."]
+    and tab.count(css(".arm .badge.not-reached")) == 0
+  expect not tab.is_visible("Try outcome 1") and tab.is_visible("Try outcome 2")
+  open_section(tab, "Amounts")
+  expect tab.texts(css(".track .badge.warning")) == [words]
+  expect note_of(tab).contains("use 1. [{words}]\n")
 }
 
 test "an answer is kept, and can be changed" {

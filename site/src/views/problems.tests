@@ -87,3 +87,13 @@ test "an outcome after a catch-all is unreachable, and no otherwise is missing" 
   expect tab.texts(css(".problems code")) == ["TRUE"]
   expect note_of(tab).contains("[Unreachable]\n\nPROBLEMS\n{title}. {reason}\n\n")
 }
+
+test "a whole choice after a catch-all is one problem" {
+  tab = open_with("=IFS(B2>5,1,TRUE,IF(C2>1,2,3),D2>1,IF(E2,4,5))")
+  expect tab.count(css(".outcome")) == 5
+  expect tab.texts(css(".unreachable > .arm > .outcome-number")) == ["4", "5"]
+  expect tab.texts(css(".outcome > .badge.danger")) == ["Unreachable", "Unreachable"]
+  open_section(tab, "Problems")
+  expect tab.texts(css(".problems h3")) == ["Outcomes 4 to 5 can never be reached"]
+  expect tab.has_text(css(".problems p"), "It comes after the catch-all TRUE,")
+}

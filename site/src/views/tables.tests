@@ -58,6 +58,17 @@ test "a table whose first column doesn't rise isn't used, and the lookup is aske
   expect result(tab) == "$7.50" and tab.count(css(".refusal")) == 0
 }
 
+test "a table of 51 rows gets just its refusal, and one of 50 is used to its last row" {
+  set_time_limit(120s)
+  tab = open_with("=VLOOKUP(B2,M:N,2)")
+  tab.paste("Table for M:N", List.filled_by(51, i => "{i}\t{i}k").join("\n"))
+  expect tab.texts(css(".pasted .warning"))
+    == ["The table isn't used for VLOOKUP(B2,M:N,2), because it has more than 50 rows."]
+  tab.type("Table for M:N", List.filled_by(50, i => "{i}\t{i}").join("\n"))
+  tab.type("Value of B2", "49")
+  expect tab.texts(css(".verdict")) == ["With these values 49 by outcome 50"]
+}
+
 test "a table outlasts a change of formula, which can shut off its rows" {
   tab = open_with_table(tiered, rates)
   tab.type("Formula", "=IF(B2<25000,0,B2*VLOOKUP(B2,$M$2:$N$4,2))")

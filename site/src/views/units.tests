@@ -1,7 +1,9 @@
 // A figure is shown in the unit of those that it was worked out from.
 import test_tabs { css }
 
-import ./visitor { lookup, open_with, open_with_table, result, result_for, set_setting }
+import ./visitor {
+  lookup, open_with, open_with_table, result, result_for, set_setting, type_values,
+}
 
 with test_tabs
 
@@ -55,6 +57,18 @@ test "a flat fee takes the unit of the outcomes beside it" {
   expect result_for(tab, "B2", "$1,000") == "$500"
   expect result_for(tab, "B2", "$30,000") == "$3,000"
   expect tab.texts(css(".sentence"))[1] == "Otherwise, use $500."
+}
+
+test "an empty cell borrows the unit of the outcomes beside it, and a typed number keeps its own" {
+  tab = open_with("=IF(B2>25000,B2*0.1,C2)")
+  expect result_for(tab, "B2", "$1,000") == "$0"
+  expect result_for(tab, "C2", "500") == "500"
+}
+
+test "money that's prorated by the days between two dates is still money" {
+  tab = open_with("=B2*(D2-C2+1)/365")
+  type_values(tab, [("B2", "$1,000"), ("C2", "1/1/2025"), ("D2", "6/30/2025")])
+  expect result(tab) == "$495.89"
 }
 
 test "a share of a sum of money is money, however it's written" {

@@ -27,6 +27,10 @@ pub fn result_for(tab: BrowserTab, cell: Str, typed: Str) -> Text {
   result(tab)
 }
 
+pub fn type_values(tab: BrowserTab, values: [(Str, Str)]) {
+  for (cell, typed) in values { tab.type("Value of {cell}", typed) }
+}
+
 pub fn set_setting(tab: BrowserTab, cell: Str, typed: Str) {
   tab.type("Value of {cell}", typed)
   tab.click("{cell} is a setting")
