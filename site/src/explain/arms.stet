@@ -12,6 +12,9 @@ pub fn is_choice(expr: Expr) -> Bool {
   expr.form is :call("IF" | "IFS" | "SWITCH") or expr.table is not none
 }
 
+// Whether it gives one of several outcomes. A guard does too, though it has no arms.
+pub fn has_outcomes(expr: Expr) -> Bool { is_choice(expr) or expr.is_guard() }
+
 pub fn arms(choice: Expr) -> List<Arm> {
   if choice.table is some(table) { return row_arms(choice, table.value) }
 

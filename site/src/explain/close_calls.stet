@@ -15,13 +15,11 @@ type Search { trial: read Trial, choices_made: List<Span> = [], found: List<Expr
 
 // It goes only where the values do.
 fn Search.visit(edit self, expr: Expr) {
-  // Inside these, a name can stand for something else than it does outside.
-  if expr.form is :call("LET" | "LAMBDA") { return }
+  if expr.has_variables() { return }
   if is_choice(expr) { return @visit_choice(expr) }
 
   for position, operand in expr.operands {
-    is_backup = position == 1 and expr.form is :call("IFERROR" | "IFNA")
-    if not is_backup or @trial.needs_backup(expr) { @visit(operand) }
+    if not expr.has_backup_at(position) or @trial.needs_backup(expr) { @visit(operand) }
   }
 
   if is_close_call(expr, @trial) { @found.push(expr) }

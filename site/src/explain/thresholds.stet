@@ -5,7 +5,7 @@ import ../formula/precision { to_cent }
 import ../formula/settings { Settings }
 import ../formula/syntax { Expr }
 import ../logic/value { Amount }
-import ./arms { is_choice }
+import ./arms { has_outcomes }
 import ./subjects { Catalog }
 
 // It's always marked, since the cent that's shown lies to one side of the threshold. It has its
@@ -47,9 +47,6 @@ pub fn rounded_threshold(
 // Whether it gives this amount just as someone typed it, or picks it from among such figures.
 fn quotes(expr: Expr, amount: Amount, settings: Settings) -> Bool {
   if is_typed(expr) { return settings.value_of(expr) == some(:number(amount)) }
-  if not is_choice(expr) and expr.form is not :call("MIN" | "MAX" | "IFERROR" | "IFNA") {
-    return false
-  }
-
+  if not (has_outcomes(expr) or expr.picks_extreme()) { return false }
   expr.operands.any(operand => quotes(operand, amount, settings))
 }

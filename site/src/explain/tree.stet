@@ -140,8 +140,7 @@ fn Tree.add_choices(
   impasse: Impasse?,
   is_whole: Bool = false,
 ) -> List<Int> {
-  // Inside these, a name can stand for something else than it does outside.
-  if expr.form is :call("LET" | "LAMBDA") { return [] }
+  if expr.has_variables() { return [] }
 
   if is_choice(expr) {
     // SWITCH's value is in the test of every one of its arms.
@@ -152,10 +151,7 @@ fn Tree.add_choices(
   var found = List<Int>()
   for position, operand in expr.operands {
     for choice in @add_choices(operand, way, impasse) {
-      if position == 1 and expr.form is :call("IFERROR" | "IFNA") {
-        @choices[choice].guards.push(expr)
-      }
-
+      if expr.has_backup_at(position) { @choices[choice].guards.push(expr) }
       found.push(choice)
     }
   }

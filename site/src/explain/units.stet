@@ -4,14 +4,16 @@ import ../formula/evaluate { Trial, is_input }
 import ../formula/operations { as_number }
 import ../formula/spelling { standard_spelling }
 import ../formula/syntax { Expr, Span }
-import ./arms { arms, is_choice }
+import ./arms { arms, has_outcomes, is_choice }
 import ./glossary { Glossary }
 
 // The unit of the figures that it uses, with the values that are being tried.
 pub fn unit_of(glossary: Glossary, expr: Expr) -> Unit {
   // Following the values is slow, so it's only done where it could matter.
   if not expr.has(it => gives_unit(glossary, it)) { return :plain }
-  if not expr.has(it => has_outcomes(it) or picks_extreme(it)) { return usual_unit(glossary, expr) }
+  if not expr.has(it => has_outcomes(it) or it.picks_extreme()) {
+    return usual_unit(glossary, expr)
+  }
 
   trial = glossary.trial()
   var cutter = Cutter { glossary, trial }
@@ -34,10 +36,6 @@ fn gives_unit(glossary: Glossary, expr: Expr) -> Bool {
   expr.form is :percent | :call("DATE")
     or (figure_in(glossary, expr) is some(figure) and figure.unit != :plain)
 }
-
-fn has_outcomes(expr: Expr) -> Bool { is_choice(expr) or expr.form is :call("IFERROR" | "IFNA") }
-
-fn picks_extreme(expr: Expr) -> Bool { expr.form is :call("MIN" | "MAX") }
 
 // It notes each choice that it finds to take a bare outcome.
 type Cutter { glossary: read Glossary, trial: read Trial, bare: List<BareOutcome> = [] }
@@ -63,7 +61,7 @@ fn Cutter.as_used(edit self, expr: Expr, kept: [Span]) -> Expr {
   for operand in expr.operands { operands.push(@as_used(operand, kept)) }
 
   // MIN and MAX use all their figures, but the one that they pick has the first say.
-  if picks_extreme(expr)
+  if expr.picks_extreme()
       and operands.count(it => usual_unit(@glossary, it) != :plain) > 1
       and amount_of(@trial, expr) is some(picked)
       and expr.operands.find_where(it => amount_of(@trial, it) == picked) is some(at) {

@@ -3,7 +3,7 @@ import ../logic/value { Value }
 import ./functions
 import ./operations { Stop, as_number, as_truth, calculate, compare, number, tidied }
 import ./spelling { standard_spelling }
-import ./syntax { Expr }
+import ./syntax { Expr, is_guard_name }
 import ./tables { TableCell }
 
 // The values and errors are kept by their inputs' standard spellings.
@@ -15,7 +15,7 @@ pub fn is_input(expr: Expr) -> Bool {
   :call(name) = expr.form else return is_cell(expr)
   if name is "IF" | "IFS" | "SWITCH" or expr.table is not none { return false }
   if name is "ISNA" | "ISERROR" and expr.operands is [tested] { return tested.table is none }
-  if name is "IFERROR" | "IFNA" { return expr.operands.size != 2 }
+  if expr.is_guard() { return expr.operands.size != 2 }
   if name is "AND" | "OR" { return expr.operands.any(it => tests_many(it)) }
   not functions.can_apply(name, expr.operands.size) or expr.operands.any(it => is_spread(it))
 }
@@ -113,7 +113,7 @@ fn Trial.call(self, name: Str, arguments: [Expr]) -> Value fails Stop {
       found = @first_match(arguments[1..], option => compare(chosen, :equal, @value(option)))
       found else fail Stop.error("#N/A")
     }
-    "IFERROR" | "IFNA" => @unrounded(arguments[0]) catch stop {
+    _ if is_guard_name(name) => @unrounded(arguments[0]) catch stop {
       if not catches(name, stop) { fail stop }
       @unrounded(arguments[1])
     }

@@ -43,7 +43,7 @@ fn could_be_either(name: Str) -> Bool { not name.starts_with("@") and not name.e
 
 // LET and LAMBDA make up names of their own, which the sheet doesn't define.
 fn variables_of(expr: Expr) -> List<Text> {
-  if expr.form is not :call("LET" | "LAMBDA") or expr.operands.is_empty() { return [] }
+  if not expr.has_variables() or expr.operands.is_empty() { return [] }
   step = if expr.form is :call("LET") { 2 } else { 1 }
   List.filled_by((expr.operands.size - 1) / step, i => standard_spelling(expr.operands[i * step]))
 }

@@ -55,6 +55,18 @@ pub fn Expr.pasted_range(self) -> Text? {
   if @form is :pasted(cell) { cell.range } else { @table?.range }
 }
 
+// An IFERROR or an IFNA guards against an error in its first part. Its second is the backup.
+pub fn Expr.is_guard(self) -> Bool { @form is :call(name) and is_guard_name(name) }
+
+pub fn is_guard_name(function: Str) -> Bool { function is "IFERROR" | "IFNA" }
+
+pub fn Expr.has_backup_at(self, position: Int) -> Bool { position == 1 and @is_guard() }
+
+pub fn Expr.picks_extreme(self) -> Bool { @form is :call("MIN" | "MAX") }
+
+// Inside these, a name can stand for something else than it does outside.
+pub fn Expr.has_variables(self) -> Bool { @form is :call("LET" | "LAMBDA") }
+
 // Whether it, or anything inside it, passes the test.
 pub fn Expr.has(self, test: fn(Expr) -> Bool) -> Bool {
   if test(self) { return true }

@@ -72,7 +72,7 @@ pub fn set_tables(
   is_in_let: Bool = false,
 ) -> List<Lookup> {
   var lookups = List<Lookup>()
-  has_variables = is_in_let or expr.form is :call("LET" | "LAMBDA")
+  has_variables = is_in_let or expr.has_variables()
   for edit operand in expr.operands {
     lookups.append(set_tables(edit operand, pasted, is_in_let: has_variables))
   }
