@@ -4,6 +4,7 @@ import ../formula/precision { is_within_a_millionth }
 import ../formula/syntax { Expr, Span }
 import ../logic/value { Amount }
 import ./arms { arms, is_choice }
+import ./course { comes_to, course_through }
 
 pub fn close_calls(formula: Expr, trial: Trial) -> List<Expr> {
   var search = Search { trial }
@@ -19,7 +20,7 @@ fn Search.visit(edit self, expr: Expr) {
   if is_choice(expr) { return @visit_choice(expr) }
 
   for position, operand in expr.operands {
-    if not expr.has_backup_at(position) or @trial.needs_backup(expr) { @visit(operand) }
+    if comes_to(@trial, expr, position) { @visit(operand) }
   }
 
   if is_close_call(expr, @trial) { @found.push(expr) }
@@ -30,15 +31,13 @@ fn Search.visit_choice(edit self, choice: Expr) {
   if @choices_made.has(choice.span) { return }
   @choices_made.push(choice.span)
 
-  for arm in arms(choice) {
-    if arm.test is some(test) {
-      @visit(test)
-      passes = @trial.passes(test) catch _ { return }
-      if not passes { continue }
-    }
-
-    return @visit(arm.result)
+  options = arms(choice)
+  course = course_through(@trial, options, arm => arm.test)
+  for arm in options[..course.asked] {
+    if arm.test is some(test) { @visit(test) }
   }
+
+  if course.taken is some(position) { @visit(options[position].result) }
 }
 
 fn is_close_call(test: Expr, trial: Trial) -> Bool {

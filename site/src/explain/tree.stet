@@ -3,11 +3,12 @@ import ../formula/evaluate { Trial }
 import ../formula/names { Extent, names_to_ask, set_extents }
 import ../formula/parser { parse }
 import ../formula/settings { Settings }
-import ../formula/syntax { Expr, Span, Unreadable }
+import ../formula/syntax { Expr, Span, Unreadable, backup_position }
 import ../formula/tables { Lookup, set_tables }
 import ../logic/condition { Condition, Step }
 import ../logic/reach { Reach }
 import ./arms { Arm, arms, is_choice, is_fallback }
+import ./course { comes_to, course_through }
 import ./glossary { mentions }
 import ./impasse { Impasse, Standing, impasse_in, is_certain, standing }
 import ./subjects { Catalog }
@@ -240,19 +241,17 @@ pub fn Tree.trail(self, trial: Trial) -> List<Int> { @trail_from(@roots, trial).
 fn Tree.trail_from(self, choices: [Int], trial: Trial) -> List<Int> {
   var trail = List<Int>()
   for choice in choices {
-    if not @choices[choice].guards.all(guard => trial.needs_backup(guard)) { continue }
-    for id in @choices[choice].branches {
-      branch = @branches[id]
-      trail.append(@trail_from(branch.in_test, trial))
-      if branch.test is some(test) {
-        passes = trial.passes(test) catch _ { break }
-        if not passes { continue }
-      }
-
-      trail.push(id)
-      trail.append(@trail_from(branch.in_result, trial))
-      break
+    if not @choices[choice].guards.all(guard => comes_to(trial, guard, backup_position)) {
+      continue
     }
+
+    ids = @choices[choice].branches
+    course = course_through(trial, ids, id => @branches[id].test)
+    for id in ids[..course.asked] { trail.append(@trail_from(@branches[id].in_test, trial)) }
+
+    taken = ids[course.taken else continue]
+    trail.push(taken)
+    trail.append(@trail_from(@branches[taken].in_result, trial))
   }
 
   trail

@@ -4,7 +4,8 @@ import ../formula/evaluate { Trial, is_input }
 import ../formula/operations { as_number }
 import ../formula/spelling { standard_spelling }
 import ../formula/syntax { Expr, Span }
-import ./arms { arms, has_outcomes, is_choice }
+import ./arms { has_outcomes }
+import ./course { outcome_taken }
 import ./glossary { Glossary }
 
 // The unit of the figures that it uses, with the values that are being tried.
@@ -69,25 +70,6 @@ fn Cutter.as_used(edit self, expr: Expr, kept: [Span]) -> Expr {
   }
 
   Expr { form: expr.form, span: expr.span, operands }
-}
-
-fn outcome_taken(trial: Trial, choice: Expr) -> Expr? {
-  if choice.table is some(table) {
-    sought = trial.value(choice.operands[0]) catch _ { return none }
-    return Expr { form: :pasted(table.rows[try table.find(sought)].result), span: choice.span }
-  }
-
-  if not is_choice(choice) {
-    return choice.operands[if trial.needs_backup(choice) { 1 } else { 0 }]
-  }
-
-  for arm in arms(choice) {
-    test = arm.test else return arm.result
-    passes = trial.passes(test) catch _ { return none }
-    if passes { return arm.result }
-  }
-
-  panic("the last arm has no test")
 }
 
 fn amount_of(trial: Trial, expr: Expr) -> F64? {

@@ -60,7 +60,11 @@ pub fn Expr.is_guard(self) -> Bool { @form is :call(name) and is_guard_name(name
 
 pub fn is_guard_name(function: Str) -> Bool { function is "IFERROR" | "IFNA" }
 
-pub fn Expr.has_backup_at(self, position: Int) -> Bool { position == 1 and @is_guard() }
+pub const backup_position = 1
+
+pub fn Expr.has_backup_at(self, position: Int) -> Bool {
+  position == backup_position and @is_guard()
+}
 
 pub fn Expr.picks_extreme(self) -> Bool { @form is :call("MIN" | "MAX") }
 
