@@ -128,7 +128,9 @@ fn hidden(
   supposing: Phrase?,
 ) -> (Text, Phrase) {
   side = test.operands.find_where(operand => constant_value(operand) is not none)
-    else test.operands.find_last_where(operand => speaker.tree.settings().decide(operand))
+    else test.operands.find_last_where(
+      operand => speaker.tree.settings().are_sole_inputs_of(operand)
+    )
     else 1
   earlier = causes.filter(cause => cause.asker != branch.id)
   culprit = if earlier.is_empty() { "the rest of its test" } else { "an earlier test" }

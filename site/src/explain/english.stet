@@ -2,15 +2,16 @@
 import ../formula/address
 import ../formula/entry { Unit, show, show_amount }
 import ../formula/evaluate { constant_value, is_input, tests_many }
-import ../formula/syntax { Expr, Sign, Span }
+import ../formula/syntax { Expr, Sign }
 import ../formula/tables { takes_nearest_row }
-import ../logic/value { Operator, opposite }
+import ../logic/value { Amount, Operator, opposite }
 import ./arms { is_choice, is_fallback, row_range }
 import ./glossary { Glossary, label }
 import ./matched { matched_test }
+import ./measure { shared_unit }
 import ./phrase { Phrase, fill, joined, listed, marked, plain, text_of }
 import ./tree { Branch, Tree }
-import ./units { shared_unit, unit_of, usual_unit }
+import ./units { lent_unit, unit_of }
 
 pub data Speaker { tree: read Tree, glossary: read Glossary }
 
@@ -76,23 +77,12 @@ pub fn Speaker.outcome(self, branch: Branch) -> Phrase {
   @value(branch.result, unit: @result_unit(branch.result))
 }
 
-// A bare number takes the unit of the results beside it.
 pub fn Speaker.result_unit(self, result: Expr) -> Unit {
-  @unit_around(@tree.formula, result.span, :plain)
+  lent_unit(@glossary, @tree.formula, result.span)
 }
 
-fn Speaker.unit_around(self, expr: Expr, span: Span, outer: Unit) -> Unit {
-  if expr.span == span { return outer }
-  inner = expr.operands.find_where(operand => operand.span.contains(span)) else return outer
-  unit = if not is_choice(expr) {
-    Unit.plain
-  } else if outer is :plain {
-    usual_unit(@glossary, expr)
-  } else {
-    outer
-  }
-
-  @unit_around(expr.operands[inner], span, unit)
+pub fn Speaker.threshold_unit(self, subject: Int, threshold: Amount?) -> Unit {
+  units.threshold_unit(@glossary, @tree.catalog, subject, threshold)
 }
 
 // A sentence for the whole formula, unless that's just a choice.

@@ -208,7 +208,8 @@ pub fn edges(tree: Tree, branch: Branch, subject: Int, amounts: Interval) -> Lis
 }
 
 fn settings_in_thresholds(settings: Settings, tests: [Expr]) -> List<Text> {
-  thresholds = tests.flat_map(test => test.operands).filter(side => settings.decide(side))
+  thresholds =
+    tests.flat_map(test => test.operands).filter(side => settings.are_sole_inputs_of(side))
   Set.of(thresholds.flat_map(side => settings.used_in(side).keys())).keys()
 }
 

@@ -1,14 +1,13 @@
 // Says which values lead to a branch, as in "Cost is over $25,000 and at most $100,000".
-import ../formula/entry { Unit, show, show_amount }
+import ../formula/entry { show, show_amount }
 import ../logic/cases { Case }
 import ../logic/interval { Interval }
-import ../logic/value { Amount, Check, Operator, Value }
+import ../logic/value { Operator, Value }
 import ../logic/value_set { ValueSet }
 import ./english { Speaker, relation }
 import ./phrase { Phrase, fill, joined, listed, marked, plain }
 import ./thresholds { rounded_threshold }
 import ./tree { Branch }
-import ./units { unit_of }
 
 // Each item is one way to get there, and lists all that has to be so.
 pub fn ways_to(speaker: Speaker, branch: Branch) -> List<List<Phrase>> {
@@ -45,40 +44,6 @@ pub fn subject_name(speaker: Speaker, subject: Int) -> Phrase {
   speaker.value(speaker.tree.catalog.subjects[subject].expr())
 }
 
-fn subject_unit(speaker: Speaker, subject: Int) -> Unit {
-  compared_unit(speaker, subject, _ => true)
-}
-
-// A threshold is in the unit of its own comparison, unless that's plain.
-pub fn threshold_unit(speaker: Speaker, subject: Int, threshold: Amount) -> Unit {
-  own = compared_unit(speaker, subject, check => check is :amount(_, at) and at == threshold)
-  if own is :plain { subject_unit(speaker, subject) } else { own }
-}
-
-// The unit for one of these values, which is that of the first threshold that bounds them.
-pub fn unit_within(speaker: Speaker, subject: Int, values: ValueSet) -> Unit {
-  (_, threshold) = values.intervals().flat_map(it => it.limits()).first()
-    else return subject_unit(speaker, subject)
-  threshold_unit(speaker, subject, threshold)
-}
-
-fn compared_unit(speaker: Speaker, subject: Int, counts: fn(Check) -> Bool) -> Unit {
-  var is_first = true
-  for written in speaker.tree.catalog.written {
-    if written.comparison.subject != subject or not counts(written.comparison.check) { continue }
-    for side in written.expr.operands {
-      // The subject is the same in each, and may be slow to follow.
-      if not is_first and not speaker.tree.settings().cover(side) { continue }
-      unit = unit_of(speaker.glossary, side)
-      if unit is not :plain { return unit }
-    }
-
-    is_first = false
-  }
-
-  :plain
-}
-
 // Values that the formula never asks about go unsaid, unless they're all that's left. Nobody needs
 // telling that "over 5" lets in any text too.
 fn describe(speaker: Speaker, subject: Int, values: ValueSet) -> Phrase? {
@@ -106,7 +71,7 @@ fn describe(speaker: Speaker, subject: Int, values: ValueSet) -> Phrase? {
 
 fn describe_interval(speaker: Speaker, subject: Int, interval: Interval) -> Phrase {
   said = interval.limits().map(((operator, amount)) => {
-    unit = threshold_unit(speaker, subject, amount)
+    unit = speaker.threshold_unit(subject, amount)
     words = if operator is :equal { "exactly" } else { relation(operator, unit) }
     rounded = rounded_threshold(speaker.tree.catalog, subject, amount, unit)
     fill("{words} _", [marked(rounded?.in_words() else show_amount(amount, unit), :figure)])

@@ -9,7 +9,7 @@ import ../logic/interval { Bound, Interval }
 import ../logic/value { Amount, Value }
 import ../logic/value_set { ValueSet }
 import ./english { Speaker }
-import ./limits { requirement, subject_name, threshold_unit }
+import ./limits { requirement, subject_name }
 import ./phrase { Phrase, joined, plain, text_of }
 import ./samples { amount_within }
 import ./thresholds { rounded_threshold }
@@ -134,14 +134,14 @@ pub fn NumberLine.label(self, speaker: Speaker, threshold: Amount) -> Text {
     return text_of(speaker.value(rival))
   }
 
-  unit = threshold_unit(speaker, @subject, threshold)
+  unit = speaker.threshold_unit(@subject, threshold)
   rounded_threshold(speaker.tree.catalog, @subject, threshold, unit)?.label()
     else show_amount(threshold, unit)
 }
 
 // What a click or a slide types. It has all its digits, or it could fall on the wrong side.
 pub fn NumberLine.typed_for(self, speaker: Speaker, amount: Amount) -> Text {
-  show_amount(amount, threshold_unit(speaker, @subject, amount))
+  show_amount(amount, speaker.threshold_unit(@subject, amount))
 }
 
 // What else has to be so, for a lane's amounts to lead to its outcome.

@@ -168,7 +168,7 @@ fn Catalog.read_settings(self, test: Expr, if_skipped: Bool?) -> Reading? {
     return Reading { subject: :question(test, if_skipped), check: :fixed(answer) }
   }
 
-  if not @settings.decide(test) { return none }
+  if not @settings.are_sole_inputs_of(test) { return none }
   subject = Subject.question(test, if_skipped)
   answer = subject.tried(@settings.cells) catch _ { return none }
   Reading { subject, check: :fixed(answer == :truth(true)) }

@@ -1,12 +1,14 @@
-// Tells whether a figure is money, a percent, a date or a plain number.
-import ../formula/entry { Entry, Unit, read_entry }
+// Tells whether a result, an outcome or a threshold is money, a percent, a date or a plain number.
+import ../formula/entry { Unit }
 import ../formula/evaluate { Trial, is_input }
 import ../formula/operations { as_number }
-import ../formula/spelling { standard_spelling }
 import ../formula/syntax { Expr, Span }
-import ./arms { has_outcomes }
+import ../logic/value { Amount, Check }
+import ./arms { has_outcomes, is_choice }
 import ./course { outcome_taken }
 import ./glossary { Glossary }
+import ./measure { figure_in, usual_unit }
+import ./subjects { Catalog }
 
 // The unit of the figures that it uses, with the values that are being tried.
 pub fn unit_of(glossary: Glossary, expr: Expr) -> Unit {
@@ -82,85 +84,63 @@ fn is_bare(glossary: Glossary, expr: Expr) -> Bool {
     and usual_unit(glossary, expr) is :plain
 }
 
-fn figure_in(glossary: Glossary, expr: Expr) -> Entry? {
-  if is_input(expr) {
-    return read_entry(glossary.note(standard_spelling(expr)).typed)
-  }
-
-  if expr.form is :pasted(cell) { cell.entry } else { none }
-}
-
-// Its unit whichever rows and branches are taken, for which a choice has that of its first outcome
-// that isn't plain. A cell's comes from how its value was typed, so trying $500 puts its thresholds
-// in dollars.
-pub fn usual_unit(glossary: Glossary, expr: Expr) -> Unit { measure(glossary, expr).unit }
-
-// `powers` has how often each currency has been multiplied in, less how often it's been divided by.
-data Measure { unit: Unit = :plain, powers: Map<Text, Int> = Map() }
-
-fn Measure.of(unit: Unit) -> Measure {
-  var powers = Map<Text, Int>()
-  if unit is :money(symbol) { powers[symbol] = 1 }
-  Measure { unit, powers }
-}
-
-// The unit follows from the powers alone, so the order and grouping of a product can't change it.
-fn Measure.times(self, other: Measure, exponent: Int) -> Measure {
-  var powers = copy @powers
-  for symbol, power in other.powers { powers.get_or_insert(symbol, 0) += power * exponent }
-
-  left_over = powers.filter((_, power) => power > 0).keys()
-  unit: Unit = if left_over is [symbol] and powers.values().sum() > 0 {
-    :money(symbol)
+// The unit that a bare outcome at this place in the formula borrows. If its choice is itself an
+// outcome of another, the outermost that has a unit lends it.
+pub fn lent_unit(glossary: Glossary, expr: Expr, outcome: Span, outer: Unit = :plain) -> Unit {
+  if expr.span == outcome { return outer }
+  inner = expr.operands.find_where(operand => operand.span.contains(outcome)) else return outer
+  unit = if not is_choice(expr) {
+    Unit.plain
+  } else if outer is :plain {
+    usual_unit(glossary, expr)
   } else {
-    :plain
+    outer
   }
 
-  Measure { unit, powers }
+  lent_unit(glossary, expr.operands[inner], outcome, outer: unit)
 }
 
-fn measure(glossary: Glossary, expr: Expr) -> Measure {
-  if figure_in(glossary, expr) is some(figure) { return Measure.of(figure.unit) }
-  if expr.table is some(table) {
-    return Measure.of(shared_unit(table.rows.map(row => row.result.entry.unit)))
+// A threshold is in the unit of its own comparison. If that's plain, or there's no threshold, the
+// subject's other comparisons give the unit.
+pub fn threshold_unit(
+  glossary: Glossary,
+  catalog: Catalog,
+  subject: Int,
+  threshold: Amount?,
+) -> Unit {
+  if threshold is some(amount) {
+    own = compared_unit(
+      glossary,
+      catalog,
+      subject,
+      check => check is :amount(_, at) and at == amount,
+    )
+    if own is not :plain { return own }
   }
 
-  parts = expr.operands.map(operand => measure(glossary, operand))
-  match (expr.form, parts) {
-    (:percent, _) => Measure.of(:percent)
-    (:call("DATE"), _) => Measure.of(:date)
-    (:comparison(_) | :arithmetic(:join | :power), _) => Measure {}
-    (:arithmetic(:subtract), [_, b]) if b.unit is :date => Measure {}
-    // What hasn't been typed yet may be a date too.
-    (:arithmetic(:subtract), [a, _])
-      if a.unit is :date and lacks_value(glossary, expr.operands[1]) => Measure {}
-    (:arithmetic(:multiply), [a, b]) => a.times(b, 1)
-    (:arithmetic(:divide), [a, b]) => a.times(b, -1)
-    (:negative, [a]) => a
-    (:call("IF" | "IFS"), _) => shared_measure(results_among(parts))
-    (:call("SWITCH"), _) => shared_measure(results_among(parts[1..]))
-    else => shared_measure(parts)
+  compared_unit(glossary, catalog, subject, _ => true)
+}
+
+// The first unit that isn't plain, on either side of those comparisons of a subject that count.
+fn compared_unit(
+  glossary: Glossary,
+  catalog: Catalog,
+  subject: Int,
+  counts: fn(Check) -> Bool,
+) -> Unit {
+  var has_tried_subject = false
+  for written in catalog.written {
+    if written.comparison.subject != subject or not counts(written.comparison.check) { continue }
+    for side in written.expr.operands {
+      // The subject is the same in each, and may be slow to follow, so after the first comparison
+      // only the thresholds are tried.
+      if has_tried_subject and not catalog.settings.can_work_out(side) { continue }
+      unit = unit_of(glossary, side)
+      if unit is not :plain { return unit }
+    }
+
+    has_tried_subject = true
   }
-}
 
-fn lacks_value(glossary: Glossary, expr: Expr) -> Bool {
-  if is_input(expr) {
-    return glossary.note(standard_spelling(expr)).typed.is_blank()
-  }
-
-  expr.operands.any(operand => lacks_value(glossary, operand))
-}
-
-// The unit of things that are added or compared.
-pub fn shared_unit(units: [Unit]) -> Unit { units.first_where(unit => unit != :plain) else :plain }
-
-fn shared_measure(parts: [Measure]) -> Measure {
-  parts.first_where(part => part.unit != :plain) else Measure {}
-}
-
-fn results_among(pairs: [Measure]) -> List<Measure> {
-  var results = List<Measure>()
-  for pair in pairs.chunks(2) { results.push(pair[pair.size - 1]) }
-
-  results
+  :plain
 }

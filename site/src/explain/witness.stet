@@ -7,11 +7,11 @@ import ../formula/syntax { Expr }
 import ../logic/cases { Case }
 import ../logic/interval { Interval }
 import ../logic/reach { Reach }
-import ../logic/value { Value }
+import ../logic/value { Amount, Value }
 import ../logic/value_set { ValueSet }
 import ./english { Speaker }
 import ./glossary { Glossary, keeps_settings }
-import ./limits { named_values, unit_within }
+import ./limits { named_values }
 import ./samples { amount_within }
 import ./subjects { Subject }
 import ./tree { Branch, Tree }
@@ -79,12 +79,16 @@ fn fitted_to(speaker: Speaker, case: Case) -> Glossary {
     if not is_input(cell) { continue }
     for value in candidates(Speaker { tree: speaker.tree, glossary }, number, rival, values) {
       if fits(subject, glossary, values) { break }
-      typed = write_entry(value, unit_within(speaker, number, values))
+      typed = write_entry(value, speaker.threshold_unit(number, first_threshold(values)))
       glossary.try_value(standard_spelling(cell), typed)
     }
   }
 
   glossary
+}
+
+fn first_threshold(values: ValueSet) -> Amount? {
+  (try values.intervals().flat_map(it => it.limits()).first()).1
 }
 
 // What to type in, and what that's compared with if it's in a contest.

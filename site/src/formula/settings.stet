@@ -38,15 +38,23 @@ pub fn Settings.held_by(self, cell: Expr) -> Value? {
   @cells.values.get(standard_spelling(cell))
 }
 
+// Whether it needs no value but theirs. That goes for a constant too, which needs none at all.
+pub fn Settings.can_work_out(self, expr: Expr) -> Bool {
+  not expr.has(inner => match inner.pasted_range() {
+    some(range) => not @tables.has(range)
+    none => is_input(inner) and @held_by(inner) is none
+  })
+}
+
 // The value of something that reads nothing but settings, if it reads anything.
 pub fn Settings.value_of(self, expr: Expr) -> Value? {
-  if not @cover(expr) { return none }
+  if not @can_work_out(expr) { return none }
   @cells.value(expr) catch _ { return none }
 }
 
 // Whether it reads some of the settings, and nothing else.
-pub fn Settings.decide(self, expr: Expr) -> Bool {
-  not @is_empty() and @cover(expr) and not @used_in(expr).is_empty()
+pub fn Settings.are_sole_inputs_of(self, expr: Expr) -> Bool {
+  not @is_empty() and @can_work_out(expr) and not @used_in(expr).is_empty()
 }
 
 // The answer of a comparison between a lookup and a fixed value, if it's the same whichever row is
@@ -60,14 +68,6 @@ pub fn Settings.answer_of_rows(self, test: Expr) -> Bool? {
   answers = rows.map(row => compare(row.result.entry.value, operator, fixed))
   first = try answers.first()
   if answers.has(not first) { none } else { first }
-}
-
-// Whether it reads nothing but settings, if it reads anything.
-pub fn Settings.cover(self, expr: Expr) -> Bool {
-  not expr.has(inner => match inner.pasted_range() {
-    some(range) => not @tables.has(range)
-    none => is_input(inner) and @held_by(inner) is none
-  })
 }
 
 pub fn Settings.has_cell(self, reference: Reference) -> Bool {
