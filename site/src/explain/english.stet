@@ -177,6 +177,7 @@ pub fn Speaker.value(self, expr: Expr, unit: Unit = :plain) -> Phrase {
       none => marked(show(cell.entry.value, cell.entry.unit), :figure)
     }
     :no_match(_) => fill("the error _", [marked("#N/A", :figure)])
+    :taken => @value(expr.operands[0], unit: unit)
     :array(_) => @array(expr)
     :reference(_) | :name(_, _) => marked(label(expr, @tree.source), :name)
     :negative => marked("-", :figure) + @term(expr.operands[0], unit: unit.for_steps())

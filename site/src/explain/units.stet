@@ -1,4 +1,8 @@
 // Tells whether a result, an outcome or a threshold is money, a percent, a date or a plain number.
+//
+// An outcome with no unit of its own, such as a flat fee of 500 or an empty cell, is "bare".
+// It borrows the usual unit of its choice: by `unit_of` when the values take it, and by `lent_unit`
+// when a sentence quotes it.
 import ../formula/entry { Unit }
 import ../formula/evaluate { Trial, is_input }
 import ../formula/operations { as_number }
@@ -20,15 +24,16 @@ pub fn unit_of(glossary: Glossary, expr: Expr) -> Unit {
 
   trial = glossary.trial()
   var cutter = Cutter { glossary, trial }
-  used = cutter.as_used(expr, [])
+  var used = cutter.cut(expr)
   own = usual_unit(glossary, used)
-  if own is not :plain or cutter.bare.is_empty() { return own }
+  if own is not :plain or cutter.lenders.is_empty() { return own }
 
-  // Failing that, a bare outcome such as a flat fee has the usual unit of its choice. But one of 0
-  // adds nothing to a figure beside it, and so no unit either.
+  // Only now does a bare outcome borrow. One of 0 adds nothing to a figure beside it, and so no
+  // unit either.
   counts_zero = is_bare(glossary, used) or amount_of(trial, expr) == 0.0
-  lenders = cutter.bare.filter(it => counts_zero or not it.is_zero).map(it => it.choice)
-  usual_unit(glossary, cutter.as_used(expr, lenders))
+  lenders = cutter.lenders.filter(it => counts_zero or not it.is_zero).map(it => it.span)
+  cutter.restore(edit used, expr, lenders)
+  usual_unit(glossary, used)
 }
 
 fn gives_unit(glossary: Glossary, expr: Expr) -> Bool {
@@ -40,45 +45,67 @@ fn gives_unit(glossary: Glossary, expr: Expr) -> Bool {
     or (figure_in(glossary, expr) is some(figure) and figure.unit != :plain)
 }
 
-// It notes each choice that it finds to take a bare outcome.
-type Cutter { glossary: read Glossary, trial: read Trial, bare: List<BareOutcome> = [] }
-data BareOutcome { choice: Span, is_zero: Bool }
+type Cutter { glossary: read Glossary, trial: read Trial, lenders: List<Lender> = [] }
 
-// Cuts each choice down to the outcome that it takes, unless that isn't known or the choice is
-// kept.
-fn Cutter.as_used(edit self, expr: Expr, kept: [Span]) -> Expr {
+// A choice that takes a bare outcome, and so has a unit to lend it.
+data Lender { span: Span, is_zero: Bool }
+
+// Cuts each choice down to the outcome that it takes, if that's known, and notes the lenders.
+fn Cutter.cut(edit self, expr: Expr) -> Expr {
   if is_input(expr) { return expr }
-  if has_outcomes(expr) {
-    if kept.has(expr.span) { return expr }
-    outcome = outcome_taken(@trial, expr) else return expr
-    used = @as_used(outcome, kept)
-    if is_bare(@glossary, used) {
-      @bare.push(BareOutcome { choice: expr.span, is_zero: amount_of(@trial, outcome) == 0.0 })
-    }
+  if has_outcomes(expr) { return @cut_choice(expr) }
 
-    // This IF has nothing but its "otherwise".
-    return Expr { form: :call("IF"), span: expr.span, operands: [used] }
+  var used = Expr { form: expr.form, span: expr.span }
+  for operand in expr.operands { used.operands.push(@cut(operand)) }
+
+  @put_pick_first(edit used, expr)
+  used
+}
+
+fn Cutter.cut_choice(edit self, choice: Expr) -> Expr {
+  outcome = outcome_taken(@trial, choice) else return choice
+  used = @cut(outcome)
+  if is_bare(@glossary, used) {
+    @lenders.push(Lender { span: choice.span, is_zero: amount_of(@trial, outcome) == 0.0 })
   }
 
-  var operands = List<Expr>()
-  for operand in expr.operands { operands.push(@as_used(operand, kept)) }
+  Expr { form: :taken, span: choice.span, operands: [used] }
+}
 
-  // MIN and MAX use all their figures, but the one that they pick has the first say.
-  if expr.picks_extreme()
-      and operands.count(it => usual_unit(@glossary, it) != :plain) > 1
-      and amount_of(@trial, expr) is some(picked)
-      and expr.operands.find_where(it => amount_of(@trial, it) == picked) is some(at) {
-    operands.swap(0, at)
+// Puts the lenders back as they're written, so that each counts in its usual unit.
+fn Cutter.restore(self, edit used: Expr, written: Expr, lenders: [Span]) {
+  if used.form is :taken and lenders.has(used.span) {
+    used = written
+    return
   }
 
-  Expr { form: expr.form, span: expr.span, operands }
+  // Nothing was cut inside these.
+  if is_input(written) or has_outcomes(used) { return }
+  for edit operand in used.operands {
+    if operand.operands.is_empty() { continue }
+    @restore(edit operand, written.part_at(operand.span), lenders)
+  }
+
+  @put_pick_first(edit used, written)
+}
+
+// MIN and MAX use all their figures, but the one that they pick has the first say. Finding it is
+// slow, and only matters if several have a unit.
+fn Cutter.put_pick_first(self, edit used: Expr, written: Expr) {
+  if used.picks_extreme()
+      and used.operands.count(it => usual_unit(@glossary, it) != :plain) > 1
+      and amount_of(@trial, written) is some(amount)
+      and written.operands.first_where(it => amount_of(@trial, it) == amount) is some(picked) {
+    at = used.operands.find_where(it => it.span == picked.span) else panic("a cut keeps its span")
+    used.operands.swap(0, at)
+  }
 }
 
 fn amount_of(trial: Trial, expr: Expr) -> F64? {
   F64(as_number(trial.value(expr))) catch _ { return none }
 }
 
-// Whether it's plain, and reads no number from a cell or a table. Such a number has its own unit.
+// A number in a cell or a table has its own unit, even if that's plain.
 fn is_bare(glossary: Glossary, expr: Expr) -> Bool {
   not expr.has(it => figure_in(glossary, it)?.value is some(:number(_)))
     and usual_unit(glossary, expr) is :plain

@@ -116,6 +116,8 @@ test "an outcome with no unit of its own takes that of the others, and changes n
     ("MIN(A1,A3)", "£3"),
     ("MIN(A1,A2)", "$5"),
     ("MAX(A2,A1)", "£100"),
+    ("MAX(IF(A5,A1,1),IF(A5,A2,2))", "$2"),
+    ("MIN(IF(A5,A1,1),IF(A5,A2,2))", "£1"),
     ("IF(A5,A1,500)+A2", "$505"),
     ("IF(A5,A1,1)*A2", "$5"),
     ("A2/IF(A5,A1,1)", "$5"),

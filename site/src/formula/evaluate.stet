@@ -92,6 +92,7 @@ fn Trial.unrounded(self, expr: Expr) -> Value fails Stop {
     :comparison(operator) => :truth(compare(@value(operands[0]), operator, @value(operands[1])))
     :call(name) => @call(name, operands)
     :pasted(cell) => held_in(cell)
+    :taken => @unrounded(operands[0])
     :no_match(_) => fail Stop.error("#N/A")
     :is_amount => :truth(@value(operands[0]) is :number(_) | :blank)
   }

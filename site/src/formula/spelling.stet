@@ -31,6 +31,7 @@ pub fn standard_spelling(expr: Expr) -> Text {
     :call(name) => "{name}({inside.join(",")})"
     :pasted(cell) => "row {cell.row} of {cell.range}"
     :no_match(range) => "no row of {range}"
+    :taken => "taken({inside[0]})"
     :is_amount => "is an amount({inside[0]})"
   }
 }

@@ -41,11 +41,13 @@ pub type Form =
   | arithmetic(Sign)
   | comparison(Operator)
   | call(Text)
-  // The rest are never written. A lookup's branches are made of them.
+  // The rest are never written. A lookup's branches are made of the first three.
   | pasted(TableCell)
   | no_match(range: Text)
   // Whether its operand is a number, or an empty cell, which counts as 0.
   | is_amount
+  // A choice that's been cut down to the outcome that it takes, which is its only operand.
+  | taken
 
 // A VLOOKUP has a `table` if it uses one that's been pasted.
 pub data Expr { form: Form, span: Span, operands: List<Expr> = [], table: Frozen<Table>? = none }
@@ -70,6 +72,13 @@ pub fn Expr.picks_extreme(self) -> Bool { @form is :call("MIN" | "MAX") }
 
 // Inside these, a name can stand for something else than it does outside.
 pub fn Expr.has_variables(self) -> Bool { @form is :call("LET" | "LAMBDA") }
+
+// What's written at this place inside it.
+pub fn Expr.part_at(self, span: Span) -> read Expr {
+  if @span == span { return self }
+  inner = @operands.find_where(it => it.span.contains(span)) else panic("the place is inside it")
+  @operands[inner].part_at(span)
+}
 
 // Whether it, or anything inside it, passes the test.
 pub fn Expr.has(self, test: fn(Expr) -> Bool) -> Bool {
