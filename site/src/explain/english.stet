@@ -15,7 +15,9 @@ import ./units { lent_unit, unit_of }
 
 pub data Speaker { tree: read Tree, glossary: read Glossary }
 
-pub const not_reached = "Not reached with these settings"
+// What's said of a branch that no values can take. It's in doubt while that depends on an answer.
+pub data Caveat { kind: CaveatKind, words: Text }
+pub type CaveatKind = unreachable | shut_off | in_doubt
 
 pub fn part_name(number: Int) -> Text { "Part {address.column_name(number)}" }
 
@@ -101,17 +103,19 @@ pub fn Speaker.settings(self, keys: [Text]) -> Phrase {
   listed(keys.map(key => marked(@glossary.name_for(key) else @tree.labels[key], :name)), "and")
 }
 
-// What's said in place of "Unreachable" or "Not reached", while that depends on an answer.
-pub fn Speaker.doubt(self, branch: Branch) -> Text? {
-  names = branch.doubts()
-  if names.is_empty() { return none }
-  fate = if branch.standing is :shut_off(_) {
-    "not be reached with these settings"
-  } else {
-    "be unreachable"
+// The tree, Amounts and the handover note all mark a branch with this.
+pub fn Speaker.caveat(self, branch: Branch) -> Caveat? {
+  match branch.standing {
+    :open => none
+    :unreachable([]) => Caveat { kind: :unreachable, words: "Unreachable" }
+    :shut_off([]) => Caveat { kind: :shut_off, words: "Not reached with these settings" }
+    :unreachable(names) => @doubt("be unreachable", names)
+    :shut_off(names) => @doubt("not be reached with these settings", names)
   }
+}
 
-  "Would {fate} if {text_of(@one_cell_each(names))}"
+fn Speaker.doubt(self, fate: Str, names: [Text]) -> Caveat {
+  Caveat { kind: :in_doubt, words: "Would {fate} if {text_of(@one_cell_each(names))}" }
 }
 
 // Says that a test gives this answer.

@@ -6,7 +6,7 @@ import ./advice { advise }
 import ./constants { constants }
 import ./copying { OwnRow, moves }
 import ./distance { Distances, in_words }
-import ./english { Speaker, not_reached, part_name }
+import ./english { Speaker, part_name }
 import ./findings { findings }
 import ./glossary { mentions }
 import ./phrase { listed, plain, text_of }
@@ -157,15 +157,7 @@ fn add_choice(edit lines: List<Text>, speaker: Speaker, id: Int, indent: Str) {
   for position, branch_id in choice.branches {
     branch = speaker.tree.branches[branch_id]
     number = branch.outcome.map(outcome => "({outcome}) ") else ""
-    mark: Text? = if branch.is_unreachable() {
-      "Unreachable"
-    } else if branch.is_shut_off() {
-      not_reached
-    } else {
-      speaker.doubt(branch)
-    }
-
-    warning = mark.map(it => " [{it}]") else ""
+    warning = speaker.caveat(branch).map(it => " [{it.words}]") else ""
     lines.push("{indent}{number}{text_of(speaker.branch(branch, position == 0))}{warning}")
     for inner in branch.choices() { add_choice(edit lines, speaker, inner, "{indent}    ") }
   }

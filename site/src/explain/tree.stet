@@ -47,14 +47,6 @@ pub fn Branch.is_unreachable(self) -> Bool { @standing is :unreachable([]) }
 
 pub fn Branch.is_shut_off(self) -> Bool { @standing is :shut_off([]) }
 
-// If it isn't known to be either, the names that would make it so by being one cell each.
-pub fn Branch.doubts(self) -> List<Text> {
-  match @standing {
-    :open => []
-    :unreachable(names) | :shut_off(names) => names
-  }
-}
-
 // Where its test and its outcome are in the formula.
 pub fn Branch.spans(self) -> List<Span> {
   var spans = List<Span>()

@@ -155,7 +155,8 @@ test "a doubt is raised just where one cell for each name shuts an outcome, and 
     expect (branch.impasse is none) == reached.has(number)
     if branch.impasse is none { continue }
 
-    names = branch.doubts().map(key => tree.asked_names[key])
+    :unreachable(keys) = branch.standing else panic("it has an impasse, and no settings")
+    names = keys.map(key => tree.asked_names[key])
     expect not puzzle.reached(names).has(number)
     settled = Tree(puzzle.text(), answers: answered(names, :one_cell))
     expect settled.branches.all(it => it.outcome != number or it.is_unreachable())

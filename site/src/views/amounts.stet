@@ -1,11 +1,12 @@
 // A chart for each amount that the formula tests, with a bar for each outcome.
-import ../explain/english { Speaker, not_reached }
+import ../explain/english { Speaker }
 import ../explain/limits { requirement, subject_name }
 import ../explain/number_line { Lane, NumberLine, number_lines }
 import ../explain/phrase { text_of }
 import ../explain/tree { Tree }
 import ../logic/interval { Bound }
 import ../state
+import ./caveat { badge_tone }
 import ./sentence { Sentence }
 
 pub view Amounts(tree: Tree) {
@@ -139,14 +140,9 @@ view Bars(tree: Tree, line: NumberLine, lane: Lane) {
   live said = requirement(Speaker { tree, glossary: state.glossary }, line.subject, lane.values)
 
   branch = tree.branches[lane.branch]
-  doubt = Speaker { tree, glossary: state.glossary }.doubt(branch)
 
-  if branch.is_unreachable() {
-    <span class="badge danger">"Unreachable"</span>
-  } else if branch.is_shut_off() {
-    <span class="badge not-reached">{not_reached}</span>
-  } else if doubt is some(words) {
-    <span class="badge warning">{words}</span>
+  if Speaker { tree, glossary: state.glossary }.caveat(branch) is some(caveat) {
+    <span class="badge {badge_tone(caveat.kind)}">{caveat.words}</span>
   } else if not branch.taken.reach.is_exact {
     <span class="badge">"Too many combinations to chart"</span>
   } else {

@@ -1,10 +1,11 @@
 // The decision tree.
 import ../explain/advice { Advice, tally }
-import ../explain/english { Speaker, not_reached, part_name }
+import ../explain/english { Speaker, part_name }
 import ../explain/limits { ways_to }
 import ../explain/phrase { Phrase }
 import ../explain/tree { Branch, Tree }
 import ../state
+import ./caveat { badge_tone }
 import ./sentence { Sentence }
 
 const ways_shown = 3
@@ -58,7 +59,7 @@ view Choice(tree: Tree, id: Int, trail: [Int], advice: [Advice]) {
 }
 
 view Arm(tree: Tree, branch: Branch, is_first: Bool, is_taken: Bool, advice: [Advice]) {
-  live doubt = Speaker { tree, glossary: state.glossary }.doubt(branch)
+  live caveat = Speaker { tree, glossary: state.glossary }.caveat(branch)
 
   <div
     id="branch-{branch.id}"
@@ -75,9 +76,10 @@ view Arm(tree: Tree, branch: Branch, is_first: Bool, is_taken: Bool, advice: [Ad
       <p class="sentence">
         <Sentence phrase={Speaker { tree, glossary: state.glossary }.branch(branch, is_first)}/>
       </p>
-      if @doubt is some(said) {
-        <p class="remark doubt">"{said}."</p>
-      } else if branch.outcome is not none and branch.standing is :open {
+      // A doubt is too long for a badge.
+      if @caveat is some(doubt) and doubt.kind is :in_doubt {
+        <p class="remark doubt">"{doubt.words}."</p>
+      } else if branch.outcome is not none and @caveat is none {
         <Ways tree={tree} branch={branch}/>
       }
       for i, item in advice key i {
@@ -87,13 +89,11 @@ view Arm(tree: Tree, branch: Branch, is_first: Bool, is_taken: Bool, advice: [Ad
         </p>
       }
     </div>
-    if branch.is_unreachable() {
-      <span class="badge danger">"Unreachable"</span>
-    } else if branch.is_shut_off() {
-      <span class="badge not-reached">{not_reached}</span>
+    if @caveat is some(certain) and certain.kind is not :in_doubt {
+      <span class="badge {badge_tone(certain.kind)}">{certain.words}</span>
     } else if is_taken and branch.outcome is not none {
       <span class="badge success">"Your values"</span>
-    } else if branch.outcome is some(number) and @doubt is none {
+    } else if branch.outcome is some(number) and @caveat is none {
       <button
         class="ghost small"
         aria-label="Try outcome {number}"
