@@ -35,9 +35,10 @@ pub fn advise(speaker: Speaker, finding: Finding) -> Advice {
   names = finding.if_one_cell
   supposing: Phrase? = if names.is_empty() { none } else { speaker.one_cell_each(names) }
   var (title, reason) = match finding.problem {
-    :unreachable(causes) => dead_end(speaker, branch, causes, supposing)
+    :unreachable(causes) =>
+      (unreachable_title(tree, branch, supposing), why_impossible(speaker, causes, supposing))
     :shut_off(causes) =>
-      (shut_off_title(tree, branch, supposing), dead_end(speaker, branch, causes, supposing).1)
+      (shut_off_title(tree, branch, supposing), why_impossible(speaker, causes, supposing))
     :hidden(test, answer, causes) => hidden(speaker, branch, test, answer, causes, supposing)
     :crack(subject, amounts) => (
       "{outcomes_under(tree, branch)} gets what slips between two tests",
@@ -78,35 +79,13 @@ pub fn advise(speaker: Speaker, finding: Finding) -> Advice {
   }
 }
 
-fn dead_end(
-  speaker: Speaker,
-  branch: Branch,
-  causes: [Cause],
-  supposing: Phrase?,
-) -> (Text, Phrase) {
-  outcomes = outcomes_under(speaker.tree, branch)
-  known = causes[..causes.size - 1]
-  last = fact(speaker, causes[causes.size - 1])
+fn unreachable_title(tree: Tree, branch: Branch, supposing: Phrase?) -> Text {
+  outcomes = outcomes_under(tree, branch)
   if supposing is some(supposed) {
-    return (
-      "{outcomes} would be unreachable if {text_of(supposed)}",
-      suppose(speaker, known, supposed, fill("be impossible that _", [last])),
-    )
+    return "{outcomes} would be unreachable if {text_of(supposed)}"
   }
 
-  reason = catch_all_reason(speaker.tree, causes)
-    else conclude(speaker, known, fill("impossible that _", [last]))
-  ("{outcomes} can never be reached", reason)
-}
-
-fn catch_all_reason(tree: Tree, causes: [Cause]) -> Phrase? {
-  [cause] = causes else return none
-  if not tree.branches[cause.asker].is_catch_all { return none }
-  written = (try tree.branches[cause.asker].test).span.of(tree.source)
-  fill(
-    "It comes after the catch-all _, which always passes, and so takes everything that's left.",
-    [marked(written, :figure)],
-  )
+  "{outcomes} can never be reached"
 }
 
 fn shut_off_title(tree: Tree, branch: Branch, supposing: Phrase?) -> Text {
@@ -117,6 +96,27 @@ fn shut_off_title(tree: Tree, branch: Branch, supposing: Phrase?) -> Text {
 
   verb = if numbers_under(tree, branch).size > 1 { "are" } else { "is" }
   "{outcomes} {verb} not reached with these settings"
+}
+
+fn why_impossible(speaker: Speaker, causes: [Cause], supposing: Phrase?) -> Phrase {
+  known = causes[..causes.size - 1]
+  last = fact(speaker, causes[causes.size - 1])
+  if supposing is some(supposed) {
+    return suppose(speaker, known, supposed, fill("be impossible that _", [last]))
+  }
+
+  catch_all_reason(speaker.tree, causes)
+    else conclude(speaker, known, fill("impossible that _", [last]))
+}
+
+fn catch_all_reason(tree: Tree, causes: [Cause]) -> Phrase? {
+  [cause] = causes else return none
+  if not tree.branches[cause.asker].is_catch_all { return none }
+  written = (try tree.branches[cause.asker].test).span.of(tree.source)
+  fill(
+    "It comes after the catch-all _, which always passes, and so takes everything that's left.",
+    [marked(written, :figure)],
+  )
 }
 
 fn hidden(

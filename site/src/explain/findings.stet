@@ -7,8 +7,8 @@ import ../logic/interval { Interval }
 import ../logic/value { Amount, Operator, opposite }
 import ./arms { is_fallback }
 import ./blame { settings_behind }
-import ./impasse { impasse_in, is_certain }
-import ./tree { Branch, Tree, Way }
+import ./impasse { Impasse, impasse_in, is_certain }
+import ./tree { Branch, Choice, Tree, Way }
 
 // Weighing each comparison against the others in its test is slow if the test has more than this.
 const max_neighbors = 8
@@ -90,26 +90,24 @@ fn dead_end(tree: Tree, branch: Branch) -> Finding? {
     else panic("every branch is in a choice")
   outer = choice.impasse
   if is_certain(outer) or (outer is not none and not is_certain(branch.impasse)) { return none }
+  after_catch_all(tree, choice, branch) else contradiction(tree, branch, impasse)
+}
 
-  // A catch-all is reason enough, even if the tests before it leave nothing over.
-  if choice.branches.first_where(id => id < branch.id and tree.branches[id].is_catch_all)
-      is some(asker) {
-    return Finding { branch: branch.id, problem: :unreachable([Cause { asker, answer: false }]) }
-  }
+// A catch-all is reason enough, even if the tests before it leave nothing over.
+fn after_catch_all(tree: Tree, choice: Choice, branch: Branch) -> Finding? {
+  asker = try choice.branches.first_where(id => id < branch.id and tree.branches[id].is_catch_all)
+  Finding { branch: branch.id, problem: :unreachable([Cause { asker, answer: false }]) }
+}
 
+fn contradiction(tree: Tree, branch: Branch, impasse: Impasse) -> Finding {
   positions = impasse.way.reach.contradiction()
   blamed = causes(impasse.way, positions)
-  found = Finding {
-    branch: branch.id,
-    problem: :unreachable(blamed),
-    if_one_cell: impasse.if_one_cell,
-  }
-
-  if branch.standing is not :shut_off(_) { return found }
+  is_shut_off = branch.standing is :shut_off(_)
   Finding {
-    ..found,
-    problem: :shut_off(blamed),
-    settings: blamed_settings(tree, impasse.way, positions),
+    branch: branch.id,
+    problem: if is_shut_off { :shut_off(blamed) } else { :unreachable(blamed) },
+    if_one_cell: impasse.if_one_cell,
+    settings: if is_shut_off { blamed_settings(tree, impasse.way, positions) } else { [] },
   }
 }
 
