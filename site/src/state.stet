@@ -58,6 +58,10 @@ fn read(text: Str, given: Map<Text, Extent>, kept: Settings) -> Reading {
   }
 }
 
+// What the tree's speaker says, with the names and values that have been given. A speaker borrows
+// those, so it can't be returned, and passing one from view to view redraws more at each key.
+pub fn say<T: Owned>(tree: Tree, words: fn(Speaker) -> T) -> T { words(Speaker { tree, glossary: @glossary }) }
+
 pub fn point_at(spans: [Span]) { @pointed_at = spans }
 
 pub fn show_section(chosen: Section) {
@@ -113,7 +117,7 @@ pub fn try_value(key: Str, typed: Str) {
 }
 
 pub fn try_branch(tree: Tree, branch: Branch) {
-  found = values_leading_to(Speaker { tree, glossary: @glossary }, branch) else return toasts.show(
+  found = say(tree, it => values_leading_to(it, branch)) else return toasts.show(
     "The page couldn't pick values for that one. Type some that fit its conditions."
   )
 

@@ -1,5 +1,4 @@
 // A chart for each amount that the formula tests, with a bar for each outcome.
-import ../explain/english { Speaker }
 import ../explain/limits { requirement, subject_name }
 import ../explain/number_line { Lane, NumberLine, number_lines }
 import ../explain/phrase { text_of }
@@ -34,7 +33,7 @@ pub view Amounts(tree: Tree) {
     <div class="row subjects" role="group" aria-label="Amount to chart">
       for i, option in @lines {
         <button aria-pressed={option.subject == line.subject} on.click={@chosen = i}>
-          {option.title(Speaker { tree, glossary: state.glossary })}
+          {state.say(tree, it => option.title(it))}
         </button>
       }
     </div>
@@ -43,7 +42,7 @@ pub view Amounts(tree: Tree) {
 }
 
 view Chart(tree: Tree, line: NumberLine, trail: [Int]) {
-  live name = subject_name(Speaker { tree, glossary: state.glossary }, line.subject)
+  live name = state.say(tree, it => subject_name(it, line.subject))
   live stop = line.stop_of_value(tree.catalog.subjects[line.subject].tried(state.trial)) catch _ {
     none
   }
@@ -82,12 +81,12 @@ view Axis(tree: Tree, line: NumberLine, name: Str, stop: Int?) {
 
   fn try_stop(chosen: Int) {
     (some(key), some(amount)) = (@input, line.amount_at(chosen)) else return
-    state.try_value(key, line.typed_for(Speaker { tree, glossary: state.glossary }, amount))
+    state.try_value(key, state.say(tree, it => line.typed_for(it, amount)))
   }
 
   <div class="track">
     for i, threshold in line.thresholds key i {
-      label = line.label(Speaker { tree, glossary: state.glossary }, threshold)
+      label = state.say(tree, it => line.label(it, threshold))
       <span class="tick" style.left="{line.percent(2 * i + 1)}%">
         if @input is none {
           {label}
@@ -130,18 +129,18 @@ view Caption(tree: Tree, line: NumberLine, lane: Lane) {
       </button>
     }
     <div>
-      <Sentence phrase={Speaker { tree, glossary: state.glossary }.outcome(branch)}/>
-      <small>{text_of(line.proviso(Speaker { tree, glossary: state.glossary }, lane))}</small>
+      <Sentence phrase={state.say(tree, it => it.outcome(branch))}/>
+      <small>{text_of(state.say(tree, it => line.proviso(it, lane)))}</small>
     </div>
   </div>
 }
 
 view Bars(tree: Tree, line: NumberLine, lane: Lane) {
-  live said = requirement(Speaker { tree, glossary: state.glossary }, line.subject, lane.values)
+  live said = state.say(tree, it => requirement(it, line.subject, lane.values))
 
   branch = tree.branches[lane.branch]
 
-  if Speaker { tree, glossary: state.glossary }.caveat(branch) is some(caveat) {
+  if state.say(tree, it => it.caveat(branch)) is some(caveat) {
     <span class="badge {badge_tone(caveat.kind)}">{caveat.words}</span>
   } else if not branch.taken.reach.is_exact {
     <span class="badge">"Too many combinations to chart"</span>
@@ -167,9 +166,7 @@ view Bars(tree: Tree, line: NumberLine, lane: Lane) {
 view End(tree: Tree, line: NumberLine, bound: Bound?) {
   if bound is some(end) {
     <span class="dot" class.included={end.is_included}>
-      <span class="amount">
-        {line.label(Speaker { tree, glossary: state.glossary }, end.amount)}
-      </span>
+      <span class="amount">{state.say(tree, it => line.label(it, end.amount))}</span>
     </span>
   } else {
     <span class="arrow"></span>

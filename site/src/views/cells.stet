@@ -1,7 +1,6 @@
 // Where a person names the cells, tries values in them, and marks the settings.
 import extra/data_table
 
-import ../explain/english { Speaker }
 import ../explain/glossary { Mention, mentions }
 import ../explain/readings { date_remark, is_failed_number }
 import ../explain/tree { Tree }
@@ -21,8 +20,8 @@ pub view Cells(tree: Tree) {
     page_size: max(@rows.size, 1),
   })
 
-  live answer = verdict(Speaker { tree, glossary: state.glossary })
-  live warnings = rounding_warnings(Speaker { tree, glossary: state.glossary })
+  live answer = state.say(tree, verdict)
+  live warnings = state.say(tree, rounding_warnings)
 
   <section class="stack">
     <header class="row">

@@ -1,6 +1,6 @@
 // The decision tree.
 import ../explain/advice { Advice, tally }
-import ../explain/english { Speaker, part_name }
+import ../explain/english { part_name }
 import ../explain/limits { ways_to }
 import ../explain/phrase { Phrase }
 import ../explain/tree { Branch, Tree }
@@ -12,7 +12,7 @@ const ways_shown = 3
 
 pub view Decisions(tree: Tree, advice: [Advice]) {
   live trail = tree.trail(state.trial)
-  live overall = Speaker { tree, glossary: state.glossary }.overall()
+  live overall = state.say(tree, it => it.overall())
 
   if not tree.choices.is_empty() {
     <p class="lead">"{tally(tree)} Read from the top: the first test that passes wins."</p>
@@ -59,7 +59,7 @@ view Choice(tree: Tree, id: Int, trail: [Int], advice: [Advice]) {
 }
 
 view Arm(tree: Tree, branch: Branch, is_first: Bool, is_taken: Bool, advice: [Advice]) {
-  live caveat = Speaker { tree, glossary: state.glossary }.caveat(branch)
+  live caveat = state.say(tree, it => it.caveat(branch))
 
   <div
     id="branch-{branch.id}"
@@ -74,7 +74,7 @@ view Arm(tree: Tree, branch: Branch, is_first: Bool, is_taken: Bool, advice: [Ad
     if branch.outcome is some(number) { <span class="outcome-number">"{number}"</span> }
     <div class="words">
       <p class="sentence">
-        <Sentence phrase={Speaker { tree, glossary: state.glossary }.branch(branch, is_first)}/>
+        <Sentence phrase={state.say(tree, it => it.branch(branch, is_first))}/>
       </p>
       // A doubt is too long for a badge.
       if @caveat is some(doubt) and doubt.kind is :in_doubt {
@@ -106,7 +106,7 @@ view Arm(tree: Tree, branch: Branch, is_first: Bool, is_taken: Bool, advice: [Ad
 }
 
 view Ways(tree: Tree, branch: Branch) {
-  live ways = ways_to(Speaker { tree, glossary: state.glossary }, branch)
+  live ways = state.say(tree, it => ways_to(it, branch))
 
   if not branch.taken.reach.is_exact {
     <p class="way">"Too many combinations lead here to list them."</p>

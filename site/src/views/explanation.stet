@@ -4,7 +4,6 @@ import widgets/tabs
 import ../explain/advice { advise }
 import ../explain/constants { constants }
 import ../explain/copying
-import ../explain/english { Speaker }
 import ../explain/findings { findings }
 import ../explain/tree { Tree }
 import ../state { Section }
@@ -16,14 +15,14 @@ import ./problems { Problems }
 
 pub view Explanation(tree: Tree) {
   live found = findings(tree)
-  live advice = @found.map(finding => advise(Speaker { tree, glossary: state.glossary }, finding))
+  live advice = state.say(tree, it => @found.map(finding => advise(it, finding)))
   live moves: List<copying.Move> = if preview.distances is :usable(offset) {
     copying.moves(tree.formula, offset, state.own_row, settings: tree.settings())
   } else {
     []
   }
 
-  live buried = constants(Speaker { tree, glossary: state.glossary })
+  live buried = state.say(tree, constants)
 
   <tabs.Tabs
     id="sections"

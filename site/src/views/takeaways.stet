@@ -3,7 +3,6 @@ import browser
 import icons { Icon }
 import widgets/toasts
 
-import ../explain/english { Speaker }
 import ../explain/handover { handover_note }
 import ../state
 import ./preview
@@ -29,6 +28,6 @@ pub view SaveNote() {
 
 fn save_note() {
   :understood(tree) = state.reading else return
-  note = handover_note(Speaker { tree, glossary: state.glossary }, state.own_row, preview.distances)
+  note = state.say(tree, it => handover_note(it, state.own_row, preview.distances))
   Files.download(File([note], "formula-handover.txt"))
 }
