@@ -60,7 +60,9 @@ fn read(text: Str, given: Map<Text, Extent>, kept: Settings) -> Reading {
 
 // What the tree's speaker says, with the names and values that have been given. A speaker borrows
 // those, so it can't be returned, and passing one from view to view redraws more at each key.
-pub fn say<T: Owned>(tree: Tree, words: fn(Speaker) -> T) -> T { words(Speaker { tree, glossary: @glossary }) }
+pub fn say<T: Owned>(tree: Tree, words: fn(Speaker) -> T) -> T {
+  words(Speaker { tree, glossary: @glossary })
+}
 
 pub fn point_at(spans: [Span]) { @pointed_at = spans }
 
@@ -76,45 +78,28 @@ pub fn show_branch(id: Int) {
 
 pub fn set_formula(text: Str) {
   @pointed_at = []
-  offer_undo.stop()
-  @saved.change(it => it.set_formula(text))
+  change_work(it => it.set_formula(text))
 }
 
-pub fn set_name(key: Str, name: Str) {
-  offer_undo.stop()
-  @saved.change(it => it.glossary.notes.get_or_insert(key, Note {}).name = name)
-}
+pub fn set_name(key: Str, name: Str) { change_note(key, it => it.name = name) }
 
-pub fn set_extent(key: Str, extent: Extent) {
-  offer_undo.stop()
-  @saved.change(it => it.glossary.notes.get_or_insert(key, Note {}).extent = extent)
-}
+pub fn set_extent(key: Str, extent: Extent) { change_note(key, it => it.extent = extent) }
 
 pub fn mark_setting(key: Str, is_setting: Bool) {
-  offer_undo.stop()
-  @saved.change(it => it.glossary.notes.get_or_insert(key, Note {}).is_setting = is_setting)
+  change_note(key, it => it.is_setting = is_setting)
 }
 
-pub fn set_table(key: Str, pasted: Str) {
-  offer_undo.stop()
-  @saved.change(it => it.glossary.notes.get_or_insert(key, Note {}).table = pasted)
-}
+pub fn set_table(key: Str, pasted: Str) { change_note(key, it => it.table = pasted) }
 
 pub fn remove_table(key: Str) {
   var next = copy @saved.value
-  next.glossary.notes.get_or_insert(key, Note {}).table = ""
+  next.glossary.change_note(key, it => it.table = "")
   replace_work(next, "The table was removed.")
 }
 
-pub fn set_value(key: Str, typed: Str) {
-  offer_undo.stop()
-  @saved.change(it => it.glossary.notes.get_or_insert(key, Note {}).typed = typed)
-}
+pub fn set_value(key: Str, typed: Str) { change_note(key, it => it.typed = typed) }
 
-pub fn try_value(key: Str, typed: Str) {
-  offer_undo.stop()
-  @saved.change(it => it.glossary.try_value(key, typed))
-}
+pub fn try_value(key: Str, typed: Str) { change_work(it => it.glossary.try_value(key, typed)) }
 
 pub fn try_branch(tree: Tree, branch: Branch) {
   found = say(tree, it => values_leading_to(it, branch)) else return toasts.show(
@@ -127,10 +112,7 @@ pub fn try_branch(tree: Tree, branch: Branch) {
   )
 }
 
-pub fn set_row(row: Int?) {
-  offer_undo.stop()
-  @saved.change(it => it.row = row)
-}
+pub fn set_row(row: Int?) { change_work(it => it.row = row) }
 
 pub fn anchor(drifting: Move) {
   mended = Work { ..@saved.value, formula: with_anchor(@formula, drifting) }
@@ -159,6 +141,15 @@ pub fn show_earlier_work() {
 // Its Undo stays until the next change, since there's no other way back.
 pub fn clear_work() {
   replace_work(work.blank(), "The formula and its names were cleared.", undo_time: 0s)
+}
+
+fn change_note(key: Str, change: fn(edit Note)) {
+  change_work(it => it.glossary.change_note(key, change))
+}
+
+fn change_work(change: fn(edit Work)) {
+  offer_undo.stop()
+  @saved.change(change)
 }
 
 // Replaces the work, and offers to bring it back.

@@ -32,6 +32,10 @@ pub Glossary is Json
 
 pub fn Glossary.note(self, key: Str) -> Note { @notes.get(key) else Note {} }
 
+pub fn Glossary.change_note(edit self, key: Str, change: fn(edit Note)) {
+  change(edit @notes.get_or_insert(key, Note {}))
+}
+
 pub fn Glossary.name(self, expr: Expr) -> Text? { @name_for(standard_spelling(expr)) }
 
 pub fn Glossary.reference_name(self, reference: Reference) -> Text? {
