@@ -10,7 +10,7 @@ import ./english { Speaker, part_name }
 import ./findings { findings }
 import ./glossary { mentions }
 import ./phrase { listed, plain, text_of }
-import ./readings { date_remark, table_reading }
+import ./remarks { date_remark, table_remarks }
 import ./verdict { rounding_warnings, verdict }
 
 pub fn handover_note(speaker: Speaker, own_row: OwnRow, distances: Distances) -> Text {
@@ -127,9 +127,9 @@ fn tables(speaker: Speaker) -> List<Text> {
     lines.push("{titled(speaker, range)}:")
     lines.append(read_cells(pasted).map(row => "    {row.join("\t")}"))
     lines.append(speaker.tree.refusals(range))
-    reading = table_reading(speaker.tree, range, pasted)
-    if reading.text_warning is some(warning) { lines.push(warning) }
-    if reading.date_remark is some(remark) { lines.push(remark) }
+    said = table_remarks(speaker.tree, range, pasted)
+    if said.text_warning is some(warning) { lines.push(warning) }
+    if said.date_remark is some(remark) { lines.push(remark) }
   }
 
   lines

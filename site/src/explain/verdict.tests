@@ -4,7 +4,7 @@ import ../formula/entry { write_entry }
 import ../model/bridge { with_b2 }
 import ../model/cents { currency_signs, in_cents }
 import ../model/figures { one_of }
-import ./readings { is_failed_number }
+import ./remarks { is_failed_number }
 import ./tree { Tree }
 
 fn verdict_on(formula: Str, typed: Str) -> Verdict {

@@ -2,7 +2,7 @@
 import extra/data_table
 
 import ../explain/glossary { Mention, mentions }
-import ../explain/readings { date_remark, is_failed_number }
+import ../explain/remarks { date_remark, text_warning }
 import ../explain/tree { Tree }
 import ../explain/verdict { rounding_warnings, verdict }
 import ../state
@@ -117,8 +117,6 @@ view ValueField(mention: Mention) {
     on.focus={state.point_at(mention.spans)}
     on.blur={state.point_at([])}
   />
-  if is_failed_number(@typed) {
-    <small class="warning">"Read as text. For a number, type $1,500, 5% or 2025-06-30."</small>
-  }
+  if text_warning(@typed) is some(warning) { <small class="warning">{warning}</small> }
   if date_remark(@typed) is some(remark) { <small class="muted month-first">{remark}</small> }
 }

@@ -1,5 +1,5 @@
 // Where a person pastes the tables that the formula's lookups read.
-import ../explain/readings { table_reading }
+import ../explain/remarks { table_remarks }
 import ../explain/tree { Tree }
 import ../formula/tables { read_cells }
 import ../state
@@ -16,7 +16,7 @@ pub view Tables(tree: Tree) {
 view Pasted(tree: Tree, range: Str) {
   live pasted = state.glossary.note(range).table
   live rows = read_cells(@pasted).size
-  live reading = table_reading(tree, range, @pasted)
+  live said = table_remarks(tree, range, @pasted)
 
   written = tree.labels[range]
   spans = tree.lookups.filter(it => it.range == range).map(it => it.span)
@@ -47,7 +47,7 @@ view Pasted(tree: Tree, range: Str) {
       on.blur={state.point_at([])}
     ></textarea>
     for why in tree.refusals(range) { <p class="alert warning refusal">{why}</p> }
-    if @reading.text_warning is some(warning) { <p class="alert warning">{warning}</p> }
-    if @reading.date_remark is some(remark) { <small class="muted month-first">{remark}</small> }
+    if @said.text_warning is some(warning) { <p class="alert warning">{warning}</p> }
+    if @said.date_remark is some(remark) { <small class="muted month-first">{remark}</small> }
   </div>
 }

@@ -17,25 +17,34 @@ pub fn is_failed_number(typed: Str) -> Bool {
     and not typed.starts_with("'")
 }
 
+// It's said of a value box, where one types, and of a table's rows, which are written elsewhere.
+fn read_as_text(place: Str, verb: Str) -> Text {
+  "Read as text{place}. For a number, {verb} $1,500, 5% or 2025-06-30."
+}
+
+pub fn text_warning(typed: Str) -> Text? {
+  if is_failed_number(typed) { read_as_text("", "type") } else { none }
+}
+
 pub fn date_remark(typed: Str) -> Text? { "Read month first, as {try month_first_date(typed)}." }
 
 // What's said of the columns that the lookups read in a table.
-pub data TableReading { text_warning: Text? = none, date_remark: Text? = none }
+pub data TableRemarks { text_warning: Text? = none, date_remark: Text? = none }
 
-pub fn table_reading(tree: Tree, range: Str, pasted: Str) -> TableReading {
+pub fn table_remarks(tree: Tree, range: Str, pasted: Str) -> TableRemarks {
   lookups = tree.lookups.filter(it => it.range == range)
 
   // A table that's refused for these reasons may have any number of rows.
-  if lookups.all(it => it.refusal is some(:too_many_rows | :inside_let)) { return TableReading {} }
+  if lookups.all(it => it.refusal is some(:too_many_rows | :inside_let)) { return TableRemarks {} }
 
   columns = Set.of([1] + lookups.filter_map(it => it.column))
-  var reading = TableReading {}, rows = List<Int>()
+  var said = TableRemarks {}, rows = List<Int>()
   for i, row in read_cells(pasted) {
     cells = columns.keys().filter_map(column => row.get(column - 1).map(cell => Text(cell)))
     if cells.any(cell => is_failed_number(cell)) { rows.push(i + 1) }
     for cell in cells {
-      if reading.date_remark is none and month_first_date(cell) is some(date) {
-        reading.date_remark =
+      if said.date_remark is none and month_first_date(cell) is some(date) {
+        said.date_remark =
           "Dates with slashes are read month first, so {unicode.trim(cell)} is {date}."
       }
     }
@@ -43,8 +52,8 @@ pub fn table_reading(tree: Tree, range: Str, pasted: Str) -> TableReading {
 
   if not rows.is_empty() {
     numbers = text_of(listed(rows.map(row => plain("{row}")), "and"))
-    reading.text_warning = "Read as text in {if rows.size == 1 { "row" } else { "rows" }} {numbers}. For a number, write $1,500, 5% or 2025-06-30."
+    said.text_warning = read_as_text(" in {if rows.size == 1 { "row" } else { "rows" }} {numbers}", "write")
   }
 
-  reading
+  said
 }
