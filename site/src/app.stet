@@ -34,14 +34,14 @@ view Page() {
   <main class="desk">
     <div class="workings">
       <Editor/>
-      if state.reading is :understood(tree) {
+      if state.parsed is :understood(tree) {
         <Names tree={tree}/>
         <Cells tree={tree}/>
         <Tables tree={tree}/>
       }
     </div>
     <div class="explanation">
-      match state.reading {
+      match state.parsed {
         :understood(tree) => <Explanation tree={tree}/>
         :unreadable(_) => <Waiting title="This formula can't be read yet">
           "The place where it goes wrong is marked in red."

@@ -12,7 +12,7 @@ import ./formula/settings { Settings }
 import ./formula/syntax { Span, Unreadable }
 import ./work { Work }
 
-pub type Reading = empty | unreadable(Unreadable) | understood(Tree)
+pub type Parsed = empty | unreadable(Unreadable) | understood(Tree)
 
 pub table Section | title: Str {
   decisions       | "Decision tree"
@@ -35,9 +35,9 @@ pub live stated_row = @saved.value.row
 // rebuild it.
 live answers = @glossary.answers()
 live settings = @glossary.settings()
-pub live reading = read(@formula, @answers, @settings)
+pub live parsed = parse_formula(@formula, @answers, @settings)
 
-pub live guessed_row: OwnRow = if @reading is :understood(tree) {
+pub live guessed_row: OwnRow = if @parsed is :understood(tree) {
   likely_row(tree.formula, settings: tree.settings())
 } else {
   :unknown
@@ -51,9 +51,9 @@ pub var section = Section.decisions
 // The parts of the formula that belong to whatever is under the pointer, or has the focus.
 pub var pointed_at: List<Span> = []
 
-fn read(text: Str, given: Map<Text, Extent>, kept: Settings) -> Reading {
+fn parse_formula(text: Str, given: Map<Text, Extent>, kept: Settings) -> Parsed {
   if text.is_blank() { return :empty }
-  Reading.understood(Tree(text, answers: given, settings: kept)) catch problem {
+  Parsed.understood(Tree(text, answers: given, settings: kept)) catch problem {
     :unreadable(problem)
   }
 }

@@ -40,11 +40,11 @@ pub fn advise(speaker: Speaker, finding: Finding) -> Advice {
     :shut_off(causes) =>
       (shut_off_title(tree, branch, supposing), why_impossible(speaker, causes, supposing))
     :hidden(test, answer, causes) => hidden(speaker, branch, test, answer, causes, supposing)
-    :crack(subject, amounts) => (
+    :gap(subject, amounts) => (
       "{outcomes_under(tree, branch)} gets what slips between two tests",
       fill("Neither test covers the case where _, so that ends up here.", [
         requirement(speaker, subject, ValueSet { pieces: [:amounts(amounts)] })
-          else panic("a crack has two ends"),
+          else panic("a gap has two ends"),
       ]),
     )
     :quoted_number(test) => (
@@ -206,7 +206,7 @@ fn spans(tree: Tree, finding: Finding) -> List<Span> {
     :hidden(test, _, causes) =>
       test_spans(tree, causes.filter(cause => cause.asker != finding.branch)) + [test.span]
     :quoted_number(test) => [test.span]
-    :crack(subject, amounts) =>
+    :gap(subject, amounts) =>
       edges(tree, tree.branches[finding.branch], subject, amounts).map(edge => edge.span)
     :no_otherwise => {
       last = tree.branches[finding.branch].taken.askers.last() else return []

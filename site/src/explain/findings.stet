@@ -13,6 +13,12 @@ import ./tree { Branch, Choice, Tree, Way }
 // Weighing each comparison against the others in its test is slow if the test has more than this.
 const max_neighbors = 8
 
+// A gap looks like a slip if it's no wider than a step from one whole dollar or day to the next,
+// and is small beside its upper threshold. So 49 to 50 is a slip, but 9 to 10 is a tier of its own,
+// and so is 10% to 15%.
+const max_gap_width = 1.0
+const min_widths_in_threshold = 50.0
+
 // A branch's test, and the answer that it must have given.
 pub data Cause { asker: Int, answer: Bool }
 
@@ -23,7 +29,7 @@ pub type Problem =
   // Earlier tests have settled a comparison's answer, perhaps with help from the rest of its own.
   | hidden(test: Expr, answer: Bool, causes: List<Cause>)
   // A few amounts slip between two tests.
-  | crack(subject: Int, amounts: Interval)
+  | gap(subject: Int, amounts: Interval)
   | quoted_number(test: Expr)
   | no_otherwise
 
@@ -39,10 +45,10 @@ pub data Finding {
 pub fn findings(tree: Tree) -> List<Finding> {
   bare = tree.bare else return found_in(tree)
 
-  // A crack is told in real amounts. Whatever else is wrong without the settings is wrong with any.
-  lasting = found_in(bare.value).filter(it => it.problem is not :crack(_, _))
+  // A gap is told in real amounts. Whatever else is wrong without the settings is wrong with any.
+  lasting = found_in(bare.value).filter(it => it.problem is not :gap(_, _))
   for_now = found_in(tree).filter(it => match it.problem {
-    :shut_off(_) | :crack(_, _) => true
+    :shut_off(_) | :gap(_, _) => true
     :hidden(test, _, _) => not lasting.any(
       other => other.branch == it.branch and other.problem is :hidden(told, _, _) and told == test
     )
@@ -71,7 +77,7 @@ fn found_in(tree: Tree) -> List<Finding> {
     )
     if not is_told { found.append(hidden_thresholds(tree, branch)) }
 
-    found.append(cracks(tree, branch))
+    found.append(gaps(tree, branch))
     var problems = quoted_numbers(tree, branch)
     if is_fallback(branch.result) { problems.push(:no_otherwise) }
     found.append(problems.map(problem => Finding { branch: branch.id, problem }))
@@ -175,20 +181,20 @@ fn settled(way: Way, asker: Int, comparison: Comparison) -> Bool? {
   if possible is [answer] { answer } else { none }
 }
 
-fn cracks(tree: Tree, branch: Branch) -> List<Finding> {
+fn gaps(tree: Tree, branch: Branch) -> List<Finding> {
   reach = branch.taken.reach
   var found = List<Finding>()
   if branch.outcome is none or not reach.is_exact { return found }
   for case in reach.cases {
     for subject, values in case.limits {
       for interval in values.intervals() {
-        crack = Problem.crack(subject, interval)
-        if not is_crack(interval, subject, reach.route) or found.any(it => it.problem == crack) {
+        gap = Problem.gap(subject, interval)
+        if not is_gap(interval, subject, reach.route) or found.any(it => it.problem == gap) {
           continue
         }
 
         settings = settings_in_thresholds(tree.settings(), edges(tree, branch, subject, interval))
-        found.push(Finding { branch: branch.id, problem: crack, settings })
+        found.push(Finding { branch: branch.id, problem: gap, settings })
       }
     }
   }
@@ -212,7 +218,7 @@ fn settings_in_thresholds(settings: Settings, tests: [Expr]) -> List<Text> {
 }
 
 // Either 500 itself, between <500 and >500, or what's between 499 and 500, with or without those.
-fn is_crack(interval: Interval, subject: Int, route: [Step]) -> Bool {
+fn is_gap(interval: Interval, subject: Int, route: [Step]) -> Bool {
   (some(low), some(high)) = (interval.low, interval.high) else return false
   ends = [low.amount, high.amount]
 
@@ -226,9 +232,9 @@ fn is_crack(interval: Interval, subject: Int, route: [Step]) -> Bool {
   // Years and codes are matched exactly, and nothing comes between them.
   if operators.all(operator => operator is :equal) { return false }
   distance(low.amount, high.amount) is some(width)
-    and width <= 1.0
-    and to_amount(width * 50.0) is some(fifty_widths)
-    and fifty_widths <= high.amount.abs()
+    and width <= max_gap_width
+    and to_amount(width * min_widths_in_threshold) is some(least_threshold)
+    and least_threshold <= high.amount.abs()
 }
 
 // The operators with which these steps compare a subject with one threshold. NOT(B2>5) has <=.

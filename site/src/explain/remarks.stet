@@ -52,7 +52,8 @@ pub fn table_remarks(tree: Tree, range: Str, pasted: Str) -> TableRemarks {
 
   if not rows.is_empty() {
     numbers = text_of(listed(rows.map(row => plain("{row}")), "and"))
-    said.text_warning = read_as_text(" in {if rows.size == 1 { "row" } else { "rows" }} {numbers}", "write")
+    said.text_warning =
+      read_as_text(" in {if rows.size == 1 { "row" } else { "rows" }} {numbers}", "write")
   }
 
   said

@@ -34,14 +34,14 @@ pub fn Subject.if_skipped(self) -> Bool? {
 pub fn Subject.tried(self, trial: Trial) -> Value fails Stop {
   match self {
     :value(expr) => trial.value(expr)
-    :contest(first, second) => standing(trial.value(first), trial.value(second))
+    :contest(first, second) => contest_value(trial.value(first), trial.value(second))
     :question(expr, some(answer)) if is_cell(expr) and trial.value(expr) is :blank | :text(_) =>
       :truth(answer)
     :question(expr, _) => :truth(trial.passes(expr))
   }
 }
 
-fn standing(a: Value, b: Value) -> Value {
+fn contest_value(a: Value, b: Value) -> Value {
   :number(if compare(a, :under, b) { -1.0 } else if compare(a, :over, b) { 1.0 } else { 0.0 })
 }
 
@@ -91,34 +91,34 @@ pub fn Catalog.checks_on(self, subject: Int) -> List<Check> {
 }
 
 pub fn Catalog.add_test(edit self, test: Expr, if_skipped: Bool? = none) -> Condition {
-  if @read_settings(test, if_skipped) is some(reading) { return @add(test, reading) }
+  if @read_settings(test, if_skipped) is some(criterion) { return @add(test, criterion) }
   if @is_unknown_row(test) { return @add(test, as_question(test, none)) }
   if matched_test(test) is some((side, wanted)) {
     inner = @add_test(test.operands[side])
     return if wanted { inner } else { :inverse(inner) }
   }
 
-  reading = match test.form {
+  criterion = match test.form {
     :call("AND") => return @add_each(test.operands, true)
     :call("OR") => return @add_each(test.operands, false)
     :call("NOT") => return :inverse(@add_test(test.operands[0]))
-    :call("ISBLANK") if test.operands is [cell] and is_cell(cell) => Reading {
+    :call("ISBLANK") if test.operands is [cell] and is_cell(cell) => Criterion {
       subject: :value(cell),
       check: :is_blank,
     }
-    :is_amount => Reading { subject: :value(test.operands[0]), check: :is_amount }
+    :is_amount => Criterion { subject: :value(test.operands[0]), check: :is_amount }
     :call("ISNUMBER" | "ISTEXT" | "ISERROR" | "ISNA") => as_question(test, none)
     :comparison(operator) =>
       @read_comparison(test.operands[0], operator, test.operands[1]) else as_question(test, none)
     else => as_question(test, if_skipped)
   }
 
-  @add(test, reading)
+  @add(test, criterion)
 }
 
 // Getting past a test that always passes is a contradiction by itself.
 pub fn Catalog.add_catch_all(edit self, test: Expr) -> Condition {
-  @add(test, Reading { subject: :question(test, none), check: :fixed(true) })
+  @add(test, Criterion { subject: :question(test, none), check: :fixed(true) })
 }
 
 // Whether it tests a row of a table that could hold anything.
@@ -147,47 +147,47 @@ fn Catalog.add_each(edit self, tests: [Expr], needs_all: Bool) -> Condition {
 }
 
 // What a single test comes to. It passes when the check on its subject gives this answer.
-data Reading { subject: Subject, check: Check, answer: Bool = true }
+data Criterion { subject: Subject, check: Check, answer: Bool = true }
 
-spec fn Reading.passes(self, value: Value) -> Bool { @check.accepts(value) == @answer }
+spec fn Criterion.passes(self, value: Value) -> Bool { @check.accepts(value) == @answer }
 
 // When its subject has this value, it gives the answer that comparing a with b does.
-spec fn Reading.agrees(self, value: Value, a: Value, operator: Operator, b: Value) -> Bool {
+spec fn Criterion.agrees(self, value: Value, a: Value, operator: Operator, b: Value) -> Bool {
   if compare(a, operator, b) returns answer and without_capitals(value) returns checked {
     @passes(checked) == answer
   }
 }
 
-fn as_question(test: Expr, if_skipped: Bool?) -> Reading {
-  Reading { subject: :question(test, if_skipped), check: :is_truth(true) }
+fn as_question(test: Expr, if_skipped: Bool?) -> Criterion {
+  Criterion { subject: :question(test, if_skipped), check: :is_truth(true) }
 }
 
 // A test of settings alone goes just one way, as does one that every row of a lookup answers alike.
-fn Catalog.read_settings(self, test: Expr, if_skipped: Bool?) -> Reading? {
+fn Catalog.read_settings(self, test: Expr, if_skipped: Bool?) -> Criterion? {
   if @settings.answer_of_rows(test) is some(answer) {
-    return Reading { subject: :question(test, if_skipped), check: :fixed(answer) }
+    return Criterion { subject: :question(test, if_skipped), check: :fixed(answer) }
   }
 
   if not @settings.are_sole_inputs_of(test) { return none }
   subject = Subject.question(test, if_skipped)
   answer = subject.tried(@settings.cells) catch _ { return none }
-  Reading { subject, check: :fixed(answer == :truth(true)) }
+  Criterion { subject, check: :fixed(answer == :truth(true)) }
 }
 
-fn Catalog.read_comparison(self, left: Expr, operator: Operator, right: Expr) -> Reading? {
-  // Whatever its sides hold, the reading passes just when the comparison does.
-  claim if result is some(reading) {
+fn Catalog.read_comparison(self, left: Expr, operator: Operator, right: Expr) -> Criterion? {
+  // Whatever its sides hold, the criterion passes just when the comparison does.
+  claim if result is some(criterion) {
     match (@settings.value_of(left), @settings.value_of(right)) {
-      (none, some(b)) => identical(reading.subject, Subject.value(left))
-        and every a: Value { reading.agrees(a, a, operator, b) }
-      (some(a), none) => identical(reading.subject, Subject.value(right))
-        and every b: Value { reading.agrees(b, a, operator, b) }
+      (none, some(b)) => identical(criterion.subject, Subject.value(left))
+        and every a: Value { criterion.agrees(a, a, operator, b) }
+      (some(a), none) => identical(criterion.subject, Subject.value(right))
+        and every b: Value { criterion.agrees(b, a, operator, b) }
       else => every a: Value {
         every b: Value {
-          (identical(reading.subject, Subject.contest(left, right))
-              and if standing(a, b) returns value { reading.agrees(value, a, operator, b) })
-            or (identical(reading.subject, Subject.contest(right, left))
-              and if standing(b, a) returns value { reading.agrees(value, a, operator, b) })
+          (identical(criterion.subject, Subject.contest(left, right))
+              and if contest_value(a, b) returns value { criterion.agrees(value, a, operator, b) })
+            or (identical(criterion.subject, Subject.contest(right, left))
+              and if contest_value(b, a) returns value { criterion.agrees(value, a, operator, b) })
         }
       }
     }
@@ -206,18 +206,18 @@ fn Catalog.read_comparison(self, left: Expr, operator: Operator, right: Expr) ->
     (none, none) => {
       reversed = Subject.contest(right, left)
       if @number_of(reversed) is none {
-        return Reading { subject: :contest(left, right), check: :amount(operator, 0.0) }
+        return Criterion { subject: :contest(left, right), check: :amount(operator, 0.0) }
       }
 
-      Reading { subject: reversed, check: :amount(mirrored(operator), 0.0) }
+      Criterion { subject: reversed, check: :amount(mirrored(operator), 0.0) }
     }
   }
 }
 
-fn against_fixed(compared: Expr, operator: Operator, fixed: Value) -> Reading? {
+fn against_fixed(compared: Expr, operator: Operator, fixed: Value) -> Criterion? {
   subject = Subject.value(compared)
   check: Check = match fixed {
-    :number(threshold) => return Reading { subject, check: :amount(operator, threshold) }
+    :number(threshold) => return Criterion { subject, check: :amount(operator, threshold) }
     :text(text) => :is_text(folded(text))
     :truth(truth) => :is_truth(truth)
     :blank => return none
@@ -225,18 +225,18 @@ fn against_fixed(compared: Expr, operator: Operator, fixed: Value) -> Reading? {
 
   // The order of two texts depends on the spreadsheet's language, so only equality is followed.
   if operator is not (:equal | :not_equal) { return none }
-  Reading { subject, check, answer: operator is :equal }
+  Criterion { subject, check, answer: operator is :equal }
 }
 
-fn Catalog.add(edit self, test: Expr, reading: Reading) -> Condition {
-  // The condition asks what the reading does, of its own subject or of one with the same key. The
+fn Catalog.add(edit self, test: Expr, criterion: Criterion) -> Condition {
+  // The condition asks what the criterion does, of its own subject or of one with the same key. The
   // rows of a lookup may also share one that's equal, down to its place in the formula.
   claim @written.last()?.comparison.subject is some(asked)
     and @subjects.get(asked) is some(listed)
-    and (identical(listed, reading.subject)
-      or (listed.key() is some(key) and reading.subject.key() == key)
-      or (is_of_row(test) and listed == reading.subject))
-    and every world: World { result.holds(world) == reading.passes(world.value(asked)) }
+    and (identical(listed, criterion.subject)
+      or (listed.key() is some(key) and criterion.subject.key() == key)
+      or (is_of_row(test) and listed == criterion.subject))
+    and every world: World { result.holds(world) == criterion.passes(world.value(asked)) }
 
   // The earlier subjects keep their numbers.
   claim every i, earlier in old @subjects {
@@ -244,21 +244,21 @@ fn Catalog.add(edit self, test: Expr, reading: Reading) -> Condition {
   }
 
   number =
-    @number_of(reading.subject) else @sought_before(test, reading.subject) else @subjects.size
+    @number_of(criterion.subject) else @sought_before(test, criterion.subject) else @subjects.size
   if number == @subjects.size {
-    if reading.subject.key() is some(key) { @numbers[key] = number }
-    @subjects.push(reading.subject)
+    if criterion.subject.key() is some(key) { @numbers[key] = number }
+    @subjects.push(criterion.subject)
   }
 
-  comparison = Comparison { id: @written.size, subject: number, check: reading.check }
+  comparison = Comparison { id: @written.size, subject: number, check: criterion.check }
   @written.push(Written {
     comparison,
     expr: test,
-    passes_on: reading.answer,
+    passes_on: criterion.answer,
     unanswered: unanswered_names(test),
   })
 
-  if reading.answer { :single(comparison) } else { :inverse(:single(comparison)) }
+  if criterion.answer { :single(comparison) } else { :inverse(:single(comparison)) }
 }
 
 // A lookup works out what it seeks just once, so all its rows test the same value, steady or not.

@@ -8,6 +8,10 @@ import ../logic/value { Amount }
 import ./arms { has_outcomes }
 import ./subjects { Catalog }
 
+// Amounts that round to the same cent are under a cent apart, so any that are further needn't be
+// rounded, which is slow. The second cent allows for the error in subtracting them.
+const twin_distance = 0.02
+
 // It's always marked, since the cent that's shown lies to one side of the threshold. It has its
 // digits `in_full` if it couldn't otherwise be told from another.
 pub type Rounded { cents: Text, in_full: Text? }
@@ -36,7 +40,7 @@ pub fn rounded_threshold(
       if written.expr.operands.any(side => quotes(side, threshold, catalog.settings)) {
         return none
       }
-    } else if (other - threshold).abs() < 0.02 and to_cent(other) == to_cent(threshold) {
+    } else if (other - threshold).abs() < twin_distance and to_cent(other) == to_cent(threshold) {
       has_twin = true
     }
   }

@@ -61,7 +61,7 @@ pub fn distance(a: Amount, b: Amount) -> Amount? {
 }
 
 pub fn is_within_a_millionth(a: Amount, b: Amount) -> Bool {
-  distance(a, b) is some(gap) and gap < 0.000001
+  distance(a, b) is some(apart) and apart < 0.000001
 }
 
 fn places_in(amount: Amount) -> Int { -(amount.decimal_digits() else panic("it's finite")).1 }
@@ -75,10 +75,10 @@ expect rounded(-2.5, 0, :nearest) == -3.0
 expect rounded(1201.0, -2, :up) == 1300.0
 expect rounded(-1.99, 1, :down) == -1.9
 
-test "a gap is within a millionth just when it's less than one" (ten_millionths: i32) {
+test "amounts are close just when they're under a millionth apart" (ten_millionths: i32) {
   start = try Amount.of(F64.from_decimal(ten_millionths, -7))
-  for gap in [-11, -10, -9, 1, 9, 10, 11] {
-    end = try Amount.of(F64.from_decimal(Int(ten_millionths) + gap, -7))
-    expect is_within_a_millionth(start, end) == (gap.abs() < 10)
+  for apart in [-11, -10, -9, 1, 9, 10, 11] {
+    end = try Amount.of(F64.from_decimal(Int(ten_millionths) + apart, -7))
+    expect is_within_a_millionth(start, end) == (apart.abs() < 10)
   }
 }

@@ -102,6 +102,6 @@ fn Gate.passes(self, filling: [(Int, Int)]) -> Bool {
 }
 
 fn Part.passes(self, amount: Int) -> Bool {
-  standing = if amount < threshold { "<" } else if amount > threshold { ">" } else { "=" }
-  @sign.contains(standing) != @is_negated
+  true_sign = if amount < threshold { "<" } else if amount > threshold { ">" } else { "=" }
+  @sign.contains(true_sign) != @is_negated
 }

@@ -171,14 +171,14 @@ fn calculated(left: Held, sign: Str, right: Held) -> Held {
 
 // A sign such as <= passes if it has the character for how the two sides stand.
 pub fn compares(left: Held, sign: Str, right: Held) -> Bool {
-  sign.contains(standing(visible(left), visible(right)))
+  sign.contains(sign_between(visible(left), visible(right)))
 }
 
-fn standing(left: Held, right: Held) -> Text {
+fn sign_between(left: Held, right: Held) -> Text {
   (is_less, is_more) = match (left, right) {
     (:empty, :empty) => (false, false)
-    (:empty, _) => return standing(nothing_like(right), right)
-    (_, :empty) => return standing(left, nothing_like(left))
+    (:empty, _) => return sign_between(nothing_like(right), right)
+    (_, :empty) => return sign_between(left, nothing_like(left))
     (:number(a), :number(b)) => (a < b, a > b)
     (:text(a), :text(b)) => (a.lower_ascii() < b.lower_ascii(), a.lower_ascii() > b.lower_ascii())
     (:truth(a), :truth(b)) => (a < b, a > b)

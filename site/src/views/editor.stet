@@ -5,7 +5,7 @@ import ./takeaways { CopyFormula }
 
 // A textarea can't color its text, so it's transparent and lies over a colored copy.
 pub view Editor() {
-  live mistake: Span? = if state.reading is :unreadable(problem) { problem.span } else { none }
+  live mistake: Span? = if state.parsed is :unreadable(problem) { problem.span } else { none }
   live runs = coloring.runs(state.formula, @mistake)
 
   <section class="stack">
@@ -39,7 +39,7 @@ pub view Editor() {
         ></textarea>
       </div>
     </div>
-    if state.reading is :unreadable(problem) {
+    if state.parsed is :unreadable(problem) {
       <p class="alert danger" role="alert">{problem.message}</p>
     }
   </section>

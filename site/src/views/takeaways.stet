@@ -21,13 +21,13 @@ action copy_formula() {
 }
 
 pub view SaveNote() {
-  <button class="ghost" disabled={state.reading is not :understood(_)} on.click={save_note()}>
+  <button class="ghost" disabled={state.parsed is not :understood(_)} on.click={save_note()}>
     <Icon name={icons.download}/>"Save a handover note"
   </button>
 }
 
 fn save_note() {
-  :understood(tree) = state.reading else return
+  :understood(tree) = state.parsed else return
   note = state.say(tree, it => handover_note(it, state.own_row, preview.distances))
   Files.download(File([note], "formula-handover.txt"))
 }
