@@ -1,25 +1,16 @@
 import random
 
 import ../model/author { comparison_signs, whole, word }
-import ../model/bridge { answered, place_of, with_b2 }
+import ../model/bridge { place_of, with_b2 }
 import ../model/figures { one_of }
 import ../model/ranges { admits_range, any_range_test, cell_by_cell, many_cells }
 import ../model/reader { admits, typings }
 import ../model/sheet { Held, Sheet, Term, answer, built }
 import ../model/tiers { any_tiers }
-import ./glossary { Glossary }
+import ./answers { limits }
+import ./glossary { Glossary, Note }
 import ./phrase { text_of }
 import ./tree { Tree }
-
-// What leads to each outcome, with " | " between its different ways.
-fn limits(formula: Str) -> List<Text> {
-  tree = Tree(formula, answers: answered(["Costs", "Rates!Costs"], :several))
-  glossary = Glossary {}
-  tree.outcomes().map(id => {
-    ways = ways_to(Speaker { tree, glossary }, tree.branches[id])
-    ways.map(way => text_of(joined(way, "; "))).join(" | ")
-  })
-}
 
 test "each threshold is listed on the side that the formula puts it" {
   expect limits("IF(A1<10,1,IF(A1<=20,2,IF(A1<30,3,IF(A1>30,4,5))))") == [
@@ -42,7 +33,9 @@ expect limits("IF(A1>B1,1,IF(B1>A1,2,3))") == ["A1 is over B1", "A1 is under B1"
 expect limits("IF(OR(A1>5,ISTEXT(B1)),1,2)")
   == ["A1 is over 5 | A1 is at most 5; B1 is text", "A1 is at most 5; B1 is not text"]
 
-expect limits(`IF(A1>5,1,IF(A1="TBD",2,3))`) == ["A1 is over 5, or “TBD”", "", "A1 is at most 5"]
+expect limits(`IF(A1>5,1,IF(A1="TBD",2,3))`)
+  == ["A1 is over 5, or “TBD”", "unreachable", "A1 is at most 5"]
+
 expect limits(`IF(A1="",1,IF(A1<5,2,3))`) == ["A1 is blank", "A1 is under 5", "A1 is at least 5"]
 
 expect limits("IF(A1>DATE(2025,6,30),1,2)")
@@ -66,7 +59,7 @@ test "AND and OR of a range read differently through ABS, but not through SUM" {
 
 test "a test that's matched with TRUE is read as that test" {
   formula = each("SWITCH(TRUE,A1>5,1,A1>9,2,3)", "IF((A1>5)=TRUE,1,IF((A1<=9)=FALSE,2,3))")
-  expect limits(formula) == ["A1 is over 5", "", "A1 is at most 5"]
+  expect limits(formula) == ["A1 is over 5", "unreachable", "A1 is at most 5"]
 }
 
 test "the amounts listed for an outcome are just those that lead there" (seed: u32) {
@@ -93,14 +86,18 @@ test "however many cells are written, they're listed under just the outcome that
     written.push(frame.replace("_", one_of(edit rng, many_cells)))
   }
 
+  glossary = Glossary {
+    notes: Map.of(["COSTS", "RATES!COSTS"], key => (Text(key), Note { extent: :several })),
+  }
+
   for cells in written {
-    listed_for = limits("IF({outer.text(cells)},IF({inner.text(cells)},1,2),3)")
+    listed_for = limits("IF({outer.text(cells)},IF({inner.text(cells)},1,2),3)", glossary: glossary)
     for pair in 0..25 {
       amounts = [F64(1 + pair / 5), F64(1 + pair % 5)]
       taken = if not outer.passes(amounts) { 2 } else if inner.passes(amounts) { 0 } else { 1 }
       for outcome, way in listed_for {
-        is_listed =
-          not way.is_empty() and way.split_text("; ").list().all(it => admits_range(it, amounts))
+        is_listed = way is not ("" | "unreachable")
+          and way.split_text("; ").list().all(it => admits_range(it, amounts))
         expect is_listed == (outcome == taken)
       }
     }

@@ -4,13 +4,13 @@ import ../formula/parser { parse }
 import ../model/cents { currency_signs }
 import ../model/figures { one_of }
 import ../model/mixed { Mixer }
+import ./answers { verdict_on }
 import ./english { Speaker }
 import ./glossary { Note }
 import ./limits { ways_to }
 import ./number_line { number_lines }
 import ./phrase { text_of }
 import ./tree { Tree }
-import ./verdict { verdict }
 
 fn glossary_for(mixer: Mixer, are_settings: Bool) -> Glossary {
   var glossary = Glossary {}
@@ -23,17 +23,12 @@ fn glossary_for(mixer: Mixer, are_settings: Bool) -> Glossary {
   glossary
 }
 
-fn result_of(formula: Str, glossary: Glossary) -> Text {
-  tree = Tree(formula, settings: glossary.settings())
-  verdict(Speaker { tree, glossary }).result
-}
-
 test "a figure that's passed on keeps its unit, whatever else could have been" (seed: u32) {
   set_time_limit(120s)
   var mixer = Mixer { rng: random.new(seed) }
   figure = mixer.any_figure()
   formula = mixer.giving(figure, mixer.rng.below(4))
-  expect result_of(formula, glossary_for(mixer, false)) == figure
+  expect verdict_on(formula, glossary_for(mixer, false)).result == figure
 }
 
 test "so does a threshold, whatever else its cell is compared with" (seed: u32) {
@@ -78,7 +73,7 @@ test "scaling a figure by ratios keeps it money or plain, in any order and group
   }
 
   formula = mixer.product(factors)
-  expect result_of("ROUND(ABS({formula}),2)", glossary_for(mixer, false)) == "{sign}12"
+  expect verdict_on("ROUND(ABS({formula}),2)", glossary_for(mixer, false)).result == "{sign}12"
 }
 
 test "no order or grouping changes a product's unit, whatever it mixes" (seed: u32) {
@@ -98,7 +93,7 @@ fn with_some_figures(formula: Str) -> Text {
   var mixer = Mixer { rng: random.new(0) }
   for typed in ["£100", "$5", "3", "2025-06-30", ""] { _ = mixer.cell_with(typed) }
 
-  result_of(formula, glossary_for(mixer, false))
+  verdict_on(formula, glossary_for(mixer, false)).result
 }
 
 test "an outcome with no unit of its own takes that of the others, and changes no figure's own" {

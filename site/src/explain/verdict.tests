@@ -4,31 +4,26 @@ import ../formula/entry { write_entry }
 import ../model/bridge { with_b2 }
 import ../model/cents { currency_signs, in_cents }
 import ../model/figures { one_of }
+import ./answers { verdict_on }
 import ./remarks { is_failed_number }
-import ./tree { Tree }
-
-fn verdict_on(formula: Str, typed: Str) -> Verdict {
-  (tree, glossary) = (Tree(formula), with_b2(typed))
-  verdict(Speaker { tree, glossary })
-}
 
 test "a typed error acts as it would if it were written in the formula" {
   code = each("#N/A", "#DIV/0!", "#VALUE!", "#REF!", "#NAME?", "#NUM!", "#NULL!")
   for formula in [
     "B2", "B2&1", "IF(B2>5,1,2)", "IFERROR(B2,7)", "IFNA(B2,7)", "ISTEXT(B2)", "MAX(B2,1)",
   ] {
-    expect verdict_on(formula, " {code.lower_ascii()}")
-      == verdict_on(formula.replace("B2", code), "")
+    expect verdict_on(formula, with_b2(" {code.lower_ascii()}"))
+      == verdict_on(formula.replace("B2", code), with_b2(""))
   }
 
   expect not is_failed_number(code)
-  expect verdict_on("ISTEXT(B2)", write_entry(:text(code), :plain)).result == "TRUE"
+  expect verdict_on("ISTEXT(B2)", with_b2(write_entry(:text(code), :plain))).result == "TRUE"
 }
 
 test "a choice in IFERROR's second part is made only after an error" {
   formula = "IFERROR(10/B2,IF(C2>5,7,8))"
-  expect verdict_on(formula, "2") == Verdict { result: "5", remark: "" }
-  expect verdict_on(formula, "0") == Verdict { result: "8", remark: "by outcome 2" }
+  expect verdict_on(formula, with_b2("2")) == Verdict { result: "5", remark: "" }
+  expect verdict_on(formula, with_b2("0")) == Verdict { result: "8", remark: "by outcome 2" }
 }
 
 test "a result that's money is shown to the nearest cent, whatever its size and sign" (seed: u32) {
@@ -42,14 +37,16 @@ test "a result that's money is shown to the nearest cent, whatever its size and 
   for size in [any_digits, whole, whole + 1, whole + cent - 1]
       + [-1, 0, 1].map(step => whole + cent / 2 + step) {
     for digits in [size, -size] {
-      expect verdict_on("B2", "{sign}{digits}e-{places}").result == in_cents(sign, digits, places)
+      expect verdict_on("B2", with_b2("{sign}{digits}e-{places}")).result
+        == in_cents(sign, digits, places)
     }
   }
 }
 
 test "a share of some money comes to the cent that it does on paper" (cents: i32, mills: u8) {
   for rate in [Int(mills), 100, 500] {
-    expect verdict_on("B2*{rate}E-3", "${cents}e-2").result == in_cents("$", Int(cents) * rate, 5)
+    expect verdict_on("B2*{rate}E-3", with_b2("${cents}e-2")).result
+      == in_cents("$", Int(cents) * rate, 5)
   }
 }
 
@@ -68,11 +65,11 @@ test "only money is rounded, and only once it has all been worked out" {
     ("B2", "$999.995", "$1,000.00"),
     ("B2", "$1e21", "$1,000,000,000,000,000,000,000"),
   )
-  expect verdict_on(formula, typed).result == result
+  expect verdict_on(formula, with_b2(typed)).result == result
 }
 
 test "text in a formula, or after an apostrophe, isn't read by a sheet's formats" {
   text = each("$-", "7/1/2025")
-  expect verdict_on("\"{text}\"*2", "").result == "#VALUE!"
-  expect verdict_on("B2*2", "'{text}").result == "#VALUE!"
+  expect verdict_on("\"{text}\"*2", with_b2("")).result == "#VALUE!"
+  expect verdict_on("B2*2", with_b2("'{text}")).result == "#VALUE!"
 }
