@@ -3,13 +3,14 @@ import random
 import ../formula/names { Extent }
 import ../model/author { any_formula, comparison_signs }
 import ../model/bridge { answered, place_of }
-import ../model/figures { Figure, fixed_tests, one_of }
+import ../model/figures { Figure, one_of }
 import ../model/named { any_puzzle }
 import ../model/sheet
+import ../model/sketches { Sketch }
+import ../model/spellings { fixed_tests }
 import ../model/tiers { any_with_catch_all }
 import ./findings { findings }
 import ./glossary { Glossary }
-import ./made_up { Sketch }
 
 // The answer is about the name Cost. Any other is left unanswered.
 fn advice_on(formula: Str, cost: Extent = :one_cell) -> List<Advice> {

@@ -2,7 +2,7 @@ import random
 
 import ../formula/parser { parse }
 import ../formula/reference { Distance }
-import ../model/pasted { Address, Piece, any_distance, any_pasted, text_of }
+import ../model/references { Address, Piece, any_distance, any_with_references, text_of }
 
 fn copy_of(formula: Str, rows: Distance, columns: Distance = 0) -> Text {
   all_moves = moves(parse(formula), Offset { rows, columns }, :unknown)
@@ -64,14 +64,15 @@ test "in any copy, every $ keeps its place, the other parts move, and no other t
   seed: u32,
 ) {
   var rng = random.new(seed)
-  (pieces, down, right) = (any_pasted(edit rng), any_distance(edit rng), any_distance(edit rng))
+  (pieces, down, right) =
+    (any_with_references(edit rng), any_distance(edit rng), any_distance(edit rng))
   expect copy_of(text_of(pieces), down, columns: right)
     == text_of(pieces.map(piece => piece.copied(down, right)))
 }
 
 test "anchoring any reference adds its dollars, and changes no other text" (seed: u32) {
   var rng = random.new(seed), addresses = List<Address>()
-  pieces = any_pasted(edit rng)
+  pieces = any_with_references(edit rng)
   for piece in pieces {
     if piece is :address(found, _) and not addresses.has(found) { addresses.push(found) }
   }

@@ -1,7 +1,7 @@
 import ../model/bridge { with_b2 }
-import ../model/figures { fixed_tests }
 import ../model/reader { is_so, typings }
 import ../model/sheet
+import ../model/spellings { fixed_tests }
 import ../model/tiers { any_amount_test }
 import ./glossary { Note }
 

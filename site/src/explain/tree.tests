@@ -6,8 +6,8 @@ import ../model/author { any_backups, any_formula }
 import ../model/bridge { answered, place_of, trial_of }
 import ../model/named { any_puzzle, defined_names }
 import ../model/sheet { answer }
+import ../model/sketches { Sketch, all_sheets }
 import ../model/tiers { any_tiers }
-import ./made_up { Sketch, all_trials }
 
 // The outcomes as they're written, with a ! before each one that's unreachable.
 fn outline(formula: Str, answers: Map<Text, Extent> = Map()) -> Text {
@@ -67,7 +67,7 @@ test "values are listed under the outcome that the formula gives, and under no o
 ) {
   set_time_limit(120s)
   tree = Tree(sketch.formula())
-  for trial in all_trials() {
+  for trial in all_sheets().map(cells => trial_of(cells)) {
     result = trial.value(tree.formula) catch _ { continue }
     world = world_of(tree, trial)
     trail = tree.trail(trial)

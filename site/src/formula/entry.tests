@@ -1,7 +1,7 @@
 import random
 
-import ../model/figures { with_one_comma }
 import ../model/formats { any_shown, doubtful }
+import ../model/spellings { with_one_comma }
 
 expect read_entry(" $25,000.50 ") == Entry { value: :number(25000.5), unit: :money("$") }
 expect read_entry("-£3") == Entry { value: :number(-3.0), unit: :money("£") }

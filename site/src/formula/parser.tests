@@ -1,4 +1,4 @@
-import ../model/figures { with_one_comma }
+import ../model/spellings { with_one_comma }
 import ./spelling { standard_spelling }
 
 fn read(text: Str) -> Text {

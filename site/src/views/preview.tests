@@ -1,7 +1,7 @@
 import random
 import test_tabs { BrowserTab, css }
 
-import ../model/pasted { any_pasted, text_of }
+import ../model/references { any_with_references, text_of }
 import ./visitor { note_of, open_section, open_with, set_setting }
 
 with test_tabs
@@ -72,7 +72,7 @@ test "the page shows the right copy of a made-up formula, in every direction" {
   var rng = random.new(1)
   tab = open_preview()
   for (down, right) in [(2, 3), (-2, 3), (2, -3), (-2, -3), (-1, 0), (0, -1)] {
-    pieces = any_pasted(edit rng)
+    pieces = any_with_references(edit rng)
     tab.type("Formula", "")
     tab.paste("Formula", text_of(pieces))
     tab.type("Rows down", "{down}")

@@ -24,7 +24,7 @@ const lookalikes: List<Text> = [
   "Budget[a'[A1]", "Budget[A1']b]", `{1,2;"A1","}"}`,
 ]
 
-pub fn any_pasted(edit rng: Rng) -> List<Piece> {
+pub fn any_with_references(edit rng: Rng) -> List<Piece> {
   (opening, closing) = one_of(edit rng, [("=", ""), ("", ""), (" = ", "\n"), ("\{=", "}")])
   dialect = one_of(edit rng, Dialect.all)
   var pieces: List<Piece> = [:other(opening)]

@@ -1,7 +1,19 @@
-// Small formulas and values for generated tests. There are few cells and thresholds, so that they
-// often overlap, and the values include each threshold and something in each gap.
-import ../formula/evaluate { Trial }
-import ../logic/value { Operator, Value }
+// Small formulas, and every sheet that could tell their branches apart. There are few cells and
+// thresholds, so that they often overlap, and the sheets have each threshold and something between.
+//
+// author.tests makes richer formulas, but from a seed, and tries a sample of sheets on each. A
+// Sketch is a plain value, so one that fails is shrunk to the smallest that does, and it's tried on
+// every pair of values. It has no right answer, so it only checks that the page agrees with itself.
+import ./sheet { Held, Sheet }
+
+pub table Operator | symbol: Str {
+  under            | "<"
+  at_most          | "<="
+  equal            | "="
+  not_equal        | "<>"
+  at_least         | ">="
+  over             | ">"
+}
 
 pub table Side | text: Str {
   a            | "A1"
@@ -59,12 +71,10 @@ fn Sketch.write(self, edit leaves: Int) -> Text {
   }
 }
 
-pub fn all_trials() -> List<Trial> {
-  values: List<Value> = [
-    :blank, :number(-1.0), :number(0.0), :number(9.99), :number(10.0), :number(15.0), :number(20.0),
+pub fn all_sheets() -> List<Sheet> {
+  values: List<Held> = [
+    :empty, :number(-1.0), :number(0.0), :number(9.99), :number(10.0), :number(15.0), :number(20.0),
     :number(21.0), :text("x"), :text(""), :text("y"), :truth(false),
   ]
-  values.flat_map(a => values.map(b => Trial {
-    values: Map.of([("A1", a), ("B1", b)], it => (Text(it.0), it.1)),
-  }))
+  values.flat_map(a => values.map(b => Map.of([("A1", a), ("B1", b)], it => (Text(it.0), it.1))))
 }
