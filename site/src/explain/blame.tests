@@ -22,7 +22,7 @@ test "a test that reads no setting, or fails, shuts nothing off" {
   expect problems(formula, with_settings([("M2", "0")])).is_empty()
 }
 
-test "a hidden threshold says so only when it depends on settings" {
+test "a hidden threshold mentions the settings only when it depends on them" {
   glossary = with_settings([("M2", "50"), ("M3", "100")])
   expect problems("IF(B2>M2,1,IF(OR(M3<B2,C2=1),2,3))", glossary)
     == ["The threshold of M3 (100) is hidden by an earlier test, with these settings [M2 M3]"]
@@ -36,7 +36,7 @@ test "a hidden threshold says so only when it depends on settings" {
   ]
 }
 
-test "a gap says so only when a setting is at one of its ends" {
+test "a gap mentions the settings only when one is at an end of it" {
   slips = "Outcome 3 gets what slips between two tests"
   expect problems("IF(B2<=M2,1,IF(B2>=50,2,3))", with_settings([("M2", "49")]))
     == ["{slips}, with these settings [M2]"]
@@ -57,7 +57,7 @@ test "a branch isn't called shut off while that depends on an answer about a nam
     == ["Outcome 1 would be unreachable if Fee is one cell []"]
 }
 
-test "the one that matters is picked out of a wide OR of settings in time" {
+test "the setting that's to blame is picked out of a wide OR of settings in time" {
   set_time_limit(120s)
   values = List.filled_by(255, i => ("P{i + 1}", "{i + 1}"))
   codes = values.map(it => "B2={it.0}").join(",")

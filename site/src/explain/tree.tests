@@ -168,7 +168,7 @@ test "a contradiction that doesn't depend on an answer doesn't wait for one" {
   expect outline("IF(OR(SUM(Costs)>5),IF(SUM(Costs)<3,1,2),3)") == "!1 2 3"
 }
 
-test "any other waits, however the name is tested" {
+test "a contradiction that depends on an answer waits for it, however the name is tested" {
   test = each("Costs", "Costs>H1", "ABS(Costs)>5", "SUM(Costs*2)>5", "ISBLANK(Costs)", `Costs="a"`)
   formula = "IF(OR({test},B2>5),1,IF(OR({test},B2>9),2,3))"
   expect outline(formula) == "1 2 3"

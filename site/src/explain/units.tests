@@ -31,7 +31,7 @@ test "a figure that's passed on keeps its unit, whatever else could have been" (
   expect verdict_on(formula, glossary_for(mixer, false)).result == figure
 }
 
-test "so does a threshold, whatever else its cell is compared with" (seed: u32) {
+test "a threshold keeps its unit, whatever else its cell is compared with" (seed: u32) {
   set_time_limit(120s)
   var mixer = Mixer { rng: random.new(seed) }
   figure = mixer.any_figure()

@@ -83,7 +83,7 @@ test "spaces before a familiar function's bracket change nothing" {
   }
 }
 
-test "nothing else becomes a call by standing before a bracket" {
+test "only a familiar function becomes a call across a space before a bracket" {
   expect read("={each("B2", "B2:C9", "Rate", "Sum_2025", "5")} (C2)").ends_with("missing before (.")
   expect read("=Year *(C2)") == "(YEAR*C2)"
 }
@@ -95,7 +95,7 @@ test "a spill is refused as one, however it's written" {
   }
 }
 
-test "it reads as much as Excel does, and refuses far more" {
+test "a formula as large as Excel allows is read, and a far larger one is refused" {
   expect parse("IF(B2,1,1+(".repeat(64) + "0" + "))".repeat(64)).form == :call("IF")
   expect read("(".repeat(4000)) == "at 0: This is nested more deeply than a spreadsheet allows."
   expect read("-".repeat(4000)) == "at 0: This is nested more deeply than a spreadsheet allows."

@@ -77,7 +77,7 @@ test "an amount that misses its threshold by a rounding error gets a warning" {
   expect tab.screen().contains("rounding may have decided whether B2 minus C2 is at least $500")
 }
 
-test "the warning is on the page and in the note just when a test that's reached is close" {
+test "the page and the note warn of rounding just when a test that's reached is close" {
   (formula, b2, c2, shown, count) = each(
     ("=IF(B2-C2>=500,1,2)", "$33,000.19", "$32,500.20", "2", 0),
     ("=IF(B2-C2>500,1,2)", "$33,000.30", "$32,500.30", "1", 1),

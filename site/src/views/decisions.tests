@@ -53,7 +53,7 @@ test "trying an outcome changes only the values that it has to, and can be undon
   expect tab.value("Value of C7") == "Foundation"
 }
 
-test "it says so when it can't find values for an outcome" {
+test "Try it says so when it can't find values for an outcome" {
   tab = open_with("=IF(B2*C2>5,1,2)")
   tab.click("Try outcome 1")
   expect tab.has_text(css(".toast"), "couldn't pick values") and tab.count(css(".unreachable")) == 0

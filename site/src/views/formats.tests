@@ -16,7 +16,7 @@ test "a table's dates are read month first, and the page says so" {
   expect tab.value("Table for M2:N4") == pasted
 }
 
-test "so are a setting and a value to try" {
+test "a date in a setting or a value to try is read month first, and the page says so" {
   tab = open_with("=IF(A2>=$M$1,1,2)")
   set_setting(tab, "M1", "7/1/2025")
   expect ["12/1/2025", "2025-07-01", "6/30/2025"].map(it => result_for(tab, "A2", it))
@@ -40,7 +40,7 @@ test "a table can be in Accounting format" {
   expect shut_off(tab).is_empty()
 }
 
-test "so can a table's thresholds" {
+test "a table's thresholds can be in Accounting format" {
   tab = open_with_table(
     "=B2*VLOOKUP(B2,$M$2:$N$4,2,TRUE)",
     " $-   \t15%\n $25,000.00 \t12%\n $100,000.00 \t10%",
@@ -49,7 +49,7 @@ test "so can a table's thresholds" {
   expect tab.count(css(".pasted .warning")) == 0
 }
 
-test "so can a value to try" {
+test "a value to try can be in Accounting format" {
   tab = open_with("=B2*2")
   expect ["($500)", "(500)", "£-"].map(it => result_for(tab, "B2", it))
     == ["-$1,000", "-1,000", "£0"]

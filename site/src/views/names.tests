@@ -36,7 +36,7 @@ test "an outcome that a setting may shut off has the same words in the tree, Amo
   expect note_of(tab).contains("use 1. [{words}]\n")
 }
 
-test "an answer is kept, and can be changed" {
+test "an answer about a defined name is kept, and can be changed" {
   tab = open_with(costs)
   tab.click("One cell: Costs")
   expect unreachable(tab) == ["3"]
@@ -69,7 +69,7 @@ test "only a name in an AND or an OR is asked about, and its answer counts only 
   expect tab.count(css(".question")) == 0 and unreachable(tab) == ["1"]
 }
 
-test "an answer goes wherever a friendly name does" {
+test "an answer about a defined name goes wherever a friendly name does" {
   tab = open_with(costs)
   tab.click("One cell: Costs")
   tab.type("Formula", "=B2")

@@ -46,7 +46,7 @@ test "a gap is listed, and is in the note, whichever of its ends slip through" {
   expect note_of(tab).contains("PROBLEMS\n{title}. {reason}\n")
 }
 
-test "a wider gap is taken to be meant" {
+test "a gap that's over 1, or over a fiftieth of its threshold, is taken to be meant" {
   (first, second) = each(("B2<=25000", "B2>26000"), ("B2<=9", "B2>10"))
   tab = open_with("=IF({first},B2*0.15,IF({second},B2*0.1,0))")
   open_section(tab, "Problems")

@@ -49,7 +49,7 @@ test "a defined name is a setting only while it's taken for one cell" {
   expect first_sentence(tab) == "If Cap (5) is over B2, use 1."
 }
 
-test "a mark goes wherever a friendly name does" {
+test "a setting's mark goes wherever a friendly name does" {
   tab = open_with("=B2*M2")
   set_setting(tab, "M2", "5%")
   tab.type("Formula", "=C9")

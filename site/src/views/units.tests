@@ -26,7 +26,7 @@ test "a lookup's result is in the unit of the row that it found" {
   expect result_for(tab, "C2", "Mileage") == "$80.57"
 }
 
-test "so is a threshold" {
+test "a threshold that's looked up is in the unit of the row that was found" {
   tab = open_with_table(`=IF(B2>VLOOKUP("Cap",$M$2:$N$4,2,FALSE),1,0)`, with_cap)
   expect tab.texts(css("#branch-0 .way")) == ["When B2 is over $5,000"]
 }
@@ -86,14 +86,14 @@ test "a share of a sum of money is money, however it's written" {
   expect result(tab) == shown
 }
 
-test "so is a share of a range's sum" {
+test "a share of a range's sum of money is money" {
   tab = open_with("=$M$2*B2/SUM($B$2:$B$9)")
   tab.type("Value of M2", "$9,000")
   tab.type("Value of B2", "$1,234")
   expect result_for(tab, "SUM($B$2:$B$9)", "$70,000") == "$158.66"
 }
 
-test "so is a share that's a threshold" {
+test "a threshold that's a share of a sum of money is money" {
   tab = open_with("=IF(B2>$M$2*$M$3/$M$4,1,0)")
   for (cell, typed) in [("M2", "$10,000"), ("M3", "$20,000"), ("M4", "$60,000")] {
     set_setting(tab, cell, typed)
