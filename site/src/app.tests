@@ -6,6 +6,22 @@ import ./views/visitor { marked, marked_by_keys, open_section, open_with }
 
 with test_tabs
 
+test "the example in README.md works as it's shown there" {
+  tab = open_tab("/")
+  tab.click("Explain my own")
+  tab.paste("Formula", "=IF(B2>25000,B2*0.1,IF(B2>100000,B2*0.08,B2*0.15))")
+  tab.type("Name for B2", "Direct cost")
+  tab.type("Value of B2", "$150,000")
+  expect tab.texts(css(".verdict")) == ["With these values $15,000 by outcome 1"]
+  expect tab.texts(css(".taken .sentence"))
+    == ["If Direct cost is over $25,000, use 10% of Direct cost."]
+  open_section(tab, "Problems")
+  expect tab.texts(css(".problems h3")) == ["Outcome 2 can never be reached"]
+  expect tab.texts(css(".problems p")) == [
+    "By the time the formula gets here, Direct cost is at most $25,000. So it's impossible that Direct cost is over $100,000.",
+  ]
+}
+
 test "a formula is kept after a reload" {
   tab = open_with("=B2*2")
   tab.reload()
